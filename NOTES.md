@@ -1,0 +1,12 @@
+# Notes
+
+## Open questions about the spec
+- **Do ties stay in stored order going backward?** The spec says "with ties in stored order" and makes no exception, so they do. Going backward is therefore not quite the forward listing upside down. A caller who wants that, as for paging up, turns a bookmark around instead.
+
+## Rules that must always hold
+1. My table is never written.
+2. I get every item exactly once, in order of key, with ties in stored order.
+3. Any workspace will do, even an empty one. The layout fits in it, and nothing comes from the heap.
+4. Resuming from a bookmark gives me just what I would have got by carrying on, whatever the new workspace's size.
+5. Starting at a key leaves out the items that come before that key, and no others.
+6. More workspace never raises the limit on how much is reread for an item.

@@ -1,0 +1,3 @@
+// Yields a read-only array's items in sorted order, using whatever tiny workspace it gets.
+
+pub module
