@@ -1,0 +1,81 @@
+import random
+
+// Counts each key that's read.
+port Meter {
+  count()
+  take_total() -> Int
+}
+
+type Reads { total: Int = 0 }
+
+Reads is Meter {
+  fn count(edit self) { @total += 1 }
+  fn take_total(edit self) -> Int { replace(edit @total, 0) }
+}
+
+with Meter = Reads {}
+
+type Numbers { values: [Int] }
+
+Numbers is Keys {
+  fn key(self, position: Int) -> Int {
+    Meter.count()
+    @values[position]
+  }
+
+  fn is_before(self, a: Int, b: Int) -> Bool { a < b }
+}
+
+// Lists the table from a rank to its end, and compares that with a stable sort. Also holds each
+// step to its limit on reads.
+fn expect_sorted(values: [Int], workspace_bytes: Size, rank: Size, junk: u8) {
+  expected = List.filled_by(values.size, i => i).sorted_by(i => values[i])
+  keys = Numbers { values }
+  layout = Layout.choose(values.size, workspace_bytes)
+  var workspace = List.filled(layout.bytes(), junk)
+  last: Size? = if rank > 0 { expected[rank - 1] } else { none }
+
+  var winner = build(keys, layout, edit workspace, last)
+  expect Meter.take_total() <= 2 * values.size
+  for position in expected[rank..] {
+    expect winner == position
+    winner = advance(keys, layout, edit workspace, position)
+    expect Meter.take_total() <= layout.max_reads_per_item() + 1
+  }
+
+  expect winner is none
+}
+
+test "it agrees with a stable sort" (values: List<Int>, bytes: u8, rank: u8, junk: u8) {
+  expect_sorted(values, bytes % 8, Int(rank) % (values.size + 1), junk)
+}
+
+test "every table of up to six items with three keys" {
+  for size in 0..=6 {
+    for code in 0..3.pow(size) {
+      values = List.filled_by(size, i => code / 3.pow(i) % 3)
+      for bytes in 0..=1 { expect_sorted(values, bytes, code % (size + 1), 0xff) }
+    }
+  }
+}
+
+type Shape = shuffled | few_keys | all_equal | rising | falling | zigzag
+
+fn table_of(shape: Shape, size: Size) -> List<Int> {
+  var rng = random.new(size)
+  List.filled_by(size, i => match shape {
+    :shuffled => rng.below(1000)
+    :few_keys => rng.below(4)
+    :all_equal => 7
+    :rising => i
+    :falling => -i
+    :zigzag => if i % 2 == 0 { i } else { -i }
+  })
+}
+
+// Generated tables are too short to have many levels, or parts of more than one item.
+test "longer tables, with every workspace size that matters" {
+  size = each(31, 64, 65, 150)
+  values = table_of(each(Shape.all), size)
+  for bytes in 0..=size / 8 + 2 { expect_sorted(values, bytes, bytes % 2 * size / 3, 0xff) }
+}
