@@ -1,3 +1,43 @@
 // Yields a read-only array's items in sorted order, using whatever tiny workspace it gets.
+//
+//     for part in Reader(parts, name_of, workspace: [u8(0); 16]) { Console.print(part.name) }
+//
+// With n items and w bytes of workspace, yielding an item reads about 0.75 n / w + log2(w) keys.
 
 pub module
+
+import ./layout
+import ./listing { Listing }
+
+pub type Direction = listing.Direction
+pub type Layout = layout.Layout
+
+// Reads a table of T in order of a key K, with a workspace of n bytes.
+//
+// `Key` rules out floats, since a NaN has no place in an order, and items would be lost.
+pub type Reader<T, K: Ordered + Key, n> { table: [T], listing: Listing<T, K>, workspace: [u8; n] }
+
+// `key_of` is a named function, and is called each time that an item is reread. It doesn't matter
+// what the workspace holds.
+pub fn Reader.new(
+  table: [T],
+  take key_of: fn(T) -> K,
+  workspace: [u8; n],
+  direction: Direction = :forward,
+) -> Reader<T, K, n> {
+  Reader { table, listing: Listing(table, key_of, n, direction), workspace }
+}
+
+// Returns the next item's index in the table, or none once they've all been yielded.
+pub fn Reader.next_index(edit self) -> Size? { @listing.next(edit @workspace) }
+
+pub Reader<T, K, n> is Iterator {
+  // Returns the next item, which is borrowed from the table.
+  fn next(edit self) -> read T? {
+    index = try @next_index()
+    @table[index]
+  }
+}
+
+// How the table has been divided, and what that costs.
+pub fn Reader.layout(self) -> Layout { @listing.layout }

@@ -1,0 +1,56 @@
+data Part { name: Text, shelf: u8 }
+
+const parts: List<Part> = [
+  Part { name: "washer", shelf: 2 },
+  Part { name: "bolt", shelf: 3 },
+  Part { name: "nut", shelf: 2 },
+  Part { name: "rivet", shelf: 1 },
+  Part { name: "pin", shelf: 2 },
+]
+
+fn name_of(part: Part) -> Str { part.name }
+fn shelf_of(part: Part) -> u8 { part.shelf }
+fn shelf_and_name(part: Part) -> (u8, Str) { (part.shelf, part.name) }
+
+fn names<K: Ordered + Key, n>(take reader: Reader<Part, K, n>) -> Text {
+  (take reader).map(part => copy part.name).join(" ")
+}
+
+test "a key can be text, a number or a tuple" {
+  expect names(Reader(parts, name_of, [u8(0); 4])) == "bolt nut pin rivet washer"
+  expect names(Reader(parts, shelf_of, [u8(0); 4])) == "rivet washer nut pin bolt"
+  expect names(Reader(parts, shelf_and_name, [u8(0); 0])) == "rivet nut pin washer bolt"
+}
+
+test "ties stay in stored order going backward" {
+  expect names(Reader(parts, shelf_of, [u8(0); 1], :backward)) == "bolt washer nut pin rivet"
+}
+
+test "a reader that has finished stays finished" {
+  size = each(0, 1, 5)
+  var reader = Reader(parts[..size], name_of, [u8(0); 1])
+  for _ in 0..size { expect reader.next() is not none }
+  expect reader.next() is none and reader.next() is none
+}
+
+// Each row's key is one of only eight, so that there are plenty of ties.
+fn low_bits(row: u8) -> Int { row % 8 }
+
+// The plain version: the table's indexes, as a stable sort leaves them.
+fn plain(table: [u8], direction: Direction) -> List<Int> {
+  sign = if direction == :forward { 1 } else { -1 }
+  List.filled_by(table.size, i => i).sorted_by(i => sign * low_bits(table[i]))
+}
+
+fn rest<n>(take reader: Reader<u8, Int, n>) -> List<Int> {
+  var remaining = take reader, indexes = List<Int>()
+  while remaining.next_index() is some(index) { indexes.push(index) }
+  indexes
+}
+
+test "it agrees with a stable sort" (table: List<u8>, direction: Direction, junk: u8) {
+  expected = plain(table, direction)
+  expect rest(Reader(table, low_bits, [junk; 0], direction)) == expected
+  expect rest(Reader(table, low_bits, [junk; 1], direction)) == expected
+  expect rest(Reader(table, low_bits, [junk; 32], direction)) == expected
+}
