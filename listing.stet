@@ -1,13 +1,15 @@
 // The state of one pass through a table, apart from its workspace.
 
+import ./bookmark { Bookmark, Direction }
 import ./layout { Layout }
 import ./tournament { Keys }
 
-// Backward is from the largest key to the smallest. Ties are in stored order either way.
-pub type Direction = forward | backward
+// The bookmark names an item past the end of the table, so it's damaged or from another table.
+pub data OutsideTable {}
 
-// A gap in the listing. An item is named by its index in the table.
-type Place = start | after(Size) | end
+OutsideTable is Shown {
+  fn text(self) -> Text { "the bookmark names an item that isn't in the table" }
+}
 
 type Source<T, K> { table: [T], key_of: fn(T) -> K }
 
@@ -25,8 +27,8 @@ View<T, K: Ordered> is Keys {
 pub type Listing<T, K: Ordered + Key> {
   source: Source<T, K>,
   pub readonly layout: Layout,
-  direction: Direction,
-  place: Place,
+  pub readonly bookmark: Bookmark,
+  is_built: Bool = false,  // Whether the workspace holds a tournament that the last item won.
 }
 
 pub fn Listing.new(
@@ -35,19 +37,30 @@ pub fn Listing.new(
   workspace_bytes: Size,
   direction: Direction,
 ) -> Listing<T, K> {
-  layout = Layout.choose(table.size, workspace_bytes)
-  Listing { source: Source { table, key_of }, layout, direction, place: :start }
+  Listing {
+    source: Source { table, key_of },
+    layout: Layout.choose(table.size, workspace_bytes),
+    bookmark: Bookmark.start(direction),
+  }
+}
+
+pub fn Listing.resume(edit self, bookmark: Bookmark) fails OutsideTable {
+  if not bookmark.is_within(@source.table.size) { fail OutsideTable {} }
+  if bookmark != @bookmark { @is_built = false }
+  @bookmark = bookmark
 }
 
 // Returns the next item's index. Nothing else may change the workspace between calls.
 pub fn Listing.next(edit self, edit workspace: [u8]) -> Size? {
-  view = View { source: @source, direction: @direction }
-  found = match @place {
+  view = View { source: @source, direction: @bookmark.direction }
+  found = match @bookmark.gap {
     :start => tournament.build(view, @layout, edit workspace, none)
-    :after(last) => tournament.advance(view, @layout, edit workspace, last)
+    :after(last) if @is_built => tournament.advance(view, @layout, edit workspace, last)
+    :after(last) => tournament.build(view, @layout, edit workspace, last)
     :end => none
   }
 
-  @place = if found is some(index) { :after(index) } else { :end }
+  @bookmark.gap = if found is some(index) { :after(index) } else { :end }
+  @is_built = true
   found
 }

@@ -6,11 +6,14 @@
 
 pub module
 
+import ./bookmark
 import ./layout
 import ./listing { Listing }
 
-pub type Direction = listing.Direction
+pub type Bookmark = bookmark.Bookmark
+pub type Direction = bookmark.Direction
 pub type Layout = layout.Layout
+pub type OutsideTable = listing.OutsideTable
 
 // Reads a table of T in order of a key K, with a workspace of n bytes.
 //
@@ -38,6 +41,13 @@ pub Reader<T, K, n> is Iterator {
     @table[index]
   }
 }
+
+// The place just before the next item, and the direction.
+pub fn Reader.bookmark(self) -> Bookmark { @listing.bookmark }
+
+// Moves to a bookmark, and takes its direction. It has to be from the same table and key, but its
+// reader's workspace may have had any size. A failure leaves the reader as it was.
+pub fn Reader.resume(edit self, place: Bookmark) fails OutsideTable { @listing.resume(place) }
 
 // How the table has been divided, and what that costs.
 pub fn Reader.layout(self) -> Layout { @listing.layout }

@@ -54,3 +54,32 @@ test "it agrees with a stable sort" (table: List<u8>, direction: Direction, junk
   expect rest(Reader(table, low_bits, [junk; 1], direction)) == expected
   expect rest(Reader(table, low_bits, [junk; 32], direction)) == expected
 }
+
+// For tests that list the table again from each of its items.
+type ShortTable = List<u8> where it.size <= 50
+
+test "a saved bookmark carries on with any workspace" (table: ShortTable, direction: Direction) {
+  expected = plain(table, direction)
+  var reader = Reader(table, low_bits, [u8(0); 2], direction)
+
+  // The last round is after the reader has returned none.
+  for done in 0..=table.size + 1 {
+    saved = try Bookmark.from_u64(reader.bookmark().to_u64())
+    var smaller = Reader(table, low_bits, [u8(0); 0]), larger = Reader(table, low_bits, [u8(0); 9])
+    smaller.resume(saved)
+
+    // This one's workspace is left over from somewhere else in the listing.
+    _ = larger.next()
+    larger.resume(saved)
+    expect rest(smaller) == expected[min(done, table.size)..]
+    expect rest(larger) == expected[min(done, table.size)..]
+    _ = reader.next()
+  }
+}
+
+test "a bookmark from a longer table is refused, and the reader carries on" {
+  var long = Reader(parts, name_of, [u8(0); 1]), short = Reader(parts[..2], name_of, [u8(0); 1])
+  expect long.next_index() == 1 and long.next_index() == 2 and short.next_index() == 1
+  expect short.resume(long.bookmark()) fails OutsideTable {}
+  expect names(short) == "washer"
+}

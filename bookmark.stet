@@ -1,0 +1,59 @@
+// A place in a sorted listing. It names an item and nothing about the layout, so it means the same
+// with any workspace.
+
+// Backward is from the largest key to the smallest. Ties are in stored order either way.
+pub type Direction = forward | backward
+
+// A gap between two items of the listing. An item is named by its index in the table.
+internal type Gap = start | after(Size) | end
+
+pub type Bookmark { pub readonly direction: Direction, internal gap: Gap }
+
+Bookmark is Equal
+
+// Before the first item.
+pub fn Bookmark.start(direction: Direction = :forward) -> Bookmark {
+  Bookmark { direction, gap: :start }
+}
+
+// Whether the item that it names, if any, is in a table of this size.
+internal fn Bookmark.is_within(self, items: Size) -> Bool {
+  match @gap {
+    :after(index) => index < items
+    :start | :end => true
+  }
+}
+
+// The number for a bookmark has these fields, and is 0 at the start of a forward listing.
+//
+//   bit 0      1 if it goes backward
+//   bits 2, 3  the kind of gap: 0 for the start, 1 after an item and 3 for the end
+//   the rest   the item's index, or 0 if there's no item
+
+// Returns a number that can be saved or sent. It fits in 32 bits for a table of up to 2^28 items,
+// and in 16 for one of up to 4,096.
+pub fn Bookmark.to_u64(self) -> u64 {
+  claim Bookmark.from_u64(result) == self
+
+  (kind, index) = match @gap {
+    :start => (0, 0)
+    :after(index) => (1, index)
+    :end => (3, 0)
+  }
+
+  u64(index * 16 + kind * 4 + Int(@direction == :backward))
+}
+
+// Returns none for a number that `to_u64` never returns, such as the all ones of erased flash.
+pub fn Bookmark.from_u64(number: u64) -> Bookmark? {
+  index = try Size.of(Int(number / 16))
+  gap: Gap = match number / 4 % 4 {
+    0 if index == 0 => :start
+    1 => :after(index)
+    3 if index == 0 => :end
+    else => return none
+  }
+
+  if number / 2 % 2 == 1 { return none }
+  Bookmark { direction: if number % 2 == 1 { :backward } else { :forward }, gap }
+}
