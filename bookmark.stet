@@ -5,7 +5,7 @@
 pub type Direction = forward | backward
 
 // A gap between two items of the listing. An item is named by its index in the table.
-internal type Gap = start | after(Size) | end
+internal type Gap = start | after(Size) | before(Size) | end
 
 pub type Bookmark { pub readonly direction: Direction, internal gap: Gap }
 
@@ -19,7 +19,7 @@ pub fn Bookmark.start(direction: Direction = :forward) -> Bookmark {
 // Whether the item that it names, if any, is in a table of this size.
 internal fn Bookmark.is_within(self, items: Size) -> Bool {
   match @gap {
-    :after(index) => index < items
+    :after(index) | :before(index) => index < items
     :start | :end => true
   }
 }
@@ -27,7 +27,7 @@ internal fn Bookmark.is_within(self, items: Size) -> Bool {
 // The number for a bookmark has these fields, and is 0 at the start of a forward listing.
 //
 //   bit 0      1 if it goes backward
-//   bits 2, 3  the kind of gap: 0 for the start, 1 after an item and 3 for the end
+//   bits 2, 3  the kind of gap: 0 for the start, 1 after an item, 2 before one and 3 for the end
 //   the rest   the item's index, or 0 if there's no item
 
 // Returns a number that can be saved or sent. It fits in 32 bits for a table of up to 2^28 items,
@@ -38,6 +38,7 @@ pub fn Bookmark.to_u64(self) -> u64 {
   (kind, index) = match @gap {
     :start => (0, 0)
     :after(index) => (1, index)
+    :before(index) => (2, index)
     :end => (3, 0)
   }
 
@@ -50,6 +51,7 @@ pub fn Bookmark.from_u64(number: u64) -> Bookmark? {
   gap: Gap = match number / 4 % 4 {
     0 if index == 0 => :start
     1 => :after(index)
+    2 => :before(index)
     3 if index == 0 => :end
     else => return none
   }

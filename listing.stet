@@ -50,6 +50,13 @@ pub fn Listing.resume(edit self, bookmark: Bookmark) fails OutsideTable {
   @bookmark = bookmark
 }
 
+pub fn Listing.seek(edit self, take key: K) {
+  view = View { source: @source, direction: @bookmark.direction }
+  found = tournament.first_from(view, @source.table.size, key)
+  @bookmark.gap = if found is some(index) { :before(index) } else { :end }
+  @is_built = false
+}
+
 // Returns the next item's index. Nothing else may change the workspace between calls.
 pub fn Listing.next(edit self, edit workspace: [u8]) -> Size? {
   view = View { source: @source, direction: @bookmark.direction }
@@ -57,10 +64,11 @@ pub fn Listing.next(edit self, edit workspace: [u8]) -> Size? {
     :start => tournament.build(view, @layout, edit workspace, none)
     :after(last) if @is_built => tournament.advance(view, @layout, edit workspace, last)
     :after(last) => tournament.build(view, @layout, edit workspace, last)
+    :before(index) => index
     :end => none
   }
 
+  @is_built = @bookmark.gap is not :before(_)
   @bookmark.gap = if found is some(index) { :after(index) } else { :end }
-  @is_built = true
   found
 }

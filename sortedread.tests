@@ -83,3 +83,31 @@ test "a bookmark from a longer table is refused, and the reader carries on" {
   expect short.resume(long.bookmark()) fails OutsideTable {}
   expect names(short) == "washer"
 }
+
+test "starting at a key that's there, and at one that isn't" {
+  var reader = Reader(parts, name_of, [u8(0); 1])
+  reader.seek("pin")
+  expect reader.next()?.name == "pin"
+  reader.seek("c")
+  expect names(reader) == "nut pin rivet washer"
+
+  var backward = Reader(parts, shelf_of, [u8(0); 1], :backward)
+  backward.seek(2)
+  expect names(backward) == "washer nut pin rivet"
+}
+
+test "a key leaves out just the items before it" (table: ShortTable, direction: Direction) {
+  var reader = Reader(table, low_bits, [u8(0); 2], direction)
+  for key in -1..=8 {
+    expected = plain(table, direction).filter(i => match direction {
+      :forward => low_bits(table[i]) >= key
+      :backward => low_bits(table[i]) <= key
+    })
+
+    reader.seek(key)
+    var resumed = Reader(table, low_bits, [u8(0); 1])
+    resumed.resume(try Bookmark.from_u64(reader.bookmark().to_u64()))
+    expect rest(resumed) == expected
+    for index in expected { expect reader.next_index() == index }
+  }
+}

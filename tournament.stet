@@ -52,6 +52,13 @@ pub fn advance<S: Keys>(keys: S, layout: Layout, edit workspace: [u8], winner: S
   climb(keys, layout, edit workspace, item_at(keys, winner), bucket, layout.levels)
 }
 
+// Returns the first position whose key doesn't come before `key`. It reads each item once.
+pub fn first_from<S: Keys>(keys: S, items: Size, take key: S.Key) -> Size? {
+  // This comes before every item that ties with it.
+  bound = Item { position: -1, key }
+  Size((try scan(keys, 0, items, bound, none)).position)
+}
+
 // Finds a bucket's candidate, and plays the matches above it for so many levels. Returns the
 // winner.
 fn climb<S: Keys>(
