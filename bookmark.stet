@@ -7,13 +7,36 @@ pub type Direction = forward | backward
 // A gap between two items of the listing. An item is named by its index in the table.
 internal type Gap = start | after(Size) | before(Size) | end
 
-pub type Bookmark { pub readonly direction: Direction, internal gap: Gap }
+pub type Bookmark {
+  pub readonly direction: Direction,
+  internal is_turned: Bool = false,  // If so, ties are in the reverse of stored order.
+  internal gap: Gap,
+}
 
 Bookmark is Equal
 
 // Before the first item.
 pub fn Bookmark.start(direction: Direction = :forward) -> Bookmark {
   Bookmark { direction, gap: :start }
+}
+
+// After the last item.
+pub fn Bookmark.end(direction: Direction = :forward) -> Bookmark {
+  Bookmark { direction, gap: :end }
+}
+
+// The same place, facing the other way, as for paging up. What follows it is just what came before
+// this bookmark, from last to first, so even the ties are reversed.
+pub fn Bookmark.turned(self) -> Bookmark {
+  gap: Gap = match @gap {
+    :start => :end
+    :after(index) => :before(index)
+    :before(index) => :after(index)
+    :end => :start
+  }
+
+  direction: Direction = if @direction == :forward { :backward } else { :forward }
+  Bookmark { direction, is_turned: not @is_turned, gap }
 }
 
 // Whether the item that it names, if any, is in a table of this size.
@@ -27,6 +50,7 @@ internal fn Bookmark.is_within(self, items: Size) -> Bool {
 // The number for a bookmark has these fields, and is 0 at the start of a forward listing.
 //
 //   bit 0      1 if it goes backward
+//   bit 1      1 if it has been turned
 //   bits 2, 3  the kind of gap: 0 for the start, 1 after an item, 2 before one and 3 for the end
 //   the rest   the item's index, or 0 if there's no item
 
@@ -42,7 +66,7 @@ pub fn Bookmark.to_u64(self) -> u64 {
     :end => (3, 0)
   }
 
-  u64(index * 16 + kind * 4 + Int(@direction == :backward))
+  u64(index * 16 + kind * 4 + Int(@is_turned) * 2 + Int(@direction == :backward))
 }
 
 // Returns none for a number that `to_u64` never returns, such as the all ones of erased flash.
@@ -56,6 +80,6 @@ pub fn Bookmark.from_u64(number: u64) -> Bookmark? {
     else => return none
   }
 
-  if number / 2 % 2 == 1 { return none }
-  Bookmark { direction: if number % 2 == 1 { :backward } else { :forward }, gap }
+  direction: Direction = if number % 2 == 1 { :backward } else { :forward }
+  Bookmark { direction, is_turned: number / 2 % 2 == 1, gap }
 }

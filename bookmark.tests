@@ -3,6 +3,7 @@ test "the numbers, worked by hand" {
   expect Bookmark.start().to_u64() == 0 and Bookmark.start(:backward).to_u64() == 1
   expect Bookmark { direction: :forward, gap: :after(0xabc) }.to_u64() == 0xabc4
   expect Bookmark { direction: :backward, gap: :end }.to_u64() == 0xd
+  expect Bookmark { direction: :forward, gap: :after(5) }.turned().to_u64() == 0x5b
 }
 
 test "a number that isn't a bookmark is refused" {

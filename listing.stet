@@ -13,11 +13,17 @@ OutsideTable is Shown {
 
 type Source<T, K> { table: [T], key_of: fn(T) -> K }
 
-// A table as the tournament sees it.
-type View<T, K> { source: read Source<T, K>, direction: Direction }
+// A table as the tournament sees it. That always puts ties in order of position, so to reverse
+// them, positions count from the table's end.
+type View<T, K> { source: read Source<T, K>, direction: Direction, is_turned: Bool }
+
+// Converts an index to a position, or back.
+fn View.mirror(self, at: Int) -> Int {
+  if @is_turned { @source.table.size - 1 - at } else { at }
+}
 
 View<T, K: Ordered> is Keys {
-  fn key(self, position: Int) -> K { @source.key_of(@source.table[position]) }
+  fn key(self, position: Int) -> K { @source.key_of(@source.table[@mirror(position)]) }
 
   fn is_before(self, a: K, b: K) -> Bool {
     if @direction == :forward { a < b } else { b < a }
@@ -51,24 +57,26 @@ pub fn Listing.resume(edit self, bookmark: Bookmark) fails OutsideTable {
 }
 
 pub fn Listing.seek(edit self, take key: K) {
-  view = View { source: @source, direction: @bookmark.direction }
+  view = View { source: @source, direction: @bookmark.direction, is_turned: @bookmark.is_turned }
   found = tournament.first_from(view, @source.table.size, key)
-  @bookmark.gap = if found is some(index) { :before(index) } else { :end }
+  @bookmark.gap = if found is some(position) { :before(view.mirror(position)) } else { :end }
   @is_built = false
 }
 
 // Returns the next item's index. Nothing else may change the workspace between calls.
 pub fn Listing.next(edit self, edit workspace: [u8]) -> Size? {
-  view = View { source: @source, direction: @bookmark.direction }
+  view = View { source: @source, direction: @bookmark.direction, is_turned: @bookmark.is_turned }
   found = match @bookmark.gap {
     :start => tournament.build(view, @layout, edit workspace, none)
-    :after(last) if @is_built => tournament.advance(view, @layout, edit workspace, last)
-    :after(last) => tournament.build(view, @layout, edit workspace, last)
-    :before(index) => index
+    :after(last) if @is_built =>
+      tournament.advance(view, @layout, edit workspace, view.mirror(last))
+    :after(last) => tournament.build(view, @layout, edit workspace, view.mirror(last))
+    :before(index) => view.mirror(index)
     :end => none
   }
 
+  next = found.map(position => Size(view.mirror(position)))
   @is_built = @bookmark.gap is not :before(_)
-  @bookmark.gap = if found is some(index) { :after(index) } else { :end }
-  found
+  @bookmark.gap = if next is some(index) { :after(index) } else { :end }
+  next
 }

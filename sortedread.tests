@@ -111,3 +111,59 @@ test "a key leaves out just the items before it" (table: ShortTable, direction: 
     for index in expected { expect reader.next_index() == index }
   }
 }
+
+test "turning at the end gives the listing upside down" {
+  var reader = Reader(parts, shelf_of, [u8(0); 1])
+  reader.resume(Bookmark.end().turned())
+  expect names(reader) == "bolt pin nut washer rivet"
+}
+
+type Step = next | next_five | turn | seek(u8) | save | restore | start(Direction) | end(Direction)
+
+// The plain version of a reader: the whole listing, and how much of it has been passed.
+data Model { indexes: List<Int>, direction: Direction, passed: Int }
+
+test "any series of calls agrees with a sorted list" (table: ShortTable, steps: List<Step>) {
+  var reader = Reader(table, low_bits, [u8(0); 2])
+  var model = Model { indexes: plain(table, :forward), direction: :forward, passed: 0 }
+  var saved = (reader.bookmark().to_u64(), model)
+  for step in steps {
+    match step {
+      :next | :next_five => for _ in 0..(if step == :next { 1 } else { 5 }) {
+        expect reader.next_index() == model.indexes.get(model.passed)
+        model.passed = min(model.passed + 1, table.size)
+      }
+      :turn => {
+        reader.resume(reader.bookmark().turned())
+        model.indexes.reverse()
+        model.direction = if model.direction == :forward { :backward } else { :forward }
+        model.passed = table.size - model.passed
+      }
+      :seek(row) => {
+        key = low_bits(row)
+        reader.seek(key)
+        model.passed = table.count(other => match model.direction {
+          :forward => low_bits(other) < key
+          :backward => low_bits(other) > key
+        })
+      }
+      :save => saved = (reader.bookmark().to_u64(), model)
+      :restore => {
+        reader.resume(try Bookmark.from_u64(saved.0))
+        model = saved.1
+      }
+      :start(direction) => {
+        reader.resume(Bookmark.start(direction))
+        model = Model { indexes: plain(table, direction), direction, passed: 0 }
+      }
+      :end(direction) => {
+        reader.resume(Bookmark.end(direction))
+        model = Model { indexes: plain(table, direction), direction, passed: table.size }
+      }
+    }
+
+    expect reader.bookmark().direction == model.direction
+  }
+
+  expect rest(reader) == model.indexes[model.passed..]
+}
