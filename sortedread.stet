@@ -55,3 +55,24 @@ pub fn Reader.resume(edit self, place: Bookmark) fails OutsideTable { @listing.r
 
 // How the table has been divided, and what that costs.
 pub fn Reader.layout(self) -> Layout { @listing.layout }
+
+// Calls `visit` with each index and item after a bookmark, until it returns false or there are no
+// more. Returns the bookmark after the last item that it was called with.
+//
+// This is for a workspace whose size is only known as the program runs, or that has other uses
+// between calls. It's only borrowed, so each call begins by building the tournament.
+pub fn read_from<T, K: Ordered + Key, E>(
+  table: [T],
+  take key_of: fn(T) -> K,
+  edit workspace: [u8],
+  place: Bookmark,
+  visit: fn(Size, T) -> Bool fails E,
+) -> Bookmark fails OutsideTable | E {
+  var pass = Listing(table, key_of, workspace.size, place.direction)
+  pass.resume(place)
+  while pass.next(edit workspace) is some(index) {
+    if not visit(index, table[index]) { break }
+  }
+
+  pass.bookmark
+}

@@ -167,3 +167,39 @@ test "any series of calls agrees with a sorted list" (table: ShortTable, steps: 
 
   expect rest(reader) == model.indexes[model.passed..]
 }
+
+// Each page has a number of items, and the size of its workspace.
+test "pages that borrow their workspaces join up" (
+  table: ShortTable,
+  direction: Direction,
+  pages: List<(u8, u8)>,
+) {
+  var scratch = [u8(0); 10], place = Bookmark.start(direction), seen = List<Int>()
+  for (items, bytes) in pages + [(255, 1)] {
+    scratch.fill(items)
+    goal = min(seen.size + Int(items) + 1, table.size)
+    place = read_from(table, low_bits, edit scratch[..bytes % 10], place, (index, row) => {
+      expect row == table[index]
+      seen.push(index)
+      seen.size < goal
+    })
+
+    expect seen.size == goal
+    expect scratch[Layout.choose(table.size, bytes % 10).bytes()..].all(byte => byte == items)
+  }
+
+  expect seen == plain(table, direction)
+}
+
+data Jammed { name: Text }
+
+test "read_from passes on a failure, and refuses a bookmark from a longer table" {
+  var scratch = [u8(0); 2]
+  expect read_from(parts, name_of, edit scratch, Bookmark.start(), (_, part) => {
+    if part.shelf == 2 { fail Jammed { name: part.name } }
+    true
+  }) fails Jammed { name: "nut" }
+
+  place = read_from(parts, name_of, edit scratch, Bookmark.start(), (_, _) => false)
+  expect read_from(parts[..1], name_of, edit scratch, place, (_, _) => true) fails OutsideTable {}
+}
