@@ -66,3 +66,17 @@ internal fn Layout.part_size(self, level: Int) -> Int { ((@bucket_size - 1) >> (
 internal fn Layout.width(self, level: Int) -> Int {
   level + min(level + 2, u64(@bucket_size - 1).bit_width())
 }
+
+// Which part of its side a position is in.
+internal inline fn Layout.part_of(self, level: Int, side: Int, position: Int) -> Int {
+  (position - side * @side_size(level)) / @part_size(level)
+}
+
+// Where a part starts and ends. It's empty if it starts past the end of the table.
+internal inline fn Layout.part_range(self, level: Int, side: Int, part: Int) -> (Int, Int) {
+  side_start = side * @side_size(level)
+  start = side_start + part * @part_size(level)
+  (start, min(start + @part_size(level), min(side_start + @side_size(level), @items)))
+}
+
+internal fn Layout.bucket_end(self, bucket: Int) -> Int { min((bucket + 1) * @bucket_size, @items) }

@@ -22,7 +22,7 @@ fn View.mirror(self, at: Int) -> Int {
   if @is_turned { @source.table.size - 1 - at } else { at }
 }
 
-View<T, K: Ordered> is Keys {
+View<T, K: Ordered + Copy> is Keys {
   fn key(self, position: Int) -> K { @source.key_of(@source.table[@mirror(position)]) }
 
   fn is_before(self, a: K, b: K) -> Bool {
@@ -30,7 +30,7 @@ View<T, K: Ordered> is Keys {
   }
 }
 
-pub type Listing<T, K: Ordered + Key> {
+pub type Listing<T, K: Ordered + Key + Copy> {
   source: Source<T, K>,
   pub readonly layout: Layout,
   pub readonly bookmark: Bookmark,
@@ -56,7 +56,7 @@ pub fn Listing.resume(edit self, bookmark: Bookmark) fails OutsideTable {
   @bookmark = bookmark
 }
 
-pub fn Listing.seek(edit self, take key: K) {
+pub fn Listing.seek(edit self, key: K) {
   view = View { source: @source, direction: @bookmark.direction, is_turned: @bookmark.is_turned }
   found = tournament.first_from(view, @source.table.size, key)
   @bookmark.gap = if found is some(position) { :before(view.mirror(position)) } else { :end }

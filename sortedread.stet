@@ -18,7 +18,11 @@ pub type OutsideTable = listing.OutsideTable
 // Reads a table of T in order of a key K, with a workspace of n bytes.
 //
 // `Key` rules out floats, since a NaN has no place in an order, and items would be lost.
-pub type Reader<T, K: Ordered + Key, n> { table: [T], listing: Listing<T, K>, workspace: [u8; n] }
+pub type Reader<T, K: Ordered + Key + Copy, n> {
+  table: [T],
+  listing: Listing<T, K>,
+  workspace: [u8; n],
+}
 
 // `key_of` is a named function, and is called each time that an item is reread. It doesn't matter
 // what the workspace holds.
@@ -44,7 +48,7 @@ pub Reader<T, K, n> is Iterator {
 
 // Moves to the first item that has this key, or to where it would be. Going forward, what's left is
 // then every item whose key is at least this, and going backward, at most this.
-pub fn Reader.seek(edit self, take key: K) { @listing.seek(key) }
+pub fn Reader.seek(edit self, key: K) { @listing.seek(key) }
 
 // The place just before the next item, and the direction.
 pub fn Reader.bookmark(self) -> Bookmark { @listing.bookmark }
@@ -61,7 +65,7 @@ pub fn Reader.layout(self) -> Layout { @listing.layout }
 //
 // This is for a workspace whose size is only known as the program runs, or that has other uses
 // between calls. It's only borrowed, so each call begins by building the tournament.
-pub fn read_from<T, K: Ordered + Key, E>(
+pub fn read_from<T, K: Ordered + Key + Copy, E>(
   table: [T],
   take key_of: fn(T) -> K,
   edit workspace: [u8],

@@ -12,7 +12,7 @@ fn name_of(part: Part) -> Str { part.name }
 fn shelf_of(part: Part) -> u8 { part.shelf }
 fn shelf_and_name(part: Part) -> (u8, Str) { (part.shelf, part.name) }
 
-fn names<K: Ordered + Key, n>(take reader: Reader<Part, K, n>) -> Text {
+fn names<K: Ordered + Key + Copy, n>(take reader: Reader<Part, K, n>) -> Text {
   (take reader).map(part => copy part.name).join(" ")
 }
 
@@ -202,4 +202,13 @@ test "read_from passes on a failure, and refuses a bookmark from a longer table"
 
   place = read_from(parts, name_of, edit scratch, Bookmark.start(), (_, _) => false)
   expect read_from(parts[..1], name_of, edit scratch, place, (_, _) => true) fails OutsideTable {}
+}
+
+test "a reader doesn't keep the key that it was moved to" {
+  var reader = Reader(parts, name_of, [u8(0); 1]), typed = ""
+  for (letter, first) in [("p", "pin"), ("o", "rivet")] {
+    typed.add(letter)
+    reader.seek(typed)
+    expect reader.next()?.name == first
+  }
 }

@@ -14,7 +14,7 @@ import ./layout { Layout }
 
 // The keys to be sorted. They mustn't change between calls that share a workspace.
 pub trait Keys {
-  type Key
+  type Key: Copy
   key(self, position: Int) -> Self.Key
   is_before(self, a: Self.Key, b: Self.Key) -> Bool
 }
@@ -25,111 +25,148 @@ data Item<K> { position: Int, key: K }
 // It doesn't matter what the workspace holds.
 pub fn build<S: Keys>(keys: S, layout: Layout, edit workspace: [u8], last: Size?) -> Size? {
   bound = last.map(position => item_at(keys, position))
-  final_bucket = layout.buckets - 1
+  var bucket = 0
+  loop {
+    // A bucket's candidate goes up until it meets a side that's still to be scanned, and waits in
+    // that match's own bits. So the winners of finished sides need no stack.
+    is_final = bucket == layout.buckets - 1
+    level = if is_final { layout.levels } else { (~u64(bucket)).trailing_zeros() }
+    start = bucket * layout.bucket_size
+    candidate = scan(keys, start, layout.bucket_end(bucket), bound, none)
+    winner = climb(keys, layout, edit workspace, bound, bucket, level, candidate)
+    if is_final { return winner }
 
-  // A bucket's candidate goes up until it meets a side that's still to be scanned, and waits in
-  // that match's own bits. So the winners of finished sides need no stack.
-  for bucket in 0..final_bucket {
-    level = (~u64(bucket)).trailing_zeros()
-    best = climb(keys, layout, edit workspace, bound, bucket, level)
-    first_bit = layout.first_bit(level) + (bucket >> (level + 1)) * layout.width(level)
-    part = if best is some(position) {
-      part_of(layout, level, bucket >> level, position)
-    } else {
-      0
-    }
-
+    side = bucket >> level
+    first_bit = layout.first_bit(level) + side / 2 * layout.width(level)
+    part = if winner is some(position) { layout.part_of(level, side, position) } else { 0 }
     bits.store(edit workspace, first_bit, layout.width(level), part)
+    bucket += 1
   }
-
-  climb(keys, layout, edit workspace, bound, final_bucket, layout.levels)
 }
 
 // Returns the position that follows `winner`, which has to be what the previous call returned for
 // this workspace.
 pub fn advance<S: Keys>(keys: S, layout: Layout, edit workspace: [u8], winner: Size) -> Size? {
+  last = item_at(keys, winner)
   bucket = winner / layout.bucket_size
-  climb(keys, layout, edit workspace, item_at(keys, winner), bucket, layout.levels)
+  later = scan(keys, winner + 1, layout.bucket_end(bucket), last, none)
+
+  // A tie from the same bucket wins every match that the last item did.
+  if later is some(item) and not keys.is_before(last.key, item.key) { return Size(item.position) }
+
+  candidate = scan(keys, bucket * layout.bucket_size, winner, last, later) else later
+  climb(keys, layout, edit workspace, last, bucket, layout.levels, candidate)
 }
 
-// Returns the first position whose key doesn't come before `key`. It reads each item once.
-pub fn first_from<S: Keys>(keys: S, items: Size, take key: S.Key) -> Size? {
+// Returns the first position whose key doesn't come before `key`. It reads no item twice.
+pub fn first_from<S: Keys>(keys: S, items: Size, key: S.Key) -> Size? {
   // This comes before every item that ties with it.
   bound = Item { position: -1, key }
   Size((try scan(keys, 0, items, bound, none)).position)
 }
 
-// Finds a bucket's candidate, and plays the matches above it for so many levels. Returns the
-// winner.
-fn climb<S: Keys>(
+// Plays a bucket's candidate in the matches above it, for so many levels. Returns the winner.
+inline fn climb<S: Keys>(
   keys: S,
   layout: Layout,
   edit workspace: [u8],
   last: Item<S.Key>?,
   bucket: Int,
   levels: Int,
+  take candidate: Item<S.Key>?,
 ) -> Size? {
-  start = bucket * layout.bucket_size
-  var best = scan(keys, start, min(start + layout.bucket_size, layout.items), last, none)
-  var level_bit = 0
+  var best = candidate, next_level_bit = 0
   for level in 0..levels {
     side = bucket >> level
     width = layout.width(level)
-    if side / 2 < layout.matches(level) {
-      first_bit = level_bit + side / 2 * width
-      rival_start = (side ^ 1) * layout.side_size(level)
-      rival_end = min(rival_start + layout.side_size(level), layout.items)
-      part_start = rival_start + bits.load(workspace, first_bit, width) * layout.part_size(level)
-      part_end = min(part_start + layout.part_size(level), rival_end)
-      if scan(keys, part_start, part_end, last, best) is some(rival) {
-        if best is some(loser) {
-          bits.store(edit workspace, first_bit, width, part_of(layout, level, side, loser.position))
-        }
+    first_bit = next_level_bit + side / 2 * width
+    next_level_bit += layout.matches(level) * width
+    if side / 2 == layout.matches(level) { continue }
 
-        best = rival
+    part = bits.load(workspace, first_bit, width)
+    (start, end) = layout.part_range(level, side ^ 1, part)
+    if layout.part_size(level) == 1 and start < end and best is some(item) {
+      // Either side is as likely to win, so this is written to need no branch.
+      rival = item_at(keys, start)
+      is_upset = precedes(keys, rival, item) & is_pending(keys, rival, last)
+      offset = item.position - side * layout.side_size(level)
+      bits.store(edit workspace, first_bit, width, if is_upset { offset } else { part })
+      best = if is_upset { rival } else { item }
+    } else if scan(keys, start, end, last, copy best) is some(rival) {
+      if best is some(loser) {
+        bits.store(edit workspace, first_bit, width, layout.part_of(level, side, loser.position))
       }
-    }
 
-    level_bit += layout.matches(level) * width
+      best = rival
+    }
   }
 
   Size((try best).position)
 }
 
-// Returns the first pending item in a range of positions, unless `to_beat` comes before it.
-fn scan<S: Keys>(
+// Returns the first pending item in a range of positions, unless `to_beat` comes before it. That
+// has to be outside the range.
+inline fn scan<S: Keys>(
   keys: S,
   start: Int,
   end: Int,
   last: Item<S.Key>?,
-  to_beat: Item<S.Key>?,
+  take to_beat: Item<S.Key>?,
+) -> Item<S.Key>? {
+  from keys, to_beat
+
+  var best = to_beat else try lowest_pending(keys, start, end, last)
+  is_inside = start <= best.position < end
+  if is_inside and ties_with_last(keys, best, last) { return best }
+  for position in (if is_inside { best.position + 1 } else { start })..end {
+    // Each of these is hard to predict, but it's rare for both to be false, so they share a branch.
+    item = item_at(keys, position)
+    is_early = last is some(bound) and keys.is_before(item.key, bound.key)
+    if is_early | keys.is_before(best.key, item.key) { continue }
+
+    if precedes(keys, item, best) and is_pending(keys, item, last) {
+      best = item
+      if ties_with_last(keys, best, last) { break }
+    }
+  }
+
+  if start <= best.position < end { best } else { none }
+}
+
+// Returns the pending item with the lowest position in a range.
+inline fn lowest_pending<S: Keys>(
+  keys: S,
+  start: Int,
+  end: Int,
+  last: Item<S.Key>?,
 ) -> Item<S.Key>? {
   from keys
 
-  var found: Item<S.Key>? = none
   for position in start..end {
     item = item_at(keys, position)
-    if found is some(best) and precedes(keys, best, item) { continue }
-    if to_beat is some(best) and precedes(keys, best, item) { continue }
-    if last is some(bound) and not precedes(keys, bound, item) { continue }
-    found = item
+    if is_pending(keys, item, last) { return item }
   }
 
-  found
+  none
 }
 
-fn precedes<S: Keys>(keys: S, a: Item<S.Key>, b: Item<S.Key>) -> Bool {
-  if a.position < b.position {
-    not keys.is_before(b.key, a.key)
-  } else {
-    keys.is_before(a.key, b.key)
-  }
+inline fn is_pending<S: Keys>(keys: S, item: Item<S.Key>, last: Item<S.Key>?) -> Bool {
+  precedes(keys, last else return true, item)
 }
 
-fn item_at<S: Keys>(keys: S, position: Int) -> Item<S.Key> {
+// A pending item that has the last one's key can't be beaten by any item at a higher position.
+inline fn ties_with_last<S: Keys>(keys: S, item: Item<S.Key>, last: Item<S.Key>?) -> Bool {
+  last is some(bound) and not keys.is_before(bound.key, item.key)
+}
+
+// Settles ties too, with one comparison of keys and no branch.
+inline fn precedes<S: Keys>(keys: S, a: Item<S.Key>, b: Item<S.Key>) -> Bool {
+  wins_ties = a.position < b.position
+  first = if wins_ties { b.key } else { a.key }
+  second = if wins_ties { a.key } else { b.key }
+  keys.is_before(first, second) != wins_ties
+}
+
+inline fn item_at<S: Keys>(keys: S, position: Int) -> Item<S.Key> {
   Item { position, key: keys.key(position) }
-}
-
-fn part_of(layout: Layout, level: Int, side: Int, position: Int) -> Int {
-  (position - side * layout.side_size(level)) / layout.part_size(level)
 }

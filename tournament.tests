@@ -40,7 +40,7 @@ fn expect_sorted(values: [Int], workspace_bytes: Size, rank: Size, junk: u8) {
   for position in expected[rank..] {
     expect winner == position
     winner = advance(keys, layout, edit workspace, position)
-    expect Meter.take_total() <= layout.max_reads_per_item() + 1
+    expect Meter.take_total() <= layout.max_reads_per_item()
   }
 
   expect winner is none
@@ -78,4 +78,17 @@ test "longer tables, with every workspace size that matters" {
   size = each(31, 64, 65, 150)
   values = table_of(each(Shape.all), size)
   for bytes in 0..=size / 8 + 2 { expect_sorted(values, bytes, bytes % 2 * size / 3, 0xff) }
+}
+
+test "a run of ties isn't rescanned" {
+  values = table_of(:all_equal, 1000)
+  keys = Numbers { values }
+  layout = Layout.choose(1000, 0)
+  var workspace = [u8(0); 0]
+  expect build(keys, layout, edit workspace, none) == 0
+  _ = Meter.take_total()
+  for position in 0..999 {
+    expect advance(keys, layout, edit workspace, position) == position + 1
+    expect Meter.take_total() == 2
+  }
 }

@@ -18,7 +18,7 @@ fn random_rows(size: Size) -> List<Row> {
 }
 
 // Returns the nanoseconds for each item, in the fastest of three runs.
-fn time<K: Ordered + Key>(
+fn time<K: Ordered + Key + Copy>(
   rows: [Row],
   take key_of: fn(Row) -> K,
   bytes: Size,
