@@ -23,6 +23,8 @@ fn View.mirror(self, at: Int) -> Int {
 }
 
 View<T, K: Ordered + Copy> is Keys {
+  fn size(self) -> Size { @source.table.size }
+
   fn key(self, position: Int) -> K { @source.key_of(@source.table[@mirror(position)]) }
 
   fn is_before(self, a: K, b: K) -> Bool {
@@ -58,13 +60,21 @@ pub fn Listing.resume(edit self, bookmark: Bookmark) fails OutsideTable {
 
 pub fn Listing.seek(edit self, key: K) {
   view = View { source: @source, direction: @bookmark.direction, is_turned: @bookmark.is_turned }
-  found = tournament.first_from(view, @source.table.size, key)
+  found = tournament.first_from(view, key)
   @bookmark.gap = if found is some(position) { :before(view.mirror(position)) } else { :end }
   @is_built = false
 }
 
 // Returns the next item's index. Nothing else may change the workspace between calls.
 pub fn Listing.next(edit self, edit workspace: [u8]) -> Size? {
+  claim @bookmark.direction == old @bookmark.direction
+  claim @bookmark.is_turned == old @bookmark.is_turned
+  claim if result is some(index) { @bookmark.gap == :after(index) } else { @bookmark.gap == :end }
+
+  // Each item is strictly after the one before it, so none is repeated. This holds whatever is in
+  // the workspace.
+  claim if old @bookmark.gap is :after(last) and result is some(index) { @is_in_order(last, index) }
+
   view = View { source: @source, direction: @bookmark.direction, is_turned: @bookmark.is_turned }
   found = match @bookmark.gap {
     :start => tournament.build(view, @layout, edit workspace, none)
@@ -79,4 +89,16 @@ pub fn Listing.next(edit self, edit workspace: [u8]) -> Size? {
   @is_built = @bookmark.gap is not :before(_)
   @bookmark.gap = if next is some(index) { :after(index) } else { :end }
   next
+}
+
+// Whether two items of the table may be yielded in this order.
+spec fn Listing.is_in_order(self, first: Int, second: Int) -> Bool {
+  if not (0 <= first < @source.table.size and 0 <= second < @source.table.size) { return false }
+  a = @source.key_of(@source.table[first])
+  b = @source.key_of(@source.table[second])
+  if a == b {
+    if @bookmark.is_turned { first > second } else { first < second }
+  } else {
+    if @bookmark.direction == :forward { a < b } else { a > b }
+  }
 }

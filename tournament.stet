@@ -15,7 +15,11 @@ import ./layout { Layout }
 // The keys to be sorted. They mustn't change between calls that share a workspace.
 pub trait Keys {
   type Key: Copy
+  size(self) -> Size
+
   key(self, position: Int) -> Self.Key
+    require 0 <= position < @size()
+
   is_before(self, a: Self.Key, b: Self.Key) -> Bool
 }
 
@@ -24,6 +28,8 @@ data Item<K> { position: Int, key: K }
 // Plays every match, and returns the position that follows `last`, or the first if there's no last.
 // It doesn't matter what the workspace holds.
 pub fn build<S: Keys>(keys: S, layout: Layout, edit workspace: [u8], last: Size?) -> Size? {
+  claim if result is some(next) and last is some(previous) { comes_after(keys, previous, next) }
+
   bound = last.map(position => item_at(keys, position))
   var bucket = 0
   loop {
@@ -47,6 +53,8 @@ pub fn build<S: Keys>(keys: S, layout: Layout, edit workspace: [u8], last: Size?
 // Returns the position that follows `winner`, which has to be what the previous call returned for
 // this workspace.
 pub fn advance<S: Keys>(keys: S, layout: Layout, edit workspace: [u8], winner: Size) -> Size? {
+  claim if result is some(next) { comes_after(keys, winner, next) }
+
   last = item_at(keys, winner)
   bucket = winner / layout.bucket_size
   later = scan(keys, winner + 1, layout.bucket_end(bucket), last, none)
@@ -59,10 +67,10 @@ pub fn advance<S: Keys>(keys: S, layout: Layout, edit workspace: [u8], winner: S
 }
 
 // Returns the first position whose key doesn't come before `key`. It reads no item twice.
-pub fn first_from<S: Keys>(keys: S, items: Size, key: S.Key) -> Size? {
+pub fn first_from<S: Keys>(keys: S, key: S.Key) -> Size? {
   // This comes before every item that ties with it.
   bound = Item { position: -1, key }
-  Size((try scan(keys, 0, items, bound, none)).position)
+  Size((try scan(keys, 0, keys.size(), bound, none)).position)
 }
 
 // Plays a bucket's candidate in the matches above it, for so many levels. Returns the winner.
@@ -75,8 +83,12 @@ inline fn climb<S: Keys>(
   levels: Int,
   take candidate: Item<S.Key>?,
 ) -> Size? {
+  proved require may_win(keys, candidate, last)
+
   var best = candidate, next_level_bit = 0
   for level in 0..levels {
+    invariant may_win(keys, best, last)
+
     side = bucket >> level
     width = layout.width(level)
     first_bit = next_level_bit + side / 2 * width
@@ -114,11 +126,15 @@ inline fn scan<S: Keys>(
   take to_beat: Item<S.Key>?,
 ) -> Item<S.Key>? {
   from keys, to_beat
+  proved require may_win(keys, to_beat, last)
+  claim may_win(keys, result, last)
 
   var best = to_beat else try lowest_pending(keys, start, end, last)
   is_inside = start <= best.position < end
   if is_inside and ties_with_last(keys, best, last) { return best }
   for position in (if is_inside { best.position + 1 } else { start })..end {
+    invariant may_win(keys, best, last)
+
     // Each of these is hard to predict, but it's rare for both to be false, so they share a branch.
     item = item_at(keys, position)
     is_early = last is some(bound) and keys.is_before(item.key, bound.key)
@@ -169,4 +185,18 @@ inline fn precedes<S: Keys>(keys: S, a: Item<S.Key>, b: Item<S.Key>) -> Bool {
 
 inline fn item_at<S: Keys>(keys: S, position: Int) -> Item<S.Key> {
   Item { position, key: keys.key(position) }
+}
+
+// The order of the listing, without the trick in `precedes`.
+spec fn comes_after<S: Keys>(keys: S, earlier: Int, later: Int) -> Bool {
+  if not (0 <= earlier < keys.size() and 0 <= later < keys.size()) { return false }
+  keys.is_before(keys.key(earlier), keys.key(later))
+    or (not keys.is_before(keys.key(later), keys.key(earlier)) and earlier < later)
+}
+
+// Whether an item, if there is one, is pending and has the key that's at its position.
+spec fn may_win<S: Keys>(keys: S, entrant: Item<S.Key>?, last: Item<S.Key>?) -> Bool {
+  item = entrant else return true
+  if not (0 <= item.position < keys.size()) { return false }
+  identical(item.key, keys.key(item.position)) and is_pending(keys, item, last)
 }

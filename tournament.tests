@@ -18,6 +18,8 @@ with Meter = Reads {}
 type Numbers { values: [Int] }
 
 Numbers is Keys {
+  fn size(self) -> Size { @values.size }
+
   fn key(self, position: Int) -> Int {
     Meter.count()
     @values[position]
