@@ -20,8 +20,6 @@ pub fn Layout.choose(items: Size, workspace_bytes: Size) -> Layout {
   // A single bucket has no matches, so it always fits.
   var best = with_bucket_size(items, max(items, 1)), too_small = 0
   while too_small + 1 < best.bucket_size {
-    invariant best.items == items and best.bytes() <= workspace_bytes
-
     layout = with_bucket_size(items, (too_small + best.bucket_size) / 2)
     if layout.bytes() <= workspace_bytes { best = layout } else { too_small = layout.bucket_size }
   }

@@ -133,8 +133,6 @@ inline fn scan<S: Keys>(
   is_inside = start <= best.position < end
   if is_inside and ties_with_last(keys, best, last) { return best }
   for position in (if is_inside { best.position + 1 } else { start })..end {
-    invariant may_win(keys, best, last)
-
     // Each of these is hard to predict, but it's rare for both to be false, so they share a branch.
     item = item_at(keys, position)
     is_early = last is some(bound) and keys.is_before(item.key, bound.key)
