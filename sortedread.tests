@@ -212,3 +212,17 @@ test "a reader doesn't keep the key that it was moved to" {
     expect reader.next()?.name == first
   }
 }
+
+// The tournament that's in the workspace is for the old direction, so it can't be kept.
+test "resuming after the same item in the other direction" (table: ShortTable) {
+  for done in 1..=table.size {
+    var reader = Reader(table, low_bits, [u8(0); 4])
+    for _ in 1..done { _ = reader.next() }
+    last = try reader.next_index()
+
+    var backward = Reader(table, low_bits, [u8(0); 4], :backward)
+    while (try backward.next_index()) != last {}
+    reader.resume(backward.bookmark())
+    expect rest(reader) == rest(backward)
+  }
+}
