@@ -10,3 +10,10 @@
 4. Resuming from a bookmark gives me just what I would have got by carrying on, whatever the new workspace's size.
 5. Starting at a key leaves out the items that come before that key, and no others.
 6. More workspace never raises the limit on how much is reread for an item.
+
+## Other rules
+- A reader that has returned none stays at the end, and so does one that's resumed from its bookmark.
+- `seek` can move to any key, even one that has been passed. It keeps the reader's direction, and its ties stay reversed if it was turned.
+- A refused bookmark leaves the reader where it was.
+- A bookmark's number is a format that callers save, and is described in bookmark.stet. 0 is the start of a forward listing, and all ones (erased flash) isn't a bookmark.
+- A workspace needn't be cleared first. `read_from` leaves alone the bytes past `Layout.bytes()`.

@@ -1,3 +1,82 @@
 # sortedread
 
-Yields a read-only array's items in sorted order, using whatever tiny workspace it gets.
+Yields a read-only array's items in sorted order, using whatever tiny workspace it gets. It never writes to the table and needs no heap. With less workspace it rereads more, and it works even with none.
+
+Add it to a project with `stet add PATH/TO/THIS/FOLDER local/sortedread`.
+
+```stet
+import local/sortedread { Reader }
+
+data Part { name: Text, shelf: u8 }
+
+const parts: List<Part> = [
+  Part { name: "washer", shelf: 2 },
+  Part { name: "bolt", shelf: 3 },
+  Part { name: "nut", shelf: 2 },
+]
+
+fn name_of(part: Part) -> Str { part.name }
+
+fn main() {
+  // This prints bolt, nut and washer.
+  for part in Reader(parts, name_of, workspace: [u8(0); 16]) { Console.print(part.name) }
+
+  var reader = Reader(parts, name_of, workspace: [u8(0); 16])
+  reader.seek("m")
+  _ = reader.next()  // This is the nut.
+
+  // Another reader carries on from there, with less memory, and prints washer.
+  var later = Reader(parts, name_of, workspace: [u8(0); 2])
+  later.resume(reader.bookmark())
+  while later.next() is some(part) { Console.print(part.name) }
+}
+```
+
+demo/main.stet is a longer example, a paged menu.
+
+| Call | What it does |
+|-|-|
+| `Reader(table, key_of, workspace, direction)` | Starts a listing. The workspace is a byte array, which the reader keeps. The direction is `:forward` (the default) or `:backward`, and ties are in stored order in both. |
+| `next()`, `next_index()` | Returns the next item or its index, or none at the end. |
+| `seek(key)` | Moves to the first item with that key, or to where it would be. |
+| `bookmark()`, `resume(bookmark)` | Gives the reader's place and direction, or moves to them. |
+| `Bookmark.start(direction)`, `Bookmark.end(direction)` | The two ends of a listing. |
+| `bookmark.turned()` | The same place facing the other way, to retrace the listing exactly, as for paging up. |
+| `bookmark.to_u64()`, `Bookmark.from_u64(n)` | A bookmark as a number, which fits in 16 bits for up to 4,096 items, and in 32 for up to 2^28. |
+| `read_from(table, key_of, edit workspace, bookmark, visit)` | Borrows a slice of any size as the workspace, calls `visit(index, item)` until that returns false, and returns the new bookmark. |
+| `Layout.choose(items, bytes)`, `reader.layout()` | What a workspace buys: `buckets`, `bucket_size`, `bytes()` and `max_reads_per_item()`. |
+
+`key_of` is a named function. A key can be an integer, text, a tuple or any other ordered type that has no floats. It's made again each time that an item is read, so return a `Str` and not a `Text`, which would allocate.
+
+A bookmark only makes sense with the table and key that it came from. `resume` and `read_from` fail with `OutsideTable` if it names an item past the table's end, and can't detect any other mix-up.
+
+## What it costs
+The table is divided into buckets, with a tournament between their next candidates. Each match keeps a few bits that say roughly where its loser is, about 4 bits for each bucket in all. This is Asano, Elmasry and Katajainen's navigation pile, kept as a tree of losers, which halves its size.
+
+With n items and w bytes, an item takes about 0.75 n / w + log2(w) reads. More than about one bit for each item doesn't help. Building the tournament takes up to 2n reads, once after each start, seek or resume, and a seek itself takes up to n. Beyond the workspace, a reader needs only a fixed number of words, and doesn't recurse.
+
+These are from bench/main.stet on an x86-64 server, with keys in random order.
+
+| Items | Workspace bytes | Most reads for an item | ns an item, u32 keys | ns an item, text keys |
+|-:|-:|-:|-:|-:|
+| 10,000 | 0 | 10,000 | 14,000 | 72,000 |
+| 10,000 | 16 | 443 | 840 | 3,600 |
+| 10,000 | 256 | 36 | 340 | 640 |
+| 10,000 | 1,250 | 15 | 300 | 400 |
+| 1,000,000 | 4,096 | 192 | 1,000 | 3,600 |
+| 1,000,000 | 125,000 | 21 | 730 | 1,400 |
+
+## What's proved
+- The size that `Layout.choose` reports for its layout is never more than the workspace's.
+- While you read on, each index that's found comes strictly after the one before, by key and then by stored order (reversed if the bookmark was turned). So no item is repeated or out of order, even across a resume. This is proved of the step that `next_index` and `read_from` share, for integer and text keys.
+- A bookmark comes back unchanged from its number.
+- A program that starts, seeks, resumes and reads, with an integer key and a `Str` key, never allocates (test/no_heap.stet).
+
+The compiler rules out writing to the table, which is only lent for reading.
+
+## What's only tested
+- That no item is skipped, that `seek` and `turned` land in the right place, and that a resumed listing has all the items that were left. These are compared with a stable sort, on generated tables and series of calls, and on up to a million items.
+- That the matches really stay inside the size that the layout reports.
+- The limits on reads, and that more workspace never raises `max_reads_per_item()`.
+
+Some indexes and sums are checked at run time, including those into the workspace. It isn't proved that those checks never fail, or that every call ends.
