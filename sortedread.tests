@@ -1,3 +1,5 @@
+import random
+
 data Part { name: Text, shelf: u8 }
 
 const parts: List<Part> = [
@@ -224,5 +226,82 @@ test "resuming after the same item in the other direction" (table: ShortTable) {
     while (try backward.next_index()) != last {}
     reader.resume(backward.bookmark())
     expect rest(reader) == rest(backward)
+  }
+}
+
+// Generated tables are short, and the fastest paths only run on long ones.
+type Shape = shuffled | few_keys | pairs | all_equal | rising | falling
+
+// The names have several lengths, and some start with others.
+fn long_table(shape: Shape, size: Size, seed: Int) -> List<Part> {
+  var rng = random.new(seed)
+  List.filled_by(size, i => {
+    number = match shape {
+      :shuffled => rng.below(1 << 20)
+      :few_keys => rng.below(16)
+      :pairs => rng.below(size / 2)
+      :all_equal => 7
+      :rising => 10_000 + i
+      :falling => 90_000 - i
+    }
+
+    Part { name: "{number}{" spare".repeat(number % 4)}", shelf: u8(number / 4 % 256) }
+  })
+}
+
+// Reads pages from a start, from keys and from bookmarks, beside a stable sort.
+fn expect_pages<K: Ordered + Key + Copy, n>(
+  table: [Part],
+  take key_of: fn(Part) -> K,
+  workspace: [u8; n],
+  seed: Int,
+) {
+  var rng = random.new(seed), order = List.filled_by(table.size, i => i)
+  var is_forward = rng.below(2) == 0, passed = 0
+  order.sort_with((a, b) => {
+    if is_forward {
+      key_of(table[a]) < key_of(table[b])
+    } else {
+      key_of(table[b]) < key_of(table[a])
+    }
+  })
+
+  var reader = Reader(table, key_of, workspace, if is_forward { :forward } else { :backward })
+  for _ in 0..10 {
+    for _ in 0..rng.below(24) {
+      expect reader.next_index() == order.get(passed)
+      passed = min(passed + 1, table.size)
+    }
+
+    match rng.below(4) {
+      0 => {
+        saved = reader.bookmark().to_u64()
+        reader = Reader(table, key_of, workspace)
+        reader.resume(Bookmark.from_u64(saved) else panic("it was just saved"))
+      }
+      1 => {
+        reader.resume(reader.bookmark().turned())
+        order.reverse()
+        (is_forward, passed) = (not is_forward, table.size - passed)
+      }
+      else => {
+        // Half of the keys are from near the end, where there's less than a page left.
+        rank = table.size - 1 - rng.below(if rng.below(2) == 0 { 12 } else { table.size })
+        key = key_of(table[order[rank]])
+        reader.seek(key)
+        passed = order.find_where(i => key_of(table[i]) == key) else panic("the key is there")
+      }
+    }
+  }
+}
+
+test "pages of a long table agree with a stable sort" (shape: Shape, extra: u8, seed: u16) {
+  set_time_limit(120s)
+  table = long_table(shape, 500 + Int(extra), seed)
+  match seed % 4 {
+    0 => expect_pages(table, name_of, [extra; 16], seed)
+    1 => expect_pages(table, shelf_of, [extra; 11], seed)
+    2 => expect_pages(table, shelf_and_name, [extra; 64], seed)
+    else => expect_pages(table, shelf_of, [extra; 256], seed)
   }
 }
