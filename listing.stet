@@ -2,7 +2,8 @@
 
 import ./bookmark { Bookmark, Direction }
 import ./layout { Layout }
-import ./tournament { Keys }
+import ./search { Item, Keys, is_between }
+import ./tournament
 
 // The bookmark names an item past the end of the table, so it's damaged or from another table.
 pub data OutsideTable {}
@@ -24,11 +25,33 @@ fn View.mirror(self, at: Int) -> Int {
 
 View<T, K: Ordered + Copy> is Keys {
   fn size(self) -> Size { @source.table.size }
+  fn is_backward(self) -> Bool { @direction == :backward }
+  inline fn key(self, position: Int) -> K { @source.key_of(@source.table[@mirror(position)]) }
 
-  fn key(self, position: Int) -> K { @source.key_of(@source.table[@mirror(position)]) }
+  inline fn find(self, start: Int, end: Int, low: K, high: K) -> Item<K>? {
+    var next = start
+    if not @is_turned {
+      // Most of the time goes here, and the compiler doesn't unroll a loop that compares text.
+      while next < end - 3 {
+        rows = @source.table[next..next + 4]
+        a = @source.key_of(rows[0])
+        if is_between(low, a, high) { return Item { position: next, key: a } }
+        b = @source.key_of(rows[1])
+        if is_between(low, b, high) { return Item { position: next + 1, key: b } }
+        c = @source.key_of(rows[2])
+        if is_between(low, c, high) { return Item { position: next + 2, key: c } }
+        d = @source.key_of(rows[3])
+        if is_between(low, d, high) { return Item { position: next + 3, key: d } }
+        next += 4
+      }
+    }
 
-  fn is_before(self, a: K, b: K) -> Bool {
-    if @direction == :forward { a < b } else { b < a }
+    for position in next..end {
+      key = @key(position)
+      if is_between(low, key, high) { return Item { position, key } }
+    }
+
+    none
   }
 }
 
@@ -60,7 +83,7 @@ pub fn Listing.resume(edit self, bookmark: Bookmark) fails OutsideTable {
 
 pub fn Listing.seek(edit self, key: K) {
   view = View { source: @source, direction: @bookmark.direction, is_turned: @bookmark.is_turned }
-  found = tournament.first_from(view, key)
+  found = search.first_from(view, key)
   @bookmark.gap = if found is some(position) { :before(view.mirror(position)) } else { :end }
   @is_built = false
 }
@@ -73,11 +96,13 @@ pub fn Listing.next(edit self, edit workspace: [u8]) -> Size? {
 
   // Each item is strictly after the one before it, so none is repeated. This holds whatever is in
   // the workspace.
-  claim if old @bookmark.gap is :after(last) and result is some(index) { @is_in_order(last, index) }
+  tested claim if old @bookmark.gap is :after(last) and result is some(index) {
+    @is_in_order(last, index)
+  }
 
   view = View { source: @source, direction: @bookmark.direction, is_turned: @bookmark.is_turned }
   found = match @bookmark.gap {
-    :start => tournament.build(view, @layout, edit workspace, none)
+    :start => search.first(view)
     :after(last) if @is_built =>
       tournament.advance(view, @layout, edit workspace, view.mirror(last))
     :after(last) => tournament.build(view, @layout, edit workspace, view.mirror(last))
@@ -86,7 +111,7 @@ pub fn Listing.next(edit self, edit workspace: [u8]) -> Size? {
   }
 
   next = found.map(position => Size(view.mirror(position)))
-  @is_built = @bookmark.gap is not :before(_)
+  @is_built = @bookmark.gap is :after(_)
   @bookmark.gap = if next is some(index) { :after(index) } else { :end }
   next
 }

@@ -1,4 +1,5 @@
 import random
+import ./search { first, is_between }
 
 // Counts each key that's read.
 port Meter {
@@ -25,7 +26,16 @@ Numbers is Keys {
     @values[position]
   }
 
-  fn is_before(self, a: Int, b: Int) -> Bool { a < b }
+  fn is_backward(self) -> Bool { false }
+
+  fn find(self, start: Int, end: Int, low: Int, high: Int) -> Item<Int>? {
+    for position in start..end {
+      key = @key(position)
+      if is_between(low, key, high) { return Item { position, key } }
+    }
+
+    none
+  }
 }
 
 // Lists the table from a rank to its end, and compares that with a stable sort. Also holds each
@@ -35,11 +45,13 @@ fn expect_sorted(values: [Int], workspace_bytes: Size, rank: Size, junk: u8) {
   keys = Numbers { values }
   layout = Layout.choose(values.size, workspace_bytes)
   var workspace = List.filled(layout.bytes(), junk)
-  last: Size? = if rank > 0 { expected[rank - 1] } else { none }
+  expect first(keys) == expected.first() and Meter.take_total() <= values.size
+  if values.is_empty() { return }
 
-  var winner = build(keys, layout, edit workspace, last)
+  passed = max(rank, 1)
+  var winner = build(keys, layout, edit workspace, expected[passed - 1])
   expect Meter.take_total() <= 2 * values.size
-  for position in expected[rank..] {
+  for position in expected[passed..] {
     expect winner == position
     winner = advance(keys, layout, edit workspace, position)
     expect Meter.take_total() <= layout.max_reads_per_item()
@@ -87,9 +99,9 @@ test "a run of ties isn't rescanned" {
   keys = Numbers { values }
   layout = Layout.choose(1000, 0)
   var workspace = [u8(0); 0]
-  expect build(keys, layout, edit workspace, none) == 0
+  expect build(keys, layout, edit workspace, 0) == 1
   _ = Meter.take_total()
-  for position in 0..999 {
+  for position in 1..999 {
     expect advance(keys, layout, edit workspace, position) == position + 1
     expect Meter.take_total() == 2
   }

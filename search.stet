@@ -1,0 +1,170 @@
+// Searches ranges of a table for the item that follows a given one.
+//
+// Items are known here by their positions, and are ordered by key and then by position. An item is
+// pending if it comes after the last one that was yielded, and a range's candidate is its first
+// pending item. So nothing has to record which items have been yielded.
+
+import hint
+
+// The keys to be sorted. They mustn't change between calls that share a workspace.
+pub trait Keys {
+  type Key: Ordered + Copy
+  size(self) -> Size
+
+  // Whether larger keys come first.
+  is_backward(self) -> Bool
+
+  key(self, position: Int) -> Self.Key
+    require 0 <= position < @size()
+
+  // Returns the item with the lowest position in a range whose key is from `low` to `high`. It
+  // reads no item twice, and none past that one.
+  find(self, start: Int, end: Int, low: Self.Key, high: Self.Key) -> Item<Self.Key>?
+    from self
+    require 0 <= start <= end <= @size()
+}
+
+pub data Item<K> { position: Int, key: K }
+
+// A range's candidate. If it has none, this is any position in the range, with any key.
+pub data Entrant<K> { position: Int, key: K, is_pending: Bool }
+
+pub inline fn item_at<S: Keys>(keys: S, position: Int) -> Item<S.Key> {
+  Item { position, key: keys.key(position) }
+}
+
+inline fn entrant<K>(take item: Item<K>) -> Entrant<K> {
+  Item { position, key } = take item
+  Entrant { position, key, is_pending: true }
+}
+
+pub inline fn nobody<K: Copy>(position: Int, last: Item<K>) -> Entrant<K> {
+  Entrant { position, key: last.key, is_pending: false }
+}
+
+pub inline fn Entrant.found(self) -> Size? {
+  if @is_pending { Size(@position) } else { none }
+}
+
+// Returns the first position of all.
+pub fn first<S: Keys>(keys: S) -> Size? {
+  if keys.size() == 0 { return none }
+  var best = item_at(keys, 0)
+  for position in 1..keys.size() {
+    item = item_at(keys, position)
+    if beats(keys, item.key, best.key, wins_ties: false) {
+      hint.cold_path()
+      best = item
+    }
+  }
+
+  Size(best.position)
+}
+
+// Returns the first position whose key doesn't come before `key`. It reads no item twice.
+pub fn first_from<S: Keys>(keys: S, key: S.Key) -> Size? {
+  // This comes before every item that ties with it.
+  bound = Item { position: -1, key }
+  scan(keys, 0, keys.size(), bound, nobody(0, bound)).found()
+}
+
+// Returns the candidate of a range of positions, or `to_beat` if that comes first. It reads no item
+// twice.
+pub fn scan<S: Keys>(
+  keys: S,
+  start: Int,
+  end: Int,
+  last: Item<S.Key>,
+  take to_beat: Entrant<S.Key>,
+) -> Entrant<S.Key> {
+  from keys, last, to_beat
+
+  hint.no_inline()
+  var best = to_beat, next = start
+  if not best.is_pending {
+    item = lowest_pending(keys, start, end, last) else return best
+    (best, next) = (entrant(item), item.position + 1)
+    if ties_with(keys, best, last) { return best }
+  }
+
+  // Few items have keys from the last one's to the best one's, and nearly all of those win.
+  loop {
+    low = if keys.is_backward() { best.key } else { last.key }
+    high = if keys.is_backward() { last.key } else { best.key }
+    item = keys.find(next, end, low, high) else return best
+    next = item.position + 1
+    if low < item.key and item.key < high {
+      best = entrant(item)
+    } else if item.key == last.key {
+      if last.position < item.position and (item.position < best.position or item.key != best.key) {
+        return entrant(item)
+      }
+    } else if item.position < best.position {
+      best = entrant(item)
+    }
+  }
+}
+
+// Returns the pending item with the lowest position in a range.
+inline fn lowest_pending<S: Keys>(
+  keys: S,
+  start: Int,
+  end: Int,
+  last: Item<S.Key>,
+) -> Item<S.Key>? {
+  from keys
+
+  for position in start..end {
+    item = item_at(keys, position)
+    if follows(keys, item, last) { return item }
+  }
+
+  none
+}
+
+// Returns the rival if it's pending and comes first, or else `best`. Either is as likely to win, so
+// this is written to need no branch.
+pub inline fn play<S: Keys>(
+  keys: S,
+  last: Item<S.Key>,
+  take best: Entrant<S.Key>,
+  take rival: Item<S.Key>,
+) -> Entrant<S.Key> {
+  is_first = beats(keys, rival.key, best.key, wins_ties: rival.position < best.position)
+  is_upset = follows(keys, rival, last) & (is_first | (not best.is_pending))
+  Entrant {
+    position: if is_upset { rival.position } else { best.position },
+    key: if is_upset { rival.key } else { best.key },
+    is_pending: is_upset | best.is_pending,
+  }
+}
+
+pub inline fn follows<S: Keys>(keys: S, item: Item<S.Key>, last: Item<S.Key>) -> Bool {
+  beats(keys, last.key, item.key, wins_ties: last.position < item.position)
+}
+
+// A pending item that has the last one's key can't be beaten by any item at a higher position.
+pub inline fn ties_with<S: Keys>(keys: S, best: Entrant<S.Key>, last: Item<S.Key>) -> Bool {
+  best.is_pending and beats(keys, best.key, last.key, wins_ties: true)
+}
+
+// Whether key a comes before b. It settles ties too, with one comparison of keys and no branch.
+pub inline fn beats<S: Keys>(keys: S, a: S.Key, b: S.Key, wins_ties: Bool) -> Bool {
+  is_swapped = wins_ties != keys.is_backward()
+  left = if is_swapped { b } else { a }
+  right = if is_swapped { a } else { b }
+  (left < right) != wins_ties
+}
+
+// Each half is hard to predict, but it's rare for both to hold, so they share a branch.
+pub inline fn is_between<K: Ordered>(low: K, key: K, high: K) -> Bool {
+  Int(key < low) + Int(high < key) == 0
+}
+
+// The order of the listing, without the trick in `beats`.
+pub spec fn comes_after<S: Keys>(keys: S, earlier: Int, later: Int) -> Bool {
+  if not (0 <= earlier < keys.size() and 0 <= later < keys.size()) { return false }
+  a = keys.key(earlier)
+  b = keys.key(later)
+  if a == b { earlier < later } else if keys.is_backward() { a > b } else { a < b }
+}
