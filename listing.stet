@@ -2,7 +2,8 @@
 
 import ./bookmark { Bookmark, Direction }
 import ./layout { Layout }
-import ./search { Item, Keys, is_between }
+import ./search { Item, Keys, is_between, item_at }
+import ./shortlist { Shortlist }
 import ./tournament
 
 // The bookmark names an item past the end of the table, so it's damaged or from another table.
@@ -55,11 +56,14 @@ View<T, K: Ordered + Copy> is Keys {
   }
 }
 
+// What the workspace holds about the items that follow the one that the bookmark names.
+type Contents = nothing | shortlist(Shortlist) | tournament
+
 pub type Listing<T, K: Ordered + Key + Copy> {
   source: Source<T, K>,
   pub readonly layout: Layout,
   pub readonly bookmark: Bookmark,
-  is_built: Bool = false,  // Whether the workspace holds a tournament that the last item won.
+  contents: Contents = :nothing,
 }
 
 pub fn Listing.new(
@@ -77,15 +81,23 @@ pub fn Listing.new(
 
 pub fn Listing.resume(edit self, bookmark: Bookmark) fails OutsideTable {
   if not bookmark.is_within(@source.table.size) { fail OutsideTable {} }
-  if bookmark != @bookmark { @is_built = false }
+  if bookmark != @bookmark { @contents = :nothing }
   @bookmark = bookmark
 }
 
-pub fn Listing.seek(edit self, key: K) {
+pub fn Listing.seek(edit self, edit workspace: [u8], key: K) {
   view = View { source: @source, direction: @bookmark.direction, is_turned: @bookmark.is_turned }
-  found = search.first_from(view, key)
+
+  // This comes before every item that ties with it.
+  bound = Item { position: -1, key }
+  @contents = draw_up(view, @layout, edit workspace, bound)
+  found = if edit @contents is :shortlist(list) {
+    list.pop(view, workspace, bound)
+  } else {
+    search.first_after(view, bound)
+  }
+
   @bookmark.gap = if found is some(position) { :before(view.mirror(position)) } else { :end }
-  @is_built = false
 }
 
 // Returns the next item's index. Nothing else may change the workspace between calls.
@@ -103,17 +115,42 @@ pub fn Listing.next(edit self, edit workspace: [u8]) -> Size? {
   view = View { source: @source, direction: @bookmark.direction, is_turned: @bookmark.is_turned }
   found = match @bookmark.gap {
     :start => search.first(view)
-    :after(last) if @is_built =>
-      tournament.advance(view, @layout, edit workspace, view.mirror(last))
-    :after(last) => tournament.build(view, @layout, edit workspace, view.mirror(last))
+    :after(last) => follow(view, @layout, edit @contents, edit workspace, view.mirror(last))
     :before(index) => view.mirror(index)
     :end => none
   }
 
   next = found.map(position => Size(view.mirror(position)))
-  @is_built = @bookmark.gap is :after(_)
   @bookmark.gap = if next is some(index) { :after(index) } else { :end }
   next
+}
+
+// Returns the position that follows `last`.
+inline fn follow<S: Keys>(
+  keys: S,
+  layout: Layout,
+  edit contents: Contents,
+  edit workspace: [u8],
+  last: Size,
+) -> Size? {
+  if contents is :tournament {
+    return tournament.advance(keys, layout, edit workspace, last)
+  }
+
+  bound = item_at(keys, last)
+  if contents is :nothing { contents = draw_up(keys, layout, edit workspace, bound) }
+  if edit contents is :shortlist(list) and list.pop(keys, workspace, bound) is some(next) {
+    return next
+  }
+
+  contents = :tournament
+  tournament.build(keys, layout, edit workspace, last)
+}
+
+// Puts a shortlist in the workspace, if that pays. It takes no more room than the tournament would.
+fn draw_up<S: Keys>(keys: S, layout: Layout, edit workspace: [u8], last: Item<S.Key>) -> Contents {
+  if not shortlist.is_worthwhile(keys.size(), layout.bytes()) { return :nothing }
+  :shortlist(shortlist.fill(keys, edit workspace, last) else return :nothing)
 }
 
 // Whether two items of the table may be yielded in this order.

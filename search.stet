@@ -61,11 +61,9 @@ pub fn first<S: Keys>(keys: S) -> Size? {
   Size(best.position)
 }
 
-// Returns the first position whose key doesn't come before `key`. It reads no item twice.
-pub fn first_from<S: Keys>(keys: S, key: S.Key) -> Size? {
-  // This comes before every item that ties with it.
-  bound = Item { position: -1, key }
-  scan(keys, 0, keys.size(), bound, nobody(0, bound)).found()
+// Returns the position that follows `last`, without a workspace.
+pub fn first_after<S: Keys>(keys: S, last: Item<S.Key>) -> Size? {
+  scan(keys, 0, keys.size(), last, nobody(0, last)).found()
 }
 
 // Returns the candidate of a range of positions, or `to_beat` if that comes first. It reads no item
@@ -89,10 +87,10 @@ pub fn scan<S: Keys>(
 
   // Few items have keys from the last one's to the best one's, and nearly all of those win.
   loop {
+    item = find_between(keys, next, end, last.key, best.key) else return best
+    next = item.position + 1
     low = if keys.is_backward() { best.key } else { last.key }
     high = if keys.is_backward() { last.key } else { best.key }
-    item = keys.find(next, end, low, high) else return best
-    next = item.position + 1
     if low < item.key and item.key < high {
       best = entrant(item)
     } else if item.key == last.key {
@@ -103,6 +101,22 @@ pub fn scan<S: Keys>(
       best = entrant(item)
     }
   }
+}
+
+// Returns the item with the lowest position in a range whose key is from `from_key` to `to_key`, in
+// the order of the listing.
+pub inline fn find_between<S: Keys>(
+  keys: S,
+  start: Int,
+  end: Int,
+  from_key: S.Key,
+  to_key: S.Key,
+) -> Item<S.Key>? {
+  from keys
+
+  low = if keys.is_backward() { to_key } else { from_key }
+  high = if keys.is_backward() { from_key } else { to_key }
+  keys.find(start, end, low, high)
 }
 
 // Returns the pending item with the lowest position in a range.

@@ -48,7 +48,7 @@ pub Reader<T, K, n> is Iterator {
 
 // Moves to the first item that has this key, or to where it would be. Going forward, what's left is
 // then every item whose key is at least this, and going backward, at most this.
-pub fn Reader.seek(edit self, key: K) { @listing.seek(key) }
+pub fn Reader.seek(edit self, key: K) { @listing.seek(edit @workspace, key) }
 
 // The place just before the next item, and the direction.
 pub fn Reader.bookmark(self) -> Bookmark { @listing.bookmark }

@@ -305,3 +305,15 @@ test "pages of a long table agree with a stable sort" (shape: Shape, extra: u8, 
     else => expect_pages(table, shelf_of, [extra; 256], seed)
   }
 }
+
+test "a long table's pages stay inside the layout's bytes" {
+  table = long_table(:shuffled, 300, 1)
+  bytes = each(0, 10, 11, 12, 40, 200)
+  var scratch = List.filled(bytes, u8(0xa5)), rows = 0
+  _ = read_from(table, name_of, edit scratch, Bookmark.start(), (_, _) => {
+    rows += 1
+    rows < 20
+  })
+
+  expect scratch[Layout.choose(table.size, bytes).bytes()..].all(byte => byte == 0xa5)
+}

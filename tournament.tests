@@ -1,42 +1,7 @@
-import random
-import ./search { first, is_between }
-
-// Counts each key that's read.
-port Meter {
-  count()
-  take_total() -> Int
-}
-
-type Reads { total: Int = 0 }
-
-Reads is Meter {
-  fn count(edit self) { @total += 1 }
-  fn take_total(edit self) -> Int { replace(edit @total, 0) }
-}
+import ./metered { Meter, Numbers, Reads, Shape, table_of }
+import ./search { first }
 
 with Meter = Reads {}
-
-type Numbers { values: [Int] }
-
-Numbers is Keys {
-  fn size(self) -> Size { @values.size }
-
-  fn key(self, position: Int) -> Int {
-    Meter.count()
-    @values[position]
-  }
-
-  fn is_backward(self) -> Bool { false }
-
-  fn find(self, start: Int, end: Int, low: Int, high: Int) -> Item<Int>? {
-    for position in start..end {
-      key = @key(position)
-      if is_between(low, key, high) { return Item { position, key } }
-    }
-
-    none
-  }
-}
 
 // Lists the table from a rank to its end, and compares that with a stable sort. Also holds each
 // step to its limit on reads.
@@ -71,20 +36,6 @@ test "every table of up to six items with three keys" {
       for bytes in 0..=1 { expect_sorted(values, bytes, code % (size + 1), 0xff) }
     }
   }
-}
-
-type Shape = shuffled | few_keys | all_equal | rising | falling | zigzag
-
-fn table_of(shape: Shape, size: Size) -> List<Int> {
-  var rng = random.new(size)
-  List.filled_by(size, i => match shape {
-    :shuffled => rng.below(1000)
-    :few_keys => rng.below(4)
-    :all_equal => 7
-    :rising => i
-    :falling => -i
-    :zigzag => if i % 2 == 0 { i } else { -i }
-  })
 }
 
 // Generated tables are too short to have many levels, or parts of more than one item.

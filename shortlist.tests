@@ -1,0 +1,62 @@
+import ./metered { Meter, Numbers, Reads, Shape, table_of }
+
+with Meter = Reads {}
+
+// Returns all that a shortlist has after an item, and holds it to its limits on reads.
+fn listed_after(values: [Int], position: Size, junk: u8) -> List<Int>? {
+  keys = Numbers { values }
+  width = slot_width(values.size)
+  var workspace = List.filled((capacity * width).ceil_div(8), junk)
+  var last = Item { position, key: values[position] }, positions = List<Int>()
+  filled = fill(keys, edit workspace, last)
+  expect Meter.take_total() <= values.size + 2 * capacity * capacity * width
+
+  var list = copy try filled
+  while list.pop(keys, workspace, last) is some(next) {
+    expect Meter.take_total() == 1
+    positions.push(next)
+    last = Item { position: next, key: values[next] }
+  }
+
+  expect Meter.take_total() == 1
+  positions
+}
+
+test "it has the items that a stable sort puts next" (
+  shape: Shape,
+  extra: u8,
+  rank: u16,
+  junk: u8,
+) {
+  values = table_of(shape, 2 + Int(extra))
+  order = List.filled_by(values.size, i => i).sorted_by(i => values[i])
+  passed = 1 + Int(rank) % (values.size - 1)
+  if listed_after(values, order[passed - 1], junk) is some(positions) {
+    expect positions == order[passed..].first_items(capacity)
+  } else {
+    expect shape is :falling | :zigzag
+  }
+}
+
+test "the list after the last item is empty" {
+  expect listed_after(table_of(:rising, 300), 299, 0xff) == []
+}
+
+test "it gives up early on a table that's stored in the opposite order" {
+  values = table_of(:falling, 10_000)
+  var workspace = [u8(0); 16]
+  expect fill(Numbers { values }, edit workspace, Item { position: 9999, key: -9999 }) is none
+  expect Meter.take_total() < 2600
+}
+
+test "a list of ties is found without reading on" {
+  values = table_of(:all_equal, 10_000)
+  var workspace = [u8(0); 16]
+  expect fill(Numbers { values }, edit workspace, Item { position: 5000, key: 7 }) is not none
+  expect Meter.take_total() <= capacity * capacity
+}
+
+test "it's only used where its slots fit" {
+  expect is_worthwhile(16_384, 16) and not is_worthwhile(16_385, 16)
+  expect not is_worthwhile(10_000, 15)
+}
