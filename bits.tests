@@ -1,7 +1,12 @@
+fn stored_and_loaded(edit bytes: [u8], first_bit: Int, width: Width, value: Int) -> Int {
+  as_words(edit bytes, (edit words) => store(edit words, first_bit, width, value))
+  as_words(edit bytes, (edit words) => load(words, first_bit, width))
+}
+
 test "a field that crosses a byte, worked by hand" {
   var bytes = [u8(0xff), 0xff]
-  store(edit bytes, 6, 4, 0b0110)
-  expect bytes == [0b10_111111, 0b111111_01] and load(bytes, 6, 4) == 0b0110
+  expect stored_and_loaded(edit bytes, 6, 4, 0b0110) == 0b0110
+  expect bytes == [0b10_111111, 0b111111_01]
 }
 
 test "every field reads back, and leaves its neighbors alone" {
@@ -18,8 +23,8 @@ test "every field reads back, and leaves its neighbors alone" {
       }
 
       var bytes = copy before
-      store(edit bytes, first_bit, width, value)
-      expect bytes == expected and load(bytes, first_bit, width) == value
+      expect stored_and_loaded(edit bytes, first_bit, width, value) == value
+      expect bytes == expected
     }
   }
 }

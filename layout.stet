@@ -5,6 +5,8 @@
 // level halves the number of matches and the size of a part, so both costs add up to a constant: a
 // bucket takes about 4 bits, and all the parts on a path to the top come to half a bucket.
 
+import ./bits
+
 pub type Layout {
   pub readonly items: Size,
   pub readonly bucket_size: Size,  // The last bucket may be smaller.
@@ -65,16 +67,71 @@ internal fn Layout.width(self, level: Int) -> Int {
   level + min(level + 2, u64(@bucket_size - 1).bit_width())
 }
 
-// Which part of its side a position is in.
-internal inline fn Layout.part_of(self, level: Int, side: Int, position: Int) -> Int {
-  (position - side * @side_size(level)) / @part_size(level)
+internal inline fn Layout.bucket_range(self, bucket: Int) -> (Int, Int) {
+  start = bucket * @bucket_size
+  (start, min(start + @bucket_size, @items))
 }
 
-// Where a part starts and ends. It's empty if it starts past the end of the table.
-internal inline fn Layout.part_range(self, level: Int, side: Int, part: Int) -> (Int, Int) {
-  side_start = side * @side_size(level)
-  start = side_start + part * @part_size(level)
-  (start, min(start + @part_size(level), min(side_start + @side_size(level), @items)))
+// A place on the way up from a bucket to the top. It has what the methods above would give for its
+// level, but steps from each level's numbers to the next, which is cheaper.
+internal data Route {
+  side: Size,  // The bucket's side, counted among all those of this level.
+  last_side: Size,
+  side_size: Int,
+  part_size: Size,
+  width: bits.Width,
+  level_bit: Int,
 }
 
-internal fn Layout.bucket_end(self, bucket: Int) -> Int { min((bucket + 1) * @bucket_size, @items) }
+internal inline fn Layout.route(self, bucket: Size) -> Route {
+  Route {
+    side: bucket,
+    last_side: @buckets - 1,
+    side_size: @side_size(0),
+    part_size: @part_size(0),
+    width: @width(0),
+    level_bit: 0,
+  }
+}
+
+internal inline fn Route.go_up(edit self) {
+  @go_up_exact()
+  @width += Int(@part_size > 1)
+  @part_size -= @part_size >> 1
+}
+
+// This is all that changes once a part is one item.
+internal inline fn Route.go_up_exact(edit self) {
+  @level_bit += ((@last_side + 1) >> 1) * @width
+  @width += 1
+  @side_size += @side_size
+  @side >>= 1
+  @last_side >>= 1
+}
+
+internal inline fn Route.is_at_top(self) -> Bool { @last_side == 0 }
+internal inline fn Route.has_match(self) -> Bool { @side ^ 1 <= @last_side }
+internal inline fn Route.first_bit(self) -> Int { @level_bit + (@side >> 1) * @width }
+internal inline fn Route.rival_start(self) -> Int { (@side ^ 1) * @side_size }
+
+internal inline fn Route.field(self, workspace: [u8]) -> bits.Field {
+  bits.field(workspace, @first_bit(), @width)
+}
+
+// Names the part of this side that has a position. Where a part is one item, that's by the low bits
+// of the position, which mean the same on either side of the match.
+internal inline fn Route.part_of(self, position: Int) -> Int {
+  if @part_size == 1 { return Int(u64(position) & bits.mask(@width)) }
+  (position - @side * @side_size) / @part_size
+}
+
+// Where a part of the other side starts and ends, in a table of so many items.
+internal inline fn Route.rival_range(self, part: Int, items: Size) -> (Int, Int) {
+  start = if @part_size == 1 { @rival_at(part) } else { @rival_start() + part * @part_size }
+  (start, min(start + @part_size, min(@rival_start() + @side_size, items)))
+}
+
+// The position on the other side that has these low bits.
+internal inline fn Route.rival_at(self, low_bits: Int) -> Int {
+  @rival_start() + Int(u64.wrap(low_bits -% @rival_start()) & bits.mask(@width))
+}

@@ -16,16 +16,23 @@ fn expect_sound(layout: Layout, workspace_bytes: Size) {
   expect (layout.buckets - 1) * layout.bucket_size < max(layout.items, 1)
   expect layout.buckets * layout.bucket_size >= layout.items
 
-  var matches = 0, bits = 0
+  var matches = 0, used = 0, route = layout.route(0)
   for level in 0..layout.levels {
     last_part = (layout.side_size(level) - 1) / layout.part_size(level)
     expect last_part < 1 << layout.width(level) and layout.width(level) <= 56
-    expect layout.first_bit(level) == bits
+    expect layout.first_bit(level) == used
     matches += layout.matches(level)
-    bits += layout.matches(level) * layout.width(level)
+    used += layout.matches(level) * layout.width(level)
+
+    // A route's steps keep up with the formulas.
+    expect route.has_match() and route.first_bit() == layout.first_bit(level)
+    expect route.width == layout.width(level) and route.part_size == layout.part_size(level)
+    expect route.side_size == layout.side_size(level)
+    route.go_up()
   }
 
-  expect matches == layout.buckets - 1 and bits <= 8 * workspace_bytes
+  expect route.is_at_top() and route.level_bit == used
+  expect matches == layout.buckets - 1 and used <= 8 * workspace_bytes
 }
 
 test "every match has its own bits in the workspace, and enough of them" (

@@ -103,6 +103,25 @@ pub fn scan<S: Keys>(
   }
 }
 
+// Returns the candidate of a short range, without a branch that depends on the keys.
+pub fn scan_short<S: Keys>(keys: S, start: Int, end: Int, last: Item<S.Key>) -> Entrant<S.Key> {
+  from keys, last
+  require 0 <= start < end <= keys.size()
+
+  hint.no_inline()
+
+  // The last item has been read already.
+  skipped = if start <= last.position < end { last.position } else { end }
+  var best = nobody(start, last)
+  for at in start..end - Int(skipped < end) {
+    item = item_at(keys, at + Int(at >= skipped))
+    is_first = beats(keys, item.key, best.key, wins_ties: false)
+    best = choose(follows(keys, item, last) & (is_first | (not best.is_pending)), item, best)
+  }
+
+  best
+}
+
 // Returns the item with the lowest position in a range whose key is from `from_key` to `to_key`, in
 // the order of the listing.
 pub inline fn find_between<S: Keys>(
@@ -145,7 +164,10 @@ pub inline fn play<S: Keys>(
   take rival: Item<S.Key>,
 ) -> Entrant<S.Key> {
   is_first = beats(keys, rival.key, best.key, wins_ties: rival.position < best.position)
-  is_upset = follows(keys, rival, last) & (is_first | (not best.is_pending))
+  choose(follows(keys, rival, last) & (is_first | (not best.is_pending)), rival, best)
+}
+
+inline fn choose<K>(is_upset: Bool, take rival: Item<K>, take best: Entrant<K>) -> Entrant<K> {
   Entrant {
     position: if is_upset { rival.position } else { best.position },
     key: if is_upset { rival.key } else { best.key },

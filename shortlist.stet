@@ -11,7 +11,7 @@ import ./search { Item, Keys, find_between, follows, item_at }
 // whether there's another page.
 pub const capacity = 9
 
-// A shorter table's tournament is as quick to build.
+// A shorter table's tournament is as quick to build. This also makes the slots fill a word.
 const min_items = 256
 
 // The slots' numbers in order of their items, at four bits each, with the first lowest. Slot 0
@@ -25,6 +25,8 @@ pub fn is_worthwhile(items: Size, workspace_bytes: Int) -> Bool {
 // Lists the items that follow `last`. Returns none if the table's order makes that slow, as when
 // it's stored in the opposite order to the listing's.
 pub fn fill<S: Keys>(keys: S, edit workspace: [u8], last: Item<S.Key>) -> Shortlist? {
+  require workspace.size >= 8
+
   var list = Shortlist {}, count = 0, worst = copy last
 
   // A table in no particular order takes about a third of these.

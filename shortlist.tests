@@ -6,7 +6,7 @@ with Meter = Reads {}
 fn listed_after(values: [Int], position: Size, junk: u8) -> List<Int>? {
   keys = Numbers { values }
   width = slot_width(values.size)
-  var workspace = List.filled((capacity * width).ceil_div(8), junk)
+  var workspace = List.filled(max((capacity * width).ceil_div(8), 8), junk)
   var last = Item { position, key: values[position] }, positions = List<Int>()
   filled = fill(keys, edit workspace, last)
   expect Meter.take_total() <= values.size + 2 * capacity * capacity * width

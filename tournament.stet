@@ -4,89 +4,171 @@
 // side lost, since a match is only replayed after its winner has been yielded, and the loser is on
 // the other side from that. If the loser has no pending items, any of its parts will do, as a scan
 // of it finds nothing.
+//
+// The loops here are kept in small functions. In a large one their values don't fit in registers,
+// and the compiler then turns choices into branches, which can't be predicted.
 
+import hint
 import ./bits
-import ./layout { Layout }
-import ./search { Entrant, Item, Keys, comes_after, item_at, nobody, play, scan, ties_with }
+import ./layout { Layout, Route }
+import ./search {
+  Entrant, Item, Keys, comes_after, item_at, nobody, play, scan, scan_short, ties_with,
+}
+
+// A bucket of up to this many items is quickest to scan without branches.
+const short_bucket = 32
 
 // Plays every match, and returns the position that follows `last`. It doesn't matter what the
 // workspace holds.
 pub fn build<S: Keys>(keys: S, layout: Layout, edit workspace: [u8], last: Size) -> Size? {
   tested claim if result is some(next) { comes_after(keys, last, next) }
 
-  bound = item_at(keys, last)
-  var bucket = 0
-  loop {
-    // A bucket's candidate goes up until it meets a side that's still to be scanned, and waits in
-    // that match's own bits. So the winners of finished sides need no stack.
-    is_final = bucket == layout.buckets - 1
-    level = if is_final { layout.levels } else { (~u64(bucket)).trailing_zeros() }
-    start = bucket * layout.bucket_size
-    candidate = scan(keys, start, layout.bucket_end(bucket), bound, nobody(start, bound))
-    winner = climb(keys, layout, edit workspace, bound, bucket, level, candidate)
-    if is_final { return winner.found() }
-
-    side = bucket >> level
-    first_bit = layout.first_bit(level) + side / 2 * layout.width(level)
-    part = layout.part_of(level, side, winner.position)
-    bits.store(edit workspace, first_bit, layout.width(level), part)
-    bucket += 1
-  }
+  bits.as_words(edit workspace, (edit words) => play_all(keys, layout, edit words, last))
 }
 
 // Returns the position that follows `winner`, which has to be what the previous call returned for
 // this workspace.
-pub fn advance<S: Keys>(keys: S, layout: Layout, edit workspace: [u8], winner: Size) -> Size? {
-  tested claim if result is some(next) { comes_after(keys, winner, next) }
-
-  last = item_at(keys, winner)
-  bucket = winner / layout.bucket_size
-  later = scan(keys, winner + 1, layout.bucket_end(bucket), last, nobody(winner, last))
-
-  // A tie from the same bucket wins every match that the last item did.
-  if ties_with(keys, later, last) { return later.found() }
-
-  candidate = scan(keys, bucket * layout.bucket_size, winner, last, later)
-  climb(keys, layout, edit workspace, last, bucket, layout.levels, candidate).found()
-}
-
-// Plays a bucket's candidate in the matches above it, for so many levels. Returns the winner.
-inline fn climb<S: Keys>(
+pub inline fn advance<S: Keys>(
   keys: S,
   layout: Layout,
   edit workspace: [u8],
+  winner: Size,
+) -> Size? {
+  tested claim if result is some(next) { comes_after(keys, winner, next) }
+
+  bits.as_words(edit workspace, (edit words) => replace_winner(keys, layout, edit words, winner))
+}
+
+fn play_all<S: Keys>(keys: S, layout: Layout, edit workspace: [u8], after: Size) -> Size? {
+  hint.no_inline()
+  last = item_at(keys, after)
+  var bucket = 0
+  loop {
+    (start, end) = layout.bucket_range(bucket)
+    var best = if layout.bucket_size <= short_bucket {
+      scan_short(keys, start, end, last)
+    } else {
+      scan(keys, start, end, last, nobody(start, last))
+    }
+
+    // A bucket's candidate goes up until it meets a side that's still to be scanned, and waits in
+    // that match's own bits. So the winners of finished sides need no stack.
+    var route = layout.route(bucket)
+    while route.side & 1 == 1 or not route.has_match() {
+      if route.is_at_top() { return best.found() }
+      if route.has_match() { best = replay(keys, edit workspace, route, last, best) }
+      route.go_up()
+    }
+
+    bits.store(edit workspace, route.first_bit(), route.width, route.part_of(best.position))
+    bucket += 1
+  }
+}
+
+fn replace_winner<S: Keys>(keys: S, layout: Layout, edit workspace: [u8], winner: Size) -> Size? {
+  hint.no_inline()
+  last = item_at(keys, winner)
+  bucket = winner / layout.bucket_size
+  (start, end) = layout.bucket_range(bucket)
+  is_short = layout.bucket_size <= short_bucket
+  var best = if is_short {
+    scan_short(keys, start, end, last)
+  } else {
+    scan(keys, winner + 1, end, last, nobody(winner, last))
+  }
+
+  // A tie from the same bucket wins every match that the last item did.
+  if ties_with(keys, best, last) { return best.found() }
+  if not is_short { best = scan(keys, start, winner, last, best) }
+
+  var route = layout.route(bucket)
+  while route.part_size > 1 and not route.is_at_top() {
+    if route.has_match() { best = replay(keys, edit workspace, route, last, best) }
+    route.go_up()
+  }
+
+  // From here up, a part is one item. The matches near the top share bytes, and reading one just
+  // after writing another would stall the processor, so several are read before any is written.
+  while not route.is_at_top() {
+    var batch = [Match { field: bits.Field {}, position: 0 }; batch_size]
+    count = read_matches(workspace, edit route, edit batch)
+    best = play_matches(keys, edit batch[..count], last, best)
+    write_matches(edit workspace, batch[..count])
+  }
+
+  best.found()
+}
+
+// Plays a side's candidate against the other side's, and returns the winner.
+inline fn replay<S: Keys>(
+  keys: S,
+  edit workspace: [u8],
+  route: Route,
   last: Item<S.Key>,
-  bucket: Int,
-  levels: Int,
   take candidate: Entrant<S.Key>,
 ) -> Entrant<S.Key> {
   from keys, last, candidate
 
-  var best = candidate, next_level_bit = 0
-  for level in 0..levels {
-    side = bucket >> level
-    width = layout.width(level)
-    first_bit = next_level_bit + side / 2 * width
-    next_level_bit += layout.matches(level) * width
-    if side / 2 == layout.matches(level) { continue }
+  challenger = candidate.position
+  field = route.field(workspace)
+  part = field.load(workspace)
+  (start, end) = route.rival_range(part, keys.size())
+  winner = scan(keys, start, end, last, candidate)
+  if winner.position != challenger { field.flip(edit workspace, part ^ route.part_of(challenger)) }
 
-    part = bits.load(workspace, first_bit, width)
-    (start, end) = layout.part_range(level, side ^ 1, part)
-    challenger = best.position
-    best = if layout.part_size(level) == 1 {
-      play(keys, last, best, item_at(keys, start))
-    } else {
-      scan(keys, start, end, last, best)
+  winner
+}
+
+// A match whose parts are single items. `position` is its loser's when it's read. Once it has been
+// played, it's the bits in which the new loser's position differs from that.
+data Match { field: bits.Field, position: Int }
+
+const batch_size = 12
+
+// Goes up the route until the batch is full, and returns how many matches it met.
+simd fn read_matches(workspace: [u8], edit route: Route, edit batch: [Match; batch_size]) -> Size {
+  require workspace.size >= 8
+
+  hint.no_inline()
+  var count: Size = 0, here = copy route
+  while count < batch.size and not here.is_at_top() {
+    if here.has_match() {
+      field = here.field(workspace)
+      batch[count] = Match { field, position: here.rival_at(field.load(workspace)) }
+      count += 1
     }
 
-    offered = layout.part_of(level, side, challenger)
-    bits.store(
-      edit workspace,
-      first_bit,
-      width,
-      if best.position == challenger { part } else { offered },
-    )
+    here.go_up_exact()
+  }
+
+  route = here
+  count
+}
+
+fn play_matches<S: Keys>(
+  keys: S,
+  edit batch: [Match],
+  last: Item<S.Key>,
+  take candidate: Entrant<S.Key>,
+) -> Entrant<S.Key> {
+  from keys, last, candidate
+
+  hint.no_inline()
+  var best = candidate
+  for edit entry in batch {
+    challenger = best.position
+    best = play(keys, last, best, item_at(keys, entry.position))
+
+    // In an upset, the old loser and the challenger change places. Otherwise this is 0.
+    entry.position = challenger ^ best.position
   }
 
   best
+}
+
+simd fn write_matches(edit workspace: [u8], batch: [Match]) {
+  require workspace.size >= 8
+
+  hint.no_inline()
+  for entry in batch { entry.field.flip(edit workspace, entry.position) }
 }
