@@ -4,7 +4,7 @@ import ./bookmark { Bookmark, Direction }
 import ./layout { Layout }
 import ./search { Item, Keys, is_between, item_at }
 import ./shortlist { Shortlist }
-import ./tournament
+import ./tournament { Winner }
 
 // The bookmark names an item past the end of the table, so it's damaged or from another table.
 pub data OutsideTable {}
@@ -57,7 +57,7 @@ View<T, K: Ordered + Copy> is Keys {
 }
 
 // What the workspace holds about the items that follow the one that the bookmark names.
-type Contents = nothing | shortlist(Shortlist) | tournament
+type Contents = nothing | shortlist(Shortlist) | tournament(is_tie: Bool)
 
 pub type Listing<T, K: Ordered + Key + Copy> {
   source: Source<T, K>,
@@ -133,18 +133,21 @@ inline fn follow<S: Keys>(
   edit workspace: [u8],
   last: Size,
 ) -> Size? {
-  if contents is :tournament {
-    return tournament.advance(keys, layout, edit workspace, last)
+  winner = if contents is :tournament(is_tie) {
+    tournament.advance(keys, layout, edit workspace, Winner { position: last, is_tie })
+  } else {
+    bound = item_at(keys, last)
+    if contents is :nothing { contents = draw_up(keys, layout, edit workspace, bound) }
+    if edit contents is :shortlist(list) and list.pop(keys, workspace, bound) is some(next) {
+      return next
+    }
+
+    tournament.build(keys, layout, edit workspace, last)
   }
 
-  bound = item_at(keys, last)
-  if contents is :nothing { contents = draw_up(keys, layout, edit workspace, bound) }
-  if edit contents is :shortlist(list) and list.pop(keys, workspace, bound) is some(next) {
-    return next
-  }
-
-  contents = :tournament
-  tournament.build(keys, layout, edit workspace, last)
+  Winner { position, is_tie } = try winner
+  contents = :tournament(is_tie)
+  position
 }
 
 // Puts a shortlist in the workspace, if that pays. It takes no more room than the tournament would.

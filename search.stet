@@ -122,6 +122,26 @@ pub fn scan_short<S: Keys>(keys: S, start: Int, end: Int, last: Item<S.Key>) -> 
   best
 }
 
+// Returns the candidate of the positions from just after the last item's up to `end`, where a tie
+// with that item is expected soon. Until there is one, no branch depends on the keys.
+pub fn scan_for_tie<S: Keys>(keys: S, end: Int, last: Item<S.Key>) -> Entrant<S.Key> {
+  from keys, last
+  require 0 <= last.position < end <= keys.size()
+
+  hint.no_inline()
+  var best = nobody(last.position, last)
+  near = min(end, last.position + 64)
+  for position in last.position + 1..near {
+    item = item_at(keys, position)
+    if item.key == last.key { return entrant(item) }
+    is_first = beats(keys, item.key, best.key, wins_ties: false)
+    is_pending = beats(keys, last.key, item.key, wins_ties: false)
+    best = choose(is_pending & (is_first | (not best.is_pending)), item, best)
+  }
+
+  if near < end { scan(keys, near, end, last, best) } else { best }
+}
+
 // Returns the item with the lowest position in a range whose key is from `from_key` to `to_key`, in
 // the order of the listing.
 pub inline fn find_between<S: Keys>(

@@ -12,34 +12,39 @@ import hint
 import ./bits
 import ./layout { Layout, Route }
 import ./search {
-  Entrant, Item, Keys, comes_after, item_at, nobody, play, scan, scan_short, ties_with,
+  Entrant, Item, Keys, comes_after, item_at, nobody, play, scan, scan_for_tie, scan_short,
+  ties_with,
 }
 
 // A bucket of up to this many items is quickest to scan without branches.
 const short_bucket = 32
 
-// Plays every match, and returns the position that follows `last`. It doesn't matter what the
-// workspace holds.
-pub fn build<S: Keys>(keys: S, layout: Layout, edit workspace: [u8], last: Size) -> Size? {
-  tested claim if result is some(next) { comes_after(keys, last, next) }
+// A position that won, and whether its key is the same as the last item's. If so, the next item's
+// probably is too.
+pub data Winner { position: Size, is_tie: Bool }
+
+// Plays every match, and returns the item that follows `last`. It doesn't matter what the workspace
+// holds.
+pub fn build<S: Keys>(keys: S, layout: Layout, edit workspace: [u8], last: Size) -> Winner? {
+  tested claim if result is some(next) { comes_after(keys, last, next.position) }
 
   bits.as_words(edit workspace, (edit words) => play_all(keys, layout, edit words, last))
 }
 
-// Returns the position that follows `winner`, which has to be what the previous call returned for
-// this workspace.
+// Returns the item that follows `winner`, which has to be what the previous call returned for this
+// workspace.
 pub inline fn advance<S: Keys>(
   keys: S,
   layout: Layout,
   edit workspace: [u8],
-  winner: Size,
-) -> Size? {
-  tested claim if result is some(next) { comes_after(keys, winner, next) }
+  winner: Winner,
+) -> Winner? {
+  tested claim if result is some(next) { comes_after(keys, winner.position, next.position) }
 
   bits.as_words(edit workspace, (edit words) => replace_winner(keys, layout, edit words, winner))
 }
 
-fn play_all<S: Keys>(keys: S, layout: Layout, edit workspace: [u8], after: Size) -> Size? {
+fn play_all<S: Keys>(keys: S, layout: Layout, edit workspace: [u8], after: Size) -> Winner? {
   hint.no_inline()
   last = item_at(keys, after)
   var bucket = 0
@@ -55,7 +60,7 @@ fn play_all<S: Keys>(keys: S, layout: Layout, edit workspace: [u8], after: Size)
     // that match's own bits. So the winners of finished sides need no stack.
     var route = layout.route(bucket)
     while route.side & 1 == 1 or not route.has_match() {
-      if route.is_at_top() { return best.found() }
+      if route.is_at_top() { return declare(keys, best, last) }
       if route.has_match() { best = replay(keys, edit workspace, route, last, best) }
       route.go_up()
     }
@@ -65,38 +70,53 @@ fn play_all<S: Keys>(keys: S, layout: Layout, edit workspace: [u8], after: Size)
   }
 }
 
-fn replace_winner<S: Keys>(keys: S, layout: Layout, edit workspace: [u8], winner: Size) -> Size? {
+fn replace_winner<S: Keys>(
+  keys: S,
+  layout: Layout,
+  edit workspace: [u8],
+  winner: Winner,
+) -> Winner? {
   hint.no_inline()
-  last = item_at(keys, winner)
-  bucket = winner / layout.bucket_size
+  last = item_at(keys, winner.position)
+  bucket = winner.position / layout.bucket_size
   (start, end) = layout.bucket_range(bucket)
   is_short = layout.bucket_size <= short_bucket
   var best = if is_short {
     scan_short(keys, start, end, last)
+  } else if winner.is_tie {
+    scan_for_tie(keys, end, last)
   } else {
-    scan(keys, winner + 1, end, last, nobody(winner, last))
+    scan(keys, last.position + 1, end, last, nobody(last.position, last))
   }
 
-  // A tie from the same bucket wins every match that the last item did.
-  if ties_with(keys, best, last) { return best.found() }
-  if not is_short { best = scan(keys, start, winner, last, best) }
+  // A tie that has got this far wins all the other matches that the last item did, and against the
+  // same losers. Asking costs a comparison, so it's only done in a run of ties.
+  if winner.is_tie and ties_with(keys, best, last) { return declare(keys, best, last) }
+  if not is_short { best = scan(keys, start, last.position, last, best) }
 
   var route = layout.route(bucket)
   while route.part_size > 1 and not route.is_at_top() {
     if route.has_match() { best = replay(keys, edit workspace, route, last, best) }
+    if winner.is_tie and ties_with(keys, best, last) { return declare(keys, best, last) }
     route.go_up()
   }
 
   // From here up, a part is one item. The matches near the top share bytes, and reading one just
   // after writing another would stall the processor, so several are read before any is written.
+  var batch = [Match { field: bits.Field {}, position: 0 }; max_batch]
+  batch_size = if winner.is_tie { batch_in_ties } else { max_batch }
   while not route.is_at_top() {
-    var batch = [Match { field: bits.Field {}, position: 0 }; batch_size]
-    count = read_matches(workspace, edit route, edit batch)
+    count = read_matches(workspace, edit route, edit batch[..batch_size])
     best = play_matches(keys, edit batch[..count], last, best)
     write_matches(edit workspace, batch[..count])
+    if winner.is_tie and ties_with(keys, best, last) { break }
   }
 
-  best.found()
+  declare(keys, best, last)
+}
+
+inline fn declare<S: Keys>(keys: S, best: Entrant<S.Key>, last: Item<S.Key>) -> Winner? {
+  Winner { position: try best.found(), is_tie: ties_with(keys, best, last) }
 }
 
 // Plays a side's candidate against the other side's, and returns the winner.
@@ -123,10 +143,11 @@ inline fn replay<S: Keys>(
 // played, it's the bits in which the new loser's position differs from that.
 data Match { field: bits.Field, position: Int }
 
-const batch_size = 12
+const max_batch = 12
+const batch_in_ties = 4
 
 // Goes up the route until the batch is full, and returns how many matches it met.
-simd fn read_matches(workspace: [u8], edit route: Route, edit batch: [Match; batch_size]) -> Size {
+simd fn read_matches(workspace: [u8], edit route: Route, edit batch: [Match]) -> Size {
   require workspace.size >= 8
 
   hint.no_inline()

@@ -17,8 +17,8 @@ fn expect_sorted(values: [Int], workspace_bytes: Size, rank: Size, junk: u8) {
   var winner = build(keys, layout, edit workspace, expected[passed - 1])
   expect Meter.take_total() <= 2 * values.size
   for position in expected[passed..] {
-    expect winner == position
-    winner = advance(keys, layout, edit workspace, position)
+    expect winner?.position == position
+    winner = advance(keys, layout, edit workspace, winner else panic("it was just checked"))
     expect Meter.take_total() <= layout.max_reads_per_item()
   }
 
@@ -45,15 +45,30 @@ test "longer tables, with every workspace size that matters" {
   for bytes in 0..=size / 8 + 2 { expect_sorted(values, bytes, bytes % 2 * size / 3, 0xff) }
 }
 
+fn tie_at(position: Size) -> Winner { Winner { position, is_tie: true } }
+
 test "a run of ties isn't rescanned" {
   values = table_of(:all_equal, 1000)
   keys = Numbers { values }
   layout = Layout.choose(1000, 0)
   var workspace = [u8(0); 0]
-  expect build(keys, layout, edit workspace, 0) == 1
+  expect build(keys, layout, edit workspace, 0) == tie_at(1)
   _ = Meter.take_total()
   for position in 1..999 {
-    expect advance(keys, layout, edit workspace, position) == position + 1
+    expect advance(keys, layout, edit workspace, tie_at(position)) == tie_at(position + 1)
     expect Meter.take_total() == 2
+  }
+}
+
+test "a tie from a near bucket doesn't replay the matches at the top" {
+  values = table_of(:all_equal, 4096)
+  keys = Numbers { values }
+  layout = Layout.choose(4096, 512)
+  var workspace = [u8(0); 512]
+  expect build(keys, layout, edit workspace, 0) == tie_at(1) and layout.levels > 2 * batch_in_ties
+  for position in 1..layout.bucket_size << batch_in_ties {
+    _ = Meter.take_total()
+    expect advance(keys, layout, edit workspace, tie_at(position)) == tie_at(position + 1)
+    expect Meter.take_total() <= layout.bucket_size + 2 * batch_in_ties
   }
 }
