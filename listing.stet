@@ -1,8 +1,9 @@
 // The state of one pass through a table, apart from its workspace.
 
+import hint
 import ./bookmark { Bookmark, Direction }
 import ./layout { Layout }
-import ./search { Item, Keys, is_between, item_at }
+import ./search { Item, Keys, Offsets, is_between, is_within, item_at }
 import ./shortlist { Shortlist }
 import ./tournament { Winner }
 
@@ -54,6 +55,48 @@ View<T, K: Ordered + Copy> is Keys {
 
     none
   }
+
+  fn sift(self, start: Int, end: Int, limit: K, is_highest: Bool, edit offsets: Offsets) -> Size {
+    hint.no_inline()
+    var done: Size = 0, count: Size = 0
+    if not @is_turned {
+      rows = @source.table[start..end]
+      done = rows.size - rows.size % 4
+      count = if is_highest {
+        sift_fours(rows, edit offsets, row => @source.key_of(row) <= limit)
+      } else {
+        sift_fours(rows, edit offsets, row => limit <= @source.key_of(row))
+      }
+    }
+
+    for offset in done..end - start {
+      offsets[count] = u8(offset)
+      count += Int(is_within(@key(start + offset), limit, is_highest))
+    }
+
+    count
+  }
+}
+
+// Sifts all the rows but the last few, four at a time.
+inline fn sift_fours<T>(rows: [T], edit offsets: Offsets, is_kept: fn(T) -> Bool) -> Size {
+  require rows.size <= offsets.size
+
+  var count = 0
+  for at in 0..rows.size - 3 by 4 {
+    invariant 0 <= count <= at
+
+    offsets[count] = u8(at)
+    count += Int(is_kept(rows[at]))
+    offsets[count] = u8(at + 1)
+    count += Int(is_kept(rows[at + 1]))
+    offsets[count] = u8(at + 2)
+    count += Int(is_kept(rows[at + 2]))
+    offsets[count] = u8(at + 3)
+    count += Int(is_kept(rows[at + 3]))
+  }
+
+  count
 }
 
 // What the workspace holds about the items that follow the one that the bookmark names.

@@ -1,7 +1,7 @@
 // Tables of numbers that count how often they're read.
 
 import random
-import ./search { Item, Keys, is_between }
+import ./search { Item, Keys, Offsets, is_between, is_within }
 
 // Counts each key that's read.
 pub port Meter {
@@ -35,6 +35,16 @@ pub Numbers is Keys {
     }
 
     none
+  }
+
+  fn sift(self, start: Int, end: Int, limit: Int, is_highest: Bool, edit offsets: Offsets) -> Size {
+    var count = 0
+    for position in start..end {
+      offsets[count] = u8(position - start)
+      count += Int(is_within(@key(position), limit, is_highest))
+    }
+
+    count
   }
 }
 

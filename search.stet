@@ -22,7 +22,16 @@ pub trait Keys {
   find(self, start: Int, end: Int, low: Self.Key, high: Self.Key) -> Item<Self.Key>?
     from self
     require 0 <= start <= end <= @size()
+
+  // Lists the offsets from `start` of the items whose keys aren't beyond a limit, which is a
+  // highest key or a lowest one. Returns how many there are. No branch should depend on the keys.
+  sift(self, start: Int, end: Int, limit: Self.Key, is_highest: Bool, edit offsets: Offsets) -> Size
+    require 0 <= start <= end <= @size(), end - start <= block_size
 }
+
+pub const block_size = 256
+
+pub type Offsets = [u8; block_size]
 
 pub data Item<K> { position: Int, key: K }
 
@@ -87,10 +96,10 @@ pub fn scan<S: Keys>(
 
   // Few items have keys from the last one's to the best one's, and nearly all of those win.
   loop {
-    item = find_between(keys, next, end, last.key, best.key) else return best
-    next = item.position + 1
     low = if keys.is_backward() { best.key } else { last.key }
     high = if keys.is_backward() { last.key } else { best.key }
+    item = keys.find(next, end, low, high) else return best
+    next = item.position + 1
     if low < item.key and item.key < high {
       best = entrant(item)
     } else if item.key == last.key {
@@ -140,22 +149,6 @@ pub fn scan_for_tie<S: Keys>(keys: S, end: Int, last: Item<S.Key>) -> Entrant<S.
   }
 
   if near < end { scan(keys, near, end, last, best) } else { best }
-}
-
-// Returns the item with the lowest position in a range whose key is from `from_key` to `to_key`, in
-// the order of the listing.
-pub inline fn find_between<S: Keys>(
-  keys: S,
-  start: Int,
-  end: Int,
-  from_key: S.Key,
-  to_key: S.Key,
-) -> Item<S.Key>? {
-  from keys
-
-  low = if keys.is_backward() { to_key } else { from_key }
-  high = if keys.is_backward() { from_key } else { to_key }
-  keys.find(start, end, low, high)
 }
 
 // Returns the pending item with the lowest position in a range.
@@ -215,6 +208,10 @@ pub inline fn beats<S: Keys>(keys: S, a: S.Key, b: S.Key, wins_ties: Bool) -> Bo
 // Each half is hard to predict, but it's rare for both to hold, so they share a branch.
 pub inline fn is_between<K: Ordered>(low: K, key: K, high: K) -> Bool {
   Int(key < low) + Int(high < key) == 0
+}
+
+pub inline fn is_within<K: Ordered>(key: K, limit: K, is_highest: Bool) -> Bool {
+  if is_highest { key <= limit } else { limit <= key }
 }
 
 // The order of the listing, without the trick in `beats`.

@@ -4,8 +4,9 @@
 // The items' positions are packed into slots in the workspace. The order of the slots is kept in
 // one word, so adding an item never moves another.
 
+import hint
 import ./bits
-import ./search { Item, Keys, find_between, follows, item_at }
+import ./search { Item, Keys, block_size, follows, is_within, item_at }
 
 // Each slot costs a little in every pass. This is a small screen's rows, and one more to tell
 // whether there's another page.
@@ -32,34 +33,65 @@ pub fn fill<S: Keys>(keys: S, edit workspace: [u8], last: Item<S.Key>) -> Shortl
   // A table in no particular order takes about a third of these.
   var additions_left = 2 * capacity * slot_width(keys.size())
 
+  // An item has to come after `last` and before `worst`. One of those rules out about half of the
+  // items or more, so a block is sifted by that, and only what's left is compared with the other.
+  var offsets = [u8(0); block_size], sifts_by_worst = false
+
   // The last item's ties are stored after it, and if they fill the list, nothing can beat them.
-  for (start, end) in [(last.position + 1, keys.size()), (0, max(last.position, 0))] {
-    var next = start
-    while next < end {
-      is_full = count == capacity
-      item = if is_full {
-        find_between(keys, next, end, last.key, worst.key) else break
-      } else {
-        item_at(keys, next)
+  for (first, end) in [(last.position + 1, keys.size()), (0, max(last.position, 0))] {
+    for start in first..end by block_size {
+      size = min(end - start, block_size)
+      is_highest = sifts_by_worst != keys.is_backward()
+      limit = if sifts_by_worst { worst.key } else { last.key }
+      left = keys.sift(start, start + size, limit, is_highest, edit offsets)
+      var next = 0
+      while next < left {
+        is_full = count == capacity
+        other = if sifts_by_worst { last.key } else { worst.key }
+        (at, item) = if is_full {
+          find_within(keys, start, offsets[next..left], other, not is_highest) else break
+        } else {
+          (0, item_at(keys, start + offsets[next]))
+        }
+
+        next += at + 1
+        if not follows(keys, item, last) or (is_full and follows(keys, item, worst)) { continue }
+        if additions_left == 0 { return none }
+        additions_left -= 1
+
+        list.insert(keys, edit workspace, count, item)
+        count = min(count + 1, capacity)
+        worst = list.item(keys, workspace, count - 1)
+        if count == capacity and worst.key == last.key { return list }
       }
 
-      next = item.position + 1
-      if not follows(keys, item, last) or (is_full and follows(keys, item, worst)) { continue }
-      if additions_left == 0 { return none }
-      additions_left -= 1
-
-      kept = if is_full { capacity - 1 } else { count }
-      slot = if is_full { list.slot(kept) } else { count }
-      list.insert(keys, edit workspace, kept, slot, item)
-      count = kept + 1
-      worst = list.item(keys, workspace, kept)
-      if count == capacity and worst.key == last.key { return list }
+      if count == capacity and 2 * left > size { sifts_by_worst = not sifts_by_worst }
     }
   }
 
   // If no item is pending, any will do to end the list.
   if count == 0 { bits.store(edit workspace, 0, slot_width(keys.size()), 0) }
   list
+}
+
+// Returns the first of the offsets whose item's key isn't beyond a limit, by its index, with that
+// item.
+fn find_within<S: Keys>(
+  keys: S,
+  start: Size,
+  offsets: [u8],
+  limit: S.Key,
+  is_highest: Bool,
+) -> (Int, Item<S.Key>)? {
+  from keys
+
+  hint.no_inline()
+  for at, offset in offsets {
+    item = item_at(keys, start + offset)
+    if is_within(item.key, limit, is_highest) { return (at, item) }
+  }
+
+  none
 }
 
 // Removes the item that follows `last`, or returns none if the list has run out.
@@ -69,16 +101,18 @@ pub fn Shortlist.pop<S: Keys>(edit self, keys: S, workspace: [u8], last: Item<S.
   if follows(keys, item, last) { Size(item.position) } else { none }
 }
 
-// Puts an item in a slot, and ranks it among the first `kept` items. Any after those are dropped.
+// Adds an item to a list of `count`. If that's full, the item takes the slot of the worst.
 inline fn Shortlist.insert<S: Keys>(
   edit self,
   keys: S,
   edit workspace: [u8],
-  kept: Int,
-  slot: Int,
+  count: Int,
   item: Item<S.Key>,
 ) {
-  require 0 <= kept < capacity, 0 <= slot < capacity
+  require 0 <= count <= capacity
+
+  kept = min(count, capacity - 1)
+  slot = if count == capacity { @slot(kept) } else { count }
 
   // Counting takes more comparisons than a search would, but no branches.
   var rank = 0

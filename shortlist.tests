@@ -9,7 +9,7 @@ fn listed_after(values: [Int], position: Size, junk: u8) -> List<Int>? {
   var workspace = List.filled(max((capacity * width).ceil_div(8), 8), junk)
   var last = Item { position, key: values[position] }, positions = List<Int>()
   filled = fill(keys, edit workspace, last)
-  expect Meter.take_total() <= values.size + 2 * capacity * capacity * width
+  expect Meter.take_total() <= 2 * values.size + 2 * capacity * capacity * width
 
   var list = copy try filled
   while list.pop(keys, workspace, last) is some(next) {
@@ -28,7 +28,7 @@ test "it has the items that a stable sort puts next" (
   rank: u16,
   junk: u8,
 ) {
-  values = table_of(shape, 2 + Int(extra))
+  values = table_of(shape, 2 + 3 * Int(extra))
   order = List.filled_by(values.size, i => i).sorted_by(i => values[i])
   passed = 1 + Int(rank) % (values.size - 1)
   if listed_after(values, order[passed - 1], junk) is some(positions) {
@@ -46,14 +46,14 @@ test "it gives up early on a table that's stored in the opposite order" {
   values = table_of(:falling, 10_000)
   var workspace = [u8(0); 16]
   expect fill(Numbers { values }, edit workspace, Item { position: 9999, key: -9999 }) is none
-  expect Meter.take_total() < 2600
+  expect Meter.take_total() < 2800
 }
 
 test "a list of ties is found without reading on" {
   values = table_of(:all_equal, 10_000)
   var workspace = [u8(0); 16]
   expect fill(Numbers { values }, edit workspace, Item { position: 5000, key: 7 }) is not none
-  expect Meter.take_total() <= capacity * capacity
+  expect Meter.take_total() <= block_size + capacity * capacity
 }
 
 test "it's only used where its slots fit" {
