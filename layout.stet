@@ -127,7 +127,7 @@ internal inline fn Route.part_of(self, position: Int) -> Int {
 
 // Where a part of the other side starts and ends, in a table of so many items.
 internal inline fn Route.rival_range(self, part: Int, items: Size) -> (Int, Int) {
-  start = if @part_size == 1 { @rival_at(part) } else { @rival_start() + part * @part_size }
+  start = @rival_start() + part * @part_size
   (start, min(start + @part_size, min(@rival_start() + @side_size, items)))
 }
 

@@ -18,6 +18,7 @@ import ./search {
 
 // A bucket of up to this many items is quickest to scan without branches.
 const short_bucket = 32
+const short_bucket_in_ties = 8
 
 // A position that won, and whether its key is the same as the last item's. If so, the next item's
 // probably is too.
@@ -61,7 +62,14 @@ fn play_all<S: Keys>(keys: S, layout: Layout, edit workspace: [u8], after: Size)
     var route = layout.route(bucket)
     while route.side & 1 == 1 or not route.has_match() {
       if route.is_at_top() { return declare(keys, best, last) }
-      if route.has_match() { best = replay(keys, edit workspace, route, last, best) }
+      if route.has_match() {
+        best = if route.part_size == 1 {
+          replay_exact(keys, edit workspace, route, last, best)
+        } else {
+          replay(keys, edit workspace, route, last, best)
+        }
+      }
+
       route.go_up()
     }
 
@@ -80,7 +88,7 @@ fn replace_winner<S: Keys>(
   last = item_at(keys, winner.position)
   bucket = winner.position / layout.bucket_size
   (start, end) = layout.bucket_range(bucket)
-  is_short = layout.bucket_size <= short_bucket
+  is_short = layout.bucket_size <= (if winner.is_tie { short_bucket_in_ties } else { short_bucket })
   var best = if is_short {
     scan_short(keys, start, end, last)
   } else if winner.is_tie {
@@ -136,6 +144,23 @@ inline fn replay<S: Keys>(
   winner = scan(keys, start, end, last, candidate)
   if winner.position != challenger { field.flip(edit workspace, part ^ route.part_of(challenger)) }
 
+  winner
+}
+
+// The same, where a part is one item.
+fn replay_exact<S: Keys>(
+  keys: S,
+  edit workspace: [u8],
+  route: Route,
+  last: Item<S.Key>,
+  take candidate: Entrant<S.Key>,
+) -> Entrant<S.Key> {
+  from keys, last, candidate
+
+  challenger = candidate.position
+  field = route.field(workspace)
+  winner = play(keys, last, candidate, item_at(keys, route.rival_at(field.load(workspace))))
+  field.flip(edit workspace, challenger ^ winner.position)
   winner
 }
 
