@@ -32,8 +32,14 @@ pub fn Layout.choose(items: Size, workspace_bytes: Size) -> Layout {
 fn with_bucket_size(items: Size, bucket_size: Size) -> Layout {
   require bucket_size >= 1
 
-  buckets = max(items.ceil_div(bucket_size), 1)
-  Layout { items, bucket_size, buckets, levels: u64(buckets - 1).bit_width() }
+  Buckets { size: bucket_size, count: max(items.ceil_div(bucket_size), 1) }.layout(items)
+}
+
+// The half of a layout that a reader keeps, since the rest is quick to work out again.
+internal data Buckets { size: Size, count: Size } where size >= 1, count >= 1
+
+internal inline fn Buckets.layout(self, items: Size) -> Layout {
+  Layout { items, bucket_size: @size, buckets: @count, levels: u64(@count - 1).bit_width() }
 }
 
 // How much of the workspace is used.

@@ -1,11 +1,11 @@
 // The state of one pass through a table, apart from its workspace.
 
-import hint
 import ./bookmark { Bookmark, Direction }
-import ./layout { Layout }
-import ./search { Item, Keys, Offsets, is_between, is_within, item_at }
+import ./layout { Buckets, Layout }
+import ./search { Item, Keys, item_at }
 import ./shortlist { Shortlist }
 import ./tournament { Winner }
+import ./view { Source, View }
 
 // The bookmark names an item past the end of the table, so it's damaged or from another table.
 pub data OutsideTable {}
@@ -14,97 +14,12 @@ OutsideTable is Shown {
   fn text(self) -> Text { "the bookmark names an item that isn't in the table" }
 }
 
-type Source<T, K> { table: [T], key_of: fn(T) -> K }
-
-// A table as the tournament sees it. That always puts ties in order of position, so to reverse
-// them, positions count from the table's end.
-type View<T, K> { source: read Source<T, K>, direction: Direction, is_turned: Bool }
-
-// Converts an index to a position, or back.
-fn View.mirror(self, at: Int) -> Int {
-  if @is_turned { @source.table.size - 1 - at } else { at }
-}
-
-View<T, K: Ordered + Copy> is Keys {
-  fn size(self) -> Size { @source.table.size }
-  fn is_backward(self) -> Bool { @direction == :backward }
-  inline fn key(self, position: Int) -> K { @source.key_of(@source.table[@mirror(position)]) }
-
-  inline fn find(self, start: Int, end: Int, low: K, high: K) -> Item<K>? {
-    var next = start
-    if not @is_turned {
-      // Most of the time goes here, and the compiler doesn't unroll a loop that compares text.
-      while next < end - 3 {
-        rows = @source.table[next..next + 4]
-        a = @source.key_of(rows[0])
-        if is_between(low, a, high) { return Item { position: next, key: a } }
-        b = @source.key_of(rows[1])
-        if is_between(low, b, high) { return Item { position: next + 1, key: b } }
-        c = @source.key_of(rows[2])
-        if is_between(low, c, high) { return Item { position: next + 2, key: c } }
-        d = @source.key_of(rows[3])
-        if is_between(low, d, high) { return Item { position: next + 3, key: d } }
-        next += 4
-      }
-    }
-
-    for position in next..end {
-      key = @key(position)
-      if is_between(low, key, high) { return Item { position, key } }
-    }
-
-    none
-  }
-
-  fn sift(self, start: Int, end: Int, limit: K, is_highest: Bool, edit offsets: Offsets) -> Size {
-    hint.no_inline()
-    var done: Size = 0, count: Size = 0
-    if not @is_turned {
-      rows = @source.table[start..end]
-      done = rows.size - rows.size % 4
-      count = if is_highest {
-        sift_fours(rows, edit offsets, row => @source.key_of(row) <= limit)
-      } else {
-        sift_fours(rows, edit offsets, row => limit <= @source.key_of(row))
-      }
-    }
-
-    for offset in done..end - start {
-      offsets[count] = u8(offset)
-      count += Int(is_within(@key(start + offset), limit, is_highest))
-    }
-
-    count
-  }
-}
-
-// Sifts all the rows but the last few, four at a time.
-inline fn sift_fours<T>(rows: [T], edit offsets: Offsets, is_kept: fn(T) -> Bool) -> Size {
-  require rows.size <= offsets.size
-
-  var count = 0
-  for at in 0..rows.size - 3 by 4 {
-    invariant 0 <= count <= at
-
-    offsets[count] = u8(at)
-    count += Int(is_kept(rows[at]))
-    offsets[count] = u8(at + 1)
-    count += Int(is_kept(rows[at + 1]))
-    offsets[count] = u8(at + 2)
-    count += Int(is_kept(rows[at + 2]))
-    offsets[count] = u8(at + 3)
-    count += Int(is_kept(rows[at + 3]))
-  }
-
-  count
-}
-
 // What the workspace holds about the items that follow the one that the bookmark names.
 type Contents = nothing | shortlist(Shortlist) | tournament(is_tie: Bool)
 
 pub type Listing<T, K: Ordered + Key + Copy> {
-  source: Source<T, K>,
-  pub readonly layout: Layout,
+  pub readonly source: Source<T, K>,
+  buckets: Buckets,
   pub readonly bookmark: Bookmark,
   contents: Contents = :nothing,
 }
@@ -115,12 +30,15 @@ pub fn Listing.new(
   workspace_bytes: Size,
   direction: Direction,
 ) -> Listing<T, K> {
+  chosen = Layout.choose(table.size, workspace_bytes)
   Listing {
     source: Source { table, key_of },
-    layout: Layout.choose(table.size, workspace_bytes),
+    buckets: Buckets { size: chosen.bucket_size, count: chosen.buckets },
     bookmark: Bookmark.start(direction),
   }
 }
+
+pub inline fn Listing.layout(self) -> Layout { @buckets.layout(@source.table.size) }
 
 pub fn Listing.resume(edit self, bookmark: Bookmark) fails OutsideTable {
   if not bookmark.is_within(@source.table.size) { fail OutsideTable {} }
@@ -129,18 +47,18 @@ pub fn Listing.resume(edit self, bookmark: Bookmark) fails OutsideTable {
 }
 
 pub fn Listing.seek(edit self, edit workspace: [u8], key: K) {
-  view = View { source: @source, direction: @bookmark.direction, is_turned: @bookmark.is_turned }
+  keys = View { source: @source, direction: @bookmark.direction, is_turned: @bookmark.is_turned }
 
   // This comes before every item that ties with it.
   bound = Item { position: -1, key }
-  @contents = draw_up(view, @layout, edit workspace, bound)
+  @contents = draw_up(keys, @layout(), edit workspace, bound)
   found = if edit @contents is :shortlist(list) {
-    list.pop(view, workspace, bound)
+    list.pop(keys, workspace, bound)
   } else {
-    search.first_after(view, bound)
+    search.first_after(keys, bound)
   }
 
-  @bookmark.gap = if found is some(position) { :before(view.mirror(position)) } else { :end }
+  @bookmark.gap = if found is some(position) { :before(keys.mirror(position)) } else { :end }
 }
 
 // Returns the next item's index. Nothing else may change the workspace between calls.
@@ -155,15 +73,15 @@ pub fn Listing.next(edit self, edit workspace: [u8]) -> Size? {
     @is_in_order(last, index)
   }
 
-  view = View { source: @source, direction: @bookmark.direction, is_turned: @bookmark.is_turned }
+  keys = View { source: @source, direction: @bookmark.direction, is_turned: @bookmark.is_turned }
   found = match @bookmark.gap {
-    :start => search.first(view)
-    :after(last) => follow(view, @layout, edit @contents, edit workspace, view.mirror(last))
-    :before(index) => view.mirror(index)
+    :start => search.first(keys)
+    :after(last) => follow(keys, @layout(), edit @contents, edit workspace, keys.mirror(last))
+    :before(index) => keys.mirror(index)
     :end => none
   }
 
-  next = found.map(position => Size(view.mirror(position)))
+  next = found.map(position => Size(keys.mirror(position)))
   @bookmark.gap = if next is some(index) { :after(index) } else { :end }
   next
 }

@@ -17,7 +17,9 @@ const min_items = 256
 
 // The slots' numbers in order of their items, at four bits each, with the first lowest. Slot 0
 // stands in for the rest, and by the time that it's reached again, its item isn't pending.
-pub type Shortlist { slots: u64 = 0 }
+pub type Shortlist { slots: Slots = 0 }
+
+type Slots = Int where 0 <= it < 1 << (4 * capacity)
 
 pub fn is_worthwhile(items: Size, workspace_bytes: Int) -> Bool {
   items >= min_items and capacity * slot_width(items) <= 8 * workspace_bytes
@@ -121,7 +123,7 @@ inline fn Shortlist.insert<S: Keys>(
   }
 
   ahead = @first_slots(rank)
-  @slots = ahead | (u64(slot) << (4 * rank)) | ((@first_slots(kept) - ahead) << 4)
+  @slots = ahead | (slot << (4 * rank)) | ((@first_slots(kept) - ahead) << 4)
   width = slot_width(keys.size())
   bits.store(edit workspace, slot * width, width, item.position)
 }
@@ -133,8 +135,8 @@ inline fn Shortlist.item<S: Keys>(self, keys: S, workspace: [u8], rank: Int) -> 
   item_at(keys, bits.load(workspace, @slot(rank) * width, width))
 }
 
-inline fn Shortlist.slot(self, rank: Int) -> Int { Int((@slots >> (4 * rank)) & 15) }
+inline fn Shortlist.slot(self, rank: Int) -> Int { (@slots >> (4 * rank)) & 15 }
 
-inline fn Shortlist.first_slots(self, count: Int) -> u64 { @slots & ((u64(1) << (4 * count)) - 1) }
+inline fn Shortlist.first_slots(self, count: Int) -> Int { @slots & ((1 << (4 * count)) - 1) }
 
 inline fn slot_width(items: Size) -> Int { u64(max(items - 1, 0)).bit_width() }

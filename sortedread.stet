@@ -18,11 +18,7 @@ pub type OutsideTable = listing.OutsideTable
 // Reads a table of T in order of a key K, with a workspace of n bytes.
 //
 // `Key` rules out floats, since a NaN has no place in an order, and items would be lost.
-pub type Reader<T, K: Ordered + Key + Copy, n> {
-  table: [T],
-  listing: Listing<T, K>,
-  workspace: [u8; n],
-}
+pub type Reader<T, K: Ordered + Key + Copy, n> { listing: Listing<T, K>, workspace: [u8; n] }
 
 // `key_of` is a named function, and is called each time that an item is reread. It doesn't matter
 // what the workspace holds.
@@ -32,7 +28,7 @@ pub fn Reader.new(
   workspace: [u8; n],
   direction: Direction = :forward,
 ) -> Reader<T, K, n> {
-  Reader { table, listing: Listing(table, key_of, n, direction), workspace }
+  Reader { listing: Listing(table, key_of, n, direction), workspace }
 }
 
 // Returns the next item's index in the table, or none once they've all been yielded.
@@ -42,7 +38,7 @@ pub Reader<T, K, n> is Iterator {
   // Returns the next item, which is borrowed from the table.
   fn next(edit self) -> read T? {
     index = try @next_index()
-    @table[index]
+    @listing.source.table[index]
   }
 }
 
@@ -58,7 +54,7 @@ pub fn Reader.bookmark(self) -> Bookmark { @listing.bookmark }
 pub fn Reader.resume(edit self, place: Bookmark) fails OutsideTable { @listing.resume(place) }
 
 // How the table has been divided, and what that costs.
-pub fn Reader.layout(self) -> Layout { @listing.layout }
+pub fn Reader.layout(self) -> Layout { @listing.layout() }
 
 // Calls `visit` with each index and item after a bookmark, until it returns false or there are no
 // more. Returns the bookmark after the last item that it was called with.

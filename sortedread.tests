@@ -317,3 +317,17 @@ test "a long table's pages stay inside the layout's bytes" {
 
   expect scratch[Layout.choose(table.size, bytes).bytes()..].all(byte => byte == 0xa5)
 }
+
+test "an item is borrowed from the table, so it can be kept while the reader moves" {
+  var reader = Reader(parts, name_of, [u8(0); 1])
+  first = try reader.next()
+  second = try reader.next()
+  reader.seek(first.name)
+  expect first.name == "bolt" and second.name == "nut" and reader.next()?.name == "bolt"
+}
+
+fn owned_name(part: Part) -> Text { part.name }
+
+test "a key may own its memory" {
+  expect_pages(long_table(each(:shuffled, :few_keys), 300, 1), owned_name, [u8(0); 24], each(1, 2))
+}
