@@ -69,9 +69,7 @@ pub fn Listing.next(edit self, edit workspace: [u8]) -> Size? {
 
   // Each item is strictly after the one before it, so none is repeated. This holds whatever is in
   // the workspace.
-  tested claim if old @bookmark.gap is :after(last) and result is some(index) {
-    @is_in_order(last, index)
-  }
+  claim if old @bookmark.gap is :after(last) and result is some(index) { @is_in_order(last, index) }
 
   keys = View { source: @source, direction: @bookmark.direction, is_turned: @bookmark.is_turned }
   found = match @bookmark.gap {

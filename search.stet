@@ -14,14 +14,20 @@ pub trait Keys {
   // Whether larger keys come first.
   is_backward(self) -> Bool
 
+  // The position has to be in the table. With a `require` for that, the prover wouldn't use the
+  // claim on `find`.
   key(self, position: Int) -> Self.Key
-    require 0 <= position < @size()
 
   // Returns the item with the lowest position in a range whose key is from `low` to `high`. It
   // reads no item twice, and none past that one.
   find(self, start: Int, end: Int, low: Self.Key, high: Self.Key) -> Item<Self.Key>?
     from self
     require 0 <= start <= end <= @size()
+    claim if result is some(item) {
+      start <= item.position < end
+        and identical(item.key, @key(item.position))
+        and low <= item.key <= high
+    }
 
   // Lists the offsets from `start` of the items whose keys aren't beyond a limit, which is a
   // highest key or a lowest one. Returns how many there are. No branch should depend on the keys.
@@ -39,6 +45,8 @@ pub data Item<K> { position: Int, key: K }
 pub data Entrant<K> { position: Int, key: K, is_pending: Bool }
 
 pub inline fn item_at<S: Keys>(keys: S, position: Int) -> Item<S.Key> {
+  require 0 <= position < keys.size()
+
   Item { position, key: keys.key(position) }
 }
 
@@ -85,8 +93,10 @@ pub fn scan<S: Keys>(
   take to_beat: Entrant<S.Key>,
 ) -> Entrant<S.Key> {
   from keys, last, to_beat
+  claim if may_win(keys, to_beat, last) { may_win(keys, result, last) }
 
   hint.no_inline()
+  spec is_sound = may_win(keys, to_beat, last)
   var best = to_beat, next = start
   if not best.is_pending {
     item = lowest_pending(keys, start, end, last) else return best
@@ -96,6 +106,8 @@ pub fn scan<S: Keys>(
 
   // Few items have keys from the last one's to the best one's, and nearly all of those win.
   loop {
+    invariant best.is_pending and (may_win(keys, best, last) or not is_sound)
+
     low = if keys.is_backward() { best.key } else { last.key }
     high = if keys.is_backward() { last.key } else { best.key }
     item = keys.find(next, end, low, high) else return best
@@ -116,6 +128,7 @@ pub fn scan<S: Keys>(
 pub fn scan_short<S: Keys>(keys: S, start: Int, end: Int, last: Item<S.Key>) -> Entrant<S.Key> {
   from keys, last
   require 0 <= start < end <= keys.size()
+  claim may_win(keys, result, last)
 
   hint.no_inline()
 
@@ -123,6 +136,8 @@ pub fn scan_short<S: Keys>(keys: S, start: Int, end: Int, last: Item<S.Key>) -> 
   skipped = if start <= last.position < end { last.position } else { end }
   var best = nobody(start, last)
   for at in start..end - Int(skipped < end) {
+    invariant may_win(keys, best, last)
+
     item = item_at(keys, at + Int(at >= skipped))
     is_first = beats(keys, item.key, best.key, wins_ties: false)
     best = choose(follows(keys, item, last) & (is_first | (not best.is_pending)), item, best)
@@ -136,11 +151,14 @@ pub fn scan_short<S: Keys>(keys: S, start: Int, end: Int, last: Item<S.Key>) -> 
 pub fn scan_for_tie<S: Keys>(keys: S, end: Int, last: Item<S.Key>) -> Entrant<S.Key> {
   from keys, last
   require 0 <= last.position < end <= keys.size()
+  claim may_win(keys, result, last)
 
   hint.no_inline()
   var best = nobody(last.position, last)
   near = min(end, last.position + 64)
   for position in last.position + 1..near {
+    invariant may_win(keys, best, last)
+
     item = item_at(keys, position)
     if item.key == last.key { return entrant(item) }
     is_first = beats(keys, item.key, best.key, wins_ties: false)
@@ -220,4 +238,13 @@ pub spec fn comes_after<S: Keys>(keys: S, earlier: Int, later: Int) -> Bool {
   a = keys.key(earlier)
   b = keys.key(later)
   if a == b { earlier < later } else if keys.is_backward() { a > b } else { a < b }
+}
+
+// Whether an entrant, if it says that it's pending, has the key that's at its position and does
+// follow the last item.
+pub spec fn may_win<S: Keys>(keys: S, best: Entrant<S.Key>, last: Item<S.Key>) -> Bool {
+  if not best.is_pending { return true }
+  if not (0 <= best.position < keys.size()) { return false }
+  identical(best.key, keys.key(best.position))
+    and beats(keys, last.key, best.key, wins_ties: last.position < best.position)
 }

@@ -12,7 +12,7 @@ import hint
 import ./bits
 import ./layout { Layout, Route }
 import ./search {
-  Entrant, Item, Keys, comes_after, item_at, nobody, play, scan, scan_for_tie, scan_short,
+  Entrant, Item, Keys, comes_after, item_at, may_win, nobody, play, scan, scan_for_tie, scan_short,
   ties_with,
 }
 
@@ -27,7 +27,7 @@ pub data Winner { position: Size, is_tie: Bool }
 // Plays every match, and returns the item that follows `last`. It doesn't matter what the workspace
 // holds.
 pub fn build<S: Keys>(keys: S, layout: Layout, edit workspace: [u8], last: Size) -> Winner? {
-  tested claim if result is some(next) { comes_after(keys, last, next.position) }
+  claim if result is some(next) { comes_after(keys, last, next.position) }
 
   bits.as_words(edit workspace, (edit words) => play_all(keys, layout, edit words, last))
 }
@@ -40,12 +40,14 @@ pub inline fn advance<S: Keys>(
   edit workspace: [u8],
   winner: Winner,
 ) -> Winner? {
-  tested claim if result is some(next) { comes_after(keys, winner.position, next.position) }
+  claim if result is some(next) { comes_after(keys, winner.position, next.position) }
 
   bits.as_words(edit workspace, (edit words) => replace_winner(keys, layout, edit words, winner))
 }
 
 fn play_all<S: Keys>(keys: S, layout: Layout, edit workspace: [u8], after: Size) -> Winner? {
+  claim if result is some(next) { comes_after(keys, after, next.position) }
+
   hint.no_inline()
   last = item_at(keys, after)
   var bucket = 0
@@ -61,6 +63,8 @@ fn play_all<S: Keys>(keys: S, layout: Layout, edit workspace: [u8], after: Size)
     // that match's own bits. So the winners of finished sides need no stack.
     var route = layout.route(bucket)
     while route.side & 1 == 1 or not route.has_match() {
+      invariant may_win(keys, best, last)
+
       if route.is_at_top() { return declare(keys, best, last) }
       if route.has_match() {
         best = if route.part_size == 1 {
@@ -84,6 +88,8 @@ fn replace_winner<S: Keys>(
   edit workspace: [u8],
   winner: Winner,
 ) -> Winner? {
+  claim if result is some(next) { comes_after(keys, winner.position, next.position) }
+
   hint.no_inline()
   last = item_at(keys, winner.position)
   bucket = winner.position / layout.bucket_size
@@ -104,6 +110,8 @@ fn replace_winner<S: Keys>(
 
   var route = layout.route(bucket)
   while route.part_size > 1 and not route.is_at_top() {
+    invariant may_win(keys, best, last)
+
     if route.has_match() { best = replay(keys, edit workspace, route, last, best) }
     if winner.is_tie and ties_with(keys, best, last) { return declare(keys, best, last) }
     route.go_up()
@@ -114,6 +122,8 @@ fn replace_winner<S: Keys>(
   var batch = [Match { field: bits.Field {}, position: 0 }; max_batch]
   batch_size = if winner.is_tie { batch_in_ties } else { max_batch }
   while not route.is_at_top() {
+    invariant may_win(keys, best, last)
+
     count = read_matches(workspace, edit route, edit batch[..batch_size])
     best = play_matches(keys, edit batch[..count], last, best)
     write_matches(edit workspace, batch[..count])
@@ -136,6 +146,8 @@ inline fn replay<S: Keys>(
   take candidate: Entrant<S.Key>,
 ) -> Entrant<S.Key> {
   from keys, last, candidate
+  proved require may_win(keys, candidate, last)
+  claim may_win(keys, result, last)
 
   challenger = candidate.position
   field = route.field(workspace)
@@ -156,6 +168,8 @@ fn replay_exact<S: Keys>(
   take candidate: Entrant<S.Key>,
 ) -> Entrant<S.Key> {
   from keys, last, candidate
+  proved require may_win(keys, candidate, last)
+  claim may_win(keys, result, last)
 
   challenger = candidate.position
   field = route.field(workspace)
@@ -198,10 +212,14 @@ fn play_matches<S: Keys>(
   take candidate: Entrant<S.Key>,
 ) -> Entrant<S.Key> {
   from keys, last, candidate
+  proved require may_win(keys, candidate, last)
+  claim may_win(keys, result, last)
 
   hint.no_inline()
   var best = candidate
   for edit entry in batch {
+    invariant may_win(keys, best, last)
+
     challenger = best.position
     best = play(keys, last, best, item_at(keys, entry.position))
 
