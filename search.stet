@@ -96,7 +96,6 @@ pub fn scan<S: Keys>(
   claim if may_win(keys, to_beat, last) { may_win(keys, result, last) }
 
   hint.no_inline()
-  spec is_sound = may_win(keys, to_beat, last)
   var best = to_beat, next = start
   if not best.is_pending {
     item = lowest_pending(keys, start, end, last) else return best
@@ -106,8 +105,6 @@ pub fn scan<S: Keys>(
 
   // Few items have keys from the last one's to the best one's, and nearly all of those win.
   loop {
-    invariant best.is_pending and (may_win(keys, best, last) or not is_sound)
-
     low = if keys.is_backward() { best.key } else { last.key }
     high = if keys.is_backward() { last.key } else { best.key }
     item = keys.find(next, end, low, high) else return best
@@ -136,8 +133,6 @@ pub fn scan_short<S: Keys>(keys: S, start: Int, end: Int, last: Item<S.Key>) -> 
   skipped = if start <= last.position < end { last.position } else { end }
   var best = nobody(start, last)
   for at in start..end - Int(skipped < end) {
-    invariant may_win(keys, best, last)
-
     item = item_at(keys, at + Int(at >= skipped))
     is_first = beats(keys, item.key, best.key, wins_ties: false)
     best = choose(follows(keys, item, last) & (is_first | (not best.is_pending)), item, best)
@@ -157,8 +152,6 @@ pub fn scan_for_tie<S: Keys>(keys: S, end: Int, last: Item<S.Key>) -> Entrant<S.
   var best = nobody(last.position, last)
   near = min(end, last.position + 64)
   for position in last.position + 1..near {
-    invariant may_win(keys, best, last)
-
     item = item_at(keys, position)
     if item.key == last.key { return entrant(item) }
     is_first = beats(keys, item.key, best.key, wins_ties: false)

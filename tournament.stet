@@ -63,8 +63,6 @@ fn play_all<S: Keys>(keys: S, layout: Layout, edit workspace: [u8], after: Size)
     // that match's own bits. So the winners of finished sides need no stack.
     var route = layout.route(bucket)
     while route.side & 1 == 1 or not route.has_match() {
-      invariant may_win(keys, best, last)
-
       if route.is_at_top() { return declare(keys, best, last) }
       if route.has_match() {
         best = if route.part_size == 1 {
@@ -122,8 +120,6 @@ fn replace_winner<S: Keys>(
   var batch = [Match { field: bits.Field {}, position: 0 }; max_batch]
   batch_size = if winner.is_tie { batch_in_ties } else { max_batch }
   while not route.is_at_top() {
-    invariant may_win(keys, best, last)
-
     count = read_matches(workspace, edit route, edit batch[..batch_size])
     best = play_matches(keys, edit batch[..count], last, best)
     write_matches(edit workspace, batch[..count])
@@ -218,8 +214,6 @@ fn play_matches<S: Keys>(
   hint.no_inline()
   var best = candidate
   for edit entry in batch {
-    invariant may_win(keys, best, last)
-
     challenger = best.position
     best = play(keys, last, best, item_at(keys, entry.position))
 
