@@ -4,8 +4,6 @@
 // pending if it comes after the last one that was yielded, and a range's candidate is its first
 // pending item. So nothing has to record which items have been yielded.
 
-import hint
-
 // The keys to be sorted. They mustn't change between calls that share a workspace.
 pub trait Keys {
   type Key: Ordered + Copy
@@ -69,10 +67,7 @@ pub fn first<S: Keys>(keys: S) -> Size? {
   var best = item_at(keys, 0)
   for position in 1..keys.size() {
     item = item_at(keys, position)
-    if beats(keys, item.key, best.key, wins_ties: false) {
-      hint.cold_path()
-      best = item
-    }
+    if beats(keys, item.key, best.key, wins_ties: false) { best = item }
   }
 
   Size(best.position)
@@ -95,7 +90,6 @@ pub fn scan<S: Keys>(
   from keys, last, to_beat
   claim if may_win(keys, to_beat, last) { may_win(keys, result, last) }
 
-  hint.no_inline()
   var best = to_beat, next = start
   if not best.is_pending {
     item = lowest_pending(keys, start, end, last) else return best
@@ -112,6 +106,7 @@ pub fn scan<S: Keys>(
     if low < item.key and item.key < high {
       best = entrant(item)
     } else if item.key == last.key {
+      // If this tie is pending and wins, nothing at a higher position can beat it.
       if last.position < item.position and (item.position < best.position or item.key != best.key) {
         return entrant(item)
       }
@@ -126,8 +121,6 @@ pub fn scan_short<S: Keys>(keys: S, start: Int, end: Int, last: Item<S.Key>) -> 
   from keys, last
   require 0 <= start < end <= keys.size()
   claim may_win(keys, result, last)
-
-  hint.no_inline()
 
   // The last item has been read already.
   skipped = if start <= last.position < end { last.position } else { end }
@@ -148,8 +141,9 @@ pub fn scan_for_tie<S: Keys>(keys: S, end: Int, last: Item<S.Key>) -> Entrant<S.
   require 0 <= last.position < end <= keys.size()
   claim may_win(keys, result, last)
 
-  hint.no_inline()
   var best = nobody(last.position, last)
+
+  // If the tie doesn't come soon, an ordinary scan is quicker for the rest.
   near = min(end, last.position + 64)
   for position in last.position + 1..near {
     item = item_at(keys, position)

@@ -4,7 +4,6 @@
 // The items' positions are packed into slots in the workspace. The order of the slots is kept in
 // one word, so adding an item never moves another.
 
-import hint
 import ./bits
 import ./search { Item, Keys, block_size, follows, is_within, item_at }
 
@@ -87,7 +86,6 @@ fn find_within<S: Keys>(
 ) -> (Int, Item<S.Key>)? {
   from keys
 
-  hint.no_inline()
   for at, offset in offsets {
     item = item_at(keys, start + offset)
     if is_within(item.key, limit, is_highest) { return (at, item) }

@@ -4,11 +4,7 @@
 // side lost, since a match is only replayed after its winner has been yielded, and the loser is on
 // the other side from that. If the loser has no pending items, any of its parts will do, as a scan
 // of it finds nothing.
-//
-// The loops here are kept in small functions. In a large one their values don't fit in registers,
-// and the compiler then turns choices into branches, which can't be predicted.
 
-import hint
 import ./bits
 import ./layout { Layout, Route }
 import ./search {
@@ -16,7 +12,8 @@ import ./search {
   ties_with,
 }
 
-// A bucket of up to this many items is quickest to scan without branches.
+// A bucket of up to this many items is quickest to scan whole, without branches. In a run of ties,
+// stopping at the next one pays sooner.
 const short_bucket = 32
 const short_bucket_in_ties = 8
 
@@ -48,7 +45,6 @@ pub inline fn advance<S: Keys>(
 fn play_all<S: Keys>(keys: S, layout: Layout, edit workspace: [u8], after: Size) -> Winner? {
   claim if result is some(next) { comes_after(keys, after, next.position) }
 
-  hint.no_inline()
   last = item_at(keys, after)
   var bucket = 0
   loop {
@@ -88,7 +84,6 @@ fn replace_winner<S: Keys>(
 ) -> Winner? {
   claim if result is some(next) { comes_after(keys, winner.position, next.position) }
 
-  hint.no_inline()
   last = item_at(keys, winner.position)
   bucket = winner.position / layout.bucket_size
   (start, end) = layout.bucket_range(bucket)
@@ -178,6 +173,7 @@ fn replay_exact<S: Keys>(
 // played, it's the bits in which the new loser's position differs from that.
 data Match { field: bits.Field, position: Int }
 
+// In a run of ties, one of the first few matches usually settles it.
 const max_batch = 12
 const batch_in_ties = 4
 
@@ -185,7 +181,6 @@ const batch_in_ties = 4
 simd fn read_matches(workspace: [u8], edit route: Route, edit batch: [Match]) -> Size {
   require workspace.size >= 8
 
-  hint.no_inline()
   var count: Size = 0, here = copy route
   while count < batch.size and not here.is_at_top() {
     if here.has_match() {
@@ -211,7 +206,6 @@ fn play_matches<S: Keys>(
   proved require may_win(keys, candidate, last)
   claim may_win(keys, result, last)
 
-  hint.no_inline()
   var best = candidate
   for edit entry in batch {
     challenger = best.position
@@ -227,6 +221,5 @@ fn play_matches<S: Keys>(
 simd fn write_matches(edit workspace: [u8], batch: [Match]) {
   require workspace.size >= 8
 
-  hint.no_inline()
   for entry in batch { entry.field.flip(edit workspace, entry.position) }
 }

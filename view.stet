@@ -1,6 +1,5 @@
 // A caller's table, as the searches read it. The innermost loops are here.
 
-import hint
 import ./bookmark { Direction }
 import ./search { Item, Keys, Offsets, is_between, is_within }
 
@@ -47,7 +46,6 @@ pub View<T, K: Ordered + Copy> is Keys {
   }
 
   fn sift(self, start: Int, end: Int, limit: K, is_highest: Bool, edit offsets: Offsets) -> Size {
-    hint.no_inline()
     var done: Size = 0, count: Size = 0
     if not @is_turned {
       rows = @source.table[start..end]
