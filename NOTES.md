@@ -9,7 +9,7 @@
 3. Any workspace will do, even an empty one. The layout fits in it, and nothing comes from the heap.
 4. Resuming from a bookmark gives me just what I would have got by carrying on, whatever the new workspace's size.
 5. Starting at a key leaves out the items that come before that key, and no others.
-6. More workspace never raises the limit on how much is reread for an item.
+6. More workspace never raises the limit on how much is reread for an item, once the tournament has been built. That limit counts calls of my key function.
 
 ## Other rules
 - A reader that has returned none stays at the end, and so does one that's resumed from its bookmark.

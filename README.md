@@ -53,22 +53,28 @@ A bookmark only makes sense with the table and key that it came from. `resume` a
 ## What it costs
 The table is divided into buckets, with a tournament between their next candidates. Each match keeps a few bits that say roughly where its loser is, about 4 bits for each bucket in all. This is Asano, Elmasry and Katajainen's navigation pile, kept as a tree of losers, which halves its size.
 
-With n items and w bytes, an item takes about 0.75 n / w + log2(w) reads. More than about one bit for each item doesn't help. Building the tournament takes up to 2n reads, once after each start, seek or resume, and a seek itself takes up to n. Beyond the workspace, a reader needs only a fixed number of words, and doesn't recurse.
+With n items and w bytes, an item takes about 0.75 n / w + log2(w) reads. More than about one bit for each item doesn't help. Building the tournament takes up to 2n reads, once after each start, seek or resume. Finding the first item takes up to n more after a start or a seek.
+
+A menu page usually needs no tournament. If the table has at least 256 items and the workspace holds nine indexes (16 bytes for up to 16,384 items), one pass puts the next nine items there, and the tournament is only built if you read past them. That pass takes about 1.25n reads, and at most 2n + 162 log2(n). It gives up early on a table that's stored in the opposite order to the listing's.
+
+Beside its workspace, a reader takes 80 bytes. A call doesn't recurse, and uses about 1 KB of stack on x86-64, whatever the table's size.
 
 These are from bench/main.stet on an x86-64 server, with keys in random order.
 
 | Items | Workspace bytes | Most reads for an item | ns an item, u32 keys | ns an item, text keys |
 |-:|-:|-:|-:|-:|
-| 10,000 | 0 | 10,000 | 14,000 | 72,000 |
-| 10,000 | 16 | 443 | 840 | 3,600 |
-| 10,000 | 256 | 36 | 340 | 640 |
-| 10,000 | 1,250 | 15 | 300 | 400 |
-| 1,000,000 | 4,096 | 192 | 1,000 | 3,600 |
-| 1,000,000 | 125,000 | 21 | 730 | 1,400 |
+| 10,000 | 0 | 10,000 | 6,600 | 40,000 |
+| 10,000 | 16 | 443 | 590 | 2,200 |
+| 10,000 | 256 | 36 | 230 | 470 |
+| 10,000 | 1,250 | 15 | 180 | 300 |
+| 1,000,000 | 4,096 | 192 | 1,000 | 3,000 |
+| 1,000,000 | 125,000 | 21 | 470 | 1,100 |
+
+bench/menus.stet times pages too. With 10,000 items and 16 bytes or more, a page of eight rows from a key or a bookmark takes about 11 µs by a u32, 40 µs by a name, and 1.4 µs by a key that has 16 values.
 
 ## What's proved
 - The size that `Layout.choose` reports for its layout is never more than the workspace's.
-- While you read on, each index that's found comes strictly after the one before, by key and then by stored order (reversed if the bookmark was turned). So no item is repeated or out of order, even across a resume. This is proved of the step that `next_index` and `read_from` share, for integer and text keys.
+- While you read on, each index that's found comes strictly after the one before, by key and then by stored order (reversed if the bookmark was turned). So no item is repeated or out of order, even across a resume. This is proved of the step that `next_index` and `read_from` share, for integer and text keys. For the nine items of a page, it holds because each is checked against the one before as it's yielded.
 - A bookmark comes back unchanged from its number.
 - A program that starts, seeks, resumes and reads, with an integer key and a `Str` key, never allocates (test/no_heap.stet).
 
@@ -76,7 +82,7 @@ The compiler rules out writing to the table, which is only lent for reading.
 
 ## What's only tested
 - That no item is skipped, that `seek` and `turned` land in the right place, and that a resumed listing has all the items that were left. These are compared with a stable sort, on generated tables and series of calls, and on up to a million items.
-- That the matches really stay inside the size that the layout reports.
-- The limits on reads, and that more workspace never raises `max_reads_per_item()`.
+- That the matches and a page's nine indexes really stay inside the size that the layout reports.
+- The limits on reads, and that more workspace never raises `max_reads_per_item()`. Reads are counted with plain versions of the two unrolled loops in view.stet, since a key function can't count its calls.
 
 Some indexes and sums are checked at run time, including those into the workspace. It isn't proved that those checks never fail, or that every call ends.

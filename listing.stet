@@ -46,6 +46,7 @@ pub fn Listing.resume(edit self, bookmark: Bookmark) fails OutsideTable {
   @bookmark = bookmark
 }
 
+// Nothing else may change the workspace between this and the calls of `next`.
 pub fn Listing.seek(edit self, edit workspace: [u8], key: K) {
   keys = View { source: @source, direction: @bookmark.direction, is_turned: @bookmark.is_turned }
 

@@ -60,7 +60,7 @@ pub fn Reader.layout(self) -> Layout { @listing.layout() }
 // more. Returns the bookmark after the last item that it was called with.
 //
 // This is for a workspace whose size is only known as the program runs, or that has other uses
-// between calls. It's only borrowed, so each call begins by building the tournament.
+// between calls. It's only borrowed, so each call begins with a pass over the table.
 pub fn read_from<T, K: Ordered + Key + Copy, E>(
   table: [T],
   take key_of: fn(T) -> K,
