@@ -96,6 +96,9 @@ fn find_within<S: Keys>(
 
 // Removes the item that follows `last`, or returns none if the list has run out.
 pub fn Shortlist.pop<S: Keys>(edit self, keys: S, workspace: [u8], last: Item<S.Key>) -> Size? {
+  // The workspace has to be as `fill` left it.
+  require workspace.size >= 8 and @position(keys.size(), workspace, 0) < keys.size()
+
   item = @item(keys, workspace, 0)
   @slots >>= 4
   if follows(keys, item, last) { Size(item.position) } else { none }
@@ -129,8 +132,11 @@ inline fn Shortlist.insert<S: Keys>(
 inline fn Shortlist.item<S: Keys>(self, keys: S, workspace: [u8], rank: Int) -> Item<S.Key> {
   from keys
 
-  width = slot_width(keys.size())
-  item_at(keys, bits.load(workspace, @slot(rank) * width, width))
+  item_at(keys, @position(keys.size(), workspace, rank))
+}
+
+inline fn Shortlist.position(self, items: Size, workspace: [u8], rank: Int) -> Int {
+  bits.load(workspace, @slot(rank) * slot_width(items), slot_width(items))
 }
 
 inline fn Shortlist.slot(self, rank: Int) -> Int { (@slots >> (4 * rank)) & 15 }
