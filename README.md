@@ -55,7 +55,7 @@ The table is divided into buckets, with a tournament between their next candidat
 
 With n items and w bytes, an item takes about 0.75 n / w + log2(w) reads. More than about one bit for each item doesn't help. Building the tournament takes up to 2n reads, once after each start, seek or resume. Finding the first item takes up to n more after a start or a seek.
 
-A menu page usually needs no tournament. If the table has at least 256 items and the workspace holds nine indexes (16 bytes for up to 16,384 items), one pass puts the next nine items there, and the tournament is only built if you read past them. That pass takes about 1.25n reads, and at most 2n + 162 log2(n). It gives up early on a table that's stored in the opposite order to the listing's.
+A menu page usually needs no tournament. If the table has at least 256 items and the workspace holds nine indexes (16 bytes for up to 16,384 items), one pass puts the next nine items there, and the tournament is only built if you read past them. On a shuffled table that pass takes from about n reads near an end of the listing to about 1.5n in the middle. It takes at most 2n + 162 log2(n). It gives up early on a table that's stored in the opposite order to the listing's.
 
 Beside its workspace, a reader takes 80 bytes. A call doesn't recurse, and uses about 1 KB of stack on x86-64, whatever the table's size.
 
@@ -83,6 +83,6 @@ The compiler rules out writing to the table, which is only lent for reading.
 ## What's only tested
 - That no item is skipped, that `seek` and `turned` land in the right place, and that a resumed listing has all the items that were left. These are compared with a stable sort, on generated tables and series of calls, and on up to a million items.
 - That the matches and a page's nine indexes really stay inside the size that the layout reports.
-- The limits on reads, and that more workspace never raises `max_reads_per_item()`. Reads are counted with plain versions of the two unrolled loops in view.stet, since a key function can't count its calls.
+- The limits on reads, and that more workspace never raises `max_reads_per_item()`. test/reads.sh counts the calls of a real key function, through the public calls.
 
 Some indexes and sums are checked at run time, including those into the workspace. It isn't proved that those checks never fail, or that every call ends.

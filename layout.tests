@@ -65,3 +65,15 @@ test "rereading falls in proportion to the workspace" (items: u32, bytes: u16) {
   log_items = u64(items).bit_width()
   expect Layout.choose(items, bytes).max_reads_per_item() <= Int(items) / bytes + log_items + 3
 }
+
+fn most_reads(items: Size, bytes: Size) -> Int { Layout.choose(items, bytes).max_reads_per_item() }
+
+// These are the limits that README.md lists.
+test most_reads {
+  10_000, 0          => 10_000
+  10_000, 16         => 443
+  10_000, 256        => 36
+  10_000, 1250       => 15
+  1_000_000, 4096    => 192
+  1_000_000, 125_000 => 21
+}

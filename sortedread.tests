@@ -331,3 +331,10 @@ fn owned_name(part: Part) -> Text { part.name }
 test "a key may own its memory" {
   expect_pages(long_table(each(:shuffled, :few_keys), 300, 1), owned_name, [u8(0); 24], each(1, 2))
 }
+
+test "a reader's layout is the one that's chosen for its whole workspace" {
+  table = List.filled(each(0, 9, 1000, 10_000), u8(0))
+  expect Reader(table, low_bits, [u8(0); 0]).layout() == Layout.choose(table.size, 0)
+  expect Reader(table, low_bits, [u8(0); 1]).layout() == Layout.choose(table.size, 1)
+  expect Reader(table, low_bits, [u8(0); 256]).layout() == Layout.choose(table.size, 256)
+}

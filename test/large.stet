@@ -3,15 +3,20 @@
 import random
 import sortedread { Bookmark, Direction, read_from }
 
+// No listing here takes more than a few seconds. One that had lost its speed could take hours.
+const time_limit = 90s
+
 fn itself(row: u32) -> u32 { row }
 
 // Reads the listing in pages, each with the next of the workspace sizes.
 fn read_in_pages(table: [u32], start: Bookmark, workspaces: [Size]) -> List<Int> {
+  deadline = Clock.monotonic() + time_limit
   var indexes = List<Int>(), place = start
   for page, bytes in workspaces {
     var workspace = List.filled(bytes, u8(0xff))
     goal = table.size * (page + 1) / workspaces.size + 1
     place = read_from(table, itself, edit workspace, place, (index, _) => {
+      if Clock.monotonic() > deadline { panic("the listing is far too slow") }
       indexes.push(index)
       indexes.size < goal
     })

@@ -1,0 +1,116 @@
+// Makes the public calls, and after each step prints how many calls of the key function README.md
+// allows it. test/reads.sh runs this, and does the counting.
+
+import random
+import sortedread { Bookmark, Direction, Layout, Reader, read_from }
+
+fn traced(row: Int) -> Int { row }
+
+fn allow(reads: Int, step: Str) { Log.line("allow {reads} {step}") }
+
+type Shape = shuffled | few_keys | all_equal | rising | falling | zigzag
+
+fn table_of(shape: Shape, size: Size) -> List<Int> {
+  var rng = random.new(size)
+  List.filled_by(size, i => match shape {
+    :shuffled => rng.below(1000)
+    :few_keys => rng.below(4)
+    :all_equal => 7
+    :rising => i
+    :falling => -i
+    :zigzag => if i % 2 == 0 { i } else { -i }
+  })
+}
+
+fn item_limit(items: Size, bytes: Size) -> Int { Layout.choose(items, bytes).max_reads_per_item() }
+
+fn pass_limit(items: Size, bytes: Size) -> Int {
+  index_bits = max(items - 1, 0).bit_width()
+  if items >= 256 and 9 * index_bits <= 8 * bytes { 2 * items + 162 * index_bits } else { 0 }
+}
+
+// By the eleventh item the tournament has been built, at the latest.
+const opening = 11
+
+// After a seek, a pass that gave up is tried once more.
+fn opening_limit(items: Size, bytes: Size) -> Int {
+  3 * items + 2 * pass_limit(items, bytes) + opening * max(item_limit(items, bytes), 2)
+}
+
+fn read_on<n>(edit reader: Reader<Int, Int, n>, items: Size, name: Str) {
+  for _ in 0..opening { _ = reader.next() }
+  allow(opening_limit(items, n), "{name}: the opening")
+
+  limit = item_limit(items, n)
+  for _ in 0..40 {
+    // Resuming where it already is keeps the tournament.
+    reader.resume(reader.bookmark())
+    _ = reader.next()
+    allow(limit, "{name}: an item")
+  }
+}
+
+fn start_and_seek<n>(table: [Int], workspace: [u8; n], start: Bookmark, name: Str) {
+  var reader = Reader(table, traced, workspace)
+  reader.resume(start)
+  allow(0, "{name}: making a reader")
+  read_on(edit reader, table.size, "{name}, {n} bytes")
+  reader.seek(table[table.size / 2])
+  read_on(edit reader, table.size, "{name}, {n} bytes, from a key")
+}
+
+fn list_all(table: [Int], bytes: Size, start: Bookmark, name: Str) {
+  var workspace = List.filled(bytes, u8(0xff)), rows = 0
+  limit = item_limit(table.size, bytes)
+  _ = read_from(table, traced, edit workspace, start, (_, _) => {
+    rows += 1
+    if rows == opening {
+      allow(opening_limit(table.size, bytes), "{name}: read_from's opening")
+    }
+
+    if rows > opening { allow(limit, "{name}: read_from's item, {bytes} bytes") }
+    true
+  })
+
+  allow(limit, "{name}: read_from's end")
+}
+
+// In a table that's in no particular order, a page's pass takes the most reads at the middle key,
+// a little over 1.5 n. Building the tournament as well would take over 2 n.
+fn read_pages<n>(table: [Int], workspace: [u8; n], direction: Direction) {
+  one_pass = 5 * table.size / 3
+  var reader = Reader(table, traced, workspace, direction)
+  reader.seek(500)
+  for _ in 0..9 { _ = reader.next() }
+  allow(one_pass, "a page from a key, {n} bytes")
+
+  var later = Reader(table, traced, workspace)
+  later.resume(reader.bookmark())
+  _ = later.next()
+  allow(one_pass, "a page from a bookmark, {n} bytes")
+  for _ in 1..9 {
+    _ = later.next()
+    allow(2, "the rest of that page")
+  }
+}
+
+fn main() {
+  for direction in Direction.all {
+    long = table_of(:shuffled, 10_000)
+    read_pages(long, [u8(0xff); 16], direction)  // Nine indexes of 14 bits only just fit.
+    read_pages(long, [u8(0xff); 500], direction)
+
+    for start in [Bookmark.start(direction), Bookmark.end(direction).turned()] {
+      for shape in Shape.all {
+        table = table_of(shape, 300)
+        name = "{shape}, from bookmark {start.to_u64()}"
+        start_and_seek(table, [u8(0xff); 0], start, name)
+        start_and_seek(table, [u8(0xff); 3], start, name)
+        start_and_seek(table, [u8(0xff); 16], start, name)
+        for bytes in [6, 12, 60] { list_all(table, bytes, start, name) }
+      }
+    }
+  }
+
+  Log.line("done")
+}
