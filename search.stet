@@ -26,6 +26,9 @@ pub trait Keys {
         and identical(item.key, @key(item.position))
         and low <= item.key <= high
     }
+    claim every position in start..(if result is some(item) { item.position } else { end }) {
+      not (low <= @key(position) <= high)
+    }
 
   // Lists the offsets from `start` of the items whose keys aren't beyond a limit, which is a
   // highest key or a lowest one. Returns how many there are. No branch should depend on the keys.
@@ -63,9 +66,18 @@ pub inline fn Entrant.found(self) -> Size? {
 
 // Returns the first position of all.
 pub fn first<S: Keys>(keys: S) -> Size? {
+  claim (result is none) == (keys.size() == 0)
+  claim if result is some(position) {
+    position < keys.size()
+      and every other in 0..keys.size() { not comes_after(keys, other, position) }
+  }
+
   if keys.size() == 0 { return none }
   var best = item_at(keys, 0)
   for position in 1..keys.size() {
+    invariant best.position < position and is_real(keys, best)
+    invariant every other in 0..position { not comes_after(keys, other, best.position) }
+
     item = item_at(keys, position)
     if beats(keys, item.key, best.key, wins_ties: false) { best = item }
   }
@@ -75,12 +87,14 @@ pub fn first<S: Keys>(keys: S) -> Size? {
 
 // Returns the position that follows `last`, without a workspace.
 pub fn first_after<S: Keys>(keys: S, last: Item<S.Key>) -> Size? {
+  claim is_next(keys, last, result)
+
   scan(keys, 0, keys.size(), last, nobody(0, last)).found()
 }
 
 // Returns the candidate of a range of positions, or `to_beat` if that comes first. It reads no item
 // twice.
-pub fn scan<S: Keys>(
+internal fn scan<S: Keys>(
   keys: S,
   start: Int,
   end: Int,
@@ -88,8 +102,10 @@ pub fn scan<S: Keys>(
   take to_beat: Entrant<S.Key>,
 ) -> Entrant<S.Key> {
   from keys, last, to_beat
-  claim if may_win(keys, to_beat, last) { may_win(keys, result, last) }
+  proved require 0 <= start <= end <= keys.size() and may_win(keys, to_beat, last)
+  claim is_best_of(keys, last, result, to_beat, start, end)
 
+  spec challenger = to_beat
   var best = to_beat, next = start
   if not best.is_pending {
     item = lowest_pending(keys, start, end, last) else return best
@@ -99,6 +115,10 @@ pub fn scan<S: Keys>(
 
   // Few items have keys from the last one's to the best one's, and nearly all of those win.
   loop {
+    invariant start <= next <= end and best.is_pending
+    invariant is_best_of(keys, last, best, challenger, start, next)
+    decreases end - next
+
     low = if keys.is_backward() { best.key } else { last.key }
     high = if keys.is_backward() { last.key } else { best.key }
     item = keys.find(next, end, low, high) else return best
@@ -117,15 +137,25 @@ pub fn scan<S: Keys>(
 }
 
 // Returns the candidate of a short range, without a branch that depends on the keys.
-pub fn scan_short<S: Keys>(keys: S, start: Int, end: Int, last: Item<S.Key>) -> Entrant<S.Key> {
+internal fn scan_short<S: Keys>(
+  keys: S,
+  start: Int,
+  end: Int,
+  last: Item<S.Key>,
+) -> Entrant<S.Key> {
   from keys, last
   require 0 <= start < end <= keys.size()
-  claim may_win(keys, result, last)
+  proved require is_real(keys, last)
+  claim is_best_of(keys, last, result, nobody(start, last), start, end)
 
   // The last item has been read already.
   skipped = if start <= last.position < end { last.position } else { end }
   var best = nobody(start, last)
   for at in start..end - Int(skipped < end) {
+    spec done = min(at + Int(at >= skipped), end)
+
+    invariant is_best_of(keys, last, best, nobody(start, last), start, done)
+
     item = item_at(keys, at + Int(at >= skipped))
     is_first = beats(keys, item.key, best.key, wins_ties: false)
     best = choose(follows(keys, item, last) & (is_first | (not best.is_pending)), item, best)
@@ -136,21 +166,24 @@ pub fn scan_short<S: Keys>(keys: S, start: Int, end: Int, last: Item<S.Key>) -> 
 
 // Returns the candidate of the positions from just after the last item's up to `end`, where a tie
 // with that item is expected soon. Until there is one, no branch depends on the keys.
-pub fn scan_for_tie<S: Keys>(keys: S, end: Int, last: Item<S.Key>) -> Entrant<S.Key> {
+internal fn scan_for_tie<S: Keys>(keys: S, end: Int, last: Item<S.Key>) -> Entrant<S.Key> {
   from keys, last
   require 0 <= last.position < end <= keys.size()
-  claim may_win(keys, result, last)
+  claim is_best_of(keys, last, result, nobody(last.position, last), last.position + 1, end)
 
   var best = nobody(last.position, last)
 
   // If the tie doesn't come soon, an ordinary scan is quicker for the rest.
   near = min(end, last.position + 64)
   for position in last.position + 1..near {
+    invariant is_best_of(keys, last, best, nobody(last.position, last), last.position + 1, position)
+    invariant not best.is_pending or best.key != last.key
+
     item = item_at(keys, position)
     if item.key == last.key { return entrant(item) }
     is_first = beats(keys, item.key, best.key, wins_ties: false)
-    is_pending = beats(keys, last.key, item.key, wins_ties: false)
-    best = choose(is_pending & (is_first | (not best.is_pending)), item, best)
+    is_later = beats(keys, last.key, item.key, wins_ties: false)
+    best = choose(is_later & (is_first | (not best.is_pending)), item, best)
   }
 
   if near < end { scan(keys, near, end, last, best) } else { best }
@@ -164,6 +197,14 @@ inline fn lowest_pending<S: Keys>(
   last: Item<S.Key>,
 ) -> Item<S.Key>? {
   from keys
+  proved require 0 <= start <= end <= keys.size()
+  claim if result is some(item) {
+    start <= item.position < end and is_real(keys, item) and is_pending(keys, last, item.position)
+  }
+
+  claim every position in start..(if result is some(item) { item.position } else { end }) {
+    not is_pending(keys, last, position)
+  }
 
   for position in start..end {
     item = item_at(keys, position)
@@ -227,11 +268,51 @@ pub spec fn comes_after<S: Keys>(keys: S, earlier: Int, later: Int) -> Bool {
   if a == b { earlier < later } else if keys.is_backward() { a > b } else { a < b }
 }
 
+// Whether an item has the key that's at its position.
+pub spec fn is_real<S: Keys>(keys: S, item: Item<S.Key>) -> Bool {
+  0 <= item.position < keys.size() and identical(item.key, keys.key(item.position))
+}
+
+pub spec fn is_pending<S: Keys>(keys: S, last: Item<S.Key>, position: Int) -> Bool {
+  if not (0 <= position < keys.size()) { return false }
+  key = keys.key(position)
+  if key == last.key { return last.position < position }
+  if keys.is_backward() { last.key > key } else { last.key < key }
+}
+
+// Whether this is the first pending position, or none because there isn't one.
+pub spec fn is_next<S: Keys>(keys: S, last: Item<S.Key>, found: Size?) -> Bool {
+  match found {
+    some(next) => is_pending(keys, last, next) and every other in 0..keys.size() {
+      not (is_pending(keys, last, other) and comes_after(keys, other, next))
+    }
+    none => every other in 0..keys.size() { not is_pending(keys, last, other) }
+  }
+}
+
 // Whether an entrant, if it says that it's pending, has the key that's at its position and does
 // follow the last item.
 pub spec fn may_win<S: Keys>(keys: S, best: Entrant<S.Key>, last: Item<S.Key>) -> Bool {
   if not best.is_pending { return true }
-  if not (0 <= best.position < keys.size()) { return false }
-  identical(best.key, keys.key(best.position))
-    and beats(keys, last.key, best.key, wins_ties: last.position < best.position)
+  is_pending(keys, last, best.position) and identical(best.key, keys.key(best.position))
+}
+
+// Whether `best` is the first of a range's pending items and `to_beat`.
+pub spec fn is_best_of<S: Keys>(
+  keys: S,
+  last: Item<S.Key>,
+  best: Entrant<S.Key>,
+  to_beat: Entrant<S.Key>,
+  start: Int,
+  end: Int,
+) -> Bool {
+  is_unbeaten = best.position == to_beat.position and best.is_pending == to_beat.is_pending
+  may_win(keys, best, last)
+    and (is_unbeaten or (best.is_pending and start <= best.position < end))
+    and not (to_beat.is_pending and comes_after(keys, to_beat.position, best.position))
+    and every other in start..end {
+      if is_pending(keys, last, other) {
+        best.is_pending and not comes_after(keys, other, best.position)
+      }
+    }
 }

@@ -24,6 +24,9 @@ pub View<T, K: Ordered + Copy> is Keys {
     if not @is_turned {
       // Most of the time goes here, and the compiler doesn't unroll a loop that compares text.
       while next < end - 3 {
+        invariant start <= next <= end
+        invariant every position in start..next { not (low <= @key(position) <= high) }
+
         rows = @source.table[next..next + 4]
         a = @source.key_of(rows[0])
         if is_between(low, a, high) { return Item { position: next, key: a } }
