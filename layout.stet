@@ -5,7 +5,10 @@
 // level halves the number of matches and the size of a part, so both costs add up to a constant: a
 // bucket takes about 4 bits, and all the parts on a path to the top come to half a bucket.
 
+import cursor/low_bits { number_at }
 import ./bits
+
+part geometry, proofs/layout
 
 pub type Layout {
   pub readonly items: Size,
@@ -13,11 +16,23 @@ pub type Layout {
   pub readonly buckets: Size,
   pub readonly levels: Int,
 } where bucket_size >= 1, buckets >= 1, 0 <= levels <= 56
+  claim divides(@items, @bucket_size, @buckets)
+  claim @levels == u64(@buckets - 1).bit_width()
+
+// Whether the buckets cover the table, with none to spare.
+internal spec fn divides(items: Int, bucket_size: Int, buckets: Int) -> Bool {
+  (buckets - 1) * bucket_size < max(items, 1) <= buckets * bucket_size
+    and bucket_size <= max(items, 1)
+}
 
 // Returns the layout with the smallest buckets that a binary search finds room for.
 pub fn Layout.choose(items: Size, workspace_bytes: Size) -> Layout {
   claim result.items == items
-  claim result.bytes() <= workspace_bytes
+  claim result.bytes() <= workspace_bytes and result.used_bytes() <= workspace_bytes
+
+  // The workspace isn't wasted: buckets of one item fewer wouldn't fit.
+  claim result.bucket_size == 1
+    or with_bucket_size(items, result.bucket_size - 1).bytes() > workspace_bytes
 
   // A single bucket has no matches, so it always fits.
   var best = with_bucket_size(items, max(items, 1)), too_small = 0
@@ -31,6 +46,8 @@ pub fn Layout.choose(items: Size, workspace_bytes: Size) -> Layout {
 
 fn with_bucket_size(items: Size, bucket_size: Size) -> Layout {
   require bucket_size >= 1
+  proved require bucket_size <= max(items, 1)
+  claim result.items == items and result.bucket_size == bucket_size
 
   Buckets { size: bucket_size, count: max(items.ceil_div(bucket_size), 1) }.layout(items)
 }
@@ -39,24 +56,46 @@ fn with_bucket_size(items: Size, bucket_size: Size) -> Layout {
 internal data Buckets { size: Size, count: Size } where size >= 1, count >= 1
 
 internal inline fn Buckets.layout(self, items: Size) -> Layout {
+  proved require divides(items, @size, @count)
+
   Layout { items, bucket_size: @size, buckets: @count, levels: u64(@count - 1).bit_width() }
 }
 
 // How much of the workspace is used.
-pub fn Layout.bytes(self) -> Int { @first_bit(@levels).ceil_div(8) }
+pub fn Layout.bytes(self) -> Int {
+  claim result == @used_bytes()
+
+  @first_bit(@levels).ceil_div(8)
+}
 
 // The most keys that are read to yield an item, once the tournament has been built.
 pub fn Layout.max_reads_per_item(self) -> Int {
   var reads: Int = @bucket_size
-  for level in 0..@levels { reads += @part_size(level) }
+  for level in 0..@levels {
+    invariant 0 <= reads <= (level + 1) * (1 << 56)
+
+    reads += @part_size(level)
+  }
+
   reads
 }
 
 // Where a level's matches begin in the workspace. The levels are packed from 0 upward.
 internal fn Layout.first_bit(self, level: Int) -> Int {
-  var bits = 0
-  for below in 0..level { bits += @matches(below) * @width(below) }
-  bits
+  proved require 0 <= level <= @levels
+  claim result == @level(level).first_bit
+
+  var used = 0
+  for below in 0..level {
+    invariant used == @level(below).first_bit
+
+    proof formulas_hold(self, below)
+    proof level_is_sound(self, below)
+    proof level_is_sound(self, below + 1)
+    used += @matches(below) * @width(below)
+  }
+
+  used
 }
 
 // If a level has an odd number of sides, the last goes up without a match.
@@ -74,6 +113,11 @@ internal fn Layout.width(self, level: Int) -> Int {
 }
 
 internal inline fn Layout.bucket_range(self, bucket: Int) -> (Int, Int) {
+  proved require 0 <= bucket < @buckets
+  claim result == (@edge(0, bucket), @edge(0, bucket + 1))
+  claim 0 <= result.0 <= result.1 <= @items and (result.0 < result.1 or @items == 0)
+
+  proof side_has_edges(self, 0, bucket)
   start = bucket * @bucket_size
   (start, min(start + @bucket_size, @items))
 }
@@ -87,9 +131,28 @@ internal data Route {
   part_size: Size,
   width: bits.Width,
   level_bit: Int,
+  place: ProofOnly<Place>,
 }
 
+// Whether its numbers are the right ones for its place.
+internal spec fn Route.is_sound(self) -> Bool {
+  level = @place.layout.level(@place.level)
+  @place.is_valid()
+    and @side == @place.side()
+    and @last_side == level.last_side
+    and @side_size == level.side_size
+    and @part_size == level.part_size
+    and @width == level.width
+    and @level_bit == level.first_bit
+}
+
+internal spec fn Route.is_at_match(self) -> Bool { @is_sound() and @place.has_match() }
+
 internal inline fn Layout.route(self, bucket: Size) -> Route {
+  proved require bucket < @buckets
+  claim result.is_sound() and result.place == Place { layout: self, bucket, level: 0 }
+
+  proof formulas_hold(self, 0)
   Route {
     side: bucket,
     last_side: @buckets - 1,
@@ -97,47 +160,115 @@ internal inline fn Layout.route(self, bucket: Size) -> Route {
     part_size: @part_size(0),
     width: @width(0),
     level_bit: 0,
+    place: proof_only(Place { layout: self, bucket, level: 0 }),
   }
 }
 
 internal inline fn Route.go_up(edit self) {
-  @go_up_exact()
+  proved require @is_sound() and @last_side > 0
+  claim @is_sound() and @place == (old @place).above()
+
+  proof place_goes_up(@place)
+  @double_sides()
   @width += Int(@part_size > 1)
   @part_size -= @part_size >> 1
 }
 
-// This is all that changes once a part is one item.
 internal inline fn Route.go_up_exact(edit self) {
+  proved require @is_sound() and @last_side > 0 and @part_size == 1
+  claim @is_sound() and @place == (old @place).above() and @part_size == 1
+
+  proof place_goes_up(@place)
+  @double_sides()
+}
+
+// This is all that changes once a part is one item.
+inline fn Route.double_sides(edit self) {
   @level_bit += ((@last_side + 1) >> 1) * @width
   @width += 1
   @side_size += @side_size
   @side >>= 1
   @last_side >>= 1
+  @place = proof_only(@place.above())
 }
 
-internal inline fn Route.is_at_top(self) -> Bool { @last_side == 0 }
-internal inline fn Route.has_match(self) -> Bool { @side ^ 1 <= @last_side }
-internal inline fn Route.first_bit(self) -> Int { @level_bit + (@side >> 1) * @width }
-internal inline fn Route.rival_start(self) -> Int { (@side ^ 1) * @side_size }
+internal inline fn Route.is_at_top(self) -> Bool {
+  claim result == (@last_side == 0)
+  claim if @is_sound() { result == (@place.level == @place.layout.levels) }
+
+  proof if @is_sound() { level_is_sound(@place.layout, @place.level) }
+  @last_side == 0
+}
+
+internal inline fn Route.has_match(self) -> Bool {
+  claim if @is_sound() { result == @place.has_match() }
+
+  proof if @is_sound() { place_is_inside(@place) }
+  proof rival_is_neighbor(@side)
+  @side ^ 1 <= @last_side
+}
+
+internal inline fn Route.first_bit(self) -> Int {
+  proved require @is_at_match()
+  claim result == @place.first_bit()
+  claim @width <= bits.max_width
+    and 0 <= result
+    and result + @width <= 8 * @place.layout.used_bytes()
+  claim @width > 0 or result == 0
+
+  proof match_has_room(@place.layout, @place.level, @side)
+  @level_bit + (@side >> 1) * @width
+}
+
+inline fn Route.rival_start(self) -> Int {
+  proved require @is_at_match()
+  claim result == @place.rival() * @side_size and 0 <= result < @place.layout.items
+
+  proof rival_is_neighbor(@side)
+  proof side_has_edges(@place.layout, @place.level, @place.rival())
+  (@side ^ 1) * @side_size
+}
 
 internal inline fn Route.field(self, workspace: [u8]) -> bits.Field {
+  proved require @is_at_match() and @place.layout.fits_words(workspace)
+  claim @place.has_field(result, workspace.size)
+
   bits.field(workspace, @first_bit(), @width)
 }
 
 // Names the part of this side that has a position. Where a part is one item, that's by the low bits
 // of the position, which mean the same on either side of the match.
 internal inline fn Route.part_of(self, position: Int) -> Int {
+  proved require @is_at_match() and @place.has_position(position)
+  claim result == @place.layout.part_of(@place.level, @side, position) and 0 <= result < 1 << @width
+
+  proof part_has_position(@place.layout, @place.level, @side, position)
+  proof unfold @place.layout.part_of(@place.level, @side, position)
+  proof unfold bits.low(position, @width)
   if @part_size == 1 { return Int(u64(position) & bits.mask(@width)) }
   (position - @side * @side_size) / @part_size
 }
 
 // Where a part of the other side starts and ends, in a table of so many items.
 internal inline fn Route.rival_range(self, part: Int, items: Size) -> (Int, Int) {
+  proved require @is_at_match() and @part_size > 1 and items == @place.layout.items
+  proved require 0 <= part and @place.layout.part_start(@place.level, @place.rival(), part) < items
+  claim result.0 == @place.layout.part_start(@place.level, @place.rival(), part)
+  claim result.1 == @place.layout.part_end(@place.level, @place.rival(), part)
+
+  proof side_has_edges(@place.layout, @place.level, @place.rival())
+  proof unfold @place.layout.part_start(@place.level, @place.rival(), part)
   start = @rival_start() + part * @part_size
   (start, min(start + @part_size, min(@rival_start() + @side_size, items)))
 }
 
 // The position on the other side that has these low bits.
-internal inline fn Route.rival_at(self, low_bits: Int) -> Int {
-  @rival_start() + Int(u64.wrap(low_bits -% @rival_start()) & bits.mask(@width))
+internal inline fn Route.rival_at(self, part: Int) -> Int {
+  proved require @is_at_match() and @part_size == 1 and 0 <= part
+  claim result == @place.layout.part_start(@place.level, @place.rival(), part)
+
+  proof match_has_room(@place.layout, @place.level, @side)
+  proof unfold @place.layout.part_start(@place.level, @place.rival(), part)
+  proof unfold bits.low(part - @rival_start(), @width)
+  @rival_start() + Int(u64.wrap(part -% @rival_start()) & bits.mask(@width))
 }

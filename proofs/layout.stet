@@ -1,0 +1,328 @@
+part of layout
+
+proof fn shifting_halves(number: Size, count: Int) {
+  require 0 <= count <= 60
+  claim number >> (count + 1) == (number >> count) / 2
+  claim (number >> count == 0) == (count >= u64(number).bit_width())
+
+  cases count
+}
+
+// The formulas for a level agree with the steps from one to the next.
+proof fn formulas_hold(layout: Layout, level: Int) {
+  require 0 <= level <= layout.levels
+  decreases level
+  claim layout.level(level).last_side == (layout.buckets - 1) >> level
+  claim layout.level(level).part_size == ((layout.bucket_size - 1) >> (level + 2)) + 1
+  claim layout.level(level).width == level + min(level + 2, u64(layout.bucket_size - 1).bit_width())
+  claim if level == 0 {
+    layout.level(0).side_size == layout.bucket_size and layout.level(0).first_bit == 0
+  }
+
+  claim if level == 0 {
+    every bucket: Size { side_at(bucket, 0) == bucket }
+  }
+
+  unfold layout.level(level)
+  if level > 0 {
+    formulas_hold(layout, level - 1)
+    shifting_halves(layout.buckets - 1, level - 1)
+    shifting_halves(layout.bucket_size - 1, level + 1)
+  } else {
+    shifting_halves(layout.bucket_size - 1, 0)
+    shifting_halves(layout.bucket_size - 1, 1)
+  }
+}
+
+// The sides cover the table, and the matches so far take less than a word for each bucket.
+proof fn sides_cover(layout: Layout, level: Int) {
+  require 0 <= level
+  decreases level
+
+  spec here = layout.level(level)
+  claim here.last_side * here.side_size < max(layout.items, 1)
+  claim max(layout.items, 1) <= (here.last_side + 1) * here.side_size
+
+  unfold layout.level(level)
+  if level > 0 {
+    sides_cover(layout, level - 1)
+    below = layout.level(level - 1)
+    mul_monotonic(2 * here.last_side, below.last_side, below.side_size)
+    mul_monotonic(below.last_side + 1, 2 * here.last_side + 2, below.side_size)
+  }
+}
+
+// A match has enough bits to name any part of a side, and none to spare.
+proof fn parts_cover(layout: Layout, level: Int) {
+  require 0 <= level
+  decreases level
+
+  spec here = layout.level(level)
+  claim here.side_size <= here.part_size * pow2(here.width)
+  claim (here.part_size - 1) * pow2(here.width) < here.side_size
+  claim pow2(here.width) < 2 * here.side_size
+
+  unfold layout.level(level)
+  if level > 0 {
+    parts_cover(layout, level - 1)
+    below = layout.level(level - 1)
+    parts = pow2(below.width)
+    prove pow2(below.width + 1) == 2 * parts and pow2(below.width + 2) == 4 * parts
+    if below.part_size > 1 {
+      mul_monotonic(below.part_size, 2 * here.part_size, parts)
+      mul_monotonic(2 * here.part_size - 2, below.part_size - 1, parts)
+      mul_monotonic(1, below.part_size - 1, parts)
+      prove here.part_size * pow2(here.width) == 2 * (2 * here.part_size * parts)
+    }
+  } else {
+    prove pow2(0) == 1 and pow2(1) == 2 and pow2(2) == 4
+    cases layout.bucket_size == 1, layout.bucket_size == 2
+  }
+}
+
+proof fn level_is_bounded(layout: Layout, level: Int) {
+  require 0 <= level <= layout.levels
+
+  spec here = layout.level(level)
+  claim (here.last_side == 0) == (level == layout.levels)
+  claim if level < layout.levels {
+    here.width <= bits.max_width and here.side_size < layout.items
+  }
+
+  claim here.part_size <= 1 << 56
+
+  formulas_hold(layout, level)
+  shifting_halves(layout.buckets - 1, level)
+  if level < layout.levels {
+    sides_cover(layout, level)
+    parts_cover(layout, level)
+    mul_monotonic(1, here.last_side, here.side_size)
+    pow2_is_shift(57)
+    if here.width >= 57 { pow2_grows(57, here.width) }
+  }
+}
+
+proof fn bits_are_bounded(layout: Layout, level: Int) {
+  require 0 <= level <= layout.levels
+  decreases level
+  claim layout.level(level).first_bit + 56 * layout.level(level).last_side <= 56 * layout.buckets
+
+  unfold layout.level(level)
+  if level > 0 {
+    bits_are_bounded(layout, level - 1)
+    level_is_bounded(layout, level - 1)
+    below = layout.level(level - 1)
+    mul_monotonic(below.width, 56, (below.last_side + 1) / 2)
+  }
+}
+
+internal proof fn level_is_sound(layout: Layout, level: Int) {
+  require 0 <= level <= layout.levels
+
+  spec here = layout.level(level)
+  claim (here.last_side == 0) == (level == layout.levels)
+  claim if level < layout.levels {
+    here.width <= bits.max_width and here.side_size < layout.items
+  }
+
+  claim here.first_bit < 1 << 62 and here.part_size <= 1 << 56
+  claim layout.level(level + 1) == here.above()
+
+  level_is_bounded(layout, level)
+  bits_are_bounded(layout, level)
+  unfold layout.level(level + 1)
+}
+
+internal proof fn place_is_inside(place: Place) {
+  require place.is_valid()
+  decreases place.level
+  claim 0 <= place.side() <= place.layout.level(place.level).last_side
+  claim (place.layout.level(place.level).last_side == 0) == (place.level == place.layout.levels)
+
+  level_is_sound(place.layout, place.level)
+  unfold side_at(place.bucket, place.level)
+  unfold place.layout.level(place.level)
+  if place.level > 0 { place_is_inside(Place { ..place, level: place.level - 1 }) }
+}
+
+internal proof fn place_goes_up(place: Place) {
+  require place.is_valid(), place.layout.level(place.level).last_side > 0
+
+  spec here = place.layout.level(place.level)
+  claim place.above().is_valid() and place.above().side() == place.side() / 2
+  claim place.layout.level(place.level + 1) == here.above() and here.above().first_bit < 1 << 62
+  claim here.width <= bits.max_width and here.side_size < 1 << 56
+
+  level_is_sound(place.layout, place.level)
+  level_is_sound(place.layout, place.level + 1)
+  unfold side_at(place.bucket, place.level + 1)
+}
+
+proof fn rival_is_neighbor(side: Size) { claim side ^ 1 == rival_of(side) }
+
+internal proof fn side_has_edges(layout: Layout, level: Int, side: Int) {
+  require 0 <= level <= layout.levels, 0 <= side <= layout.level(level).last_side
+
+  spec size = layout.level(level).side_size
+  claim layout.edge(level, side) == side * size and 0 <= side * size < max(layout.items, 1)
+  claim layout.edge(level, side + 1) == min(side * size + size, layout.items)
+  claim if side == layout.level(level).last_side {
+    layout.edge(level, side + 1) == layout.items and layout.edge(level, side + 2) == layout.items
+  }
+
+  claim level == layout.levels or size < layout.items
+  claim if level == 0 {
+    size == layout.bucket_size and layout.level(0).last_side == layout.buckets - 1
+  }
+
+  claim layout.level(level).part_size <= 1 << 56
+
+  sides_cover(layout, level)
+  level_is_sound(layout, level)
+  formulas_hold(layout, level)
+  mul_monotonic(side, layout.level(level).last_side, size)
+  unfold layout.edge(level, side)
+  unfold layout.edge(level, side + 1)
+  unfold layout.edge(level, side + 2)
+}
+
+// A side is two sides of the level below.
+internal proof fn sides_join(layout: Layout, level: Int, side: Int) {
+  require 0 <= level
+  claim layout.edge(level + 1, side) == layout.edge(level, 2 * side)
+
+  unfold layout.level(level + 1)
+  unfold layout.edge(level + 1, side)
+  unfold layout.edge(level, 2 * side)
+}
+
+internal proof fn edges_rise(layout: Layout, level: Int, a: Int, b: Int) {
+  require a <= b
+  claim layout.edge(level, a) <= layout.edge(level, b)
+
+  mul_monotonic(a, b, layout.level(level).side_size)
+  unfold layout.edge(level, a)
+  unfold layout.edge(level, b)
+}
+
+proof fn low_bits_find_position(position: Size, start: Size, width: bits.Width) {
+  require start <= position, position - start < 1 << width, width <= bits.max_width
+  claim bits.low(position, width) < 1 << width
+  claim bits.low(bits.low(position, width) - start, width) == position - start
+
+  unfold bits.low(position, width)
+  unfold bits.low(bits.low(position, width) - start, width)
+  cases width
+}
+
+// The part that's named for a position does have it.
+internal proof fn part_has_position(layout: Layout, level: Int, side: Int, position: Int) {
+  require layout.has_match(level, side),
+    layout.edge(level, side) <= position < layout.edge(level, side + 1)
+
+  spec part = layout.part_of(level, side, position)
+  claim 0 <= part < 1 << layout.level(level).width and layout.level(level).width <= bits.max_width
+  claim layout.edge(level, side) <= layout.part_start(level, side, part) <= position
+  claim position < layout.part_end(level, side, part)
+  claim 0 <= side * layout.level(level).side_size <= position < layout.items
+
+  here = layout.level(level)
+  side_has_edges(layout, level, side)
+  level_is_sound(layout, level)
+  parts_cover(layout, level)
+  pow2_is_shift(here.width)
+  unfold layout.part_of(level, side, position)
+  unfold layout.part_start(level, side, part)
+  if here.part_size == 1 {
+    low_bits_find_position(position, side * here.side_size, here.width)
+  } else {
+    if part >= pow2(here.width) { mul_monotonic(pow2(here.width), part, here.part_size) }
+  }
+}
+
+proof fn levels_are_in_order(layout: Layout, lower: Int, higher: Int) {
+  require 0 <= lower <= higher
+  decreases higher
+  claim layout.level(lower).first_bit <= layout.level(higher).first_bit
+
+  if lower < higher {
+    unfold layout.level(higher)
+    levels_are_in_order(layout, lower, higher - 1)
+  }
+}
+
+// A match's bits are among its level's, and so inside the layout's bytes.
+internal proof fn match_has_room(layout: Layout, level: Int, side: Int) {
+  require layout.has_match(level, side)
+
+  spec here = layout.level(level)
+  claim here.first_bit <= layout.match_bit(level, side) and here.width <= bits.max_width
+  claim layout.match_bit(level, side) + here.width <= layout.level(level + 1).first_bit
+  claim layout.level(level + 1).first_bit <= min(8 * layout.used_bytes(), 1 << 62)
+  claim here.width > 0 or layout.match_bit(level, side) == 0
+
+  level_is_sound(layout, level)
+  level_is_sound(layout, level + 1)
+  formulas_hold(layout, level)
+  levels_are_in_order(layout, level + 1, layout.levels)
+  mul_monotonic(side / 2 + 1, (here.last_side + 1) / 2, here.width)
+}
+
+// No two matches share a bit.
+proof fn matches_are_apart(layout: Layout, level: Int, side: Int, higher: Int, other: Int) {
+  require layout.has_match(level, side), layout.has_match(higher, other)
+  require level < higher or (level == higher and side / 2 < other / 2)
+  claim layout.match_bit(level, side) + layout.level(level).width <= layout.match_bit(higher, other)
+
+  match_has_room(layout, level, side)
+  match_has_room(layout, higher, other)
+  if level < higher {
+    levels_are_in_order(layout, level + 1, higher)
+  } else {
+    mul_monotonic(side / 2 + 1, other / 2, layout.level(level).width)
+  }
+}
+
+internal proof fn other_match_is_kept(place: Place, a: [u8], b: [u8], level: Int, side: Int) {
+  require place.has_match(), place.layout.has_match(level, side)
+  require bits.agree_outside(a, b, place.first_bit(), place.first_bit() + place.width())
+  require level != place.level or side / 2 != place.side() / 2
+  claim place.layout.stored(a, level, side) == place.layout.stored(b, level, side)
+
+  layout = place.layout
+  if level < place.level or (level == place.level and side < place.side()) {
+    matches_are_apart(layout, level, side, place.level, place.side())
+  } else {
+    matches_are_apart(layout, place.level, place.side(), level, side)
+  }
+
+  match_has_room(layout, level, side)
+  end = place.first_bit() + place.width()
+  bits.other_field_is_kept(
+    a,
+    b,
+    place.first_bit(),
+    end,
+    layout.match_bit(level, side),
+    layout.level(level).width,
+  )
+  unfold layout.stored(a, level, side)
+  unfold layout.stored(b, level, side)
+}
+
+// Only the layout's own bytes matter.
+internal proof fn match_is_copied(layout: Layout, a: [u8], b: [u8], level: Int, side: Int) {
+  require layout.has_match(level, side), bits.agree_below(a, b, 8 * layout.used_bytes())
+  claim layout.stored(a, level, side) == layout.stored(b, level, side)
+
+  match_has_room(layout, level, side)
+  bits.lower_field_is_kept(
+    a,
+    b,
+    8 * layout.used_bytes(),
+    layout.match_bit(level, side),
+    layout.level(level).width,
+  )
+  unfold layout.stored(a, level, side)
+  unfold layout.stored(b, level, side)
+}
