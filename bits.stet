@@ -54,14 +54,12 @@ internal inline fn field(bytes: [u8], first_bit: Int, width: Width) -> Field {
 
   // Near the end, the word starts earlier, so that no field needs a branch of its own.
   at = Size(min(first_bit >> 3, bytes.size - 8))
-  shift = Shift(first_bit - 8 * at)
-  if shift + width > 64 { panic("the field is past the end of the bytes") }
-  Field { at, shift, width: Shift(width) }
+  Field { at, shift: Shift(first_bit - 8 * at), width: Shift(width) }
 }
 
 internal inline fn Field.load(self, bytes: [u8]) -> Int {
   proved require @is_in(bytes.size)
-  claim result == number_at(bytes, @first_bit(), @width)
+  claim result == number_at(bytes, @first_bit(), @width) and 0 <= result < 1 << @width
 
   proof word_has_number(bytes, self)
   Int((bytes.load_le64(@at) >> @shift) & mask(@width))
@@ -70,9 +68,7 @@ internal inline fn Field.load(self, bytes: [u8]) -> Int {
 // Inverts those bits of the field that are set in the low bits of `change`.
 internal inline fn Field.flip(self, edit bytes: [u8], change: Int) {
   proved require @is_in(bytes.size)
-  claim number_at(bytes, @first_bit(), @width)
-    == number_at(old bytes, @first_bit(), @width) ^ low(change, @width)
-  claim agree_outside(old bytes, bytes, @first_bit(), @end_bit())
+  claim is_flipped(old bytes, bytes, self, change)
 
   spec before = bytes
   bytes.store_le64(@at, bytes.load_le64(@at) ^ ((u64.wrap(change) & mask(@width)) <<% @shift))
@@ -118,4 +114,10 @@ pub spec fn agree_outside(a: [u8], b: [u8], first_bit: Int, end_bit: Int) -> Boo
   a.size == b.size and every bit in 0..8 * a.size {
     first_bit <= bit < end_bit or bit_at(a, bit) == bit_at(b, bit)
   }
+}
+
+pub spec fn is_flipped(before: [u8], after: [u8], field: Field, change: Int) -> Bool {
+  was = number_at(before, field.first_bit(), field.width)
+  number_at(after, field.first_bit(), field.width) == was ^ low(change, field.width)
+    and agree_outside(before, after, field.first_bit(), field.end_bit())
 }

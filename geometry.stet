@@ -126,3 +126,26 @@ internal spec fn Place.has_position(self, position: Int) -> Bool { @start() <= p
 internal spec fn Place.has_field(self, field: bits.Field, workspace_bytes: Int) -> Bool {
   field.is_in(workspace_bytes) and field.first_bit() == @first_bit() and field.width == @width()
 }
+
+internal spec fn Place.stored(self, workspace: [u8]) -> Int {
+  @layout.stored(workspace, @level, @side())
+}
+
+// Whether a write has stayed in this place's match.
+internal spec fn Place.has_only_change(self, before: [u8], after: [u8]) -> Bool {
+  bits.agree_outside(before, after, @first_bit(), @first_bit() + @width())
+}
+
+// Whether every write has stayed in the layout's bytes.
+internal spec fn Layout.has_all_changes(self, before: [u8], after: [u8]) -> Bool {
+  bits.agree_outside(before, after, 0, 8 * @used_bytes())
+}
+
+// The foot of the route from a position's bucket.
+internal spec fn Layout.place_of(self, position: Int) -> Place {
+  Place {
+    layout: self,
+    bucket: if 0 <= position < @items { position / @bucket_size } else { 0 },
+    level: 0,
+  }
+}

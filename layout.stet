@@ -166,7 +166,7 @@ internal inline fn Layout.route(self, bucket: Size) -> Route {
 
 internal inline fn Route.go_up(edit self) {
   proved require @is_sound() and @last_side > 0
-  claim @is_sound() and @place == (old @place).above()
+  claim @is_sound() and @place == (old @place).above() and @last_side < old @last_side
 
   proof place_goes_up(@place)
   @double_sides()
@@ -176,7 +176,10 @@ internal inline fn Route.go_up(edit self) {
 
 internal inline fn Route.go_up_exact(edit self) {
   proved require @is_sound() and @last_side > 0 and @part_size == 1
-  claim @is_sound() and @place == (old @place).above() and @part_size == 1
+  claim @is_sound()
+    and @place == (old @place).above()
+    and @last_side < old @last_side
+    and @part_size == 1
 
   proof place_goes_up(@place)
   @double_sides()
@@ -234,6 +237,18 @@ internal inline fn Route.field(self, workspace: [u8]) -> bits.Field {
   claim @place.has_field(result, workspace.size)
 
   bits.field(workspace, @first_bit(), @width)
+}
+
+// Stores the part of this side that has a position.
+internal inline fn Route.store(self, edit workspace: [u8], position: Int) {
+  proved require @is_at_match()
+    and @place.has_position(position)
+    and @place.layout.fits_words(workspace)
+  claim @place.stored(workspace) == @place.layout.part_of(@place.level, @side, position)
+  claim @place.has_only_change(old workspace, workspace)
+
+  bits.store(edit workspace, @first_bit(), @width, @part_of(position))
+  proof unfold @place.layout.stored(workspace, @place.level, @side)
 }
 
 // Names the part of this side that has a position. Where a part is one item, that's by the low bits

@@ -1,11 +1,15 @@
 // The state of one pass through a table, apart from its workspace.
 
 import ./bookmark { Bookmark, Direction }
-import ./layout { Buckets, Layout }
-import ./search { Item, Keys, item_at }
+import ./layout { Buckets, Layout, divides }
+import ./order { faces_alike, is_ahead, is_at_key, is_before, is_step }
+import ./search { Item, Keys, is_next, is_real, item_at, item_of }
 import ./shortlist { Shortlist }
+import ./standings { rank, ranks_are_in_order }
 import ./tournament { Winner }
 import ./view { Source, View }
+
+part proofs/listing
 
 // The bookmark names an item past the end of the table, so it's damaged or from another table.
 pub data OutsideTable {}
@@ -23,6 +27,8 @@ pub type Listing<T, K: Ordered + Key + Copy> {
   pub readonly bookmark: Bookmark,
   contents: Contents = :nothing,
 }
+  claim divides(@source.table.size, @buckets.size, @buckets.count)
+  claim @bookmark.is_within(@source.table.size)
 
 pub fn Listing.new(
   table: [T],
@@ -30,6 +36,11 @@ pub fn Listing.new(
   workspace_bytes: Size,
   direction: Direction,
 ) -> Listing<T, K> {
+  claim identical(result.source, Source { table, key_of })
+    and result.bookmark == Bookmark.start(direction)
+  claim result.layout() == Layout.choose(table.size, workspace_bytes)
+  claim result.is_fresh() and result.layout().used_bytes() <= workspace_bytes
+
   chosen = Layout.choose(table.size, workspace_bytes)
   Listing {
     source: Source { table, key_of },
@@ -41,13 +52,28 @@ pub fn Listing.new(
 pub inline fn Listing.layout(self) -> Layout { @buckets.layout(@source.table.size) }
 
 pub fn Listing.resume(edit self, bookmark: Bookmark) fails OutsideTable {
+  claim fails == not bookmark.is_within(@source.table.size)
+  claim if fails or bookmark == old @bookmark {
+    identical(self, old self)
+  } else {
+    @is_fresh() and @bookmark == bookmark
+  }
+
+  claim @has_same_table(old self)
+
   if not bookmark.is_within(@source.table.size) { fail OutsideTable {} }
   if bookmark != @bookmark { @contents = :nothing }
   @bookmark = bookmark
 }
 
 // Nothing else may change the workspace between this and the calls of `next`.
-pub fn Listing.seek(edit self, edit workspace: [u8], key: K) {
+internal fn Listing.seek(edit self, edit workspace: [u8], key: K) {
+  proved require @layout().used_bytes() <= workspace.size
+  claim @is_using(workspace)
+    and @has_same_table(old self)
+    and @layout().has_all_changes(old workspace, workspace)
+  claim is_at_key(@source, @bookmark, key) and faces_alike(@bookmark, old @bookmark)
+
   keys = View { source: @source, direction: @bookmark.direction, is_turned: @bookmark.is_turned }
 
   // This comes before every item that ties with it.
@@ -59,19 +85,21 @@ pub fn Listing.seek(edit self, edit workspace: [u8], key: K) {
     search.first_after(keys, bound)
   }
 
+  prove is_next(keys, bound, found)
   @bookmark.gap = if found is some(position) { :before(keys.mirror(position)) } else { :end }
+  proof seeking(@source, @bookmark, key, found)
 }
 
 // Returns the next item's index. Nothing else may change the workspace between calls.
-pub fn Listing.next(edit self, edit workspace: [u8]) -> Size? {
-  claim @bookmark.direction == old @bookmark.direction
-  claim @bookmark.is_turned == old @bookmark.is_turned
-  claim if result is some(index) { @bookmark.gap == :after(index) } else { @bookmark.gap == :end }
+internal fn Listing.next(edit self, edit workspace: [u8]) -> Size? {
+  proved require @is_using(workspace)
+  claim @is_using(workspace)
+    and @has_same_table(old self)
+    and @layout().has_all_changes(old workspace, workspace)
+  claim is_step(@source, old @bookmark, result, @bookmark)
+  claim result is none or 0 <= @items_left() < (old self).items_left()
 
-  // Each item is strictly after the one before it, so none is repeated. This holds whatever is in
-  // the workspace.
-  claim if old @bookmark.gap is :after(last) and result is some(index) { @is_in_order(last, index) }
-
+  spec from = @bookmark
   keys = View { source: @source, direction: @bookmark.direction, is_turned: @bookmark.is_turned }
   found = match @bookmark.gap {
     :start => search.first(keys)
@@ -82,6 +110,12 @@ pub fn Listing.next(edit self, edit workspace: [u8]) -> Size? {
 
   next = found.map(position => Size(keys.mirror(position)))
   @bookmark.gap = if next is some(index) { :after(index) } else { :end }
+  prove if found is some(position) { next is some(index) and keys.mirror(index) == position }
+  prove if next is some(index) {
+    holds(keys, @layout(), @contents, workspace, keys.mirror(index))
+  }
+
+  proof stepping(@source, from, found, next, @bookmark)
   next
 }
 
@@ -93,6 +127,12 @@ inline fn follow<S: Keys>(
   edit workspace: [u8],
   last: Size,
 ) -> Size? {
+  proved require last < keys.size() == layout.items and layout.used_bytes() <= workspace.size
+  proved require holds(keys, layout, contents, workspace, last)
+  claim is_next(keys, item_of(keys, last), result)
+    and layout.has_all_changes(old workspace, workspace)
+  claim if result is some(next) { holds(keys, layout, contents, workspace, next) }
+
   winner = if contents is :tournament(is_tie) {
     tournament.advance(keys, layout, edit workspace, Winner { position: last, is_tie })
   } else {
@@ -112,18 +152,53 @@ inline fn follow<S: Keys>(
 
 // Puts a shortlist in the workspace, if that pays. It takes no more room than the tournament would.
 fn draw_up<S: Keys>(keys: S, layout: Layout, edit workspace: [u8], last: Item<S.Key>) -> Contents {
+  proved require layout.used_bytes() <= workspace.size
+    and (last.position == -1 or is_real(keys, last))
+  claim result is not :tournament(_) and layout.has_all_changes(old workspace, workspace)
+  claim if result is :shortlist(list) {
+    workspace.size >= 8
+      and list.is_after(keys, workspace, last)
+      and if list.positions.is_empty() { is_next(keys, last, none) }
+  }
+
   if not shortlist.is_worthwhile(keys.size(), layout.bytes()) { return :nothing }
   :shortlist(shortlist.fill(keys, edit workspace, last) else return :nothing)
 }
 
-// Whether two items of the table may be yielded in this order.
-spec fn Listing.is_in_order(self, first: Int, second: Int) -> Bool {
-  if not (0 <= first < @source.table.size and 0 <= second < @source.table.size) { return false }
-  a = @source.key_of(@source.table[first])
-  b = @source.key_of(@source.table[second])
-  if a == b {
-    if @bookmark.is_turned { first > second } else { first < second }
-  } else {
-    if @bookmark.direction == :forward { a < b } else { a > b }
+internal spec fn Listing.has_same_table(self, other: Listing<T, K>) -> Bool {
+  identical(@source, other.source) and @buckets == other.buckets
+}
+
+// Whether it needs nothing that's in the workspace.
+internal spec fn Listing.is_fresh(self) -> Bool { @contents is :nothing }
+
+internal spec fn Listing.items_left(self) -> Int { count_ahead(@source, @bookmark) }
+
+// Whether the workspace is large enough, and is as this listing's last call left it.
+internal spec fn Listing.is_using(self, workspace: [u8]) -> Bool {
+  keys = view_from(@source, @bookmark)
+  @layout().used_bytes() <= workspace.size and match @bookmark.gap {
+    :start => @contents is :nothing
+    :after(last) => holds(keys, @layout(), @contents, workspace, keys.mirror(last))
+    :before(next) => @contents is not :tournament(_)
+      and holds(keys, @layout(), @contents, workspace, keys.mirror(next))
+    :end => true
+  }
+}
+
+// Whether the workspace has what `contents` says, about the items that follow a position.
+spec fn holds<S: Keys>(
+  keys: S,
+  layout: Layout,
+  contents: Contents,
+  workspace: [u8],
+  last: Int,
+) -> Bool {
+  match contents {
+    :nothing => true
+    :shortlist(list) => 0 <= last < keys.size()
+      and workspace.size >= 8
+      and list.is_after(keys, workspace, item_of(keys, last))
+    :tournament(_) => tournament.is_won_by(keys, layout, workspace, last)
   }
 }

@@ -34,6 +34,10 @@ pub trait Keys {
   // highest key or a lowest one. Returns how many there are. No branch should depend on the keys.
   sift(self, start: Int, end: Int, limit: Self.Key, is_highest: Bool, edit offsets: Offsets) -> Size
     require 0 <= start <= end <= @size(), end - start <= block_size
+    claim result <= end - start and rises_below(offsets[..result], end - start)
+    claim every offset in 0..end - start {
+      if is_within(@key(start + offset), limit, is_highest) { lists(offsets[..result], offset) }
+    }
 }
 
 pub const block_size = 256
@@ -66,11 +70,7 @@ pub inline fn Entrant.found(self) -> Size? {
 
 // Returns the first position of all.
 pub fn first<S: Keys>(keys: S) -> Size? {
-  claim (result is none) == (keys.size() == 0)
-  claim if result is some(position) {
-    position < keys.size()
-      and every other in 0..keys.size() { not comes_after(keys, other, position) }
-  }
+  claim is_first(keys, result)
 
   if keys.size() == 0 { return none }
   var best = item_at(keys, 0)
@@ -157,8 +157,8 @@ internal fn scan_short<S: Keys>(
     invariant is_best_of(keys, last, best, nobody(start, last), start, done)
 
     item = item_at(keys, at + Int(at >= skipped))
-    is_first = beats(keys, item.key, best.key, wins_ties: false)
-    best = choose(follows(keys, item, last) & (is_first | (not best.is_pending)), item, best)
+    is_earlier = beats(keys, item.key, best.key, wins_ties: false)
+    best = choose(follows(keys, item, last) & (is_earlier | (not best.is_pending)), item, best)
   }
 
   best
@@ -181,9 +181,9 @@ internal fn scan_for_tie<S: Keys>(keys: S, end: Int, last: Item<S.Key>) -> Entra
 
     item = item_at(keys, position)
     if item.key == last.key { return entrant(item) }
-    is_first = beats(keys, item.key, best.key, wins_ties: false)
+    is_earlier = beats(keys, item.key, best.key, wins_ties: false)
     is_later = beats(keys, last.key, item.key, wins_ties: false)
-    best = choose(is_later & (is_first | (not best.is_pending)), item, best)
+    best = choose(is_later & (is_earlier | (not best.is_pending)), item, best)
   }
 
   if near < end { scan(keys, near, end, last, best) } else { best }
@@ -222,8 +222,12 @@ pub inline fn play<S: Keys>(
   take best: Entrant<S.Key>,
   take rival: Item<S.Key>,
 ) -> Entrant<S.Key> {
-  is_first = beats(keys, rival.key, best.key, wins_ties: rival.position < best.position)
-  choose(follows(keys, rival, last) & (is_first | (not best.is_pending)), rival, best)
+  claim if may_win(keys, best, last) and is_real(keys, rival) {
+    is_best_of(keys, last, result, best, rival.position, rival.position + 1)
+  }
+
+  is_earlier = beats(keys, rival.key, best.key, wins_ties: rival.position < best.position)
+  choose(follows(keys, rival, last) & (is_earlier | (not best.is_pending)), rival, best)
 }
 
 inline fn choose<K>(is_upset: Bool, take rival: Item<K>, take best: Entrant<K>) -> Entrant<K> {
@@ -268,6 +272,12 @@ pub spec fn comes_after<S: Keys>(keys: S, earlier: Int, later: Int) -> Bool {
   if a == b { earlier < later } else if keys.is_backward() { a > b } else { a < b }
 }
 
+pub spec fn item_of<S: Keys>(keys: S, position: Int) -> Item<S.Key> {
+  require 0 <= position < keys.size()
+
+  Item { position, key: keys.key(position) }
+}
+
 // Whether an item has the key that's at its position.
 pub spec fn is_real<S: Keys>(keys: S, item: Item<S.Key>) -> Bool {
   0 <= item.position < keys.size() and identical(item.key, keys.key(item.position))
@@ -278,6 +288,12 @@ pub spec fn is_pending<S: Keys>(keys: S, last: Item<S.Key>, position: Int) -> Bo
   key = keys.key(position)
   if key == last.key { return last.position < position }
   if keys.is_backward() { last.key > key } else { last.key < key }
+}
+
+pub spec fn is_first<S: Keys>(keys: S, found: Size?) -> Bool {
+  position = found else return keys.size() == 0
+  position < keys.size()
+    and every other in 0..keys.size() { not comes_after(keys, other, position) }
 }
 
 // Whether this is the first pending position, or none because there isn't one.
@@ -315,4 +331,14 @@ pub spec fn is_best_of<S: Keys>(
         best.is_pending and not comes_after(keys, other, best.position)
       }
     }
+}
+
+pub spec fn rises_below(offsets: [u8], end: Int) -> Bool {
+  every j in 0..offsets.size {
+    offsets[j] < end and every i in 0..j { offsets[i] < offsets[j] }
+  }
+}
+
+pub spec fn lists(offsets: [u8], offset: Int) -> Bool {
+  any j in 0..offsets.size { offsets[j] == offset }
 }

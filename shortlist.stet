@@ -4,8 +4,14 @@
 // The items' positions are packed into slots in the workspace. The order of the slots is kept in
 // one word, so adding an item never moves another.
 
+import cursor/low_bits { number_at }
 import ./bits
-import ./search { Item, Keys, block_size, follows, is_within, item_at }
+import ./search {
+  Item, Keys, block_size, comes_after, follows, is_next, is_pending, is_real, is_within, item_at,
+  item_of, lists, rises_below,
+}
+
+part proofs/shortlist
 
 // Each slot costs a little in every pass. This is a small screen's rows, and one more to tell
 // whether there's another page.
@@ -16,18 +22,30 @@ const min_items = 256
 
 // The slots' numbers in order of their items, at four bits each, with the first lowest. Slot 0
 // stands in for the rest, and by the time that it's reached again, its item isn't pending.
-pub type Shortlist { slots: Slots = 0 }
+pub type Shortlist {
+  slots: Slots = 0,
+  pub readonly positions: ProofOnly<List<Int>> = proof_only([]),
+}
 
 type Slots = Int where 0 <= it < 1 << (4 * capacity)
 
 pub fn is_worthwhile(items: Size, workspace_bytes: Int) -> Bool {
-  items >= min_items and capacity * slot_width(items) <= 8 * workspace_bytes
+  claim if result { workspace_bytes >= 8 and fits(items, workspace_bytes) }
+
+  items >= min_items and (capacity * slot_width(items)).ceil_div(8) <= workspace_bytes
 }
 
 // Lists the items that follow `last`. Returns none if the table's order makes that slow, as when
 // it's stored in the opposite order to the listing's.
-pub fn fill<S: Keys>(keys: S, edit workspace: [u8], last: Item<S.Key>) -> Shortlist? {
+internal fn fill<S: Keys>(keys: S, edit workspace: [u8], last: Item<S.Key>) -> Shortlist? {
   require workspace.size >= 8
+  proved require fits(keys.size(), workspace.size) and (last.position == -1 or is_real(keys, last))
+  claim if result is some(list) {
+    list.is_after(keys, workspace, last)
+      and if list.positions.is_empty() { is_next(keys, last, none) }
+  }
+
+  claim bits.agree_outside(old workspace, workspace, 0, used_bits(keys.size()))
 
   var list = Shortlist {}, count = 0, worst = copy last
 
@@ -39,14 +57,52 @@ pub fn fill<S: Keys>(keys: S, edit workspace: [u8], last: Item<S.Key>) -> Shortl
   var offsets = [u8(0); block_size], sifts_by_worst = false
 
   // The last item's ties are stored after it, and if they fill the list, nothing can beat them.
-  for (first, end) in [(last.position + 1, keys.size()), (0, max(last.position, 0))] {
+  proof nothing_is_seen(keys, last, workspace)
+  for lap, (first, end) in [(last.position + 1, keys.size()), (0, max(last.position, 0))] {
+    invariant list.is_filling(keys, workspace, count, worst)
+      and (count == capacity or not sifts_by_worst)
+    invariant bits.agree_outside(old workspace, workspace, 0, used_bits(keys.size()))
+      and additions_left >= 0
+    invariant has_seen(
+      keys,
+      last,
+      list.positions,
+      if lap == 0 { last.position + 1 } else { keys.size() + (lap - 1) * max(last.position, 0) },
+    )
+
+    spec base = if lap == 0 { 0 } else { keys.size() }
     for start in first..end by block_size {
+      invariant list.is_filling(keys, workspace, count, worst)
+        and (count == capacity or not sifts_by_worst)
+      invariant bits.agree_outside(old workspace, workspace, 0, used_bits(keys.size()))
+        and additions_left >= 0
+      invariant has_seen(keys, last, list.positions, base + start)
+
       size = min(end - start, block_size)
       is_highest = sifts_by_worst != keys.is_backward()
       limit = if sifts_by_worst { worst.key } else { last.key }
       left = keys.sift(start, start + size, limit, is_highest, edit offsets)
+      spec sieve = limit
+      spec block = Block {
+        base,
+        start,
+        end: start + size,
+        offsets: offsets[..left],
+        is_by_worst: sifts_by_worst,
+      }
+
+      prove block.is_sifted(keys, last, sieve) by { unfold block.is_sifted(keys, last, sieve) }
       var next = 0
       while next < left {
+        invariant 0 <= next <= left
+          and (not sifts_by_worst or is_within(worst.key, sieve, is_highest))
+        invariant list.is_filling(keys, workspace, count, worst)
+          and (count == capacity or not sifts_by_worst)
+        invariant bits.agree_outside(old workspace, workspace, 0, used_bits(keys.size()))
+          and additions_left >= 0
+        invariant has_seen(keys, last, list.positions, base + block.after(next))
+        decreases left - next
+
         is_full = count == capacity
         other = if sifts_by_worst { last.key } else { worst.key }
         (at, item) = if is_full {
@@ -55,23 +111,32 @@ pub fn fill<S: Keys>(keys: S, edit workspace: [u8], last: Item<S.Key>) -> Shortl
           (0, item_at(keys, start + offsets[next]))
         }
 
+        proof passing_over(keys, last, list.positions, block, sieve, next, next + at)
+        proof meeting(keys, last, list.positions, base, item.position)
         next += at + 1
         if not follows(keys, item, last) or (is_full and follows(keys, item, worst)) { continue }
         if additions_left == 0 { return none }
         additions_left -= 1
 
+        spec before = list.positions
         list.insert(keys, edit workspace, count, item)
+        proof adding(keys, last, before, list.positions, base, item.position)
         count = min(count + 1, capacity)
         worst = list.item(keys, workspace, count - 1)
-        if count == capacity and worst.key == last.key { return list }
+        if count == capacity and worst.key == last.key {
+          proof finishing(keys, last, list, workspace, base + item.position + 1)
+          return list
+        }
       }
 
+      proof passing_over(keys, last, list.positions, block, sieve, next, left)
       if count == capacity and 2 * left > size { sifts_by_worst = not sifts_by_worst }
     }
   }
 
   // If no item is pending, any will do to end the list.
   if count == 0 { bits.store(edit workspace, 0, slot_width(keys.size()), 0) }
+  proof finishing(keys, last, list, workspace, keys.size() + max(last.position, 0))
   list
 }
 
@@ -85,6 +150,14 @@ fn find_within<S: Keys>(
   is_highest: Bool,
 ) -> (Int, Item<S.Key>)? {
   from keys
+  proved require every i in 0..offsets.size { start + offsets[i] < keys.size() }
+  claim if result is some((at, item)) {
+    0 <= at < offsets.size and item.position == start + offsets[at] and is_real(keys, item)
+  }
+
+  claim every i in 0..(if result is some((at, _)) { at } else { offsets.size }) {
+    not is_within(keys.key(start + offsets[i]), limit, is_highest)
+  }
 
   for at, offset in offsets {
     item = item_at(keys, start + offset)
@@ -95,12 +168,25 @@ fn find_within<S: Keys>(
 }
 
 // Removes the item that follows `last`, or returns none if the list has run out.
-pub fn Shortlist.pop<S: Keys>(edit self, keys: S, workspace: [u8], last: Item<S.Key>) -> Size? {
-  // The workspace has to be as `fill` left it.
-  require workspace.size >= 8 and @position(keys.size(), workspace, 0) < keys.size()
+internal fn Shortlist.pop<S: Keys>(
+  edit self,
+  keys: S,
+  workspace: [u8],
+  last: Item<S.Key>,
+) -> Size? {
+  require workspace.size >= 8
+  proved require @is_after(keys, workspace, last)
+  claim (result is none) == (old @positions).is_empty()
+  claim if result is some(next) {
+    is_next(keys, last, result) and @is_after(keys, workspace, item_of(keys, next))
+  }
 
+  spec before = self
+  proof first_is_next(keys, last, self, workspace)
   item = @item(keys, workspace, 0)
   @slots >>= 4
+  @positions = proof_only(@positions[min(1, @positions.size)..])
+  proof if before.positions.size > 0 { removing(keys, last, before, self, workspace) }
   if follows(keys, item, last) { Size(item.position) } else { none }
 }
 
@@ -113,25 +199,52 @@ inline fn Shortlist.insert<S: Keys>(
   item: Item<S.Key>,
 ) {
   require 0 <= count <= capacity
+  proved require count == @positions.size
+    and @is_growing(keys.size(), workspace)
+    and is_real(keys, item)
+  proved require is_in_order(keys, @positions) and not @positions.has(item.position)
+  claim @is_growing(keys.size(), workspace)
+    and is_added(keys, old @positions, @positions, item.position)
+  claim bits.agree_outside(old workspace, workspace, 0, used_bits(keys.size()))
 
+  spec (before, was) = (self, workspace)
   kept = min(count, capacity - 1)
   slot = if count == capacity { @slot(kept) } else { count }
 
   // Counting takes more comparisons than a search would, but no branches.
   var rank = 0
   for other in 0..kept {
+    invariant 0 <= rank <= other
+    invariant every i in 0..other {
+      comes_after(keys, @positions[i], item.position) == (i < rank)
+    }
+
     rank += Int(follows(keys, item, @item(keys, workspace, other)))
   }
 
+  proof slots_make_room(@slots, rank, kept, slot)
   ahead = @first_slots(rank)
   @slots = ahead | (slot << (4 * rank)) | ((@first_slots(kept) - ahead) << 4)
+  @positions = proof_only(@positions[..rank] + [item.position] + @positions[rank..kept])
   width = slot_width(keys.size())
+  proof slot_has_room(keys.size(), slot)
   bits.store(edit workspace, slot * width, width, item.position)
+  proof packing(keys.size(), before, self, was, workspace, rank, item.position)
+  prove is_added(keys, before.positions, @positions, item.position) by {
+    inserting(keys, before.positions, rank, item.position)
+  }
 }
 
 inline fn Shortlist.item<S: Keys>(self, keys: S, workspace: [u8], rank: Int) -> Item<S.Key> {
   from keys
+  proved require 0 <= rank < capacity
+    and @slot_at(rank) < capacity
+    and fits(keys.size(), workspace.size)
+  proved require stored(keys.size(), workspace, @slot_at(rank)) < keys.size()
+  claim result.position == stored(keys.size(), workspace, @slot_at(rank)) and is_real(keys, result)
 
+  proof slot_has_room(keys.size(), @slot_at(rank))
+  proof unfold stored(keys.size(), workspace, @slot_at(rank))
   item_at(keys, @position(keys.size(), workspace, rank))
 }
 
@@ -139,8 +252,44 @@ inline fn Shortlist.position(self, items: Size, workspace: [u8], rank: Int) -> I
   bits.load(workspace, @slot(rank) * slot_width(items), slot_width(items))
 }
 
-inline fn Shortlist.slot(self, rank: Int) -> Int { (@slots >> (4 * rank)) & 15 }
+inline fn Shortlist.slot(self, rank: Int) -> Int {
+  proved require 0 <= rank < capacity
+  claim result == @slot_at(rank)
+
+  proof unfold nibble(@slots, rank)
+  (@slots >> (4 * rank)) & 15
+}
 
 inline fn Shortlist.first_slots(self, count: Int) -> Int { @slots & ((1 << (4 * count)) - 1) }
 
 inline fn slot_width(items: Size) -> Int { u64(max(items - 1, 0)).bit_width() }
+
+// The slots' bits are the first so many of the workspace.
+internal spec fn used_bits(items: Size) -> Int { capacity * slot_width(items) }
+
+internal spec fn fits(items: Size, workspace_bytes: Int) -> Bool {
+  items >= 2 and workspace_bytes >= 8 and used_bits(items) <= 8 * workspace_bytes
+}
+
+// Whether the list has the items that follow `last`, with none left out, and then comes to an end.
+internal spec fn Shortlist.is_after<S: Keys>(
+  self,
+  keys: S,
+  workspace: [u8],
+  last: Item<S.Key>,
+) -> Bool {
+  opaque
+
+  stopper = stored(keys.size(), workspace, 0)
+  @is_packed(keys.size(), workspace)
+    and is_in_order(keys, @positions)
+    and (every rank in 0..@positions.size { is_pending(keys, last, @positions[rank]) })
+    and (every other in 0..keys.size() {
+      @positions.is_empty()
+        or not is_pending(keys, last, other)
+        or @positions.has(other)
+        or comes_after(keys, @positions[@positions.size - 1], other)
+    })
+    and stopper < keys.size()
+    and (@positions.has(stopper) or not is_pending(keys, last, stopper))
+}

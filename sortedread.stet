@@ -6,9 +6,12 @@
 
 pub module
 
+import ./bits
 import ./bookmark
 import ./layout
 import ./listing { Listing }
+import ./order { faces_alike, is_at_key, is_step, last_index }
+import ./view { Source }
 
 pub type Bookmark = bookmark.Bookmark
 pub type Direction = bookmark.Direction
@@ -19,6 +22,8 @@ pub type OutsideTable = listing.OutsideTable
 //
 // `Key` rules out floats, since a NaN has no place in an order, and items would be lost.
 pub type Reader<T, K: Ordered + Key + Copy, n> { listing: Listing<T, K>, workspace: [u8; n] }
+  claim @listing.is_using(@workspace)
+  claim @listing.layout() == Layout.choose(@listing.source.table.size, n)
 
 // `key_of` is a named function, and is called each time that an item is reread. It doesn't matter
 // what the workspace holds.
@@ -28,15 +33,31 @@ pub fn Reader.new(
   workspace: [u8; n],
   direction: Direction = :forward,
 ) -> Reader<T, K, n> {
+  claim identical(result.source(), Source { table, key_of })
+  claim result.bookmark() == Bookmark.start(direction)
+
   Reader { listing: Listing(table, key_of, n, direction), workspace }
 }
 
 // Returns the next item's index in the table, or none once they've all been yielded.
-pub fn Reader.next_index(edit self) -> Size? { @listing.next(edit @workspace) }
+pub fn Reader.next_index(edit self) -> Size? {
+  claim is_step(@source(), (old self).bookmark(), result, @bookmark())
+  claim identical(@source(), (old self).source())
+
+  @listing.next(edit @workspace)
+}
 
 pub Reader<T, K, n> is Iterator {
   // Returns the next item, which is borrowed from the table.
   fn next(edit self) -> read T? {
+    claim is_step(@source(), (old self).bookmark(), last_index(@bookmark()), @bookmark())
+    claim match last_index(@bookmark()) {
+      some(index) => result is some(item) and identical(item, @source().table[index])
+      none => result is none
+    }
+
+    claim identical(@source(), (old self).source())
+
     index = try @next_index()
     @listing.source.table[index]
   }
@@ -44,17 +65,35 @@ pub Reader<T, K, n> is Iterator {
 
 // Moves to the first item that has this key, or to where it would be. Going forward, what's left is
 // then every item whose key is at least this, and going backward, at most this.
-pub fn Reader.seek(edit self, key: K) { @listing.seek(edit @workspace, key) }
+pub fn Reader.seek(edit self, key: K) {
+  claim is_at_key(@source(), @bookmark(), key) and faces_alike(@bookmark(), (old self).bookmark())
+  claim identical(@source(), (old self).source())
+
+  @listing.seek(edit @workspace, key)
+}
 
 // The place just before the next item, and the direction.
 pub fn Reader.bookmark(self) -> Bookmark { @listing.bookmark }
 
 // Moves to a bookmark, and takes its direction. It has to be from the same table and key, but its
 // reader's workspace may have had any size. A failure leaves the reader as it was.
-pub fn Reader.resume(edit self, place: Bookmark) fails OutsideTable { @listing.resume(place) }
+pub fn Reader.resume(edit self, place: Bookmark) fails OutsideTable {
+  claim fails == not place.is_within(@source().table.size)
+  claim if fails { identical(self, old self) } else { @bookmark() == place }
+  claim identical(@source(), (old self).source())
+
+  @listing.resume(place)
+}
 
 // How the table has been divided, and what that costs.
-pub fn Reader.layout(self) -> Layout { @listing.layout() }
+pub fn Reader.layout(self) -> Layout {
+  claim result == Layout.choose(@source().table.size, n)
+
+  @listing.layout()
+}
+
+// The table and its key function, for claims.
+internal spec fn Reader.source(self) -> Source<T, K> { @listing.source }
 
 // Calls `visit` with each index and item after a bookmark, until it returns false or there are no
 // more. Returns the bookmark after the last item that it was called with.
@@ -68,11 +107,23 @@ pub fn read_from<T, K: Ordered + Key + Copy, E>(
   place: Bookmark,
   visit: fn(Size, T) -> Bool fails E,
 ) -> Bookmark fails OutsideTable | E {
+  spec used = Layout.choose(table.size, (old workspace).size).bytes()
+  claim workspace[used..] == (old workspace)[used..]
+
   var pass = Listing(table, key_of, workspace.size, place.direction)
+  spec opened = pass
   pass.resume(place)
   while pass.next(edit workspace) is some(index) {
+    spec left = pass.items_left()
+
+    invariant pass.is_using(workspace) and pass.has_same_table(opened)
+    invariant opened.layout().has_all_changes(old workspace, workspace)
+    decreases left
+
+    proof bits.later_bytes_are_kept(old workspace, workspace, opened.layout().used_bytes())
     if not visit(index, table[index]) { break }
   }
 
+  proof bits.later_bytes_are_kept(old workspace, workspace, opened.layout().used_bytes())
   pass.bookmark
 }

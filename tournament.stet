@@ -6,11 +6,22 @@
 // of it finds nothing.
 
 import ./bits
-import ./layout { Layout, Route }
-import ./search {
-  Entrant, Item, Keys, comes_after, item_at, may_win, nobody, play, scan, scan_for_tie, scan_short,
-  ties_with,
+import ./layout {
+  Layout, Place, Route, edges_rise, levels_are_in_order, match_has_room, match_is_copied,
+  one_side_has_position, other_match_is_kept, part_has_position, place_goes_up, place_is_inside,
+  rival_of, route_has_position, routes_merge, side_at, side_has_edges, sides_join,
+  swapping_positions,
 }
+import ./search {
+  Entrant, Item, Keys, is_best_of, is_next, item_at, item_of, nobody, play, scan, scan_for_tie,
+  scan_short, ties_with,
+}
+import ./standings {
+  best_is_lowest, is_honest, is_yielded, lowest, lowest_is_kept, lowest_is_next, lowest_joins,
+  standings, standings_are_in_order, tie_is_lowest,
+}
+
+part bracket, proofs/tournament
 
 // A bucket of up to this many items is quickest to scan whole, without branches. In a run of ties,
 // stopping at the next one pays sooner.
@@ -23,31 +34,61 @@ pub data Winner { position: Size, is_tie: Bool }
 
 // Plays every match, and returns the item that follows `last`. It doesn't matter what the workspace
 // holds.
-pub fn build<S: Keys>(keys: S, layout: Layout, edit workspace: [u8], last: Size) -> Winner? {
-  claim if result is some(next) { comes_after(keys, last, next.position) }
+internal fn build<S: Keys>(keys: S, layout: Layout, edit workspace: [u8], last: Size) -> Winner? {
+  proved require last < keys.size() == layout.items and layout.used_bytes() <= workspace.size
+  claim is_outcome(keys, layout, workspace, last, result)
+  claim layout.has_all_changes(old workspace, workspace)
 
-  bits.as_words(edit workspace, (edit words) => play_all(keys, layout, edit words, last))
+  spec var played = workspace
+  next = bits.as_words(edit workspace, (edit words) => {
+    found = play_all(keys, layout, edit words, last)
+    spec played = words
+    found
+  })
+
+  proof if next is some(found) { copying(keys, layout, played, workspace, found.position) }
+  next
 }
 
 // Returns the item that follows `winner`, which has to be what the previous call returned for this
 // workspace.
-pub inline fn advance<S: Keys>(
+internal inline fn advance<S: Keys>(
   keys: S,
   layout: Layout,
   edit workspace: [u8],
   winner: Winner,
 ) -> Winner? {
-  claim if result is some(next) { comes_after(keys, winner.position, next.position) }
+  proved require keys.size() == layout.items and layout.used_bytes() <= workspace.size
+  proved require is_won_by(keys, layout, workspace, winner.position)
+  claim is_outcome(keys, layout, workspace, winner.position, result)
+  claim layout.has_all_changes(old workspace, workspace)
 
-  bits.as_words(edit workspace, (edit words) => replace_winner(keys, layout, edit words, winner))
+  spec var played = workspace
+  next = bits.as_words(edit workspace, (edit words) => {
+    proof copying(keys, layout, played, words, winner.position)
+    found = replace_winner(keys, layout, edit words, winner)
+    spec played = words
+    found
+  })
+
+  proof if next is some(found) { copying(keys, layout, played, workspace, found.position) }
+  next
 }
 
 fn play_all<S: Keys>(keys: S, layout: Layout, edit workspace: [u8], after: Size) -> Winner? {
-  claim if result is some(next) { comes_after(keys, after, next.position) }
+  proved require after < keys.size() == layout.items and layout.fits_words(workspace)
+  claim is_outcome(keys, layout, workspace, after, result)
+  claim layout.has_all_changes(old workspace, workspace)
 
   last = item_at(keys, after)
-  var bucket = 0
+  spec all = standings(keys, last)
+  proof nothing_is_built(layout, all, workspace)
+  var bucket: Size = 0
   loop {
+    invariant bucket < layout.buckets and layout.has_all_changes(old workspace, workspace)
+    invariant is_ready(Place { layout, bucket, level: 0 }, all, workspace, :building)
+    decreases layout.buckets - bucket
+
     (start, end) = layout.bucket_range(bucket)
     var best = if layout.bucket_size <= short_bucket {
       scan_short(keys, start, end, last)
@@ -58,9 +99,28 @@ fn play_all<S: Keys>(keys: S, layout: Layout, edit workspace: [u8], after: Size)
     // A bucket's candidate goes up until it meets a side that's still to be scanned, and waits in
     // that match's own bits. So the winners of finished sides need no stack.
     var route = layout.route(bucket)
+    proof {
+      best_is_lowest(keys, last, best, nobody(start, last), start, end)
+      place_is_inside(route.place)
+      side_has_edges(layout, 0, bucket)
+    }
+
     while route.side & 1 == 1 or not route.has_match() {
-      if route.is_at_top() { return declare(keys, best, last) }
+      invariant route.is_sound() and route.place.layout == layout and route.place.bucket == bucket
+      invariant is_last_of_side(route.place) and is_leading(keys, last, route.place, best)
+      invariant is_ready(route.place, all, workspace, :building)
+      invariant layout.has_all_changes(old workspace, workspace)
+      decreases route.last_side
+
+      if route.is_at_top() {
+        proof winning(keys, last, route.place, workspace, :building, best)
+        return declare(keys, best, last)
+      }
+
+      spec before = workspace
+      proof side_grows(route.place, all)
       if route.has_match() {
+        proof rival_is_stored(route.place, all, workspace, :building, route.place)
         best = if route.part_size == 1 {
           replay_exact(keys, edit workspace, route, last, best)
         } else {
@@ -68,10 +128,14 @@ fn play_all<S: Keys>(keys: S, layout: Layout, edit workspace: [u8], after: Size)
         }
       }
 
+      proof going_up(route.place, all, before, workspace, :building)
+      proof staying_last(route.place)
       route.go_up()
     }
 
-    bits.store(edit workspace, route.first_bit(), route.width, route.part_of(best.position))
+    spec before = workspace
+    route.store(edit workspace, best.position)
+    proof next_bucket(route.place, all, before, workspace, best.position)
     bucket += 1
   }
 }
@@ -82,9 +146,17 @@ fn replace_winner<S: Keys>(
   edit workspace: [u8],
   winner: Winner,
 ) -> Winner? {
-  claim if result is some(next) { comes_after(keys, winner.position, next.position) }
+  proved require keys.size() == layout.items and layout.fits_words(workspace)
+  proved require is_won_by(keys, layout, workspace, winner.position)
+  claim is_outcome(keys, layout, workspace, winner.position, result)
+  claim layout.has_all_changes(old workspace, workspace)
 
   last = item_at(keys, winner.position)
+  spec all = standings(keys, last)
+  spec foot = layout.place_of(winner.position)
+  proof unfold is_won_by(keys, layout, workspace, winner.position)
+  proof route_has_position(layout, winner.position, 0)
+  proof place_is_inside(foot)
   bucket = winner.position / layout.bucket_size
   (start, end) = layout.bucket_range(bucket)
   is_short = layout.bucket_size <= (if winner.is_tie { short_bucket_in_ties } else { short_bucket })
@@ -96,17 +168,56 @@ fn replace_winner<S: Keys>(
     scan(keys, last.position + 1, end, last, nobody(last.position, last))
   }
 
+  spec scanned = if is_short { start } else { last.position + 1 }
+  proof best_is_lowest(
+    keys,
+    last,
+    best,
+    nobody(if is_short { start } else { last.position }, last),
+    scanned,
+    end,
+  )
+  proof standings_are_in_order(keys, last, last.position, best.position)
+  prove is_honest(keys, last, best)
+    and start <= best.position < end
+    and all[best.position] == lowest(all, scanned, end)
+
   // A tie that has got this far wins all the other matches that the last item did, and against the
   // same losers. Asking costs a comparison, so it's only done in a run of ties.
-  if winner.is_tie and ties_with(keys, best, last) { return declare(keys, best, last) }
-  if not is_short { best = scan(keys, start, last.position, last, best) }
+  if winner.is_tie and ties_with(keys, best, last) {
+    proof tie_is_lowest(keys, last, best, scanned, end)
+    proof winning(keys, last, foot, workspace, :replaying, best)
+    return declare(keys, best, last)
+  }
 
+  if not is_short {
+    spec later = best
+    best = scan(keys, start, last.position, last, best)
+    proof best_is_lowest(keys, last, best, later, start, last.position)
+  }
+
+  prove is_leading(keys, last, foot, best)
   var route = layout.route(bucket)
   while route.part_size > 1 and not route.is_at_top() {
-    invariant may_win(keys, best, last)
+    invariant route.is_sound() and route.place.layout == layout
+    invariant route.place.start() <= last.position and is_leading(keys, last, route.place, best)
+    invariant is_ready(route.place, all, workspace, :replaying)
+    invariant layout.has_all_changes(old workspace, workspace)
+    decreases route.last_side
 
-    if route.has_match() { best = replay(keys, edit workspace, route, last, best) }
-    if winner.is_tie and ties_with(keys, best, last) { return declare(keys, best, last) }
+    spec before = workspace
+    proof side_grows(route.place, all)
+    if route.has_match() {
+      proof rival_is_stored(route.place, all, workspace, :replaying, route.place)
+      best = replay(keys, edit workspace, route, last, best)
+    }
+
+    proof going_up(route.place, all, before, workspace, :replaying)
+    if winner.is_tie and ties_with(keys, best, last) {
+      proof winning(keys, last, route.place.above(), workspace, :replaying, best)
+      return declare(keys, best, last)
+    }
+
     route.go_up()
   }
 
@@ -114,13 +225,27 @@ fn replace_winner<S: Keys>(
   // after writing another would stall the processor, so several are read before any is written.
   var batch = [Match { field: bits.Field {}, position: 0 }; max_batch]
   batch_size = if winner.is_tie { batch_in_ties } else { max_batch }
+  proof skipping_up(route.place)
+  proof skipping_stays_ready(route.place, all, workspace)
   while not route.is_at_top() {
+    spec first = next_match(route.place)
+
+    invariant route.is_sound() and route.place.layout == layout
+    invariant route.part_size == 1 or route.last_side == 0
+    invariant first.start() <= last.position and is_leading(keys, last, first, best)
+    invariant is_ready(first, all, workspace, :replaying)
+    invariant layout.has_all_changes(old workspace, workspace)
+    decreases route.last_side
+
+    origin: ProofOnly<Batch> = proof_only(Batch { first: next_match(route.place), workspace })
     count = read_matches(workspace, edit route, edit batch[..batch_size])
-    best = play_matches(keys, edit batch[..count], last, best)
-    write_matches(edit workspace, batch[..count])
+    best = play_matches(keys, edit batch[..count], last, best, origin)
+    write_matches(edit workspace, batch[..count], origin)
+    proof batch_is_written(origin, all, batch[..count], workspace)
     if winner.is_tie and ties_with(keys, best, last) { break }
   }
 
+  proof winning(keys, last, next_match(route.place), workspace, :replaying, best)
   declare(keys, best, last)
 }
 
@@ -137,15 +262,27 @@ inline fn replay<S: Keys>(
   take candidate: Entrant<S.Key>,
 ) -> Entrant<S.Key> {
   from keys, last, candidate
-  proved require may_win(keys, candidate, last)
-  claim may_win(keys, result, last)
+  proved require can_play(keys, last, route, workspace, candidate) and route.part_size > 1
+  claim is_leading(keys, last, route.place.above(), result)
+  claim is_played(route.place, standings(keys, last), old workspace, workspace)
 
+  spec all = standings(keys, last)
+  spec entered = candidate
   challenger = candidate.position
   field = route.field(workspace)
   part = field.load(workspace)
+  proof unfold route.place.layout.stored(workspace, route.place.level, route.place.side())
+  proof rival_is_in_table(route.place, all, part)
   (start, end) = route.rival_range(part, keys.size())
   winner = scan(keys, start, end, last, candidate)
-  if winner.position != challenger { field.flip(edit workspace, part ^ route.part_of(challenger)) }
+  proof best_is_lowest(keys, last, winner, entered, start, end)
+  proof playing_settles(route.place, all, part, challenger, winner.position)
+  if winner.position != challenger {
+    own_part = route.part_of(challenger)
+    proof bits.flipping_the_difference(part, own_part, route.width)
+    field.flip(edit workspace, part ^ own_part)
+    proof unfold route.place.layout.stored(workspace, route.place.level, route.place.side())
+  }
 
   winner
 }
@@ -159,13 +296,19 @@ fn replay_exact<S: Keys>(
   take candidate: Entrant<S.Key>,
 ) -> Entrant<S.Key> {
   from keys, last, candidate
-  proved require may_win(keys, candidate, last)
-  claim may_win(keys, result, last)
+  proved require can_play(keys, last, route, workspace, candidate) and route.part_size == 1
+  claim is_leading(keys, last, route.place.above(), result)
+  claim is_played(route.place, standings(keys, last), old workspace, workspace)
 
+  spec entered = candidate
+  proof unfold route.place.layout.stored(workspace, route.place.level, route.place.side())
+  proof rival_is_in_table(route.place, standings(keys, last), route.place.stored(workspace))
   challenger = candidate.position
   field = route.field(workspace)
   winner = play(keys, last, candidate, item_at(keys, route.rival_at(field.load(workspace))))
+  proof playing_one_settles(keys, last, route.place, workspace, entered, winner)
   field.flip(edit workspace, challenger ^ winner.position)
+  proof unfold route.place.layout.stored(workspace, route.place.level, route.place.side())
   winner
 }
 
@@ -180,12 +323,37 @@ const batch_in_ties = 4
 // Goes up the route until the batch is full, and returns how many matches it met.
 simd fn read_matches(workspace: [u8], edit route: Route, edit batch: [Match]) -> Size {
   require workspace.size >= 8
+  proved require route.is_sound()
+    and route.part_size == 1
+    and route.last_side > 0
+    and batch.size > 0
+  proved require route.place.layout.fits_words(workspace)
+  spec first = next_match((old route).place)
+  claim route.is_sound() and route.part_size == 1 and route.last_side < old route.last_side
+  claim result <= batch.size and next_match(route.place) == nth_match(first, result)
+  claim every i in 0..result { batch[i].is_read(nth_match(first, i), workspace) }
 
   var count: Size = 0, here = copy route
   while count < batch.size and not here.is_at_top() {
+    invariant here.is_sound() and here.part_size == 1 and count <= batch.size
+    invariant here.last_side < route.last_side or (here.last_side == route.last_side and count == 0)
+    invariant next_match(here.place) == nth_match(first, count)
+    invariant every i in 0..count { batch[i].is_read(nth_match(first, i), workspace) }
+    decreases here.last_side
+
+    proof unfold next_match(here.place)
     if here.has_match() {
       field = here.field(workspace)
       batch[count] = Match { field, position: here.rival_at(field.load(workspace)) }
+      proof {
+        unfold here.place.layout.stored(workspace, here.place.level, here.place.side())
+        prove batch[count].is_read(here.place, workspace) by {
+          unfold batch[count].is_read(here.place, workspace)
+        }
+
+        unfold nth_match(first, count + 1)
+      }
+
       count += 1
     }
 
@@ -201,25 +369,63 @@ fn play_matches<S: Keys>(
   edit batch: [Match],
   last: Item<S.Key>,
   take candidate: Entrant<S.Key>,
+  origin: ProofOnly<Batch>,
 ) -> Entrant<S.Key> {
   from keys, last, candidate
-  proved require may_win(keys, candidate, last)
-  claim may_win(keys, result, last)
+  spec all = standings(keys, last)
+  proved require origin.is_ready(all) and is_leading(keys, last, origin.first, candidate)
+  proved require every i in 0..batch.size { batch[i].is_read(origin.place(i), origin.workspace) }
+  claim is_leading(keys, last, origin.place(batch.size), result)
+  claim origin.place(batch.size).start() <= origin.first.start()
+  claim origin.has_fields(batch) and origin.is_decided(Standings { all }, batch)
 
   var best = candidate
-  for edit entry in batch {
+  for at, edit entry in batch {
+    spec place = origin.place(at)
+
+    invariant is_leading(keys, last, place, best) and place.start() <= origin.first.start()
+    invariant every i in 0..at { batch[i].is_decided(origin.place(i), all, origin.workspace) }
+    invariant every i in at..batch.size { batch[i].is_read(origin.place(i), origin.workspace) }
+
+    spec entered = best
+    proof {
+      prove entry.is_read(place, origin.workspace)
+      unfold entry.is_read(place, origin.workspace)
+      rival_is_stored(origin.first, all, origin.workspace, :replaying, place)
+      rival_is_in_table(place, all, place.stored(origin.workspace))
+      side_grows(place, all)
+      skipping_up(place.above())
+      unfold nth_match(origin.first, at + 1)
+    }
+
     challenger = best.position
     best = play(keys, last, best, item_at(keys, entry.position))
+    proof playing_one_settles(keys, last, place, origin.workspace, entered, best)
 
     // In an upset, the old loser and the challenger change places. Otherwise this is 0.
     entry.position = challenger ^ best.position
+    prove entry.is_decided(place, all, origin.workspace) by {
+      unfold entry.is_decided(place, all, origin.workspace)
+    }
   }
 
+  proof batch_is_decided(origin, all, batch)
   best
 }
 
-simd fn write_matches(edit workspace: [u8], batch: [Match]) {
+simd fn write_matches(edit workspace: [u8], batch: [Match], origin: ProofOnly<Batch>) {
   require workspace.size >= 8
+  proved require origin.first.is_valid()
+    and origin.workspace == workspace
+    and origin.has_fields(batch)
+  claim origin.is_written(batch, batch.size, workspace)
 
-  for entry in batch { entry.field.flip(edit workspace, entry.position) }
+  proof nothing_is_written(origin, batch)
+  for at, entry in batch {
+    invariant origin.is_written(batch, at, workspace)
+
+    spec before = workspace
+    entry.field.flip(edit workspace, entry.position)
+    proof writing_a_match(origin, batch, at, before, workspace)
+  }
 }

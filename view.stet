@@ -1,7 +1,7 @@
 // A caller's table, as the searches read it. The innermost loops are here.
 
 import ./bookmark { Direction }
-import ./search { Item, Keys, Offsets, is_between, is_within }
+import ./search { Item, Keys, Offsets, is_between, is_within, lists, rises_below }
 
 pub data Source<T, K> { table: [T], key_of: fn(T) -> K }
 
@@ -61,8 +61,12 @@ pub View<T, K: Ordered + Copy> is Keys {
     }
 
     for offset in done..end - start {
-      offsets[count] = u8(offset)
-      count += Int(is_within(@key(start + offset), limit, is_highest))
+      invariant count <= offset and rises_below(offsets[..count], offset)
+      invariant every earlier in 0..offset {
+        if is_within(@key(start + earlier), limit, is_highest) { lists(offsets[..count], earlier) }
+      }
+
+      note(edit offsets, edit count, offset, is_within(@key(start + offset), limit, is_highest))
     }
 
     count
@@ -72,20 +76,37 @@ pub View<T, K: Ordered + Copy> is Keys {
 // Sifts all the rows but the last few, four at a time.
 inline fn sift_fours<T>(rows: [T], edit offsets: Offsets, is_kept: fn(T) -> Bool) -> Size {
   require rows.size <= offsets.size
+  spec done = rows.size - rows.size % 4
+  claim result <= done and rises_below(offsets[..result], done)
+  claim every at in 0..done {
+    if is_kept(rows[at]) { lists(offsets[..result], at) }
+  }
 
-  var count = 0
+  var count: Size = 0
   for at in 0..rows.size - 3 by 4 {
-    invariant 0 <= count <= at
+    invariant count <= at and rises_below(offsets[..count], at)
+    invariant every earlier in 0..at {
+      if is_kept(rows[earlier]) { lists(offsets[..count], earlier) }
+    }
 
-    offsets[count] = u8(at)
-    count += Int(is_kept(rows[at]))
-    offsets[count] = u8(at + 1)
-    count += Int(is_kept(rows[at + 1]))
-    offsets[count] = u8(at + 2)
-    count += Int(is_kept(rows[at + 2]))
-    offsets[count] = u8(at + 3)
-    count += Int(is_kept(rows[at + 3]))
+    note(edit offsets, edit count, at, is_kept(rows[at]))
+    note(edit offsets, edit count, at + 1, is_kept(rows[at + 1]))
+    note(edit offsets, edit count, at + 2, is_kept(rows[at + 2]))
+    note(edit offsets, edit count, at + 3, is_kept(rows[at + 3]))
   }
 
   count
+}
+
+// Adds an offset to the list if it's kept. To need no branch, it's written either way.
+inline fn note(edit offsets: Offsets, edit count: Size, offset: Int, is_kept: Bool) {
+  proved require count <= offset < offsets.size and rises_below(offsets[..count], offset)
+  claim count == old count + Int(is_kept) and rises_below(offsets[..count], offset + 1)
+  claim if is_kept { lists(offsets[..count], offset) }
+  claim every earlier in 0..offset {
+    if lists((old offsets)[..old count], earlier) { lists(offsets[..count], earlier) }
+  }
+
+  offsets[count] = u8(offset)
+  count += Int(is_kept)
 }

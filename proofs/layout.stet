@@ -136,11 +136,20 @@ internal proof fn level_is_sound(layout: Layout, level: Int) {
 internal proof fn place_is_inside(place: Place) {
   require place.is_valid()
   decreases place.level
+  claim if place.bucket == place.layout.buckets - 1 {
+    place.side() == place.layout.level(place.level).last_side
+  }
+
+  claim if place.level == 0 {
+    place.side() == place.bucket and side_at(place.bucket + 1, 0) == place.bucket + 1
+  }
+
   claim 0 <= place.side() <= place.layout.level(place.level).last_side
   claim (place.layout.level(place.level).last_side == 0) == (place.level == place.layout.levels)
 
   level_is_sound(place.layout, place.level)
   unfold side_at(place.bucket, place.level)
+  unfold side_at(place.bucket + 1, 0)
   unfold place.layout.level(place.level)
   if place.level > 0 { place_is_inside(Place { ..place, level: place.level - 1 }) }
 }
@@ -240,7 +249,7 @@ internal proof fn part_has_position(layout: Layout, level: Int, side: Int, posit
   }
 }
 
-proof fn levels_are_in_order(layout: Layout, lower: Int, higher: Int) {
+internal proof fn levels_are_in_order(layout: Layout, lower: Int, higher: Int) {
   require 0 <= lower <= higher
   decreases higher
   claim layout.level(lower).first_bit <= layout.level(higher).first_bit
@@ -325,4 +334,96 @@ internal proof fn match_is_copied(layout: Layout, a: [u8], b: [u8], level: Int, 
   )
   unfold layout.stored(a, level, side)
   unfold layout.stored(b, level, side)
+}
+
+// Once two buckets are on the same side, they stay together.
+internal proof fn routes_merge(a: Int, b: Int, level: Int, higher: Int) {
+  require 0 <= level <= higher, side_at(a, level) == side_at(b, level)
+  decreases higher
+  claim side_at(a, higher) == side_at(b, higher)
+
+  if level < higher {
+    routes_merge(a, b, level, higher - 1)
+    unfold side_at(a, higher)
+    unfold side_at(b, higher)
+  }
+}
+
+internal proof fn route_has_position(layout: Layout, position: Int, level: Int) {
+  require 0 <= position < layout.items, 0 <= level <= layout.levels
+  decreases level
+
+  spec place = Place { ..layout.place_of(position), level }
+  claim place.is_valid() and place.has_position(position)
+
+  unfold side_at(place.bucket, level)
+  if level == 0 {
+    if place.bucket >= layout.buckets {
+      mul_monotonic(layout.buckets, place.bucket, layout.bucket_size)
+    }
+
+    unfold layout.level(0)
+    side_has_edges(layout, 0, place.bucket)
+  } else {
+    route_has_position(layout, position, level - 1)
+    below = side_at(place.bucket, level - 1)
+    sides_join(layout, level - 1, place.side())
+    sides_join(layout, level - 1, place.side() + 1)
+    edges_rise(layout, level - 1, 2 * place.side(), below)
+    edges_rise(layout, level - 1, below + 1, 2 * place.side() + 2)
+  }
+}
+
+internal proof fn one_side_has_position(layout: Layout, position: Int, level: Int, side: Int) {
+  require 0 <= position < layout.items, 0 <= level <= layout.levels
+
+  spec own = side_at(layout.place_of(position).bucket, level)
+  claim (layout.edge(level, side) <= position < layout.edge(level, side + 1)) == (side == own)
+
+  route_has_position(layout, position, level)
+  if side < own { edges_rise(layout, level, side + 1, own) }
+  if side > own { edges_rise(layout, level, own + 1, side) }
+}
+
+proof fn low_bits_swap(part: Size, start: Size, challenger: Size, width: bits.Width) {
+  require part < 1 << width, width <= bits.max_width
+
+  spec rival = start + bits.low(part - start, width)
+  claim part ^ bits.low(challenger ^ rival, width) == bits.low(challenger, width)
+  claim part ^ bits.low(challenger ^ challenger, width) == part
+
+  unfold bits.low(part - start, width)
+  unfold bits.low(challenger ^ rival, width)
+  unfold bits.low(challenger, width)
+  unfold bits.low(challenger ^ challenger, width)
+  cases width
+}
+
+// Where a part is one item, flipping the bits in which the challenger and the winner differ leaves
+// the loser's.
+internal proof fn swapping_positions(place: Place, workspace: [u8], challenger: Int, winner: Int) {
+  require place.has_match(),
+    place.layout.level(place.level).part_size == 1,
+    0 <= challenger < place.layout.items
+
+  spec part = place.stored(workspace)
+
+  require winner == challenger
+    or winner == place.layout.part_start(place.level, place.rival(), part)
+
+  claim part ^ bits.low(challenger ^ winner, place.width())
+    == if winner == challenger {
+      part
+    } else {
+      place.layout.part_of(place.level, place.side(), challenger)
+    }
+
+  (layout, level) = (place.layout, place.level)
+  match_has_room(layout, level, place.side())
+  side_has_edges(layout, level, place.rival())
+  pow2_is_shift(place.width())
+  unfold layout.stored(workspace, level, place.side())
+  unfold layout.part_start(level, place.rival(), part)
+  unfold layout.part_of(level, place.side(), challenger)
+  low_bits_swap(part, place.rival() * layout.level(level).side_size, challenger, place.width())
 }

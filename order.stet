@@ -1,0 +1,73 @@
+// What a listing and a bookmark mean, in words for claims. They're from the spec, and share nothing
+// with the searches. No workspace comes into them.
+
+import ./bookmark { Bookmark }
+import ./view { Source }
+
+// Whether one item is listed before another, facing the way that a bookmark does.
+pub spec fn is_before<T, K: Ordered + Copy>(
+  source: Source<T, K>,
+  place: Bookmark,
+  first: Int,
+  second: Int,
+) -> Bool {
+  if not (0 <= first < source.table.size and 0 <= second < source.table.size) { return false }
+  a = source.key_of(source.table[first])
+  b = source.key_of(source.table[second])
+  if a == b {
+    if place.is_turned { first > second } else { first < second }
+  } else {
+    if place.direction == :forward { a < b } else { a > b }
+  }
+}
+
+// Whether an item is still to come after a bookmark.
+pub spec fn is_ahead<T, K: Ordered + Copy>(
+  source: Source<T, K>,
+  place: Bookmark,
+  index: Int,
+) -> Bool {
+  0 <= index < source.table.size and match place.gap {
+    :start => true
+    :after(last) => is_before(source, place, last, index)
+    :before(next) => index == next or is_before(source, place, next, index)
+    :end => false
+  }
+}
+
+// Whether a step from one bookmark to another has yielded the first item that was ahead and passed
+// no other, or has found that there are none.
+pub spec fn is_step<T, K: Ordered + Copy>(
+  source: Source<T, K>,
+  from: Bookmark,
+  yielded: Size?,
+  to: Bookmark,
+) -> Bool {
+  faces_alike(from, to) and match yielded {
+    some(index) => to.gap == :after(index)
+      and is_ahead(source, from, index)
+      and every other in 0..source.table.size {
+        is_ahead(source, from, other) == (other == index or is_before(source, from, index, other))
+      }
+    none => to.gap == :end
+      and every other in 0..source.table.size { not is_ahead(source, from, other) }
+  }
+}
+
+// Whether the items that are ahead are just those whose keys don't come before this one.
+pub spec fn is_at_key<T, K: Ordered + Copy>(source: Source<T, K>, place: Bookmark, key: K) -> Bool {
+  every index in 0..source.table.size {
+    own = source.key_of(source.table[index])
+    is_ahead(source, place, index)
+      == if place.direction == :forward { own >= key } else { own <= key }
+  }
+}
+
+pub spec fn faces_alike(a: Bookmark, b: Bookmark) -> Bool {
+  a.direction == b.direction and a.is_turned == b.is_turned
+}
+
+// The item that a bookmark is just after.
+pub spec fn last_index(place: Bookmark) -> Size? {
+  if place.gap is :after(index) { index } else { none }
+}

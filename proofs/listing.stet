@@ -1,0 +1,98 @@
+part of listing
+
+spec fn view_from<T, K: Ordered + Copy>(source: Source<T, K>, place: Bookmark) -> View<T, K> {
+  View { source, direction: place.direction, is_turned: place.is_turned }
+}
+
+spec fn count_ahead<T, K: Ordered + Copy>(source: Source<T, K>, place: Bookmark) -> Int {
+  keys = view_from(source, place)
+  match place.gap {
+    :start => keys.size()
+    :after(last) => keys.size() - 1 - rank(keys, keys.mirror(last))
+    :before(next) => keys.size() - rank(keys, keys.mirror(next))
+    :end => 0
+  }
+}
+
+// The searches' order of positions is the listing's order of indexes.
+proof fn orders_agree<T, K: Ordered + Copy>(
+  source: Source<T, K>,
+  place: Bookmark,
+  a: Size,
+  b: Size,
+) {
+  spec keys = view_from(source, place)
+  claim is_before(source, place, a, b) == search.comes_after(keys, keys.mirror(a), keys.mirror(b))
+}
+
+proof fn seeking<T, K: Ordered + Copy>(
+  source: Source<T, K>,
+  place: Bookmark,
+  key: K,
+  found: Size?,
+) {
+  spec keys = view_from(source, place)
+
+  require is_next(keys, Item { position: -1, key }, found)
+  require if found is some(position) {
+    place.gap is :before(index) and index == keys.mirror(position)
+  } else {
+    place.gap == :end
+  }
+
+  claim is_at_key(source, place, key)
+
+  prove every index in 0..source.table.size {
+    is_ahead(source, place, index)
+      == search.is_pending(keys, Item { position: -1, key }, keys.mirror(index))
+  } by {
+    if place.gap is :before(next) { orders_agree(source, place, index, next) }
+  }
+}
+
+proof fn stepping<T, K: Ordered + Copy>(
+  source: Source<T, K>,
+  from: Bookmark,
+  found: Size?,
+  next: Size?,
+  to: Bookmark,
+) {
+  spec keys = view_from(source, from)
+
+  require from.is_within(keys.size()), faces_alike(from, to)
+  require match from.gap {
+    :start => search.is_first(keys, found)
+    :after(last) => is_next(keys, item_of(keys, keys.mirror(last)), found)
+    :before(index) => found is some(position) and position == keys.mirror(index)
+    :end => found is none
+  }
+
+  require if found is some(position) {
+    next is some(index) and index == keys.mirror(position) and to.gap == :after(index)
+  } else {
+    next is none and to.gap == :end
+  }
+
+  claim is_step(source, from, next, to)
+  claim next is none or 0 <= count_ahead(source, to) < count_ahead(source, from)
+
+  if next is some(index) {
+    ranks_are_in_order(keys, keys.mirror(index), keys.mirror(index))
+    if from.gap is :after(last) {
+      ranks_are_in_order(keys, keys.mirror(last), keys.mirror(index))
+    }
+
+    prove every other in 0..keys.size() {
+      is_ahead(source, from, other) == (other == index or is_before(source, from, index, other))
+    } by {
+      orders_agree(source, from, other, index)
+      if from.gap is :after(last) { orders_agree(source, from, last, other) }
+    }
+  } else {
+    prove every other in 0..keys.size() { not is_ahead(source, from, other) } by {
+      if from.gap is :after(last) {
+        prove not search.is_pending(keys, item_of(keys, keys.mirror(last)), keys.mirror(other))
+      }
+    }
+  }
+}
