@@ -86,6 +86,10 @@ internal fn Listing.seek(edit self, edit workspace: [u8], key: K) {
   }
 
   prove is_next(keys, bound, found)
+  proof if found is some(position) {
+    unfold holds(keys, @layout(), @contents, workspace, position)
+  }
+
   @bookmark.gap = if found is some(position) { :before(keys.mirror(position)) } else { :end }
   proof seeking(@source, @bookmark, key, found)
 }
@@ -100,6 +104,7 @@ internal fn Listing.next(edit self, edit workspace: [u8]) -> Size? {
   claim result is none or 0 <= @items_left() < (old self).items_left()
 
   spec from = @bookmark
+  prove from.is_within(@source.table.size)
   keys = View { source: @source, direction: @bookmark.direction, is_turned: @bookmark.is_turned }
   found = match @bookmark.gap {
     :start => search.first(keys)
@@ -108,13 +113,13 @@ internal fn Listing.next(edit self, edit workspace: [u8]) -> Size? {
     :end => none
   }
 
+  prove if found is some(position) {
+    position < keys.size() and holds(keys, @layout(), @contents, workspace, position)
+  }
+
   next = found.map(position => Size(keys.mirror(position)))
   @bookmark.gap = if next is some(index) { :after(index) } else { :end }
   prove if found is some(position) { next is some(index) and keys.mirror(index) == position }
-  prove if next is some(index) {
-    holds(keys, @layout(), @contents, workspace, keys.mirror(index))
-  }
-
   proof stepping(@source, from, found, next, @bookmark)
   next
 }
@@ -133,12 +138,14 @@ inline fn follow<S: Keys>(
     and layout.has_all_changes(old workspace, workspace)
   claim if result is some(next) { holds(keys, layout, contents, workspace, next) }
 
+  proof unfold holds(keys, layout, contents, workspace, last)
   winner = if contents is :tournament(is_tie) {
     tournament.advance(keys, layout, edit workspace, Winner { position: last, is_tie })
   } else {
     bound = item_at(keys, last)
     if contents is :nothing { contents = draw_up(keys, layout, edit workspace, bound) }
     if edit contents is :shortlist(list) and list.pop(keys, workspace, bound) is some(next) {
+      proof unfold holds(keys, layout, contents, workspace, next)
       return next
     }
 
@@ -147,6 +154,7 @@ inline fn follow<S: Keys>(
 
   Winner { position, is_tie } = try winner
   contents = :tournament(is_tie)
+  proof unfold holds(keys, layout, contents, workspace, position)
   position
 }
 
@@ -194,6 +202,10 @@ spec fn holds<S: Keys>(
   workspace: [u8],
   last: Int,
 ) -> Bool {
+  opaque
+
+  claim if contents is :nothing { result }
+
   match contents {
     :nothing => true
     :shortlist(list) => 0 <= last < keys.size()

@@ -43,6 +43,12 @@ pub spec fn is_step<T, K: Ordered + Copy>(
   yielded: Size?,
   to: Bookmark,
 ) -> Bool {
+  opaque
+
+  claim if result {
+    faces_alike(from, to) and last_index(to) == yielded and to.is_within(source.table.size)
+  }
+
   faces_alike(from, to) and match yielded {
     some(index) => to.gap == :after(index)
       and is_ahead(source, from, index)

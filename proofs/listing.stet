@@ -76,6 +76,7 @@ proof fn stepping<T, K: Ordered + Copy>(
   claim is_step(source, from, next, to)
   claim next is none or 0 <= count_ahead(source, to) < count_ahead(source, from)
 
+  unfold is_step(source, from, next, to)
   if next is some(index) {
     ranks_are_in_order(keys, keys.mirror(index), keys.mirror(index))
     if from.gap is :after(last) {
