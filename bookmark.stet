@@ -39,6 +39,11 @@ pub fn Bookmark.turned(self) -> Bookmark {
   Bookmark { direction, is_turned: not @is_turned, gap }
 }
 
+// The place just after an item, facing the same way.
+internal spec fn Bookmark.moved_past(self, index: Size) -> Bookmark {
+  Bookmark { ..self, gap: :after(index) }
+}
+
 // Whether the item that it names, if any, is in a table of this size.
 internal fn Bookmark.is_within(self, items: Size) -> Bool {
   match @gap {

@@ -108,7 +108,24 @@ pub fn read_from<T, K: Ordered + Key + Copy, E>(
   visit: fn(Size, T) -> Bool fails E,
 ) -> Bookmark fails OutsideTable | E {
   spec used = Layout.choose(table.size, (old workspace).size).bytes()
+  spec source = Source { table, key_of: old key_of }
   claim workspace[used..] == (old workspace)[used..]
+  claim if not place.is_within(table.size) { fails OutsideTable }
+
+  // Each item that's offered is the first one ahead, and that goes on until `visit` says to stop.
+  claim before offer(index) {
+    index < table.size
+      and is_step(source, reached(place), index, place.moved_past(index))
+      and not offer returned false
+  } except [visit]
+
+  claim if succeeds {
+    if last offer returned false {
+      result == reached(place)
+    } else {
+      is_step(source, reached(place), none, result)
+    }
+  } except [visit]
 
   var pass = Listing(table, key_of, workspace.size, place.direction)
   spec opened = pass
@@ -118,12 +135,25 @@ pub fn read_from<T, K: Ordered + Key + Copy, E>(
 
     invariant pass.is_using(workspace) and pass.has_same_table(opened)
     invariant opened.layout().has_all_changes(old workspace, workspace)
+    invariant pass.bookmark == reached(place)
+      and faces_alike(place, pass.bookmark)
+      and not offer returned false
     decreases left
 
     proof bits.later_bytes_are_kept(old workspace, workspace, opened.layout().used_bytes())
-    if not visit(index, table[index]) { break }
+    if not offer(index, table, visit) { break }
   }
 
   proof bits.later_bytes_are_kept(old workspace, workspace, opened.layout().used_bytes())
   pass.bookmark
+}
+
+// A claim can't ask about the calls of a closure, so they all go through here.
+inline fn offer<T, E>(index: Size, table: [T], visit: fn(Size, T) -> Bool fails E) -> Bool fails E {
+  visit(index, table[index])
+}
+
+// Where the offers so far have led from a bookmark.
+spec fn reached(start: Bookmark) -> Bookmark {
+  if last offer(index) returned _ and index >= 0 { start.moved_past(index) } else { start }
 }
