@@ -8,7 +8,7 @@
 import cursor/low_bits { number_at }
 import ./bits
 
-part geometry, proofs/layout
+part geometry, proofs/layout, proofs/tradeoff
 
 pub type Layout {
   pub readonly items: Size,
@@ -33,10 +33,15 @@ pub fn Layout.choose(items: Size, workspace_bytes: Size) -> Layout {
   // The workspace isn't wasted: buckets of one item fewer wouldn't fit.
   claim result.bucket_size == 1
     or with_bucket_size(items, result.bucket_size - 1).bytes() > workspace_bytes
+  claim result.bucket_size == searched(items, workspace_bytes, 0, max(items, 1))
 
   // A single bucket has no matches, so it always fits.
   var best = with_bucket_size(items, max(items, 1)), too_small = 0
   while too_small + 1 < best.bucket_size {
+    invariant best.items == items and 0 <= too_small < best.bucket_size
+    invariant searched(items, workspace_bytes, too_small, best.bucket_size)
+      == searched(items, workspace_bytes, 0, max(items, 1))
+
     layout = with_bucket_size(items, (too_small + best.bucket_size) / 2)
     if layout.bytes() <= workspace_bytes { best = layout } else { too_small = layout.bucket_size }
   }
@@ -70,10 +75,13 @@ pub fn Layout.bytes(self) -> Int {
 
 // The most keys that are read to yield an item, once the tournament has been built.
 pub fn Layout.max_reads_per_item(self) -> Int {
+  claim result == @reads_below(@levels)
+
   var reads: Int = @bucket_size
   for level in 0..@levels {
-    invariant 0 <= reads <= (level + 1) * (1 << 56)
+    invariant 0 <= reads <= (level + 1) * (1 << 56) and reads == @reads_below(level)
 
+    proof formulas_hold(self, level)
     reads += @part_size(level)
   }
 

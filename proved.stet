@@ -1,8 +1,9 @@
 // The rules that take several calls to state, and the proofs that no call panics or hangs. Those
 // depend on the caller's key function, so they're made here for a number, a text and a tuple.
 
+import ./layout
 import ./order { is_ahead, is_before }
-import ./sortedread { Bookmark, Direction, Reader, read_from }
+import ./sortedread { Bookmark, Direction, Layout, Reader, read_from }
 import ./view { Source }
 
 pub data Row { serial: u32, name: Text }
@@ -88,6 +89,15 @@ pub proof fn turning_retraces(source: Source<Row, u32>, place: Bookmark, a: Size
   claim is_ahead(source, place.turned(), a) == not is_ahead(source, place, a)
   claim is_before(source, place.turned(), a, b) == is_before(source, place, b, a)
   claim place.turned().turned() == place
+}
+
+// More workspace never raises the limit on how much is reread for an item.
+pub proof fn more_workspace_never_hurts(items: Size, less: Size, more: Size) {
+  require less <= more
+  claim Layout.choose(items, more).max_reads_per_item()
+    <= Layout.choose(items, less).max_reads_per_item()
+
+  layout.more_room_never_reads_more(items, less, more)
 }
 
 pub type Call = next | next_index | seek(Row) | resume(u64) | turn | read_from(u64, Size)
