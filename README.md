@@ -73,16 +73,29 @@ These are from bench/main.stet on an x86-64 server, with keys in random order.
 bench/menus.stet times pages too. With 10,000 items and 16 bytes or more, a page of eight rows from a key or a bookmark takes about 11 µs by a u32, 40 µs by a name, and 1.4 µs by a key that has 16 values.
 
 ## What's proved
-- The size that `Layout.choose` reports for its layout is never more than the workspace's.
-- While you read on, each index that's found comes strictly after the one before, by key and then by stored order (reversed if the bookmark was turned). So no item is repeated or out of order, even across a resume. This is proved of the step that `next_index` and `read_from` share, for integer and text keys. For the nine items of a page, it holds because each is checked against the one before as it's yielded.
-- A bookmark comes back unchanged from its number.
-- A program that starts, seeks, resumes and reads, with an integer key and a `Str` key, never allocates (test/no_heap.stet).
+These hold for any table, whatever the workspace held at first. order.stet says what "in order" and "still to come" mean. The claims are in sortedread.stet and proved.stet.
+
+- **Nothing is skipped, repeated or out of order.** `next` and `next_index` give the first item that's still to come, by key and then by stored order, and none only when there's none left. So reading to the end gives every item once.
+- **`read_from` goes through the same items** until `visit` returns false or there are no more, and returns the bookmark after the last.
+- **`seek` leaves out the items before its key, and no others.**
+- **A bookmark carries on alike with any workspace,** since the next item depends only on the table, the key and the bookmark. `resume` fails only for a bookmark that's outside the table, and then changes nothing. A bookmark comes back unchanged from its number.
+- **A turned bookmark has ahead of it just what was behind it,** from last to first.
+- **The layout fits, and so does all that's written.** `Layout.bytes()` is never more than the workspace's size, and `read_from` changes no byte past it.
+- **A reader's layout is the one that `Layout.choose` gives for its whole workspace,** and buckets of one item fewer wouldn't have fitted.
+- **More workspace never raises `max_reads_per_item()`.**
+- **No series of calls panics or hangs,** with any saved numbers as bookmarks.
+- **A program that starts, seeks, resumes and reads never allocates,** with an integer key and a `Str` key (test/no_heap.stet).
 
 The compiler rules out writing to the table, which is only lent for reading.
 
-## What's only tested
-- That no item is skipped, that `seek` and `turned` land in the right place, and that a resumed listing has all the items that were left. These are compared with a stable sort, on generated tables and series of calls, and on up to a million items.
-- That the matches and a page's nine indexes really stay inside the size that the layout reports.
-- The limits on reads, and that more workspace never raises `max_reads_per_item()`. test/reads.sh counts the calls of a real key function, through the public calls.
+### Where the proofs stop
+- Generic code is proved for the types that it's given here. Those are integer, `Str` and `(Str, u32)` keys, and readers of a few sizes. `read_from` is proved for every size of workspace, and runs the same code.
+- Whether a call panics, hangs or allocates depends on your key function and your `visit` too. To prove it for yours, put `claim never panics`, `claim terminates` or `claim never allocates` on your own function, as `make_calls` does in proved.stet.
+- About 70 indexes, sums and conversions are still checked at run time, and `stet add` lists those and four loops as unproved. It counts without the claims, which are what show that those checks pass and those loops end.
 
-Some indexes and sums are checked at run time, including those into the workspace. It isn't proved that those checks never fail, or that every call ends.
+## What's only tested
+- **That the calls keep to the limits on reads,** and that a page takes one pass. test/reads.sh counts the calls of a real key function through the public calls, on six shapes of table, in each direction and turned.
+- That `visit` is given the index that was found, and the item at that index.
+- Keys that own their memory, such as a `Text`.
+
+The tests also compare the listings with a stable sort, on generated tables and series of calls, and on up to a million items.
