@@ -91,6 +91,7 @@ internal fn Listing.seek(edit self, edit workspace: [u8], key: K) {
   }
 
   @bookmark.gap = if found is some(position) { :before(keys.mirror(position)) } else { :end }
+  proof workspace_is_left_ready(self, workspace, keys, @layout(), found)
   proof seeking(@source, @bookmark, key, found)
 }
 
@@ -103,23 +104,25 @@ internal fn Listing.next(edit self, edit workspace: [u8]) -> Size? {
   claim is_step(@source, old @bookmark, result, @bookmark)
   claim result is none or 0 <= @items_left() < (old self).items_left()
 
-  spec from = @bookmark
+  spec (from, layout) = (@bookmark, @layout())
   prove from.is_within(@source.table.size)
   keys = View { source: @source, direction: @bookmark.direction, is_turned: @bookmark.is_turned }
   found = match @bookmark.gap {
     :start => search.first(keys)
-    :after(last) => follow(keys, @layout(), edit @contents, edit workspace, keys.mirror(last))
-    :before(index) => keys.mirror(index)
+    :after(last) => {
+      proof workspace_is_ready(self, workspace, keys, @layout(), keys.mirror(last))
+      follow(keys, @layout(), edit @contents, edit workspace, keys.mirror(last))
+    }
+    :before(index) => {
+      proof workspace_is_ready(self, workspace, keys, @layout(), keys.mirror(index))
+      keys.mirror(index)
+    }
     :end => none
-  }
-
-  prove if found is some(position) {
-    position < keys.size() and holds(keys, @layout(), @contents, workspace, position)
   }
 
   next = found.map(position => Size(keys.mirror(position)))
   @bookmark.gap = if next is some(index) { :after(index) } else { :end }
-  prove if found is some(position) { next is some(index) and keys.mirror(index) == position }
+  proof workspace_is_left_ready(self, workspace, keys, layout, found)
   proof stepping(@source, from, found, next, @bookmark)
   next
 }
@@ -184,6 +187,11 @@ internal spec fn Listing.items_left(self) -> Int { count_ahead(@source, @bookmar
 
 // Whether the workspace is large enough, and is as this listing's last call left it.
 internal spec fn Listing.is_using(self, workspace: [u8]) -> Bool {
+  opaque
+
+  claim if result { @layout().used_bytes() <= workspace.size }
+  claim if @is_fresh() and @layout().used_bytes() <= workspace.size { result }
+
   keys = view_from(@source, @bookmark)
   @layout().used_bytes() <= workspace.size and match @bookmark.gap {
     :start => @contents is :nothing

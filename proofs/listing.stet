@@ -14,6 +14,46 @@ spec fn count_ahead<T, K: Ordered + Copy>(source: Source<T, K>, place: Bookmark)
   }
 }
 
+spec fn Listing.is_seen_as(self, keys: View<T, K>, layout: Layout) -> Bool {
+  identical(keys, view_from(@source, @bookmark)) and layout == @layout()
+}
+
+proof fn workspace_is_ready<T, K: Ordered + Key + Copy>(
+  listing: Listing<T, K>,
+  workspace: [u8],
+  keys: View<T, K>,
+  layout: Layout,
+  position: Int,
+) {
+  require listing.is_using(workspace), listing.is_seen_as(keys, layout)
+  require listing.bookmark.gap is :after(index) | :before(index) and position == keys.mirror(index)
+  claim 0 <= position < keys.size() and holds(keys, layout, listing.contents, workspace, position)
+
+  unfold listing.is_using(workspace)
+}
+
+proof fn workspace_is_left_ready<T, K: Ordered + Key + Copy>(
+  listing: Listing<T, K>,
+  workspace: [u8],
+  keys: View<T, K>,
+  layout: Layout,
+  found: Size?,
+) {
+  require listing.is_seen_as(keys, layout), layout.used_bytes() <= workspace.size
+  require listing.bookmark.gap is not :before(_) or listing.contents is not :tournament(_)
+  require if found is some(position) {
+    listing.bookmark.gap is :after(index) | :before(index)
+      and index == keys.mirror(position)
+      and holds(keys, layout, listing.contents, workspace, position)
+  } else {
+    listing.bookmark.gap == :end
+  }
+
+  claim listing.is_using(workspace)
+
+  unfold listing.is_using(workspace)
+}
+
 // The searches' order of positions is the listing's order of indexes.
 proof fn orders_agree<T, K: Ordered + Copy>(
   source: Source<T, K>,
