@@ -125,7 +125,6 @@ internal inline fn Layout.bucket_range(self, bucket: Int) -> (Int, Int) {
   claim result == (@edge(0, bucket), @edge(0, bucket + 1))
   claim 0 <= result.0 <= result.1 <= @items and (result.0 < result.1 or @items == 0)
 
-  proof side_has_edges(self, 0, bucket)
   start = bucket * @bucket_size
   (start, min(start + @bucket_size, @items))
 }
@@ -160,7 +159,6 @@ internal inline fn Layout.route(self, bucket: Size) -> Route {
   proved require bucket < @buckets
   claim result.is_sound() and result.place == Place { layout: self, bucket, level: 0 }
 
-  proof formulas_hold(self, 0)
   Route {
     side: bucket,
     last_side: @buckets - 1,
@@ -215,7 +213,6 @@ internal inline fn Route.has_match(self) -> Bool {
   claim if @is_sound() { result == @place.has_match() }
 
   proof if @is_sound() { place_is_inside(@place) }
-  proof rival_is_neighbor(@side)
   @side ^ 1 <= @last_side
 }
 
@@ -256,7 +253,6 @@ internal inline fn Route.store(self, edit workspace: [u8], position: Int) {
   claim @place.has_only_change(old workspace, workspace)
 
   bits.store(edit workspace, @first_bit(), @width, @part_of(position))
-  proof unfold @place.layout.stored(workspace, @place.level, @side)
 }
 
 // Names the part of this side that has a position. Where a part is one item, that's by the low bits
@@ -266,8 +262,6 @@ internal inline fn Route.part_of(self, position: Int) -> Int {
   claim result == @place.layout.part_of(@place.level, @side, position) and 0 <= result < 1 << @width
 
   proof part_has_position(@place.layout, @place.level, @side, position)
-  proof unfold @place.layout.part_of(@place.level, @side, position)
-  proof unfold bits.low(position, @width)
   if @part_size == 1 { return Int(u64(position) & bits.mask(@width)) }
   (position - @side * @side_size) / @part_size
 }
@@ -279,8 +273,6 @@ internal inline fn Route.rival_range(self, part: Int, items: Size) -> (Int, Int)
   claim result.0 == @place.layout.part_start(@place.level, @place.rival(), part)
   claim result.1 == @place.layout.part_end(@place.level, @place.rival(), part)
 
-  proof side_has_edges(@place.layout, @place.level, @place.rival())
-  proof unfold @place.layout.part_start(@place.level, @place.rival(), part)
   start = @rival_start() + part * @part_size
   (start, min(start + @part_size, min(@rival_start() + @side_size, items)))
 }

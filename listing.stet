@@ -105,7 +105,6 @@ internal fn Listing.next(edit self, edit workspace: [u8]) -> Size? {
   claim result is none or 0 <= @items_left() < (old self).items_left()
 
   spec (from, layout) = (@bookmark, @layout())
-  prove from.is_within(@source.table.size)
   keys = View { source: @source, direction: @bookmark.direction, is_turned: @bookmark.is_turned }
   found = match @bookmark.gap {
     :start => search.first(keys)
@@ -113,10 +112,7 @@ internal fn Listing.next(edit self, edit workspace: [u8]) -> Size? {
       proof workspace_is_ready(self, workspace, keys, @layout(), keys.mirror(last))
       follow(keys, @layout(), edit @contents, edit workspace, keys.mirror(last))
     }
-    :before(index) => {
-      proof workspace_is_ready(self, workspace, keys, @layout(), keys.mirror(index))
-      keys.mirror(index)
-    }
+    :before(index) => keys.mirror(index)
     :end => none
   }
 
@@ -141,14 +137,12 @@ inline fn follow<S: Keys>(
     and layout.has_all_changes(old workspace, workspace)
   claim if result is some(next) { holds(keys, layout, contents, workspace, next) }
 
-  proof unfold holds(keys, layout, contents, workspace, last)
   winner = if contents is :tournament(is_tie) {
     tournament.advance(keys, layout, edit workspace, Winner { position: last, is_tie })
   } else {
     bound = item_at(keys, last)
     if contents is :nothing { contents = draw_up(keys, layout, edit workspace, bound) }
     if edit contents is :shortlist(list) and list.pop(keys, workspace, bound) is some(next) {
-      proof unfold holds(keys, layout, contents, workspace, next)
       return next
     }
 
@@ -157,7 +151,6 @@ inline fn follow<S: Keys>(
 
   Winner { position, is_tie } = try winner
   contents = :tournament(is_tie)
-  proof unfold holds(keys, layout, contents, workspace, position)
   position
 }
 

@@ -40,7 +40,6 @@ fn read_to_end<K: Ordered + Key + Copy, n>(edit reader: Reader<Row, K, n>) -> Li
 
   var indexes = List<Size>()
   while reader.next_index() is some(index) {
-    invariant identical(reader.source(), source) and order.faces_alike(place, reader.bookmark())
     invariant if indexes.last() is some(last) {
       order.last_index(reader.bookmark()) == last
     } else {

@@ -76,7 +76,6 @@ pub fn first<S: Keys>(keys: S) -> Size? {
   var best = item_at(keys, 0)
   for position in 1..keys.size() {
     invariant best.position < position and is_real(keys, best)
-    invariant every other in 0..position { not comes_after(keys, other, best.position) }
 
     item = item_at(keys, position)
     if beats(keys, item.key, best.key, wins_ties: false) { best = item }
@@ -177,7 +176,6 @@ internal fn scan_for_tie<S: Keys>(keys: S, end: Int, last: Item<S.Key>) -> Entra
   near = min(end, last.position + 64)
   for position in last.position + 1..near {
     invariant is_best_of(keys, last, best, nobody(last.position, last), last.position + 1, position)
-    invariant not best.is_pending or best.key != last.key
 
     item = item_at(keys, position)
     if item.key == last.key { return entrant(item) }

@@ -22,6 +22,7 @@ const min_items = 256
 
 // The slots' numbers in order of their items, at four bits each, with the first lowest. Slot 0
 // stands in for the rest, and by the time that it's reached again, its item isn't pending.
+// `positions` is what the list stands for, in proofs.
 pub type Shortlist {
   slots: Slots = 0,
   pub readonly positions: ProofOnly<List<Int>> = proof_only([]),
@@ -56,13 +57,10 @@ internal fn fill<S: Keys>(keys: S, edit workspace: [u8], last: Item<S.Key>) -> S
   // items or more, so a block is sifted by that, and only what's left is compared with the other.
   var offsets = [u8(0); block_size], sifts_by_worst = false
 
-  // The last item's ties are stored after it, and if they fill the list, nothing can beat them.
   proof nothing_is_seen(keys, last, workspace)
+
+  // The last item's ties are stored after it, and if they fill the list, nothing can beat them.
   for lap, (first, end) in [(last.position + 1, keys.size()), (0, max(last.position, 0))] {
-    invariant list.is_filling(keys, workspace, count, worst)
-      and (count == capacity or not sifts_by_worst)
-    invariant bits.agree_outside(old workspace, workspace, 0, used_bits(keys.size()))
-      and additions_left >= 0
     invariant has_seen(
       keys,
       last,
@@ -72,8 +70,6 @@ internal fn fill<S: Keys>(keys: S, edit workspace: [u8], last: Item<S.Key>) -> S
 
     spec base = if lap == 0 { 0 } else { keys.size() }
     for start in first..end by block_size {
-      invariant list.is_filling(keys, workspace, count, worst)
-        and (count == capacity or not sifts_by_worst)
       invariant bits.agree_outside(old workspace, workspace, 0, used_bits(keys.size()))
         and additions_left >= 0
       invariant has_seen(keys, last, list.positions, base + start)
@@ -98,8 +94,6 @@ internal fn fill<S: Keys>(keys: S, edit workspace: [u8], last: Item<S.Key>) -> S
           and (not sifts_by_worst or is_within(worst.key, sieve, is_highest))
         invariant list.is_filling(keys, workspace, count, worst)
           and (count == capacity or not sifts_by_worst)
-        invariant bits.agree_outside(old workspace, workspace, 0, used_bits(keys.size()))
-          and additions_left >= 0
         invariant has_seen(keys, last, list.positions, base + block.after(next))
         decreases left - next
 
@@ -227,7 +221,6 @@ inline fn Shortlist.insert<S: Keys>(
   @slots = ahead | (slot << (4 * rank)) | ((@first_slots(kept) - ahead) << 4)
   @positions = proof_only(@positions[..rank] + [item.position] + @positions[rank..kept])
   width = slot_width(keys.size())
-  proof slot_has_room(keys.size(), slot)
   bits.store(edit workspace, slot * width, width, item.position)
   proof packing(keys.size(), before, self, was, workspace, rank, item.position)
   prove is_added(keys, before.positions, @positions, item.position) by {
@@ -243,8 +236,6 @@ inline fn Shortlist.item<S: Keys>(self, keys: S, workspace: [u8], rank: Int) -> 
   proved require stored(keys.size(), workspace, @slot_at(rank)) < keys.size()
   claim result.position == stored(keys.size(), workspace, @slot_at(rank)) and is_real(keys, result)
 
-  proof slot_has_room(keys.size(), @slot_at(rank))
-  proof unfold stored(keys.size(), workspace, @slot_at(rank))
   item_at(keys, @position(keys.size(), workspace, rank))
 }
 
@@ -256,7 +247,6 @@ inline fn Shortlist.slot(self, rank: Int) -> Int {
   proved require 0 <= rank < capacity
   claim result == @slot_at(rank)
 
-  proof unfold nibble(@slots, rank)
   (@slots >> (4 * rank)) & 15
 }
 

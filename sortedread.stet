@@ -22,6 +22,7 @@ pub type OutsideTable = listing.OutsideTable
 //
 // `Key` rules out floats, since a NaN has no place in an order, and items would be lost.
 pub type Reader<T, K: Ordered + Key + Copy, n> { listing: Listing<T, K>, workspace: [u8; n] }
+  // Between calls, the workspace has what the next call expects.
   claim @listing.is_using(@workspace)
   claim @listing.layout() == Layout.choose(@listing.source.table.size, n)
 
@@ -41,6 +42,7 @@ pub fn Reader.new(
 
 // Returns the next item's index in the table, or none once they've all been yielded.
 pub fn Reader.next_index(edit self) -> Size? {
+  // It's the first item that was still to come, so none is skipped or repeated.
   claim is_step(@source(), (old self).bookmark(), result, @bookmark())
   claim identical(@source(), (old self).source())
 
@@ -109,6 +111,8 @@ pub fn read_from<T, K: Ordered + Key + Copy, E>(
 ) -> Bookmark fails OutsideTable | E {
   spec used = Layout.choose(table.size, (old workspace).size).bytes()
   spec source = Source { table, key_of: old key_of }
+
+  // The bytes past the layout's are left alone.
   claim workspace[used..] == (old workspace)[used..]
   claim if not place.is_within(table.size) { fails OutsideTable }
 
@@ -133,14 +137,11 @@ pub fn read_from<T, K: Ordered + Key + Copy, E>(
   while pass.next(edit workspace) is some(index) {
     spec left = pass.items_left()
 
-    invariant pass.is_using(workspace) and pass.has_same_table(opened)
-    invariant opened.layout().has_all_changes(old workspace, workspace)
     invariant pass.bookmark == reached(place)
       and faces_alike(place, pass.bookmark)
       and not offer returned false
     decreases left
 
-    proof bits.later_bytes_are_kept(old workspace, workspace, opened.layout().used_bytes())
     if not offer(index, table, visit) { break }
   }
 

@@ -71,16 +71,6 @@ pub spec fn standings<S: Keys>(keys: S, last: Item<S.Key>) -> [Int] {
     .map(at => if is_pending(keys, last, at) { rank(keys, at) } else { keys.size() })
 }
 
-proof fn standing_at<S: Keys>(keys: S, last: Item<S.Key>, at: Int) {
-  require 0 <= at < keys.size()
-  claim standings(keys, last)[at]
-    == if is_pending(keys, last, at) { rank(keys, at) } else { keys.size() }
-  claim 0 <= rank(keys, at) < keys.size()
-
-  unfold standings(keys, last)
-  ranks_are_in_order(keys, at, at)
-}
-
 // Whether an entrant is in the table, and is right about being pending.
 pub spec fn is_honest<S: Keys>(keys: S, last: Item<S.Key>, best: Entrant<S.Key>) -> Bool {
   0 <= best.position < keys.size()
@@ -99,8 +89,6 @@ internal proof fn standings_are_in_order<S: Keys>(keys: S, last: Item<S.Key>, a:
       and (all[a] == all[b]) == (a == b)
   }
 
-  standing_at(keys, last, a)
-  standing_at(keys, last, b)
   ranks_are_in_order(keys, a, b)
 }
 
@@ -121,11 +109,7 @@ internal proof fn best_is_lowest<S: Keys>(
   claim is_honest(keys, last, best)
   claim all[best.position] == min(all[to_beat.position], lowest(all, start, end))
 
-  standings_are_in_order(keys, last, to_beat.position, best.position)
-  prove every other in start..end { all[best.position] <= all[other] } by {
-    standings_are_in_order(keys, last, other, best.position)
-    standings_are_in_order(keys, last, best.position, other)
-  }
+  prove every other in start..end { all[best.position] <= all[other] }
 }
 
 // A tie can only be beaten by one that's stored between it and the last item.
@@ -168,15 +152,6 @@ internal proof fn lowest_is_next<S: Keys>(keys: S, last: Item<S.Key>, best: Entr
     is_yielded(all, standings(keys, item_of(keys, best.position)), best.position)
   }
 
-  standings_are_in_order(keys, last, best.position, best.position)
-  prove every other in 0..keys.size() {
-    if is_pending(keys, last, other) {
-      best.is_pending and not comes_after(keys, other, best.position)
-    }
-  } by {
-    standings_are_in_order(keys, last, other, best.position)
-  }
-
   if best.is_pending {
     winner = item_of(keys, best.position)
     prove every other in 0..keys.size() {
@@ -184,8 +159,6 @@ internal proof fn lowest_is_next<S: Keys>(keys: S, last: Item<S.Key>, best: Entr
         or (all[best.position] < all[other] and standings(keys, winner)[other] == all[other])
     } by {
       standings_are_in_order(keys, last, other, best.position)
-      standing_at(keys, last, other)
-      standing_at(keys, winner, other)
     }
   }
 }

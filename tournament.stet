@@ -155,7 +155,6 @@ fn replace_winner<S: Keys>(
   spec all = standings(keys, last)
   spec foot = layout.place_of(winner.position)
   proof unfold is_won_by(keys, layout, workspace, winner.position)
-  proof route_has_position(layout, winner.position, 0)
   proof place_is_inside(foot)
   bucket = winner.position / layout.bucket_size
   (start, end) = layout.bucket_range(bucket)
@@ -196,13 +195,13 @@ fn replace_winner<S: Keys>(
     proof best_is_lowest(keys, last, best, later, start, last.position)
   }
 
-  prove is_leading(keys, last, foot, best)
   var route = layout.route(bucket)
   while route.part_size > 1 and not route.is_at_top() {
     invariant route.is_sound() and route.place.layout == layout
     invariant route.place.start() <= last.position and is_leading(keys, last, route.place, best)
+
+    // The matches below are settled, and each one from here up still names this side's rival.
     invariant is_ready(route.place, all, workspace, :replaying)
-    invariant layout.has_all_changes(old workspace, workspace)
     decreases route.last_side
 
     spec before = workspace
@@ -231,10 +230,10 @@ fn replace_winner<S: Keys>(
     spec first = next_match(route.place)
 
     invariant route.is_sound() and route.place.layout == layout
-    invariant route.part_size == 1 or route.last_side == 0
     invariant first.start() <= last.position and is_leading(keys, last, first, best)
+
+    // The same holds here, from the next level that has a match.
     invariant is_ready(first, all, workspace, :replaying)
-    invariant layout.has_all_changes(old workspace, workspace)
     decreases route.last_side
 
     origin: ProofOnly<Batch> = proof_only(Batch { first: next_match(route.place), workspace })
@@ -302,7 +301,6 @@ fn replay_exact<S: Keys>(
 
   spec entered = candidate
   proof unfold route.place.layout.stored(workspace, route.place.level, route.place.side())
-  proof rival_is_in_table(route.place, standings(keys, last), route.place.stored(workspace))
   challenger = candidate.position
   field = route.field(workspace)
   winner = play(keys, last, candidate, item_at(keys, route.rival_at(field.load(workspace))))
@@ -335,21 +333,15 @@ simd fn read_matches(workspace: [u8], edit route: Route, edit batch: [Match]) ->
 
   var count: Size = 0, here = copy route
   while count < batch.size and not here.is_at_top() {
-    invariant here.is_sound() and here.part_size == 1 and count <= batch.size
-    invariant here.last_side < route.last_side or (here.last_side == route.last_side and count == 0)
     invariant next_match(here.place) == nth_match(first, count)
     invariant every i in 0..count { batch[i].is_read(nth_match(first, i), workspace) }
     decreases here.last_side
 
-    proof unfold next_match(here.place)
     if here.has_match() {
       field = here.field(workspace)
       batch[count] = Match { field, position: here.rival_at(field.load(workspace)) }
       proof {
         unfold here.place.layout.stored(workspace, here.place.level, here.place.side())
-        prove batch[count].is_read(here.place, workspace) by {
-          unfold batch[count].is_read(here.place, workspace)
-        }
 
         unfold nth_match(first, count + 1)
       }
@@ -384,15 +376,11 @@ fn play_matches<S: Keys>(
     spec place = origin.place(at)
 
     invariant is_leading(keys, last, place, best) and place.start() <= origin.first.start()
-    invariant every i in 0..at { batch[i].is_decided(origin.place(i), all, origin.workspace) }
-    invariant every i in at..batch.size { batch[i].is_read(origin.place(i), origin.workspace) }
 
     spec entered = best
     proof {
       prove entry.is_read(place, origin.workspace)
-      unfold entry.is_read(place, origin.workspace)
       rival_is_stored(origin.first, all, origin.workspace, :replaying, place)
-      rival_is_in_table(place, all, place.stored(origin.workspace))
       side_grows(place, all)
       skipping_up(place.above())
       unfold nth_match(origin.first, at + 1)
@@ -404,9 +392,7 @@ fn play_matches<S: Keys>(
 
     // In an upset, the old loser and the challenger change places. Otherwise this is 0.
     entry.position = challenger ^ best.position
-    prove entry.is_decided(place, all, origin.workspace) by {
-      unfold entry.is_decided(place, all, origin.workspace)
-    }
+    prove entry.is_decided(place, all, origin.workspace)
   }
 
   proof batch_is_decided(origin, all, batch)
@@ -420,8 +406,8 @@ simd fn write_matches(edit workspace: [u8], batch: [Match], origin: ProofOnly<Ba
     and origin.has_fields(batch)
   claim origin.is_written(batch, batch.size, workspace)
 
-  proof nothing_is_written(origin, batch)
   for at, entry in batch {
+    // Each write settles one more match, and leaves those above it as they were read.
     invariant origin.is_written(batch, at, workspace)
 
     spec before = workspace

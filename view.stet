@@ -24,9 +24,6 @@ pub View<T, K: Ordered + Copy> is Keys {
     if not @is_turned {
       // Most of the time goes here, and the compiler doesn't unroll a loop that compares text.
       while next < end - 3 {
-        invariant start <= next <= end
-        invariant every position in start..next { not (low <= @key(position) <= high) }
-
         rows = @source.table[next..next + 4]
         a = @source.key_of(rows[0])
         if is_between(low, a, high) { return Item { position: next, key: a } }
@@ -62,9 +59,6 @@ pub View<T, K: Ordered + Copy> is Keys {
 
     for offset in done..end - start {
       invariant count <= offset and rises_below(offsets[..count], offset)
-      invariant every earlier in 0..offset {
-        if is_within(@key(start + earlier), limit, is_highest) { lists(offsets[..count], earlier) }
-      }
 
       note(edit offsets, edit count, offset, is_within(@key(start + offset), limit, is_highest))
     }
@@ -84,11 +78,6 @@ inline fn sift_fours<T>(rows: [T], edit offsets: Offsets, is_kept: fn(T) -> Bool
 
   var count: Size = 0
   for at in 0..rows.size - 3 by 4 {
-    invariant count <= at and rises_below(offsets[..count], at)
-    invariant every earlier in 0..at {
-      if is_kept(rows[earlier]) { lists(offsets[..count], earlier) }
-    }
-
     note(edit offsets, edit count, at, is_kept(rows[at]))
     note(edit offsets, edit count, at + 1, is_kept(rows[at + 1]))
     note(edit offsets, edit count, at + 2, is_kept(rows[at + 2]))

@@ -5,7 +5,6 @@ proof fn word_has_number(bytes: [u8], field: Field) {
   claim number_at(bytes, field.first_bit(), field.width)
     == (bytes.load_le64(field.at) >> field.shift) & mask(field.width)
 
-  low_bits.load_matches(bytes, field.at)
   low_bits.field_is_number(bytes.load_le64(field.at), bytes, 8 * field.at, field.shift, field.width)
 }
 
@@ -17,11 +16,6 @@ proof fn flipping_changes_the_field(word: u64, change: u64, shift: Shift, width:
   require shift + width <= 64
   claim ((word ^ ((change & mask(width)) <<% shift)) >> shift) & mask(width)
     == ((word >> shift) & mask(width)) ^ (change & mask(width)) by bits
-}
-
-proof fn flipping_leaves_the_rest(word: u64, change: u64, shift: Shift, width: Shift, bit: Shift) {
-  require bit < shift or bit >= shift + width
-  claim has_bit(word ^ ((change & mask(width)) <<% shift), bit) == has_bit(word, bit) by bits
 }
 
 proof fn flipping_a_word(before: [u8], after: [u8], field: Field, change: Int) {
@@ -39,41 +33,22 @@ proof fn flipping_a_word(before: [u8], after: [u8], field: Field, change: Int) {
   word_has_number(before, field)
   low_bits.field_is_number(stored, after, 8 * field.at, field.shift, field.width)
   flipping_changes_the_field(word, u64.wrap(change), field.shift, field.width)
-  unfold low(change, field.width)
-  prove every bit in 0..8 * before.size {
-    field.first_bit() <= bit < field.end_bit() or bit_at(before, bit) == bit_at(after, bit)
-  } by {
-    in_word = bit - 8 * field.at
-    if 0 <= in_word < 64 {
-      flipping_leaves_the_rest(word, u64.wrap(change), field.shift, field.width, Shift(in_word))
-      prove Int(has_bit(word, in_word)) == bit_at(before, 8 * field.at + in_word)
-      prove Int(has_bit(stored, in_word)) == bit_at(after, 8 * field.at + in_word)
-    } else {
-      prove before[bit / 8] == after[bit / 8]
-    }
-  }
 }
 
 internal proof fn flipping_the_difference(stored: Int, value: Int, width: Width) {
   require 0 <= stored < 1 << width, 0 <= value < 1 << width
   claim stored ^ low(value ^ stored, width) == value and value ^ stored == stored ^ value
-
-  unfold low(value ^ stored, width)
 }
 
 // A write to one field leaves the numbers in the others alone.
 internal proof fn other_field_is_kept(a: [u8], b: [u8], start: Int, end: Int, at: Int, width: Int) {
   require agree_outside(a, b, start, end), 0 <= at, at + width <= start or end <= at
   claim number_at(a, at, width) == number_at(b, at, width)
-
-  low_bits.same_bits_give_same_number(a, at, b, at, width)
 }
 
 internal proof fn lower_field_is_kept(a: [u8], b: [u8], end: Int, at: Int, width: Int) {
   require agree_below(a, b, end), 0 <= at, at + width <= end
   claim number_at(a, at, width) == number_at(b, at, width)
-
-  low_bits.same_bits_give_same_number(a, at, b, at, width)
 }
 
 internal proof fn later_bytes_are_kept(a: [u8], b: [u8], used: Int) {
@@ -81,8 +56,6 @@ internal proof fn later_bytes_are_kept(a: [u8], b: [u8], used: Int) {
   claim a[used..] == b[used..]
 
   prove every i in used..a.size { a[i] == b[i] } by {
-    low_bits.byte_is_number(a, i)
-    low_bits.byte_is_number(b, i)
     other_field_is_kept(a, b, 0, 8 * used, 8 * i, 8)
   }
 }

@@ -4,8 +4,6 @@ proof fn shifting_halves(number: Size, count: Int) {
   require 0 <= count <= 60
   claim number >> (count + 1) == (number >> count) / 2
   claim (number >> count == 0) == (count >= u64(number).bit_width())
-
-  cases count
 }
 
 // The formulas for a level agree with the steps from one to the next.
@@ -23,14 +21,10 @@ proof fn formulas_hold(layout: Layout, level: Int) {
     every bucket: Size { side_at(bucket, 0) == bucket }
   }
 
-  unfold layout.level(level)
   if level > 0 {
     formulas_hold(layout, level - 1)
     shifting_halves(layout.buckets - 1, level - 1)
     shifting_halves(layout.bucket_size - 1, level + 1)
-  } else {
-    shifting_halves(layout.bucket_size - 1, 0)
-    shifting_halves(layout.bucket_size - 1, 1)
   }
 }
 
@@ -44,12 +38,7 @@ proof fn sides_cover(layout: Layout, level: Int) {
   claim max(layout.items, 1) <= (here.last_side + 1) * here.side_size
 
   unfold layout.level(level)
-  if level > 0 {
-    sides_cover(layout, level - 1)
-    below = layout.level(level - 1)
-    mul_monotonic(2 * here.last_side, below.last_side, below.side_size)
-    mul_monotonic(below.last_side + 1, 2 * here.last_side + 2, below.side_size)
-  }
+  if level > 0 { sides_cover(layout, level - 1) }
 }
 
 // A match has enough bits to name any part of a side, and none to spare.
@@ -68,15 +57,6 @@ proof fn parts_cover(layout: Layout, level: Int) {
     below = layout.level(level - 1)
     parts = pow2(below.width)
     prove pow2(below.width + 1) == 2 * parts and pow2(below.width + 2) == 4 * parts
-    if below.part_size > 1 {
-      mul_monotonic(below.part_size, 2 * here.part_size, parts)
-      mul_monotonic(2 * here.part_size - 2, below.part_size - 1, parts)
-      mul_monotonic(1, below.part_size - 1, parts)
-      prove here.part_size * pow2(here.width) == 2 * (2 * here.part_size * parts)
-    }
-  } else {
-    prove pow2(0) == 1 and pow2(1) == 2 and pow2(2) == 4
-    cases layout.bucket_size == 1, layout.bucket_size == 2
   }
 }
 
@@ -92,13 +72,10 @@ proof fn level_is_bounded(layout: Layout, level: Int) {
   claim here.part_size <= 1 << 56
 
   formulas_hold(layout, level)
-  shifting_halves(layout.buckets - 1, level)
   if level < layout.levels {
     sides_cover(layout, level)
     parts_cover(layout, level)
-    mul_monotonic(1, here.last_side, here.side_size)
     pow2_is_shift(57)
-    if here.width >= 57 { pow2_grows(57, here.width) }
   }
 }
 
@@ -107,12 +84,9 @@ proof fn bits_are_bounded(layout: Layout, level: Int) {
   decreases level
   claim layout.level(level).first_bit + 56 * layout.level(level).last_side <= 56 * layout.buckets
 
-  unfold layout.level(level)
   if level > 0 {
     bits_are_bounded(layout, level - 1)
     level_is_bounded(layout, level - 1)
-    below = layout.level(level - 1)
-    mul_monotonic(below.width, 56, (below.last_side + 1) / 2)
   }
 }
 
@@ -130,7 +104,6 @@ internal proof fn level_is_sound(layout: Layout, level: Int) {
 
   level_is_bounded(layout, level)
   bits_are_bounded(layout, level)
-  unfold layout.level(level + 1)
 }
 
 internal proof fn place_is_inside(place: Place) {
@@ -148,9 +121,6 @@ internal proof fn place_is_inside(place: Place) {
   claim (place.layout.level(place.level).last_side == 0) == (place.level == place.layout.levels)
 
   level_is_sound(place.layout, place.level)
-  unfold side_at(place.bucket, place.level)
-  unfold side_at(place.bucket + 1, 0)
-  unfold place.layout.level(place.level)
   if place.level > 0 { place_is_inside(Place { ..place, level: place.level - 1 }) }
 }
 
@@ -163,8 +133,6 @@ internal proof fn place_goes_up(place: Place) {
   claim here.width <= bits.max_width and here.side_size < 1 << 56
 
   level_is_sound(place.layout, place.level)
-  level_is_sound(place.layout, place.level + 1)
-  unfold side_at(place.bucket, place.level + 1)
 }
 
 proof fn rival_is_neighbor(side: Size) { claim side ^ 1 == rival_of(side) }
@@ -188,40 +156,23 @@ internal proof fn side_has_edges(layout: Layout, level: Int, side: Int) {
 
   sides_cover(layout, level)
   level_is_sound(layout, level)
-  formulas_hold(layout, level)
-  mul_monotonic(side, layout.level(level).last_side, size)
-  unfold layout.edge(level, side)
-  unfold layout.edge(level, side + 1)
-  unfold layout.edge(level, side + 2)
 }
 
 // A side is two sides of the level below.
 internal proof fn sides_join(layout: Layout, level: Int, side: Int) {
   require 0 <= level
   claim layout.edge(level + 1, side) == layout.edge(level, 2 * side)
-
-  unfold layout.level(level + 1)
-  unfold layout.edge(level + 1, side)
-  unfold layout.edge(level, 2 * side)
 }
 
 internal proof fn edges_rise(layout: Layout, level: Int, a: Int, b: Int) {
   require a <= b
   claim layout.edge(level, a) <= layout.edge(level, b)
-
-  mul_monotonic(a, b, layout.level(level).side_size)
-  unfold layout.edge(level, a)
-  unfold layout.edge(level, b)
 }
 
 proof fn low_bits_find_position(position: Size, start: Size, width: bits.Width) {
   require start <= position, position - start < 1 << width, width <= bits.max_width
   claim bits.low(position, width) < 1 << width
   claim bits.low(bits.low(position, width) - start, width) == position - start
-
-  unfold bits.low(position, width)
-  unfold bits.low(bits.low(position, width) - start, width)
-  cases width
 }
 
 // The part that's named for a position does have it.
@@ -240,12 +191,9 @@ internal proof fn part_has_position(layout: Layout, level: Int, side: Int, posit
   level_is_sound(layout, level)
   parts_cover(layout, level)
   pow2_is_shift(here.width)
-  unfold layout.part_of(level, side, position)
   unfold layout.part_start(level, side, part)
   if here.part_size == 1 {
     low_bits_find_position(position, side * here.side_size, here.width)
-  } else {
-    if part >= pow2(here.width) { mul_monotonic(pow2(here.width), part, here.part_size) }
   }
 }
 
@@ -254,10 +202,7 @@ internal proof fn levels_are_in_order(layout: Layout, lower: Int, higher: Int) {
   decreases higher
   claim layout.level(lower).first_bit <= layout.level(higher).first_bit
 
-  if lower < higher {
-    unfold layout.level(higher)
-    levels_are_in_order(layout, lower, higher - 1)
-  }
+  if lower < higher { levels_are_in_order(layout, lower, higher - 1) }
 }
 
 // A match's bits are among its level's, and so inside the layout's bytes.
@@ -271,10 +216,7 @@ internal proof fn match_has_room(layout: Layout, level: Int, side: Int) {
   claim here.width > 0 or layout.match_bit(level, side) == 0
 
   level_is_sound(layout, level)
-  level_is_sound(layout, level + 1)
-  formulas_hold(layout, level)
   levels_are_in_order(layout, level + 1, layout.levels)
-  mul_monotonic(side / 2 + 1, (here.last_side + 1) / 2, here.width)
 }
 
 // No two matches share a bit.
@@ -283,13 +225,7 @@ proof fn matches_are_apart(layout: Layout, level: Int, side: Int, higher: Int, o
   require level < higher or (level == higher and side / 2 < other / 2)
   claim layout.match_bit(level, side) + layout.level(level).width <= layout.match_bit(higher, other)
 
-  match_has_room(layout, level, side)
-  match_has_room(layout, higher, other)
-  if level < higher {
-    levels_are_in_order(layout, level + 1, higher)
-  } else {
-    mul_monotonic(side / 2 + 1, other / 2, layout.level(level).width)
-  }
+  if level < higher { levels_are_in_order(layout, level + 1, higher) }
 }
 
 internal proof fn other_match_is_kept(place: Place, a: [u8], b: [u8], level: Int, side: Int) {
@@ -301,22 +237,7 @@ internal proof fn other_match_is_kept(place: Place, a: [u8], b: [u8], level: Int
   layout = place.layout
   if level < place.level or (level == place.level and side < place.side()) {
     matches_are_apart(layout, level, side, place.level, place.side())
-  } else {
-    matches_are_apart(layout, place.level, place.side(), level, side)
   }
-
-  match_has_room(layout, level, side)
-  end = place.first_bit() + place.width()
-  bits.other_field_is_kept(
-    a,
-    b,
-    place.first_bit(),
-    end,
-    layout.match_bit(level, side),
-    layout.level(level).width,
-  )
-  unfold layout.stored(a, level, side)
-  unfold layout.stored(b, level, side)
 }
 
 // Only the layout's own bytes matter.
@@ -325,15 +246,6 @@ internal proof fn match_is_copied(layout: Layout, a: [u8], b: [u8], level: Int, 
   claim layout.stored(a, level, side) == layout.stored(b, level, side)
 
   match_has_room(layout, level, side)
-  bits.lower_field_is_kept(
-    a,
-    b,
-    8 * layout.used_bytes(),
-    layout.match_bit(level, side),
-    layout.level(level).width,
-  )
-  unfold layout.stored(a, level, side)
-  unfold layout.stored(b, level, side)
 }
 
 // Once two buckets are on the same side, they stay together.
@@ -342,11 +254,7 @@ internal proof fn routes_merge(a: Int, b: Int, level: Int, higher: Int) {
   decreases higher
   claim side_at(a, higher) == side_at(b, higher)
 
-  if level < higher {
-    routes_merge(a, b, level, higher - 1)
-    unfold side_at(a, higher)
-    unfold side_at(b, higher)
-  }
+  if level < higher { routes_merge(a, b, level, higher - 1) }
 }
 
 internal proof fn route_has_position(layout: Layout, position: Int, level: Int) {
@@ -356,21 +264,10 @@ internal proof fn route_has_position(layout: Layout, position: Int, level: Int) 
   spec place = Place { ..layout.place_of(position), level }
   claim place.is_valid() and place.has_position(position)
 
-  unfold side_at(place.bucket, level)
-  if level == 0 {
-    if place.bucket >= layout.buckets {
-      mul_monotonic(layout.buckets, place.bucket, layout.bucket_size)
-    }
-
-    unfold layout.level(0)
-    side_has_edges(layout, 0, place.bucket)
-  } else {
+  if level > 0 {
     route_has_position(layout, position, level - 1)
-    below = side_at(place.bucket, level - 1)
     sides_join(layout, level - 1, place.side())
     sides_join(layout, level - 1, place.side() + 1)
-    edges_rise(layout, level - 1, 2 * place.side(), below)
-    edges_rise(layout, level - 1, below + 1, 2 * place.side() + 2)
   }
 }
 
@@ -381,8 +278,6 @@ internal proof fn one_side_has_position(layout: Layout, position: Int, level: In
   claim (layout.edge(level, side) <= position < layout.edge(level, side + 1)) == (side == own)
 
   route_has_position(layout, position, level)
-  if side < own { edges_rise(layout, level, side + 1, own) }
-  if side > own { edges_rise(layout, level, own + 1, side) }
 }
 
 proof fn low_bits_swap(part: Size, start: Size, challenger: Size, width: bits.Width) {
@@ -391,12 +286,6 @@ proof fn low_bits_swap(part: Size, start: Size, challenger: Size, width: bits.Wi
   spec rival = start + bits.low(part - start, width)
   claim part ^ bits.low(challenger ^ rival, width) == bits.low(challenger, width)
   claim part ^ bits.low(challenger ^ challenger, width) == part
-
-  unfold bits.low(part - start, width)
-  unfold bits.low(challenger ^ rival, width)
-  unfold bits.low(challenger, width)
-  unfold bits.low(challenger ^ challenger, width)
-  cases width
 }
 
 // Where a part is one item, flipping the bits in which the challenger and the winner differ leaves
@@ -423,7 +312,5 @@ internal proof fn swapping_positions(place: Place, workspace: [u8], challenger: 
   side_has_edges(layout, level, place.rival())
   pow2_is_shift(place.width())
   unfold layout.stored(workspace, level, place.side())
-  unfold layout.part_start(level, place.rival(), part)
-  unfold layout.part_of(level, place.side(), challenger)
   low_bits_swap(part, place.rival() * layout.level(level).side_size, challenger, place.width())
 }

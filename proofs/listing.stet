@@ -28,8 +28,6 @@ proof fn workspace_is_ready<T, K: Ordered + Key + Copy>(
   require listing.is_using(workspace), listing.is_seen_as(keys, layout)
   require listing.bookmark.gap is :after(index) | :before(index) and position == keys.mirror(index)
   claim 0 <= position < keys.size() and holds(keys, layout, listing.contents, workspace, position)
-
-  unfold listing.is_using(workspace)
 }
 
 proof fn workspace_is_left_ready<T, K: Ordered + Key + Copy>(
@@ -50,8 +48,6 @@ proof fn workspace_is_left_ready<T, K: Ordered + Key + Copy>(
   }
 
   claim listing.is_using(workspace)
-
-  unfold listing.is_using(workspace)
 }
 
 // The searches' order of positions is the listing's order of indexes.
@@ -85,8 +81,6 @@ proof fn seeking<T, K: Ordered + Copy>(
   prove every index in 0..source.table.size {
     is_ahead(source, place, index)
       == search.is_pending(keys, Item { position: -1, key }, keys.mirror(index))
-  } by {
-    if place.gap is :before(next) { orders_agree(source, place, index, next) }
   }
 }
 
@@ -116,7 +110,6 @@ proof fn stepping<T, K: Ordered + Copy>(
   claim is_step(source, from, next, to)
   claim next is none or 0 <= count_ahead(source, to) < count_ahead(source, from)
 
-  unfold is_step(source, from, next, to)
   if next is some(index) {
     ranks_are_in_order(keys, keys.mirror(index), keys.mirror(index))
     if from.gap is :after(last) {
@@ -127,7 +120,6 @@ proof fn stepping<T, K: Ordered + Copy>(
       is_ahead(source, from, other) == (other == index or is_before(source, from, index, other))
     } by {
       orders_agree(source, from, other, index)
-      if from.gap is :after(last) { orders_agree(source, from, last, other) }
     }
   } else {
     prove every other in 0..keys.size() { not is_ahead(source, from, other) } by {

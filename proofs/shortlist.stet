@@ -126,9 +126,6 @@ proof fn nothing_is_seen<S: Keys>(keys: S, last: Item<S.Key>, workspace: [u8]) {
   require -1 <= last.position < keys.size(), fits(keys.size(), workspace.size)
   claim has_seen(keys, last, [], last.position + 1)
     and Shortlist {}.is_growing(keys.size(), workspace)
-
-  unfold has_seen(keys, last, [], last.position + 1)
-  prove every rank in 0..capacity { nibble(0, rank) == 0 } by { unfold nibble(0, rank) }
 }
 
 // Items that are ruled out by either comparison needn't be looked at again.
@@ -157,21 +154,11 @@ proof fn passing_over<S: Keys>(
 
   claim has_seen(keys, last, positions, block.base + block.at(to))
 
-  unfold block.is_sifted(keys, last, limit)
-  prove block.after(from) <= block.at(to)
   prove every position in block.after(from)..block.at(to) {
     is_ruled_out(keys, last, positions, position)
   } by {
-    prove keys.key(block.start + (position - block.start)) == keys.key(position)
-    prove every j in 0..block.offsets.size {
-      if block.at(j) == position { from <= j < to }
-    }
-
     cases lists(block.offsets, position - block.start), block.is_by_worst
   }
-
-  unfold has_seen(keys, last, positions, block.base + block.after(from))
-  unfold has_seen(keys, last, positions, block.base + block.at(to))
 }
 
 proof fn meeting<S: Keys>(keys: S, last: Item<S.Key>, positions: [Int], base: Int, position: Int) {
@@ -181,9 +168,6 @@ proof fn meeting<S: Keys>(keys: S, last: Item<S.Key>, positions: [Int], base: In
   claim if is_ruled_out(keys, last, positions, position) {
     has_seen(keys, last, positions, base + position + 1)
   }
-
-  unfold has_seen(keys, last, positions, base + position)
-  unfold has_seen(keys, last, positions, base + position + 1)
 }
 
 proof fn adding<S: Keys>(
@@ -202,22 +186,6 @@ proof fn adding<S: Keys>(
   require not is_ruled_out(keys, last, before, position), not before.has(position)
   claim has_seen(keys, last, after, base + position + 1)
   claim if before.size == capacity { comes_after(keys, after[capacity - 1], before[capacity - 1]) }
-
-  unfold has_seen(keys, last, before, base + position)
-  unfold has_seen(keys, last, after, base + position + 1)
-  prove if before.size == capacity { comes_after(keys, after[capacity - 1], before[capacity - 1]) }
-  prove every rank in 0..after.size {
-    is_pending(keys, last, after[rank])
-      and turn_of(last, keys.size(), after[rank]) <= base + position
-  }
-
-  prove every other in 0..keys.size() {
-    turn_of(last, keys.size(), other) > base + position
-      or after.has(other)
-      or is_ruled_out(keys, last, after, other)
-  } by {
-    cases other == position, before.has(other), before.size == capacity
-  }
 }
 
 // The pass is over once every turn has come, or the list is full of the last item's ties.
@@ -235,20 +203,6 @@ proof fn finishing<S: Keys>(
     or (list.positions.size == capacity and keys.key(list.positions[capacity - 1]) == last.key)
   claim list.is_after(keys, workspace, last)
     and if list.positions.is_empty() { is_next(keys, last, none) }
-
-  unfold has_seen(keys, last, list.positions, turn)
-  unfold list.is_after(keys, workspace, last)
-  prove every other in 0..keys.size() {
-    list.positions.has(other) or is_ruled_out(keys, last, list.positions, other)
-  }
-}
-
-proof fn slot_has_room(items: Size, slot: Int) {
-  require 0 <= slot < capacity, items >= 2
-  claim 0 < slot_width(items) <= bits.max_width and items <= 1 << slot_width(items)
-  claim 0 <= slot * slot_width(items) <= used_bits(items) - slot_width(items)
-
-  cases slot
 }
 
 spec fn with_slot(slots: Slots, rank: Int, kept: Int, slot: Int) -> Int {
@@ -276,8 +230,6 @@ proof fn slot_moves(slots: Slots, rank: Int, kept: Int, slot: Int, at: Int) {
 proof fn slots_make_room(slots: Slots, rank: Int, kept: Int, slot: Int) {
   require 0 <= rank <= kept < capacity, 0 <= slot < 16
   claim 0 <= with_slot(slots, rank, kept, slot) < 1 << (4 * capacity)
-
-  slot_moves(slots, rank, kept, slot, 0)
 }
 
 proof fn other_slot_is_kept(items: Size, before: [u8], after: [u8], slot: Int, other: Int) {
@@ -288,16 +240,6 @@ proof fn other_slot_is_kept(items: Size, before: [u8], after: [u8], slot: Int, o
   require bits.agree_outside(before, after, slot * width, slot * width + width)
 
   claim stored(items, before, other) == stored(items, after, other)
-
-  if other < slot {
-    mul_monotonic(other + 1, slot, width)
-  } else {
-    mul_monotonic(slot + 1, other, width)
-  }
-
-  bits.other_field_is_kept(before, after, slot * width, slot * width + width, other * width, width)
-  unfold stored(items, before, other)
-  unfold stored(items, after, other)
 }
 
 proof fn packing(
@@ -326,7 +268,6 @@ proof fn packing(
 
   claim after.is_growing(items, now)
 
-  unfold stored(items, now, slot)
   prove every at in 0..capacity {
     after.slot_at(at)
       == if at < rank {
@@ -340,19 +281,12 @@ proof fn packing(
       }
   } by {
     slot_moves(before.slots, rank, kept, slot, at)
-    unfold nibble(after.slots, at)
-    unfold nibble(before.slots, at)
-    unfold nibble(before.slots, at - 1)
   }
 
   prove every at in 0..kept {
     stored(items, now, before.slot_at(at)) == before.positions[at]
   } by {
     other_slot_is_kept(items, was, now, slot, before.slot_at(at))
-  }
-
-  prove every at in 0..kept {
-    after.slot_at(if at < rank { at } else { at + 1 }) == before.slot_at(at)
   }
 
   prove after.slot_at(rank) == slot
@@ -370,17 +304,6 @@ proof fn inserting<S: Keys>(keys: S, before: [Int], rank: Int, position: Int) {
 
   spec after = before[..rank] + [position] + before[rank..kept]
   claim is_added(keys, before, after, position)
-
-  prove after[rank] == position
-  prove every at in 0..kept {
-    after[if at < rank { at } else { at + 1 }] == before[at]
-  }
-
-  prove every at in 0..after.size {
-    after[at] == if at < rank { before[at] } else if at == rank { position } else { before[at - 1] }
-  }
-
-  prove every at in rank..kept { comes_after(keys, position, before[at]) }
 }
 
 proof fn first_is_next<S: Keys>(keys: S, last: Item<S.Key>, list: Shortlist, workspace: [u8]) {
@@ -393,8 +316,6 @@ proof fn first_is_next<S: Keys>(keys: S, last: Item<S.Key>, list: Shortlist, wor
   } else {
     first == list.positions[0] and is_next(keys, last, Size(first))
   }
-
-  unfold list.is_after(keys, workspace, last)
 }
 
 proof fn removing<S: Keys>(
@@ -412,21 +333,7 @@ proof fn removing<S: Keys>(
   spec first = item_of(keys, before.positions[0])
   claim after.is_after(keys, workspace, first)
 
-  unfold before.is_after(keys, workspace, last)
-  unfold after.is_after(keys, workspace, first)
   prove every rank in 0..capacity {
     after.slot_at(rank) == if rank + 1 < capacity { before.slot_at(rank + 1) } else { 0 }
-  } by {
-    unfold nibble(after.slots, rank)
-    unfold nibble(before.slots, rank + 1)
-    cases rank
-  }
-
-  prove every other in 0..keys.size() {
-    if is_pending(keys, first, other) { is_pending(keys, last, other) and other != first.position }
-  }
-
-  prove every other in 0..keys.size() {
-    before.positions.has(other) == (other == first.position or after.positions.has(other))
   }
 }

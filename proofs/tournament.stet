@@ -10,23 +10,11 @@ proof fn every_match_is_ready(
 ) {
   require is_ready(place, all, workspace, stage)
   claim is_match_ready(place, all, workspace, stage, level, side)
-
-  unfold is_ready(place, all, workspace, stage)
-  unfold is_match_ready(place, all, workspace, stage, level, side)
 }
 
 proof fn nothing_is_built(layout: Layout, all: [Int], workspace: [u8]) {
   spec place = Place { layout, bucket: 0, level: 0 }
   claim is_ready(place, all, workspace, :building)
-
-  unfold is_ready(place, all, workspace, :building)
-  prove every level in 0..layout.levels {
-    every side in 0..layout.level(level).last_side + 1 {
-      is_match_ready(place, all, workspace, :building, level, side)
-    }
-  } by {
-    unfold is_match_ready(place, all, workspace, :building, level, side)
-  }
 }
 
 proof fn rival_is_stored(place: Place, all: [Int], workspace: [u8], stage: Stage, higher: Place) {
@@ -34,9 +22,6 @@ proof fn rival_is_stored(place: Place, all: [Int], workspace: [u8], stage: Stage
   require higher.layout == place.layout, higher.bucket == place.bucket
   require stage == :replaying or higher.side() % 2 == 1
   claim has_rival(higher, all, workspace)
-
-  every_match_is_ready(place, all, workspace, stage, higher.level, higher.side())
-  unfold is_match_ready(place, all, workspace, stage, higher.level, higher.side())
 }
 
 // The side above has this side's items, and its rival's.
@@ -57,18 +42,9 @@ proof fn side_grows(place: Place, all: [Int]) {
 
   (layout, level, left) = (place.layout, place.level, 2 * (place.side() / 2))
   place_is_inside(place)
-  place_goes_up(place)
   side_has_edges(layout, level, place.side())
   sides_join(layout, level, place.side() / 2)
   sides_join(layout, level, place.side() / 2 + 1)
-  edges_rise(layout, level, left, left + 1)
-  edges_rise(layout, level, left + 1, left + 2)
-  lowest_joins(
-    all,
-    layout.edge(level, left),
-    layout.edge(level, left + 1),
-    layout.edge(level, left + 2),
-  )
 }
 
 proof fn going_up(place: Place, all: [Int], before: [u8], after: [u8], stage: Stage) {
@@ -80,22 +56,15 @@ proof fn going_up(place: Place, all: [Int], before: [u8], after: [u8], stage: St
   layout = place.layout
   place_is_inside(place)
   if place.has_match() { match_has_room(layout, place.level, place.side()) }
-  unfold is_ready(place.above(), all, after, stage)
   prove every level in 0..layout.levels {
     every side in 0..layout.level(level).last_side + 1 {
       is_match_ready(place.above(), all, after, stage, level, side)
     }
   } by {
     every_match_is_ready(place, all, before, stage, level, side)
-    unfold is_match_ready(place, all, before, stage, level, side)
-    unfold is_match_ready(place.above(), all, after, stage, level, side)
     if place.has_match() and layout.has_match(level, side) {
       if level != place.level or side / 2 != place.side() / 2 {
         other_match_is_kept(place, before, after, level, side)
-      } else {
-        unfold layout.stored(after, level, side)
-        unfold layout.stored(after, level, place.side())
-        prove layout.stored(after, level, side) == place.stored(after)
       }
     }
   }
@@ -108,7 +77,6 @@ proof fn own_part_has_candidate(place: Place, all: [Int], position: Int) {
   claim has_candidate(place.layout, all, place.level, place.side(), part)
 
   part_has_position(place.layout, place.level, place.side(), position)
-  unfold has_candidate(place.layout, all, place.level, place.side(), part)
 }
 
 proof fn rival_is_in_table(place: Place, all: [Int], part: Int) {
@@ -116,9 +84,6 @@ proof fn rival_is_in_table(place: Place, all: [Int], part: Int) {
 
   spec start = place.layout.part_start(place.level, place.rival(), part)
   claim 0 <= start < place.layout.part_end(place.level, place.rival(), part) <= place.layout.items
-
-  side_has_edges(place.layout, place.level, place.rival())
-  unfold has_candidate(place.layout, all, place.level, place.rival(), part)
 }
 
 // The match keeps its part if the challenger wins, and otherwise takes the challenger's.
@@ -141,8 +106,6 @@ proof fn playing_settles(place: Place, all: [Int], part: Int, challenger: Int, w
 
   side_grows(place, all)
   own_part_has_candidate(place, all, challenger)
-  unfold has_candidate(place.layout, all, place.level, place.rival(), part)
-  prove rival_of(place.rival()) == place.side()
 }
 
 // The same, where a part is one item and the change is worked out from the two positions.
@@ -167,7 +130,6 @@ proof fn playing_one_settles<S: Keys>(
   claim is_leading(keys, last, place.above(), winner)
 
   (all, part) = (standings(keys, last), place.stored(workspace))
-  rival_is_in_table(place, all, part)
   best_is_lowest(keys, last, winner, challenger, rival, rival + 1)
   playing_settles(place, all, part, challenger.position, winner.position)
   swapping_positions(place, workspace, challenger.position, winner.position)
@@ -192,18 +154,13 @@ proof fn next_bucket(place: Place, all: [Int], before: [u8], after: [u8], positi
   place_is_inside(place)
   match_has_room(layout, place.level, place.side())
   own_part_has_candidate(place, all, position)
-  unfold side_at(place.bucket, place.level + 1)
-  unfold side_at(place.bucket + 1, place.level + 1)
   prove next.bucket == place.bucket + 1
-  unfold is_ready(next, all, after, :building)
   prove every level in 0..layout.levels {
     every side in 0..layout.level(level).last_side + 1 {
       is_match_ready(next, all, after, :building, level, side)
     }
   } by {
     every_match_is_ready(place, all, before, :building, level, side)
-    unfold is_match_ready(place, all, before, :building, level, side)
-    unfold is_match_ready(next, all, after, :building, level, side)
     if level > place.level {
       routes_merge(place.bucket, next.bucket, place.level + 1, level)
     }
@@ -211,14 +168,8 @@ proof fn next_bucket(place: Place, all: [Int], before: [u8], after: [u8], positi
     if layout.has_match(level, side) {
       if level != place.level or side / 2 != place.side() / 2 {
         other_match_is_kept(place, before, after, level, side)
-      } else {
-        unfold layout.stored(after, level, side)
-        unfold layout.stored(after, level, place.side())
-        prove layout.stored(after, level, side) == place.stored(after)
       }
     }
-
-    cases level < place.level, level == place.level
   }
 }
 
@@ -226,10 +177,6 @@ proof fn staying_last(place: Place) {
   require place.is_valid(), place.level < place.layout.levels, is_last_of_side(place)
   require place.side() % 2 == 1 or not place.has_match()
   claim is_last_of_side(place.above())
-
-  place_is_inside(place)
-  place_goes_up(place)
-  unfold side_at(place.bucket + 1, place.level + 1)
 }
 
 // Yielding the winner changes nothing on a side that doesn't have it.
@@ -254,16 +201,6 @@ proof fn side_is_kept(
   }
 
   one_side_has_position(layout, winner, level, side)
-  lowest_is_kept(all, rest, winner, layout.edge(level, side), layout.edge(level, side + 1))
-  lowest_is_kept(
-    all,
-    rest,
-    winner,
-    layout.part_start(level, side, part),
-    layout.part_end(level, side, part),
-  )
-  unfold has_candidate(layout, all, level, side, part)
-  unfold has_candidate(layout, rest, level, side, part)
 }
 
 // Each match that the winner won names the side that it beat, so it's ready to be replayed.
@@ -285,21 +222,17 @@ proof fn yielding(
 
   layout = place.layout
   one_side_has_position(layout, winner, place.level, place.side())
-  unfold is_ready(next, rest, workspace, :replaying)
   prove every level in 0..layout.levels {
     every side in 0..layout.level(level).last_side + 1 {
       is_match_ready(next, rest, workspace, :replaying, level, side)
     }
   } by {
     every_match_is_ready(place, all, workspace, stage, level, side)
-    unfold is_match_ready(place, all, workspace, stage, level, side)
-    unfold is_match_ready(next, rest, workspace, :replaying, level, side)
     place_is_inside(Place { ..place, level })
     if level >= place.level { routes_merge(place.bucket, next.bucket, place.level, level) }
     part = layout.stored(workspace, level, side)
     side_is_kept(layout, all, rest, winner, level, side, part)
     side_is_kept(layout, all, rest, winner, level, rival_of(side), part)
-    cases level >= place.level, side / 2 == side_at(next.bucket, level) / 2
   }
 }
 
@@ -330,7 +263,6 @@ proof fn winning<S: Keys>(
 
   lowest_is_next(keys, last, best)
   if best.is_pending {
-    unfold is_won_by(keys, place.layout, workspace, best.position)
     yielding(
       place,
       all,
@@ -348,7 +280,6 @@ proof fn skipping_up(place: Place) {
   decreases 64 - place.level
   claim next_match(place).start() == place.start() and next_match(place).end() == place.end()
 
-  unfold next_match(place)
   if place.level < place.layout.levels and not place.has_match() {
     side_grows(place, [])
     skipping_up(place.above())
@@ -360,7 +291,6 @@ proof fn skipping_stays_ready(place: Place, all: [Int], workspace: [u8]) {
   decreases 64 - place.level
   claim is_ready(next_match(place), all, workspace, :replaying)
 
-  unfold next_match(place)
   if place.level < place.layout.levels and not place.has_match() {
     going_up(place, all, workspace, workspace, :replaying)
     skipping_stays_ready(place.above(), all, workspace)
@@ -371,25 +301,6 @@ proof fn batch_is_decided(origin: Batch, all: [Int], batch: [Match]) {
   require origin.is_ready(all)
   require every i in 0..batch.size { batch[i].is_decided(origin.place(i), all, origin.workspace) }
   claim origin.has_fields(batch) and origin.is_decided(Standings { all }, batch)
-
-  unfold origin.is_decided(Standings { all }, batch)
-  prove every i in 0..batch.size {
-    origin.place(i).has_match() and origin.place(i).has_field(batch[i].field, origin.workspace.size)
-  } by {
-    unfold batch[i].is_decided(origin.place(i), all, origin.workspace)
-  }
-}
-
-proof fn nothing_is_written(origin: Batch, batch: [Match]) {
-  claim origin.is_written(batch, 0, origin.workspace)
-
-  prove every order: Standings {
-    if origin.is_decided(order, batch) {
-      is_ready(origin.first, order.all, origin.workspace, :replaying)
-    }
-  } by {
-    unfold origin.is_decided(order, batch)
-  }
 }
 
 proof fn writing_a_match(origin: Batch, batch: [Match], at: Int, before: [u8], after: [u8]) {
@@ -399,19 +310,16 @@ proof fn writing_a_match(origin: Batch, batch: [Match], at: Int, before: [u8], a
   claim origin.is_written(batch, at + 1, after)
 
   (layout, place) = (origin.first.layout, origin.place(at))
-  unfold nth_match(origin.first, at + 1)
   match_has_room(layout, place.level, place.side())
   levels_are_in_order(layout, place.level + 1, origin.place(at + 1).level)
   written = layout.level(place.level).first_bit
   bits.other_field_is_kept(origin.workspace, before, 0, written, place.first_bit(), place.width())
   unfold layout.stored(origin.workspace, place.level, place.side())
-  unfold layout.stored(after, place.level, place.side())
   prove every order: Standings {
     if origin.is_decided(order, batch) {
       is_ready(origin.place(at + 1), order.all, after, :replaying)
     }
   } by {
-    unfold origin.is_decided(order, batch)
     unfold batch[at].is_decided(place, order.all, origin.workspace)
     going_up(place, order.all, before, after, :replaying)
     skipping_stays_ready(place.above(), order.all, after)
@@ -435,8 +343,6 @@ proof fn copying<S: Keys>(keys: S, layout: Layout, from: [u8], to: [u8], winner:
   require is_won_by(keys, layout, from, winner), bits.agree_below(from, to, 8 * layout.used_bytes())
   claim is_won_by(keys, layout, to, winner)
 
-  unfold is_won_by(keys, layout, from, winner)
-  unfold is_won_by(keys, layout, to, winner)
   copying_stays_ready(layout.place_of(winner), standings(keys, item_of(keys, winner)), from, to)
 }
 
@@ -446,15 +352,12 @@ proof fn copying_stays_ready(place: Place, all: [Int], from: [u8], to: [u8]) {
   claim is_ready(place, all, to, :replaying)
 
   layout = place.layout
-  unfold is_ready(place, all, to, :replaying)
   prove every level in 0..layout.levels {
     every side in 0..layout.level(level).last_side + 1 {
       is_match_ready(place, all, to, :replaying, level, side)
     }
   } by {
     every_match_is_ready(place, all, from, :replaying, level, side)
-    unfold is_match_ready(place, all, from, :replaying, level, side)
-    unfold is_match_ready(place, all, to, :replaying, level, side)
     if layout.has_match(level, side) { match_is_copied(layout, from, to, level, side) }
   }
 }

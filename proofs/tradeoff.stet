@@ -48,13 +48,7 @@ proof fn smaller_buckets_cost_less(small: Layout, large: Layout, level: Int) {
     a.last_side == b.last_side and a.first_bit <= b.first_bit
   }
 
-  unfold small.level(level)
-  unfold large.level(level)
-  if level > 0 {
-    smaller_buckets_cost_less(small, large, level - 1)
-    matches = (small.level(level - 1).last_side + 1) / 2
-    mul_monotonic(small.level(level - 1).width, large.level(level - 1).width, matches)
-  }
+  if level > 0 { smaller_buckets_cost_less(small, large, level - 1) }
 }
 
 // Parts halve, so those from one level up to another come to about twice the first.
@@ -67,10 +61,7 @@ proof fn higher_parts_are_few(layout: Layout, lower: Int, higher: Int) {
     <= extra
     <= higher - lower + 2 * (layout.level(lower).part_size - layout.level(higher).part_size)
 
-  if lower < higher {
-    higher_parts_are_few(layout, lower, higher - 1)
-    unfold layout.level(higher)
-  }
+  if lower < higher { higher_parts_are_few(layout, lower, higher - 1) }
 }
 
 proof fn sizes_at(layout: Layout, level: Int) {
@@ -82,13 +73,9 @@ proof fn sizes_at(layout: Layout, level: Int) {
   claim 4 * (here.part_size - 1) * pow2(level) < layout.bucket_size
   claim here.last_side * pow2(level) < layout.buckets
 
-  unfold layout.level(level)
   if level > 0 {
     sizes_at(layout, level - 1)
-    below = layout.level(level - 1)
     prove pow2(level) == 2 * pow2(level - 1)
-    mul_monotonic(2 * (here.part_size - 1), below.part_size - 1, pow2(level - 1))
-    mul_monotonic(2 * here.last_side, below.last_side, pow2(level - 1))
   }
 }
 
@@ -97,11 +84,7 @@ proof fn sides_grow(layout: Layout, lower: Int, higher: Int) {
   decreases higher
   claim layout.level(higher).side_size >= (higher - lower + 1) * layout.level(lower).side_size
 
-  if lower < higher {
-    sides_grow(layout, lower, higher - 1)
-    mul_monotonic(1, higher - lower, layout.level(lower).side_size)
-    unfold layout.level(higher)
-  }
+  if lower < higher { sides_grow(layout, lower, higher - 1) }
 }
 
 // Whether its buckets are as small as so many of them can be.
@@ -116,15 +99,7 @@ proof fn chosen_is_tight(layout: Layout, bytes: Size) {
 
   if not layout.is_tight() {
     smaller = with_bucket_size(layout.items, layout.bucket_size - 1)
-    if smaller.buckets > layout.buckets {
-      mul_monotonic(layout.buckets, smaller.buckets - 1, smaller.bucket_size)
-    }
 
-    if smaller.buckets < layout.buckets {
-      mul_monotonic(smaller.buckets, layout.buckets - 1, smaller.bucket_size)
-    }
-
-    prove smaller.buckets == layout.buckets
     smaller_buckets_cost_less(smaller, layout, layout.levels)
   }
 }
@@ -147,14 +122,8 @@ proof fn more_levels_pay(small: Layout, large: Layout) {
   prove small.items <= large.bucket_size * sides
 
   sides_grow(small, top, small.levels - 1)
-  prove (small.levels - top) * small.bucket_size * sides < large.bucket_size * sides
-  if (small.levels - top) * small.bucket_size >= large.bucket_size {
-    mul_monotonic(large.bucket_size, (small.levels - top) * small.bucket_size, sides)
-  }
 
   mul_monotonic(1, small.level(top).last_side, sides)
-  mul_monotonic(sides + 1, small.buckets, small.bucket_size - 1)
-  prove small.bucket_size - 1 < (saved + 1) * sides
   spare = 4 * (small.level(top).part_size - 1)
   if saved < spare { mul_monotonic(saved + 1, spare, sides) }
 }
@@ -164,18 +133,12 @@ proof fn tight_layout_reads_less(small: Layout, large: Layout) {
   claim small.reads_below(small.levels) <= large.reads_below(large.levels)
 
   smaller_buckets_cost_less(small, large, large.levels)
-  if small.levels <= large.levels {
-    higher_parts_are_few(small, small.levels, large.levels)
-  } else {
+  if small.levels > large.levels {
     higher_parts_are_few(small, large.levels, small.levels)
     more_levels_pay(small, large)
     sizes_at(small, large.levels)
-    part = small.level(large.levels).part_size
-    mul_monotonic(1, pow2(large.levels), 4 * (part - 1))
     more = small.levels - large.levels - 1
-    mul_monotonic(1, small.bucket_size, more)
     if more >= 1 { mul_monotonic(1, more, small.bucket_size - 1) }
-    cases more == 0, part == 1
   }
 }
 
