@@ -76,7 +76,7 @@ bench/menus.stet times pages too. With 10,000 items and 16 bytes or more, a page
 These hold for any table, whatever the workspace held at first. order.stet says what "in order" and "still to come" mean. The claims are in sortedread.stet and proved.stet.
 
 - **Nothing is skipped, repeated or out of order.** `next` and `next_index` give the first item that's still to come, by key and then by stored order, and none only when there's none left. So reading to the end gives every item once.
-- **`read_from` goes through the same items** until `visit` returns false or there are no more, and returns the bookmark after the last.
+- **`read_from` goes through the same items** until `visit` returns false or there are no more, and returns the bookmark for what's left. It refuses only a bookmark that's outside the table.
 - **`seek` leaves out the items before its key, and no others.**
 - **A bookmark carries on alike with any workspace,** since the next item depends only on the table, the key and the bookmark. `resume` fails only for a bookmark that's outside the table, and then changes nothing. A bookmark comes back unchanged from its number.
 - **A turned bookmark has ahead of it just what was behind it,** from last to first.

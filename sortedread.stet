@@ -114,7 +114,7 @@ pub fn read_from<T, K: Ordered + Key + Copy, E>(
 
   // The bytes past the layout's are left alone.
   claim workspace[used..] == (old workspace)[used..]
-  claim if not place.is_within(table.size) { fails OutsideTable }
+  claim (fails OutsideTable) == not place.is_within(table.size)
 
   // Each item that's offered is the first one ahead, and that goes on until `visit` says to stop.
   claim before offer(index) {
