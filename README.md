@@ -83,15 +83,15 @@ These hold for any table, whatever the workspace held at first. order.stet says 
 - **The layout fits, and so does all that's written.** `Layout.bytes()` is never more than the workspace's size, and `read_from` changes no byte past it.
 - **A reader's layout is the one that `Layout.choose` gives for its whole workspace,** and buckets of one item fewer wouldn't have fitted.
 - **More workspace never raises `max_reads_per_item()`.**
-- **No series of calls panics or hangs,** with any saved numbers as bookmarks.
+- **No series of calls panics or hangs,** with any saved numbers as bookmarks. A loop that reads to the end does get there.
 - **A program that starts, seeks, resumes and reads never allocates,** with an integer key and a `Str` key (test/no_heap.stet).
 
 The compiler rules out writing to the table, which is only lent for reading.
 
 ### Where the proofs stop
 - Generic code is proved for the types that it's given here. Those are integer, `Str` and `(Str, u32)` keys, and readers of a few sizes. `read_from` is proved for every size of workspace, and runs the same code.
-- Whether a call panics, hangs or allocates depends on your key function and your `visit` too. To prove it for yours, put `claim never panics`, `claim terminates` or `claim never allocates` on your own function, as `make_calls` does in proved.stet.
-- About 70 indexes, sums and conversions are still checked at run time, and `stet add` lists those and four loops as unproved. It counts without the claims, which are what show that those checks pass and those loops end.
+- Whether a call panics, hangs or allocates depends on your key function and your `visit` too. To prove it for yours, put `claim never panics`, `claim terminates` or `claim never allocates` on your own function, as `make_calls` and `read_to_end` do in proved.stet.
+- About 70 indexes, sums and conversions are still checked at run time, and `stet add` lists those and five loops as unproved. It counts without the claims, which are what show that those checks pass and those loops end.
 
 ## What's only tested
 - **That the calls keep to the limits on reads,** and that a page takes one pass. test/reads.sh counts the calls of a real key function through the public calls, on six shapes of table, in each direction and turned.

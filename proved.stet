@@ -37,9 +37,12 @@ fn read_to_end<K: Ordered + Key + Copy, n>(edit reader: Reader<Row, K, n>) -> Li
   spec source = (old reader).source()
   spec place = (old reader).bookmark()
   claim is_listing(source, place, result)
+  claim terminates
 
   var indexes = List<Size>()
   while reader.next_index() is some(index) {
+    spec left = reader.items_left()
+
     invariant if indexes.last() is some(last) {
       order.last_index(reader.bookmark()) == last
     } else {
@@ -51,6 +54,8 @@ fn read_to_end<K: Ordered + Key + Copy, n>(edit reader: Reader<Row, K, n>) -> Li
       is_ahead(source, place, other)
         == (indexes.has(other) or is_ahead(source, reader.bookmark(), other))
     }
+
+    decreases left
 
     indexes.push(index)
   }

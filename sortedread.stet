@@ -45,6 +45,7 @@ pub fn Reader.next_index(edit self) -> Size? {
   // It's the first item that was still to come, so none is skipped or repeated.
   claim is_step(@source(), (old self).bookmark(), result, @bookmark())
   claim identical(@source(), (old self).source())
+  claim result is none or 0 <= @items_left() < (old self).items_left()
 
   @listing.next(edit @workspace)
 }
@@ -59,6 +60,7 @@ pub Reader<T, K, n> is Iterator {
     }
 
     claim identical(@source(), (old self).source())
+    claim result is none or 0 <= @items_left() < (old self).items_left()
 
     index = try @next_index()
     @listing.source.table[index]
@@ -96,6 +98,9 @@ pub fn Reader.layout(self) -> Layout {
 
 // The table and its key function, for claims.
 internal spec fn Reader.source(self) -> Source<T, K> { @listing.source }
+
+// This falls with each item, so it's the `decreases` for a loop that reads to the end.
+pub spec fn Reader.items_left(self) -> Int { @listing.items_left() }
 
 // Calls `visit` with each index and item after a bookmark, until it returns false or there are no
 // more. Returns the bookmark after the last item that it was called with.
