@@ -168,8 +168,9 @@ internal fn Shortlist.pop<S: Keys>(
   workspace: [u8],
   last: Item<S.Key>,
 ) -> Size? {
-  require workspace.size >= 8
+  // The workspace has to be as `fill` left it.
   proved require @is_after(keys, workspace, last)
+  require workspace.size >= 8 and @starts_in_table(keys.size(), workspace)
   claim (result is none) == (old @positions).is_empty()
   claim if result is some(next) {
     is_next(keys, last, result) and @is_after(keys, workspace, item_of(keys, next))
@@ -182,6 +183,12 @@ internal fn Shortlist.pop<S: Keys>(
   @positions = proof_only(@positions[min(1, @positions.size)..])
   proof if before.positions.size > 0 { removing(keys, last, before, self, workspace) }
   if follows(keys, item, last) { Size(item.position) } else { none }
+}
+
+// Whether the first slot names an item of the table. Unlike `position`, this can read any bytes.
+fn Shortlist.starts_in_table(self, items: Size, workspace: [u8]) -> Bool {
+  width = slot_width(items)
+  (low_bits.peek_at(workspace, (@slots & 15) * width) & bits.mask(width)) < u64(items)
 }
 
 // Adds an item to a list of `count`. If that's full, the item takes the slot of the worst.
@@ -269,6 +276,12 @@ internal spec fn Shortlist.is_after<S: Keys>(
   last: Item<S.Key>,
 ) -> Bool {
   opaque
+
+  claim if result {
+    workspace.size >= 8 and @starts_in_table(keys.size(), workspace)
+  }
+
+  proof first_slot_is_read(self, keys.size(), workspace)
 
   stopper = stored(keys.size(), workspace, 0)
   @is_packed(keys.size(), workspace)

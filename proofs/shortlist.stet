@@ -306,6 +306,16 @@ proof fn inserting<S: Keys>(keys: S, before: [Int], rank: Int, position: Int) {
   claim is_added(keys, before, after, position)
 }
 
+proof fn first_slot_is_read(list: Shortlist, items: Size, workspace: [u8]) {
+  claim list.starts_in_table(items, workspace)
+    == (stored(items, workspace, list.slot_at(0)) < items)
+
+  unfold nibble(list.slots, 0)
+  unfold stored(items, workspace, list.slot_at(0))
+  bit = (list.slots & 15) * slot_width(items)
+  low_bits.number_is_in_word(workspace, 8 * (bit >> 3), bit & 7, slot_width(items))
+}
+
 proof fn first_is_next<S: Keys>(keys: S, last: Item<S.Key>, list: Shortlist, workspace: [u8]) {
   require list.is_after(keys, workspace, last)
 
