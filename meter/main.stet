@@ -94,7 +94,17 @@ fn read_pages<n>(table: [Int], workspace: [u8; n], direction: Direction) {
   }
 }
 
+// A log is stored oldest first and shown newest first, so a page's pass gives up.
+fn read_log_page() {
+  log = table_of(:rising, 300)
+  var reader = Reader(log, traced, [u8(0xff); 16], :backward)
+  reader.seek(250)
+  for _ in 0..2 { _ = reader.next() }
+  allow(pass_limit(300, 16) + 3 * 300, "one pass, the first item and the tournament of a log")
+}
+
 fn main() {
+  read_log_page()
   for direction in Direction.all {
     long = table_of(:shuffled, 10_000)
     read_pages(long, [u8(0xff); 16], direction)  // Nine indexes of 14 bits only just fit.
