@@ -8,7 +8,7 @@ fn traced(row: Int) -> Int { row }
 
 fn allow(reads: Int, step: Str) { Log.line("allow {reads} {step}") }
 
-type Shape = shuffled | few_keys | all_equal | rising | falling | zigzag
+type Shape = shuffled | few_keys | all_equal | rising | falling | zigzag | short_runs | long_runs
 
 fn table_of(shape: Shape, size: Size) -> List<Int> {
   var rng = random.new(size)
@@ -19,6 +19,8 @@ fn table_of(shape: Shape, size: Size) -> List<Int> {
     :rising => i
     :falling => -i
     :zigzag => if i % 2 == 0 { i } else { -i }
+    :short_runs => i / 3
+    :long_runs => i / 12
   })
 }
 
@@ -29,17 +31,27 @@ fn pass_limit(items: Size, bytes: Size) -> Int {
   if items >= 256 and 9 * index_bits <= 8 * bytes { 2 * items + 162 * index_bits } else { 0 }
 }
 
+// What it takes to list the ties that are stored just after the item that a seek found.
+const ties_limit = 320
+
 // By the eleventh item the tournament has been built, at the latest.
 const opening = 11
 
-// After a seek, a pass that gave up is tried once more.
-fn opening_limit(items: Size, bytes: Size) -> Int {
-  3 * items + 2 * pass_limit(items, bytes) + opening * max(item_limit(items, bytes), 2)
+// The pass and the first item.
+fn finding_limit(items: Size, bytes: Size) -> Int { pass_limit(items, bytes) + items }
+
+// The tournament, and the opening's items.
+fn building_limit(items: Size, bytes: Size) -> Int {
+  2 * items + opening * max(item_limit(items, bytes), 2)
 }
 
-fn read_on<n>(edit reader: Reader<Int, Int, n>, items: Size, name: Str) {
+fn opening_limit(items: Size, bytes: Size) -> Int {
+  finding_limit(items, bytes) + building_limit(items, bytes)
+}
+
+fn read_on<n>(edit reader: Reader<Int, Int, n>, items: Size, opening_reads: Int, name: Str) {
   for _ in 0..opening { _ = reader.next() }
-  allow(opening_limit(items, n), "{name}: the opening")
+  allow(opening_reads, "{name}: the opening")
 
   limit = item_limit(items, n)
   for _ in 0..40 {
@@ -54,9 +66,21 @@ fn start_and_seek<n>(table: [Int], workspace: [u8; n], start: Bookmark, name: St
   var reader = Reader(table, traced, workspace)
   reader.resume(start)
   allow(0, "{name}: making a reader")
-  read_on(edit reader, table.size, "{name}, {n} bytes")
-  reader.seek(table[table.size / 2])
-  read_on(edit reader, table.size, "{name}, {n} bytes, from a key")
+  read_on(edit reader, table.size, opening_limit(table.size, n), "{name}, {n} bytes")
+
+  // The seek makes the pass, so the items after it mustn't make another.
+  building = building_limit(table.size, n)
+  after_seek = building + if pass_limit(table.size, n) > 0 { ties_limit } else { 0 }
+  for tenths in [1, 5, 9] {
+    step = "{name}, {n} bytes, from the key at {tenths} tenths"
+    reader.seek(table[table.size * tenths / 10])
+    allow(finding_limit(table.size, n), "{step}: the seek")
+    found = reader.bookmark()
+    read_on(edit reader, table.size, after_seek, step)
+
+    reader.resume(found)
+    read_on(edit reader, table.size, pass_limit(table.size, n) + building, "{step}, resumed")
+  }
 }
 
 fn list_all(table: [Int], bytes: Size, start: Bookmark, name: Str) {
@@ -103,8 +127,19 @@ fn read_log_page() {
   allow(pass_limit(300, 16) + 3 * 300, "one pass, the first item and the tournament of a log")
 }
 
+// If the log has a page of rows for each key, they need no tournament even so.
+fn read_log_ties() {
+  log = table_of(:long_runs, 10_000)
+  var reader = Reader(log, traced, [u8(0xff); 16], :backward)
+  reader.seek(500)
+  allow(finding_limit(log.size, 16), "a seek in a log with ties")
+  for _ in 0..10 { _ = reader.next() }
+  allow(ties_limit + 2 * 10, "a page of a log's ties")
+}
+
 fn main() {
   read_log_page()
+  read_log_ties()
   for direction in Direction.all {
     long = table_of(:shuffled, 10_000)
     read_pages(long, [u8(0xff); 16], direction)  // Nine indexes of 14 bits only just fit.
