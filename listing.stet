@@ -18,8 +18,9 @@ OutsideTable is Shown {
   fn text(self) -> Text { "the bookmark names an item that isn't in the table" }
 }
 
-// What the workspace holds about the items that follow the one that the bookmark names.
-type Contents = nothing | shortlist(Shortlist) | tournament(is_tie: Bool)
+// What the workspace holds about the items that follow the one that the bookmark names. After
+// `gave_up` it holds nothing either, but a pass for a shortlist has been tried.
+type Contents = nothing | gave_up | shortlist(Shortlist) | tournament(is_tie: Bool)
 
 pub type Listing<T, K: Ordered + Key + Copy> {
   pub readonly source: Source<T, K>,
@@ -83,6 +84,11 @@ internal fn Listing.seek(edit self, edit workspace: [u8], key: K) {
     list.pop(keys, workspace, bound)
   } else {
     search.first_after(keys, bound)
+  }
+
+  // Another pass would most likely give up too, unless ties end it at once.
+  if @contents is :gave_up and found is some(first) and shortlist.is_filled_by_ties(keys, first) {
+    @contents = :nothing
   }
 
   prove is_next(keys, bound, found)
@@ -166,7 +172,7 @@ fn draw_up<S: Keys>(keys: S, layout: Layout, edit workspace: [u8], last: Item<S.
   }
 
   if not shortlist.is_worthwhile(keys.size(), layout.bytes()) { return :nothing }
-  :shortlist(shortlist.fill(keys, edit workspace, last) else return :nothing)
+  :shortlist(shortlist.fill(keys, edit workspace, last) else return :gave_up)
 }
 
 internal spec fn Listing.has_same_table(self, other: Listing<T, K>) -> Bool {
@@ -205,10 +211,10 @@ spec fn holds<S: Keys>(
 ) -> Bool {
   opaque
 
-  claim if contents is :nothing { result }
+  claim if contents is :nothing | :gave_up { result }
 
   match contents {
-    :nothing => true
+    :nothing | :gave_up => true
     :shortlist(list) => 0 <= last < keys.size()
       and workspace.size >= 8
       and list.is_after(keys, workspace, item_of(keys, last))

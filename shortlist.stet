@@ -36,6 +36,18 @@ pub fn is_worthwhile(items: Size, workspace_bytes: Int) -> Bool {
   items >= min_items and (capacity * slot_width(items)).ceil_div(8) <= workspace_bytes
 }
 
+// Whether the items that are stored just after this one tie with it, and would fill a list. If so,
+// `fill` stops in its first block.
+internal fn is_filled_by_ties<S: Keys>(keys: S, position: Size) -> Bool {
+  if position >= keys.size() - capacity { return false }
+  key = keys.key(position)
+  for offset in 1..=capacity {
+    if keys.key(position + offset) != key { return false }
+  }
+
+  true
+}
+
 // Lists the items that follow `last`. Returns none if the table's order makes that slow, as when
 // it's stored in the opposite order to the listing's.
 internal fn fill<S: Keys>(keys: S, edit workspace: [u8], last: Item<S.Key>) -> Shortlist? {

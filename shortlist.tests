@@ -56,6 +56,16 @@ test "a list of ties is found without reading on" {
   expect Meter.take_total() <= block_size + capacity * capacity
 }
 
+test "ties fill a list only if there are enough of them, with nothing between" {
+  sevens = List.filled(capacity + 1, 7)
+  expect is_filled_by_ties(Numbers { values: sevens }, 0)
+  expect not is_filled_by_ties(Numbers { values: sevens }, 1)
+
+  var broken = copy sevens
+  broken[each(0..=capacity)] = 8
+  expect not is_filled_by_ties(Numbers { values: broken }, 0)
+}
+
 test "it's only used where its slots fit" {
   expect is_worthwhile(16_384, 16) and not is_worthwhile(16_385, 16)
   expect not is_worthwhile(10_000, 15)

@@ -230,7 +230,7 @@ test "resuming after the same item in the other direction" (table: ShortTable) {
 }
 
 // Generated tables are short, and the fastest paths only run on long ones.
-type Shape = shuffled | few_keys | pairs | all_equal | rising | falling
+type Shape = shuffled | few_keys | pairs | all_equal | rising | falling | runs
 
 // The names have several lengths, and some start with others.
 fn long_table(shape: Shape, size: Size, seed: Int) -> List<Part> {
@@ -243,6 +243,7 @@ fn long_table(shape: Shape, size: Size, seed: Int) -> List<Part> {
       :all_equal => 7
       :rising => 10_000 + i
       :falling => 90_000 - i
+      :runs => 10_000 + i / 12
     }
 
     Part { name: "{number}{" spare".repeat(number % 4)}", shelf: u8(number / 4 % 256) }
