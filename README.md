@@ -43,7 +43,7 @@ demo/main.stet is a longer example, a paged menu.
 | `Bookmark.start(direction)`, `Bookmark.end(direction)` | The two ends of a listing. |
 | `bookmark.turned()` | The same place facing the other way, to retrace the listing exactly, as for paging up. |
 | `bookmark.to_u64()`, `Bookmark.from_u64(n)` | A bookmark as a number, which fits in 16 bits for up to 4,096 items, and in 32 for up to 2^28. |
-| `read_from(table, key_of, edit workspace, bookmark, visit)` | Borrows a slice of any size as the workspace, calls `visit(index, item)` until that returns false, and returns the new bookmark. |
+| `read_from(table, key_of, edit workspace, bookmark, visit)` | Borrows a slice of any size as the workspace, calls `visit(index, item)` until that returns false, and returns the new bookmark. If `visit` fails, the failure is passed on and there's no new bookmark. |
 | `Layout.choose(items, bytes)`, `reader.layout()` | What a workspace buys: `buckets`, `bucket_size`, `bytes()` and `max_reads_per_item()`. |
 
 `key_of` is a named function. A key can be an integer, text, a tuple or any other ordered type that has no floats. It's made again each time that an item is read, so return a `Str` and not a `Text`, which would allocate.
@@ -76,7 +76,7 @@ bench/menus.stet times pages too. With 10,000 items and 16 bytes or more, a page
 These hold for any table, whatever the workspace held at first. order.stet says what "in order" and "still to come" mean. The claims are in sortedread.stet and proved.stet.
 
 - **Nothing is skipped, repeated or out of order.** `next` and `next_index` give the first item that's still to come, by key and then by stored order, and none only when there's none left. So reading to the end gives every item once.
-- **`read_from` goes through the same items** until `visit` returns false or there are no more, and returns the bookmark for what's left. It refuses only a bookmark that's outside the table.
+- **`read_from` goes through the same items** until `visit` returns false or there are no more, and returns the bookmark for what's left. It fails only for a bookmark that's outside the table, or if `visit` fails.
 - **`seek` leaves out the items before its key, and no others.**
 - **A bookmark carries on alike with any workspace,** since the next item depends only on the table, the key and the bookmark. `resume` fails only for a bookmark that's outside the table, and then changes nothing. A bookmark comes back unchanged from its number.
 - **A turned bookmark has ahead of it just what was behind it,** from last to first.

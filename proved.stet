@@ -104,7 +104,14 @@ pub proof fn more_workspace_never_hurts(items: Size, less: Size, more: Size) {
   layout.more_room_never_reads_more(items, less, more)
 }
 
-pub type Call = next | next_index | seek(Row) | resume(u64) | turn | read_from(u64, Size)
+pub type Call =
+  | next
+  | next_index
+  | seek(Row)
+  | resume(u64)
+  | turn
+  | read_from(u64, Size)
+  | fail_visit(u64)
 
 // No series of calls panics or hangs, whatever the table, the bookmarks and the borrowed workspace.
 pub fn make_calls(table: [Row], calls: [Call], junk: u8, edit spare: [u8]) {
@@ -135,6 +142,17 @@ fn make_calls_by<K: Ordered + Key + Copy, n>(
       :read_from(saved, wanted) => {
         place = Bookmark.from_u64(saved) else continue
         _ = read_from(table, key_of, edit spare, place, (index, _) => index != wanted) catch _ {
+          continue
+        }
+      }
+
+      // `visit` may fail, even with the failure that `read_from` has of its own.
+      :fail_visit(saved) => {
+        place = Bookmark.from_u64(saved) else continue
+        _ = read_from(table, key_of, edit spare, reader.bookmark(), (_, _) => {
+          reader.resume(place)
+          true
+        }) catch _ {
           continue
         }
       }

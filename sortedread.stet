@@ -103,7 +103,8 @@ internal spec fn Reader.source(self) -> Source<T, K> { @listing.source }
 pub spec fn Reader.items_left(self) -> Int { @listing.items_left() }
 
 // Calls `visit` with each index and item after a bookmark, until it returns false or there are no
-// more. Returns the bookmark after the last item that it was called with.
+// more. Returns the bookmark after the last item that it was called with. If `visit` fails, so does
+// this, and no bookmark is returned.
 //
 // This is for a workspace whose size is only known as the program runs, or that has other uses
 // between calls. It's only borrowed, so each call begins with a pass over the table.
@@ -119,11 +120,15 @@ pub fn read_from<T, K: Ordered + Key + Copy, E>(
 
   // The bytes past the layout's are left alone.
   claim workspace[used..] == (old workspace)[used..]
-  claim (fails OutsideTable) == not place.is_within(table.size)
+
+  // It fails for a bookmark that's outside the table, or if `visit` does, and for nothing else.
+  claim if not place.is_within(table.size) { fails OutsideTable }
+  claim fails == (not place.is_within(table.size) or offer failed _) except [visit]
 
   // Each item that's offered is the first one ahead, and that goes on until `visit` says to stop.
   claim before offer(index) {
-    index < table.size
+    place.is_within(table.size)
+      and index < table.size
       and is_step(source, reached(place), index, place.moved_past(index))
       and not offer returned false
   } except [visit]
@@ -147,6 +152,7 @@ pub fn read_from<T, K: Ordered + Key + Copy, E>(
       and not offer returned false
     decreases left
 
+    proof bits.later_bytes_are_kept(old workspace, workspace, opened.layout().used_bytes())
     if not offer(index, table, visit) { break }
   }
 

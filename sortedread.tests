@@ -206,6 +206,19 @@ test "read_from passes on a failure, and refuses a bookmark from a longer table"
   expect read_from(parts[..1], name_of, edit scratch, place, (_, _) => true) fails OutsideTable {}
 }
 
+test "a visit may fail with OutsideTable too, and the bytes past the layout's are still kept" {
+  var short = Reader(parts[..1], name_of, [u8(0); 1]), scratch = [u8(0xa5); 9], rows = 0
+  stale = try Bookmark.from_u64(0x44)
+  expect read_from(parts, name_of, edit scratch, Bookmark.start(), (_, _) => {
+    rows += 1
+    if rows == 3 { short.resume(stale) }
+    true
+  }) fails OutsideTable {}
+
+  expect rows == 3
+  expect scratch[Layout.choose(parts.size, 9).bytes()..].all(byte => byte == 0xa5)
+}
+
 test "a reader doesn't keep the key that it was moved to" {
   var reader = Reader(parts, name_of, [u8(0); 1]), typed = ""
   for (letter, first) in [("p", "pin"), ("o", "rivet")] {
