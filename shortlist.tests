@@ -1,3 +1,4 @@
+import ./layout { Layout }
 import ./metered { Meter, Numbers, Reads, Shape, table_of }
 
 with Meter = Reads {}
@@ -69,4 +70,11 @@ test "ties fill a list only if there are enough of them, with nothing between" {
 test "it's only used where its slots fit" {
   expect is_worthwhile(16_384, 16) and not is_worthwhile(16_385, 16)
   expect not is_worthwhile(10_000, 15)
+}
+
+// A list has to fit in the layout's bytes, which may be fewer than the workspace's.
+test "a workspace of 16 bytes has room for one, for every table that README.md says" {
+  for items in min_items..=16_384 {
+    expect is_worthwhile(items, Layout.choose(items, 16).bytes())
+  }
 }

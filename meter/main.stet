@@ -28,7 +28,8 @@ fn item_limit(items: Size, bytes: Size) -> Int { Layout.choose(items, bytes).max
 
 fn pass_limit(items: Size, bytes: Size) -> Int {
   index_bits = max(items - 1, 0).bit_width()
-  if items >= 256 and 9 * index_bits <= 8 * bytes { 2 * items + 162 * index_bits } else { 0 }
+  has_room = 9 * index_bits <= 8 * Layout.choose(items, bytes).bytes()
+  if items >= 256 and has_room { 2 * items + 162 * index_bits } else { 0 }
 }
 
 // What it takes to list the ties that are stored just after the item that a seek found.
