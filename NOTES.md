@@ -2,6 +2,8 @@
 
 ## Open questions about the spec
 - **Do ties stay in stored order going backward?** The spec says "with ties in stored order" and makes no exception, so they do. Going backward is therefore not quite the forward listing upside down. A caller who wants that, as for paging up, turns a bookmark around instead.
+- **Should a bookmark notice that its table has changed, as after a firmware update?** The spec has a fixed table and a small bookmark, so it only names an index. One that's saved after the 10 of `[50, 10, 40, 20, 30]` and resumed on `[50, 45, 10, 40, 20, 30]` gives just 50, with no warning. A checksum would catch most of that, but bookmarks would no longer fit in 16 bits.
+- **Should `read_from` give a bookmark when `visit` fails?** It gives none, so a retry from the old bookmark visits the earlier items again. To keep its place, a caller has to catch the failure inside `visit` and return false.
 
 ## Rules that must always hold
 1. My table is never written.

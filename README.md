@@ -48,7 +48,7 @@ demo/main.stet is a longer example, a paged menu.
 
 `key_of` is a named function. A key can be an integer, text, a tuple or any other ordered type that has no floats. It's made again each time that an item is read, so return a `Str` and not a `Text`, which would allocate.
 
-A bookmark only makes sense with the table and key that it came from. `resume` and `read_from` fail with `OutsideTable` if it names an item past the table's end, and can't detect any other mix-up.
+A bookmark only makes sense with the table and key that it came from. `resume` and `read_from` fail with `OutsideTable` if it names an item past the table's end, and can't detect any other mix-up. If the table has changed, items may be skipped or repeated without warning, so discard saved bookmarks whenever it does.
 
 ## What it costs
 The table is divided into buckets, with a tournament between their next candidates. Each match keeps a few bits that say roughly where its loser is, about 4 bits for each bucket in all. This is Asano, Elmasry and Katajainen's navigation pile, kept as a tree of losers, which halves its size.
@@ -94,8 +94,8 @@ The compiler rules out writing to the table, which is only lent for reading.
 - About 70 indexes, sums and conversions are still checked at run time, and `stet add` lists those and five loops as unproved. It counts without the claims, which are what show that those checks pass and those loops end.
 
 ## What's only tested
-- **That the calls keep to the limits on reads,** and that a page takes one pass. test/reads.sh counts the calls of a real key function through the public calls, on six shapes of table, in each direction and turned.
-- That `visit` is given the index that was found, and the item at that index.
+- **That the calls keep to the limits on reads,** and that a page takes one pass. test/reads.sh counts the calls of a real key function through the public calls, on eight shapes of table, in each direction and turned.
+- The one line that calls `visit`: that it's given the index that was found and the item there, and that its answer or failure is passed back unchanged.
 - Keys that own their memory, such as a `Text`.
 
 The tests also compare the listings with a stable sort, on generated tables and series of calls, and on up to a million items.
