@@ -235,7 +235,6 @@ inline fn Shortlist.insert<S: Keys>(
     rank += Int(follows(keys, item, @item(keys, workspace, other)))
   }
 
-  proof slots_make_room(@slots, rank, kept, slot)
   ahead = @first_slots(rank)
   @slots = ahead | (slot << (4 * rank)) | ((@first_slots(kept) - ahead) << 4)
   @positions = proof_only(@positions[..rank] + [item.position] + @positions[rank..kept])

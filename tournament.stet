@@ -154,7 +154,6 @@ fn replace_winner<S: Keys>(
   last = item_at(keys, winner.position)
   spec all = standings(keys, last)
   spec foot = layout.place_of(winner.position)
-  proof unfold is_won_by(keys, layout, workspace, winner.position)
   proof place_is_inside(foot)
   bucket = winner.position / layout.bucket_size
   (start, end) = layout.bucket_range(bucket)
@@ -176,6 +175,8 @@ fn replace_winner<S: Keys>(
     scanned,
     end,
   )
+
+  // So far, `best` is the first pending item of what has been scanned, if there is one.
   proof standings_are_in_order(keys, last, last.position, best.position)
   prove is_honest(keys, last, best)
     and start <= best.position < end
@@ -342,8 +343,6 @@ simd fn read_matches(workspace: [u8], edit route: Route, edit batch: [Match]) ->
       batch[count] = Match { field, position: here.rival_at(field.load(workspace)) }
       proof {
         unfold here.place.layout.stored(workspace, here.place.level, here.place.side())
-
-        unfold nth_match(first, count + 1)
       }
 
       count += 1

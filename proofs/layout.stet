@@ -37,7 +37,6 @@ proof fn sides_cover(layout: Layout, level: Int) {
   claim here.last_side * here.side_size < max(layout.items, 1)
   claim max(layout.items, 1) <= (here.last_side + 1) * here.side_size
 
-  unfold layout.level(level)
   if level > 0 { sides_cover(layout, level - 1) }
 }
 
@@ -51,7 +50,6 @@ proof fn parts_cover(layout: Layout, level: Int) {
   claim (here.part_size - 1) * pow2(here.width) < here.side_size
   claim pow2(here.width) < 2 * here.side_size
 
-  unfold layout.level(level)
   if level > 0 {
     parts_cover(layout, level - 1)
     below = layout.level(level - 1)
@@ -224,8 +222,6 @@ proof fn matches_are_apart(layout: Layout, level: Int, side: Int, higher: Int, o
   require layout.has_match(level, side), layout.has_match(higher, other)
   require level < higher or (level == higher and side / 2 < other / 2)
   claim layout.match_bit(level, side) + layout.level(level).width <= layout.match_bit(higher, other)
-
-  if level < higher { levels_are_in_order(layout, level + 1, higher) }
 }
 
 internal proof fn other_match_is_kept(place: Place, a: [u8], b: [u8], level: Int, side: Int) {

@@ -112,9 +112,6 @@ proof fn stepping<T, K: Ordered + Copy>(
 
   if next is some(index) {
     ranks_are_in_order(keys, keys.mirror(index), keys.mirror(index))
-    if from.gap is :after(last) {
-      ranks_are_in_order(keys, keys.mirror(last), keys.mirror(index))
-    }
 
     prove every other in 0..keys.size() {
       is_ahead(source, from, other) == (other == index or is_before(source, from, index, other))

@@ -227,11 +227,6 @@ proof fn slot_moves(slots: Slots, rank: Int, kept: Int, slot: Int, at: Int) {
     } by bits
 }
 
-proof fn slots_make_room(slots: Slots, rank: Int, kept: Int, slot: Int) {
-  require 0 <= rank <= kept < capacity, 0 <= slot < 16
-  claim 0 <= with_slot(slots, rank, kept, slot) < 1 << (4 * capacity)
-}
-
 proof fn other_slot_is_kept(items: Size, before: [u8], after: [u8], slot: Int, other: Int) {
   require 0 <= slot < capacity, 0 <= other < capacity, other != slot, items >= 2
 
@@ -310,8 +305,6 @@ proof fn first_slot_is_read(list: Shortlist, items: Size, workspace: [u8]) {
   claim list.starts_in_table(items, workspace)
     == (stored(items, workspace, list.slot_at(0)) < items)
 
-  unfold nibble(list.slots, 0)
-  unfold stored(items, workspace, list.slot_at(0))
   bit = (list.slots & 15) * slot_width(items)
   low_bits.number_is_in_word(workspace, 8 * (bit >> 3), bit & 7, slot_width(items))
 }

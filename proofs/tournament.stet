@@ -292,7 +292,6 @@ proof fn skipping_stays_ready(place: Place, all: [Int], workspace: [u8]) {
   claim is_ready(next_match(place), all, workspace, :replaying)
 
   if place.level < place.layout.levels and not place.has_match() {
-    going_up(place, all, workspace, workspace, :replaying)
     skipping_stays_ready(place.above(), all, workspace)
   }
 }
@@ -357,7 +356,6 @@ proof fn copying_stays_ready(place: Place, all: [Int], from: [u8], to: [u8]) {
       is_match_ready(place, all, to, :replaying, level, side)
     }
   } by {
-    every_match_is_ready(place, all, from, :replaying, level, side)
     if layout.has_match(level, side) { match_is_copied(layout, from, to, level, side) }
   }
 }
