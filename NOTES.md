@@ -1,19 +1,28 @@
 # Notes
 
 ## Open questions about the spec
-- **Do ties stay in stored order going backward?** The spec says "with ties in stored order" and makes no exception, so they do. Going backward is therefore not quite the forward listing upside down. A caller who wants that, as for paging up, turns a bookmark around instead.
-- **Should a bookmark notice that its table has changed, as after a firmware update?** The spec has a fixed table and a small bookmark, so it only names an index. One that's saved after the 10 of `[50, 10, 40, 20, 30]` and resumed on `[50, 45, 10, 40, 20, 30]` gives just 50, with no warning. A checksum would catch most of that, but bookmarks would no longer fit in 16 bits.
-- **Should `read_from` give a bookmark when `visit` fails?** It gives none, so a retry from the old bookmark visits the earlier items again. To keep its place, a caller has to catch the failure inside `visit` and return false.
+- **Is it enough that the limit on reads before the tournament is built is the same for every workspace?** Rule 6 now covers those reads, by one limit that depends on the table's size alone. The reads themselves can still rise with the workspace, since one that has room for a page tries a pass that may give up. Dropping that pass would slow existing callers' pages, so it stays.
 
 ## Rules that must always hold
 1. My table is never written.
-2. I get every item exactly once, in order of key, with ties in stored order.
+2. With no filter, I get every item exactly once, in order of key, with ties in stored order.
 3. Any workspace will do, even an empty one. The layout fits in it, and nothing comes from the heap.
 4. Resuming from a bookmark gives me just what I would have got by carrying on, whatever the new workspace's size.
 5. Starting at a key leaves out the items that come before that key, and no others.
-6. More workspace never raises the limit on how much is reread for an item, once the tournament has been built. That limit counts calls of my key function.
+6. More workspace never raises the limit on how much is reread for an item once the tournament has been built, nor the limit on how much is read before then. Those limits count calls of my key function, and hold separately for calls of my filter's test.
+7. After a jump to row N, I get just what I'd have got by reading N rows from the start and carrying on. The row number is then N, or the count if that's less.
+8. With a filter, I get every item that passes exactly once, in order, and no other, whatever the workspace.
 
 ## Other rules
+- Ties stay in stored order going backward. Only turning a bookmark reverses them.
+- A bookmark doesn't notice that its table has changed.
+- If `visit` fails, `read_from` gives no bookmark.
+- A bookmark is a place among all the items, and can be resumed under any filter or none, even if the item that it names doesn't pass. Starting at a key gives the same bookmark with a filter as without one.
+- A place's row number is the number of rows behind it, the way that it faces. Asking for that or for the count doesn't move the reader, or make its next item cost more.
+- A jump moves to just before a row's item, even for row 0, or to the end if there's no such row. It keeps the direction, and ties stay reversed if the place was turned.
+- Every call that takes a bookmark refuses one that's outside the table, even if it only needs the bookmark's direction.
+- The count or a row number takes at most one read for each item, and one more. On 10,000 items that are shuffled, rising, falling or all tied, a jump takes at most 500,000 reads with any workspace.
+- The limit on reads for an item holds for each row, however many items are left out before it. A filter may add one pass over the table after a start, seek, resume or jump.
 - A reader that has returned none stays at the end, and so does one that's resumed from its bookmark.
 - `seek` can move to any key, even one that has been passed. It keeps the reader's direction, and its ties stay reversed if it was turned.
 - A refused bookmark leaves the reader where it was.
