@@ -44,7 +44,7 @@ demo/main.stet is a longer example, a paged menu.
 | `bookmark.turned()` | The same place facing the other way, to retrace the listing exactly, as for paging up. |
 | `bookmark.to_u64()`, `Bookmark.from_u64(n)` | A bookmark as a number, which fits in 16 bits for up to 4,096 items, and in 32 for up to 2^28. |
 | `read_from(table, key_of, edit workspace, bookmark, visit)` | Borrows a slice of any size as the workspace, calls `visit(index, item)` until that returns false, and returns the new bookmark. If `visit` fails, the failure is passed on and there's no new bookmark. |
-| `Layout.choose(items, bytes)`, `reader.layout()` | What a workspace buys: `buckets`, `bucket_size`, `bytes()` and `max_reads_per_item()`. |
+| `Layout.choose(items, bytes)`, `reader.layout()` | What a workspace buys: `buckets`, `bucket_size`, `bytes()`, `max_reads_per_item()` and `max_reads_until_built()`. |
 
 `key_of` is a named function. A key can be an integer, text, a tuple or any other ordered type that has no floats. It's made again each time that an item is read, so return a `Str` and not a `Text`, which would allocate.
 
@@ -56,6 +56,8 @@ The table is divided into buckets, with a tournament between their next candidat
 With n items and w bytes, an item takes about 0.75 n / w + log2(w) reads. More than about one bit for each item doesn't help. Building the tournament takes up to 2n reads, once after each start, seek or resume. Finding the first item takes up to n more after a start or a seek.
 
 A menu page usually needs no tournament. If the table has at least 256 items and `Layout.bytes()` is enough for nine indexes (a workspace of 16 bytes will do for up to 16,384 items), one pass puts the next nine items in the workspace, and the tournament is only built if you read past them. On a shuffled table that pass takes from about n reads near an end of the listing to about 1.5n in the middle. It takes at most 2n + 162 b, where an index has b bits. It gives up on a table that's stored in the opposite order to the listing's, and the tournament is built instead. But if a seek has then found ten items with one key that are stored together, they're listed first, in up to 320 more reads.
+
+`max_reads_until_built()` limits all of that together: every read from a start, seek or resume until the tournament has been built, which is by the eleventh item. It's 3n + 1 for fewer than 256 items, and otherwise 5n + 162 b + 368. That's the same for every workspace, though one with room for a page may use more of it than one without. From then on, `max_reads_per_item()` limits each item.
 
 Beside its workspace, a reader takes 80 bytes. A call doesn't recurse, and uses about 1 KB of stack on x86-64, whatever the table's size.
 
@@ -82,7 +84,7 @@ These hold for any table, whatever the workspace held at first. order.stet says 
 - **A turned bookmark has ahead of it just what was behind it,** from last to first.
 - **The layout fits, and so does all that's written.** `Layout.bytes()` is never more than the workspace's size, and `read_from` changes no byte past it.
 - **A reader's layout is the one that `Layout.choose` gives for its whole workspace,** and buckets of one item fewer wouldn't have fitted.
-- **More workspace never raises `max_reads_per_item()`.**
+- **More workspace never raises `max_reads_per_item()` or `max_reads_until_built()`.**
 - **No series of calls panics or hangs,** with any saved numbers as bookmarks. A loop that reads to the end does get there.
 - **A program that starts, seeks, resumes and reads never allocates,** with an integer key and a `Str` key (test/no_heap.stet).
 

@@ -7,6 +7,7 @@
 
 import cursor/low_bits { number_at }
 import ./bits
+import ./shortlist
 
 part geometry, proofs/layout, proofs/tradeoff
 
@@ -86,6 +87,13 @@ pub fn Layout.max_reads_per_item(self) -> Int {
   }
 
   reads
+}
+
+// The most keys that are read in all from a start, seek or resume until the tournament has been
+// built. It covers the seek, and the items that are yielded meanwhile.
+pub fn Layout.max_reads_until_built(self) -> Int {
+  // One pass finds the first item, and the tournament takes two.
+  3 * @items + 1 + shortlist.max_reads(@items)
 }
 
 // Where a level's matches begin in the workspace. The levels are packed from 0 upward.

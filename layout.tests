@@ -77,3 +77,8 @@ test most_reads {
   1_000_000, 4096    => 192
   1_000_000, 125_000 => 21
 }
+
+test "the limit before the tournament is built is README.md's, with any workspace" {
+  (items, limit) = each((0, 1), (255, 766), (256, 2944), (10_000, 52_636))
+  expect Layout.choose(items, each(0, 1, 16, 1250)).max_reads_until_built() == limit
+}

@@ -95,11 +95,14 @@ pub proof fn turning_retraces(source: Source<Row, u32>, place: Bookmark, a: Size
   claim place.turned().turned() == place
 }
 
-// More workspace never raises the limit on how much is reread for an item.
+// More workspace never raises the limit on how much is reread for an item, or the one on how much
+// is read before the tournament has been built.
 pub proof fn more_workspace_never_hurts(items: Size, less: Size, more: Size) {
   require less <= more
   claim Layout.choose(items, more).max_reads_per_item()
     <= Layout.choose(items, less).max_reads_per_item()
+  claim Layout.choose(items, more).max_reads_until_built()
+    <= Layout.choose(items, less).max_reads_until_built()
 
   layout.more_room_never_reads_more(items, less, more)
 }
@@ -132,6 +135,7 @@ fn make_calls_by<K: Ordered + Key + Copy, n>(
 ) {
   var reader = Reader(table, key_of, workspace)
   _ = reader.layout().max_reads_per_item()
+  _ = reader.layout().max_reads_until_built()
   for call in calls {
     match call {
       :next => _ = reader.next()

@@ -36,6 +36,15 @@ pub fn is_worthwhile(items: Size, workspace_bytes: Int) -> Bool {
   items >= min_items and (capacity * slot_width(items)).ceil_div(8) <= workspace_bytes
 }
 
+// The most keys that shortlists read before the tournament is built, whatever the workspace. That's
+// for one whole pass, a second that ties end in its first block, and taking the items out.
+internal fn max_reads(items: Size) -> Int {
+  if items < min_items { return 0 }
+  pass = 2 * items + 2 * capacity * capacity * slot_width(items)
+  ties = capacity + 1 + block_size + capacity * capacity
+  pass + ties + 2 * (capacity + 1)
+}
+
 // Whether the items that are stored just after this one tie with it, and would fill a list. If so,
 // `fill` stops in its first block.
 internal fn is_filled_by_ties<S: Keys>(keys: S, position: Size) -> Bool {

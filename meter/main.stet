@@ -8,6 +8,11 @@ fn traced(row: Int) -> Int { row }
 
 fn allow(reads: Int, step: Str) { Log.line("allow {reads} {step}") }
 
+// The steps after this may go over their limits, but only within so many calls from here.
+fn allow_until_built(layout: Layout) { Log.line("until {layout.max_reads_until_built()}") }
+
+fn expect_built() { Log.line("until 0") }
+
 type Shape = shuffled | few_keys | all_equal | rising | falling | zigzag | short_runs | long_runs
 
 fn table_of(shape: Shape, size: Size) -> List<Int> {
@@ -100,6 +105,32 @@ fn list_all(table: [Int], bytes: Size, start: Bookmark, name: Str) {
   allow(limit, "{name}: read_from's end")
 }
 
+// Each of the opening's items keeps to its own limit, or to the one on all the reads so far.
+fn read_opening<n>(edit reader: Reader<Int, Int, n>, name: Str) {
+  for _ in 0..opening {
+    _ = reader.next()
+    allow(reader.layout().max_reads_per_item(), "{name}, {n} bytes: an item of the opening")
+  }
+
+  expect_built()
+}
+
+fn open_every_way<n>(table: [Int], workspace: [u8; n], start: Bookmark, name: Str) {
+  var reader = Reader(table, traced, workspace)
+  allow_until_built(reader.layout())
+  reader.resume(start)
+  read_opening(edit reader, name)
+
+  allow_until_built(reader.layout())
+  reader.seek(table[table.size / 2])
+  allow(0, "{name}, {n} bytes: a seek")
+  read_opening(edit reader, "{name}, from a key")
+
+  allow_until_built(reader.layout())
+  reader.resume(reader.bookmark().turned())
+  read_opening(edit reader, "{name}, turned")
+}
+
 // In a table that's in no particular order, a page's pass takes the most reads at the middle key,
 // a little over 1.5 n. Building the tournament as well would take over 2 n.
 fn read_pages<n>(table: [Int], workspace: [u8; n], direction: Direction) {
@@ -154,6 +185,13 @@ fn main() {
         start_and_seek(table, [u8(0xff); 3], start, name)
         start_and_seek(table, [u8(0xff); 16], start, name)
         for bytes in [6, 12, 60] { list_all(table, bytes, start, name) }
+
+        // The shorter table has no room for a page's pass in its limit.
+        for size in [255, 300] {
+          open_every_way(table[..size], [u8(0xff); 0], start, name)
+          open_every_way(table[..size], [u8(0xff); 16], start, name)
+          open_every_way(table[..size], [u8(0xff); 100], start, name)
+        }
       }
     }
   }

@@ -9,8 +9,9 @@ mkdir -p tmp
 sed '/^fn traced(/s/{ row }/{ trace(row); row }/' meter/main.stet > tmp/meter.stet
 stet run tmp/meter.stet 2>&1 | awk '
   /^row = / { reads++; total++; next }
+  /^until / { built_by = total + $2; next }
   /^allow / {
-    if (reads > $2) { print "failed: it took " reads " reads: " $0; exit }
+    if (reads > $2 && total > built_by) { print "failed: it took " reads " reads: " $0; exit }
     reads = 0
     next
   }
