@@ -1,8 +1,8 @@
 // Searches ranges of a table for the item that follows a given one.
 //
 // Items are known here by their positions, and are ordered by key and then by position. An item is
-// pending if it comes after the last one that was yielded, and a range's candidate is its first
-// pending item. So nothing has to record which items have been yielded.
+// pending if it's a row and comes after the last one that was yielded, and a range's candidate is
+// its first pending item. So nothing has to record which items have been yielded or left out.
 
 // The keys to be sorted. They mustn't change between calls that share a workspace.
 pub trait Keys {
@@ -15,6 +15,9 @@ pub trait Keys {
   // The position has to be in the table. With a `require` for that, the prover wouldn't use the
   // claim on `find`.
   key(self, position: Int) -> Self.Key
+
+  // Whether an item is to be listed. The position has to be in the table.
+  is_row(self, position: Int) -> Bool
 
   // Returns the item with the lowest position in a range whose key is from `low` to `high`. It
   // reads no item twice, and none past that one.
@@ -68,17 +71,20 @@ pub inline fn Entrant.found(self) -> Size? {
   if @is_pending { Size(@position) } else { none }
 }
 
-// Returns the first position of all.
+// Returns the first row's position.
 pub fn first<S: Keys>(keys: S) -> Size? {
   claim is_first(keys, result)
 
-  if keys.size() == 0 { return none }
-  var best = item_at(keys, 0)
-  for position in 1..keys.size() {
+  var start = 0
+  while start < keys.size() and not keys.is_row(start) { start += 1 }
+  if start == keys.size() { return none }
+
+  var best = item_at(keys, start)
+  for position in start + 1..keys.size() {
     invariant best.position < position and is_real(keys, best)
 
     item = item_at(keys, position)
-    if beats(keys, item.key, best.key, wins_ties: false) { best = item }
+    if beats(keys, item.key, best.key, wins_ties: false) and keys.is_row(position) { best = item }
   }
 
   Size(best.position)
@@ -122,6 +128,7 @@ internal fn scan<S: Keys>(
     high = if keys.is_backward() { last.key } else { best.key }
     item = keys.find(next, end, low, high) else return best
     next = item.position + 1
+    if not keys.is_row(item.position) { continue }
     if low < item.key and item.key < high {
       best = entrant(item)
     } else if item.key == last.key {
@@ -157,7 +164,7 @@ internal fn scan_short<S: Keys>(
 
     item = item_at(keys, at + Int(at >= skipped))
     is_earlier = beats(keys, item.key, best.key, wins_ties: false)
-    best = choose(follows(keys, item, last) & (is_earlier | (not best.is_pending)), item, best)
+    best = choose(is_due(keys, item, last) & (is_earlier | (not best.is_pending)), item, best)
   }
 
   best
@@ -177,6 +184,7 @@ internal fn scan_for_tie<S: Keys>(keys: S, end: Int, last: Item<S.Key>) -> Entra
   for position in last.position + 1..near {
     invariant is_best_of(keys, last, best, nobody(last.position, last), last.position + 1, position)
 
+    if not keys.is_row(position) { continue }
     item = item_at(keys, position)
     if item.key == last.key { return entrant(item) }
     is_earlier = beats(keys, item.key, best.key, wins_ties: false)
@@ -206,7 +214,7 @@ inline fn lowest_pending<S: Keys>(
 
   for position in start..end {
     item = item_at(keys, position)
-    if follows(keys, item, last) { return item }
+    if is_due(keys, item, last) { return item }
   }
 
   none
@@ -225,7 +233,7 @@ pub inline fn play<S: Keys>(
   }
 
   is_earlier = beats(keys, rival.key, best.key, wins_ties: rival.position < best.position)
-  choose(follows(keys, rival, last) & (is_earlier | (not best.is_pending)), rival, best)
+  choose(is_due(keys, rival, last) & (is_earlier | (not best.is_pending)), rival, best)
 }
 
 inline fn choose<K>(is_upset: Bool, take rival: Item<K>, take best: Entrant<K>) -> Entrant<K> {
@@ -234,6 +242,11 @@ inline fn choose<K>(is_upset: Bool, take rival: Item<K>, take best: Entrant<K>) 
     key: if is_upset { rival.key } else { best.key },
     is_pending: is_upset | best.is_pending,
   }
+}
+
+// Whether an item is pending.
+pub inline fn is_due<S: Keys>(keys: S, item: Item<S.Key>, last: Item<S.Key>) -> Bool {
+  follows(keys, item, last) and keys.is_row(item.position)
 }
 
 pub inline fn follows<S: Keys>(keys: S, item: Item<S.Key>, last: Item<S.Key>) -> Bool {
@@ -282,16 +295,21 @@ pub spec fn is_real<S: Keys>(keys: S, item: Item<S.Key>) -> Bool {
 }
 
 pub spec fn is_pending<S: Keys>(keys: S, last: Item<S.Key>, position: Int) -> Bool {
-  if not (0 <= position < keys.size()) { return false }
+  if not (0 <= position < keys.size() and keys.is_row(position)) { return false }
   key = keys.key(position)
   if key == last.key { return last.position < position }
   if keys.is_backward() { last.key > key } else { last.key < key }
 }
 
 pub spec fn is_first<S: Keys>(keys: S, found: Size?) -> Bool {
-  position = found else return keys.size() == 0
-  position < keys.size()
-    and every other in 0..keys.size() { not comes_after(keys, other, position) }
+  match found {
+    some(position) => position < keys.size()
+      and keys.is_row(position)
+      and every other in 0..keys.size() {
+        not (keys.is_row(other) and comes_after(keys, other, position))
+      }
+    none => every other in 0..keys.size() { not keys.is_row(other) }
+  }
 }
 
 // Whether this is the first pending position, or none because there isn't one.

@@ -7,8 +7,8 @@
 import cursor/low_bits { number_at }
 import ./bits
 import ./search {
-  Item, Keys, block_size, comes_after, follows, is_next, is_pending, is_real, is_within, item_at,
-  item_of, lists, rises_below,
+  Item, Keys, block_size, comes_after, follows, is_due, is_next, is_pending, is_real, is_within,
+  item_at, item_of, lists, rises_below,
 }
 
 part proofs/shortlist
@@ -129,7 +129,7 @@ internal fn fill<S: Keys>(keys: S, edit workspace: [u8], last: Item<S.Key>) -> S
         proof passing_over(keys, last, list.positions, block, sieve, next, next + at)
         proof meeting(keys, last, list.positions, base, item.position)
         next += at + 1
-        if not follows(keys, item, last) or (is_full and follows(keys, item, worst)) { continue }
+        if not is_due(keys, item, last) or (is_full and follows(keys, item, worst)) { continue }
         if additions_left == 0 { return none }
         additions_left -= 1
 
@@ -203,7 +203,7 @@ internal fn Shortlist.pop<S: Keys>(
   @slots >>= 4
   @positions = proof_only(@positions[min(1, @positions.size)..])
   proof if before.positions.size > 0 { removing(keys, last, before, self, workspace) }
-  if follows(keys, item, last) { Size(item.position) } else { none }
+  if is_due(keys, item, last) { Size(item.position) } else { none }
 }
 
 // Whether the first slot names an item of the table. Unlike `position`, this can read any bytes.

@@ -1,11 +1,11 @@
 import ./layout { Layout }
-import ./metered { Meter, Numbers, Reads, Shape, table_of }
+import ./metered { Meter, Numbers, Reads, Rows, Shape, table_of }
 
 with Meter = Reads {}
 
 // Returns all that a shortlist has after an item, and holds it to its limits on reads.
-fn listed_after(values: [Int], position: Size, junk: u8) -> List<Int>? {
-  keys = Numbers { values }
+fn listed_after(values: [Int], position: Size, junk: u8, rows: Rows = :every_item) -> List<Int>? {
+  keys = Numbers { values, rows }
   width = slot_width(values.size)
   var workspace = List.filled(max((capacity * width).ceil_div(8), 8), junk)
   var last = Item { position, key: values[position] }, positions = List<Int>()
@@ -37,6 +37,27 @@ test "it has the items that a stable sort puts next" (
   } else {
     expect shape is :falling | :zigzag
   }
+}
+
+test "it has only rows, even after an item that isn't one" (
+  shape: Shape,
+  rows: Rows,
+  extra: u8,
+  rank: u16,
+) {
+  values = table_of(shape, 2 + 3 * Int(extra))
+  order = Numbers { values }.sorted_rows()
+  passed = 1 + Int(rank) % (values.size - 1)
+  expected = order[passed..].filter(i => Numbers { values, rows }.has_row(i))
+  if listed_after(values, order[passed - 1], extra, rows) is some(positions) {
+    expect positions == expected.first_items(capacity)
+  } else {
+    expect shape is :falling | :zigzag
+  }
+}
+
+test "an empty list doesn't give the item that ends it, though that comes later" {
+  expect listed_after(table_of(:falling, 300), 299, 0xff, :no_item) == []
 }
 
 test "the list after the last item is empty" {

@@ -1,22 +1,29 @@
-import ./metered { Meter, Numbers, Reads, Shape, table_of }
+import ./metered { Meter, Numbers, Reads, Rows, Shape, table_of }
 import ./search { first }
 
 with Meter = Reads {}
 
 // Lists the table from a rank to its end, and compares that with a stable sort. Also holds each
 // step to its limit on reads.
-fn expect_sorted(values: [Int], workspace_bytes: Size, rank: Size, junk: u8) {
-  expected = List.filled_by(values.size, i => i).sorted_by(i => values[i])
-  keys = Numbers { values }
+fn expect_sorted(
+  values: [Int],
+  workspace_bytes: Size,
+  rank: Size,
+  junk: u8,
+  rows: Rows = :every_item,
+) {
+  order = Numbers { values }.sorted_rows()
+  keys = Numbers { values, rows }
   layout = Layout.choose(values.size, workspace_bytes)
   var workspace = List.filled(layout.bytes(), junk)
-  expect first(keys) == expected.first() and Meter.take_total() <= values.size
+  expect first(keys) == keys.sorted_rows().first() and Meter.take_total() <= values.size
   if values.is_empty() { return }
 
+  // The item that it starts after needn't be a row.
   passed = max(rank, 1)
-  var winner = build(keys, layout, edit workspace, expected[passed - 1])
+  var winner = build(keys, layout, edit workspace, order[passed - 1])
   expect Meter.take_total() <= 2 * values.size
-  for position in expected[passed..] {
+  for position in order[passed..].filter(i => keys.has_row(i)) {
     expect winner?.position == position
     winner = advance(keys, layout, edit workspace, winner else panic("it was just checked"))
     expect Meter.take_total() <= layout.max_reads_per_item()
@@ -43,6 +50,15 @@ test "longer tables, with every workspace size that matters" {
   size = each(31, 64, 65, 150)
   values = table_of(each(Shape.all), size)
   for bytes in 0..=size / 8 + 2 { expect_sorted(values, bytes, bytes % 2 * size / 3, 0xff) }
+}
+
+test "a row keeps to the limit on reads, however many items are left out before it" {
+  size = each(6, 65, 150)
+  values = table_of(each(Shape.all), size)
+  rows = each(Rows.all)
+  for bytes in 0..=size / 8 + 2 {
+    expect_sorted(values, bytes, bytes % 2 * size / 3, 0xff, rows)
+  }
 }
 
 fn tie_at(position: Size) -> Winner { Winner { position, is_tie: true } }

@@ -18,6 +18,7 @@ pub View<T, K: Ordered + Copy> is Keys {
   fn size(self) -> Size { @source.table.size }
   fn is_backward(self) -> Bool { @direction == :backward }
   inline fn key(self, position: Int) -> K { @source.key_of(@source.table[@mirror(position)]) }
+  inline fn is_row(self, _position: Int) -> Bool { true }
 
   inline fn find(self, start: Int, end: Int, low: K, high: K) -> Item<K>? {
     var next = start
