@@ -1,13 +1,14 @@
 // The state of one pass through a table, apart from its workspace.
 
 import ./bookmark { Bookmark, Direction }
+import ./filter { Everything, Filter }
 import ./layout { Buckets, Layout, divides }
-import ./order { faces_alike, is_ahead, is_at_key, is_before, is_step }
+import ./order { faces_alike, is_ahead, is_at_key, is_before, is_row, is_step }
 import ./search { Item, Keys, is_next, is_real, item_at, item_of }
 import ./shortlist { Shortlist }
 import ./standings { rank, ranks_are_in_order }
 import ./tournament { Winner }
-import ./view { Source, View }
+import ./view { Source, View, view_from }
 
 part proofs/listing
 
@@ -22,8 +23,9 @@ OutsideTable is Shown {
 // `gave_up` it holds nothing either, but a pass for a shortlist has been tried.
 type Contents = nothing | gave_up | shortlist(Shortlist) | tournament(is_tie: Bool)
 
-pub type Listing<T, K: Ordered + Key + Copy> {
+pub type Listing<T, K: Ordered + Key + Copy, F: Filter<T>> {
   pub readonly source: Source<T, K>,
+  pub readonly filter: F,
   buckets: Buckets,
   pub readonly bookmark: Bookmark,
   contents: Contents = :nothing,
@@ -36,8 +38,10 @@ pub fn Listing.new(
   take key_of: fn(T) -> K,
   workspace_bytes: Size,
   direction: Direction,
-) -> Listing<T, K> {
+  take filter: F,
+) -> Listing<T, K, F> {
   claim identical(result.source, Source { table, key_of })
+    and identical(result.filter, filter)
     and result.bookmark == Bookmark.start(direction)
   claim result.layout() == Layout.choose(table.size, workspace_bytes)
   claim result.is_fresh() and result.layout().used_bytes() <= workspace_bytes
@@ -45,6 +49,7 @@ pub fn Listing.new(
   chosen = Layout.choose(table.size, workspace_bytes)
   Listing {
     source: Source { table, key_of },
+    filter,
     buckets: Buckets { size: chosen.bucket_size, count: chosen.buckets },
     bookmark: Bookmark.start(direction),
   }
@@ -75,7 +80,14 @@ internal fn Listing.seek(edit self, edit workspace: [u8], key: K) {
     and @layout().has_all_changes(old workspace, workspace)
   claim is_at_key(@source, @bookmark, key) and faces_alike(@bookmark, old @bookmark)
 
-  keys = View { source: @source, direction: @bookmark.direction, is_turned: @bookmark.is_turned }
+  // A shortlist has only rows, and the bookmark has to name the first item of all.
+  if not @filter.passes_everything() {
+    @contents = :nothing
+    @bookmark = place_at_key(@source, @bookmark, key)
+    return
+  }
+
+  keys = view_from(@source, @filter, @bookmark)
 
   // This comes before every item that ties with it.
   bound = Item { position: -1, key }
@@ -96,36 +108,55 @@ internal fn Listing.seek(edit self, edit workspace: [u8], key: K) {
     unfold holds(keys, @layout(), @contents, workspace, position)
   }
 
-  @bookmark.gap = if found is some(position) { :before(keys.mirror(position)) } else { :end }
+  @bookmark.gap = keys.gap_before(found)
   proof workspace_is_left_ready(self, workspace, keys, @layout(), found)
-  proof seeking(@source, @bookmark, key, found)
+  proof seeking(@source, @filter, @bookmark, key, found)
 }
 
-// Returns the next item's index. Nothing else may change the workspace between calls.
+// Returns the place that a seek moves to, without a workspace.
+internal fn place_at_key<T, K: Ordered + Copy>(
+  source: Source<T, K>,
+  place: Bookmark,
+  key: K,
+) -> Bookmark {
+  claim is_at_key(source, result, key)
+    and faces_alike(result, place)
+    and result.is_within(source.table.size)
+
+  filter = Everything {}
+  keys = view_from(source, filter, place)
+  found = search.first_after(keys, Item { position: -1, key })
+  var moved = place
+  moved.gap = keys.gap_before(found)
+  proof seeking(source, filter, moved, key, found)
+  moved
+}
+
+// Returns the next row's index. Nothing else may change the workspace between calls.
 internal fn Listing.next(edit self, edit workspace: [u8]) -> Size? {
   proved require @is_using(workspace)
   claim @is_using(workspace)
     and @has_same_table(old self)
     and @layout().has_all_changes(old workspace, workspace)
-  claim is_step(@source, old @bookmark, result, @bookmark)
+  claim is_step(@source, @filter, old @bookmark, result, @bookmark)
   claim result is none or 0 <= @items_left() < (old self).items_left()
 
   spec (from, layout) = (@bookmark, @layout())
-  keys = View { source: @source, direction: @bookmark.direction, is_turned: @bookmark.is_turned }
+  keys = view_from(@source, @filter, @bookmark)
   found = match @bookmark.gap {
     :start => search.first(keys)
-    :after(last) => {
+    :before(index) if keys.is_row(keys.mirror(index)) => keys.mirror(index)
+    :after(last) | :before(last) => {
       proof workspace_is_ready(self, workspace, keys, @layout(), keys.mirror(last))
       follow(keys, @layout(), edit @contents, edit workspace, keys.mirror(last))
     }
-    :before(index) => keys.mirror(index)
     :end => none
   }
 
   next = found.map(position => Size(keys.mirror(position)))
   @bookmark.gap = if next is some(index) { :after(index) } else { :end }
   proof workspace_is_left_ready(self, workspace, keys, layout, found)
-  proof stepping(@source, from, found, next, @bookmark)
+  proof stepping(@source, @filter, from, found, next, @bookmark)
   next
 }
 
@@ -175,14 +206,16 @@ fn draw_up<S: Keys>(keys: S, layout: Layout, edit workspace: [u8], last: Item<S.
   :shortlist(shortlist.fill(keys, edit workspace, last) else return :gave_up)
 }
 
-internal spec fn Listing.has_same_table(self, other: Listing<T, K>) -> Bool {
-  identical(@source, other.source) and @buckets == other.buckets
+internal spec fn Listing.has_same_table(self, other: Listing<T, K, F>) -> Bool {
+  identical(@source, other.source)
+    and identical(@filter, other.filter)
+    and @buckets == other.buckets
 }
 
 // Whether it needs nothing that's in the workspace.
 internal spec fn Listing.is_fresh(self) -> Bool { @contents is :nothing }
 
-internal spec fn Listing.items_left(self) -> Int { count_ahead(@source, @bookmark) }
+internal spec fn Listing.items_left(self) -> Int { count_ahead(@source, @filter, @bookmark) }
 
 // Whether the workspace is large enough, and is as this listing's last call left it.
 internal spec fn Listing.is_using(self, workspace: [u8]) -> Bool {
@@ -191,7 +224,7 @@ internal spec fn Listing.is_using(self, workspace: [u8]) -> Bool {
   claim if result { @layout().used_bytes() <= workspace.size }
   claim if @is_fresh() and @layout().used_bytes() <= workspace.size { result }
 
-  keys = view_from(@source, @bookmark)
+  keys = view_from(@source, @filter, @bookmark)
   @layout().used_bytes() <= workspace.size and match @bookmark.gap {
     :start => @contents is :nothing
     :after(last) => holds(keys, @layout(), @contents, workspace, keys.mirror(last))

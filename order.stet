@@ -2,6 +2,7 @@
 // with the searches. No workspace comes into them.
 
 import ./bookmark { Bookmark }
+import ./filter { Filter }
 import ./view { Source }
 
 // Whether one item is listed before another, facing the way that a bookmark does.
@@ -35,10 +36,16 @@ pub spec fn is_ahead<T, K: Ordered + Copy>(
   }
 }
 
-// Whether a step from one bookmark to another has yielded the first item that was ahead and passed
+// Whether an item is in the listing. The order, and what's ahead, don't depend on that.
+pub spec fn is_row<T, F: Filter<T>>(table: [T], filter: F, index: Int) -> Bool {
+  0 <= index < table.size and filter.passes(table[index])
+}
+
+// Whether a step from one bookmark to another has yielded the first row that was ahead and passed
 // no other, or has found that there are none.
-pub spec fn is_step<T, K: Ordered + Copy>(
+pub spec fn is_step<T, K: Ordered + Copy, F: Filter<T>>(
   source: Source<T, K>,
+  filter: F,
   from: Bookmark,
   yielded: Size?,
   to: Bookmark,
@@ -51,12 +58,16 @@ pub spec fn is_step<T, K: Ordered + Copy>(
 
   faces_alike(from, to) and match yielded {
     some(index) => to.gap == :after(index)
+      and is_row(source.table, filter, index)
       and is_ahead(source, from, index)
       and every other in 0..source.table.size {
-        is_ahead(source, from, other) == (other == index or is_before(source, from, index, other))
+        if is_row(source.table, filter, other) {
+          is_ahead(source, from, other) == (other == index or is_before(source, from, index, other))
+        }
       }
-    none => to.gap == :end
-      and every other in 0..source.table.size { not is_ahead(source, from, other) }
+    none => to.gap == :end and every other in 0..source.table.size {
+      not (is_row(source.table, filter, other) and is_ahead(source, from, other))
+    }
   }
 }
 

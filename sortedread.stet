@@ -8,6 +8,7 @@ pub module
 
 import ./bits
 import ./bookmark
+import ./filter
 import ./layout
 import ./listing { Listing }
 import ./order { faces_alike, is_at_key, is_step, last_index }
@@ -15,13 +16,19 @@ import ./view { Source }
 
 pub type Bookmark = bookmark.Bookmark
 pub type Direction = bookmark.Direction
+pub type Everything = filter.Everything
+pub trait Filter<T> = filter.Filter<T>
 pub type Layout = layout.Layout
 pub type OutsideTable = listing.OutsideTable
 
-// Reads a table of T in order of a key K, with a workspace of n bytes.
+// Reads a table of T in order of a key K, with a workspace of n bytes. It yields the items that
+// pass a filter F, which are called its rows.
 //
 // `Key` rules out floats, since a NaN has no place in an order, and items would be lost.
-pub type Reader<T, K: Ordered + Key + Copy, n> { listing: Listing<T, K>, workspace: [u8; n] }
+pub type Reader<T, K: Ordered + Key + Copy, n, F: Filter<T> = Everything> {
+  listing: Listing<T, K, F>,
+  workspace: [u8; n],
+}
   // Between calls, the workspace has what the next call expects.
   claim @listing.is_using(@workspace)
   claim @listing.layout() == Layout.choose(@listing.source.table.size, n)
@@ -33,33 +40,41 @@ pub fn Reader.new(
   take key_of: fn(T) -> K,
   workspace: [u8; n],
   direction: Direction = :forward,
-) -> Reader<T, K, n> {
+  take filter: F = Everything {},
+) -> Reader<T, K, n, F> {
   claim identical(result.source(), Source { table, key_of })
+    and identical(result.row_filter(), filter)
   claim result.bookmark() == Bookmark.start(direction)
 
-  Reader { listing: Listing(table, key_of, n, direction), workspace }
+  Reader { listing: Listing(table, key_of, n, direction, filter), workspace }
 }
 
-// Returns the next item's index in the table, or none once they've all been yielded.
+// Returns the next row's index in the table, or none once they've all been yielded.
 pub fn Reader.next_index(edit self) -> Size? {
-  // It's the first item that was still to come, so none is skipped or repeated.
-  claim is_step(@source(), (old self).bookmark(), result, @bookmark())
-  claim identical(@source(), (old self).source())
+  // It's the first row that was still to come, so none is skipped or repeated.
+  claim is_step(@source(), @row_filter(), (old self).bookmark(), result, @bookmark())
+  claim @has_same_rows(old self)
   claim result is none or 0 <= @items_left() < (old self).items_left()
 
   @listing.next(edit @workspace)
 }
 
-pub Reader<T, K, n> is Iterator {
-  // Returns the next item, which is borrowed from the table.
+pub Reader<T, K, n, F> is Iterator {
+  // Returns the next row's item, which is borrowed from the table.
   fn next(edit self) -> read T? {
-    claim is_step(@source(), (old self).bookmark(), last_index(@bookmark()), @bookmark())
+    claim is_step(
+      @source(),
+      @row_filter(),
+      (old self).bookmark(),
+      last_index(@bookmark()),
+      @bookmark(),
+    )
     claim match last_index(@bookmark()) {
       some(index) => result is some(item) and identical(item, @source().table[index])
       none => result is none
     }
 
-    claim identical(@source(), (old self).source())
+    claim @has_same_rows(old self)
     claim result is none or 0 <= @items_left() < (old self).items_left()
 
     index = try @next_index()
@@ -68,10 +83,11 @@ pub Reader<T, K, n> is Iterator {
 }
 
 // Moves to the first item that has this key, or to where it would be. Going forward, what's left is
-// then every item whose key is at least this, and going backward, at most this.
+// then every item whose key is at least this, and going backward, at most this. The bookmark is
+// the same with any filter.
 pub fn Reader.seek(edit self, key: K) {
   claim is_at_key(@source(), @bookmark(), key) and faces_alike(@bookmark(), (old self).bookmark())
-  claim identical(@source(), (old self).source())
+  claim @has_same_rows(old self)
 
   @listing.seek(edit @workspace, key)
 }
@@ -80,11 +96,12 @@ pub fn Reader.seek(edit self, key: K) {
 pub fn Reader.bookmark(self) -> Bookmark { @listing.bookmark }
 
 // Moves to a bookmark, and takes its direction. It has to be from the same table and key, but its
-// reader's workspace may have had any size. A failure leaves the reader as it was.
+// reader's workspace may have had any size, and it may have had any filter. A failure leaves the
+// reader as it was.
 pub fn Reader.resume(edit self, place: Bookmark) fails OutsideTable {
   claim fails == not place.is_within(@source().table.size)
   claim if fails { identical(self, old self) } else { @bookmark() == place }
-  claim identical(@source(), (old self).source())
+  claim @has_same_rows(old self)
 
   @listing.resume(place)
 }
@@ -98,13 +115,18 @@ pub fn Reader.layout(self) -> Layout {
 
 // The table and its key function, for claims.
 internal spec fn Reader.source(self) -> Source<T, K> { @listing.source }
+internal spec fn Reader.row_filter(self) -> F { @listing.filter }
+
+internal spec fn Reader.has_same_rows(self, other: Reader<T, K, n, F>) -> Bool {
+  identical(@source(), other.source()) and identical(@row_filter(), other.row_filter())
+}
 
 // This falls with each item, so it's the `decreases` for a loop that reads to the end.
 pub spec fn Reader.items_left(self) -> Int { @listing.items_left() }
 
-// Calls `visit` with each index and item after a bookmark, until it returns false or there are no
-// more. Returns the bookmark after the last item that it was called with. If `visit` fails, so does
-// this, and no bookmark is returned.
+// Calls `visit` with the index and item of each row after a bookmark, until it returns false or
+// there are no more. Returns the bookmark after the last item that it was called with. If `visit`
+// fails, so does this, and no bookmark is returned.
 //
 // This is for a workspace whose size is only known as the program runs, or that has other uses
 // between calls. It's only borrowed, so each call begins with a pass over the table.
@@ -114,6 +136,7 @@ pub fn read_from<T, K: Ordered + Key + Copy, E>(
   edit workspace: [u8],
   place: Bookmark,
   visit: fn(Size, T) -> Bool fails E,
+  take filter: any Filter<T> = Everything {},
 ) -> Bookmark fails OutsideTable | E {
   spec used = Layout.choose(table.size, (old workspace).size).bytes()
   spec source = Source { table, key_of: old key_of }
@@ -125,11 +148,11 @@ pub fn read_from<T, K: Ordered + Key + Copy, E>(
   claim if not place.is_within(table.size) { fails OutsideTable }
   claim fails == (not place.is_within(table.size) or offer failed _) except [visit]
 
-  // Each item that's offered is the first one ahead, and that goes on until `visit` says to stop.
+  // Each item that's offered is the first row ahead, and that goes on until `visit` says to stop.
   claim before offer(index) {
     place.is_within(table.size)
       and index < table.size
-      and is_step(source, reached(place), index, place.moved_past(index))
+      and is_step(source, old filter, reached(place), index, place.moved_past(index))
       and not offer returned false
   } except [visit]
 
@@ -137,11 +160,11 @@ pub fn read_from<T, K: Ordered + Key + Copy, E>(
     if last offer returned false {
       result == reached(place)
     } else {
-      is_step(source, reached(place), none, result)
+      is_step(source, old filter, reached(place), none, result)
     }
   } except [visit]
 
-  var pass = Listing(table, key_of, workspace.size, place.direction)
+  var pass = Listing(table, key_of, workspace.size, place.direction, filter)
   spec opened = pass
   pass.resume(place)
   while pass.next(edit workspace) is some(index) {

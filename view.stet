@@ -1,24 +1,45 @@
 // A caller's table, as the searches read it. The innermost loops are here.
 
-import ./bookmark { Direction }
+import ./bookmark { Bookmark, Direction, Gap }
+import ./filter { Filter }
 import ./search { Item, Keys, Offsets, is_between, is_within, lists, rises_below }
 
 pub data Source<T, K> { table: [T], key_of: fn(T) -> K }
 
 // A table as the tournament sees it. That always puts ties in order of position, so to reverse
 // them, positions count from the table's end.
-pub data View<T, K> { source: read Source<T, K>, direction: Direction, is_turned: Bool }
+pub data View<T, K, F> {
+  source: read Source<T, K>,
+  filter: read F,
+  direction: Direction,
+  is_turned: Bool,
+}
+
+// The table as it's seen from a bookmark.
+pub inline fn view_from<T, K, F>(
+  source: Source<T, K>,
+  filter: F,
+  place: Bookmark,
+) -> View<T, K, F> {
+  View { source, filter, direction: place.direction, is_turned: place.is_turned }
+}
 
 // Converts an index to a position, or back.
 pub fn View.mirror(self, at: Int) -> Int {
   if @is_turned { @source.table.size - 1 - at } else { at }
 }
 
-pub View<T, K: Ordered + Copy> is Keys {
+// The gap just before the item that a search found, or the end if it found none.
+internal inline fn View.gap_before(self, found: Size?) -> Gap {
+  if found is some(position) { :before(@mirror(position)) } else { :end }
+}
+
+pub View<T, K: Ordered + Copy, F: Filter<T>> is Keys {
   fn size(self) -> Size { @source.table.size }
   fn is_backward(self) -> Bool { @direction == :backward }
   inline fn key(self, position: Int) -> K { @source.key_of(@source.table[@mirror(position)]) }
-  inline fn is_row(self, _position: Int) -> Bool { true }
+
+  inline fn is_row(self, position: Int) -> Bool { @filter.passes(@source.table[@mirror(position)]) }
 
   inline fn find(self, start: Int, end: Int, low: K, high: K) -> Item<K>? {
     var next = start

@@ -1,11 +1,11 @@
 part of listing
 
-spec fn view_from<T, K: Ordered + Copy>(source: Source<T, K>, place: Bookmark) -> View<T, K> {
-  View { source, direction: place.direction, is_turned: place.is_turned }
-}
-
-spec fn count_ahead<T, K: Ordered + Copy>(source: Source<T, K>, place: Bookmark) -> Int {
-  keys = view_from(source, place)
+spec fn count_ahead<T, K: Ordered + Copy, F: Filter<T>>(
+  source: Source<T, K>,
+  filter: F,
+  place: Bookmark,
+) -> Int {
+  keys = view_from(source, filter, place)
   match place.gap {
     :start => keys.size()
     :after(last) => keys.size() - 1 - rank(keys, keys.mirror(last))
@@ -14,14 +14,14 @@ spec fn count_ahead<T, K: Ordered + Copy>(source: Source<T, K>, place: Bookmark)
   }
 }
 
-spec fn Listing.is_seen_as(self, keys: View<T, K>, layout: Layout) -> Bool {
-  identical(keys, view_from(@source, @bookmark)) and layout == @layout()
+spec fn Listing.is_seen_as(self, keys: View<T, K, F>, layout: Layout) -> Bool {
+  identical(keys, view_from(@source, @filter, @bookmark)) and layout == @layout()
 }
 
-proof fn workspace_is_ready<T, K: Ordered + Key + Copy>(
-  listing: Listing<T, K>,
+proof fn workspace_is_ready<T, K: Ordered + Key + Copy, F: Filter<T>>(
+  listing: Listing<T, K, F>,
   workspace: [u8],
-  keys: View<T, K>,
+  keys: View<T, K, F>,
   layout: Layout,
   position: Int,
 ) {
@@ -30,10 +30,10 @@ proof fn workspace_is_ready<T, K: Ordered + Key + Copy>(
   claim 0 <= position < keys.size() and holds(keys, layout, listing.contents, workspace, position)
 }
 
-proof fn workspace_is_left_ready<T, K: Ordered + Key + Copy>(
-  listing: Listing<T, K>,
+proof fn workspace_is_left_ready<T, K: Ordered + Key + Copy, F: Filter<T>>(
+  listing: Listing<T, K, F>,
   workspace: [u8],
-  keys: View<T, K>,
+  keys: View<T, K, F>,
   layout: Layout,
   found: Size?,
 ) {
@@ -51,25 +51,27 @@ proof fn workspace_is_left_ready<T, K: Ordered + Key + Copy>(
 }
 
 // The searches' order of positions is the listing's order of indexes.
-proof fn orders_agree<T, K: Ordered + Copy>(
+proof fn orders_agree<T, K: Ordered + Copy, F: Filter<T>>(
   source: Source<T, K>,
+  filter: F,
   place: Bookmark,
   a: Size,
   b: Size,
 ) {
-  spec keys = view_from(source, place)
+  spec keys = view_from(source, filter, place)
   claim is_before(source, place, a, b) == search.comes_after(keys, keys.mirror(a), keys.mirror(b))
 }
 
-proof fn seeking<T, K: Ordered + Copy>(
+proof fn seeking<T, K: Ordered + Copy, F: Filter<T>>(
   source: Source<T, K>,
+  filter: F,
   place: Bookmark,
   key: K,
   found: Size?,
 ) {
-  spec keys = view_from(source, place)
+  spec keys = view_from(source, filter, place)
 
-  require is_next(keys, Item { position: -1, key }, found)
+  require filter.passes_everything(), is_next(keys, Item { position: -1, key }, found)
   require if found is some(position) {
     place.gap is :before(index) and index == keys.mirror(position)
   } else {
@@ -84,20 +86,22 @@ proof fn seeking<T, K: Ordered + Copy>(
   }
 }
 
-proof fn stepping<T, K: Ordered + Copy>(
+proof fn stepping<T, K: Ordered + Copy, F: Filter<T>>(
   source: Source<T, K>,
+  filter: F,
   from: Bookmark,
   found: Size?,
   next: Size?,
   to: Bookmark,
 ) {
-  spec keys = view_from(source, from)
+  spec keys = view_from(source, filter, from)
 
   require from.is_within(keys.size()), faces_alike(from, to)
   require match from.gap {
     :start => search.is_first(keys, found)
-    :after(last) => is_next(keys, item_of(keys, keys.mirror(last)), found)
-    :before(index) => found is some(position) and position == keys.mirror(index)
+    :before(index) if keys.is_row(keys.mirror(index)) =>
+      found is some(position) and position == keys.mirror(index)
+    :after(last) | :before(last) => is_next(keys, item_of(keys, keys.mirror(last)), found)
     :end => found is none
   }
 
@@ -107,20 +111,24 @@ proof fn stepping<T, K: Ordered + Copy>(
     next is none and to.gap == :end
   }
 
-  claim is_step(source, from, next, to)
-  claim next is none or 0 <= count_ahead(source, to) < count_ahead(source, from)
+  claim is_step(source, filter, from, next, to)
+  claim next is none or 0 <= count_ahead(source, filter, to) < count_ahead(source, filter, from)
 
   if next is some(index) {
     ranks_are_in_order(keys, keys.mirror(index), keys.mirror(index))
 
     prove every other in 0..keys.size() {
-      is_ahead(source, from, other) == (other == index or is_before(source, from, index, other))
+      if is_row(source.table, filter, other) {
+        is_ahead(source, from, other) == (other == index or is_before(source, from, index, other))
+      }
     } by {
-      orders_agree(source, from, other, index)
+      orders_agree(source, filter, from, other, index)
     }
   } else {
-    prove every other in 0..keys.size() { not is_ahead(source, from, other) } by {
-      if from.gap is :after(last) {
+    prove every other in 0..keys.size() {
+      not (is_row(source.table, filter, other) and is_ahead(source, from, other))
+    } by {
+      if from.gap is :after(last) | :before(last) {
         prove not search.is_pending(keys, item_of(keys, keys.mirror(last)), keys.mirror(other))
       }
     }

@@ -1,0 +1,27 @@
+// Which of a table's items are a listing's rows.
+
+pub module
+
+// A test of an item. It's a record of the caller's and not a stored function, which would put the
+// values that it depends on in the heap. So it can borrow them, as it would some typed letters.
+pub trait Filter<T> {
+  // This is called each time that an item is reread and might come next.
+  passes(self, item: T) -> Bool uses nothing
+
+  // If so, a seek needs no pass of its own. It's always safe to leave this false.
+  passes_everything(self) -> Bool uses nothing {
+    claim if result {
+      every item: T { @passes(item) }
+    }
+
+    false
+  }
+}
+
+// The filter of a listing that has none.
+pub data Everything {}
+
+pub Everything is Filter {
+  inline fn passes(self, _item: T) -> Bool { true }
+  inline fn passes_everything(self) -> Bool { true }
+}

@@ -1,0 +1,131 @@
+// Filters, row numbers and jumps, as a caller sees them.
+
+import sortedread { Bookmark, Direction, Everything, Filter, OutsideTable, Reader, read_from }
+
+data Fault { key: Int, severity: Int }
+
+fn key_of(fault: Fault) -> Int { fault.key }
+
+data AtLeast { severity: Int }
+
+AtLeast is Filter<Fault> {
+  fn passes(self, fault: Fault) -> Bool { fault.severity >= @severity }
+}
+
+const faults: List<Fault> = [
+  (30, 3),
+  (10, 1),
+  (20, 2),
+  (10, 3),
+  (30, 1),
+  (20, 1),
+  (10, 2),
+  (40, 1),
+].map(((key, severity)) => Fault { key, severity })
+
+const serious = AtLeast { severity: 2 }
+
+fn saved(number: u64) -> Bookmark { Bookmark.from_u64(number) else panic("it isn't a bookmark") }
+
+fn rest<T, n, F: Filter<T>>(take reader: Reader<T, Int, n, F>) -> List<Int> {
+  var remaining = take reader, indexes = List<Int>()
+  while remaining.next_index() is some(index) { indexes.push(index) }
+  indexes
+}
+
+fn reader_at<n, F: Filter<Fault>>(
+  table: [Fault],
+  workspace: [u8; n],
+  place: Bookmark,
+  take filter: F,
+) -> Reader<Fault, Int, n, F> {
+  var reader = Reader(table, key_of, workspace, filter: filter)
+  reader.resume(place)
+  reader
+}
+
+// Expects these rows after a place, with 0, 1 and 16 bytes of workspace, kept and borrowed.
+fn expect_rows<F: Filter<Fault> + Copy>(table: [Fault], filter: F, place: Bookmark, rows: [Int]) {
+  expect rest(reader_at(table, [u8(0xff); 0], place, filter)) == rows
+  expect rest(reader_at(table, [u8(0xff); 1], place, filter)) == rows
+  expect rest(reader_at(table, [u8(0xff); 16], place, filter)) == rows
+  for bytes in [0, 1, 16] {
+    var scratch = List.filled(bytes, u8(0xff)), seen = List<Int>()
+    _ = read_from(table, key_of, edit scratch, place, filter: filter, (index, _) => {
+      seen.push(index)
+      true
+    })
+
+    expect seen == rows
+  }
+}
+
+test "the rows are the items that pass, in their usual order" {
+  expect_rows(faults, serious, Bookmark.start(), [3, 6, 2, 0])
+  expect_rows(faults, serious, Bookmark.start(:backward), [0, 2, 3, 6])
+  expect_rows(faults, serious, Bookmark.end().turned(), [0, 2, 6, 3])
+  expect rest(Reader(faults, key_of, [u8(0); 1], :backward, serious)) == [0, 2, 3, 6]
+}
+
+test "a bookmark can be resumed under a filter that its item doesn't pass" {
+  var reader = Reader(faults, key_of, [u8(0); 1])
+  for index in [1, 3, 6, 2, 5] { expect reader.next_index() == index }
+  expect reader.bookmark().to_u64() == 84
+  expect_rows(faults, serious, saved(84), [0])
+  expect_rows(faults, serious, saved(84).turned(), [2, 6, 3])
+}
+
+fn expect_seek<n>(workspace: [u8; n], key: Int, number: u64, rows: [Int]) {
+  var reader = Reader(faults, key_of, workspace, filter: serious)
+  reader.seek(key)
+  expect reader.bookmark().to_u64() == number and rest(reader) == rows
+}
+
+test "starting at a key gives the same bookmark with a filter" {
+  (key, number, rows) = each((10, u64(24), [3, 6, 2, 0].list()), (35, u64(120), List<Int>()))
+  expect_seek([u8(0); 0], key, number, rows)
+  expect_seek([u8(0); 1], key, number, rows)
+  expect_seek([u8(0); 16], key, number, rows)
+  expect_rows(faults, serious, saved(number), rows)
+  expect_rows(faults, Everything {}, saved(24), [1, 3, 6, 2, 5, 0, 4, 7])
+}
+
+test "a listing may have no rows" {
+  start = Bookmark.start(each(Direction.all))
+  expect_rows(faults, AtLeast { severity: 4 }, start, [])
+  expect_rows([], Everything {}, start, [])
+}
+
+test "a bookmark that's outside the table is refused with a filter too" {
+  var scratch = [u8(0); 16], reader = Reader(faults, key_of, scratch, filter: serious)
+  expect reader.resume(saved(132)) fails OutsideTable {}
+  expect rest(reader) == [3, 6, 2, 0]
+
+  bytes = each(0, 1, 16)
+  expect read_from(
+    faults,
+    key_of,
+    edit scratch[..bytes],
+    saved(132),
+    (_, _) => true,
+    serious,
+  ) fails OutsideTable {}
+}
+
+data Containing { letters: Str }
+
+Containing is Filter<Text> {
+  fn passes(self, name: Text) -> Bool { name.contains(@letters) }
+}
+
+fn whole(name: Text) -> Str { name }
+
+test "a filter can borrow the letters that have been typed" {
+  names: List<Text> = ["washer", "bolt", "nut", "rivet", "bracket"]
+  var typed = ""
+  for (letter, expected) in [("e", "bracket rivet washer"), ("t", "bracket rivet")] {
+    typed.add(letter)
+    reader = Reader(names, whole, [u8(0); 1], filter: Containing { letters: typed })
+    expect reader.map(name => copy name).join(" ") == expected
+  }
+}
