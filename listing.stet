@@ -3,7 +3,10 @@
 import ./bookmark { Bookmark, Direction }
 import ./filter { Everything, Filter }
 import ./layout { Buckets, Layout, divides }
-import ./order { faces_alike, is_ahead, is_at_key, is_before, is_row, is_step }
+import ./order {
+  faces_alike, is_ahead, is_at_key, is_before, is_row, is_step, rows_behind, rows_in,
+}
+import ./rows
 import ./search { Item, Keys, is_next, is_real, item_at, item_of }
 import ./shortlist { Shortlist }
 import ./standings { rank, ranks_are_in_order }
@@ -130,6 +133,29 @@ internal fn place_at_key<T, K: Ordered + Copy>(
   moved.gap = keys.gap_before(found)
   proof seeking(source, filter, moved, key, found)
   moved
+}
+
+internal fn count_rows<T, F: Filter<T>>(table: [T], filter: F) -> Size {
+  claim result == rows_in(table, filter)
+
+  table.count(item => filter.passes(item))
+}
+
+internal fn count_behind<T, K: Ordered + Copy, F: Filter<T>>(
+  source: Source<T, K>,
+  filter: F,
+  place: Bookmark,
+) -> Size {
+  proved require place.is_within(source.table.size)
+  claim result == rows_behind(source, filter, place)
+
+  keys = view_from(source, filter, place)
+  match place.gap {
+    :start => 0
+    :after(index) => rows.count_passed(keys, item_at(keys, keys.mirror(index)))
+    :before(index) => rows.count_passed(keys, rows.just_before(keys, keys.mirror(index)))
+    :end => count_rows(source.table, filter)
+  }
 }
 
 // Returns the next row's index. Nothing else may change the workspace between calls.

@@ -41,6 +41,20 @@ pub spec fn is_row<T, F: Filter<T>>(table: [T], filter: F, index: Int) -> Bool {
   0 <= index < table.size and filter.passes(table[index])
 }
 
+pub spec fn rows_in<T, F: Filter<T>>(table: [T], filter: F) -> Int {
+  range_list(0, table.size).count(index => is_row(table, filter, index))
+}
+
+// A place's row number.
+pub spec fn rows_behind<T, K: Ordered + Copy, F: Filter<T>>(
+  source: Source<T, K>,
+  filter: F,
+  place: Bookmark,
+) -> Int {
+  range_list(0, source.table.size)
+    .count(index => is_row(source.table, filter, index) and not is_ahead(source, place, index))
+}
+
 // Whether a step from one bookmark to another has yielded the first row that was ahead and passed
 // no other, or has found that there are none.
 pub spec fn is_step<T, K: Ordered + Copy, F: Filter<T>>(

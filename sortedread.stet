@@ -11,7 +11,7 @@ import ./bookmark
 import ./filter
 import ./layout
 import ./listing { Listing }
-import ./order { faces_alike, is_at_key, is_step, last_index }
+import ./order { faces_alike, is_at_key, is_step, last_index, rows_behind, rows_in }
 import ./view { Source }
 
 pub type Bookmark = bookmark.Bookmark
@@ -106,6 +106,20 @@ pub fn Reader.resume(edit self, place: Bookmark) fails OutsideTable {
   @listing.resume(place)
 }
 
+// How many rows there are. It takes a pass over the table.
+pub fn Reader.row_count(self) -> Size {
+  claim result == rows_in(@source().table, @row_filter())
+
+  listing.count_rows(@listing.source.table, @listing.filter)
+}
+
+// How many rows are behind the reader, the way that it faces. It takes a pass over the table.
+pub fn Reader.row_number(self) -> Size {
+  claim result == rows_behind(@source(), @row_filter(), @bookmark())
+
+  listing.count_behind(@listing.source, @listing.filter, @listing.bookmark)
+}
+
 // How the table has been divided, and what that costs.
 pub fn Reader.layout(self) -> Layout {
   claim result == Layout.choose(@source().table.size, n)
@@ -191,4 +205,29 @@ inline fn offer<T, E>(index: Size, table: [T], visit: fn(Size, T) -> Bool fails 
 // Where the offers so far have led from a bookmark.
 spec fn reached(start: Bookmark) -> Bookmark {
   if last offer(index) returned _ and index >= 0 { start.moved_past(index) } else { start }
+}
+
+// The calls below are a reader's, for a caller who has only a bookmark. They need no workspace.
+
+// How many rows there are.
+pub fn row_count<T>(table: [T], filter: any Filter<T> = Everything {}) -> Size {
+  claim result == rows_in(table, filter)
+
+  listing.count_rows(table, filter)
+}
+
+// How many rows are behind a bookmark, the way that it faces.
+pub fn row_number<T, K: Ordered + Key + Copy>(
+  table: [T],
+  take key_of: fn(T) -> K,
+  place: Bookmark,
+  filter: any Filter<T> = Everything {},
+) -> Size fails OutsideTable {
+  claim fails == not place.is_within(table.size)
+  claim if succeeds {
+    result == rows_behind(Source { table, key_of: old key_of }, filter, place)
+  }
+
+  if not place.is_within(table.size) { fail OutsideTable {} }
+  listing.count_behind(Source { table, key_of }, filter, place)
 }

@@ -1,6 +1,8 @@
 // Filters, row numbers and jumps, as a caller sees them.
 
-import sortedread { Bookmark, Direction, Everything, Filter, OutsideTable, Reader, read_from }
+import sortedread {
+  Bookmark, Direction, Everything, Filter, OutsideTable, Reader, read_from, row_count, row_number,
+}
 
 data Fault { key: Int, severity: Int }
 
@@ -44,11 +46,36 @@ fn reader_at<n, F: Filter<Fault>>(
   reader
 }
 
-// Expects these rows after a place, with 0, 1 and 16 bytes of workspace, kept and borrowed.
-fn expect_rows<F: Filter<Fault> + Copy>(table: [Fault], filter: F, place: Bookmark, rows: [Int]) {
-  expect rest(reader_at(table, [u8(0xff); 0], place, filter)) == rows
-  expect rest(reader_at(table, [u8(0xff); 1], place, filter)) == rows
-  expect rest(reader_at(table, [u8(0xff); 16], place, filter)) == rows
+// Reads these rows, and asks for the row number before and after each.
+fn expect_numbered<n, F: Filter<Fault>>(
+  take reader: Reader<Fault, Int, n, F>,
+  first: Int,
+  rows: [Int],
+) {
+  expect reader.row_number() == first and reader.row_count() == first + rows.size
+  for done, index in rows {
+    expect reader.next_index() == index and reader.row_number() == first + done + 1
+  }
+
+  expect reader.next_index() is none and reader.row_number() == reader.row_count()
+}
+
+// Expects a place to have this row number, and these rows after it. That's with 0, 1 and 16 bytes
+// of workspace, kept and borrowed.
+fn expect_rows<F: Filter<Fault> + Copy>(
+  table: [Fault],
+  filter: F,
+  place: Bookmark,
+  number: Int,
+  rows: [Int],
+) {
+  expect_numbered(reader_at(table, [u8(0xff); 0], place, filter), number, rows)
+  expect_numbered(reader_at(table, [u8(0xff); 1], place, filter), number, rows)
+  expect_numbered(reader_at(table, [u8(0xff); 16], place, filter), number, rows)
+
+  expect row_count(table, filter) == number + rows.size
+  expect row_number(table, key_of, place, filter) == number
+  expect row_number(table, key_of, place.turned(), filter) == rows.size
   for bytes in [0, 1, 16] {
     var scratch = List.filled(bytes, u8(0xff)), seen = List<Int>()
     _ = read_from(table, key_of, edit scratch, place, filter: filter, (index, _) => {
@@ -61,18 +88,19 @@ fn expect_rows<F: Filter<Fault> + Copy>(table: [Fault], filter: F, place: Bookma
 }
 
 test "the rows are the items that pass, in their usual order" {
-  expect_rows(faults, serious, Bookmark.start(), [3, 6, 2, 0])
-  expect_rows(faults, serious, Bookmark.start(:backward), [0, 2, 3, 6])
-  expect_rows(faults, serious, Bookmark.end().turned(), [0, 2, 6, 3])
+  expect_rows(faults, serious, Bookmark.start(), 0, [3, 6, 2, 0])
+  expect_rows(faults, serious, Bookmark.start(:backward), 0, [0, 2, 3, 6])
+  expect_rows(faults, serious, Bookmark.end().turned(), 0, [0, 2, 6, 3])
   expect rest(Reader(faults, key_of, [u8(0); 1], :backward, serious)) == [0, 2, 3, 6]
 }
 
 test "a bookmark can be resumed under a filter that its item doesn't pass" {
   var reader = Reader(faults, key_of, [u8(0); 1])
   for index in [1, 3, 6, 2, 5] { expect reader.next_index() == index }
-  expect reader.bookmark().to_u64() == 84
-  expect_rows(faults, serious, saved(84), [0])
-  expect_rows(faults, serious, saved(84).turned(), [2, 6, 3])
+  expect reader.bookmark().to_u64() == 84 and reader.row_number() == 5
+  expect row_number(faults, key_of, saved(84)) == 5 and row_count(faults) == 8
+  expect_rows(faults, serious, saved(84), 3, [0])
+  expect_rows(faults, serious, saved(84).turned(), 1, [2, 6, 3])
 }
 
 fn expect_seek<n>(workspace: [u8; n], key: Int, number: u64, rows: [Int]) {
@@ -86,20 +114,23 @@ test "starting at a key gives the same bookmark with a filter" {
   expect_seek([u8(0); 0], key, number, rows)
   expect_seek([u8(0); 1], key, number, rows)
   expect_seek([u8(0); 16], key, number, rows)
-  expect_rows(faults, serious, saved(number), rows)
-  expect_rows(faults, Everything {}, saved(24), [1, 3, 6, 2, 5, 0, 4, 7])
+  expect_rows(faults, serious, saved(number), 4 - rows.size, rows)
+  expect_rows(faults, Everything {}, saved(24), 0, [1, 3, 6, 2, 5, 0, 4, 7])
 }
 
 test "a listing may have no rows" {
-  start = Bookmark.start(each(Direction.all))
-  expect_rows(faults, AtLeast { severity: 4 }, start, [])
-  expect_rows([], Everything {}, start, [])
+  direction = each(Direction.all)
+  place = each(Bookmark.start(direction), Bookmark.end(direction))
+  expect_rows(faults, AtLeast { severity: 4 }, place, 0, [])
+  expect_rows([], Everything {}, place, 0, [])
 }
 
 test "a bookmark that's outside the table is refused with a filter too" {
   var scratch = [u8(0); 16], reader = Reader(faults, key_of, scratch, filter: serious)
   expect reader.resume(saved(132)) fails OutsideTable {}
   expect rest(reader) == [3, 6, 2, 0]
+
+  expect row_number(faults, key_of, saved(132), serious) fails OutsideTable {}
 
   bytes = each(0, 1, 16)
   expect read_from(
