@@ -4,7 +4,7 @@ import ./bookmark { Bookmark, Direction }
 import ./filter { Everything, Filter }
 import ./layout { Buckets, Layout, divides }
 import ./order {
-  faces_alike, is_ahead, is_at_key, is_before, is_row, is_step, rows_behind, rows_in,
+  faces_alike, is_ahead, is_at_key, is_at_row, is_before, is_row, is_step, rows_behind, rows_in,
 }
 import ./rows
 import ./search { Item, Keys, is_next, is_real, item_at, item_of }
@@ -132,6 +132,31 @@ internal fn place_at_key<T, K: Ordered + Copy>(
   var moved = place
   moved.gap = keys.gap_before(found)
   proof seeking(source, filter, moved, key, found)
+  moved
+}
+
+internal fn Listing.jump(edit self, row: Size) {
+  claim @is_fresh() and @has_same_table(old self)
+  claim is_at_row(@source, @filter, @bookmark, row) and faces_alike(@bookmark, old @bookmark)
+
+  @contents = :nothing
+  @bookmark = place_at_row(@source, @filter, @bookmark, row)
+}
+
+// Returns the place that a jump moves to.
+internal fn place_at_row<T, K: Ordered + Copy, F: Filter<T>>(
+  source: Source<T, K>,
+  filter: F,
+  place: Bookmark,
+  row: Size,
+) -> Bookmark {
+  claim is_at_row(source, filter, result, row)
+    and faces_alike(result, place)
+    and result.is_within(source.table.size)
+
+  keys = view_from(source, filter, place)
+  var moved = place
+  moved.gap = keys.gap_before(rows.find(keys, row))
   moved
 }
 

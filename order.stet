@@ -55,6 +55,23 @@ pub spec fn rows_behind<T, K: Ordered + Copy, F: Filter<T>>(
     .count(index => is_row(source.table, filter, index) and not is_ahead(source, place, index))
 }
 
+// Whether a bookmark is just before the row that has this number, or is at the end because there
+// are too few rows.
+pub spec fn is_at_row<T, K: Ordered + Copy, F: Filter<T>>(
+  source: Source<T, K>,
+  filter: F,
+  place: Bookmark,
+  row: Int,
+) -> Bool {
+  count = rows_in(source.table, filter)
+  rows_behind(source, filter, place) == min(row, count)
+    and if row < count {
+      place.gap is :before(index) and is_row(source.table, filter, index)
+    } else {
+      place.gap == :end
+    }
+}
+
 // Whether a step from one bookmark to another has yielded the first row that was ahead and passed
 // no other, or has found that there are none.
 pub spec fn is_step<T, K: Ordered + Copy, F: Filter<T>>(

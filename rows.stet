@@ -25,6 +25,69 @@ internal inline fn just_before<S: Keys>(keys: S, position: Int) -> Item<S.Key> {
   Item { position: position - 1, key: keys.key(position) }
 }
 
+// Returns the position of the row that has this number, or none if there are too few rows.
+//
+// This is quickselect, with two bounds in place of moving the items. Each pass finds one row's
+// number, which makes that row a bound, and draws the next row to try from between the bounds.
+internal fn find<S: Keys>(keys: S, number: Size) -> Size? {
+  var draw = Draw {}
+  for position in 0..keys.size() {
+    if keys.is_row(position) { draw.enter(position) }
+  }
+
+  var low: Item<S.Key>? = none, high: Item<S.Key>? = none
+  while draw.winner is some(position) {
+    pivot = item_at(keys, position)
+    split = split_at(keys, low, pivot, high)
+    if split.number == number { return position }
+    if split.number < number {
+      (low, draw) = (pivot, split.later)
+    } else {
+      (high, draw) = (pivot, split.earlier)
+    }
+  }
+
+  none
+}
+
+// A row's number, and a draw of the rows between it and each bound.
+data Split { number: Size = 0, earlier: Draw = Draw {}, later: Draw = Draw {} }
+
+// It's only known afterward which side is wanted, so one pass draws from both.
+fn split_at<S: Keys>(keys: S, low: Item<S.Key>?, pivot: Item<S.Key>, high: Item<S.Key>?) -> Split {
+  var split = Split {}
+  for position in 0..keys.size() {
+    if position == pivot.position or not keys.is_row(position) { continue }
+    item = item_at(keys, position)
+    is_earlier = follows(keys, pivot, item)
+    split.number += Int(is_earlier)
+
+    // Each half is hard to predict, but it's rare for both to hold, so they share a branch.
+    is_above = if low is some(bound) { follows(keys, item, bound) } else { true }
+    is_below = if high is some(bound) { follows(keys, bound, item) } else { true }
+    if not (is_above & is_below) { continue }
+    if is_earlier { split.earlier.enter(position) } else { split.later.enter(position) }
+  }
+
+  split
+}
+
+// Picks one of the positions that are entered, as if at random: the one with the lowest lot.
+data Draw { winner: Size? = none, lot: u64 = 0 }
+
+inline fn Draw.enter(edit self, position: Size) {
+  lot = lot_of(position)
+  if @winner is none or lot < @lot { self = Draw { winner: position, lot } }
+}
+
+// This is SplitMix64. A plain multiple wouldn't do, as a table's keys can follow one too.
+inline fn lot_of(position: Size) -> u64 {
+  var bits = (u64(position) + 1) *% 0x9e37_79b9_7f4a_7c15
+  bits = (bits ^ (bits >> 30)) *% 0xbf58_476d_1ce4_e5b9
+  bits = (bits ^ (bits >> 27)) *% 0x94d0_49bb_1331_11eb
+  bits ^ (bits >> 31)
+}
+
 // How many of the first few positions have a row that isn't pending.
 internal spec fn passed_below<S: Keys>(keys: S, last: Item<S.Key>, end: Int) -> Int {
   decreases end

@@ -1,3 +1,4 @@
+import random
 import ./metered { Meter, Numbers, Reads, Rows, Shape, table_of }
 
 with Meter = Reads {}
@@ -12,5 +13,70 @@ test "the rows that are behind any item are counted in one pass" {
     behind += Int(keys.has_row(position))
     expect count_passed(keys, item_at(keys, position)) == behind
     expect Meter.take_total() <= values.size + 1
+  }
+}
+
+test "every row is found by its number, within the limit for any table" {
+  values = table_of(each(Shape.all), each(0, 1, 2, 60))
+  keys = Numbers { values, rows: each(Rows.all) }
+  rows = keys.sorted_rows()
+  for number in 0..rows.size + 2 {
+    expect find(keys, number) == rows.get(number)
+    expect Meter.take_total() <= values.size * (rows.size + 1)
+  }
+}
+
+test "the worst table is one whose keys rise with the lots" {
+  values = List.filled_by(100, position => Int(lot_of(position) >> 1))
+  keys = Numbers { values }
+  expect find(keys, 99) == keys.sorted_rows().last()
+  expect Meter.take_total() == 100 * 100
+}
+
+// Returns the row that takes the most passes, and how many. A row is tried on the way to another
+// just if it has the lowest lot of all the rows from one to the other.
+fn hardest_row(rows: [Int]) -> (Int, Int) {
+  lots = rows.map(position => lot_of(position))
+  from_below = lows_so_far(lots)
+  from_above = lows_so_far(lots.reversed()).reversed()
+  passes = List.filled_by(rows.size, row => from_below[row] + from_above[row] - 1)
+  row = passes.find_max_by(count => count) else panic("there are some rows")
+  (row, passes[row])
+}
+
+// For each lot, how many of those up to it are the lowest from there to it.
+fn lows_so_far(lots: [u64]) -> List<Int> {
+  var lows = List<u64>()
+  lots.map(lot => {
+    while lows.last() is some(low) and low > lot { _ = lows.pop() }
+    lows.push(lot)
+    lows.size
+  })
+}
+
+fn expect_quick_jumps(keys: Numbers) {
+  rows = keys.sorted_rows()
+  (row, passes) = hardest_row(rows)
+  expect find(keys, row) == rows[row]
+
+  // This also shows that the model of the passes is right.
+  total = Meter.take_total()
+  expect total == 10_000 + passes * 9999 and total <= 500_000
+}
+
+test "no row of 10,000 takes more than 500,000 reads" {
+  values = table_of(each(Shape.all), 10_000)
+  expect_quick_jumps(Numbers { values, rows: each(:every_item, :half, :few) })
+}
+
+test "nor does any row of 10,000 that are shuffled, or are multiples of a number" {
+  step = each(7919, 6181, 3819)
+  var values = List.filled_by(10_000, i => step * i % 10_000)
+  expect_quick_jumps(Numbers { values })
+
+  var rng = random.new(values[1])
+  for _ in 0..4 {
+    rng.shuffle(edit values)
+    expect_quick_jumps(Numbers { values })
   }
 }

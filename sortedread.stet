@@ -11,7 +11,7 @@ import ./bookmark
 import ./filter
 import ./layout
 import ./listing { Listing }
-import ./order { faces_alike, is_at_key, is_step, last_index, rows_behind, rows_in }
+import ./order { faces_alike, is_at_key, is_at_row, is_step, last_index, rows_behind, rows_in }
 import ./view { Source }
 
 pub type Bookmark = bookmark.Bookmark
@@ -90,6 +90,16 @@ pub fn Reader.seek(edit self, key: K) {
   claim @has_same_rows(old self)
 
   @listing.seek(edit @workspace, key)
+}
+
+// Moves to just before a row, or to the end if there are too few. Rows are numbered from 0, the way
+// that the reader faces. It takes about 2 ln(n) passes over the table, whatever the workspace.
+pub fn Reader.jump(edit self, row: Size) {
+  claim is_at_row(@source(), @row_filter(), @bookmark(), row)
+    and faces_alike(@bookmark(), (old self).bookmark())
+  claim @has_same_rows(old self)
+
+  @listing.jump(row)
 }
 
 // The place just before the next item, and the direction.
@@ -230,4 +240,23 @@ pub fn row_number<T, K: Ordered + Key + Copy>(
 
   if not place.is_within(table.size) { fail OutsideTable {} }
   listing.count_behind(Source { table, key_of }, filter, place)
+}
+
+// Returns the place just before a row, or the end if there are too few. It faces the way that the
+// bookmark does, and rows are numbered that way.
+pub fn jump_from<T, K: Ordered + Key + Copy>(
+  table: [T],
+  take key_of: fn(T) -> K,
+  place: Bookmark,
+  row: Size,
+  filter: any Filter<T> = Everything {},
+) -> Bookmark fails OutsideTable {
+  claim fails == not place.is_within(table.size)
+  claim if succeeds {
+    is_at_row(Source { table, key_of: old key_of }, filter, result, row)
+      and faces_alike(result, place)
+  }
+
+  if not place.is_within(table.size) { fail OutsideTable {} }
+  listing.place_at_row(Source { table, key_of }, filter, place, row)
 }

@@ -1,7 +1,8 @@
 // Filters, row numbers and jumps, as a caller sees them.
 
 import sortedread {
-  Bookmark, Direction, Everything, Filter, OutsideTable, Reader, read_from, row_count, row_number,
+  Bookmark, Direction, Everything, Filter, OutsideTable, Reader, jump_from, read_from, row_count,
+  row_number,
 }
 
 data Fault { key: Int, severity: Int }
@@ -94,6 +95,44 @@ test "the rows are the items that pass, in their usual order" {
   expect rest(Reader(faults, key_of, [u8(0); 1], :backward, serious)) == [0, 2, 3, 6]
 }
 
+fn after_jump<n, F: Filter<Fault>>(take reader: Reader<Fault, Int, n, F>, row: Size) -> Bookmark {
+  reader.jump(row)
+  reader.bookmark()
+}
+
+// Returns where a jump leads, which has to be the same with any workspace, kept or borrowed.
+fn jumped<F: Filter<Fault> + Copy>(
+  table: [Fault],
+  filter: F,
+  place: Bookmark,
+  row: Size,
+) -> Bookmark {
+  landed = jump_from(table, key_of, place, row, filter)
+  expect after_jump(reader_at(table, [u8(0xff); 0], place, filter), row) == landed
+  expect after_jump(reader_at(table, [u8(0xff); 1], place, filter), row) == landed
+  expect after_jump(reader_at(table, [u8(0xff); 16], place, filter), row) == landed
+  landed
+}
+
+test "a jump moves to just before a row, from anywhere" {
+  all = Everything {}
+  expect jumped(faults, all, Bookmark.start(), 4) == saved(88)
+  expect_rows(faults, all, saved(88), 4, [5, 0, 4, 7])
+  expect_rows(faults, all, jumped(faults, all, Bookmark.end(), 1), 1, [3, 6, 2, 5, 0, 4, 7])
+  expect_rows(faults, all, jumped(faults, all, Bookmark.start(:backward), 5), 5, [1, 3, 6])
+  expect jump_from(faults, key_of, Bookmark.start(), 4) == saved(88)
+}
+
+test "a jump counts only rows, and keeps the way that ties are listed" {
+  expect_rows(faults, serious, jumped(faults, serious, Bookmark.start(:backward), 2), 2, [3, 6])
+  expect_rows(faults, serious, jumped(faults, serious, Bookmark.end().turned(), 2), 2, [6, 3])
+}
+
+test "a jump to the count or beyond goes to the end" {
+  expect jumped(faults, serious, Bookmark.start(), each(4, 1000, 1 << 56)) == saved(12)
+  expect_rows(faults, serious, saved(12), 4, [])
+}
+
 test "a bookmark can be resumed under a filter that its item doesn't pass" {
   var reader = Reader(faults, key_of, [u8(0); 1])
   for index in [1, 3, 6, 2, 5] { expect reader.next_index() == index }
@@ -123,6 +162,8 @@ test "a listing may have no rows" {
   place = each(Bookmark.start(direction), Bookmark.end(direction))
   expect_rows(faults, AtLeast { severity: 4 }, place, 0, [])
   expect_rows([], Everything {}, place, 0, [])
+  expect jumped(faults, AtLeast { severity: 4 }, place, 0) == Bookmark.end(direction)
+  expect jumped([], Everything {}, place, 0) == Bookmark.end(direction)
 }
 
 test "a bookmark that's outside the table is refused with a filter too" {
@@ -131,6 +172,7 @@ test "a bookmark that's outside the table is refused with a filter too" {
   expect rest(reader) == [3, 6, 2, 0]
 
   expect row_number(faults, key_of, saved(132), serious) fails OutsideTable {}
+  expect jump_from(faults, key_of, saved(132), 0, serious) fails OutsideTable {}
 
   bytes = each(0, 1, 16)
   expect read_from(
