@@ -260,3 +260,20 @@ pub fn jump_from<T, K: Ordered + Key + Copy>(
   if not place.is_within(table.size) { fail OutsideTable {} }
   listing.place_at_row(Source { table, key_of }, filter, place, row)
 }
+
+// Returns the place just before the first item that has this key, or where it would be, facing the
+// way that the bookmark does. It takes no filter, since a place doesn't depend on one.
+pub fn seek_from<T, K: Ordered + Key + Copy>(
+  table: [T],
+  take key_of: fn(T) -> K,
+  place: Bookmark,
+  key: K,
+) -> Bookmark fails OutsideTable {
+  claim fails == not place.is_within(table.size)
+  claim if succeeds {
+    is_at_key(Source { table, key_of: old key_of }, result, key) and faces_alike(result, place)
+  }
+
+  if not place.is_within(table.size) { fail OutsideTable {} }
+  listing.place_at_key(Source { table, key_of }, place, key)
+}

@@ -2,7 +2,7 @@
 
 import sortedread {
   Bookmark, Direction, Everything, Filter, OutsideTable, Reader, jump_from, read_from, row_count,
-  row_number,
+  row_number, seek_from,
 }
 
 data Fault { key: Int, severity: Int }
@@ -153,6 +153,7 @@ test "starting at a key gives the same bookmark with a filter" {
   expect_seek([u8(0); 0], key, number, rows)
   expect_seek([u8(0); 1], key, number, rows)
   expect_seek([u8(0); 16], key, number, rows)
+  expect seek_from(faults, key_of, Bookmark.start(), key) == saved(number)
   expect_rows(faults, serious, saved(number), 4 - rows.size, rows)
   expect_rows(faults, Everything {}, saved(24), 0, [1, 3, 6, 2, 5, 0, 4, 7])
 }
@@ -173,6 +174,7 @@ test "a bookmark that's outside the table is refused with a filter too" {
 
   expect row_number(faults, key_of, saved(132), serious) fails OutsideTable {}
   expect jump_from(faults, key_of, saved(132), 0, serious) fails OutsideTable {}
+  expect seek_from(faults, key_of, saved(132), 10) fails OutsideTable {}
 
   bytes = each(0, 1, 16)
   expect read_from(
