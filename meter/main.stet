@@ -1,10 +1,15 @@
 // Makes the public calls, and after each step prints how many calls of the key function README.md
-// allows it. test/reads.sh runs this, and does the counting.
+// allows it. The same goes for calls of a filter's test. test/reads.sh runs this, and does the
+// counting.
 
 import random
-import sortedread { Bookmark, Direction, Layout, Reader, read_from }
+import sortedread {
+  Bookmark, Direction, Filter, Layout, Reader, jump_from, read_from, row_count, row_number,
+  seek_from,
+}
 
 fn traced(row: Int) -> Int { row }
+fn tested(item: Int) -> Int { item }
 
 fn allow(reads: Int, step: Str) { Log.line("allow {reads} {step}") }
 
@@ -106,7 +111,7 @@ fn list_all(table: [Int], bytes: Size, start: Bookmark, name: Str) {
 }
 
 // Each of the opening's items keeps to its own limit, or to the one on all the reads so far.
-fn read_opening<n>(edit reader: Reader<Int, Int, n>, name: Str) {
+fn read_opening<n, F: Filter<Int>>(edit reader: Reader<Int, Int, n, F>, name: Str) {
   for _ in 0..opening {
     _ = reader.next()
     allow(reader.layout().max_reads_per_item(), "{name}, {n} bytes: an item of the opening")
@@ -169,7 +174,96 @@ fn read_log_ties() {
   allow(ties_limit + 2 * 10, "a page of a log's ties")
 }
 
+data Multiples { of: Int }
+
+Multiples is Filter<Int> {
+  fn passes(self, item: Int) -> Bool { tested(item) % @of == 0 }
+}
+
+// The low bits are only for the filter, so that it can leave out some of a run of ties.
+fn traced_above_tag(row: Int) -> Int { traced(row >> 8) }
+
+fn tagged(keys: [Int]) -> List<Int> {
+  var rng = random.new(1)
+  keys.map(key => key * 256 + rng.below(256))
+}
+
+// Asking for the count or the row number mustn't cost the next row its tournament.
+fn read_rows<n>(edit reader: Reader<Int, Int, n, Multiples>, items: Size, name: Str) {
+  read_opening(edit reader, name)
+  _ = reader.row_count()
+  allow(items, "{name}: the count")
+  _ = reader.row_number()
+  allow(items + 1, "{name}: the row number")
+  for _ in 0..20 {
+    _ = reader.next()
+    allow(item_limit(items, n), "{name}, {n} bytes: a row")
+  }
+}
+
+// A filter adds nothing to the limits.
+fn filter_every_way<n>(
+  table: [Int],
+  workspace: [u8; n],
+  start: Bookmark,
+  filter: Multiples,
+  name: Str,
+) {
+  var reader = Reader(table, traced_above_tag, workspace, filter: filter)
+  allow_until_built(reader.layout())
+  reader.resume(start)
+  read_rows(edit reader, table.size, name)
+
+  allow_until_built(reader.layout())
+  reader.seek(table[table.size / 2] >> 8)
+  allow(0, "{name}: a seek")
+  read_rows(edit reader, table.size, "{name}, from a key")
+
+  reader.jump(2)
+  allow(table.size * table.size, "{name}: a jump")
+  allow_until_built(reader.layout())
+  read_rows(edit reader, table.size, "{name}, from a jump")
+}
+
+fn jump_in(table: [Int]) {
+  var reader = Reader(table, traced, [u8(0); 0])
+  reader.jump(4321)
+  if reader.next_index() != 959 { panic("the jump went to the wrong row") }
+  allow(500_000, "a jump to row 4,321")
+}
+
+fn list_twenty_of(table: [Int]) {
+  filter = Multiples { of: 500 }
+  expected = List.filled_by(20, row => (10_000 - 500 * row) % 10_000)
+  var reader = Reader(table, traced, [u8(0xff); 16], filter: filter), seen = List<Int>()
+  if reader.row_count() != 20 { panic("the count is wrong") }
+  allow(table.size, "a reader's count")
+  while reader.next_index() is some(index) { seen.push(index) }
+  allow(100_000, "a reader's 20 rows")
+
+  var workspace = [u8(0xff); 16]
+  _ = read_from(table, traced, edit workspace, Bookmark.start(), filter: filter, (index, _) => {
+    seen.push(index)
+    true
+  })
+
+  allow(100_000, "read_from's 20 rows")
+  if seen != expected + expected { panic("the 20 rows are wrong") }
+
+  _ = row_count(table, filter)
+  allow(table.size, "the count")
+  place = jump_from(table, traced, Bookmark.start(), 12, filter)
+  allow(500_000, "a jump from a bookmark")
+  _ = row_number(table, traced, place, filter)
+  allow(table.size + 1, "a bookmark's row number")
+  _ = seek_from(table, traced, place, 5000)
+  allow(table.size, "a seek from a bookmark")
+}
+
 fn main() {
+  multiplied = List.filled_by(10_000, i => 7919 * i % 10_000)
+  jump_in(multiplied)
+  list_twenty_of(multiplied)
   read_log_page()
   read_log_ties()
   for direction in Direction.all {
@@ -191,6 +285,11 @@ fn main() {
           open_every_way(table[..size], [u8(0xff); 0], start, name)
           open_every_way(table[..size], [u8(0xff); 16], start, name)
           open_every_way(table[..size], [u8(0xff); 100], start, name)
+        }
+
+        for filter in [Multiples { of: 2 }, Multiples { of: 16 }] {
+          filter_every_way(tagged(table), [u8(0xff); 3], start, filter, "{name}, 1 in {filter.of}")
+          filter_every_way(tagged(table), [u8(0xff); 16], start, filter, "{name}, 1 in {filter.of}")
         }
       }
     }

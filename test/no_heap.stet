@@ -1,7 +1,10 @@
 // Whether a call allocates depends on the caller's key function, so it can only be claimed in a
-// whole program. This one makes every kind of call, with a text key and a number key.
+// whole program. This one makes every kind of call, with a text key and a number key, and with a
+// filter that borrows some letters.
 
-import sortedread { Bookmark, Reader, read_from }
+import sortedread {
+  Bookmark, Filter, Reader, jump_from, read_from, row_count, row_number, seek_from,
+}
 
 data Row { serial: u32, name: Text }
 
@@ -29,8 +32,37 @@ fn count_newer(table: [Row], name: Str, edit spare: [u8]) -> Int? {
   count
 }
 
+data Search { letters: Str, min_serial: u32 }
+
+Search is Filter<Row> {
+  fn passes(self, row: Row) -> Bool { row.serial >= @min_serial and row.name.contains(@letters) }
+}
+
+// Returns the serial number of a search's middle row, if a reader and a bookmark agree on it.
+fn middle_serial(table: [Row], letters: Str, min_serial: u32, edit spare: [u8]) -> u32? {
+  claim never allocates
+
+  filter = Search { letters, min_serial }
+  var reader = Reader(table, name_of, [u8(0); 16], filter: filter)
+  reader.seek(letters)
+  reader.jump(reader.row_count() / 2)
+  number = reader.row_number()
+  middle = try reader.next()
+
+  var place = seek_from(table, name_of, Bookmark.start(), letters), serial: u32? = none
+  place = jump_from(table, name_of, place, row_count(table, filter) / 2, filter)
+  if row_number(table, name_of, place, filter) != number { return none }
+  _ = read_from(table, name_of, edit spare, place, filter: filter, (_, row) => {
+    serial = row.serial
+    false
+  })
+
+  if serial == middle.serial { serial } else { none }
+}
+
 fn main() -> u8 {
   table = List.filled_by(100, i => Row { serial: u32(i), name: "unit {i}" })
   var spare = [u8(0); 4]
-  if count_newer(table, "unit 42", edit spare) == 57 { 0 } else { 1 }
+  if count_newer(table, "unit 42", edit spare) != 57 { return 1 }
+  if middle_serial(table, "7", 50, edit spare) == 75 { 0 } else { 1 }
 }
