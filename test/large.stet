@@ -1,12 +1,34 @@
 // Compares listings of tables that are too large for a unit test with a stable sort.
 
 import random
-import sortedread { Bookmark, Direction, read_from }
+import sortedread { Bookmark, Direction, Filter, jump_from, read_from, row_count, row_number }
 
 // No listing here takes more than a few seconds. One that had lost its speed could take hours.
 const time_limit = 90s
 
 fn itself(row: u32) -> u32 { row }
+
+data Odd {}
+
+Odd is Filter<u32> {
+  fn passes(self, row: u32) -> Bool { row % 2 == 1 }
+}
+
+// Whether a jump two thirds of the way down a filtered listing finds the right page.
+fn is_page_found(table: [u32], start: Bookmark, sorted: [Int], bytes: Size) -> Bool {
+  rows = sorted.filter(index => table[index] % 2 == 1)
+  row = rows.size * 2 / 3
+  place = jump_from(table, itself, start, row, Odd {})
+  var workspace = List.filled(bytes, u8(0xff)), page = List<Int>()
+  after = read_from(table, itself, edit workspace, place, filter: Odd {}, (index, _) => {
+    page.push(index)
+    page.size < 100
+  })
+
+  page == rows[row..row + 100]
+    and row_number(table, itself, after, Odd {}) == row + 100
+    and row_count(table, Odd {}) == rows.size
+}
 
 // Reads the listing in pages, each with the next of the workspace sizes.
 fn read_in_pages(table: [u32], start: Bookmark, workspaces: [Size]) -> List<Int> {
@@ -32,6 +54,8 @@ fn is_listed_correctly(size: Size, keys: Size, workspaces: [Size], direction: Di
   expected.sort_by_int(i => if direction == :forward { Int(table[i]) } else { -Int(table[i]) })
   read_in_pages(table, Bookmark.start(direction), workspaces) == expected
     and read_in_pages(table, Bookmark.end(direction).turned(), workspaces) == expected.reversed()
+    and is_page_found(table, Bookmark.start(direction), expected, workspaces[0])
+    and is_page_found(table, Bookmark.end(direction).turned(), expected.reversed(), workspaces[0])
 }
 
 fn main() -> u8 {
