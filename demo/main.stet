@@ -1,7 +1,7 @@
 // A device's menu of fault codes. The table is stored in order of code, and is shown by name, three
 // rows at a time. Only a 16-bit bookmark is kept from one page to the next.
 
-import sortedread { Bookmark, Reader, read_from }
+import sortedread { Bookmark, Filter, Reader, jump_from, read_from, row_count, row_number }
 
 data Fault { code: u8, name: Text, severity: u8 }
 
@@ -21,6 +21,15 @@ const page_size = 3
 fn name_of(fault: Fault) -> Str { fault.name }
 fn severity_of(fault: Fault) -> u8 { fault.severity }
 
+// What the user has chosen to see. The letters are borrowed, so this needs no heap.
+data Search { letters: Str = "", min_severity: u8 = 0 }
+
+Search is Filter<Fault> {
+  fn passes(self, fault: Fault) -> Bool {
+    fault.severity >= @min_severity and fault.name.contains(@letters)
+  }
+}
+
 fn print_row(fault: Fault) { Console.print("  E{fault.code} {fault.name}") }
 
 // Borrows whatever memory is spare just now, and returns the bookmark for the next page.
@@ -34,6 +43,20 @@ fn print_page(saved: u16, edit spare: [u8]) -> u16 {
   })
 
   u16(after.to_u64())
+}
+
+// Shows the page that a scroll bar has been dragged to, so many percent of the way down.
+fn print_scrolled(search: Search, percent: Size, edit spare: [u8]) {
+  count = row_count(faults, search)
+  top = jump_from(faults, name_of, Bookmark.start(), count * percent / 100, search)
+  var rows = 0
+  after = read_from(faults, name_of, edit spare, top, filter: search, (_, fault) => {
+    print_row(fault)
+    rows += 1
+    rows < page_size
+  })
+
+  Console.print("  Down to row {row_number(faults, name_of, after, search)} of {count}")
 }
 
 fn main() {
@@ -57,4 +80,13 @@ fn main() {
   for fault in Reader(faults, severity_of, workspace: [u8(0); 2], direction: :backward) {
     print_row(fault)
   }
+
+  Console.print("Severity 2 and up, a third of the way down")
+  print_scrolled(Search { min_severity: 2 }, 34, edit spare)
+
+  Console.print("The last name that has \"low\" in it")
+  var found = Reader(faults, name_of, workspace: [u8(0); 2], filter: Search { letters: "low" })
+  found.jump(max(found.row_count() - 1, 0))
+  if found.next() is some(fault) { print_row(fault) }
+  Console.print("  Row {found.row_number()} of {found.row_count()}")
 }

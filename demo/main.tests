@@ -28,5 +28,13 @@ test "the demo's pages" {
       E17 Arm jammed
       E11 Door open
       E15 Salt low
+    Severity 2 and up, a third of the way down
+      E13 Heater cut out
+      E16 Leak
+      E10 Pump stalled
+      Down to row 5 of 6
+    The last name that has "low" in it
+      E12 Water low
+      Row 2 of 2
     """
 }
