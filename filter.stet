@@ -5,7 +5,7 @@ pub module
 // A test of an item. It's a record of the caller's and not a stored function, which would put the
 // values that it depends on in the heap. So it can borrow them, as it would some typed letters.
 pub trait Filter<T> {
-  // This is called each time that an item is reread and might come next.
+  // No answer is kept, so this may be called each time that an item is reread.
   passes(self, item: T) -> Bool uses nothing
 
   // If so, a seek needs no pass of its own. It's always safe to leave this false.

@@ -244,9 +244,9 @@ inline fn choose<K>(is_upset: Bool, take rival: Item<K>, take best: Entrant<K>) 
   }
 }
 
-// Whether an item is pending.
+// Whether an item is pending. With `and`, short scans would get a branch, even with no filter.
 pub inline fn is_due<S: Keys>(keys: S, item: Item<S.Key>, last: Item<S.Key>) -> Bool {
-  follows(keys, item, last) and keys.is_row(item.position)
+  follows(keys, item, last) & keys.is_row(item.position)
 }
 
 pub inline fn follows<S: Keys>(keys: S, item: Item<S.Key>, last: Item<S.Key>) -> Bool {
