@@ -11,7 +11,7 @@ import ./search { Item, Keys, is_next, is_real, item_at, item_of }
 import ./shortlist { Shortlist }
 import ./standings { rank, ranks_are_in_order }
 import ./tournament { Winner }
-import ./view { Source, View, view_from }
+import ./view { Source, View }
 
 part proofs/listing
 
@@ -90,7 +90,7 @@ internal fn Listing.seek(edit self, edit workspace: [u8], key: K) {
     return
   }
 
-  keys = view_from(@source, @filter, @bookmark)
+  keys = View(@source, @filter, @bookmark)
 
   // This comes before every item that ties with it.
   bound = Item { position: -1, key }
@@ -127,7 +127,7 @@ internal fn place_at_key<T, K: Ordered + Copy>(
     and result.is_within(source.table.size)
 
   filter = Everything {}
-  keys = view_from(source, filter, place)
+  keys = View(source, filter, place)
   found = search.first_after(keys, Item { position: -1, key })
   var moved = place
   moved.gap = keys.gap_before(found)
@@ -154,9 +154,11 @@ internal fn place_at_row<T, K: Ordered + Copy, F: Filter<T>>(
     and faces_alike(result, place)
     and result.is_within(source.table.size)
 
-  keys = view_from(source, filter, place)
+  keys = View(source, filter, place)
+  found = rows.find(keys, row)
   var moved = place
-  moved.gap = keys.gap_before(rows.find(keys, row))
+  moved.gap = keys.gap_before(found)
+  proof jumping(source, filter, moved, row, found)
   moved
 }
 
@@ -174,13 +176,16 @@ internal fn count_behind<T, K: Ordered + Copy, F: Filter<T>>(
   proved require place.is_within(source.table.size)
   claim result == rows_behind(source, filter, place)
 
-  keys = view_from(source, filter, place)
-  match place.gap {
-    :start => 0
-    :after(index) => rows.count_passed(keys, item_at(keys, keys.mirror(index)))
-    :before(index) => rows.count_passed(keys, rows.just_before(keys, keys.mirror(index)))
-    :end => count_rows(source.table, filter)
+  keys = View(source, filter, place)
+  last = match place.gap {
+    :start => return 0
+    :after(index) => item_at(keys, keys.mirror(index))
+    :before(index) => rows.just_before(keys, keys.mirror(index))
+    :end => return count_rows(source.table, filter)
   }
+
+  proof numbering(source, filter, place, last)
+  rows.count_passed(keys, last)
 }
 
 // Returns the next row's index. Nothing else may change the workspace between calls.
@@ -193,7 +198,7 @@ internal fn Listing.next(edit self, edit workspace: [u8]) -> Size? {
   claim result is none or 0 <= @items_left() < (old self).items_left()
 
   spec (from, layout) = (@bookmark, @layout())
-  keys = view_from(@source, @filter, @bookmark)
+  keys = View(@source, @filter, @bookmark)
   found = match @bookmark.gap {
     :start => search.first(keys)
     :before(index) if keys.is_row(keys.mirror(index)) => keys.mirror(index)

@@ -2,8 +2,11 @@
 // depend on the caller's key function, so they're made here for a number, a text and a tuple.
 
 import ./layout
-import ./order { is_ahead, is_before }
-import ./sortedread { Bookmark, Direction, Layout, Reader, read_from }
+import ./order { faces_alike, is_ahead, is_before, is_row, is_step, rows_behind, rows_in }
+import ./sortedread {
+  Bookmark, Direction, Everything, Filter, Layout, Reader, jump_from, read_from, row_count,
+  row_number, seek_from,
+}
 import ./view { Source }
 
 pub data Row { serial: u32, name: Text }
@@ -12,14 +15,23 @@ fn serial_of(row: Row) -> u32 { row.serial }
 fn name_of(row: Row) -> Str { row.name }
 fn name_and_serial(row: Row) -> (Str, u32) { (row.name, row.serial) }
 
-// Whether these are all the items that are ahead of a bookmark, each once and in order.
-spec fn is_listing<K: Ordered + Copy>(
+// A filter whose values are chosen as the program runs.
+pub data Search { min_serial: u32, letters: Str }
+
+pub Search is Filter<Row> {
+  fn passes(self, row: Row) -> Bool { row.serial >= @min_serial and row.name.contains(@letters) }
+}
+
+// Whether these are all the rows that are ahead of a bookmark, each once and in order.
+spec fn is_listing<K: Ordered + Copy, F: Filter<Row>>(
   source: Source<Row, K>,
+  filter: F,
   place: Bookmark,
   indexes: [Size],
 ) -> Bool {
-  (every index in 0..source.table.size { indexes.has(index) == is_ahead(source, place, index) })
-    and is_in_order(source, place, indexes)
+  (every index in 0..source.table.size {
+    indexes.has(index) == (is_row(source.table, filter, index) and is_ahead(source, place, index))
+  }) and is_in_order(source, place, indexes)
 }
 
 spec fn is_in_order<K: Ordered + Copy>(
@@ -33,10 +45,13 @@ spec fn is_in_order<K: Ordered + Copy>(
   }
 }
 
-fn read_to_end<K: Ordered + Key + Copy, n>(edit reader: Reader<Row, K, n>) -> List<Size> {
+fn read_to_end<K: Ordered + Key + Copy, n, F: Filter<Row>>(
+  edit reader: Reader<Row, K, n, F>,
+) -> List<Size> {
   spec source = (old reader).source()
   spec place = (old reader).bookmark()
-  claim is_listing(source, place, result)
+  spec filter = (old reader).row_filter()
+  claim is_listing(source, filter, place, result)
   claim terminates
 
   var indexes = List<Size>()
@@ -51,8 +66,12 @@ fn read_to_end<K: Ordered + Key + Copy, n>(edit reader: Reader<Row, K, n>) -> Li
 
     invariant is_in_order(source, place, indexes)
     invariant every other in 0..source.table.size {
-      is_ahead(source, place, other)
-        == (indexes.has(other) or is_ahead(source, reader.bookmark(), other))
+      if is_row(source.table, filter, other) {
+        is_ahead(source, place, other)
+          == (indexes.has(other) or is_ahead(source, reader.bookmark(), other))
+      } else {
+        not indexes.has(other)
+      }
     }
 
     decreases left
@@ -75,6 +94,146 @@ pub fn list_by_serial(table: [Row], junk: [u8; 16], direction: Direction) -> Lis
 
   var reader = Reader(table, serial_of, junk, direction)
   read_to_end(edit reader)
+}
+
+// With a filter, it gives every item that passes once, in that order, and no other.
+pub fn list_matches(
+  table: [Row],
+  junk: [u8; 16],
+  direction: Direction,
+  search: Search,
+) -> List<Size> {
+  claim every index in 0..table.size { result.has(index) == search.passes(table[index]) }
+  claim every j in 0..result.size {
+    result[j] < table.size and every i in 0..j {
+      (a, b) = (table[result[i]].serial, table[result[j]].serial)
+      if a == b { result[i] < result[j] } else if direction == :forward { a < b } else { a > b }
+    }
+  }
+
+  var reader = Reader(table, serial_of, junk, direction, search)
+  read_to_end(edit reader)
+}
+
+// A jump leads to the item that another reader gets after reading that many rows from the start,
+// with another workspace. They're then at the same bookmark, so that holds for every later row too.
+pub fn jumps_alike(
+  edit jumper: Reader<Row, u32, 2, Search>,
+  edit stepper: Reader<Row, u32, 16, Search>,
+  row: Size,
+) -> Bool {
+  proved require identical(jumper.source(), stepper.source())
+    and identical(jumper.row_filter(), stepper.row_filter())
+  proved require stepper.bookmark().gap == :start
+    and faces_alike(jumper.bookmark(), stepper.bookmark())
+  claim result
+
+  spec source = stepper.source()
+  spec filter = stepper.row_filter()
+  spec start = stepper.bookmark()
+  for done in 0..row {
+    invariant faces_alike(start, stepper.bookmark())
+      and rows_behind(source, filter, stepper.bookmark())
+        == min(done, rows_in(source.table, filter))
+
+    spec from = stepper.bookmark()
+    yielded = stepper.next_index()
+    proof a_step_passes_one_row(source, filter, from, yielded, stepper.bookmark())
+  }
+
+  jumper.jump(row)
+  if jumper.row_number() != min(row, jumper.row_count()) { return false }
+
+  spec (a, b) = (jumper.bookmark(), stepper.bookmark())
+  (jumped_to, stepped_to) = (jumper.next_index(), stepper.next_index())
+  proof a_number_settles_the_rows(source, filter, a, b)
+  jumped_to == stepped_to and jumper.bookmark() == stepper.bookmark()
+}
+
+// Reading a row adds one to the row number, and there are no more just when that's the count.
+pub proof fn a_step_passes_one_row(
+  source: Source<Row, u32>,
+  filter: Search,
+  from: Bookmark,
+  yielded: Size?,
+  to: Bookmark,
+) {
+  require is_step(source, filter, from, yielded, to)
+  claim rows_behind(source, filter, to)
+    == rows_behind(source, filter, from) + Int(yielded is not none)
+  claim rows_behind(source, filter, to) <= rows_in(source.table, filter)
+  claim if yielded is none {
+    rows_behind(source, filter, to) == rows_in(source.table, filter)
+  }
+
+  unfold is_step(source, filter, from, yielded, to)
+  if yielded is some(index) {
+    count_differs_at(
+      range_list(0, source.table.size),
+      index,
+      at => is_row(source.table, filter, at) and not is_ahead(source, from, at),
+      at => is_row(source.table, filter, at) and not is_ahead(source, to, at),
+    )
+  }
+}
+
+// Two places that face alike and have one row number have the same rows ahead of them.
+proof fn a_number_settles_the_rows(
+  source: Source<Row, u32>,
+  filter: Search,
+  a: Bookmark,
+  b: Bookmark,
+) {
+  require faces_alike(a, b), a.is_within(source.table.size), b.is_within(source.table.size)
+  require rows_behind(source, filter, a) == rows_behind(source, filter, b)
+  claim every index in 0..source.table.size {
+    if is_row(source.table, filter, index) {
+      is_ahead(source, a, index) == is_ahead(source, b, index)
+    }
+  } by {
+    if is_row(source.table, filter, index) {
+      if is_ahead(source, a, index) and not is_ahead(source, b, index) {
+        more_are_behind(source, filter, a, b, index, source.table.size)
+      }
+
+      if is_ahead(source, b, index) and not is_ahead(source, a, index) {
+        more_are_behind(source, filter, b, a, index, source.table.size)
+      }
+    }
+  }
+}
+
+proof fn more_are_behind(
+  source: Source<Row, u32>,
+  filter: Search,
+  earlier: Bookmark,
+  later: Bookmark,
+  between: Int,
+  end: Int,
+) {
+  require faces_alike(earlier, later),
+    earlier.is_within(source.table.size),
+    later.is_within(source.table.size)
+  require is_row(source.table, filter, between),
+    is_ahead(source, earlier, between),
+    not is_ahead(source, later, between)
+  decreases end
+  claim range_list(0, end)
+        .count(at => is_row(source.table, filter, at) and not is_ahead(source, earlier, at))
+      + Int(between < end)
+    <= range_list(0, end)
+      .count(at => is_row(source.table, filter, at) and not is_ahead(source, later, at))
+
+  if end > 0 {
+    more_are_behind(source, filter, earlier, later, between, end - 1)
+  }
+}
+
+// A turned place's row number is the count less the place's own.
+pub proof fn turning_renumbers(source: Source<Row, u32>, filter: Search, place: Bookmark) {
+  require place.is_within(source.table.size)
+  claim rows_behind(source, filter, place.turned()) + rows_behind(source, filter, place)
+    == rows_in(source.table, filter)
 }
 
 // A reader that resumes from a saved bookmark gets what the first one does next, with another
@@ -113,27 +272,33 @@ pub type Call =
   | seek(Row)
   | resume(u64)
   | turn
+  | count
+  | jump(Size)
+  | without_reader(u64, Size, Row)
   | read_from(u64, Size)
   | fail_visit(u64)
 
-// No series of calls panics or hangs, whatever the table, the bookmarks and the borrowed workspace.
-pub fn make_calls(table: [Row], calls: [Call], junk: u8, edit spare: [u8]) {
+// No series of calls panics or hangs, whatever the table, the bookmarks and the borrowed workspace,
+// with a filter or without.
+pub fn make_calls(table: [Row], calls: [Call], junk: u8, edit spare: [u8], search: Search) {
   claim never panics
   claim terminates
 
   make_calls_by(table, serial_of, [junk; 0], calls, edit spare)
   make_calls_by(table, name_of, [junk; 16], calls, edit spare)
   make_calls_by(table, name_and_serial, [junk; 3], calls, edit spare)
+  make_calls_by(table, serial_of, [junk; 16], calls, edit spare, search)
 }
 
-fn make_calls_by<K: Ordered + Key + Copy, n>(
+fn make_calls_by<K: Ordered + Key + Copy, n, F: Filter<Row> + Copy>(
   table: [Row],
   take key_of: fn(Row) -> K,
   workspace: [u8; n],
   calls: [Call],
   edit spare: [u8],
+  filter: F = Everything {},
 ) {
-  var reader = Reader(table, key_of, workspace)
+  var reader = Reader(table, key_of, workspace, filter: filter)
   _ = reader.layout().max_reads_per_item()
   _ = reader.layout().max_reads_until_built()
   for call in calls {
@@ -143,9 +308,24 @@ fn make_calls_by<K: Ordered + Key + Copy, n>(
       :seek(row) => reader.seek(key_of(row))
       :resume(saved) => reader.resume(Bookmark.from_u64(saved) else continue) catch _ {}
       :turn => reader.resume(reader.bookmark().turned()) catch _ {}
+      :count => _ = (reader.row_count(), reader.row_number(), row_count(table, filter))
+      :jump(row) => reader.jump(row)
+      :without_reader(saved, number, row) => {
+        place = Bookmark.from_u64(saved) else continue
+        _ = row_number(table, key_of, place, filter) catch _ { 0 }
+        _ = jump_from(table, key_of, place, number, filter) catch _ { place }
+        _ = seek_from(table, key_of, place, key_of(row)) catch _ { place }
+      }
       :read_from(saved, wanted) => {
         place = Bookmark.from_u64(saved) else continue
-        _ = read_from(table, key_of, edit spare, place, (index, _) => index != wanted) catch _ {
+        _ = read_from(
+          table,
+          key_of,
+          edit spare,
+          place,
+          (index, _) => index != wanted,
+          filter,
+        ) catch _ {
           continue
         }
       }

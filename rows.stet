@@ -1,14 +1,17 @@
 // Relates rows to their numbers. It's all done by passes over the table, and needs no workspace.
 
-import ./search { Item, Keys, follows, is_pending, item_at }
+import ./search { Item, Keys, comes_after, follows, has_row, is_pending, is_real, item_at }
+import ./standings { rank, ranks_are_in_order }
+
+part proofs/rows
 
 // Counts the rows that don't follow `last`.
 internal fn count_passed<S: Keys>(keys: S, last: Item<S.Key>) -> Size {
-  claim result == passed_below(keys, last, keys.size())
+  claim result == rows_passed(keys, last, keys.size())
 
   var count: Size = 0
   for position in 0..keys.size() {
-    invariant count == passed_below(keys, last, position)
+    invariant count == rows_passed(keys, last, position)
 
     if keys.is_row(position) {
       count += Int(not follows(keys, item_at(keys, position), last))
@@ -30,13 +33,25 @@ internal inline fn just_before<S: Keys>(keys: S, position: Int) -> Item<S.Key> {
 // This is quickselect, with two bounds in place of moving the items. Each pass finds one row's
 // number, which makes that row a bound, and draws the next row to try from between the bounds.
 internal fn find<S: Keys>(keys: S, number: Size) -> Size? {
+  claim is_numbered(keys, number, result)
+
   var draw = Draw {}
   for position in 0..keys.size() {
+    invariant draw.is_among(keys, none, none, position)
+
     if keys.is_row(position) { draw.enter(position) }
   }
 
   var low: Item<S.Key>? = none, high: Item<S.Key>? = none
   while draw.winner is some(position) {
+    invariant is_bound(keys, low) and is_bound(keys, high)
+    invariant draw.is_among(keys, low?.position, high?.position, keys.size())
+    invariant if low is some(bound) { rows_before(keys, bound.position, keys.size()) < number }
+    invariant if high is some(bound) { number < rows_before(keys, bound.position, keys.size()) }
+    decreases distance(keys, low?.position, high?.position)
+
+    proof closing_in(keys, low?.position, position, high?.position)
+    proof number_is_below_count(keys, position, keys.size())
     pivot = item_at(keys, position)
     split = split_at(keys, low, pivot, high)
     if split.number == number { return position }
@@ -47,6 +62,7 @@ internal fn find<S: Keys>(keys: S, number: Size) -> Size? {
     }
   }
 
+  proof bounds_meet(keys, low?.position, high?.position, keys.size())
   none
 }
 
@@ -55,8 +71,18 @@ data Split { number: Size = 0, earlier: Draw = Draw {}, later: Draw = Draw {} }
 
 // It's only known afterward which side is wanted, so one pass draws from both.
 fn split_at<S: Keys>(keys: S, low: Item<S.Key>?, pivot: Item<S.Key>, high: Item<S.Key>?) -> Split {
+  proved require is_bound(keys, low) and is_bound(keys, high) and is_real(keys, pivot)
+  proved require is_inside(keys, low?.position, pivot.position, high?.position)
+  claim result.number == rows_before(keys, pivot.position, keys.size())
+  claim result.earlier.is_among(keys, low?.position, pivot.position, keys.size())
+  claim result.later.is_among(keys, pivot.position, high?.position, keys.size())
+
   var split = Split {}
   for position in 0..keys.size() {
+    invariant split.number == rows_before(keys, pivot.position, position)
+    invariant split.earlier.is_among(keys, low?.position, pivot.position, position)
+    invariant split.later.is_among(keys, pivot.position, high?.position, position)
+
     if position == pivot.position or not keys.is_row(position) { continue }
     item = item_at(keys, position)
     is_earlier = follows(keys, pivot, item)
@@ -88,12 +114,22 @@ inline fn lot_of(position: Size) -> u64 {
   bits ^ (bits >> 31)
 }
 
-// How many of the first few positions have a row that isn't pending.
-internal spec fn passed_below<S: Keys>(keys: S, last: Item<S.Key>, end: Int) -> Int {
-  decreases end
-  claim 0 <= result <= max(end, 0)
+// These three count among the positions below `end`.
+internal spec fn rows_below<S: Keys>(keys: S, end: Int) -> Int {
+  range_list(0, end).count(at => has_row(keys, at))
+}
 
-  if end <= 0 { return 0 }
-  is_passed = end <= keys.size() and keys.is_row(end - 1) and not is_pending(keys, last, end - 1)
-  passed_below(keys, last, end - 1) + Int(is_passed)
+internal spec fn rows_before<S: Keys>(keys: S, position: Int, end: Int) -> Int {
+  range_list(0, end).count(at => has_row(keys, at) and comes_after(keys, at, position))
+}
+
+internal spec fn rows_passed<S: Keys>(keys: S, last: Item<S.Key>, end: Int) -> Int {
+  range_list(0, end).count(at => has_row(keys, at) and not is_pending(keys, last, at))
+}
+
+// Whether this is the row that has a number, or none because there isn't one.
+internal spec fn is_numbered<S: Keys>(keys: S, number: Int, found: Size?) -> Bool {
+  count = rows_below(keys, keys.size())
+  position = found else return count <= number
+  has_row(keys, position) and rows_before(keys, position, keys.size()) == number < count
 }

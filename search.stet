@@ -294,8 +294,12 @@ pub spec fn is_real<S: Keys>(keys: S, item: Item<S.Key>) -> Bool {
   0 <= item.position < keys.size() and identical(item.key, keys.key(item.position))
 }
 
+pub spec fn has_row<S: Keys>(keys: S, position: Int) -> Bool {
+  0 <= position < keys.size() and keys.is_row(position)
+}
+
 pub spec fn is_pending<S: Keys>(keys: S, last: Item<S.Key>, position: Int) -> Bool {
-  if not (0 <= position < keys.size() and keys.is_row(position)) { return false }
+  if not has_row(keys, position) { return false }
   key = keys.key(position)
   if key == last.key { return last.position < position }
   if keys.is_backward() { last.key > key } else { last.key < key }
@@ -303,12 +307,10 @@ pub spec fn is_pending<S: Keys>(keys: S, last: Item<S.Key>, position: Int) -> Bo
 
 pub spec fn is_first<S: Keys>(keys: S, found: Size?) -> Bool {
   match found {
-    some(position) => position < keys.size()
-      and keys.is_row(position)
-      and every other in 0..keys.size() {
-        not (keys.is_row(other) and comes_after(keys, other, position))
-      }
-    none => every other in 0..keys.size() { not keys.is_row(other) }
+    some(position) => has_row(keys, position) and every other in 0..keys.size() {
+      not (has_row(keys, other) and comes_after(keys, other, position))
+    }
+    none => every other in 0..keys.size() { not has_row(keys, other) }
   }
 }
 

@@ -16,11 +16,7 @@ pub data View<T, K, F> {
 }
 
 // The table as it's seen from a bookmark.
-pub inline fn view_from<T, K, F>(
-  source: Source<T, K>,
-  filter: F,
-  place: Bookmark,
-) -> View<T, K, F> {
+pub inline fn View.new(source: Source<T, K>, filter: F, place: Bookmark) -> View<T, K, F> {
   View { source, filter, direction: place.direction, is_turned: place.is_turned }
 }
 

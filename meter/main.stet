@@ -174,7 +174,7 @@ fn read_log_ties() {
   allow(ties_limit + 2 * 10, "a page of a log's ties")
 }
 
-data Multiples { of: Int }
+data Multiples { of: Int } where of >= 1
 
 Multiples is Filter<Int> {
   fn passes(self, item: Int) -> Bool { tested(item) % @of == 0 }

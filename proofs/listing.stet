@@ -1,5 +1,9 @@
 part of listing
 
+spec fn view_from<T, K, F>(source: Source<T, K>, filter: F, place: Bookmark) -> View<T, K, F> {
+  View { source, filter, direction: place.direction, is_turned: place.is_turned }
+}
+
 spec fn count_ahead<T, K: Ordered + Copy, F: Filter<T>>(
   source: Source<T, K>,
   filter: F,
@@ -116,6 +120,9 @@ proof fn stepping<T, K: Ordered + Copy, F: Filter<T>>(
 
   if next is some(index) {
     ranks_are_in_order(keys, keys.mirror(index), keys.mirror(index))
+    if from.gap is :after(last) | :before(last) {
+      ranks_are_in_order(keys, keys.mirror(last), keys.mirror(index))
+    }
 
     prove every other in 0..keys.size() {
       if is_row(source.table, filter, other) {
@@ -128,9 +135,105 @@ proof fn stepping<T, K: Ordered + Copy, F: Filter<T>>(
     prove every other in 0..keys.size() {
       not (is_row(source.table, filter, other) and is_ahead(source, from, other))
     } by {
+      prove is_row(source.table, filter, other) == keys.is_row(keys.mirror(other))
+      if from.gap is :start { prove not search.has_row(keys, keys.mirror(other)) }
       if from.gap is :after(last) | :before(last) {
         prove not search.is_pending(keys, item_of(keys, keys.mirror(last)), keys.mirror(other))
       }
     }
+  }
+}
+
+// Positions are indexes in another order, so there are as many of either that pass a test.
+proof fn counts_agree(
+  size: Int,
+  is_turned: Bool,
+  by_index: fn(Int) -> Bool,
+  by_position: fn(Int) -> Bool,
+) {
+  require 0 <= size
+  require every at in 0..size {
+    by_index(at) == by_position(if is_turned { size - 1 - at } else { at })
+  }
+
+  claim range_list(0, size).count(by_index) == range_list(0, size).count(by_position)
+
+  if is_turned {
+    counting_from_the_end(size, size, by_index, by_position)
+  } else {
+    count_same(range_list(0, size), by_index, by_position)
+  }
+}
+
+proof fn counting_from_the_end(
+  size: Int,
+  done: Int,
+  by_index: fn(Int) -> Bool,
+  by_position: fn(Int) -> Bool,
+) {
+  require 0 <= done <= size, every at in 0..size { by_index(at) == by_position(size - 1 - at) }
+  decreases done
+  claim range_list(0, done).count(by_index) + range_list(0, size - done).count(by_position)
+    == range_list(0, size).count(by_position)
+
+  if done > 0 { counting_from_the_end(size, done - 1, by_index, by_position) }
+}
+
+// The rows that don't follow a bound are those that are behind its bookmark.
+proof fn numbering<T, K: Ordered + Copy, F: Filter<T>>(
+  source: Source<T, K>,
+  filter: F,
+  place: Bookmark,
+  last: Item<K>,
+) {
+  spec keys = view_from(source, filter, place)
+
+  require place.is_within(keys.size())
+  require place.gap is :after(index) | :before(index)
+    and last.key == keys.key(keys.mirror(index))
+    and last.position == keys.mirror(index) - Int(place.gap is :before(_))
+
+  claim rows_behind(source, filter, place) == rows.rows_passed(keys, last, keys.size())
+
+  counts_agree(
+    keys.size(),
+    place.is_turned,
+    index => is_row(source.table, filter, index) and not is_ahead(source, place, index),
+    at => search.has_row(keys, at) and not search.is_pending(keys, last, at),
+  )
+}
+
+proof fn jumping<T, K: Ordered + Copy, F: Filter<T>>(
+  source: Source<T, K>,
+  filter: F,
+  place: Bookmark,
+  row: Size,
+  found: Size?,
+) {
+  spec keys = view_from(source, filter, place)
+
+  require rows.is_numbered(keys, row, found)
+  require if found is some(position) {
+    place.gap is :before(index) and index == keys.mirror(position)
+  } else {
+    place.gap == :end
+  }
+
+  claim is_at_row(source, filter, place, row)
+
+  counts_agree(
+    keys.size(),
+    place.is_turned,
+    index => is_row(source.table, filter, index),
+    at => search.has_row(keys, at),
+  )
+
+  if found is some(position) {
+    counts_agree(
+      keys.size(),
+      place.is_turned,
+      index => is_row(source.table, filter, index) and not is_ahead(source, place, index),
+      at => search.has_row(keys, at) and search.comes_after(keys, at, position),
+    )
   }
 }
