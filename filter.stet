@@ -1,7 +1,5 @@
 // Which of a table's items are a listing's rows.
 
-pub module
-
 // A test of an item. It's a record of the caller's and not a stored function, which would put the
 // values that it depends on in the heap. So it can borrow them, as it would some typed letters.
 pub trait Filter<T> {

@@ -4,8 +4,8 @@
 import ./layout
 import ./order { faces_alike, is_ahead, is_before, is_row, is_step, rows_behind, rows_in }
 import ./sortedread {
-  Bookmark, Direction, Everything, Filter, Layout, Reader, jump_from, read_from, row_count,
-  row_number, seek_from,
+  Bookmark, Direction, Everything, Filter, FilteredReader, Layout, Reader, jump_from, read_filtered,
+  read_from, row_count, row_number, seek_from,
 }
 import ./view { Source }
 
@@ -45,8 +45,52 @@ spec fn is_in_order<K: Ordered + Copy>(
   }
 }
 
-fn read_to_end<K: Ordered + Key + Copy, n, F: Filter<Row>>(
-  edit reader: Reader<Row, K, n, F>,
+fn read_to_end<K: Ordered + Key + Copy, n>(edit reader: Reader<Row, K, n>) -> List<Size> {
+  spec source = (old reader).source()
+  spec place = (old reader).bookmark()
+  claim is_listing(source, Everything {}, place, result)
+  claim terminates
+
+  var indexes = List<Size>()
+  while reader.next_index() is some(index) {
+    spec left = reader.items_left()
+
+    invariant if indexes.last() is some(last) {
+      order.last_index(reader.bookmark()) == last
+    } else {
+      reader.bookmark() == place
+    }
+
+    invariant is_in_order(source, place, indexes)
+    invariant every other in 0..source.table.size {
+      is_ahead(source, place, other)
+        == (indexes.has(other) or is_ahead(source, reader.bookmark(), other))
+    }
+
+    decreases left
+
+    indexes.push(index)
+  }
+
+  indexes
+}
+
+// Reading to the end gives every item once, in order of key, with ties in stored order.
+pub fn list_by_serial(table: [Row], junk: [u8; 16], direction: Direction) -> List<Size> {
+  claim every index in 0..table.size { result.has(index) }
+  claim every j in 0..result.size {
+    result[j] < table.size and every i in 0..j {
+      (a, b) = (table[result[i]].serial, table[result[j]].serial)
+      if a == b { result[i] < result[j] } else if direction == :forward { a < b } else { a > b }
+    }
+  }
+
+  var reader = Reader(table, serial_of, junk, direction)
+  read_to_end(edit reader)
+}
+
+fn read_rows_to_end<K: Ordered + Key + Copy, n, F: Filter<Row>>(
+  edit reader: FilteredReader<Row, K, n, F>,
 ) -> List<Size> {
   spec source = (old reader).source()
   spec place = (old reader).bookmark()
@@ -82,21 +126,7 @@ fn read_to_end<K: Ordered + Key + Copy, n, F: Filter<Row>>(
   indexes
 }
 
-// Reading to the end gives every item once, in order of key, with ties in stored order.
-pub fn list_by_serial(table: [Row], junk: [u8; 16], direction: Direction) -> List<Size> {
-  claim every index in 0..table.size { result.has(index) }
-  claim every j in 0..result.size {
-    result[j] < table.size and every i in 0..j {
-      (a, b) = (table[result[i]].serial, table[result[j]].serial)
-      if a == b { result[i] < result[j] } else if direction == :forward { a < b } else { a > b }
-    }
-  }
-
-  var reader = Reader(table, serial_of, junk, direction)
-  read_to_end(edit reader)
-}
-
-// With a filter, it gives every item that passes once, in that order, and no other.
+// With a filter, that gives every item that passes once, in the same order, and no other.
 pub fn list_matches(
   table: [Row],
   junk: [u8; 16],
@@ -111,15 +141,15 @@ pub fn list_matches(
     }
   }
 
-  var reader = Reader(table, serial_of, junk, direction, search)
-  read_to_end(edit reader)
+  var reader = FilteredReader(table, serial_of, junk, search, direction)
+  read_rows_to_end(edit reader)
 }
 
 // A jump leads to the item that another reader gets after reading that many rows from the start,
 // with another workspace. They're then at the same bookmark, so that holds for every later row too.
 pub fn jumps_alike(
-  edit jumper: Reader<Row, u32, 2, Search>,
-  edit stepper: Reader<Row, u32, 16, Search>,
+  edit jumper: FilteredReader<Row, u32, 2, Search>,
+  edit stepper: FilteredReader<Row, u32, 16, Search>,
   row: Size,
 ) -> Bool {
   proved require identical(jumper.source(), stepper.source())
@@ -278,27 +308,24 @@ pub type Call =
   | read_from(u64, Size)
   | fail_visit(u64)
 
-// No series of calls panics or hangs, whatever the table, the bookmarks and the borrowed workspace,
-// with a filter or without.
-pub fn make_calls(table: [Row], calls: [Call], junk: u8, edit spare: [u8], search: Search) {
+// No series of calls panics or hangs, whatever the table, the bookmarks and the borrowed workspace.
+pub fn make_calls(table: [Row], calls: [Call], junk: u8, edit spare: [u8]) {
   claim never panics
   claim terminates
 
   make_calls_by(table, serial_of, [junk; 0], calls, edit spare)
   make_calls_by(table, name_of, [junk; 16], calls, edit spare)
   make_calls_by(table, name_and_serial, [junk; 3], calls, edit spare)
-  make_calls_by(table, serial_of, [junk; 16], calls, edit spare, search)
 }
 
-fn make_calls_by<K: Ordered + Key + Copy, n, F: Filter<Row> + Copy>(
+fn make_calls_by<K: Ordered + Key + Copy, n>(
   table: [Row],
   take key_of: fn(Row) -> K,
   workspace: [u8; n],
   calls: [Call],
   edit spare: [u8],
-  filter: F = Everything {},
 ) {
-  var reader = Reader(table, key_of, workspace, filter: filter)
+  var reader = Reader(table, key_of, workspace)
   _ = reader.layout().max_reads_per_item()
   _ = reader.layout().max_reads_until_built()
   for call in calls {
@@ -308,24 +335,17 @@ fn make_calls_by<K: Ordered + Key + Copy, n, F: Filter<Row> + Copy>(
       :seek(row) => reader.seek(key_of(row))
       :resume(saved) => reader.resume(Bookmark.from_u64(saved) else continue) catch _ {}
       :turn => reader.resume(reader.bookmark().turned()) catch _ {}
-      :count => _ = (reader.row_count(), reader.row_number(), row_count(table, filter))
+      :count => _ = (reader.row_count(), reader.row_number())
       :jump(row) => reader.jump(row)
       :without_reader(saved, number, row) => {
         place = Bookmark.from_u64(saved) else continue
-        _ = row_number(table, key_of, place, filter) catch _ { 0 }
-        _ = jump_from(table, key_of, place, number, filter) catch _ { place }
+        _ = row_number(table, key_of, place, Everything {}) catch _ { 0 }
+        _ = jump_from(table, key_of, place, number, Everything {}) catch _ { place }
         _ = seek_from(table, key_of, place, key_of(row)) catch _ { place }
       }
       :read_from(saved, wanted) => {
         place = Bookmark.from_u64(saved) else continue
-        _ = read_from(
-          table,
-          key_of,
-          edit spare,
-          place,
-          (index, _) => index != wanted,
-          filter,
-        ) catch _ {
+        _ = read_from(table, key_of, edit spare, place, (index, _) => index != wanted) catch _ {
           continue
         }
       }
@@ -334,6 +354,58 @@ fn make_calls_by<K: Ordered + Key + Copy, n, F: Filter<Row> + Copy>(
       :fail_visit(saved) => {
         place = Bookmark.from_u64(saved) else continue
         _ = read_from(table, key_of, edit spare, reader.bookmark(), (_, _) => {
+          reader.resume(place)
+          true
+        }) catch _ {
+          continue
+        }
+      }
+    }
+  }
+}
+
+// Nor does any with a filter.
+pub fn make_filtered_calls(
+  table: [Row],
+  calls: [Call],
+  junk: u8,
+  edit spare: [u8],
+  search: Search,
+) {
+  claim never panics
+  claim terminates
+
+  var reader = FilteredReader(table, name_of, [junk; 16], search)
+  for call in calls {
+    match call {
+      :next => _ = reader.next()
+      :next_index => _ = reader.next_index()
+      :seek(row) => reader.seek(row.name)
+      :resume(saved) => reader.resume(Bookmark.from_u64(saved) else continue) catch _ {}
+      :turn => reader.resume(reader.bookmark().turned()) catch _ {}
+      :count => _ = (reader.row_count(), reader.row_number(), row_count(table, search))
+      :jump(row) => reader.jump(row)
+      :without_reader(saved, number, _) => {
+        place = Bookmark.from_u64(saved) else continue
+        _ = row_number(table, name_of, place, search) catch _ { 0 }
+        _ = jump_from(table, name_of, place, number, search) catch _ { place }
+      }
+      :read_from(saved, wanted) => {
+        place = Bookmark.from_u64(saved) else continue
+        _ = read_filtered(
+          table,
+          name_of,
+          edit spare,
+          place,
+          search,
+          (index, _) => index != wanted,
+        ) catch _ {
+          continue
+        }
+      }
+      :fail_visit(saved) => {
+        place = Bookmark.from_u64(saved) else continue
+        _ = read_filtered(table, name_of, edit spare, reader.bookmark(), search, (_, _) => {
           reader.resume(place)
           true
         }) catch _ {

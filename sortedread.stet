@@ -14,6 +14,8 @@ import ./listing { Listing }
 import ./order { faces_alike, is_at_key, is_at_row, is_step, last_index, rows_behind, rows_in }
 import ./view { Source }
 
+part filtered
+
 pub type Bookmark = bookmark.Bookmark
 pub type Direction = bookmark.Direction
 pub type Everything = filter.Everything
@@ -21,12 +23,11 @@ pub trait Filter<T> = filter.Filter<T>
 pub type Layout = layout.Layout
 pub type OutsideTable = listing.OutsideTable
 
-// Reads a table of T in order of a key K, with a workspace of n bytes. It yields the items that
-// pass a filter F, which are called its rows.
+// Reads a table of T in order of a key K, with a workspace of n bytes.
 //
 // `Key` rules out floats, since a NaN has no place in an order, and items would be lost.
-pub type Reader<T, K: Ordered + Key + Copy, n, F: Filter<T> = Everything> {
-  listing: Listing<T, K, F>,
+pub type Reader<T, K: Ordered + Key + Copy, n> {
+  listing: Listing<T, K, Everything>,
   workspace: [u8; n],
 }
   // Between calls, the workspace has what the next call expects.
@@ -40,31 +41,29 @@ pub fn Reader.new(
   take key_of: fn(T) -> K,
   workspace: [u8; n],
   direction: Direction = :forward,
-  take filter: F = Everything {},
-) -> Reader<T, K, n, F> {
+) -> Reader<T, K, n> {
   claim identical(result.source(), Source { table, key_of })
-    and identical(result.row_filter(), filter)
   claim result.bookmark() == Bookmark.start(direction)
 
-  Reader { listing: Listing(table, key_of, n, direction, filter), workspace }
+  Reader { listing: Listing(table, key_of, n, direction, Everything {}), workspace }
 }
 
-// Returns the next row's index in the table, or none once they've all been yielded.
+// Returns the next item's index in the table, or none once they've all been yielded.
 pub fn Reader.next_index(edit self) -> Size? {
-  // It's the first row that was still to come, so none is skipped or repeated.
-  claim is_step(@source(), @row_filter(), (old self).bookmark(), result, @bookmark())
-  claim @has_same_rows(old self)
+  // It's the first item that was still to come, so none is skipped or repeated.
+  claim is_step(@source(), Everything {}, (old self).bookmark(), result, @bookmark())
+  claim identical(@source(), (old self).source())
   claim result is none or 0 <= @items_left() < (old self).items_left()
 
   @listing.next(edit @workspace)
 }
 
-pub Reader<T, K, n, F> is Iterator {
-  // Returns the next row's item, which is borrowed from the table.
+pub Reader<T, K, n> is Iterator {
+  // Returns the next item, which is borrowed from the table.
   fn next(edit self) -> read T? {
     claim is_step(
       @source(),
-      @row_filter(),
+      Everything {},
       (old self).bookmark(),
       last_index(@bookmark()),
       @bookmark(),
@@ -74,7 +73,7 @@ pub Reader<T, K, n, F> is Iterator {
       none => result is none
     }
 
-    claim @has_same_rows(old self)
+    claim identical(@source(), (old self).source())
     claim result is none or 0 <= @items_left() < (old self).items_left()
 
     index = try @next_index()
@@ -83,11 +82,10 @@ pub Reader<T, K, n, F> is Iterator {
 }
 
 // Moves to the first item that has this key, or to where it would be. Going forward, what's left is
-// then every item whose key is at least this, and going backward, at most this. The bookmark is
-// the same with any filter.
+// then every item whose key is at least this, and going backward, at most this.
 pub fn Reader.seek(edit self, key: K) {
   claim is_at_key(@source(), @bookmark(), key) and faces_alike(@bookmark(), (old self).bookmark())
-  claim @has_same_rows(old self)
+  claim identical(@source(), (old self).source())
 
   @listing.seek(edit @workspace, key)
 }
@@ -95,9 +93,9 @@ pub fn Reader.seek(edit self, key: K) {
 // Moves to just before a row, or to the end if there are too few. Rows are numbered from 0, the way
 // that the reader faces. It takes about 2 ln(n) passes over the table, whatever the workspace.
 pub fn Reader.jump(edit self, row: Size) {
-  claim is_at_row(@source(), @row_filter(), @bookmark(), row)
+  claim is_at_row(@source(), Everything {}, @bookmark(), row)
     and faces_alike(@bookmark(), (old self).bookmark())
-  claim @has_same_rows(old self)
+  claim identical(@source(), (old self).source())
 
   @listing.jump(row)
 }
@@ -106,26 +104,25 @@ pub fn Reader.jump(edit self, row: Size) {
 pub fn Reader.bookmark(self) -> Bookmark { @listing.bookmark }
 
 // Moves to a bookmark, and takes its direction. It has to be from the same table and key, but its
-// reader's workspace may have had any size, and it may have had any filter. A failure leaves the
-// reader as it was.
+// reader's workspace may have had any size. A failure leaves the reader as it was.
 pub fn Reader.resume(edit self, place: Bookmark) fails OutsideTable {
   claim fails == not place.is_within(@source().table.size)
   claim if fails { identical(self, old self) } else { @bookmark() == place }
-  claim @has_same_rows(old self)
+  claim identical(@source(), (old self).source())
 
   @listing.resume(place)
 }
 
-// How many rows there are. It takes a pass over the table.
+// How many rows there are. With no filter, every item is one.
 pub fn Reader.row_count(self) -> Size {
-  claim result == rows_in(@source().table, @row_filter())
+  claim result == rows_in(@source().table, Everything {})
 
-  listing.count_rows(@listing.source.table, @listing.filter)
+  @listing.source.table.size
 }
 
 // How many rows are behind the reader, the way that it faces. It takes a pass over the table.
 pub fn Reader.row_number(self) -> Size {
-  claim result == rows_behind(@source(), @row_filter(), @bookmark())
+  claim result == rows_behind(@source(), Everything {}, @bookmark())
 
   listing.count_behind(@listing.source, @listing.filter, @listing.bookmark)
 }
@@ -139,18 +136,13 @@ pub fn Reader.layout(self) -> Layout {
 
 // The table and its key function, for claims.
 internal spec fn Reader.source(self) -> Source<T, K> { @listing.source }
-internal spec fn Reader.row_filter(self) -> F { @listing.filter }
-
-internal spec fn Reader.has_same_rows(self, other: Reader<T, K, n, F>) -> Bool {
-  identical(@source(), other.source()) and identical(@row_filter(), other.row_filter())
-}
 
 // This falls with each item, so it's the `decreases` for a loop that reads to the end.
 pub spec fn Reader.items_left(self) -> Int { @listing.items_left() }
 
-// Calls `visit` with the index and item of each row after a bookmark, until it returns false or
-// there are no more. Returns the bookmark after the last item that it was called with. If `visit`
-// fails, so does this, and no bookmark is returned.
+// Calls `visit` with each index and item after a bookmark, until it returns false or there are no
+// more. Returns the bookmark after the last item that it was called with. If `visit` fails, so does
+// this, and no bookmark is returned.
 //
 // This is for a workspace whose size is only known as the program runs, or that has other uses
 // between calls. It's only borrowed, so each call begins with a pass over the table.
@@ -160,7 +152,6 @@ pub fn read_from<T, K: Ordered + Key + Copy, E>(
   edit workspace: [u8],
   place: Bookmark,
   visit: fn(Size, T) -> Bool fails E,
-  take filter: any Filter<T> = Everything {},
 ) -> Bookmark fails OutsideTable | E {
   spec used = Layout.choose(table.size, (old workspace).size).bytes()
   spec source = Source { table, key_of: old key_of }
@@ -172,11 +163,11 @@ pub fn read_from<T, K: Ordered + Key + Copy, E>(
   claim if not place.is_within(table.size) { fails OutsideTable }
   claim fails == (not place.is_within(table.size) or offer failed _) except [visit]
 
-  // Each item that's offered is the first row ahead, and that goes on until `visit` says to stop.
+  // Each item that's offered is the first one ahead, and that goes on until `visit` says to stop.
   claim before offer(index) {
     place.is_within(table.size)
       and index < table.size
-      and is_step(source, old filter, reached(place), index, place.moved_past(index))
+      and is_step(source, Everything {}, reached(place), index, place.moved_past(index))
       and not offer returned false
   } except [visit]
 
@@ -184,27 +175,11 @@ pub fn read_from<T, K: Ordered + Key + Copy, E>(
     if last offer returned false {
       result == reached(place)
     } else {
-      is_step(source, old filter, reached(place), none, result)
+      is_step(source, Everything {}, reached(place), none, result)
     }
   } except [visit]
 
-  var pass = Listing(table, key_of, workspace.size, place.direction, filter)
-  spec opened = pass
-  pass.resume(place)
-  while pass.next(edit workspace) is some(index) {
-    spec left = pass.items_left()
-
-    invariant pass.bookmark == reached(place)
-      and faces_alike(place, pass.bookmark)
-      and not offer returned false
-    decreases left
-
-    proof bits.later_bytes_are_kept(old workspace, workspace, opened.layout().used_bytes())
-    if not offer(index, table, visit) { break }
-  }
-
-  proof bits.later_bytes_are_kept(old workspace, workspace, opened.layout().used_bytes())
-  pass.bookmark
+  read_filtered(table, key_of, edit workspace, place, Everything {}, visit)
 }
 
 // A claim can't ask about the calls of a closure, so they all go through here.
@@ -218,9 +193,10 @@ spec fn reached(start: Bookmark) -> Bookmark {
 }
 
 // The calls below are a reader's, for a caller who has only a bookmark. They need no workspace.
+// For a listing that has no filter, pass `Everything {}`.
 
 // How many rows there are.
-pub fn row_count<T>(table: [T], filter: any Filter<T> = Everything {}) -> Size {
+pub fn row_count<T>(table: [T], filter: any Filter<T>) -> Size {
   claim result == rows_in(table, filter)
 
   listing.count_rows(table, filter)
@@ -231,7 +207,7 @@ pub fn row_number<T, K: Ordered + Key + Copy>(
   table: [T],
   take key_of: fn(T) -> K,
   place: Bookmark,
-  filter: any Filter<T> = Everything {},
+  filter: any Filter<T>,
 ) -> Size fails OutsideTable {
   claim fails == not place.is_within(table.size)
   claim if succeeds {
@@ -249,7 +225,7 @@ pub fn jump_from<T, K: Ordered + Key + Copy>(
   take key_of: fn(T) -> K,
   place: Bookmark,
   row: Size,
-  filter: any Filter<T> = Everything {},
+  filter: any Filter<T>,
 ) -> Bookmark fails OutsideTable {
   claim fails == not place.is_within(table.size)
   claim if succeeds {

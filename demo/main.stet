@@ -1,7 +1,10 @@
 // A device's menu of fault codes. The table is stored in order of code, and is shown by name, three
 // rows at a time. Only a 16-bit bookmark is kept from one page to the next.
 
-import sortedread { Bookmark, Filter, Reader, jump_from, read_from, row_count, row_number }
+import sortedread {
+  Bookmark, Filter, FilteredReader, Reader, jump_from, read_filtered, read_from, row_count,
+  row_number,
+}
 
 data Fault { code: u8, name: Text, severity: u8 }
 
@@ -50,7 +53,7 @@ fn print_scrolled(search: Search, percent: Size, edit spare: [u8]) {
   count = row_count(faults, search)
   top = jump_from(faults, name_of, Bookmark.start(), count * percent / 100, search)
   var rows = 0
-  after = read_from(faults, name_of, edit spare, top, filter: search, (_, fault) => {
+  after = read_filtered(faults, name_of, edit spare, top, search, (_, fault) => {
     print_row(fault)
     rows += 1
     rows < page_size
@@ -85,7 +88,8 @@ fn main() {
   print_scrolled(Search { min_severity: 2 }, 34, edit spare)
 
   Console.print("The last name that has \"low\" in it")
-  var found = Reader(faults, name_of, workspace: [u8(0); 2], filter: Search { letters: "low" })
+  var found =
+    FilteredReader(faults, name_of, workspace: [u8(0); 2], filter: Search { letters: "low" })
   found.jump(max(found.row_count() - 1, 0))
   if found.next() is some(fault) { print_row(fault) }
   Console.print("  Row {found.row_number()} of {found.row_count()}")

@@ -4,8 +4,8 @@
 
 import random
 import sortedread {
-  Bookmark, Direction, Filter, Layout, Reader, jump_from, read_from, row_count, row_number,
-  seek_from,
+  Bookmark, Direction, Filter, FilteredReader, Layout, Reader, jump_from, read_filtered, read_from,
+  row_count, row_number, seek_from,
 }
 
 fn traced(row: Int) -> Int { row }
@@ -111,7 +111,7 @@ fn list_all(table: [Int], bytes: Size, start: Bookmark, name: Str) {
 }
 
 // Each of the opening's items keeps to its own limit, or to the one on all the reads so far.
-fn read_opening<n, F: Filter<Int>>(edit reader: Reader<Int, Int, n, F>, name: Str) {
+fn read_opening<n>(edit reader: Reader<Int, Int, n>, name: Str) {
   for _ in 0..opening {
     _ = reader.next()
     allow(reader.layout().max_reads_per_item(), "{name}, {n} bytes: an item of the opening")
@@ -189,8 +189,13 @@ fn tagged(keys: [Int]) -> List<Int> {
 }
 
 // Asking for the count or the row number mustn't cost the next row its tournament.
-fn read_rows<n>(edit reader: Reader<Int, Int, n, Multiples>, items: Size, name: Str) {
-  read_opening(edit reader, name)
+fn read_rows<n>(edit reader: FilteredReader<Int, Int, n, Multiples>, items: Size, name: Str) {
+  for _ in 0..opening {
+    _ = reader.next()
+    allow(item_limit(items, n), "{name}, {n} bytes: a row of the opening")
+  }
+
+  expect_built()
   _ = reader.row_count()
   allow(items, "{name}: the count")
   _ = reader.row_number()
@@ -209,7 +214,7 @@ fn filter_every_way<n>(
   filter: Multiples,
   name: Str,
 ) {
-  var reader = Reader(table, traced_above_tag, workspace, filter: filter)
+  var reader = FilteredReader(table, traced_above_tag, workspace, filter)
   allow_until_built(reader.layout())
   reader.resume(start)
   read_rows(edit reader, table.size, name)
@@ -235,14 +240,14 @@ fn jump_in(table: [Int]) {
 fn list_twenty_of(table: [Int]) {
   filter = Multiples { of: 500 }
   expected = List.filled_by(20, row => (10_000 - 500 * row) % 10_000)
-  var reader = Reader(table, traced, [u8(0xff); 16], filter: filter), seen = List<Int>()
+  var reader = FilteredReader(table, traced, [u8(0xff); 16], filter), seen = List<Int>()
   if reader.row_count() != 20 { panic("the count is wrong") }
   allow(table.size, "a reader's count")
   while reader.next_index() is some(index) { seen.push(index) }
   allow(100_000, "a reader's 20 rows")
 
   var workspace = [u8(0xff); 16]
-  _ = read_from(table, traced, edit workspace, Bookmark.start(), filter: filter, (index, _) => {
+  _ = read_filtered(table, traced, edit workspace, Bookmark.start(), filter, (index, _) => {
     seen.push(index)
     true
   })

@@ -1,7 +1,9 @@
 // Compares listings of tables that are too large for a unit test with a stable sort.
 
 import random
-import sortedread { Bookmark, Direction, Filter, jump_from, read_from, row_count, row_number }
+import sortedread {
+  Bookmark, Direction, Filter, jump_from, read_filtered, read_from, row_count, row_number,
+}
 
 // No listing here takes more than a few seconds. One that had lost its speed could take hours.
 const time_limit = 90s
@@ -20,7 +22,7 @@ fn is_page_found(table: [u32], start: Bookmark, sorted: [Int], bytes: Size) -> B
   row = rows.size * 2 / 3
   place = jump_from(table, itself, start, row, Odd {})
   var workspace = List.filled(bytes, u8(0xff)), page = List<Int>()
-  after = read_from(table, itself, edit workspace, place, filter: Odd {}, (index, _) => {
+  after = read_filtered(table, itself, edit workspace, place, Odd {}, (index, _) => {
     page.push(index)
     page.size < 100
   })

@@ -3,7 +3,8 @@
 // filter that borrows some letters.
 
 import sortedread {
-  Bookmark, Filter, Reader, jump_from, read_from, row_count, row_number, seek_from,
+  Bookmark, Filter, FilteredReader, Reader, jump_from, read_filtered, read_from, row_count,
+  row_number, seek_from,
 }
 
 data Row { serial: u32, name: Text }
@@ -43,7 +44,7 @@ fn middle_serial(table: [Row], letters: Str, min_serial: u32, edit spare: [u8]) 
   claim never allocates
 
   filter = Search { letters, min_serial }
-  var reader = Reader(table, name_of, [u8(0); 16], filter: filter)
+  var reader = FilteredReader(table, name_of, [u8(0); 16], filter)
   reader.seek(letters)
   reader.jump(reader.row_count() / 2)
   number = reader.row_number()
@@ -52,7 +53,7 @@ fn middle_serial(table: [Row], letters: Str, min_serial: u32, edit spare: [u8]) 
   var place = seek_from(table, name_of, Bookmark.start(), letters), serial: u32? = none
   place = jump_from(table, name_of, place, row_count(table, filter) / 2, filter)
   if row_number(table, name_of, place, filter) != number { return none }
-  _ = read_from(table, name_of, edit spare, place, filter: filter, (_, row) => {
+  _ = read_filtered(table, name_of, edit spare, place, filter, (_, row) => {
     serial = row.serial
     false
   })

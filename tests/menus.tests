@@ -1,8 +1,8 @@
 // Filters, row numbers and jumps, as a caller sees them.
 
 import sortedread {
-  Bookmark, Direction, Everything, Filter, OutsideTable, Reader, jump_from, read_from, row_count,
-  row_number, seek_from,
+  Bookmark, Direction, Everything, Filter, FilteredReader, OutsideTable, Reader, jump_from,
+  read_filtered, row_count, row_number, seek_from,
 }
 
 data Fault { key: Int, severity: Int }
@@ -30,7 +30,7 @@ const serious = AtLeast { severity: 2 }
 
 fn saved(number: u64) -> Bookmark { Bookmark.from_u64(number) else panic("it isn't a bookmark") }
 
-fn rest<T, n, F: Filter<T>>(take reader: Reader<T, Int, n, F>) -> List<Int> {
+fn rest<T, n, F: Filter<T>>(take reader: FilteredReader<T, Int, n, F>) -> List<Int> {
   var remaining = take reader, indexes = List<Int>()
   while remaining.next_index() is some(index) { indexes.push(index) }
   indexes
@@ -41,15 +41,15 @@ fn reader_at<n, F: Filter<Fault>>(
   workspace: [u8; n],
   place: Bookmark,
   take filter: F,
-) -> Reader<Fault, Int, n, F> {
-  var reader = Reader(table, key_of, workspace, filter: filter)
+) -> FilteredReader<Fault, Int, n, F> {
+  var reader = FilteredReader(table, key_of, workspace, filter)
   reader.resume(place)
   reader
 }
 
 // Reads these rows, and asks for the row number before and after each.
 fn expect_numbered<n, F: Filter<Fault>>(
-  take reader: Reader<Fault, Int, n, F>,
+  take reader: FilteredReader<Fault, Int, n, F>,
   first: Int,
   rows: [Int],
 ) {
@@ -79,7 +79,7 @@ fn expect_rows<F: Filter<Fault> + Copy>(
   expect row_number(table, key_of, place.turned(), filter) == rows.size
   for bytes in [0, 1, 16] {
     var scratch = List.filled(bytes, u8(0xff)), seen = List<Int>()
-    _ = read_from(table, key_of, edit scratch, place, filter: filter, (index, _) => {
+    _ = read_filtered(table, key_of, edit scratch, place, filter, (index, _) => {
       seen.push(index)
       true
     })
@@ -92,10 +92,13 @@ test "the rows are the items that pass, in their usual order" {
   expect_rows(faults, serious, Bookmark.start(), 0, [3, 6, 2, 0])
   expect_rows(faults, serious, Bookmark.start(:backward), 0, [0, 2, 3, 6])
   expect_rows(faults, serious, Bookmark.end().turned(), 0, [0, 2, 6, 3])
-  expect rest(Reader(faults, key_of, [u8(0); 1], :backward, serious)) == [0, 2, 3, 6]
+  expect rest(FilteredReader(faults, key_of, [u8(0); 1], serious, :backward)) == [0, 2, 3, 6]
 }
 
-fn after_jump<n, F: Filter<Fault>>(take reader: Reader<Fault, Int, n, F>, row: Size) -> Bookmark {
+fn after_jump<n, F: Filter<Fault>>(
+  take reader: FilteredReader<Fault, Int, n, F>,
+  row: Size,
+) -> Bookmark {
   reader.jump(row)
   reader.bookmark()
 }
@@ -120,7 +123,31 @@ test "a jump moves to just before a row, from anywhere" {
   expect_rows(faults, all, saved(88), 4, [5, 0, 4, 7])
   expect_rows(faults, all, jumped(faults, all, Bookmark.end(), 1), 1, [3, 6, 2, 5, 0, 4, 7])
   expect_rows(faults, all, jumped(faults, all, Bookmark.start(:backward), 5), 5, [1, 3, 6])
-  expect jump_from(faults, key_of, Bookmark.start(), 4) == saved(88)
+}
+
+fn expect_plain_jumps<n>(workspace: [u8; n]) {
+  var reader = Reader(faults, key_of, workspace)
+  reader.jump(4)
+  expect reader.bookmark() == saved(88) and reader.row_number() == 4 and reader.row_count() == 8
+  for index in [5, 0, 4, 7] { expect reader.next_index() == index }
+  expect reader.next_index() is none and reader.row_number() == 8
+  reader.jump(1)
+  expect reader.next_index() == 3
+
+  var backward = Reader(faults, key_of, workspace, :backward)
+  backward.jump(5)
+  for index in [1, 3, 6] { expect backward.next_index() == index }
+
+  var empty = Reader(faults[..0], key_of, workspace)
+  expect empty.row_count() == 0 and empty.row_number() == 0
+  empty.jump(0)
+  expect empty.next_index() is none and empty.row_number() == 0
+}
+
+test "with no filter, every item is a row" {
+  expect_plain_jumps([u8(0xff); 0])
+  expect_plain_jumps([u8(0xff); 1])
+  expect_plain_jumps([u8(0xff); 16])
 }
 
 test "a jump counts only rows, and keeps the way that ties are listed" {
@@ -137,13 +164,14 @@ test "a bookmark can be resumed under a filter that its item doesn't pass" {
   var reader = Reader(faults, key_of, [u8(0); 1])
   for index in [1, 3, 6, 2, 5] { expect reader.next_index() == index }
   expect reader.bookmark().to_u64() == 84 and reader.row_number() == 5
-  expect row_number(faults, key_of, saved(84)) == 5 and row_count(faults) == 8
+  expect row_number(faults, key_of, saved(84), Everything {}) == 5
+  expect row_count(faults, Everything {}) == 8
   expect_rows(faults, serious, saved(84), 3, [0])
   expect_rows(faults, serious, saved(84).turned(), 1, [2, 6, 3])
 }
 
 fn expect_seek<n>(workspace: [u8; n], key: Int, number: u64, rows: [Int]) {
-  var reader = Reader(faults, key_of, workspace, filter: serious)
+  var reader = FilteredReader(faults, key_of, workspace, serious)
   reader.seek(key)
   expect reader.bookmark().to_u64() == number and rest(reader) == rows
 }
@@ -168,7 +196,7 @@ test "a listing may have no rows" {
 }
 
 test "a bookmark that's outside the table is refused with a filter too" {
-  var scratch = [u8(0); 16], reader = Reader(faults, key_of, scratch, filter: serious)
+  var scratch = [u8(0); 16], reader = FilteredReader(faults, key_of, scratch, serious)
   expect reader.resume(saved(132)) fails OutsideTable {}
   expect rest(reader) == [3, 6, 2, 0]
 
@@ -177,13 +205,13 @@ test "a bookmark that's outside the table is refused with a filter too" {
   expect seek_from(faults, key_of, saved(132), 10) fails OutsideTable {}
 
   bytes = each(0, 1, 16)
-  expect read_from(
+  expect read_filtered(
     faults,
     key_of,
     edit scratch[..bytes],
     saved(132),
-    (_, _) => true,
     serious,
+    (_, _) => true,
   ) fails OutsideTable {}
 }
 
@@ -200,7 +228,7 @@ test "a filter can borrow the letters that have been typed" {
   var typed = ""
   for (letter, expected) in [("e", "bracket rivet washer"), ("t", "bracket rivet")] {
     typed.add(letter)
-    reader = Reader(names, whole, [u8(0); 1], filter: Containing { letters: typed })
+    reader = FilteredReader(names, whole, [u8(0); 1], Containing { letters: typed })
     expect reader.map(name => copy name).join(" ") == expected
   }
 }

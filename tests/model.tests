@@ -2,7 +2,8 @@
 
 import random
 import sortedread {
-  Bookmark, Direction, Filter, Reader, jump_from, read_from, row_count, row_number, seek_from,
+  Bookmark, Direction, Filter, FilteredReader, Reader, jump_from, read_filtered, row_count,
+  row_number, seek_from,
 }
 
 data Fault { key: Int, severity: u8 }
@@ -61,14 +62,14 @@ fn least_of(choice: u8) -> Int { [0, 20, 128, 200, 240, 250, 255, 256][choice % 
 
 fn expect_alike<n>(table: [Fault], workspace: [u8; n], direction: Direction, steps: [Step]) {
   var model = Model(table, direction), filter = AtLeast { severity: 0 }
-  var reader = Reader(table, key_of, workspace, direction, filter)
+  var reader = FilteredReader(table, key_of, workspace, filter, direction)
   for step in steps {
     place = reader.bookmark()
     match step {
       :read(rows) => for _ in 0..=rows % 24 { expect reader.next_index() == model.next() }
       :borrow(rows, bytes) => {
         var scratch = List.filled(bytes % 40, rows), wanted = Int(rows % 24) + 1
-        reader.resume(read_from(table, key_of, edit scratch, place, filter: filter, (index, _) => {
+        reader.resume(read_filtered(table, key_of, edit scratch, place, filter, (index, _) => {
           expect index == model.next()
           wanted -= 1
           wanted > 0
@@ -99,7 +100,7 @@ fn expect_alike<n>(table: [Fault], workspace: [u8; n], direction: Direction, ste
       :refilter(choice) => {
         model.least = least_of(choice)
         filter = AtLeast { severity: model.least }
-        reader = Reader(table, key_of, workspace, filter: filter)
+        reader = FilteredReader(table, key_of, workspace, filter)
         reader.resume(place)
       }
     }
