@@ -2,6 +2,7 @@
 
 ## Open questions about the spec
 - **Is it enough that the limit on reads before the tournament is built is the same for every workspace?** Rule 6 now covers those reads, by one limit that depends on the table's size alone. The reads themselves can still rise with the workspace, since one that has room for a page tries a pass that may give up. Dropping that pass would slow existing callers' pages, so it stays.
+- **Does a jump's limit of 500,000 reads have to hold for every order of 10,000 items?** "Shuffled" is taken to mean at random. If the hash that picks a jump's pivots is as good as random, about one shuffle in 50 million has a row that takes more, and a table that's built against that hash can take 100 million.
 
 ## Rules that must always hold
 1. My table is never written.
@@ -14,15 +15,9 @@
 8. With a filter, I get every item that passes exactly once, in order, and no other, whatever the workspace.
 
 ## Other rules
-- Ties stay in stored order going backward. Only turning a bookmark reverses them.
-- A bookmark doesn't notice that its table has changed.
-- If `visit` fails, `read_from` gives no bookmark.
-- A bookmark is a place among all the items, and can be resumed under any filter or none, even if the item that it names doesn't pass. Starting at a key gives the same bookmark with a filter as without one.
-- A place's row number is the number of rows behind it, the way that it faces. Asking for that or for the count doesn't move the reader, or make its next item cost more.
+- Asking for the row number or the count doesn't move the reader, or make its next item cost more.
 - A jump moves to just before a row's item, even for row 0, or to the end if there's no such row. It keeps the direction, and ties stay reversed if the place was turned.
-- Every call that takes a bookmark refuses one that's outside the table, even if it only needs the bookmark's direction.
-- The count or a row number takes at most one read for each item, and one more. On 10,000 items that are shuffled, rising, falling or all tied, a jump takes at most 500,000 reads with any workspace.
-- The limit on reads for an item holds for each row, however many items are left out before it. A filter may add one pass over the table after a start, seek, resume or jump.
+- A filter may add one pass over the table after a start, seek, resume or jump.
 - A reader that has returned none stays at the end, and so does one that's resumed from its bookmark.
 - `seek` can move to any key, even one that has been passed. It keeps the reader's direction, and its ties stay reversed if it was turned.
 - A refused bookmark leaves the reader where it was.

@@ -32,13 +32,15 @@ fn main() {
 }
 ```
 
-demo/main.stet is a longer example, a paged menu.
+demo/main.stet is a longer example, a paged menu with a filter and a scroll bar.
 
 | Call | What it does |
 |-|-|
 | `Reader(table, key_of, workspace, direction)` | Starts a listing. The workspace is a byte array, which the reader keeps. The direction is `:forward` (the default) or `:backward`, and ties are in stored order in both. |
 | `next()`, `next_index()` | Returns the next item or its index, or none at the end. |
 | `seek(key)` | Moves to the first item with that key, or to where it would be. |
+| `jump(row)` | Moves to just before a row, or to the end if there are too few. Rows are numbered from 0, the way that the reader faces. |
+| `row_count()`, `row_number()` | How many rows there are, and how many are behind the reader. |
 | `bookmark()`, `resume(bookmark)` | Gives the reader's place and direction, or moves to them. |
 | `Bookmark.start(direction)`, `Bookmark.end(direction)` | The two ends of a listing. |
 | `bookmark.turned()` | The same place facing the other way, to retrace the listing exactly, as for paging up. |
@@ -48,18 +50,58 @@ demo/main.stet is a longer example, a paged menu.
 
 `key_of` is a named function. A key can be an integer, text, a tuple or any other ordered type that has no floats. It's made again each time that an item is read, so return a `Str` and not a `Text`, which would allocate.
 
-A bookmark only makes sense with the table and key that it came from. `resume` and `read_from` fail with `OutsideTable` if it names an item past the table's end, and can't detect any other mix-up. If the table has changed, items may be skipped or repeated without warning, so discard saved bookmarks whenever it does.
+A bookmark only makes sense with the table and key that it came from. Every call that takes one fails with `OutsideTable` if it names an item past the table's end, but can't detect any other mix-up. If the table has changed, items may be skipped or repeated without warning, so discard saved bookmarks whenever it does.
+
+## Filters, row numbers and jumps
+A listing's rows are the items that pass its filter, in their usual order and with the table's indexes. With no filter, every item is a row. A filter is a record of your own, so it can hold or borrow values that are chosen as the program runs, and needs no heap. This uses the table above.
+
+```stet
+import local/sortedread { Filter, FilteredReader }
+
+data Search { letters: Str }
+
+Search is Filter<Part> {
+  fn passes(self, part: Part) -> Bool { part.name.contains(@letters) }
+}
+
+fn main() {
+  // The rows are bolt and nut, so this prints "nut is row 2 of 2".
+  var menu = FilteredReader(parts, name_of, workspace: [u8(0); 16], filter: Search { letters: "t" })
+  menu.jump(1)
+  if menu.next() is some(part) {
+    Console.print("{part.name} is row {menu.row_number()} of {menu.row_count()}")
+  }
+}
+```
+
+`FilteredReader(table, key_of, workspace, filter, direction)` has all of a `Reader`'s calls. A caller who has only a bookmark uses these, and passes `Everything {}` for no filter.
+
+| Call | What it does |
+|-|-|
+| `read_filtered(table, key_of, edit workspace, bookmark, filter, visit)` | Does what `read_from` does, for just the rows. |
+| `row_count(table, filter)` | How many rows there are. |
+| `row_number(table, key_of, bookmark, filter)` | How many rows are behind the bookmark, the way that it faces. |
+| `jump_from(table, key_of, bookmark, row, filter)` | Returns the bookmark that `jump` would move to. |
+| `seek_from(table, key_of, bookmark, key)` | Returns the bookmark that `seek` would move to, which is the same with any filter. |
+
+A bookmark is a place among all the items, and can be resumed under any filter or none, even if the item that it names doesn't pass. So to change the filter, make a new reader and resume from the old one's bookmark.
 
 ## What it costs
 The table is divided into buckets, with a tournament between their next candidates. Each match keeps a few bits that say roughly where its loser is, about 4 bits for each bucket in all. This is Asano, Elmasry and Katajainen's navigation pile, kept as a tree of losers, which halves its size.
 
-With n items and w bytes, an item takes about 0.75 n / w + log2(w) reads. More than about one bit for each item doesn't help. Building the tournament takes up to 2n reads, once after each start, seek or resume. Finding the first item takes up to n more after a start or a seek.
+With n items and w bytes, an item takes about 0.75 n / w + log2(w) reads. More than about one bit for each item doesn't help. Building the tournament takes up to 2n reads, once after each start, seek, resume or jump. Finding the first item takes up to n more after a start or a seek.
 
 A menu page usually needs no tournament. If the table has at least 256 items and `Layout.bytes()` is enough for nine indexes (a workspace of 16 bytes will do for up to 16,384 items), one pass puts the next nine items in the workspace, and the tournament is only built if you read past them. On a shuffled table that pass takes from about n reads near an end of the listing to about 1.5n in the middle. It takes at most 2n + 162 b, where an index has b bits. It gives up on a table that's stored in the opposite order to the listing's, and the tournament is built instead. But if a seek has then found ten items with one key that are stored together, they're listed first, in up to 320 more reads.
 
-`max_reads_until_built()` limits all of that together: every read from a start, seek or resume until the tournament has been built, which is by the eleventh item. It's 3n + 1 for fewer than 256 items, and otherwise 5n + 162 b + 368. That's the same for every workspace, though one with room for a page may use more of it than one without. From then on, `max_reads_per_item()` limits each item.
+`max_reads_until_built()` limits all of that together: every read from a start, seek or resume, or from the end of a jump, until the tournament has been built, which is by the eleventh item. It's 3n + 1 for fewer than 256 items, and otherwise 5n + 162 b + 368. That's the same for every workspace, though one with room for a page may use more of it than one without. From then on, `max_reads_per_item()` limits each item.
 
-Beside its workspace, a reader takes 80 bytes. A call doesn't recurse, and uses about 1 KB of stack on x86-64, whatever the table's size.
+Those limits are the same with a filter. They hold for each row, however many items are left out before it, and separately for calls of `passes`. A page from a key takes one more pass with a filter, to find the bookmark.
+
+The count takes at most n calls of `passes` and no reads, and a row number at most n calls and n + 1 reads. Neither is remembered, so keep the answer if you need it again.
+
+A jump is a quickselect that uses no workspace, and takes about 2 ln(n) passes. For u32 keys that's about 0.7 ms on 10,000 items, and 90 ms on a million. On 10,000 items that are shuffled, rising, falling or all tied, it takes at most 500,000 reads, though about one shuffle in 50 million has a row that takes more. **The worst case for any table is n (r + 1) reads,** where there are r rows, and as many calls of `passes`. That takes keys that rise or fall with a fixed hash of their indexes, so someone who chooses a table's keys can make its jumps slow.
+
+Beside its workspace and its filter, a reader takes 80 bytes. A call doesn't recurse, and uses about 1 KB of stack on x86-64, whatever the table's size.
 
 These are from bench/main.stet on an x86-64 server, with keys in random order.
 
@@ -75,28 +117,33 @@ These are from bench/main.stet on an x86-64 server, with keys in random order.
 bench/menus.stet times pages too. With 10,000 items and 16 bytes or more, a page of eight rows from a key or a bookmark takes about 11 µs by a u32, 40 µs by a name, and 1.4 µs by a key that has 16 values.
 
 ## What's proved
-These hold for any table, whatever the workspace held at first. order.stet says what "in order" and "still to come" mean. The claims are in sortedread.stet and proved.stet.
+These hold for any table, whatever the workspace held at first. order.stet says what "in order" and "still to come" mean. The claims are in sortedread.stet, filtered.stet and proved.stet.
 
 - **Nothing is skipped, repeated or out of order.** `next` and `next_index` give the first item that's still to come, by key and then by stored order, and none only when there's none left. So reading to the end gives every item once.
-- **`read_from` goes through the same items** until `visit` returns false or there are no more, and returns the bookmark for what's left. It fails only for a bookmark that's outside the table, or if `visit` fails.
-- **`seek` leaves out the items before its key, and no others.**
-- **A bookmark carries on alike with any workspace,** since the next item depends only on the table, the key and the bookmark. `resume` fails only for a bookmark that's outside the table, and then changes nothing. A bookmark comes back unchanged from its number.
+- **With a filter, you get every item that passes once, in that order, and no other.** From any bookmark, you get those of them that were ahead of it.
+- **`read_from` and `read_filtered` go through the same items** until `visit` returns false or there are no more, and return the bookmark for what's left. They fail only for a bookmark that's outside the table, or if `visit` fails.
+- **`seek` and `seek_from` leave out the items before the key, and no others,** whatever the filter.
+- **The count is the number of rows, and a row number is the number that are behind the place.** Reading a row adds one to it, and a turned place's is the count less the place's own.
+- **After a jump to row N, you get what you'd have got by reading N rows from the start and carrying on.** The row number is then N, or the count if that's less, and the place faces the same way.
+- **`row_number`, `jump_from` and `seek_from` refuse a bookmark that's outside the table, and no other.**
+- **A bookmark carries on alike with any workspace,** since the next item depends only on the table, the key, the filter and the bookmark. `resume` fails only for a bookmark that's outside the table, and then changes nothing. A bookmark comes back unchanged from its number.
 - **A turned bookmark has ahead of it just what was behind it,** from last to first.
-- **The layout fits, and so does all that's written.** `Layout.bytes()` is never more than the workspace's size, and `read_from` changes no byte past it.
+- **The layout fits, and so does all that's written.** `Layout.bytes()` is never more than the workspace's size, and `read_from` and `read_filtered` change no byte past it.
 - **A reader's layout is the one that `Layout.choose` gives for its whole workspace,** and buckets of one item fewer wouldn't have fitted.
-- **More workspace never raises `max_reads_per_item()` or `max_reads_until_built()`.**
+- **More workspace never raises `max_reads_per_item()` or `max_reads_until_built()`.** The second doesn't depend on the workspace at all.
 - **No series of calls panics or hangs,** with any saved numbers as bookmarks. A loop that reads to the end does get there.
-- **A program that starts, seeks, resumes and reads never allocates,** with an integer key and a `Str` key (test/no_heap.stet).
+- **A program that starts, seeks, resumes, counts, jumps and reads never allocates,** with an integer key, a `Str` key and a filter that borrows some letters (test/no_heap.stet).
 
 The compiler rules out writing to the table, which is only lent for reading.
 
 ### Where the proofs stop
-- Generic code is proved for the types that it's given here. Those are integer, `Str` and `(Str, u32)` keys, and readers of a few sizes. `read_from` is proved for every size of workspace, and runs the same code.
-- Whether a call panics, hangs or allocates depends on your key function and your `visit` too. To prove it for yours, put `claim never panics`, `claim terminates` or `claim never allocates` on your own function, as `make_calls` and `read_to_end` do in proved.stet.
-- About 70 indexes, sums and conversions are still checked at run time, and `stet add` lists those and five loops as unproved. It counts without the claims, which are what show that those checks pass and those loops end.
+- Generic code is proved for the types that it's given here. Those are integer, `Str` and `(Str, u32)` keys, a few filters, such as one by a number and some letters, and readers of a few sizes. `read_from` and `read_filtered` are proved for every size of workspace, and run the same code.
+- Whether a call panics, hangs or allocates depends on your key function, your filter and your `visit` too. To prove it for yours, put `claim never panics`, `claim terminates` or `claim never allocates` on your own function, as `make_calls` and `read_to_end` do in proved.stet.
+- About 80 indexes, sums and conversions are still checked at run time, and `stet add` lists those and seven loops as unproved. It counts without the claims, which are what show that those checks pass and those loops end.
 
 ## What's only tested
-- **That the calls keep to the limits on reads,** and that a page takes one pass. test/reads.sh counts the calls of a real key function through the public calls, on eight shapes of table, in each direction and turned.
+- **That the calls keep to the limits on reads,** and that a page takes one pass. test/reads.sh counts the calls of a real key function and a real filter through the public calls, on eight shapes of table, in each direction and turned. rows.tests counts a jump to the hardest row of several tables of 10,000, and one on the worst kind of table.
+- That a seek gives the very same bookmark with a filter as without one. What's proved is that the same items are ahead of it.
 - The one line that calls `visit`: that it's given the index that was found and the item there, and that its answer or failure is passed back unchanged.
 - Keys that own their memory, such as a `Text`.
 
