@@ -196,7 +196,6 @@ pub proof fn a_step_passes_one_row(
     rows_behind(source, filter, to) == rows_in(source.table, filter)
   }
 
-  unfold is_step(source, filter, from, yielded, to)
   if yielded is some(index) {
     count_differs_at(
       range_list(0, source.table.size),

@@ -82,6 +82,7 @@ internal fn fill<S: Keys>(keys: S, edit workspace: [u8], last: Item<S.Key>) -> S
 
   // The last item's ties are stored after it, and if they fill the list, nothing can beat them.
   for lap, (first, end) in [(last.position + 1, keys.size()), (0, max(last.position, 0))] {
+    // The list has the best of the items that the laps so far have covered.
     invariant has_seen(
       keys,
       last,
@@ -108,7 +109,6 @@ internal fn fill<S: Keys>(keys: S, edit workspace: [u8], last: Item<S.Key>) -> S
         is_by_worst: sifts_by_worst,
       }
 
-      prove block.is_sifted(keys, last, sieve) by { unfold block.is_sifted(keys, last, sieve) }
       var next = 0
       while next < left {
         invariant 0 <= next <= left

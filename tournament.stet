@@ -176,8 +176,9 @@ fn replace_winner<S: Keys>(
     end,
   )
 
-  // So far, `best` is the first pending item of what has been scanned, if there is one.
   proof standings_are_in_order(keys, last, last.position, best.position)
+
+  // So far, `best` is the first pending item of what has been scanned, if there is one.
   prove is_honest(keys, last, best)
     and start <= best.position < end
     and all[best.position] == lowest(all, scanned, end)

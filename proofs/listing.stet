@@ -135,7 +135,6 @@ proof fn stepping<T, K: Ordered + Copy, F: Filter<T>>(
     prove every other in 0..keys.size() {
       not (is_row(source.table, filter, other) and is_ahead(source, from, other))
     } by {
-      prove is_row(source.table, filter, other) == keys.is_row(keys.mirror(other))
       if from.gap is :start { prove not search.has_row(keys, keys.mirror(other)) }
       if from.gap is :after(last) | :before(last) {
         prove not search.is_pending(keys, item_of(keys, keys.mirror(last)), keys.mirror(other))
