@@ -1,8 +1,7 @@
 # Notes
 
 ## Open questions about the spec
-- **Is it enough that the limit on reads before the tournament is built is the same for every workspace?** Rule 6 now covers those reads, by one limit that depends on the table's size alone. The reads themselves can still rise with the workspace, since one that has room for a page tries a pass that may give up. Dropping that pass would slow existing callers' pages, so it stays.
-- **Does a jump's limit of 500,000 reads have to hold for every order of 10,000 items?** "Shuffled" is taken to mean at random. If the hash that picks a jump's pivots is as good as random, about one shuffle in 50 million has a row that takes more, and a table that's built against that hash can take 100 million.
+- **Should a log's ties be reversed going backward?** A log is to be walked "from the last to the first", but rule 2 keeps ties in stored order, and a bookmark that's been saved relies on that. So the rule is kept: the keys 10, 20, 20, 30 give 3, 1, 2, 0. `Bookmark.end().turned()` gives 3, 2, 1, 0.
 
 ## Rules that must always hold
 1. My table is never written.
@@ -13,10 +12,13 @@
 6. More workspace never raises the limit on how much is reread for an item once the tournament has been built, nor the limit on how much is read before then. Those limits count calls of my key function, and hold separately for calls of my filter's test.
 7. After a jump to row N, I get just what I'd have got by reading N rows from the start and carrying on. The row number is then N, or the count if that's less.
 8. With a filter, I get every item that passes exactly once, in order, and no other, whatever the workspace.
+9. With no filter, reading k items of a log of n takes at most 2n + 5k reads, whatever my workspace. A log is a table in which no item's key is less than that of the item stored before it. The reads are counted from a start or a resume, or from when a seek or a jump returns.
+10. If even one entry is out of place, as when the clock was set back, I still get my table in order of key.
 
 ## Other rules
 - Asking for the row number or the count doesn't move the reader, or make its next item cost more.
 - A jump moves to just before a row's item, even for row 0, or to the end if there's no such row. It keeps the direction, and ties stay reversed if the place was turned.
+- A table that isn't a log may take up to n more reads after each start, seek, resume or jump, to find that out, but a shuffled one is no slower for it. A seek or a jump makes none of those reads itself.
 - A filter may add one pass over the table after a start, seek, resume or jump.
 - A reader that has returned none stays at the end, and so does one that's resumed from its bookmark.
 - `seek` can move to any key, even one that has been passed. It keeps the reader's direction, and its ties stay reversed if it was turned.
