@@ -91,9 +91,9 @@ The table is divided into buckets, with a tournament between their next candidat
 
 With n items and w bytes, an item takes about 0.75 n / w + log2(w) reads. More than about one bit for each item doesn't help. Building the tournament takes up to 2n reads, once after each start, seek, resume or jump. Finding the first item takes up to n more after a start or a seek.
 
-A menu page usually needs no tournament. If the table has at least 256 items and `Layout.bytes()` is enough for nine indexes (a workspace of 16 bytes will do for up to 16,384 items), one pass puts the next nine items in the workspace, and the tournament is only built if you read past them. On a shuffled table that pass takes from about n reads near an end of the listing to about 1.5n in the middle. It takes at most 2n + 162 b, where an index has b bits. It gives up on a table that's stored in the opposite order to the listing's, and the tournament is built instead. But if a seek has then found ten items with one key that are stored together, they're listed first, in up to 320 more reads.
+A menu page usually needs no tournament. If the table has at least 256 items and `Layout.bytes()` is enough for nine indexes (a workspace of 16 bytes will do for up to 16,384 items), one pass puts the next nine items in the workspace, and the tournament is only built if you read past them. On a shuffled table that pass takes from about n reads near an end of the listing to about 1.5n in the middle. It takes at most 2n + 162 b, where an index has b bits. It gives up on a table that's stored in the opposite order to the listing's, and the tournament is built instead. But if a seek has then found ten items with one key that are stored together, they're listed first, and take only the ten reads that found them.
 
-`max_reads_until_built()` limits all of that together: every read from a start, seek or resume, or from the end of a jump, until the tournament has been built, which is by the eleventh item. It's 3n + 1 for fewer than 256 items, and otherwise 5n + 162 b + 368. That's the same for every workspace, though one with room for a page may use more of it than one without. From then on, `max_reads_per_item()` limits each item.
+`max_reads_until_built()` limits all of that together: every read from a start, seek or resume, or from the end of a jump, until the tournament has been built, which is by the eleventh item. It's 3n + 1 for fewer than 256 items, and otherwise 5n + 162 b + 31. That's the same for every workspace, though one with room for a page may use more of it than one without. From then on, `max_reads_per_item()` limits each item.
 
 Those limits are the same with a filter. They hold for each row, however many items are left out before it, and separately for calls of `passes`. A page from a key takes one more pass with a filter, to find the bookmark.
 

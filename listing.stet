@@ -23,8 +23,14 @@ OutsideTable is Shown {
 }
 
 // What the workspace holds about the items that follow the one that the bookmark names. After
-// `gave_up` it holds nothing either, but a pass for a shortlist has been tried.
-type Contents = nothing | gave_up | shortlist(Shortlist) | tournament(is_tie: Bool)
+// `gave_up` it holds nothing either, but a pass for a shortlist has been tried. Nor does it
+// for `ties`, where the next items are at the next positions, up to and including `until`.
+type Contents =
+  | nothing
+  | gave_up
+  | ties(until: Size)
+  | shortlist(Shortlist)
+  | tournament(is_tie: Bool)
 
 pub type Listing<T, K: Ordered + Key + Copy, F: Filter<T>> {
   pub readonly source: Source<T, K>,
@@ -101,9 +107,9 @@ internal fn Listing.seek(edit self, edit workspace: [u8], key: K) {
     search.first_after(keys, bound)
   }
 
-  // Another pass would most likely give up too, unless ties end it at once.
+  // Another pass would most likely give up too, but a page of ties needs none.
   if @contents is :gave_up and found is some(first) and shortlist.is_filled_by_ties(keys, first) {
-    @contents = :nothing
+    @contents = :ties(first + shortlist.capacity)
   }
 
   prove is_next(keys, bound, found)
@@ -233,6 +239,8 @@ inline fn follow<S: Keys>(
   winner = if contents is :tournament(is_tie) {
     tournament.advance(keys, layout, edit workspace, Winner { position: last, is_tie })
   } else {
+    if contents is :ties(until) and last < until { return last + 1 }
+
     bound = item_at(keys, last)
     if contents is :nothing { contents = draw_up(keys, layout, edit workspace, bound) }
     if edit contents is :shortlist(list) and list.pop(keys, workspace, bound) is some(next) {
@@ -304,6 +312,8 @@ spec fn holds<S: Keys>(
 
   match contents {
     :nothing | :gave_up => true
+    :ties(until) => 0 <= last <= until < keys.size()
+      and every at in last..=until { keys.is_row(at) and keys.key(at) == keys.key(until) }
     :shortlist(list) => 0 <= last < keys.size()
       and workspace.size >= 8
       and list.is_after(keys, workspace, item_of(keys, last))

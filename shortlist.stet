@@ -37,16 +37,16 @@ pub fn is_worthwhile(items: Size, workspace_bytes: Int) -> Bool {
 }
 
 // The most keys that shortlists read before the tournament is built, whatever the workspace. That's
-// for one whole pass, a second that ties end in its first block, and taking the items out.
+// for one whole pass, a look for ties if that gives up, and taking the items out.
 internal fn max_reads(items: Size) -> Int {
   if items < min_items { return 0 }
   pass = 2 * items + 2 * capacity * capacity * slot_width(items)
-  ties = capacity + 1 + block_size + capacity * capacity
+  ties = capacity + 1
   pass + ties + 2 * (capacity + 1)
 }
 
 // Whether the items that are stored just after this one tie with it, and would fill a list. If so,
-// `fill` stops in its first block.
+// they're the next items, whatever the rest of the table holds.
 internal fn is_filled_by_ties<S: Keys>(keys: S, position: Size) -> Bool {
   if position >= keys.size() - capacity { return false }
   key = keys.key(position)

@@ -42,9 +42,6 @@ fn pass_limit(items: Size, bytes: Size) -> Int {
   if items >= 256 and has_room { 2 * items + 162 * index_bits } else { 0 }
 }
 
-// What it takes to list the ties that are stored just after the item that a seek found.
-const ties_limit = 320
-
 // By the eleventh item the tournament has been built, at the latest.
 const opening = 11
 
@@ -81,13 +78,12 @@ fn start_and_seek<n>(table: [Int], workspace: [u8; n], start: Bookmark, name: St
 
   // The seek makes the pass, so the items after it mustn't make another.
   building = building_limit(table.size, n)
-  after_seek = building + if pass_limit(table.size, n) > 0 { ties_limit } else { 0 }
   for tenths in [1, 5, 9] {
     step = "{name}, {n} bytes, from the key at {tenths} tenths"
     reader.seek(table[table.size * tenths / 10])
     allow(finding_limit(table.size, n), "{step}: the seek")
     found = reader.bookmark()
-    read_on(edit reader, table.size, after_seek, step)
+    read_on(edit reader, table.size, building, step)
 
     reader.resume(found)
     read_on(edit reader, table.size, pass_limit(table.size, n) + building, "{step}, resumed")
@@ -171,7 +167,7 @@ fn read_log_ties() {
   reader.seek(500)
   allow(finding_limit(log.size, 16), "a seek in a log with ties")
   for _ in 0..10 { _ = reader.next() }
-  allow(ties_limit + 2 * 10, "a page of a log's ties")
+  allow(0, "a page of a log's ties")
 }
 
 data Multiples { of: Int } where of >= 1
