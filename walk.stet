@@ -1,0 +1,75 @@
+// Lists a table whose keys are in order already, or in just the opposite order, with no workspace.
+// Every item has to be a row.
+//
+// In the opposite order, ties still go by position. So the walk goes back to the start of each run
+// of equal keys, and then forward through it.
+
+import ./search { Keys }
+
+// Where the last item's run starts, and how to get to the next item.
+pub type Walk { run_start: Size, step: Step }
+
+type Step =
+  | straight  // The table is in the listing's order, so its runs don't matter.
+  | tie
+  | back
+  | far_back
+
+// A walk that's about to give the first item. Its last position is -1.
+internal fn Walk.from_start(items: Size, is_opposite: Bool) -> Walk {
+  Walk { run_start: items, step: if is_opposite { :back } else { :straight } }
+}
+
+// A walk that has just given the item at a position.
+internal fn Walk.from_item<S: Keys>(keys: S, last: Size, is_opposite: Bool) -> Walk {
+  if not is_opposite { return Walk { run_start: 0, step: :straight } }
+  Walk { run_start: scan_back(keys, last), step: if has_tie(keys, last) { :tie } else { :back } }
+}
+
+// Returns the position that follows `last`, which has to be the one that the walk has just given.
+internal fn Walk.next<S: Keys>(edit self, keys: S, last: Int) -> Size? {
+  match @step {
+    :straight => if last + 1 < keys.size() { last + 1 } else { none }
+    :tie => {
+      if not has_tie(keys, last + 1) { @step = way_back(keys, @run_start) }
+      last + 1
+    }
+    :back | :far_back => {
+      run_last = try Size.of(@run_start - 1)
+      @run_start = if @step == :back { scan_back(keys, run_last) } else { bisect(keys, run_last) }
+      @step = if @run_start < run_last { :tie } else { way_back(keys, @run_start) }
+      @run_start
+    }
+  }
+}
+
+inline fn has_tie<S: Keys>(keys: S, position: Size) -> Bool {
+  position + 1 < keys.size() and keys.key(position + 1) == keys.key(position)
+}
+
+// Chooses the cheaper way to find the start of the run before this one. That's done an item early,
+// since either way can take all the reads that `Layout.max_reads_per_item` allows.
+inline fn way_back<S: Keys>(keys: S, run_start: Size) -> Step {
+  run_last = Size.of(run_start - 1) else return :back
+  far = run_last - u64(run_last).bit_width()
+  if far > 0 and keys.key(far) == keys.key(run_last) { :far_back } else { :back }
+}
+
+// These two return the start of the run that a position is in.
+inline fn scan_back<S: Keys>(keys: S, position: Size) -> Size {
+  key = keys.key(position)
+  var start = position
+  while start > 0 and keys.key(start - 1) == key { start -= 1 }
+  start
+}
+
+fn bisect<S: Keys>(keys: S, position: Size) -> Size {
+  key = keys.key(position)
+  var low: Size = 0, high = position
+  while low < high {
+    middle = (low + high) / 2
+    if keys.key(middle) == key { high = middle } else { low = middle + 1 }
+  }
+
+  low
+}
