@@ -6,7 +6,7 @@ pub trait Filter<T> {
   // No answer is kept, so this may be called each time that an item is reread.
   passes(self, item: T) -> Bool uses nothing
 
-  // If so, a seek needs no pass of its own. It's always safe to leave this false.
+  // If so, a seek needs no pass of its own, and a log is walked. It's safe to leave this false.
   passes_everything(self) -> Bool uses nothing {
     claim if result {
       every item: T { @passes(item) }

@@ -92,8 +92,8 @@ pub fn Layout.max_reads_per_item(self) -> Int {
 // The most keys that are read in all from a start, seek, resume or jump until the tournament has
 // been built. It covers the items that are yielded meanwhile, and a seek, but not a jump.
 pub fn Layout.max_reads_until_built(self) -> Int {
-  // One pass finds the first item, and the tournament takes two.
-  3 * @items + 1 + shortlist.max_reads(@items)
+  // One pass shows that it isn't a log, one finds the first item, and the tournament takes two.
+  4 * @items + 1 + shortlist.max_reads(@items)
 }
 
 // Where a level's matches begin in the workspace. The levels are packed from 0 upward.

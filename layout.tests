@@ -79,6 +79,6 @@ test most_reads {
 }
 
 test "the limit before the tournament is built is README.md's, with any workspace" {
-  (items, limit) = each((0, 1), (255, 766), (256, 2607), (10_000, 52_299))
+  (items, limit) = each((0, 1), (255, 1021), (256, 2863), (10_000, 62_299))
   expect Layout.choose(items, each(0, 1, 16, 1250)).max_reads_until_built() == limit
 }

@@ -12,6 +12,7 @@ import ./shortlist { Shortlist }
 import ./standings { rank, ranks_are_in_order }
 import ./tournament { Winner }
 import ./view { Source, View }
+import ./walk { Walk }
 
 part proofs/listing
 
@@ -24,13 +25,18 @@ OutsideTable is Shown {
 
 // What the workspace holds about the items that follow the one that the bookmark names. After
 // `gave_up` it holds nothing either, but a pass for a shortlist has been tried. Nor does it
-// for `ties`, where the next items are at the next positions, up to and including `until`.
+// for `ties`, where the next items are at the next positions, up to and including `until`, or for
+// a walk.
 type Contents =
   | nothing
   | gave_up
   | ties(until: Size)
   | shortlist(Shortlist)
   | tournament(is_tie: Bool)
+  | walk(Walk)
+
+// A log that has no filter is walked. The table can't change, so a listing only decides that once.
+type Method = undecided | walking | sorting
 
 pub type Listing<T, K: Ordered + Key + Copy, F: Filter<T>> {
   pub readonly source: Source<T, K>,
@@ -38,6 +44,7 @@ pub type Listing<T, K: Ordered + Key + Copy, F: Filter<T>> {
   buckets: Buckets,
   pub readonly bookmark: Bookmark,
   contents: Contents = :nothing,
+  method: Method = :undecided,
 }
   claim divides(@source.table.size, @buckets.size, @buckets.count)
   claim @bookmark.is_within(@source.table.size)
@@ -206,11 +213,11 @@ internal fn Listing.next(edit self, edit workspace: [u8]) -> Size? {
   spec (from, layout) = (@bookmark, @layout())
   keys = View(@source, @filter, @bookmark)
   found = match @bookmark.gap {
-    :start => search.first(keys)
+    :start => begin(keys, edit @method, edit @contents)
     :before(index) if keys.is_row(keys.mirror(index)) => keys.mirror(index)
     :after(last) | :before(last) => {
       proof workspace_is_ready(self, workspace, keys, @layout(), keys.mirror(last))
-      follow(keys, @layout(), edit @contents, edit workspace, keys.mirror(last))
+      follow(keys, @layout(), edit @method, edit @contents, edit workspace, keys.mirror(last))
     }
     :end => none
   }
@@ -222,10 +229,31 @@ internal fn Listing.next(edit self, edit workspace: [u8]) -> Size? {
   next
 }
 
+// Returns the first row's position.
+fn begin<T, K: Ordered + Copy, F: Filter<T>>(
+  keys: View<T, K, F>,
+  edit method: Method,
+  edit contents: Contents,
+) -> Size? {
+  method.decide(keys)
+  if method == :sorting { return search.first(keys) }
+
+  var steps = Walk.from_start(keys.size(), keys.is_opposite())
+  first = steps.next(keys, -1)
+  contents = :walk(steps)
+  first
+}
+
+inline fn Method.decide<T, K: Ordered + Copy, F: Filter<T>>(edit self, keys: View<T, K, F>) {
+  if self != :undecided { return }
+  self = if keys.filter.passes_everything() and keys.source.is_log() { :walking } else { :sorting }
+}
+
 // Returns the position that follows `last`.
-inline fn follow<S: Keys>(
-  keys: S,
+inline fn follow<T, K: Ordered + Copy, F: Filter<T>>(
+  keys: View<T, K, F>,
   layout: Layout,
+  edit method: Method,
   edit contents: Contents,
   edit workspace: [u8],
   last: Size,
@@ -239,12 +267,24 @@ inline fn follow<S: Keys>(
   winner = if contents is :tournament(is_tie) {
     tournament.advance(keys, layout, edit workspace, Winner { position: last, is_tie })
   } else {
-    if contents is :ties(until) and last < until { return last + 1 }
+    // What a seek has found is used up first, since it's cheaper than deciding.
+    if take_listed(keys, edit contents, workspace, last) is some(next) { return next }
 
-    bound = item_at(keys, last)
-    if contents is :nothing { contents = draw_up(keys, layout, edit workspace, bound) }
-    if edit contents is :shortlist(list) and list.pop(keys, workspace, bound) is some(next) {
+    method.decide(keys)
+    if method == :walking {
+      var steps = match contents {
+        :walk(so_far) => so_far
+        else => Walk.from_item(keys, last, keys.is_opposite())
+      }
+
+      next = steps.next(keys, last)
+      contents = :walk(steps)
       return next
+    }
+
+    if contents is :nothing {
+      contents = draw_up(keys, layout, edit workspace, item_at(keys, last))
+      if take_listed(keys, edit contents, workspace, last) is some(next) { return next }
     }
 
     tournament.build(keys, layout, edit workspace, last)
@@ -253,6 +293,17 @@ inline fn follow<S: Keys>(
   Winner { position, is_tie } = try winner
   contents = :tournament(is_tie)
   position
+}
+
+// Returns the position that follows `last`, if it has been found already.
+inline fn take_listed<S: Keys>(
+  keys: S,
+  edit contents: Contents,
+  workspace: [u8],
+  last: Size,
+) -> Size? {
+  if edit contents is :shortlist(list) { return list.pop(keys, workspace, item_at(keys, last)) }
+  if contents is :ties(until) and last < until { last + 1 } else { none }
 }
 
 // Puts a shortlist in the workspace, if that pays. It takes no more room than the tournament would.
@@ -318,5 +369,6 @@ spec fn holds<S: Keys>(
       and workspace.size >= 8
       and list.is_after(keys, workspace, item_of(keys, last))
     :tournament(_) => tournament.is_won_by(keys, layout, workspace, last)
+    :walk(steps) => steps.is_after(keys, last)
   }
 }

@@ -6,6 +6,20 @@ import ./search { Item, Keys, Offsets, is_between, is_within, lists, rises_below
 
 pub data Source<T, K> { table: [T], key_of: fn(T) -> K }
 
+// Whether no item's key is less than that of the item before it. This stops at the first that is,
+// which in a shuffled table takes about three reads.
+internal fn Source.is_log<T, K: Ordered + Copy>(self) -> Bool {
+  if @table.size < 2 { return true }
+  var previous = @key_of(@table[0])
+  for item in @table[1..] {
+    key = @key_of(item)
+    if key < previous { return false }
+    previous = key
+  }
+
+  true
+}
+
 // A table as the tournament sees it. That always puts ties in order of position, so to reverse
 // them, positions count from the table's end.
 pub data View<T, K, F> {
@@ -24,6 +38,9 @@ pub inline fn View.new(source: Source<T, K>, filter: F, place: Bookmark) -> View
 pub fn View.mirror(self, at: Int) -> Int {
   if @is_turned { @source.table.size - 1 - at } else { at }
 }
+
+// Whether a log's keys, taken by position, are in the opposite order to the listing's.
+internal inline fn View.is_opposite(self) -> Bool { (@direction == :backward) != @is_turned }
 
 // The gap just before the item that a search found, or the end if it found none.
 internal inline fn View.gap_before(self, found: Size?) -> Gap {

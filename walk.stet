@@ -4,7 +4,7 @@
 // In the opposite order, ties still go by position. So the walk goes back to the start of each run
 // of equal keys, and then forward through it.
 
-import ./search { Keys }
+import ./search { Keys, comes_after }
 
 // Where the last item's run starts, and how to get to the next item.
 pub type Walk { run_start: Size, step: Step }
@@ -72,4 +72,29 @@ fn bisect<S: Keys>(keys: S, position: Size) -> Size {
   }
 
   low
+}
+
+// Whether all the items are rows, and their keys are in the listing's order, or else the opposite.
+internal spec fn is_walkable<S: Keys>(keys: S, is_opposite: Bool) -> Bool {
+  every j in 0..keys.size() {
+    keys.is_row(j) and every i in 0..j {
+      keys.key(i) == keys.key(j) or comes_after(keys, i, j) != is_opposite
+    }
+  }
+}
+
+// Whether the walk is ready to give the item that follows `last`.
+internal spec fn Walk.is_after<S: Keys>(self, keys: S, last: Int) -> Bool {
+  if not (-1 <= last < keys.size() and is_walkable(keys, @step != :straight)) { return false }
+  if @step == :straight { return true }
+  if last == -1 { return @run_start == keys.size() and @step == :back }
+  starts_run(keys, @run_start, last) and (@step == :tie) == are_tied(keys, last, last + 1)
+}
+
+spec fn starts_run<S: Keys>(keys: S, start: Int, position: Int) -> Bool {
+  start <= position and are_tied(keys, start, position) and not are_tied(keys, start - 1, position)
+}
+
+spec fn are_tied<S: Keys>(keys: S, a: Int, b: Int) -> Bool {
+  0 <= a < keys.size() and 0 <= b < keys.size() and keys.key(a) == keys.key(b)
 }
