@@ -18,6 +18,11 @@ fn allow_until_built(layout: Layout) { Log.line("until {layout.max_reads_until_b
 
 fn expect_built() { Log.line("until 0") }
 
+// A limit on all the reads since the last mark, which holds beside each step's own.
+fn allow_since_mark(reads: Int, step: Str) { Log.line("since {reads} {step}") }
+
+fn mark() { Log.line("mark") }
+
 type Shape = shuffled | few_keys | all_equal | rising | falling | zigzag | short_runs | long_runs
 
 fn table_of(shape: Shape, size: Size) -> List<Int> {
@@ -151,16 +156,16 @@ fn read_pages<n>(table: [Int], workspace: [u8; n], direction: Direction) {
   }
 }
 
-// A log is stored oldest first and shown newest first, so a page's pass gives up.
+// A log is stored oldest first and shown newest first, so a seek's pass gives up.
 fn read_log_page() {
   log = table_of(:rising, 300)
   var reader = Reader(log, traced, [u8(0xff); 16], :backward)
   reader.seek(250)
   for _ in 0..2 { _ = reader.next() }
-  allow(pass_limit(300, 16) + 3 * 300, "one pass, the first item and the tournament of a log")
+  allow(pass_limit(300, 16) + 3 * 300, "one pass, the first item and the check of a log")
 }
 
-// If the log has a page of rows for each key, they need no tournament even so.
+// If the log has a page of rows for each key, they need no other pass even so.
 fn read_log_ties() {
   log = table_of(:long_runs, 10_000)
   var reader = Reader(log, traced, [u8(0xff); 16], :backward)
@@ -168,6 +173,116 @@ fn read_log_ties() {
   allow(finding_limit(log.size, 16), "a seek in a log with ties")
   for _ in 0..10 { _ = reader.next() }
   allow(0, "a page of a log's ties")
+}
+
+fn allow_log_item(items: Size, bytes: Size, count: Int, name: Str) {
+  allow_since_mark(2 * items + 5 * count, "{name}, {bytes} bytes: {count} items")
+  allow(item_limit(items, bytes), "{name}, {bytes} bytes: item {count}")
+  if count == opening { expect_built() }
+}
+
+fn walk_on<n>(edit reader: Reader<Int, Int, n>, name: Str) {
+  mark()
+  allow_until_built(reader.layout())
+  for count in 1..=reader.row_count() + 1 {
+    next = reader.next_index()
+    allow_log_item(reader.row_count(), n, count, name)
+    if next is none { break }
+  }
+}
+
+// Each way in gets a new reader, which has still to notice that it has a log.
+fn walk_every_way<n>(log: [Int], workspace: [u8; n], start: Bookmark, name: Str) {
+  var fresh = Reader(log, traced, workspace)
+  fresh.resume(start)
+
+  var reader = copy fresh
+  walk_on(edit reader, name)
+
+  reader = copy fresh
+  expect_built()
+  reader.seek(log[log.size * 2 / 3])
+  allow(finding_limit(log.size, n), "{name}: a seek")
+  walk_on(edit reader, "{name}, from a key")
+
+  reader = copy fresh
+  reader.jump(log.size / 2)
+  allow(log.size * (log.size + 1), "{name}: a jump")
+  middle = reader.bookmark()
+  walk_on(edit reader, "{name}, from a jump")
+
+  reader = copy fresh
+  reader.resume(middle.turned())
+  walk_on(edit reader, "{name}, turned")
+
+  var scratch = copy workspace, count = 0
+  mark()
+  allow_until_built(fresh.layout())
+  _ = read_from(log, traced, edit scratch, middle, (_, _) => {
+    count += 1
+    allow_log_item(log.size, n, count, "{name}, borrowed")
+    true
+  })
+}
+
+fn read_long_log<n>(workspace: [u8; n]) {
+  log = List.filled_by(1000, i => 3 * i)
+  for (saved, wanted, limit) in [
+    (0, 1001, 7000),
+    (1, 1001, 7000),
+    (1, 8, 2040),
+    (15_877, 8, 2040),
+  ] {
+    place = Bookmark.from_u64(u64(saved)) else panic("it isn't a bookmark")
+    var reader = Reader(log, traced, workspace), scratch = copy workspace, count = 0
+    reader.resume(place)
+    for _ in 0..wanted { _ = reader.next() }
+    allow(limit, "a long log from bookmark {saved}, {n} bytes")
+
+    _ = read_from(log, traced, edit scratch, place, (_, _) => {
+      count += 1
+      count < wanted
+    })
+
+    allow(limit, "a long log from bookmark {saved}, {n} bytes borrowed")
+  }
+}
+
+// It takes a whole pass to find that this isn't a log, and a reader only makes that pass once.
+fn read_set_back(start: Bookmark) {
+  for size in [255, 300] {
+    table = table_of(:rising, size - 1) + [0]
+    open_every_way(table, [u8(0xff); 0], start, "set back")
+    open_every_way(table, [u8(0xff); 16], start, "set back")
+    open_every_way(table, [u8(0xff); 100], start, "set back")
+
+    var reader = Reader(table, traced, [u8(0xff); 16])
+    for passes in [2, 1] {
+      reader.resume(start)
+      _ = reader.next()
+      allow(passes * size, "set back: the first item")
+    }
+  }
+}
+
+fn read_logs(start: Bookmark) {
+  for shape in [Shape.rising, :short_runs, :long_runs, :all_equal] {
+    for size in [1, 5, 256] {
+      log = table_of(shape, size)
+      name = "a log of {size}, {shape}, from bookmark {start.to_u64()}"
+      walk_every_way(log, [u8(0xff); 0], start, name)
+      walk_every_way(log, [u8(0xff); 16], start, name)
+      walk_every_way(log, [u8(0xff); 100], start, name)
+    }
+  }
+
+  expect_built()
+}
+
+fn start_shuffled(table: [Int], direction: Direction) {
+  var reader = Reader(table, traced, [u8(0xff); 16], direction)
+  _ = reader.next()
+  allow(table.size + 5, "the first item of a shuffled table")
 }
 
 data Multiples { of: Int } where of >= 1
@@ -267,12 +382,19 @@ fn main() {
   list_twenty_of(multiplied)
   read_log_page()
   read_log_ties()
+  read_long_log([u8(0xff); 0])
+  read_long_log([u8(0xff); 1])
+  read_long_log([u8(0xff); 16])
+  read_long_log([u8(0xff); 125])
   for direction in Direction.all {
     long = table_of(:shuffled, 10_000)
     read_pages(long, [u8(0xff); 16], direction)  // Nine indexes of 14 bits only just fit.
     read_pages(long, [u8(0xff); 500], direction)
+    start_shuffled(long, direction)
 
     for start in [Bookmark.start(direction), Bookmark.end(direction).turned()] {
+      read_logs(start)
+      read_set_back(start)
       for shape in Shape.all {
         table = table_of(shape, 300)
         name = "{shape}, from bookmark {start.to_u64()}"

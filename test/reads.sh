@@ -12,6 +12,14 @@ sed -e '/^fn traced(/s/{ row }/{ trace(row); row }/' \
 stet run tmp/meter.stet 2>&1 | awk '
   /^(row|item) = / { calls[$1]++; total[$1]++; next }
   /^until / { built_by["row"] = total["row"] + $2; built_by["item"] = total["item"] + $2; next }
+  /^mark$/ { marked = total["row"]; next }
+  /^since / {
+    if (total["row"] - marked > $2) {
+      print "failed: it took " (total["row"] - marked) " reads: " $0
+      exit
+    }
+    next
+  }
   /^allow / {
     for (kind in calls) {
       if (calls[kind] > $2 && total[kind] > built_by[kind]) {
