@@ -4,7 +4,8 @@ import ./bookmark { Bookmark, Direction }
 import ./filter { Everything, Filter }
 import ./layout { Buckets, Layout, divides }
 import ./order {
-  faces_alike, is_ahead, is_at_key, is_at_row, is_before, is_row, is_step, rows_behind, rows_in,
+  faces_alike, is_ahead, is_at_key, is_at_row, is_before, is_log, is_row, is_step, rows_behind,
+  rows_in,
 }
 import ./rows
 import ./search { Item, Keys, is_next, is_real, item_at, item_of }
@@ -12,7 +13,7 @@ import ./shortlist { Shortlist }
 import ./standings { rank, ranks_are_in_order }
 import ./tournament { Winner }
 import ./view { Source, View }
-import ./walk { Walk }
+import ./walk { Walk, is_walkable }
 
 part proofs/listing
 
@@ -48,6 +49,7 @@ pub type Listing<T, K: Ordered + Key + Copy, F: Filter<T>> {
 }
   claim divides(@source.table.size, @buckets.size, @buckets.count)
   claim @bookmark.is_within(@source.table.size)
+  claim @method.suits(@source, @filter)
 
 pub fn Listing.new(
   table: [T],
@@ -235,6 +237,12 @@ fn begin<T, K: Ordered + Copy, F: Filter<T>>(
   edit method: Method,
   edit contents: Contents,
 ) -> Size? {
+  proved require method.suits(keys.source, keys.filter) and contents is :nothing
+  claim method.suits(keys.source, keys.filter) and search.is_first(keys, result)
+  claim if result is some(first) {
+    contents is :nothing or (contents is :walk(steps) and steps.is_after(keys, first))
+  }
+
   method.decide(keys)
   if method == :sorting { return search.first(keys) }
 
@@ -245,6 +253,11 @@ fn begin<T, K: Ordered + Copy, F: Filter<T>>(
 }
 
 inline fn Method.decide<T, K: Ordered + Copy, F: Filter<T>>(edit self, keys: View<T, K, F>) {
+  proved require @suits(keys.source, keys.filter)
+  claim @suits(keys.source, keys.filter) and self != :undecided
+  claim if self == :walking { is_walkable(keys, keys.is_opposite()) }
+
+  proof a_log_is_walkable(keys)
   if self != :undecided { return }
   self = if keys.filter.passes_everything() and keys.source.is_log() { :walking } else { :sorting }
 }
@@ -260,6 +273,8 @@ inline fn follow<T, K: Ordered + Copy, F: Filter<T>>(
 ) -> Size? {
   proved require last < keys.size() == layout.items and layout.used_bytes() <= workspace.size
   proved require holds(keys, layout, contents, workspace, last)
+  proved require method.suits(keys.source, keys.filter)
+  claim method.suits(keys.source, keys.filter)
   claim is_next(keys, item_of(keys, last), result)
     and layout.has_all_changes(old workspace, workspace)
   claim if result is some(next) { holds(keys, layout, contents, workspace, next) }
@@ -267,6 +282,8 @@ inline fn follow<T, K: Ordered + Copy, F: Filter<T>>(
   winner = if contents is :tournament(is_tie) {
     tournament.advance(keys, layout, edit workspace, Winner { position: last, is_tie })
   } else {
+    proof unfold holds(keys, layout, contents, workspace, last)
+
     // What a seek has found is used up first, since it's cheaper than deciding.
     if take_listed(keys, edit contents, workspace, last) is some(next) { return next }
 
@@ -302,8 +319,18 @@ inline fn take_listed<S: Keys>(
   workspace: [u8],
   last: Size,
 ) -> Size? {
+  proved require last < keys.size()
+  proved require if contents is :shortlist(list) {
+    list.is_after(keys, workspace, item_of(keys, last))
+  }
+
+  proved require if contents is :ties(until) { has_ties(keys, last, until) }
+
   if edit contents is :shortlist(list) { return list.pop(keys, workspace, item_at(keys, last)) }
-  if contents is :ties(until) and last < until { last + 1 } else { none }
+  :ties(until) = contents else return none
+  if last >= until { return none }
+  proof taking_a_tie(keys, last, until)
+  last + 1
 }
 
 // Puts a shortlist in the workspace, if that pays. It takes no more room than the tournament would.
@@ -319,6 +346,14 @@ fn draw_up<S: Keys>(keys: S, layout: Layout, edit workspace: [u8], last: Item<S.
 
   if not shortlist.is_worthwhile(keys.size(), layout.bytes()) { return :nothing }
   :shortlist(shortlist.fill(keys, edit workspace, last) else return :gave_up)
+}
+
+spec fn Method.suits<T, K: Ordered + Copy, F: Filter<T>>(
+  self,
+  source: Source<T, K>,
+  filter: F,
+) -> Bool {
+  self == :undecided or (self == :walking) == (filter.passes_everything() and is_log(source))
 }
 
 internal spec fn Listing.has_same_table(self, other: Listing<T, K, F>) -> Bool {
@@ -360,11 +395,11 @@ spec fn holds<S: Keys>(
   opaque
 
   claim if contents is :nothing | :gave_up { result }
+  claim if contents is :walk(steps) { result == steps.is_after(keys, last) }
 
   match contents {
     :nothing | :gave_up => true
-    :ties(until) => 0 <= last <= until < keys.size()
-      and every at in last..=until { keys.is_row(at) and keys.key(at) == keys.key(until) }
+    :ties(until) => has_ties(keys, last, until)
     :shortlist(list) => 0 <= last < keys.size()
       and workspace.size >= 8
       and list.is_after(keys, workspace, item_of(keys, last))

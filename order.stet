@@ -111,6 +111,13 @@ pub spec fn is_at_key<T, K: Ordered + Copy>(source: Source<T, K>, place: Bookmar
   }
 }
 
+// Whether no item's key is less than that of the item stored before it.
+pub spec fn is_log<T, K: Ordered + Copy>(source: Source<T, K>) -> Bool {
+  every index in 1..source.table.size {
+    not (source.key_of(source.table[index]) < source.key_of(source.table[index - 1]))
+  }
+}
+
 pub spec fn faces_alike(a: Bookmark, b: Bookmark) -> Bool {
   a.direction == b.direction and a.is_turned == b.is_turned
 }

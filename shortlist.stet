@@ -48,10 +48,19 @@ internal fn max_reads(items: Size) -> Int {
 // Whether the items that are stored just after this one tie with it, and would fill a list. If so,
 // they're the next items, whatever the rest of the table holds.
 internal fn is_filled_by_ties<S: Keys>(keys: S, position: Size) -> Bool {
+  claim if result {
+    position + capacity < keys.size()
+      and every at in position + 1..=position + capacity { repeats_key(keys, at) }
+  }
+
   if position >= keys.size() - capacity { return false }
   key = keys.key(position)
   for offset in 1..=capacity {
+    invariant keys.key(position + offset - 1) == key
+    invariant every at in position + 1..position + offset { repeats_key(keys, at) }
+
     if keys.key(position + offset) != key { return false }
+    proof unfold repeats_key(keys, position + offset)
   }
 
   true
@@ -280,6 +289,12 @@ inline fn Shortlist.slot(self, rank: Int) -> Int {
 inline fn Shortlist.first_slots(self, count: Int) -> Int { @slots & ((1 << (4 * count)) - 1) }
 
 inline fn slot_width(items: Size) -> Int { u64(max(items - 1, 0)).bit_width() }
+
+internal spec fn repeats_key<S: Keys>(keys: S, position: Int) -> Bool {
+  opaque
+
+  1 <= position < keys.size() and keys.key(position) == keys.key(position - 1)
+}
 
 // The slots' bits are the first so many of the workspace.
 internal spec fn used_bits(items: Size) -> Int { capacity * slot_width(items) }

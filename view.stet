@@ -2,6 +2,7 @@
 
 import ./bookmark { Bookmark, Direction, Gap }
 import ./filter { Filter }
+import ./order
 import ./search { Item, Keys, Offsets, is_between, is_within, lists, rises_below }
 
 pub data Source<T, K> { table: [T], key_of: fn(T) -> K }
@@ -9,10 +10,14 @@ pub data Source<T, K> { table: [T], key_of: fn(T) -> K }
 // Whether no item's key is less than that of the item before it. This stops at the first that is,
 // which in a shuffled table takes about three reads.
 internal fn Source.is_log<T, K: Ordered + Copy>(self) -> Bool {
+  claim result == order.is_log(self)
+
   if @table.size < 2 { return true }
   var previous = @key_of(@table[0])
-  for item in @table[1..] {
-    key = @key_of(item)
+  for index in 1..@table.size {
+    invariant identical(previous, @key_of(@table[index - 1]))
+
+    key = @key_of(@table[index])
     if key < previous { return false }
     previous = key
   }

@@ -4,7 +4,9 @@
 // In the opposite order, ties still go by position. So the walk goes back to the start of each run
 // of equal keys, and then forward through it.
 
-import ./search { Keys, comes_after }
+import ./search { Keys, comes_after, has_row, is_first, is_next, is_pending, item_of }
+
+part proofs/walk
 
 // Where the last item's run starts, and how to get to the next item.
 pub type Walk { run_start: Size, step: Step }
@@ -22,21 +24,35 @@ internal fn Walk.from_start(items: Size, is_opposite: Bool) -> Walk {
 
 // A walk that has just given the item at a position.
 internal fn Walk.from_item<S: Keys>(keys: S, last: Size, is_opposite: Bool) -> Walk {
+  proved require last < keys.size() and is_walkable(keys, is_opposite)
+  claim result.is_after(keys, last)
+
   if not is_opposite { return Walk { run_start: 0, step: :straight } }
   Walk { run_start: scan_back(keys, last), step: if has_tie(keys, last) { :tie } else { :back } }
 }
 
 // Returns the position that follows `last`, which has to be the one that the walk has just given.
 internal fn Walk.next<S: Keys>(edit self, keys: S, last: Int) -> Size? {
+  proved require @is_after(keys, last)
+  claim is_successor(keys, last, result)
+  claim if result is some(next) { @is_after(keys, next) }
+
   match @step {
-    :straight => if last + 1 < keys.size() { last + 1 } else { none }
+    :straight => {
+      proof going_straight(keys, last)
+      if last + 1 < keys.size() { last + 1 } else { none }
+    }
     :tie => {
+      proof keys_fall(keys, @run_start, last, last + 1)
+      proof a_tie_is_next(keys, last)
       if not has_tie(keys, last + 1) { @step = way_back(keys, @run_start) }
       last + 1
     }
     :back | :far_back => {
+      proof leaving_a_run(keys, self, last)
       run_last = try Size.of(@run_start - 1)
       @run_start = if @step == :back { scan_back(keys, run_last) } else { bisect(keys, run_last) }
+      proof entering_a_run(keys, old self, last, @run_start)
       @step = if @run_start < run_last { :tie } else { way_back(keys, @run_start) }
       @run_start
     }
@@ -57,6 +73,9 @@ inline fn way_back<S: Keys>(keys: S, run_start: Size) -> Step {
 
 // These two return the start of the run that a position is in.
 inline fn scan_back<S: Keys>(keys: S, position: Size) -> Size {
+  proved require position < keys.size()
+  claim starts_run(keys, result, position)
+
   key = keys.key(position)
   var start = position
   while start > 0 and keys.key(start - 1) == key { start -= 1 }
@@ -64,9 +83,16 @@ inline fn scan_back<S: Keys>(keys: S, position: Size) -> Size {
 }
 
 fn bisect<S: Keys>(keys: S, position: Size) -> Size {
+  proved require position < keys.size()
+  claim starts_run(keys, result, position)
+
   key = keys.key(position)
   var low: Size = 0, high = position
   while low < high {
+    invariant low <= high <= position
+    invariant are_tied(keys, high, position) and not are_tied(keys, low - 1, position)
+    decreases high - low
+
     middle = (low + high) / 2
     if keys.key(middle) == key { high = middle } else { low = middle + 1 }
   }
@@ -77,10 +103,17 @@ fn bisect<S: Keys>(keys: S, position: Size) -> Size {
 // Whether all the items are rows, and their keys are in the listing's order, or else the opposite.
 internal spec fn is_walkable<S: Keys>(keys: S, is_opposite: Bool) -> Bool {
   every j in 0..keys.size() {
-    keys.is_row(j) and every i in 0..j {
-      keys.key(i) == keys.key(j) or comes_after(keys, i, j) != is_opposite
-    }
+    every i in 0..=j { are_in_line(keys, is_opposite, i, j) }
   }
+}
+
+internal spec fn are_in_line<S: Keys>(keys: S, is_opposite: Bool, lower: Int, higher: Int) -> Bool {
+  opaque
+
+  if not (has_row(keys, lower) and has_row(keys, higher)) { return false }
+  a = keys.key(lower)
+  b = keys.key(higher)
+  if keys.is_backward() == is_opposite { a <= b } else { b <= a }
 }
 
 // Whether the walk is ready to give the item that follows `last`.
@@ -89,6 +122,11 @@ internal spec fn Walk.is_after<S: Keys>(self, keys: S, last: Int) -> Bool {
   if @step == :straight { return true }
   if last == -1 { return @run_start == keys.size() and @step == :back }
   starts_run(keys, @run_start, last) and (@step == :tie) == are_tied(keys, last, last + 1)
+}
+
+spec fn is_successor<S: Keys>(keys: S, last: Int, found: Size?) -> Bool {
+  if last == -1 { return is_first(keys, found) }
+  0 <= last < keys.size() and is_next(keys, item_of(keys, last), found)
 }
 
 spec fn starts_run<S: Keys>(keys: S, start: Int, position: Int) -> Bool {
