@@ -143,6 +143,12 @@ pub fn read_filtered<T, K: Ordered + Key + Copy, E>(
     }
   } except [visit]
 
+  claim before offer(_) {
+    if listing.is_walked(source, old filter) {
+      reads() <= 2 * table.size + 5 * (offer.calls.size + 1)
+    }
+  } except [visit]
+
   var pass = Listing(table, key_of, workspace.size, place.direction, filter)
   spec opened = pass
   pass.resume(place)
@@ -152,6 +158,10 @@ pub fn read_filtered<T, K: Ordered + Key + Copy, E>(
     invariant pass.bookmark == reached(place)
       and faces_alike(place, pass.bookmark)
       and not offer returned false
+    invariant if listing.is_walked(source, old filter) {
+      reads() + pass.reserve() <= 2 * table.size + 5 * offer.calls.size
+    }
+
     decreases left
 
     proof bits.later_bytes_are_kept(old workspace, workspace, opened.layout().used_bytes())
@@ -161,3 +171,13 @@ pub fn read_filtered<T, K: Ordered + Key + Copy, E>(
   proof bits.later_bytes_are_kept(old workspace, workspace, opened.layout().used_bytes())
   pass.bookmark
 }
+
+// Generic code that a program doesn't call is proved for an unknown filter. That might make reads
+// of its own, so nothing could be claimed about those. This gives the prover a known one instead.
+internal fn use_a_filter(edit reader: FilteredReader<Int, Int, 1, Everything>, edit spare: [u8]) {
+  reader.seek(0)
+  _ = reader.next()
+  _ = read_filtered([0], itself, edit spare, reader.bookmark(), Everything {}, (_, _) => true)
+}
+
+fn itself(item: Int) -> Int { item }

@@ -12,7 +12,7 @@ import ./search { Item, Keys, is_next, is_real, item_at, item_of }
 import ./shortlist { Shortlist }
 import ./standings { rank, ranks_are_in_order }
 import ./tournament { Winner }
-import ./view { Source, View }
+import ./view { Source, View, reads }
 import ./walk { Walk, is_walkable }
 
 part proofs/listing
@@ -25,9 +25,8 @@ OutsideTable is Shown {
 }
 
 // What the workspace holds about the items that follow the one that the bookmark names. After
-// `gave_up` it holds nothing either, but a pass for a shortlist has been tried. Nor does it
-// for `ties`, where the next items are at the next positions, up to and including `until`, or for
-// a walk.
+// `gave_up` it holds nothing either, but a pass for a shortlist has been tried. A walk needs no
+// workspace, and nor do `ties`, which are at the next positions, up to and including `until`.
 type Contents =
   | nothing
   | gave_up
@@ -49,7 +48,7 @@ pub type Listing<T, K: Ordered + Key + Copy, F: Filter<T>> {
 }
   claim divides(@source.table.size, @buckets.size, @buckets.count)
   claim @bookmark.is_within(@source.table.size)
-  claim @method.suits(@source, @filter)
+  claim @method.suits(@source, @filter) and @method.allows(@contents, @source.table.size)
 
 pub fn Listing.new(
   table: [T],
@@ -211,6 +210,7 @@ internal fn Listing.next(edit self, edit workspace: [u8]) -> Size? {
     and @layout().has_all_changes(old workspace, workspace)
   claim is_step(@source, @filter, old @bookmark, result, @bookmark)
   claim result is none or 0 <= @items_left() < (old self).items_left()
+  claim if is_walked(@source, @filter) { reads() + @reserve() <= (old self).reserve() + 5 }
 
   spec (from, layout) = (@bookmark, @layout())
   keys = View(@source, @filter, @bookmark)
@@ -238,7 +238,12 @@ fn begin<T, K: Ordered + Copy, F: Filter<T>>(
   edit contents: Contents,
 ) -> Size? {
   proved require method.suits(keys.source, keys.filter) and contents is :nothing
-  claim method.suits(keys.source, keys.filter) and search.is_first(keys, result)
+  claim method.suits(keys.source, keys.filter) and method.allows(contents, keys.size())
+  claim if is_walked(keys.source, keys.filter) {
+    reads() + contents.reserve(keys.size()) <= 2 * keys.size()
+  }
+
+  claim search.is_first(keys, result)
   claim if result is some(first) {
     contents is :nothing or (contents is :walk(steps) and steps.is_after(keys, first))
   }
@@ -255,11 +260,17 @@ fn begin<T, K: Ordered + Copy, F: Filter<T>>(
 inline fn Method.decide<T, K: Ordered + Copy, F: Filter<T>>(edit self, keys: View<T, K, F>) {
   proved require @suits(keys.source, keys.filter)
   claim @suits(keys.source, keys.filter) and self != :undecided
+  claim if old self == :undecided {
+    reads() <= keys.size()
+  } else {
+    reads() == 0 and self == old self
+  }
+
   claim if self == :walking { is_walkable(keys, keys.is_opposite()) }
 
   proof a_log_is_walkable(keys)
   if self != :undecided { return }
-  self = if keys.filter.passes_everything() and keys.source.is_log() { :walking } else { :sorting }
+  self = if keys.filter.passes_everything() and keys.is_log() { :walking } else { :sorting }
 }
 
 // Returns the position that follows `last`.
@@ -273,8 +284,12 @@ inline fn follow<T, K: Ordered + Copy, F: Filter<T>>(
 ) -> Size? {
   proved require last < keys.size() == layout.items and layout.used_bytes() <= workspace.size
   proved require holds(keys, layout, contents, workspace, last)
-  proved require method.suits(keys.source, keys.filter)
-  claim method.suits(keys.source, keys.filter)
+  proved require method.suits(keys.source, keys.filter) and method.allows(contents, keys.size())
+  claim method.suits(keys.source, keys.filter) and method.allows(contents, keys.size())
+  claim if is_walked(keys.source, keys.filter) {
+    reads() + contents.reserve(keys.size()) <= (old contents).reserve(keys.size()) + 5
+  }
+
   claim is_next(keys, item_of(keys, last), result)
     and layout.has_all_changes(old workspace, workspace)
   claim if result is some(next) { holds(keys, layout, contents, workspace, next) }
@@ -353,7 +368,33 @@ spec fn Method.suits<T, K: Ordered + Copy, F: Filter<T>>(
   source: Source<T, K>,
   filter: F,
 ) -> Bool {
-  self == :undecided or (self == :walking) == (filter.passes_everything() and is_log(source))
+  self == :undecided or (self == :walking) == is_walked(source, filter)
+}
+
+spec fn Method.allows(self, contents: Contents, items: Int) -> Bool {
+  match contents {
+    :tournament(_) => self == :sorting
+    :walk(steps) => self == :walking and steps.reserve() <= items
+    else => true
+  }
+}
+
+internal spec fn is_walked<T, K: Ordered + Copy, F: Filter<T>>(
+  source: Source<T, K>,
+  filter: F,
+) -> Bool {
+  filter.passes_everything() and is_log(source)
+}
+
+// The rest of a log takes at most five reads for each item, and this many more.
+internal spec fn Listing.reserve(self) -> Int {
+  claim 0 <= result <= 2 * @source.table.size
+
+  @contents.reserve(@source.table.size)
+}
+
+spec fn Contents.reserve(self, items: Int) -> Int {
+  if self is :walk(steps) { steps.reserve() } else { 2 * items }
 }
 
 internal spec fn Listing.has_same_table(self, other: Listing<T, K, F>) -> Bool {

@@ -7,7 +7,7 @@ import ./sortedread {
   Bookmark, Direction, Everything, Filter, FilteredReader, Layout, Reader, jump_from, read_filtered,
   read_from, row_count, row_number, seek_from,
 }
-import ./view { Source }
+import ./view { Source, reads }
 
 pub data Row { serial: u32, name: Text }
 
@@ -87,6 +87,21 @@ pub fn list_by_serial(table: [Row], junk: [u8; 16], direction: Direction) -> Lis
 
   var reader = Reader(table, serial_of, junk, direction)
   read_to_end(edit reader)
+}
+
+// Any k items of a log of n take at most 2n + 5k reads, whatever the reader has done before.
+pub fn read_log(edit reader: Reader<Row, u32, 16>, wanted: Size) {
+  spec source = (old reader).source()
+  claim if succeeds and order.is_log(source) { reads() <= 2 * source.table.size + 5 * wanted }
+
+  for done in 0..wanted {
+    invariant identical(reader.source(), source)
+    invariant if order.is_log(source) {
+      reads() + reader.reserve() <= 2 * source.table.size + 5 * done
+    }
+
+    _ = reader.next()
+  }
 }
 
 fn read_rows_to_end<K: Ordered + Key + Copy, n, F: Filter<Row>>(

@@ -10,6 +10,7 @@ import ./search {
   Item, Keys, block_size, comes_after, follows, is_due, is_next, is_pending, is_real, is_within,
   item_at, item_of, lists, rises_below,
 }
+import ./view { reads }
 
 part proofs/shortlist
 
@@ -202,6 +203,7 @@ internal fn Shortlist.pop<S: Keys>(
   proved require @is_after(keys, workspace, last)
   require workspace.size >= 8 and @starts_in_table(keys.size(), workspace)
   claim (result is none) == (old @positions).is_empty()
+  claim reads() <= 1
   claim if result is some(next) {
     is_next(keys, last, result) and @is_after(keys, workspace, item_of(keys, next))
   }

@@ -11,8 +11,10 @@ import ./bookmark
 import ./filter
 import ./layout
 import ./listing { Listing }
-import ./order { faces_alike, is_at_key, is_at_row, is_step, last_index, rows_behind, rows_in }
-import ./view { Source }
+import ./order {
+  faces_alike, is_at_key, is_at_row, is_log, is_step, last_index, rows_behind, rows_in,
+}
+import ./view { Source, reads }
 
 part filtered
 
@@ -54,6 +56,7 @@ pub fn Reader.next_index(edit self) -> Size? {
   claim is_step(@source(), Everything {}, (old self).bookmark(), result, @bookmark())
   claim identical(@source(), (old self).source())
   claim result is none or 0 <= @items_left() < (old self).items_left()
+  claim if is_log(@source()) { reads() + @reserve() <= (old self).reserve() + 5 }
 
   @listing.next(edit @workspace)
 }
@@ -75,6 +78,7 @@ pub Reader<T, K, n> is Iterator {
 
     claim identical(@source(), (old self).source())
     claim result is none or 0 <= @items_left() < (old self).items_left()
+    claim if is_log(@source()) { reads() + @reserve() <= (old self).reserve() + 5 }
 
     index = try @next_index()
     @listing.source.table[index]
@@ -137,6 +141,9 @@ pub fn Reader.layout(self) -> Layout {
 // The table and its key function, for claims.
 internal spec fn Reader.source(self) -> Source<T, K> { @listing.source }
 
+// The rest of a log takes at most five reads for each item, and this many more. It's at most 2n.
+internal spec fn Reader.reserve(self) -> Int { @listing.reserve() }
+
 // This falls with each item, so it's the `decreases` for a loop that reads to the end.
 pub spec fn Reader.items_left(self) -> Int { @listing.items_left() }
 
@@ -177,6 +184,11 @@ pub fn read_from<T, K: Ordered + Key + Copy, E>(
     } else {
       is_step(source, Everything {}, reached(place), none, result)
     }
+  } except [visit]
+
+  // A log's next k items take at most 2n + 5k reads.
+  claim before offer(_) {
+    if is_log(source) { reads() <= 2 * table.size + 5 * (offer.calls.size + 1) }
   } except [visit]
 
   read_filtered(table, key_of, edit workspace, place, Everything {}, visit)

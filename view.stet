@@ -7,24 +7,6 @@ import ./search { Item, Keys, Offsets, is_between, is_within, lists, rises_below
 
 pub data Source<T, K> { table: [T], key_of: fn(T) -> K }
 
-// Whether no item's key is less than that of the item before it. This stops at the first that is,
-// which in a shuffled table takes about three reads.
-internal fn Source.is_log<T, K: Ordered + Copy>(self) -> Bool {
-  claim result == order.is_log(self)
-
-  if @table.size < 2 { return true }
-  var previous = @key_of(@table[0])
-  for index in 1..@table.size {
-    invariant identical(previous, @key_of(@table[index - 1]))
-
-    key = @key_of(@table[index])
-    if key < previous { return false }
-    previous = key
-  }
-
-  true
-}
-
 // A table as the tournament sees it. That always puts ties in order of position, so to reverse
 // them, positions count from the table's end.
 pub data View<T, K, F> {
@@ -44,6 +26,26 @@ pub fn View.mirror(self, at: Int) -> Int {
   if @is_turned { @source.table.size - 1 - at } else { at }
 }
 
+// Whether no item's key is less than that of the item stored before it. This stops at the first
+// that is, which in a shuffled table takes about three reads.
+internal fn View.is_log<T, K: Ordered + Copy, F: Filter<T>>(self) -> Bool {
+  claim result == order.is_log(@source)
+  claim reads() <= @size()
+
+  stored = View(@source, @filter, Bookmark.start())
+  if stored.size() < 2 { return true }
+  var previous = stored.key(0)
+  for index in 1..stored.size() {
+    invariant identical(previous, stored.key(index - 1)) and reads() <= index
+
+    key = stored.key(index)
+    if key < previous { return false }
+    previous = key
+  }
+
+  true
+}
+
 // Whether a log's keys, taken by position, are in the opposite order to the listing's.
 internal inline fn View.is_opposite(self) -> Bool { (@direction == :backward) != @is_turned }
 
@@ -55,7 +57,7 @@ internal inline fn View.gap_before(self, found: Size?) -> Gap {
 pub View<T, K: Ordered + Copy, F: Filter<T>> is Keys {
   fn size(self) -> Size { @source.table.size }
   fn is_backward(self) -> Bool { @direction == :backward }
-  inline fn key(self, position: Int) -> K { @source.key_of(@source.table[@mirror(position)]) }
+  inline fn key(self, position: Int) -> K { @source.key_of(@fetch(position)) }
 
   inline fn is_row(self, position: Int) -> Bool { @filter.passes(@source.table[@mirror(position)]) }
 
@@ -64,7 +66,7 @@ pub View<T, K: Ordered + Copy, F: Filter<T>> is Keys {
     if not @is_turned {
       // Most of the time goes here, and the compiler doesn't unroll a loop that compares text.
       while next < end - 3 {
-        rows = @source.table[next..next + 4]
+        rows = @fetch_many(next, next + 4)
         a = @source.key_of(rows[0])
         if is_between(low, a, high) { return Item { position: next, key: a } }
         b = @source.key_of(rows[1])
@@ -88,7 +90,7 @@ pub View<T, K: Ordered + Copy, F: Filter<T>> is Keys {
   fn sift(self, start: Int, end: Int, limit: K, is_highest: Bool, edit offsets: Offsets) -> Size {
     var done: Size = 0, count: Size = 0
     if not @is_turned {
-      rows = @source.table[start..end]
+      rows = @fetch_many(start, end)
       done = rows.size - rows.size % 4
       count = if is_highest {
         sift_fours(rows, edit offsets, row => @source.key_of(row) <= limit)
@@ -105,6 +107,16 @@ pub View<T, K: Ordered + Copy, F: Filter<T>> is Keys {
 
     count
   }
+}
+
+// A claim can't count the calls of a key function, so each item that it's given comes from one of
+// these two, and nothing else uses them.
+inline fn View.fetch(self, position: Int) -> read T { @source.table[@mirror(position)] }
+inline fn View.fetch_many(self, start: Int, end: Int) -> [T] { @source.table[start..end] }
+
+// At least as many keys as a call has read so far. No range has as many as 2^60 items.
+internal spec fn reads() -> Int {
+  View.fetch.calls.size + (1 << 60) * View.fetch_many.calls.size
 }
 
 // Sifts all the rows but the last few, four at a time.

@@ -5,6 +5,7 @@
 // of equal keys, and then forward through it.
 
 import ./search { Keys, comes_after, has_row, is_first, is_next, is_pending, item_of }
+import ./view { reads }
 
 part proofs/walk
 
@@ -26,6 +27,7 @@ internal fn Walk.from_start(items: Size, is_opposite: Bool) -> Walk {
 internal fn Walk.from_item<S: Keys>(keys: S, last: Size, is_opposite: Bool) -> Walk {
   proved require last < keys.size() and is_walkable(keys, is_opposite)
   claim result.is_after(keys, last)
+  claim reads() + result.budget(keys.size(), last) <= keys.size() + 3
 
   if not is_opposite { return Walk { run_start: 0, step: :straight } }
   Walk { run_start: scan_back(keys, last), step: if has_tie(keys, last) { :tie } else { :back } }
@@ -36,6 +38,8 @@ internal fn Walk.next<S: Keys>(edit self, keys: S, last: Int) -> Size? {
   proved require @is_after(keys, last)
   claim is_successor(keys, last, result)
   claim if result is some(next) { @is_after(keys, next) }
+  claim reads() + @reserve() <= (old self).budget(keys.size(), last)
+  claim @reserve() <= keys.size()
 
   match @step {
     :straight => {
@@ -75,22 +79,30 @@ inline fn way_back<S: Keys>(keys: S, run_start: Size) -> Step {
 inline fn scan_back<S: Keys>(keys: S, position: Size) -> Size {
   proved require position < keys.size()
   claim starts_run(keys, result, position)
+  claim reads() <= position - result + 1 + Int(result > 0)
 
   key = keys.key(position)
   var start = position
-  while start > 0 and keys.key(start - 1) == key { start -= 1 }
+  while start > 0 and keys.key(start - 1) == key {
+    invariant reads() <= position - start + 1
+
+    start -= 1
+  }
+
   start
 }
 
 fn bisect<S: Keys>(keys: S, position: Size) -> Size {
   proved require position < keys.size()
   claim starts_run(keys, result, position)
+  claim reads() <= 1 + u64(position).bit_width()
 
   key = keys.key(position)
   var low: Size = 0, high = position
   while low < high {
     invariant low <= high <= position
     invariant are_tied(keys, high, position) and not are_tied(keys, low - 1, position)
+    invariant reads() + u64(high - low).bit_width() <= 1 + u64(position).bit_width()
     decreases high - low
 
     middle = (low + high) / 2
@@ -119,9 +131,26 @@ internal spec fn are_in_line<S: Keys>(keys: S, is_opposite: Bool, lower: Int, hi
 // Whether the walk is ready to give the item that follows `last`.
 internal spec fn Walk.is_after<S: Keys>(self, keys: S, last: Int) -> Bool {
   if not (-1 <= last < keys.size() and is_walkable(keys, @step != :straight)) { return false }
-  if @step == :straight { return true }
+  if @step == :straight { return @run_start <= keys.size() }
   if last == -1 { return @run_start == keys.size() and @step == :back }
-  starts_run(keys, @run_start, last) and (@step == :tie) == are_tied(keys, last, last + 1)
+  starts_run(keys, @run_start, last)
+    and (@step == :tie) == are_tied(keys, last, last + 1)
+    and if @step == :far_back { ends_long_run(keys, @run_start - 1) }
+}
+
+// The rest of the walk takes at most five reads for each item, and this many more. Going back takes
+// about one for each position that it passes, and none is passed twice.
+internal spec fn Walk.reserve(self) -> Int { max(@run_start - 4, 0) }
+
+// What the next step has to spend or to keep in reserve. Near either end of the table it needs less
+// than its five reads, and that pays for starting there.
+internal spec fn Walk.budget(self, items: Int, last: Int) -> Int {
+  min(@reserve() + 5, @run_start + 2 * Int(@step == :tie and last + 2 < items))
+}
+
+// Whether a run has as many items as `bisect` may read.
+spec fn ends_long_run<S: Keys>(keys: S, run_last: Int) -> Bool {
+  0 <= run_last < keys.size() and are_tied(keys, run_last - u64(run_last).bit_width(), run_last)
 }
 
 spec fn is_successor<S: Keys>(keys: S, last: Int, found: Size?) -> Bool {

@@ -59,6 +59,10 @@ proof fn entering_a_run<S: Keys>(keys: S, walk: Walk, last: Int, start: Size) {
   claim are_tied(keys, start, start + 1) == (start + 1 < walk.run_start)
   claim starts_run(keys, start, start)
 
+  spec far = walk.run_start - 1 - u64(walk.run_start - 1).bit_width()
+  claim if walk.step == :far_back { start <= far }
+
+  if walk.step == :far_back and far < start { keys_fall(keys, far, start - 1, walk.run_start - 1) }
   leaving_a_run(keys, walk, last)
   if start + 1 < walk.run_start { keys_fall(keys, start, start + 1, walk.run_start - 1) }
   prove every other in 0..walk.run_start { not comes_after(keys, other, start) } by {
