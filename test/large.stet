@@ -49,10 +49,25 @@ fn read_in_pages(table: [u32], start: Bookmark, workspaces: [Size]) -> List<Int>
   indexes
 }
 
-fn is_listed_correctly(size: Size, keys: Size, workspaces: [Size], direction: Direction) -> Bool {
+fn shuffled(size: Size, keys: Size) -> List<u32> {
   var rng = random.new(size)
-  table = List.filled_by(size, _ => u32(rng.below(keys)))
-  var expected = List.filled_by(size, i => i)
+  List.filled_by(size, _ => u32(rng.below(keys)))
+}
+
+// Its runs of equal keys have from one item to a few thousand.
+fn log_of(size: Size) -> List<u32> {
+  var rng = random.new(size), log = List<u32>(), time: u32 = 0
+  while log.size < size {
+    time += 1
+    log.grow_by(1 + rng.below(1 << rng.below(13)), time)
+  }
+
+  log.truncate(size)
+  log
+}
+
+fn is_listed_correctly(table: [u32], workspaces: [Size], direction: Direction) -> Bool {
+  var expected = List.filled_by(table.size, i => i)
   expected.sort_by_int(i => if direction == :forward { Int(table[i]) } else { -Int(table[i]) })
   read_in_pages(table, Bookmark.start(direction), workspaces) == expected
     and read_in_pages(table, Bookmark.end(direction).turned(), workspaces) == expected.reversed()
@@ -61,18 +76,20 @@ fn is_listed_correctly(size: Size, keys: Size, workspaces: [Size], direction: Di
 }
 
 fn main() -> u8 {
-  cases: List<(Size, Size, List<Size>)> = [
-    (2_003, 1 << 32, [0, 1, 2, 3, 7, 8, 9]),
-    (10_007, 900, [16, 33, 100, 1000, 5000]),
-    (100_003, 1 << 32, [2048, 9000, 1 << 20]),
-    (100_003, 5, [64, 4096, 1 << 20]),
-    (1_000_003, 1 << 20, [4096, 30_000, 1 << 20]),
+  cases: List<(Str, List<u32>, List<Size>)> = [
+    ("distinct keys", shuffled(2_003, 1 << 32), [0, 1, 2, 3, 7, 8, 9]),
+    ("900 keys", shuffled(10_007, 900), [16, 33, 100, 1000, 5000]),
+    ("distinct keys", shuffled(100_003, 1 << 32), [2048, 9000, 1 << 20]),
+    ("5 keys", shuffled(100_003, 5), [64, 4096, 1 << 20]),
+    ("some ties", shuffled(1_000_003, 1 << 20), [4096, 30_000, 1 << 20]),
+    ("a log", log_of(1_000_003), [0, 1, 16, 1 << 20]),
+    ("a clock set back", log_of(1_000_002) + [0], [4096, 1 << 20]),
   ]
 
-  for (size, keys, workspaces) in cases {
+  for (name, table, workspaces) in cases {
     for direction in Direction.all {
-      if not is_listed_correctly(size, keys, workspaces, direction) {
-        Log.line("{size} items with {keys} keys came out wrong going {direction}")
+      if not is_listed_correctly(table, workspaces, direction) {
+        Log.line("{table.size} items ({name}) came out wrong going {direction}")
         return 1
       }
     }
