@@ -1,6 +1,6 @@
 # sortedread
 
-Yields a read-only array's items in sorted order, using whatever tiny workspace it gets. It never writes to the table and needs no heap. With less workspace it rereads more, and it works even with none.
+Yields a read-only array's items in sorted order, using whatever tiny workspace it gets. It never writes to the table and needs no heap. With less workspace it rereads more, and it works even with none. A log, which is in order already, is simply walked.
 
 Add it to a project with `stet add PATH/TO/THIS/FOLDER local/sortedread`.
 
@@ -87,13 +87,15 @@ fn main() {
 A bookmark is a place among all the items, and can be resumed under any filter or none, even if the item that it names doesn't pass. So to change the filter, make a new reader and resume from the old one's bookmark.
 
 ## What it costs
+This is for a table that has to be sorted. [A log](#what-a-log-costs) costs much less.
+
 The table is divided into buckets, with a tournament between their next candidates. Each match keeps a few bits that say roughly where its loser is, about 4 bits for each bucket in all. This is Asano, Elmasry and Katajainen's navigation pile, kept as a tree of losers, which halves its size.
 
-With n items and w bytes, an item takes about 0.75 n / w + log2(w) reads. More than about one bit for each item doesn't help. Building the tournament takes up to 2n reads, once after each start, seek, resume or jump. Finding the first item takes up to n more after a start or a seek.
+With n items and w bytes, an item takes about 0.75 n / w + log2(w) reads. More than about one bit for each item doesn't help. Building the tournament takes up to 2n reads, once after each start, seek, resume or jump. Finding the first item takes up to n more after a start or a seek. Finding that the table isn't a log takes about three reads if it's shuffled, and n if only its last item is out of place.
 
 A menu page usually needs no tournament. If the table has at least 256 items and `Layout.bytes()` is enough for nine indexes (a workspace of 16 bytes will do for up to 16,384 items), one pass puts the next nine items in the workspace, and the tournament is only built if you read past them. On a shuffled table that pass takes from about n reads near an end of the listing to about 1.5n in the middle. It takes at most 2n + 162 b, where an index has b bits. It gives up on a table that's stored in the opposite order to the listing's, and the tournament is built instead. But if a seek has then found ten items with one key that are stored together, they're listed first, and take only the ten reads that found them.
 
-`max_reads_until_built()` limits all of that together: every read from a start, seek or resume, or from the end of a jump, until the tournament has been built, which is by the eleventh item. It's 3n + 1 for fewer than 256 items, and otherwise 5n + 162 b + 31. That's the same for every workspace, though one with room for a page may use more of it than one without. From then on, `max_reads_per_item()` limits each item.
+`max_reads_until_built()` limits all of that together: every read from a start, seek or resume, or from the end of a jump, until the tournament has been built, which is by the eleventh item. It's 4n + 1 for fewer than 256 items, and otherwise 6n + 162 b + 31. That's the same for every workspace, though one with room for a page may use more of it than one without. From then on, `max_reads_per_item()` limits each item.
 
 Those limits are the same with a filter. They hold for each row, however many items are left out before it, and separately for calls of `passes`. A page from a key takes one more pass with a filter, to find the bookmark.
 
@@ -116,10 +118,18 @@ These are from bench/main.stet on an x86-64 server, with keys in random order.
 
 bench/menus.stet times pages too. With 10,000 items and 16 bytes or more, a page of eight rows from a key or a bookmark takes about 11 µs by a u32, 40 µs by a name, and 1.4 µs by a key that has 16 values.
 
+### What a log costs
+A table is a log if no item's key is less than that of the item stored before it. The package notices that by itself, in one pass, and then walks the table in either direction, with no tournament. Ties are still in stored order, so the keys 10, 20, 20, 30 give 3, 1, 2, 0 going backward.
+
+**With no filter, the next k items of a log of n take at most 2n + 5k reads, with any workspace, even an empty one.** That's from a start or a resume, or from when a seek or a jump returns. Those two calls keep the limits above, and `max_reads_until_built()` and `max_reads_per_item()` hold for a log too. If no keys tie, it's about n reads going forward, and n + 4k going backward. Listing 10,000 items by a u32 takes about 6 ns an item.
+
+A reader makes that pass only once, however it's moved. `read_from` makes it in every call, since a bookmark doesn't say whether its table is a log. A listing with a filter is sorted like any other, unless the filter is `Everything {}`, and so is a table with even one entry out of place.
+
 ## What's proved
 These hold for any table, whatever the workspace held at first. order.stet says what "in order" and "still to come" mean. The claims are in sortedread.stet, filtered.stet and proved.stet.
 
-- **Nothing is skipped, repeated or out of order.** `next` and `next_index` give the first item that's still to come, by key and then by stored order, and none only when there's none left. So reading to the end gives every item once.
+- **Nothing is skipped, repeated or out of order.** `next` and `next_index` give the first item that's still to come, by key and then by stored order, and none only when there's none left. So reading to the end gives every item once. That includes a log, and a table that's a log but for one entry.
+- **k items of a log of n take at most 2n + 5k reads,** from a `Reader` whatever it has done before, and from the beginning of a `read_from` to its kth `visit`.
 - **With a filter, you get every item that passes once, in that order, and no other.** From any bookmark, you get those of them that were ahead of it.
 - **`read_from` and `read_filtered` go through the same items** until `visit` returns false or there are no more, and return the bookmark for what's left. They fail only for a bookmark that's outside the table, or if `visit` fails.
 - **`seek` and `seek_from` leave out the items before the key, and no others,** whatever the filter.
@@ -138,11 +148,12 @@ The compiler rules out writing to the table, which is only lent for reading.
 
 ### Where the proofs stop
 - Generic code is proved for the types that it's given here. Those are integer, `Str` and `(Str, u32)` keys, a few filters, such as one by a number and some letters, and readers of a few sizes. `read_from` and `read_filtered` are proved for every size of workspace, and run the same code.
+- A claim can't count the calls of your key function. So the proof about a log counts the items that view.stet fetches for it. It leaves out any listing that your own `visit` makes.
 - Whether a call panics, hangs or allocates depends on your key function, your filter and your `visit` too. To prove it for yours, put `claim never panics`, `claim terminates` or `claim never allocates` on your own function, as `make_calls` and `read_to_end` do in proved.stet.
 - About 80 indexes, sums and conversions are still checked at run time, and `stet add` lists those and seven loops as unproved. It counts without the claims, which are what show that those checks pass and those loops end.
 
 ## What's only tested
-- **That the calls keep to the limits on reads,** and that a page takes one pass. test/reads.sh counts the calls of a real key function and a real filter through the public calls, on eight shapes of table, in each direction and turned. rows.tests counts a jump to the hardest row of several tables of 10,000, and one on the worst kind of table.
+- **That the calls keep to the other limits on reads,** and that a page takes one pass. test/reads.sh counts the calls of a real key function and a real filter through the public calls, on eight shapes of table, in each direction and turned. It holds logs to 2n + 5k by that count too. rows.tests counts a jump to the hardest row of several tables of 10,000, and one on the worst kind of table.
 - That a seek gives the very same bookmark with a filter as without one. What's proved is that the same items are ahead of it.
 - The one line that calls `visit`: that it's given the index that was found and the item there, and that its answer or failure is passed back unchanged.
 - Keys that own their memory, such as a `Text`.
