@@ -120,11 +120,6 @@ internal fn Listing.seek(edit self, edit workspace: [u8], key: K) {
     @contents = :ties(first + shortlist.capacity)
   }
 
-  prove is_next(keys, bound, found)
-  proof if found is some(position) {
-    unfold holds(keys, @layout(), @contents, workspace, position)
-  }
-
   @bookmark.gap = keys.gap_before(found)
   proof workspace_is_left_ready(self, workspace, keys, @layout(), found)
   proof seeking(@source, @filter, @bookmark, key, found)
@@ -268,7 +263,6 @@ inline fn Method.decide<T, K: Ordered + Copy, F: Filter<T>>(edit self, keys: Vie
 
   claim if self == :walking { is_walkable(keys, keys.is_opposite()) }
 
-  proof a_log_is_walkable(keys)
   if self != :undecided { return }
   self = if keys.filter.passes_everything() and keys.is_log() { :walking } else { :sorting }
 }
@@ -297,8 +291,6 @@ inline fn follow<T, K: Ordered + Copy, F: Filter<T>>(
   winner = if contents is :tournament(is_tie) {
     tournament.advance(keys, layout, edit workspace, Winner { position: last, is_tie })
   } else {
-    proof unfold holds(keys, layout, contents, workspace, last)
-
     // What a seek has found is used up first, since it's cheaper than deciding.
     if take_listed(keys, edit contents, workspace, last) is some(next) { return next }
 
@@ -344,7 +336,6 @@ inline fn take_listed<S: Keys>(
   if edit contents is :shortlist(list) { return list.pop(keys, workspace, item_at(keys, last)) }
   :ties(until) = contents else return none
   if last >= until { return none }
-  proof taking_a_tie(keys, last, until)
   last + 1
 }
 

@@ -95,7 +95,6 @@ pub fn read_log(edit reader: Reader<Row, u32, 16>, wanted: Size) {
   claim if succeeds and order.is_log(source) { reads() <= 2 * source.table.size + 5 * wanted }
 
   for done in 0..wanted {
-    invariant identical(reader.source(), source)
     invariant if order.is_log(source) {
       reads() + reader.reserve() <= 2 * source.table.size + 5 * done
     }

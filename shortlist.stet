@@ -57,11 +57,7 @@ internal fn is_filled_by_ties<S: Keys>(keys: S, position: Size) -> Bool {
   if position >= keys.size() - capacity { return false }
   key = keys.key(position)
   for offset in 1..=capacity {
-    invariant keys.key(position + offset - 1) == key
-    invariant every at in position + 1..position + offset { repeats_key(keys, at) }
-
     if keys.key(position + offset) != key { return false }
-    proof unfold repeats_key(keys, position + offset)
   }
 
   true

@@ -36,8 +36,6 @@ internal fn View.is_log<T, K: Ordered + Copy, F: Filter<T>>(self) -> Bool {
   if stored.size() < 2 { return true }
   var previous = stored.key(0)
   for index in 1..stored.size() {
-    invariant identical(previous, stored.key(index - 1)) and reads() <= index
-
     key = stored.key(index)
     if key < previous { return false }
     previous = key

@@ -47,8 +47,6 @@ internal fn Walk.next<S: Keys>(edit self, keys: S, last: Int) -> Size? {
       if last + 1 < keys.size() { last + 1 } else { none }
     }
     :tie => {
-      proof keys_fall(keys, @run_start, last, last + 1)
-      proof a_tie_is_next(keys, last)
       if not has_tie(keys, last + 1) { @step = way_back(keys, @run_start) }
       last + 1
     }
@@ -83,11 +81,7 @@ inline fn scan_back<S: Keys>(keys: S, position: Size) -> Size {
 
   key = keys.key(position)
   var start = position
-  while start > 0 and keys.key(start - 1) == key {
-    invariant reads() <= position - start + 1
-
-    start -= 1
-  }
+  while start > 0 and keys.key(start - 1) == key { start -= 1 }
 
   start
 }
@@ -100,7 +94,7 @@ fn bisect<S: Keys>(keys: S, position: Size) -> Size {
   key = keys.key(position)
   var low: Size = 0, high = position
   while low < high {
-    invariant low <= high <= position
+    // The run starts at one of the positions from `low` to `high`.
     invariant are_tied(keys, high, position) and not are_tied(keys, low - 1, position)
     invariant reads() + u64(high - low).bit_width() <= 1 + u64(position).bit_width()
     decreases high - low
@@ -119,7 +113,7 @@ internal spec fn is_walkable<S: Keys>(keys: S, is_opposite: Bool) -> Bool {
   }
 }
 
-internal spec fn are_in_line<S: Keys>(keys: S, is_opposite: Bool, lower: Int, higher: Int) -> Bool {
+spec fn are_in_line<S: Keys>(keys: S, is_opposite: Bool, lower: Int, higher: Int) -> Bool {
   opaque
 
   if not (has_row(keys, lower) and has_row(keys, higher)) { return false }

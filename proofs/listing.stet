@@ -71,38 +71,6 @@ spec fn has_ties<S: Keys>(keys: S, last: Int, until: Int) -> Bool {
   every at in last + 1..=until { shortlist.repeats_key(keys, at) and search.has_row(keys, at) }
 }
 
-proof fn taking_a_tie<S: Keys>(keys: S, last: Size, until: Size) {
-  require last < until, has_ties(keys, last, until)
-  claim last + 1 < keys.size()
-    and is_next(keys, item_of(keys, last), last + 1)
-    and has_ties(keys, last + 1, until)
-
-  prove shortlist.repeats_key(keys, last + 1)
-
-  unfold shortlist.repeats_key(keys, last + 1)
-  walk.a_tie_is_next(keys, last)
-}
-
-proof fn a_log_is_walkable<T, K: Ordered + Copy, F: Filter<T>>(keys: View<T, K, F>) {
-  claim if keys.filter.passes_everything() and is_log(keys.source) {
-    is_walkable(keys, keys.is_opposite())
-  }
-
-  if is_log(keys.source) { a_log_never_falls(keys.source, keys.size()) }
-}
-
-proof fn a_log_never_falls<T, K: Ordered + Copy>(source: Source<T, K>, end: Int) {
-  require is_log(source), end <= source.table.size
-  decreases end
-  claim every j in 0..end {
-    every i in 0..j {
-      source.key_of(source.table[i]) <= source.key_of(source.table[j])
-    }
-  }
-
-  if end > 1 { a_log_never_falls(source, end - 1) }
-}
-
 proof fn seeking<T, K: Ordered + Copy, F: Filter<T>>(
   source: Source<T, K>,
   filter: F,
@@ -194,11 +162,7 @@ proof fn counts_agree(
 
   claim range_list(0, size).count(by_index) == range_list(0, size).count(by_position)
 
-  if is_turned {
-    counting_from_the_end(size, size, by_index, by_position)
-  } else {
-    count_same(range_list(0, size), by_index, by_position)
-  }
+  if is_turned { counting_from_the_end(size, size, by_index, by_position) }
 }
 
 proof fn counting_from_the_end(

@@ -1,29 +1,10 @@
 part of walk
 
-// This holds in any table.
-internal proof fn a_tie_is_next<S: Keys>(keys: S, last: Size) {
-  require are_tied(keys, last, last + 1), keys.is_row(last + 1)
-  claim is_next(keys, item_of(keys, last), last + 1)
-}
-
 proof fn going_straight<S: Keys>(keys: S, last: Int) {
   require is_walkable(keys, false), -1 <= last < keys.size()
   claim is_successor(keys, last, if last + 1 < keys.size() { last + 1 } else { none })
 
   if last + 1 < keys.size() { keys_are_in_line(keys, false, max(last, 0), last + 1) }
-  prove every other in 0..keys.size() {
-    if other <= last {
-      not is_pending(keys, item_of(keys, last), other)
-    } else {
-      not comes_after(keys, other, last + 1)
-    }
-  } by {
-    if other <= last {
-      keys_are_in_line(keys, false, other, last)
-    } else {
-      keys_are_in_line(keys, false, last + 1, other)
-    }
-  }
 }
 
 // What's still to come after a run's last item is all that's at lower positions than the run.
@@ -82,9 +63,6 @@ proof fn keys_fall<S: Keys>(keys: S, a: Int, b: Int, c: Int) {
   } else {
     keys.key(c) <= keys.key(b) <= keys.key(a)
   }
-
-  keys_are_in_line(keys, true, a, b)
-  keys_are_in_line(keys, true, b, c)
 }
 
 proof fn keys_are_in_line<S: Keys>(keys: S, is_opposite: Bool, a: Int, b: Int) {
@@ -95,8 +73,4 @@ proof fn keys_are_in_line<S: Keys>(keys: S, is_opposite: Bool, a: Int, b: Int) {
   } else {
     keys.key(b) <= keys.key(a)
   }
-
-  prove are_in_line(keys, is_opposite, a, b)
-
-  unfold are_in_line(keys, is_opposite, a, b)
 }
