@@ -126,10 +126,10 @@ A table is a log if no item's key is less than that of the item stored before it
 A reader makes that pass only once, however it's moved. `read_from` makes it in every call, since a bookmark doesn't say whether its table is a log. A listing with a filter is sorted like any other, unless the filter is `Everything {}`, and so is a table with even one entry out of place.
 
 ## What's proved
-These hold for any table, whatever the workspace held at first. order.stet says what "in order" and "still to come" mean. The claims are in sortedread.stet, filtered.stet and proved.stet.
+These hold for any table, whatever the workspace held at first, and for [the keys and filters that are used here](#where-the-proofs-stop). order.stet says what "in order" and "still to come" mean. The claims are in sortedread.stet, filtered.stet and proved.stet.
 
 - **Nothing is skipped, repeated or out of order.** `next` and `next_index` give the first item that's still to come, by key and then by stored order, and none only when there's none left. So reading to the end gives every item once. That includes a log, and a table that's a log but for one entry.
-- **k items of a log of n take at most 2n + 5k reads,** from a `Reader` whatever it has done before, and from the beginning of a `read_from` to its kth `visit`.
+- **With no filter, the next k items of a log of n take at most 2n + 5k reads.** That holds for a `Reader`, whatever it has done before, and for each call of `read_from`, up to its kth `visit`.
 - **With a filter, you get every item that passes once, in that order, and no other.** From any bookmark, you get those of them that were ahead of it.
 - **`read_from` and `read_filtered` go through the same items** until `visit` returns false or there are no more, and return the bookmark for what's left. They fail only for a bookmark that's outside the table, or if `visit` fails.
 - **`seek` and `seek_from` leave out the items before the key, and no others,** whatever the filter.
@@ -140,7 +140,7 @@ These hold for any table, whatever the workspace held at first. order.stet says 
 - **A turned bookmark has ahead of it just what was behind it,** from last to first.
 - **The layout fits, and so does all that's written.** `Layout.bytes()` is never more than the workspace's size, and `read_from` and `read_filtered` change no byte past it.
 - **A reader's layout is the one that `Layout.choose` gives for its whole workspace,** and buckets of one item fewer wouldn't have fitted.
-- **More workspace never raises `max_reads_per_item()` or `max_reads_until_built()`.** The second doesn't depend on the workspace at all.
+- **More workspace never raises `max_reads_per_item()` or `max_reads_until_built()`.** Whether the calls keep to those limits is only tested.
 - **No series of calls panics or hangs,** with any saved numbers as bookmarks. A loop that reads to the end does get there.
 - **A program that starts, seeks, resumes, counts, jumps and reads never allocates,** with an integer key, a `Str` key and a filter that borrows some letters (test/no_heap.stet).
 
@@ -148,8 +148,9 @@ The compiler rules out writing to the table, which is only lent for reading.
 
 ### Where the proofs stop
 - Generic code is proved for the types that it's given here. Those are integer, `Str` and `(Str, u32)` keys, a few filters, such as one by a number and some letters, and readers of a few sizes. `read_from` and `read_filtered` are proved for every size of workspace, and run the same code.
-- A claim can't count the calls of your key function. So the proof about a log counts the items that view.stet fetches for it. It leaves out any listing that your own `visit` makes.
-- Whether a call panics, hangs or allocates depends on your key function, your filter and your `visit` too. To prove it for yours, put `claim never panics`, `claim terminates` or `claim never allocates` on your own function, as `make_calls` and `read_to_end` do in proved.stet.
+- If your program has a filter of its own, `stet release` proves the claims again for your key function, and builds nothing if it can't. Today it can't for some ordinary keys, such as `part.name.trim()` or `-part.stock` (REVIEWS.md).
+- The proof about a log counts the items that the package fetches for your key function, since a claim can't count the function's own calls. Those are only counted by a test. Reads that your own `visit` makes aren't counted.
+- Whether a call panics, hangs or allocates depends on your key function, your filter and your `visit` too. To prove it for yours, put `claim never panics`, `claim terminates` or `claim never allocates` on your own function, as `make_calls` and `read_to_end` do in proved.stet. Today `claim never panics` is proved for a `Reader`, but can be refused on a function that calls `read_from` (REVIEWS.md).
 - About 80 indexes, sums and conversions are still checked at run time, and `stet add` lists those and seven loops as unproved. It counts without the claims, which are what show that those checks pass and those loops end.
 
 ## What's only tested
