@@ -1,7 +1,7 @@
 # Notes
 
 ## Open questions about the spec
-- **Should a log's ties be reversed going backward?** A log is to be walked "from the last to the first", but rule 2 keeps ties in stored order, and a bookmark that's been saved relies on that. So the rule is kept: the keys 10, 20, 20, 30 give 3, 1, 2, 0. `Bookmark.end().turned()` gives 3, 2, 1, 0.
+None.
 
 ## Rules that must always hold
 1. My table is never written.
@@ -18,7 +18,8 @@
 ## Other rules
 - Asking for the row number or the count doesn't move the reader, or make its next item cost more.
 - A jump moves to just before a row's item, even for row 0, or to the end if there's no such row. It keeps the direction, and ties stay reversed if the place was turned.
-- A table that isn't a log may take up to n more reads after each start, seek, resume or jump, to find that out, but a shuffled one is no slower for it. A seek or a jump makes none of those reads itself.
+- A table that isn't a log may take up to n + 1 more reads after each start, seek, resume or jump, to find that out, within the same overall limits, but a shuffled one is no slower for it. A seek or a jump makes none of those reads itself.
+- A ring buffer that has wrapped isn't a log, and a bookmark needn't survive a log that drops its oldest entry.
 - A filter may add one pass over the table after a start, seek, resume or jump.
 - A reader that has returned none stays at the end, and so does one that's resumed from its bookmark.
 - `seek` can move to any key, even one that has been passed. It keeps the reader's direction, and its ties stay reversed if it was turned.
