@@ -1,12 +1,7 @@
 #!/bin/sh
 # Runs the example menu in a project of its own, which adds this package without trusting it.
 
-set -e
-package=$PWD
-project=$(mktemp -d)
-trap 'rm -rf "$project"' EXIT
-cd "$project"
-stet new . tool empty
-stet add "$package" local/sortedread
+. test/support/project.sh
+
 sed 's|^import sortedread|import local/sortedread|' "$package/demo/main.stet" > src/main.stet
 stet run src/main.stet | grep 'Row 2 of 2'
