@@ -7,13 +7,10 @@ pub trait Filter<T> {
   passes(self, item: T) -> Bool uses nothing
 
   // If so, a seek needs no pass of its own, and a log is walked. It's safe to leave this false.
-  passes_everything(self) -> Bool uses nothing {
-    claim if result {
-      every item: T { @passes(item) }
-    }
-
-    false
-  }
+  //
+  // This trait can't have a claim. It would count as the importer's own, and a release that has one
+  // has to prove this whole package again, for its key function and its filter.
+  passes_everything(self) -> Bool uses nothing { false }
 }
 
 // The filter of a listing that has none.

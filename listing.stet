@@ -209,7 +209,7 @@ internal fn Listing.next(edit self, edit workspace: [u8]) -> Size? {
 
   spec (from, layout) = (@bookmark, @layout())
   keys = View(@source, @filter, @bookmark)
-  found = match @bookmark.gap {
+  var found = match @bookmark.gap {
     :start => begin(keys, edit @method, edit @contents)
     :before(index) if keys.is_row(keys.mirror(index)) => keys.mirror(index)
     :after(last) | :before(last) => {
@@ -217,6 +217,12 @@ internal fn Listing.next(edit self, edit workspace: [u8]) -> Size? {
       follow(keys, @layout(), edit @method, edit @contents, edit workspace, keys.mirror(last))
     }
     :end => none
+  }
+
+  // These two take the filter's word that every item passes, and it may be wrong.
+  if @contents is :walk(_) | :ties(_) and found is some(position) and not keys.is_row(position) {
+    (@method, @contents) = (:sorting, :nothing)
+    found = search.first_after(keys, item_at(keys, position))
   }
 
   next = found.map(position => Size(keys.mirror(position)))

@@ -232,3 +232,23 @@ test "a filter can borrow the letters that have been typed" {
     expect reader.map(name => copy name).join(" ") == expected
   }
 }
+
+data Mistaken {}
+
+Mistaken is Filter<Fault> {
+  fn passes(self, fault: Fault) -> Bool { serious.passes(fault) }
+  fn passes_everything(self) -> Bool { true }
+}
+
+test "a filter that wrongly says that everything passes still gets just its rows" {
+  (run, shift, direction) = (each(1, 20), each(0, 2), each(Direction.all))
+  log = List.filled_by(600, i => Fault { key: i / run, severity: (i + shift) % 3 })
+  var reader = FilteredReader(log, key_of, [u8(0); 16], Mistaken {}, direction)
+  var honest = FilteredReader(log, key_of, [u8(0); 16], serious, direction)
+  if each(false, true) {
+    reader.seek(log[500].key)
+    honest.seek(log[500].key)
+  }
+
+  expect rest(reader) == rest(honest)
+}
