@@ -1,0 +1,7 @@
+#!/bin/sh
+# An importer can prove that any one of the package's calls never panics.
+
+. test/support/each_call.sh
+. test/support/project.sh
+
+expect_each_call '' 'claim never panics'
