@@ -302,6 +302,8 @@ proof fn inserting<S: Keys>(keys: S, before: [Int], rank: Int, position: Int) {
 }
 
 proof fn first_slot_is_read(list: Shortlist, items: Size, workspace: [u8]) {
+  // `starts_in_table` is code, and an importer's proof doesn't take this for granted.
+  require workspace.size <= Size.max_items()
   claim list.starts_in_table(items, workspace)
     == (stored(items, workspace, list.slot_at(0)) < items)
 
