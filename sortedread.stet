@@ -6,6 +6,10 @@
 
 pub module
 
+// An importer may say this too, and then needs each loop to end without the help of the claims
+// about the order.
+must terminate
+
 import ./bits
 import ./bookmark
 import ./filter

@@ -47,6 +47,9 @@ reader_calls() {
   cat <<END
 $2|$new; "{reader.next_index() else -1}"
 40|$new; reader.seek("m"); "{reader.bookmark().to_u64()}"
+$3|"{sortedread.$1.map(part => part.shelf).size}"
+washer|var last = ""; for part in sortedread.$1 { last = part.name }; last
+12|$new; while reader.next_index() is not none {}; "{reader.bookmark().to_u64()}"
 1 $3|$new; reader.jump(1); "{reader.row_number()} {reader.row_count()}"
 nut|$new; reader.resume(place.turned().turned()); reader.next()?.name else ""
 3 13|$new; "{reader.layout().max_reads_per_item()} {reader.layout().max_reads_until_built()}"
