@@ -15,6 +15,7 @@ None.
 9. With no filter, reading k items of a log of n takes at most 2n + 5k reads, whatever my workspace. A log is a table in which no item's key is less than that of the item stored before it. The reads are counted from a start or a resume, or from when a seek or a jump returns.
 10. If even one entry is out of place, as when the clock was set back, I still get my table in order of key.
 11. My program can be released from my own project without trusting the package, even if its key or its filter does a lookup or arithmetic that could panic.
+12. My program can say `must terminate`, whichever calls it makes, and can prove `claim never panics` if its own key, filter and `visit` don't panic.
 
 ## Other rules
 - Asking for the row number or the count doesn't move the reader, or make its next item cost more.

@@ -30,7 +30,7 @@ pub fn FilteredReader.new(
 pub fn FilteredReader.next_index(edit self) -> Size? {
   claim is_step(@source(), @row_filter(), (old self).bookmark(), result, @bookmark())
   claim @has_same_rows(old self)
-  claim result is none or 0 <= @items_left() < (old self).items_left()
+  claim result is none or @listing.max_left < old @listing.max_left
 
   @listing.next(edit @workspace)
 }
@@ -50,7 +50,7 @@ pub FilteredReader<T, K, n, F> is Iterator {
     }
 
     claim @has_same_rows(old self)
-    claim result is none or 0 <= @items_left() < (old self).items_left()
+    claim result is none or @listing.max_left < old @listing.max_left
 
     index = try @next_index()
     @listing.source.table[index]
@@ -110,7 +110,7 @@ internal spec fn FilteredReader.has_same_rows(self, other: FilteredReader<T, K, 
   identical(@source(), other.source()) and identical(@row_filter(), other.row_filter())
 }
 
-pub spec fn FilteredReader.items_left(self) -> Int { @listing.items_left() }
+pub spec fn FilteredReader.items_left(self) -> Int { @listing.max_left }
 
 // Calls `visit` with each row after a bookmark, as `read_from` does with each item.
 pub fn read_filtered<T, K: Ordered + Key + Copy, E>(
@@ -153,8 +153,6 @@ pub fn read_filtered<T, K: Ordered + Key + Copy, E>(
   spec opened = pass
   pass.resume(place)
   while pass.next(edit workspace) is some(index) {
-    spec left = pass.items_left()
-
     invariant pass.bookmark == reached(place)
       and faces_alike(place, pass.bookmark)
       and not offer returned false
@@ -162,7 +160,7 @@ pub fn read_filtered<T, K: Ordered + Key + Copy, E>(
       reads() + pass.reserve() <= 2 * table.size + 5 * offer.calls.size
     }
 
-    decreases left
+    decreases pass.max_left
 
     proof bits.later_bytes_are_kept(old workspace, workspace, opened.layout().used_bytes())
     if not offer(index, table, visit) { break }

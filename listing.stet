@@ -45,9 +45,14 @@ pub type Listing<T, K: Ordered + Key + Copy, F: Filter<T>> {
   pub readonly bookmark: Bookmark,
   contents: Contents = :nothing,
   method: Method = :undecided,
+
+  // No more items than this are still to come. `must terminate` can't rest on a proof about the
+  // order, so this is what shows that a loop over the items ends.
+  pub readonly max_left: Size,
 }
   claim divides(@source.table.size, @buckets.size, @buckets.count)
   claim @bookmark.is_within(@source.table.size)
+  claim count_ahead(@source, @filter, @bookmark) <= @max_left
   claim @method.suits(@source, @filter) and @method.allows(@contents, @source.table.size)
 
 pub fn Listing.new(
@@ -69,6 +74,7 @@ pub fn Listing.new(
     filter,
     buckets: Buckets { size: chosen.bucket_size, count: chosen.buckets },
     bookmark: Bookmark.start(direction),
+    max_left: table.size,
   }
 }
 
@@ -85,7 +91,9 @@ pub fn Listing.resume(edit self, bookmark: Bookmark) fails OutsideTable {
   claim @has_same_table(old self)
 
   if not bookmark.is_within(@source.table.size) { fail OutsideTable {} }
-  if bookmark != @bookmark { @contents = :nothing }
+  if bookmark == @bookmark { return }
+  @contents = :nothing
+  @max_left = @source.table.size
   @bookmark = bookmark
 }
 
@@ -96,6 +104,8 @@ internal fn Listing.seek(edit self, edit workspace: [u8], key: K) {
     and @has_same_table(old self)
     and @layout().has_all_changes(old workspace, workspace)
   claim is_at_key(@source, @bookmark, key) and faces_alike(@bookmark, old @bookmark)
+
+  @max_left = @source.table.size
 
   // A shortlist has only rows, and the bookmark has to name the first item of all.
   if not @filter.passes_everything() {
@@ -149,6 +159,7 @@ internal fn Listing.jump(edit self, row: Size) {
   claim is_at_row(@source, @filter, @bookmark, row) and faces_alike(@bookmark, old @bookmark)
 
   @contents = :nothing
+  @max_left = @source.table.size
   @bookmark = place_at_row(@source, @filter, @bookmark, row)
 }
 
@@ -204,7 +215,7 @@ internal fn Listing.next(edit self, edit workspace: [u8]) -> Size? {
     and @has_same_table(old self)
     and @layout().has_all_changes(old workspace, workspace)
   claim is_step(@source, @filter, old @bookmark, result, @bookmark)
-  claim result is none or 0 <= @items_left() < (old self).items_left()
+  claim result is none or @max_left < old @max_left
   claim if is_walked(@source, @filter) { reads() + @reserve() <= (old self).reserve() + 5 }
 
   spec (from, layout) = (@bookmark, @layout())
@@ -227,8 +238,9 @@ internal fn Listing.next(edit self, edit workspace: [u8]) -> Size? {
 
   next = found.map(position => Size(keys.mirror(position)))
   @bookmark.gap = if next is some(index) { :after(index) } else { :end }
-  proof workspace_is_left_ready(self, workspace, keys, layout, found)
   proof stepping(@source, @filter, from, found, next, @bookmark)
+  if next is not none { @max_left -= 1 }
+  proof workspace_is_left_ready(self, workspace, keys, layout, found)
   next
 }
 
@@ -402,8 +414,6 @@ internal spec fn Listing.has_same_table(self, other: Listing<T, K, F>) -> Bool {
 
 // Whether it needs nothing that's in the workspace.
 internal spec fn Listing.is_fresh(self) -> Bool { @contents is :nothing }
-
-internal spec fn Listing.items_left(self) -> Int { count_ahead(@source, @filter, @bookmark) }
 
 // Whether the workspace is large enough, and is as this listing's last call left it.
 internal spec fn Listing.is_using(self, workspace: [u8]) -> Bool {

@@ -43,13 +43,16 @@ internal fn find<S: Keys>(keys: S, number: Size) -> Size? {
   }
 
   var low: Item<S.Key>? = none, high: Item<S.Key>? = none
-  while draw.winner is some(position) {
+
+  // No row is tried twice.
+  for tried in 0..keys.size() {
     invariant is_bound(keys, low) and is_bound(keys, high)
     invariant draw.is_among(keys, low?.position, high?.position, keys.size())
     invariant if low is some(bound) { rows_before(keys, bound.position, keys.size()) < number }
     invariant if high is some(bound) { number < rows_before(keys, bound.position, keys.size()) }
-    decreases distance(keys, low?.position, high?.position)
+    invariant distance(keys, low?.position, high?.position) <= keys.size() + 1 - tried
 
+    position = draw.winner else break
     proof closing_in(keys, low?.position, position, high?.position)
     proof number_is_below_count(keys, position, keys.size())
     pivot = item_at(keys, position)
@@ -60,6 +63,10 @@ internal fn find<S: Keys>(keys: S, number: Size) -> Size? {
     } else {
       (high, draw) = (pivot, split.earlier)
     }
+  }
+
+  proof if draw.winner is some(position) {
+    closing_in(keys, low?.position, position, high?.position)
   }
 
   proof bounds_meet(keys, low?.position, high?.position, keys.size())

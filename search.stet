@@ -75,12 +75,13 @@ pub inline fn Entrant.found(self) -> Size? {
 pub fn first<S: Keys>(keys: S) -> Size? {
   claim is_first(keys, result)
 
+  size = keys.size()
   var start = 0
-  while start < keys.size() and not keys.is_row(start) { start += 1 }
-  if start == keys.size() { return none }
+  while start < size and not keys.is_row(start) { start += 1 }
+  if start == size { return none }
 
   var best = item_at(keys, start)
-  for position in start + 1..keys.size() {
+  for position in start + 1..size {
     invariant best.position < position and is_real(keys, best)
 
     item = item_at(keys, position)
@@ -127,6 +128,9 @@ internal fn scan<S: Keys>(
     low = if keys.is_backward() { best.key } else { last.key }
     high = if keys.is_backward() { last.key } else { best.key }
     item = keys.find(next, end, low, high) else return best
+
+    // `must terminate` can't use the claim on `find`.
+    if item.position < next { never }
     next = item.position + 1
     if not keys.is_row(item.position) { continue }
     if low < item.key and item.key < high {

@@ -169,7 +169,7 @@ fn find_within<S: Keys>(
   offsets: [u8],
   limit: S.Key,
   is_highest: Bool,
-) -> (Int, Item<S.Key>)? {
+) -> (Size, Item<S.Key>)? {
   from keys
   proved require every i in 0..offsets.size { start + offsets[i] < keys.size() }
   claim if result is some((at, item)) {

@@ -59,7 +59,7 @@ pub fn Reader.next_index(edit self) -> Size? {
   // It's the first item that was still to come, so none is skipped or repeated.
   claim is_step(@source(), Everything {}, (old self).bookmark(), result, @bookmark())
   claim identical(@source(), (old self).source())
-  claim result is none or 0 <= @items_left() < (old self).items_left()
+  claim result is none or @listing.max_left < old @listing.max_left
   claim if is_log(@source()) { reads() + @reserve() <= (old self).reserve() + 5 }
 
   @listing.next(edit @workspace)
@@ -81,7 +81,7 @@ pub Reader<T, K, n> is Iterator {
     }
 
     claim identical(@source(), (old self).source())
-    claim result is none or 0 <= @items_left() < (old self).items_left()
+    claim result is none or @listing.max_left < old @listing.max_left
     claim if is_log(@source()) { reads() + @reserve() <= (old self).reserve() + 5 }
 
     index = try @next_index()
@@ -148,8 +148,8 @@ internal spec fn Reader.source(self) -> Source<T, K> { @listing.source }
 // The rest of a log takes at most five reads for each item, and this many more. It's at most 2n.
 internal spec fn Reader.reserve(self) -> Int { @listing.reserve() }
 
-// This falls with each item, so it's the `decreases` for a loop that reads to the end.
-pub spec fn Reader.items_left(self) -> Int { @listing.items_left() }
+// At most this many items are left. It falls with each, so it can be a loop's `decreases`.
+pub spec fn Reader.items_left(self) -> Int { @listing.max_left }
 
 // Calls `visit` with each index and item after a bookmark, until it returns false or there are no
 // more. Returns the bookmark after the last item that it was called with. If `visit` fails, so does

@@ -31,6 +31,8 @@ internal proof fn lowest_joins(standings: [Int], start: Int, middle: Int, end: I
 pub spec fn rank<S: Keys>(keys: S, position: Int) -> Int {
   opaque
 
+  claim result >= 0
+
   count_before(keys, position, keys.size())
 }
 

@@ -84,7 +84,7 @@ fn play_all<S: Keys>(keys: S, layout: Layout, edit workspace: [u8], after: Size)
   spec all = standings(keys, last)
   proof nothing_is_built(layout, all, workspace)
   var bucket: Size = 0
-  loop {
+  while bucket < layout.buckets {
     invariant bucket < layout.buckets and layout.has_all_changes(old workspace, workspace)
     invariant is_ready(Place { layout, bucket, level: 0 }, all, workspace, :building)
     decreases layout.buckets - bucket
@@ -138,6 +138,9 @@ fn play_all<S: Keys>(keys: S, layout: Layout, edit workspace: [u8], after: Size)
     proof next_bucket(route.place, all, before, workspace, best.position)
     bucket += 1
   }
+
+  // The last bucket's candidate has no side to wait for, so it has reached the top.
+  never
 }
 
 fn replace_winner<S: Keys>(
@@ -322,14 +325,12 @@ const batch_in_ties = 4
 
 // Goes up the route until the batch is full, and returns how many matches it met.
 simd fn read_matches(workspace: [u8], edit route: Route, edit batch: [Match]) -> Size {
-  require workspace.size >= 8
-  proved require route.is_sound()
-    and route.part_size == 1
-    and route.last_side > 0
-    and batch.size > 0
+  require workspace.size >= 8, route.last_side > 0, batch.size > 0
+  proved require route.is_sound() and route.part_size == 1
   proved require route.place.layout.fits_words(workspace)
   spec first = next_match((old route).place)
-  claim route.is_sound() and route.part_size == 1 and route.last_side < old route.last_side
+  claim route.last_side < old route.last_side
+  claim route.is_sound() and route.part_size == 1
   claim result <= batch.size and next_match(route.place) == nth_match(first, result)
   claim every i in 0..result { batch[i].is_read(nth_match(first, i), workspace) }
 
