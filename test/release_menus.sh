@@ -1,14 +1,19 @@
 #!/bin/sh
 # Releases menus whose keys and filters look things up, or do arithmetic that could panic.
+# MUST and EXTRA, if they're set, are a line and some more code for each program.
 
 . test/support/project.sh
 
 # Takes a key's type and body, a filter's field, test and value, and then the rows.
 expect_menu() {
   expect_release "$6" <<END
+$MUST
+
 import local/sortedread { Filter, FilteredReader }
 
 $parts
+
+$EXTRA
 
 const labels: List<Text> = ["d", "c", "a", "b"]
 
