@@ -428,3 +428,20 @@ pub fn make_filtered_calls(
     }
   }
 }
+
+fn price_of(row: Row) -> Int { 1000 / Int(row.serial) }
+
+pub data Batches { size: u32 }
+
+pub Batches is Filter<Row> {
+  fn passes(self, row: Row) -> Bool { row.serial % @size == 0 }
+}
+
+// A key function or a filter may panic, as these do at 0. Each call's claims hold if it returns.
+pub fn use_what_may_panic(table: [Row], junk: [u8; 16], filter: Batches, key: Int, row: Size) {
+  var reader = FilteredReader(table, price_of, junk, filter)
+  reader.seek(key)
+  _ = reader.next()
+  reader.jump(row)
+  _ = (reader.row_count(), reader.row_number())
+}
