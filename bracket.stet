@@ -69,7 +69,7 @@ internal spec fn is_won_by<S: Keys>(keys: S, layout: Layout, workspace: [u8], wi
 
   claim if result { 0 <= winner < keys.size() }
 
-  0 <= winner < keys.size()
+  search.has_key(keys, winner)
     and is_ready(
       layout.place_of(winner),
       standings(keys, item_of(keys, winner)),
@@ -86,7 +86,7 @@ internal spec fn is_outcome<S: Keys>(
   last: Int,
   winner: Winner?,
 ) -> Bool {
-  0 <= last < keys.size()
+  search.has_key(keys, last)
     and is_next(keys, item_of(keys, last), winner?.position)
     and if winner is some(next) { is_won_by(keys, layout, workspace, next.position) }
 }

@@ -302,7 +302,8 @@ inline fn follow<T, K: Ordered + Copy, F: Filter<T>>(
     reads() + contents.reserve(keys.size()) <= (old contents).reserve(keys.size()) + 5
   }
 
-  claim is_next(keys, item_of(keys, last), result)
+  claim search.has_key(keys, last)
+    and is_next(keys, item_of(keys, last), result)
     and layout.has_all_changes(old workspace, workspace)
   claim if result is some(next) { holds(keys, layout, contents, workspace, next) }
 
@@ -346,7 +347,7 @@ inline fn take_listed<S: Keys>(
 ) -> Size? {
   proved require last < keys.size()
   proved require if contents is :shortlist(list) {
-    list.is_after(keys, workspace, item_of(keys, last))
+    search.has_key(keys, last) and list.is_after(keys, workspace, item_of(keys, last))
   }
 
   proved require if contents is :ties(until) { has_ties(keys, last, until) }
@@ -448,7 +449,7 @@ spec fn holds<S: Keys>(
   match contents {
     :nothing | :gave_up => true
     :ties(until) => has_ties(keys, last, until)
-    :shortlist(list) => 0 <= last < keys.size()
+    :shortlist(list) => search.has_key(keys, last)
       and workspace.size >= 8
       and list.is_after(keys, workspace, item_of(keys, last))
     :tournament(_) => tournament.is_won_by(keys, layout, workspace, last)

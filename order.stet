@@ -1,9 +1,24 @@
 // What a listing and a bookmark mean, in words for claims. They're from the spec, and share nothing
 // with the searches. No workspace comes into them.
+//
+// A key function or a filter may panic on an item that a call never gives it. For the claims to
+// hold then too, an item that has no key comes before all those that have one, and an item that the
+// filter panics on isn't a row.
 
 import ./bookmark { Bookmark }
 import ./filter { Filter }
 import ./view { Source }
+
+// Whether an item is in the table, and the caller's key function doesn't panic on it.
+pub spec fn has_key<T, K>(source: Source<T, K>, index: Int) -> Bool {
+  0 <= index < source.table.size and ask_for_key(source, source.table[index]) returns _
+}
+
+// A proof can't ask whether a stored function returns, but it can of this.
+fn ask_for_key<T, K>(source: Source<T, K>, item: T) -> Bool {
+  _ = source.key_of(item)
+  true
+}
 
 // Whether one item is listed before another, facing the way that a bookmark does.
 pub spec fn is_before<T, K: Ordered + Copy>(
@@ -13,13 +28,12 @@ pub spec fn is_before<T, K: Ordered + Copy>(
   second: Int,
 ) -> Bool {
   if not (0 <= first < source.table.size and 0 <= second < source.table.size) { return false }
+  wins_ties = if place.is_turned { first > second } else { first < second }
+  if not has_key(source, first) { return has_key(source, second) or wins_ties }
+  if not has_key(source, second) { return false }
   a = source.key_of(source.table[first])
   b = source.key_of(source.table[second])
-  if a == b {
-    if place.is_turned { first > second } else { first < second }
-  } else {
-    if place.direction == :forward { a < b } else { a > b }
-  }
+  if a == b { wins_ties } else if place.direction == :forward { a < b } else { a > b }
 }
 
 // Whether an item is still to come after a bookmark.
@@ -38,7 +52,7 @@ pub spec fn is_ahead<T, K: Ordered + Copy>(
 
 // Whether an item is in the listing. The order, and what's ahead, don't depend on that.
 pub spec fn is_row<T, F: Filter<T>>(table: [T], filter: F, index: Int) -> Bool {
-  0 <= index < table.size and filter.passes(table[index])
+  0 <= index < table.size and filter.passes(table[index]) returns _ and filter.passes(table[index])
 }
 
 pub spec fn rows_in<T, F: Filter<T>>(table: [T], filter: F) -> Int {
@@ -105,16 +119,20 @@ pub spec fn is_step<T, K: Ordered + Copy, F: Filter<T>>(
 // Whether the items that are ahead are just those whose keys don't come before this one.
 pub spec fn is_at_key<T, K: Ordered + Copy>(source: Source<T, K>, place: Bookmark, key: K) -> Bool {
   every index in 0..source.table.size {
-    own = source.key_of(source.table[index])
-    is_ahead(source, place, index)
-      == if place.direction == :forward { own >= key } else { own <= key }
+    if has_key(source, index) {
+      own = source.key_of(source.table[index])
+      is_ahead(source, place, index)
+        == if place.direction == :forward { own >= key } else { own <= key }
+    }
   }
 }
 
 // Whether no item's key is less than that of the item stored before it.
 pub spec fn is_log<T, K: Ordered + Copy>(source: Source<T, K>) -> Bool {
   every index in 1..source.table.size {
-    not (source.key_of(source.table[index]) < source.key_of(source.table[index - 1]))
+    has_key(source, index - 1)
+      and has_key(source, index)
+      and not (source.key_of(source.table[index]) < source.key_of(source.table[index - 1]))
   }
 }
 

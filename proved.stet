@@ -429,6 +429,18 @@ pub fn make_filtered_calls(
   }
 }
 
+// What order.stet says of an item that has no key takes nothing from the claims for these keys.
+pub proof fn every_item_has_a_key(
+  by_serial: Source<Row, u32>,
+  by_name: Source<Row, Str>,
+  by_both: Source<Row, (Str, u32)>,
+  index: Size,
+) {
+  claim order.has_key(by_serial, index) == (index < by_serial.table.size)
+  claim order.has_key(by_name, index) == (index < by_name.table.size)
+  claim order.has_key(by_both, index) == (index < by_both.table.size)
+}
+
 fn price_of(row: Row) -> Int { 1000 / Int(row.serial) }
 
 pub data Batches { size: u32 }

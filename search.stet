@@ -279,31 +279,38 @@ pub inline fn is_within<K: Ordered>(key: K, limit: K, is_highest: Bool) -> Bool 
   if is_highest { key <= limit } else { limit <= key }
 }
 
+// Whether an item is in the table, and the caller's key function doesn't panic on it.
+pub spec fn has_key<S: Keys>(keys: S, position: Int) -> Bool {
+  0 <= position < keys.size() and keys.key(position) returns _
+}
+
 // The order of the listing, without the trick in `beats`.
 pub spec fn comes_after<S: Keys>(keys: S, earlier: Int, later: Int) -> Bool {
   if not (0 <= earlier < keys.size() and 0 <= later < keys.size()) { return false }
+  if not has_key(keys, earlier) { return has_key(keys, later) or earlier < later }
+  if not has_key(keys, later) { return false }
   a = keys.key(earlier)
   b = keys.key(later)
   if a == b { earlier < later } else if keys.is_backward() { a > b } else { a < b }
 }
 
 pub spec fn item_of<S: Keys>(keys: S, position: Int) -> Item<S.Key> {
-  require 0 <= position < keys.size()
+  require has_key(keys, position)
 
   Item { position, key: keys.key(position) }
 }
 
 // Whether an item has the key that's at its position.
 pub spec fn is_real<S: Keys>(keys: S, item: Item<S.Key>) -> Bool {
-  0 <= item.position < keys.size() and identical(item.key, keys.key(item.position))
+  has_key(keys, item.position) and identical(item.key, keys.key(item.position))
 }
 
 pub spec fn has_row<S: Keys>(keys: S, position: Int) -> Bool {
-  0 <= position < keys.size() and keys.is_row(position)
+  0 <= position < keys.size() and keys.is_row(position) returns _ and keys.is_row(position)
 }
 
 pub spec fn is_pending<S: Keys>(keys: S, last: Item<S.Key>, position: Int) -> Bool {
-  if not has_row(keys, position) { return false }
+  if not (has_row(keys, position) and has_key(keys, position)) { return false }
   key = keys.key(position)
   if key == last.key { return last.position < position }
   if keys.is_backward() { last.key > key } else { last.key < key }

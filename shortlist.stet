@@ -7,8 +7,8 @@
 import cursor/low_bits { number_at }
 import ./bits
 import ./search {
-  Item, Keys, block_size, comes_after, follows, is_due, is_next, is_pending, is_real, is_within,
-  item_at, item_of, lists, rises_below,
+  Item, Keys, block_size, comes_after, follows, has_key, is_due, is_next, is_pending, is_real,
+  is_within, item_at, item_of, lists, rises_below,
 }
 import ./view { reads }
 
@@ -291,7 +291,9 @@ inline fn slot_width(items: Size) -> Int { u64(max(items - 1, 0)).bit_width() }
 internal spec fn repeats_key<S: Keys>(keys: S, position: Int) -> Bool {
   opaque
 
-  1 <= position < keys.size() and keys.key(position) == keys.key(position - 1)
+  has_key(keys, position - 1)
+    and has_key(keys, position)
+    and keys.key(position) == keys.key(position - 1)
 }
 
 // The slots' bits are the first so many of the workspace.

@@ -33,7 +33,7 @@ internal fn View.is_log<T, K: Ordered + Copy, F: Filter<T>>(self) -> Bool {
   claim reads() <= @size()
 
   stored = View(@source, @filter, Bookmark.start())
-  if stored.size() < 2 { return true }
+  if stored.size() == 0 { return true }
   var previous = stored.key(0)
   for index in 1..stored.size() {
     key = stored.key(index)
@@ -100,6 +100,11 @@ pub View<T, K: Ordered + Copy, F: Filter<T>> is Keys {
     for offset in done..end - start {
       invariant count <= offset and rises_below(offsets[..count], offset)
 
+      // For a key such as a trimmed text, the prover doesn't find this by itself.
+      invariant every earlier in 0..offset {
+        if is_within(@key(start + earlier), limit, is_highest) { lists(offsets[..count], earlier) }
+      }
+
       note(edit offsets, edit count, offset, is_within(@key(start + offset), limit, is_highest))
     }
 
@@ -128,6 +133,11 @@ inline fn sift_fours<T>(rows: [T], edit offsets: Offsets, is_kept: fn(T) -> Bool
 
   var count: Size = 0
   for at in 0..rows.size - 3 by 4 {
+    // For a key such as a trimmed text, the prover doesn't find this by itself.
+    invariant every earlier in 0..at {
+      if is_kept(rows[earlier]) { lists(offsets[..count], earlier) }
+    }
+
     note(edit offsets, edit count, at, is_kept(rows[at]))
     note(edit offsets, edit count, at + 1, is_kept(rows[at + 1]))
     note(edit offsets, edit count, at + 2, is_kept(rows[at + 2]))

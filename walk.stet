@@ -4,7 +4,7 @@
 // In the opposite order, ties still go by position. So the walk goes back to the start of each run
 // of equal keys, and then forward through it.
 
-import ./search { Keys, comes_after, has_row, is_first, is_next, is_pending, item_of }
+import ./search { Keys, comes_after, has_key, has_row, is_first, is_next, is_pending, item_of }
 import ./view { reads }
 
 part proofs/walk
@@ -117,6 +117,7 @@ spec fn are_in_line<S: Keys>(keys: S, is_opposite: Bool, lower: Int, higher: Int
   opaque
 
   if not (has_row(keys, lower) and has_row(keys, higher)) { return false }
+  if not (has_key(keys, lower) and has_key(keys, higher)) { return false }
   a = keys.key(lower)
   b = keys.key(higher)
   if keys.is_backward() == is_opposite { a <= b } else { b <= a }
@@ -149,7 +150,7 @@ spec fn ends_long_run<S: Keys>(keys: S, run_last: Int) -> Bool {
 
 spec fn is_successor<S: Keys>(keys: S, last: Int, found: Size?) -> Bool {
   if last == -1 { return is_first(keys, found) }
-  0 <= last < keys.size() and is_next(keys, item_of(keys, last), found)
+  has_key(keys, last) and is_next(keys, item_of(keys, last), found)
 }
 
 spec fn starts_run<S: Keys>(keys: S, start: Int, position: Int) -> Bool {
@@ -157,5 +158,5 @@ spec fn starts_run<S: Keys>(keys: S, start: Int, position: Int) -> Bool {
 }
 
 spec fn are_tied<S: Keys>(keys: S, a: Int, b: Int) -> Bool {
-  0 <= a < keys.size() and 0 <= b < keys.size() and keys.key(a) == keys.key(b)
+  has_key(keys, a) and has_key(keys, b) and keys.key(a) == keys.key(b)
 }

@@ -110,7 +110,8 @@ proof fn stepping<T, K: Ordered + Copy, F: Filter<T>>(
     :start => search.is_first(keys, found)
     :before(index) if keys.is_row(keys.mirror(index)) =>
       found is some(position) and position == keys.mirror(index)
-    :after(last) | :before(last) => is_next(keys, item_of(keys, keys.mirror(last)), found)
+    :after(last) | :before(last) => search.has_key(keys, keys.mirror(last))
+      and is_next(keys, item_of(keys, keys.mirror(last)), found)
     :end => found is none
   }
 
@@ -190,6 +191,7 @@ proof fn numbering<T, K: Ordered + Copy, F: Filter<T>>(
 
   require place.is_within(keys.size())
   require place.gap is :after(index) | :before(index)
+    and search.has_key(keys, keys.mirror(index))
     and last.key == keys.key(keys.mirror(index))
     and last.position == keys.mirror(index) - Int(place.gap is :before(_))
 

@@ -116,7 +116,8 @@ spec fn Block.is_sifted<S: Keys>(self, keys: S, last: Item<S.Key>, limit: S.Key)
     and rises_below(@offsets, @end - @start)
     and (@is_by_worst or limit == last.key)
     and every offset in 0..@end - @start {
-      if is_within(keys.key(@start + offset), limit, @is_by_worst != keys.is_backward()) {
+      if has_key(keys, @start + offset)
+          and is_within(keys.key(@start + offset), limit, @is_by_worst != keys.is_backward()) {
         lists(@offsets, offset)
       }
     }
