@@ -89,3 +89,14 @@ pub fn table_of(shape: Shape, size: Size) -> List<Int> {
     :zigzag => if i % 2 == 0 { i } else { -i }
   })
 }
+
+// The first outputs of the common SplitMix64 generator.
+pub fn split_mix(seed: u64, size: Size) -> List<u64> {
+  List.filled_by(size, i => split_mix_hash(seed +% u64(i + 1) *% 0x9e37_79b9_7f4a_7c15))
+}
+
+pub fn split_mix_hash(state: u64) -> u64 {
+  var bits = (state ^ (state >> 30)) *% 0xbf58_476d_1ce4_e5b9
+  bits = (bits ^ (bits >> 27)) *% 0x94d0_49bb_1331_11eb
+  bits ^ (bits >> 31)
+}

@@ -1,5 +1,5 @@
 import random
-import ./metered { Meter, Numbers, Reads, Rows, Shape, table_of }
+import ./metered { Meter, Numbers, Reads, Rows, Shape, split_mix, table_of }
 
 with Meter = Reads {}
 
@@ -79,4 +79,12 @@ test "nor does any row of 10,000 that are shuffled, or are multiples of a number
     rng.shuffle(edit values)
     expect_quick_jumps(Numbers { values })
   }
+}
+
+test "nor does a jump among SplitMix64's first outputs, or their top 32 bits" {
+  // A shift of 1 fits them in an Int, and negating them lists them backward.
+  (shift, sign) = (each(1, 32), each(1, -1))
+  values = split_mix(0, 10_000).map(output => sign * Int(output >> shift))
+  _ = find(Numbers { values }, each(5000, 9999))
+  expect Meter.take_total() <= 500_000
 }

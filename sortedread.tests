@@ -1,4 +1,5 @@
 import random
+import ./metered
 
 data Part { name: Text, shelf: u8 }
 
@@ -351,4 +352,25 @@ test "a reader's layout is the one that's chosen for its whole workspace" {
   expect Reader(table, low_bits, [u8(0); 0]).layout() == Layout.choose(table.size, 0)
   expect Reader(table, low_bits, [u8(0); 1]).layout() == Layout.choose(table.size, 1)
   expect Reader(table, low_bits, [u8(0); 256]).layout() == Layout.choose(table.size, 256)
+}
+
+fn high_bits(output: u64, shift: Int) -> u64 { output >> shift }
+
+test "jumps among SplitMix64's first outputs, or their top 32 bits" {
+  outputs = metered.split_mix(0, 10_000)
+  expect outputs[..2] == [0xe220_a839_7b1d_cdaf, 0x6e78_9e6a_a1b9_65f4]
+
+  by_bits = high_bits(_, each(0, 32))
+  var forward = Reader(outputs, by_bits, [u8(0); 16])
+  forward.jump(5000)
+  expect forward.bookmark().to_u64() == 137_208
+  expect forward.next_index() == 8575 and forward.next_index() == 4563
+  forward.jump(9999)
+  expect forward.next_index() == 3763
+
+  var backward = Reader(outputs, by_bits, [u8(0); 16], :backward)
+  backward.jump(5000)
+  expect backward.next_index() == 877 and backward.next_index() == 2556
+  backward.jump(9999)
+  expect backward.next_index() == 9539
 }
