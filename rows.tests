@@ -1,5 +1,5 @@
 import random
-import ./metered { Meter, Numbers, Reads, Rows, Shape, split_mix, table_of }
+import ./metered { Meter, Numbers, Reads, Rows, Shape, split_mix, split_mix_hash, table_of }
 
 with Meter = Reads {}
 
@@ -87,4 +87,46 @@ test "nor does a jump among SplitMix64's first outputs, or their top 32 bits" {
   values = split_mix(0, 10_000).map(output => sign * Int(output >> shift))
   _ = find(Numbers { values }, each(5000, 9999))
   expect Meter.take_total() <= 500_000
+}
+
+// The reads of the hardest row, by the model. With no ties, they're the same going backward.
+fn most_reads(keys: [u64]) -> Int {
+  (_, passes) = hardest_row(List.filled_by(keys.size, i => i).sorted_by(i => keys[i]))
+  keys.size + passes * (keys.size - 1)
+}
+
+test "nor does any row, with any small seed" {
+  set_time_limit(120s)
+  (seed, shift) = (each(0..=100), each(0, 32))
+  expect most_reads(split_mix(u64(seed), 10_000).map(output => output >> shift)) <= 500_000
+}
+
+type Scrambler = split_mix | murmur | golden_ratio | xorshift | congruential
+
+fn Scrambler.apply(self, number: u64) -> u64 {
+  match self {
+    :split_mix => split_mix_hash(number)
+    :murmur => {
+      var bits = (number ^ (number >> 33)) *% 0xff51_afd7_ed55_8ccd
+      bits = (bits ^ (bits >> 33)) *% 0xc4ce_b9fe_1a85_ec53
+      bits ^ (bits >> 33)
+    }
+    :golden_ratio => number *% 0x9e37_79b9_7f4a_7c15
+    :xorshift => {
+      var bits = number ^ (number <<% 13)
+      bits ^= bits >> 7
+      bits ^ (bits <<% 17)
+    }
+    :congruential => number *% 6_364_136_223_846_793_005 +% 1_442_695_040_888_963_407
+  }
+}
+
+test "nor does any row, if the keys are one or two common hashes of their indexes" {
+  set_time_limit(120s)
+  (inner, first) = (each(Scrambler.all), each(0, 1))
+  keys = List.filled_by(10_000, i => inner.apply(u64(first + i)))
+  expect most_reads(keys) <= 500_000
+  for outer in Scrambler.all {
+    expect most_reads(keys.map(key => outer.apply(key))) <= 500_000
+  }
 }
