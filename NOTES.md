@@ -19,6 +19,7 @@ None.
 
 ## Other rules
 - Asking for the row number or the count doesn't move the reader, or make its next item cost more.
+- Keys from a common generator or hash count as shuffled, for the limit on a jump's reads. Only keys that are made to defeat the package may meet the worst case.
 - A jump moves to just before a row's item, even for row 0, or to the end if there's no such row. It keeps the direction, and ties stay reversed if the place was turned.
 - A table that isn't a log may take up to n + 1 more reads after each start, seek, resume or jump, to find that out, within the same overall limits, but a shuffled one is no slower for it. A seek or a jump makes none of those reads itself.
 - A ring buffer that has wrapped isn't a log, and a bookmark needn't survive a log that drops its oldest entry.

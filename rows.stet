@@ -113,9 +113,12 @@ inline fn Draw.enter(edit self, position: Size) {
   if @winner is none or lot < @lot { self = Draw { winner: position, lot } }
 }
 
+// This was drawn at random, so that no table's keys follow the lots by accident.
+const lot_seed: u64 = 0xc8b5_238e_8784_6e6a
+
 // This is SplitMix64. A plain multiple wouldn't do, as a table's keys can follow one too.
 inline fn lot_of(position: Size) -> u64 {
-  var bits = (u64(position) + 1) *% 0x9e37_79b9_7f4a_7c15
+  var bits = lot_seed +% u64(position) *% 0x9e37_79b9_7f4a_7c15
   bits = (bits ^ (bits >> 30)) *% 0xbf58_476d_1ce4_e5b9
   bits = (bits ^ (bits >> 27)) *% 0x94d0_49bb_1331_11eb
   bits ^ (bits >> 31)
