@@ -225,13 +225,17 @@ internal fn Listing.next(edit self, edit workspace: [u8]) -> Size? {
     :before(index) if keys.is_row(keys.mirror(index)) => keys.mirror(index)
     :after(last) | :before(last) => {
       proof workspace_is_ready(self, workspace, keys, @layout(), keys.mirror(last))
-      follow(keys, @layout(), edit @method, edit @contents, edit workspace, keys.mirror(last))
+      if edit @contents is :walk(steps) {
+        steps.next(keys, keys.mirror(last))
+      } else {
+        follow(keys, @layout(), edit @method, edit @contents, edit workspace, keys.mirror(last))
+      }
     }
     :end => none
   }
 
   // These two take the filter's word that every item passes, and it may be wrong.
-  if @contents is :walk(_) | :ties(_) and found is some(position) and not keys.is_row(position) {
+  if @contents is :walk(_) | :ties(_) and found is some(position) and keys.leaves_out(position) {
     (@method, @contents) = (:sorting, :nothing)
     found = search.first_after(keys, item_at(keys, position))
   }
@@ -285,7 +289,7 @@ inline fn Method.decide<T, K: Ordered + Copy, F: Filter<T>>(edit self, keys: Vie
   self = if keys.filter.passes_everything() and keys.is_log() { :walking } else { :sorting }
 }
 
-// Returns the position that follows `last`.
+// Returns the position that follows `last`, when no walk is under way.
 inline fn follow<T, K: Ordered + Copy, F: Filter<T>>(
   keys: View<T, K, F>,
   layout: Layout,
@@ -295,7 +299,7 @@ inline fn follow<T, K: Ordered + Copy, F: Filter<T>>(
   last: Size,
 ) -> Size? {
   proved require last < keys.size() == layout.items and layout.used_bytes() <= workspace.size
-  proved require holds(keys, layout, contents, workspace, last)
+  proved require holds(keys, layout, contents, workspace, last) and contents is not :walk(_)
   proved require method.suits(keys.source, keys.filter) and method.allows(contents, keys.size())
   claim method.suits(keys.source, keys.filter) and method.allows(contents, keys.size())
   claim if is_walked(keys.source, keys.filter) {
@@ -315,11 +319,7 @@ inline fn follow<T, K: Ordered + Copy, F: Filter<T>>(
 
     method.decide(keys)
     if method == :walking {
-      var steps = match contents {
-        :walk(so_far) => so_far
-        else => Walk.from_item(keys, last, keys.is_opposite())
-      }
-
+      var steps = Walk.from_item(keys, last, keys.is_opposite())
       next = steps.next(keys, last)
       contents = :walk(steps)
       return next

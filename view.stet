@@ -47,6 +47,11 @@ internal fn View.is_log<T, K: Ordered + Copy, F: Filter<T>>(self) -> Bool {
 // Whether a log's keys, taken by position, are in the opposite order to the listing's.
 internal inline fn View.is_opposite(self) -> Bool { (@direction == :backward) != @is_turned }
 
+// The opposite of `is_row`, but with no guard, so that it costs nothing if there's no filter.
+internal inline fn View.leaves_out<T, K, F: Filter<T>>(self, position: Size) -> Bool {
+  @source.table.get(@mirror(position)) is some(item) and not @filter.passes(item)
+}
+
 // The gap just before the item that a search found, or the end if it found none.
 internal inline fn View.gap_before(self, found: Size?) -> Gap {
   if found is some(position) { :before(@mirror(position)) } else { :end }
