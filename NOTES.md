@@ -14,7 +14,7 @@ None.
 8. With a filter, I get every item that passes exactly once, in order, and no other, whatever the workspace.
 9. With no filter, reading k items of a log of n takes at most 2n + 5k reads, whatever my workspace. A log is a table in which no item's key is less than that of the item stored before it. The reads are counted from a start or a resume, or from when a seek or a jump returns.
 10. If even one entry is out of place, as when the clock was set back, I still get my table in order of key.
-11. My program can be released from my own project without trusting the package, even if its key or its filter does a lookup or arithmetic that could panic.
+11. My program can be released from my own project without trusting the package, even if its key or its filter does a lookup or arithmetic that could panic. README.md names any kind that can't be, and what to write instead.
 12. My program can say `must terminate`, whichever calls it makes, and can prove `claim never panics` if its own key, filter and `visit` don't panic.
 
 ## Other rules
@@ -24,7 +24,7 @@ None.
 - A table that isn't a log may take up to n + 1 more reads after each start, seek, resume or jump, to find that out, within the same overall limits, but a shuffled one is no slower for it. A seek or a jump makes none of those reads itself.
 - A ring buffer that has wrapped isn't a log, and a bookmark needn't survive a log that drops its oldest entry.
 - A filter may add one pass over the table after a start, seek, resume or jump.
-- A filter whose `passes_everything` returns true is treated as no filter, for speed. If it's wrong, it still gets just its rows, but the limits on reads needn't hold, and a seek's bookmark may skip items that it leaves out.
+- A filter whose `passes_everything` returns true is treated as no filter, for speed. If it's wrong, it still gets just its rows, but the limits on reads needn't hold, and a seek's bookmark may skip items that it leaves out. Only a program that has a claim is refused for it.
 - A reader that has returned none stays at the end, and so does one that's resumed from its bookmark.
 - `seek` can move to any key, even one that has been passed. It keeps the reader's direction, and its ties stay reversed if it was turned.
 - A refused bookmark leaves the reader where it was.

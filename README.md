@@ -1,6 +1,6 @@
 # sortedread
 
-Yields a read-only array's items in sorted order, using whatever tiny workspace it gets. It never writes to the table and needs no heap. With less workspace it rereads more, and it works even with none. A log, which is in order already, is simply walked.
+Yields a read-only array's items in sorted order, using whatever tiny workspace it gets. It never writes to the table, and needs no heap [unless your key does](#memory). With less workspace it rereads more, and it works even with none. A log, which is in order already, is simply walked.
 
 Add it to a project with `stet add PATH/TO/THIS/FOLDER local/sortedread`.
 
@@ -48,7 +48,7 @@ demo/main.stet is a longer example, a paged menu with a filter and a scroll bar.
 | `read_from(table, key_of, edit workspace, bookmark, visit)` | Borrows a slice of any size as the workspace, calls `visit(index, item)` until that returns false, and returns the new bookmark. If `visit` fails, the failure is passed on and there's no new bookmark. |
 | `Layout.choose(items, bytes)`, `reader.layout()` | What a workspace buys: `buckets`, `bucket_size`, `bytes()`, `max_reads_per_item()` and `max_reads_until_built()`. |
 
-`key_of` is a named function. A key can be an integer, text, a tuple or any other ordered type that has no floats. It's made again each time that an item is read, so return a `Str` and not a `Text`, which would allocate.
+`key_of` is a named function. A key can be an integer, text, a tuple or any other ordered type that has no floats. It's made again each time that an item is read, so return a `Str` and not a `Text`, which would allocate. So does [a bound argument](#memory).
 
 A bookmark only makes sense with the table and key that it came from. Every call that takes one fails with `OutsideTable` if it names an item past the table's end, but can't detect any other mix-up. If the table has changed, items may be skipped or repeated without warning, so discard saved bookmarks whenever it does.
 
@@ -101,9 +101,7 @@ Those limits are the same with a filter. They hold for each row, however many it
 
 The count takes at most n calls of `passes` and no reads, and a row number at most n calls and n + 1 reads. Neither is remembered, so keep the answer if you need it again.
 
-A jump is a quickselect that uses no workspace, and takes about 2 ln(n) passes. For u32 keys that's about 0.7 ms on 10,000 items, and 90 ms on a million. On 10,000 items that are shuffled, rising, falling or all tied, it takes at most 500,000 reads, though about one shuffle in 50 million has a row that takes more. **The worst case for any table is n (r + 1) reads,** where there are r rows, and as many calls of `passes`. That takes keys that rise or fall with a fixed hash of their indexes, so someone who chooses a table's keys can make its jumps slow.
-
-Beside its workspace and its filter, a reader takes 80 bytes. A call doesn't recurse, and uses about 1 KB of stack on x86-64, whatever the table's size.
+A jump is a quickselect that uses no workspace, and takes about 2 ln(n) passes. For u32 keys that's about 0.7 ms on 10,000 items, and 90 ms on a million. On 10,000 items that are shuffled, rising, falling or all tied, it takes at most 500,000 reads, though about one shuffle in 50 million has a row that takes more. **The worst case for any table is n (r + 1) reads,** where there are r rows, and as many calls of `passes`. That takes keys that rise or fall with the package's own hash of their indexes. Its seed was drawn at random, so a common generator's keys don't, but someone who reads rows.stet and chooses a table's keys can make its jumps slow.
 
 These are from bench/main.stet on an x86-64 server, with keys in random order.
 
@@ -124,6 +122,51 @@ A table is a log if no item's key is less than that of the item stored before it
 **With no filter, the next k items of a log of n take at most 2n + 5k reads, with any workspace, even an empty one.** That's from a start or a resume, or from when a seek or a jump returns. Those two calls keep the limits above, and `max_reads_until_built()` and `max_reads_per_item()` hold for a log too. If no keys tie, it's about n reads going forward, and n + 4k going backward. Listing 10,000 items by a u32 takes about 6 ns an item.
 
 A reader makes that pass only once, however it's moved. `read_from` makes it in every call, since a bookmark doesn't say whether its table is a log. A listing with a filter is sorted like any other, unless the filter is `Everything {}`, and so is a table with even one entry out of place.
+
+### Memory
+Beside its workspace and its filter, a reader takes 80 bytes.
+
+A call doesn't recurse, so its stack doesn't depend on the table's size. It does grow with the key, of which it holds several copies. These are the bytes of stack that `stet release --lib c` reports on x86-64, for a function that makes a reader with 16 bytes, or borrows a workspace.
+
+| Key | A `Reader` seeks and reads | A `FilteredReader` also jumps and counts | `read_filtered` |
+|-|-:|-:|-:|
+| 4 or 8 bytes | 1,216 | 1,600 | 1,280 |
+| A `Str` of any length | 1,472 | 2,128 | 1,536 |
+| 32 bytes | 1,760 | 2,272 | 1,920 |
+| 256 bytes | 4,304 | 6,736 | 5,360 |
+| 1,024 bytes | 9,056 | 16,096 | 12,416 |
+
+So seeking and reading takes up to about 1,400 bytes and 12 more for each byte of the key, and all of these fit in 2,000 bytes and 20 more for each. A larger workspace adds about its own size if the reader is on the stack. To keep a long key cheap, return a slice of the item and not an array. The figures vary with the code around the calls, so size your stack by what your own release reports.
+
+**A key function with a bound argument, such as `masked(_, mask)`, allocates** when it's made. To sort by a column that the user picks with no heap, give each column a named function, and choose between those.
+
+```stet
+type Column = name | shelf
+
+fn shelf_of(part: Part) -> u8 { part.shelf }
+
+fn first_by<K: Ordered + Key + Copy>(take key_of: fn(Part) -> K) -> Size? {
+  var reader = Reader(parts, key_of, workspace: [u8(0); 16])
+  reader.next_index()
+}
+
+fn first_in(column: Column) -> Size? {
+  claim never allocates
+
+  match column {
+    :name => first_by(name_of)
+    :shelf => first_by(shelf_of)
+  }
+}
+```
+
+## Releasing your program
+You needn't trust the package for any of this.
+
+- **A program with no claims is released with any key and any filter,** even one that could panic. `claim never allocates` doesn't count as a claim here.
+- **`must terminate` is accepted** with all of the package's calls, and with a `for` or a `while` that reads to the end. Any loop in your key, filter or `visit` has to end too.
+- **`must not panic` stops a release,** since about 80 indexes, sums and conversions in the package are still checked at run time. Put `claim never panics` on your own function instead, which proves that those checks pass. Your key, filter and `visit` then mustn't be able to panic. `must only panic explicitly` is accepted too, and covers your own code.
+- **With any other claim, even on a function that doesn't use the package,** the release proves the package again for your key and filter, which takes about a minute the first time. Ordinary lookups and arithmetic pass. But an array or tuple key with a part that could panic may be refused, for one of the package's claims. `[part.shelf + 1, 1]` and `(-part.stock, part.name.trim())` are, though `(-part.stock, part.name)` isn't. If that happens, write the key or the filter so that it can't panic, as in `part.shelf +% 1`, `0 -% part.stock` or `labels.get(part.shelf) else ""`.
 
 ## What's proved
 These hold for any table, whatever the workspace held at first, and for [the keys and filters that are used here](#where-the-proofs-stop). order.stet says what "in order" and "still to come" mean. The claims are in sortedread.stet, filtered.stet and proved.stet.
@@ -147,14 +190,16 @@ These hold for any table, whatever the workspace held at first, and for [the key
 The compiler rules out writing to the table, which is only lent for reading.
 
 ### Where the proofs stop
-- Generic code is proved for the types that it's given here. Those are integer, `Str` and `(Str, u32)` keys, a few filters, such as one by a number and some letters, and readers of a few sizes. `read_from` and `read_filtered` are proved for every size of workspace, and run the same code.
-- If your program has a filter of its own, `stet release` proves the claims again for your key function, and builds nothing if it can't. Today it can't for some ordinary keys, such as `part.name.trim()` or `-part.stock` (REVIEWS.md).
+- Generic code is proved for the types that it's given here. Those are integer, `Str` and `(Str, u32)` keys, a few filters, such as one by a number and some letters, and readers of a few sizes. One key and one filter may panic, and for those the claims cover just the calls that return. `read_from` and `read_filtered` are proved for every size of workspace, and run the same code.
+- The claims are only proved for your own key and filter if [your program has a claim](#releasing-your-program), and then just those that its proofs rely on.
 - The proof about a log counts the items that the package fetches for your key function, since a claim can't count the function's own calls. Those are only counted by a test. Reads that your own `visit` makes aren't counted.
-- Whether a call panics, hangs or allocates depends on your key function, your filter and your `visit` too. To prove it for yours, put `claim never panics`, `claim terminates` or `claim never allocates` on your own function, as `make_calls` and `read_to_end` do in proved.stet. Today `claim never panics` is proved for a `Reader`, but can be refused on a function that calls `read_from` (REVIEWS.md).
-- About 80 indexes, sums and conversions are still checked at run time, and `stet add` lists those and seven loops as unproved. It counts without the claims, which are what show that those checks pass and those loops end.
+- Whether a call panics, hangs or allocates depends on your key function, your filter and your `visit` too. To prove it for yours, put `claim never panics`, `claim terminates` or `claim never allocates` on your own function, as `make_calls` and `read_to_end` do in proved.stet.
+- `stet add` lists the checks that are made at run time as unproved. It counts without the claims, which are what show that those checks pass.
 
 ## What's only tested
-- **That the calls keep to the other limits on reads,** and that a page takes one pass. test/reads.sh counts the calls of a real key function and a real filter through the public calls, on eight shapes of table, in each direction and turned. It holds logs to 2n + 5k by that count too. rows.tests counts a jump to the hardest row of several tables of 10,000, and one on the worst kind of table.
+- **That the calls keep to the other limits on reads,** and that a page takes one pass. test/reads.sh counts the calls of a real key function and a real filter through the public calls, on eight shapes of table, in each direction and turned. It holds logs to 2n + 5k by that count too. rows.tests counts a jump to the hardest row of several tables of 10,000, and one on the worst kind of table. It works out the hardest row's reads for keys from common generators and hashes.
+- That a program in another project can be released. The release scripts in test/ and slow/ try that. Run those in slow/ by hand, from this folder.
+- That a filter whose `passes_everything` is wrong still gets just its rows.
 - That a seek gives the very same bookmark with a filter as without one. What's proved is that the same items are ahead of it.
 - The one line that calls `visit`: that it's given the index that was found and the item there, and that its answer or failure is passed back unchanged.
 - Keys that own their memory, such as a `Text`.

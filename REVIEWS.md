@@ -1,5 +1,7 @@
 # Reviews
 
+Bugs 1 to 4 below have been fixed, and the owner has settled bug 5 and the questions.
+
 ## 2027-01-08, at 45e5367
 I found no wrong listing, panic or hang, and no call that went over a limit on reads. There are two bugs, and both stop a program that imports the package from being released.
 
