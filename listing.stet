@@ -234,7 +234,7 @@ internal fn Listing.next(edit self, edit workspace: [u8]) -> Size? {
     :end => none
   }
 
-  // These two take the filter's word that every item passes, and it may be wrong.
+  // A walk and ties take the filter's word that every item passes, and it may be wrong.
   if @contents is :walk(_) | :ties(_) and found is some(position) and keys.leaves_out(position) {
     (@method, @contents) = (:sorting, :nothing)
     found = search.first_after(keys, item_at(keys, position))
