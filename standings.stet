@@ -58,6 +58,7 @@ internal proof fn ranks_are_in_order<S: Keys>(keys: S, a: Int, b: Int) {
   claim (rank(keys, a) < rank(keys, b)) == comes_after(keys, a, b)
   claim (rank(keys, a) == rank(keys, b)) == (a == b)
 
+  // Whatever comes before the earlier item comes before the later one, and so does that item.
   unfold rank(keys, a)
   unfold rank(keys, b)
   if comes_after(keys, a, b) { counts_are_in_order(keys, a, b, keys.size()) }

@@ -31,6 +31,7 @@ proof fn closing_in<S: Keys>(keys: S, low: Int?, position: Int, high: Int?) {
   claim 0 < distance(keys, low, position) < distance(keys, low, high)
   claim 0 < distance(keys, position, high) < distance(keys, low, high)
 
+  // A row that's between the bounds has a rank between theirs.
   ranks_are_in_order(keys, position, position)
   if low is some(bound) { ranks_are_in_order(keys, bound, position) }
   if high is some(bound) { ranks_are_in_order(keys, position, bound) }

@@ -155,6 +155,7 @@ proof fn passing_over<S: Keys>(
 
   claim has_seen(keys, last, positions, block.base + block.at(to))
 
+  // Each item was either sifted out, or failed the other comparison.
   prove every position in block.after(from)..block.at(to) {
     is_ruled_out(keys, last, positions, position)
   } by {

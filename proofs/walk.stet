@@ -25,6 +25,7 @@ proof fn leaving_a_run<S: Keys>(keys: S, walk: Walk, last: Int) {
       if other < walk.run_start {
         keys_fall(keys, other, walk.run_start - 1, last)
       } else if other <= last {
+        // It's in the same run, so it ties with the last item and came before it.
         keys_fall(keys, walk.run_start, other, last)
       } else {
         keys_fall(keys, last, last + 1, other)
