@@ -1,5 +1,7 @@
 import random
-import ./metered { Meter, Numbers, Reads, Rows, Shape, split_mix, split_mix_hash, table_of }
+import ./test/support/counted_keys {
+  Meter, Numbers, Reads, Rows, Shape, split_mix, split_mix_hash, table_of,
+}
 
 with Meter = Reads {}
 

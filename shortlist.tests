@@ -1,5 +1,5 @@
 import ./layout { Layout }
-import ./metered { Meter, Numbers, Reads, Rows, Shape, table_of }
+import ./test/support/counted_keys { Meter, Numbers, Reads, Rows, Shape, table_of }
 
 with Meter = Reads {}
 

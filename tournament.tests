@@ -1,4 +1,4 @@
-import ./metered { Meter, Numbers, Reads, Rows, Shape, table_of }
+import ./test/support/counted_keys { Meter, Numbers, Reads, Rows, Shape, table_of }
 import ./search { first }
 
 with Meter = Reads {}

@@ -1,5 +1,5 @@
 import ./layout { Layout }
-import ./metered { Meter, Numbers, Reads }
+import ./test/support/counted_keys { Meter, Numbers, Reads }
 
 with Meter = Reads {}
 

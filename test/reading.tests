@@ -1,5 +1,8 @@
+// Listings with no filter, and their bookmarks and seeks, as a caller sees them.
+
 import random
-import ./metered
+import sortedread { Bookmark, Direction, Layout, OutsideTable, Reader, read_from }
+import ./support/counted_keys
 
 data Part { name: Text, shelf: u8 }
 
@@ -357,7 +360,7 @@ test "a reader's layout is the one that's chosen for its whole workspace" {
 fn high_bits(output: u64, shift: Int) -> u64 { output >> shift }
 
 test "jumps among SplitMix64's first outputs, or their top 32 bits" {
-  outputs = metered.split_mix(0, 10_000)
+  outputs = counted_keys.split_mix(0, 10_000)
   expect outputs[..2] == [0xe220_a839_7b1d_cdaf, 0x6e78_9e6a_a1b9_65f4]
 
   by_bits = high_bits(_, each(0, 32))

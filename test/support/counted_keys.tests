@@ -1,7 +1,7 @@
-// Tables of numbers that count how often they're read.
+// Tables of numbers that count how often they're read, for the tests of the private modules.
 
 import random
-import ./search { Item, Keys, Offsets, is_between, is_within }
+import /search { Item, Keys, Offsets, is_between, is_within }
 
 // Counts each key that's read, and each item that's tested. Every limit holds separately for the
 // two, so the total is whichever is larger.
