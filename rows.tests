@@ -1,7 +1,6 @@
 import random
-import ./test/support/counted_keys {
-  Meter, Numbers, Reads, Rows, Shape, split_mix, split_mix_hash, table_of,
-}
+import ./test/support/counted_keys { Meter, Numbers, Reads, Rows }
+import ./test/support/tables { Shape, split_mix, split_mix_hash, table_of }
 
 with Meter = Reads {}
 

@@ -1,5 +1,6 @@
 import ./layout { Layout }
-import ./test/support/counted_keys { Meter, Numbers, Reads, Rows, Shape, table_of }
+import ./test/support/counted_keys { Meter, Numbers, Reads, Rows }
+import ./test/support/tables { Shape, table_of }
 
 with Meter = Reads {}
 
@@ -23,12 +24,8 @@ fn listed_after(values: [Int], position: Size, junk: u8, rows: Rows = :every_ite
   positions
 }
 
-test "it has the items that a stable sort puts next" (
-  shape: Shape,
-  extra: u8,
-  rank: u16,
-  junk: u8,
-) {
+test "it has the items that a stable sort puts next" (extra: u8, rank: u16, junk: u8) {
+  shape = each(Shape.all)
   values = table_of(shape, 2 + 3 * Int(extra))
   order = List.filled_by(values.size, i => i).sorted_by(i => values[i])
   passed = 1 + Int(rank) % (values.size - 1)
@@ -39,12 +36,8 @@ test "it has the items that a stable sort puts next" (
   }
 }
 
-test "it has only rows, even after an item that isn't one" (
-  shape: Shape,
-  rows: Rows,
-  extra: u8,
-  rank: u16,
-) {
+test "it has only rows, even after an item that isn't one" (rows: Rows, extra: u8, rank: u16) {
+  shape = each(Shape.all)
   values = table_of(shape, 2 + 3 * Int(extra))
   order = Numbers { values }.sorted_rows()
   passed = 1 + Int(rank) % (values.size - 1)

@@ -1,4 +1,5 @@
-import ./test/support/counted_keys { Meter, Numbers, Reads, Rows, Shape, table_of }
+import ./test/support/counted_keys { Meter, Numbers, Reads, Rows }
+import ./test/support/tables { Shape, table_of }
 import ./search { first }
 
 with Meter = Reads {}

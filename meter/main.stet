@@ -7,6 +7,7 @@ import sortedread {
   Bookmark, Direction, Filter, FilteredReader, Layout, Reader, jump_from, read_filtered, read_from,
   row_count, row_number, seek_from,
 }
+import /test/support/tables { Shape, table_of }
 
 fn traced(row: Int) -> Int { row }
 fn tested(item: Int) -> Int { item }
@@ -22,22 +23,6 @@ fn expect_built() { Log.line("until 0") }
 fn allow_since_mark(reads: Int, step: Str) { Log.line("since {reads} {step}") }
 
 fn mark() { Log.line("mark") }
-
-type Shape = shuffled | few_keys | all_equal | rising | falling | zigzag | short_runs | long_runs
-
-fn table_of(shape: Shape, size: Size) -> List<Int> {
-  var rng = random.new(size)
-  List.filled_by(size, i => match shape {
-    :shuffled => rng.below(1000)
-    :few_keys => rng.below(4)
-    :all_equal => 7
-    :rising => i
-    :falling => -i
-    :zigzag => if i % 2 == 0 { i } else { -i }
-    :short_runs => i / 3
-    :long_runs => i / 12
-  })
-}
 
 fn item_limit(items: Size, bytes: Size) -> Int { Layout.choose(items, bytes).max_reads_per_item() }
 
@@ -387,7 +372,7 @@ fn main() {
   read_long_log([u8(0xff); 16])
   read_long_log([u8(0xff); 125])
   for direction in Direction.all {
-    long = table_of(:shuffled, 10_000)
+    long = table_of(:thousand_keys, 10_000)
     read_pages(long, [u8(0xff); 16], direction)  // Nine indexes of 14 bits only just fit.
     read_pages(long, [u8(0xff); 500], direction)
     start_shuffled(long, direction)

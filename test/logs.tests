@@ -4,12 +4,11 @@ import sortedread {
   Bookmark, Direction, Everything, Filter, FilteredReader, Reader, jump_from, read_filtered,
   read_from, row_count, row_number, seek_from,
 }
+import ./support/helpers { saved }
 
 const tens: List<Int> = [10, 20, 30, 40, 50]
 
 fn time_of(entry: Int) -> Int { entry }
-
-fn saved(number: u64) -> Bookmark { Bookmark.from_u64(number) else panic("it isn't a bookmark") }
 
 data Page { indexes: List<Int>, end: Bookmark }
 

@@ -4,16 +4,7 @@ import sortedread {
   Bookmark, Direction, Everything, Filter, FilteredReader, OutsideTable, Reader, jump_from,
   read_filtered, row_count, row_number, seek_from,
 }
-
-data Fault { key: Int, severity: Int }
-
-fn key_of(fault: Fault) -> Int { fault.key }
-
-data AtLeast { severity: Int }
-
-AtLeast is Filter<Fault> {
-  fn passes(self, fault: Fault) -> Bool { fault.severity >= @severity }
-}
+import ./support/helpers { AtLeast, Fault, key_of, saved }
 
 const faults: List<Fault> = [
   (30, 3),
@@ -27,8 +18,6 @@ const faults: List<Fault> = [
 ].map(((key, severity)) => Fault { key, severity })
 
 const serious = AtLeast { severity: 2 }
-
-fn saved(number: u64) -> Bookmark { Bookmark.from_u64(number) else panic("it isn't a bookmark") }
 
 fn rest<T, n, F: Filter<T>>(take reader: FilteredReader<T, Int, n, F>) -> List<Int> {
   var remaining = take reader, indexes = List<Int>()

@@ -2,19 +2,11 @@
 
 import random
 import sortedread {
-  Bookmark, Direction, Filter, FilteredReader, Reader, jump_from, read_filtered, row_count,
-  row_number, seek_from,
+  Bookmark, Direction, FilteredReader, Reader, jump_from, read_filtered, row_count, row_number,
+  seek_from,
 }
-
-data Fault { key: Int, severity: u8 }
-
-fn key_of(fault: Fault) -> Int { fault.key }
-
-data AtLeast { severity: Int }
-
-AtLeast is Filter<Fault> {
-  fn passes(self, fault: Fault) -> Bool { fault.severity >= @severity }
-}
+import ./support/helpers { AtLeast, Fault, key_of }
+import ./support/tables { Shape, draw_table }
 
 // All the items in order, and how many are behind the place, whether or not they're rows.
 data Model { table: [Fault], indexes: List<Int>, is_forward: Bool, passed: Int = 0, least: Int = 0 }
@@ -126,24 +118,11 @@ test "any series of calls agrees with the plain menu" (
 }
 
 // Generated tables are too short for a page's pass.
-type Shape = shuffled | few_keys | all_equal | rising | falling | runs
-
-test "so does a long table" (shape: Shape, direction: Direction, seed: u16) {
+test "so does a long table" (direction: Direction, seed: u16) {
   set_time_limit(120s)
   var rng = random.new(seed)
-  table = List.filled_by(256 + rng.below(300), i => {
-    key = match shape {
-      :shuffled => rng.below(1 << 20)
-      :few_keys => rng.below(16)
-      :all_equal => 7
-      :rising => i
-      :falling => -i
-      :runs => i / 12
-    }
-
-    Fault { key, severity: u8(rng.below(256)) }
-  })
-
+  keys = draw_table(each(Shape.all), 256 + rng.below(300), edit rng)
+  table = keys.map(key => Fault { key, severity: rng.below(256) })
   steps: List<Step> = List.filled_by(24, _ => {
     choice = u8(rng.below(256))
     match rng.below(8) {

@@ -2,7 +2,7 @@
 
 import random
 import sortedread { Bookmark, Direction, Layout, OutsideTable, Reader, read_from }
-import ./support/counted_keys
+import ./support/tables { Shape, draw_table, split_mix }
 
 data Part { name: Text, shelf: u8 }
 
@@ -246,23 +246,15 @@ test "resuming after the same item in the other direction" (table: ShortTable) {
   }
 }
 
-// Generated tables are short, and the fastest paths only run on long ones.
-type Shape = shuffled | few_keys | pairs | all_equal | rising | falling | runs
-
-// The names have several lengths, and some start with others.
+// Generated tables are short, and the fastest paths only run on long ones. The names have several
+// lengths, and some start with others.
 fn long_table(shape: Shape, size: Size, seed: Int) -> List<Part> {
   var rng = random.new(seed)
-  List.filled_by(size, i => {
-    number = match shape {
-      :shuffled => rng.below(1 << 20)
-      :few_keys => rng.below(16)
-      :pairs => rng.below(size / 2)
-      :all_equal => 7
-      :rising => 10_000 + i
-      :falling => 90_000 - i
-      :runs => 10_000 + i / 12
-    }
 
+  // With five digits each, the names have the same shape as the keys.
+  offset = if shape is :rising | :falling | :zigzag | :short_runs | :long_runs { 90_000 } else { 0 }
+  draw_table(shape, size, edit rng).map(key => {
+    number = offset + key
     Part { name: "{number}{" spare".repeat(number % 4)}", shelf: u8(number / 4 % 256) }
   })
 }
@@ -313,9 +305,9 @@ fn expect_pages<K: Ordered + Key + Copy, n>(
   }
 }
 
-test "pages of a long table agree with a stable sort" (shape: Shape, extra: u8, seed: u16) {
+test "pages of a long table agree with a stable sort" (extra: u8, seed: u16) {
   set_time_limit(120s)
-  table = long_table(shape, 500 + Int(extra), seed)
+  table = long_table(each(Shape.all), 500 + Int(extra), seed)
   match seed % 4 {
     0 => expect_pages(table, name_of, [extra; 16], seed)
     1 => expect_pages(table, shelf_of, [extra; 11], seed)
@@ -347,7 +339,12 @@ test "an item is borrowed from the table, so it can be kept while the reader mov
 fn owned_name(part: Part) -> Text { part.name }
 
 test "a key may own its memory" {
-  expect_pages(long_table(each(:shuffled, :few_keys), 300, 1), owned_name, [u8(0); 24], each(1, 2))
+  expect_pages(
+    long_table(each(:shuffled, :sixteen_keys), 300, 1),
+    owned_name,
+    [u8(0); 24],
+    each(1, 2),
+  )
 }
 
 test "a reader's layout is the one that's chosen for its whole workspace" {
@@ -360,7 +357,7 @@ test "a reader's layout is the one that's chosen for its whole workspace" {
 fn high_bits(output: u64, shift: Int) -> u64 { output >> shift }
 
 test "jumps among SplitMix64's first outputs, or their top 32 bits" {
-  outputs = counted_keys.split_mix(0, 10_000)
+  outputs = split_mix(0, 10_000)
   expect outputs[..2] == [0xe220_a839_7b1d_cdaf, 0x6e78_9e6a_a1b9_65f4]
 
   by_bits = high_bits(_, each(0, 32))

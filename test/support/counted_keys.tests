@@ -1,6 +1,5 @@
 // Tables of numbers that count how often they're read, for the tests of the private modules.
 
-import random
 import /search { Item, Keys, Offsets, is_between, is_within }
 
 // Counts each key that's read, and each item that's tested. Every limit holds separately for the
@@ -74,29 +73,4 @@ pub Numbers is Keys {
 
     count
   }
-}
-
-pub type Shape = shuffled | few_keys | all_equal | rising | falling | zigzag
-
-pub fn table_of(shape: Shape, size: Size) -> List<Int> {
-  var rng = random.new(size)
-  List.filled_by(size, i => match shape {
-    :shuffled => rng.below(1000)
-    :few_keys => rng.below(4)
-    :all_equal => 7
-    :rising => i
-    :falling => -i
-    :zigzag => if i % 2 == 0 { i } else { -i }
-  })
-}
-
-// The first outputs of the common SplitMix64 generator.
-pub fn split_mix(seed: u64, size: Size) -> List<u64> {
-  List.filled_by(size, i => split_mix_hash(seed +% u64(i + 1) *% 0x9e37_79b9_7f4a_7c15))
-}
-
-pub fn split_mix_hash(state: u64) -> u64 {
-  var bits = (state ^ (state >> 30)) *% 0xbf58_476d_1ce4_e5b9
-  bits = (bits ^ (bits >> 27)) *% 0x94d0_49bb_1331_11eb
-  bits ^ (bits >> 31)
 }
