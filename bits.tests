@@ -3,7 +3,7 @@ fn stored_and_loaded(edit bytes: [u8], first_bit: Int, width: Width, value: Int)
   as_words(edit bytes, (edit words) => load(words, first_bit, width))
 }
 
-test "a field that crosses a byte, worked by hand" {
+test "a field that crosses a byte is stored lowest bit first" {
   var bytes = [u8(0xff), 0xff]
   expect stored_and_loaded(edit bytes, 6, 4, 0b0110) == 0b0110
   expect bytes == [0b10_111111, 0b111111_01]

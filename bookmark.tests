@@ -1,5 +1,5 @@
 // Callers save these numbers, so they mustn't change.
-test "the numbers, worked by hand" {
+test "a bookmark's number has the format that callers have saved" {
   expect Bookmark.start().to_u64() == 0 and Bookmark.start(:backward).to_u64() == 1
   expect Bookmark { direction: :forward, gap: :after(0xabc) }.to_u64() == 0xabc4
   expect Bookmark { direction: :backward, gap: :end }.to_u64() == 0xd

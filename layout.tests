@@ -1,4 +1,4 @@
-test "a layout, worked by hand" {
+test "800 items and 3 bytes get the layout that was worked by hand" {
   // Four matches of 2 bits, two of 4 and one of 6 take 22 bits. A ninth bucket would add 8 more.
   layout = Layout.choose(800, 3)
   expect layout.buckets == 8 and layout.bucket_size == 100 and layout.levels == 3
@@ -42,7 +42,7 @@ test "every match has its own bits in the workspace, and enough of them" (
   expect_sound(Layout.choose(items, bytes), bytes)
 }
 
-test "the largest tables and workspaces" {
+test "the layout is sound for the largest tables and workspaces" {
   items = each(0, 1, 2, 1 << 32, (1 << 56) - 1, 1 << 56)
   bytes = each(0, 1, 4096, 1 << 52, 1 << 53, 1 << 56)
   expect_sound(Layout.choose(items, bytes), bytes)

@@ -27,7 +27,7 @@ test "every row is found by its number, within the limit for any table" {
   }
 }
 
-test "the worst table is one whose keys rise with the lots" {
+test "a jump meets its worst case if the keys rise with the lots" {
   values = List.filled_by(100, position => Int(lot_of(position) >> 1))
   keys = Numbers { values }
   expect find(keys, 99) == keys.sorted_rows().last()
@@ -65,12 +65,12 @@ fn expect_quick_jumps(keys: Numbers) {
   expect total == 10_000 + passes * 9999 and total <= 500_000
 }
 
-test "no row of 10,000 takes more than 500,000 reads" {
+test "a jump takes at most 500,000 reads on 10,000 items of any shape" {
   values = table_of(each(Shape.all), 10_000)
   expect_quick_jumps(Numbers { values, rows: each(:every_item, :half, :few) })
 }
 
-test "nor does any row of 10,000 that are shuffled, or are multiples of a number" {
+test "a jump takes at most 500,000 reads on 10,000 multiples of a number, shuffled or not" {
   step = each(7919, 6181, 3819)
   var values = List.filled_by(10_000, i => step * i % 10_000)
   expect_quick_jumps(Numbers { values })
@@ -82,7 +82,7 @@ test "nor does any row of 10,000 that are shuffled, or are multiples of a number
   }
 }
 
-test "nor does a jump among SplitMix64's first outputs, or their top 32 bits" {
+test "a jump takes at most 500,000 reads on SplitMix64's first outputs, or their top 32 bits" {
   // A shift of 1 fits them in an Int, and negating them lists them backward.
   (shift, sign) = (each(1, 32), each(1, -1))
   values = split_mix(0, 10_000).map(output => sign * Int(output >> shift))
@@ -96,7 +96,7 @@ fn most_reads(keys: [u64]) -> Int {
   keys.size + passes * (keys.size - 1)
 }
 
-test "nor does any row, with any small seed" {
+test "a jump takes at most 500,000 reads on SplitMix64's outputs from any small seed" {
   set_time_limit(120s)
   (seed, shift) = (each(0..=100), each(0, 32))
   expect most_reads(split_mix(u64(seed), 10_000).map(output => output >> shift)) <= 500_000
@@ -122,7 +122,7 @@ fn Scrambler.apply(self, number: u64) -> u64 {
   }
 }
 
-test "nor does any row, if the keys are one or two common hashes of their indexes" {
+test "a jump takes at most 500,000 reads if the keys are one or two common hashes of their indexes" {
   set_time_limit(120s)
   (inner, first) = (each(Scrambler.all), each(0, 1))
   keys = List.filled_by(10_000, i => inner.apply(u64(first + i)))

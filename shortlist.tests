@@ -24,7 +24,7 @@ fn listed_after(values: [Int], position: Size, junk: u8, rows: Rows = :every_ite
   positions
 }
 
-test "it has the items that a stable sort puts next" (extra: u8, rank: u16, junk: u8) {
+test "a shortlist has the items that a stable sort puts next" (extra: u8, rank: u16, junk: u8) {
   shape = each(Shape.all)
   values = table_of(shape, 2 + 3 * Int(extra))
   order = List.filled_by(values.size, i => i).sorted_by(i => values[i])
@@ -36,7 +36,11 @@ test "it has the items that a stable sort puts next" (extra: u8, rank: u16, junk
   }
 }
 
-test "it has only rows, even after an item that isn't one" (rows: Rows, extra: u8, rank: u16) {
+test "a shortlist has only rows, even after an item that isn't one" (
+  rows: Rows,
+  extra: u8,
+  rank: u16,
+) {
   shape = each(Shape.all)
   values = table_of(shape, 2 + 3 * Int(extra))
   order = Numbers { values }.sorted_rows()
@@ -49,29 +53,29 @@ test "it has only rows, even after an item that isn't one" (rows: Rows, extra: u
   }
 }
 
-test "an empty list doesn't give the item that ends it, though that comes later" {
+test "an empty shortlist doesn't give the item that ends it, though that comes later" {
   expect listed_after(table_of(:falling, 300), 299, 0xff, :no_item) == []
 }
 
-test "the list after the last item is empty" {
+test "the shortlist after the last item is empty" {
   expect listed_after(table_of(:rising, 300), 299, 0xff) == []
 }
 
-test "it gives up early on a table that's stored in the opposite order" {
+test "a shortlist's pass gives up early on a table that's stored in the opposite order" {
   values = table_of(:falling, 10_000)
   var workspace = [u8(0); 16]
   expect fill(Numbers { values }, edit workspace, Item { position: 9999, key: -9999 }) is none
   expect Meter.take_total() < 2800
 }
 
-test "a list of ties is found without reading on" {
+test "a shortlist of ties is found without reading on" {
   values = table_of(:all_equal, 10_000)
   var workspace = [u8(0); 16]
   expect fill(Numbers { values }, edit workspace, Item { position: 5000, key: 7 }) is not none
   expect Meter.take_total() <= block_size + capacity * capacity
 }
 
-test "ties fill a list only if there are enough of them, with nothing between" {
+test "ties fill a shortlist only if there are enough of them, with nothing between" {
   sevens = List.filled(capacity + 1, 7)
   expect is_filled_by_ties(Numbers { values: sevens }, 0)
   expect not is_filled_by_ties(Numbers { values: sevens }, 1)
@@ -81,13 +85,13 @@ test "ties fill a list only if there are enough of them, with nothing between" {
   expect not is_filled_by_ties(Numbers { values: broken }, 0)
 }
 
-test "it's only used where its slots fit" {
+test "a shortlist is only used where its slots fit" {
   expect is_worthwhile(16_384, 16) and not is_worthwhile(16_385, 16)
   expect not is_worthwhile(10_000, 15)
 }
 
 // A list has to fit in the layout's bytes, which may be fewer than the workspace's.
-test "a workspace of 16 bytes has room for one, for every table that README.md says" {
+test "16 bytes have room for a shortlist, for every table that README.md says" {
   for items in min_items..=16_384 {
     expect is_worthwhile(items, Layout.choose(items, 16).bytes())
   }

@@ -33,11 +33,11 @@ fn expect_sorted(
   expect winner is none
 }
 
-test "it agrees with a stable sort" (values: List<Int>, bytes: u8, rank: u8, junk: u8) {
+test "the tournament agrees with a stable sort" (values: List<Int>, bytes: u8, rank: u8, junk: u8) {
   expect_sorted(values, bytes % 8, Int(rank) % (values.size + 1), junk)
 }
 
-test "every table of up to six items with three keys" {
+test "the tournament sorts every table of up to six items with three keys" {
   for size in 0..=6 {
     for code in 0..3.pow(size) {
       values = List.filled_by(size, i => code / 3.pow(i) % 3)
@@ -47,7 +47,7 @@ test "every table of up to six items with three keys" {
 }
 
 // Generated tables are too short to have many levels, or parts of more than one item.
-test "longer tables, with every workspace size that matters" {
+test "the tournament sorts longer tables, with every workspace size that matters" {
   size = each(31, 64, 65, 150)
   values = table_of(each(Shape.all), size)
   for bytes in 0..=size / 8 + 2 { expect_sorted(values, bytes, bytes % 2 * size / 3, 0xff) }

@@ -35,7 +35,7 @@ fn expect_walks(run_sizes: [Int], is_opposite: Bool) {
   }
 }
 
-test "every way for up to nine items to tie" {
+test "a walk keeps its order and its limits, however up to nine items tie" {
   for size in 0..=9 {
     for breaks in 0..1 << max(size - 1, 0) {
       var run_sizes = List<Int>()
@@ -50,7 +50,7 @@ test "every way for up to nine items to tie" {
 }
 
 // With a power of two items, a binary search has no read to spare.
-test "a run of any size, near either end" {
+test "a walk keeps its order and its limits over a run of any size, near either end" {
   size = each(1..=62)
   singles = List.filled(62 - size, 1)
   expect_walks(singles + [size, 1, 1], is_opposite: true)
@@ -59,6 +59,9 @@ test "a run of any size, near either end" {
 
 type Runs = List<u8> where it.size <= 12
 
-test "runs of mixed sizes" (runs: Runs, is_opposite: Bool) {
+test "a walk keeps its order and its limits over runs of mixed sizes" (
+  runs: Runs,
+  is_opposite: Bool,
+) {
   expect_walks(runs.map(size => 1 + Int(size % 16)), is_opposite)
 }

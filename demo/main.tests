@@ -1,6 +1,6 @@
 import system { FakeLog, FakeStdout }
 
-test "the demo's pages" {
+test "the demo prints each of its pages" {
   var stdout = FakeStdout.new()
   code = with Console = edit stdout, Log = FakeLog.new() { main() }
   expect code == 0

@@ -63,7 +63,7 @@ fn expect_seek_and_jump<n>(workspace: [u8; n]) {
   expect reader.next_index() is none
 }
 
-test "a seek and a jump in a log" {
+test "a seek and a jump find their places in a log" {
   expect_seek_and_jump([u8(0xff); 0])
   expect_seek_and_jump([u8(0xff); 1])
   expect_seek_and_jump([u8(0xff); 16])
@@ -106,7 +106,7 @@ test "a log's ties stay in stored order going backward, unless it's turned" {
   expect rest([10, 20, 20, 30], Bookmark.end(:backward).turned()) == [0, 2, 1, 3]
 }
 
-test "a long log, whole and in pages" {
+test "a long log is listed in order, whole and in pages" {
   indexes = List.filled_by(1000, i => i)
   log = indexes.map(i => 3 * i)
   expect rest(log, Bookmark.start()) == indexes
@@ -122,7 +122,7 @@ test "a table whose clock was set back is still sorted" {
   expect rest([10, 20, 30, 40, 5], Bookmark.start(:backward)) == [3, 2, 1, 0, 4]
 }
 
-test "so is a long one" {
+test "a long table with one entry out of place is still sorted" {
   var table = List.filled_by(1000, i => 3 * i)
   table[500] = 1
   expected = [0, 500] + List.filled_by(1000, i => i).filter(i => i != 0 and i != 500)

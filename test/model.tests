@@ -106,7 +106,7 @@ fn expect_alike<n>(table: [Fault], workspace: [u8; n], direction: Direction, ste
 
 type ShortTable = List<(u8, u8)> where it.size <= 50
 
-test "any series of calls agrees with the plain menu" (
+test "any series of calls on a short table agrees with the plain menu" (
   pairs: ShortTable,
   direction: Direction,
   steps: List<Step>,
@@ -118,7 +118,10 @@ test "any series of calls agrees with the plain menu" (
 }
 
 // Generated tables are too short for a page's pass.
-test "so does a long table" (direction: Direction, seed: u16) {
+test "a series of calls on a long table agrees with the plain menu" (
+  direction: Direction,
+  seed: u16,
+) {
   set_time_limit(120s)
   var rng = random.new(seed)
   keys = draw_table(each(Shape.all), 256 + rng.below(300), edit rng)

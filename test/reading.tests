@@ -54,7 +54,7 @@ fn rest<n>(take reader: Reader<u8, Int, n>) -> List<Int> {
   indexes
 }
 
-test "it agrees with a stable sort" (table: List<u8>, direction: Direction, junk: u8) {
+test "a reader agrees with a stable sort" (table: List<u8>, direction: Direction, junk: u8) {
   expected = plain(table, direction)
   expect rest(Reader(table, low_bits, [junk; 0], direction)) == expected
   expect rest(Reader(table, low_bits, [junk; 1], direction)) == expected
@@ -90,7 +90,7 @@ test "a bookmark from a longer table is refused, and the reader carries on" {
   expect names(short) == "washer"
 }
 
-test "starting at a key that's there, and at one that isn't" {
+test "a seek moves to its key, or to where that would be" {
   var reader = Reader(parts, name_of, [u8(0); 1])
   reader.seek("pin")
   expect reader.next()?.name == "pin"
@@ -233,7 +233,7 @@ test "a reader doesn't keep the key that it was moved to" {
 }
 
 // The tournament that's in the workspace is for the old direction, so it can't be kept.
-test "resuming after the same item in the other direction" (table: ShortTable) {
+test "a reader can resume after the same item in the other direction" (table: ShortTable) {
   for done in 1..=table.size {
     var reader = Reader(table, low_bits, [u8(0); 4])
     for _ in 1..done { _ = reader.next() }
@@ -356,7 +356,7 @@ test "a reader's layout is the one that's chosen for its whole workspace" {
 
 fn high_bits(output: u64, shift: Int) -> u64 { output >> shift }
 
-test "jumps among SplitMix64's first outputs, or their top 32 bits" {
+test "a jump finds its row among SplitMix64's first outputs, or their top 32 bits" {
   outputs = split_mix(0, 10_000)
   expect outputs[..2] == [0xe220_a839_7b1d_cdaf, 0x6e78_9e6a_a1b9_65f4]
 
