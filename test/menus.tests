@@ -4,7 +4,7 @@ import sortedread {
   Bookmark, Direction, Everything, Filter, FilteredReader, OutsideTable, Reader, jump_from,
   read_filtered, row_count, row_number, seek_from,
 }
-import ./support/helpers { AtLeast, Fault, key_of, saved }
+import ./support/helpers { AtLeast, Fault, key_of, rest_of_rows, saved }
 
 const faults: List<Fault> = [
   (30, 3),
@@ -18,12 +18,6 @@ const faults: List<Fault> = [
 ].map(((key, severity)) => Fault { key, severity })
 
 const serious = AtLeast { severity: 2 }
-
-fn rest<T, n, F: Filter<T>>(take reader: FilteredReader<T, Int, n, F>) -> List<Int> {
-  var remaining = take reader, indexes = List<Int>()
-  while remaining.next_index() is some(index) { indexes.push(index) }
-  indexes
-}
 
 fn reader_at<n, F: Filter<Fault>>(
   table: [Fault],
@@ -81,7 +75,8 @@ test "the rows are the items that pass, in their usual order" {
   expect_rows(faults, serious, Bookmark.start(), 0, [3, 6, 2, 0])
   expect_rows(faults, serious, Bookmark.start(:backward), 0, [0, 2, 3, 6])
   expect_rows(faults, serious, Bookmark.end().turned(), 0, [0, 2, 6, 3])
-  expect rest(FilteredReader(faults, key_of, [u8(0); 1], serious, :backward)) == [0, 2, 3, 6]
+  expect rest_of_rows(FilteredReader(faults, key_of, [u8(0); 1], serious, :backward))
+    == [0, 2, 3, 6]
 }
 
 fn after_jump<n, F: Filter<Fault>>(
@@ -162,7 +157,7 @@ test "a bookmark can be resumed under a filter that its item doesn't pass" {
 fn expect_seek<n>(workspace: [u8; n], key: Int, number: u64, rows: [Int]) {
   var reader = FilteredReader(faults, key_of, workspace, serious)
   reader.seek(key)
-  expect reader.bookmark().to_u64() == number and rest(reader) == rows
+  expect reader.bookmark().to_u64() == number and rest_of_rows(reader) == rows
 }
 
 test "starting at a key gives the same bookmark with a filter" {
@@ -187,7 +182,7 @@ test "a listing may have no rows" {
 test "a bookmark that's outside the table is refused with a filter too" {
   var scratch = [u8(0); 16], reader = FilteredReader(faults, key_of, scratch, serious)
   expect reader.resume(saved(132)) fails OutsideTable {}
-  expect rest(reader) == [3, 6, 2, 0]
+  expect rest_of_rows(reader) == [3, 6, 2, 0]
 
   expect row_number(faults, key_of, saved(132), serious) fails OutsideTable {}
   expect jump_from(faults, key_of, saved(132), 0, serious) fails OutsideTable {}
@@ -239,5 +234,5 @@ test "a filter that wrongly says that everything passes still gets just its rows
     honest.seek(log[500].key)
   }
 
-  expect rest(reader) == rest(honest)
+  expect rest_of_rows(reader) == rest_of_rows(honest)
 }

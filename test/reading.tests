@@ -2,6 +2,7 @@
 
 import random
 import sortedread { Bookmark, Direction, Layout, OutsideTable, Reader, read_from }
+import ./support/helpers { rest }
 import ./support/tables { Shape, draw_table, split_mix }
 
 data Part { name: Text, shelf: u8 }
@@ -46,12 +47,6 @@ fn low_bits(row: u8) -> Int { row % 8 }
 fn plain(table: [u8], direction: Direction) -> List<Int> {
   sign = if direction == :forward { 1 } else { -1 }
   List.filled_by(table.size, i => i).sorted_by(i => sign * low_bits(table[i]))
-}
-
-fn rest<n>(take reader: Reader<u8, Int, n>) -> List<Int> {
-  var remaining = take reader, indexes = List<Int>()
-  while remaining.next_index() is some(index) { indexes.push(index) }
-  indexes
 }
 
 test "a reader agrees with a stable sort" (table: List<u8>, direction: Direction, junk: u8) {
