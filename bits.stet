@@ -89,10 +89,10 @@ internal inline fn store(edit bytes: [u8], first_bit: Int, width: Width, value: 
   claim agree_outside(old bytes, bytes, first_bit, first_bit + width)
 
   if width == 0 { return }
-  place = field(bytes, first_bit, width)
-  stored = place.load(bytes)
+  target = field(bytes, first_bit, width)
+  stored = target.load(bytes)
   proof flipping_the_difference(stored, value, width)
-  place.flip(edit bytes, value ^ stored)
+  target.flip(edit bytes, value ^ stored)
 }
 
 pub inline fn mask(width: Width) -> u64 { (u64(1) << width) - 1 }

@@ -21,27 +21,27 @@ spec fn has_loser(layout: Layout, all: [Int], level: Int, side: Int, part: Int) 
     or has_candidate(layout, all, level, rival_of(side), part)
 }
 
-spec fn is_settled(place: Place, all: [Int], part: Int) -> Bool {
-  has_loser(place.layout, all, place.level, place.side(), part)
-    and has_loser(place.layout, all, place.level, place.rival(), part)
+spec fn is_settled(rung: Rung, all: [Int], part: Int) -> Bool {
+  has_loser(rung.layout, all, rung.level, rung.side(), part)
+    and has_loser(rung.layout, all, rung.level, rung.rival(), part)
 }
 
 type Stage = building | replaying
 
-// A bucket's candidate has come up to `place`. Each match that it has yet to play names its rival
+// A bucket's candidate has come up to `rung`. Each match that it has yet to play names its rival
 // there, and every other match names its loser. While building, later sides have no entries yet.
-spec fn is_ready(place: Place, all: [Int], workspace: [u8], stage: Stage) -> Bool {
+spec fn is_ready(rung: Rung, all: [Int], workspace: [u8], stage: Stage) -> Bool {
   opaque
 
-  every level in 0..place.layout.levels {
-    every side in 0..place.layout.level(level).last_side + 1 {
-      is_match_ready(place, all, workspace, stage, level, side)
+  every level in 0..rung.layout.levels {
+    every side in 0..rung.layout.level(level).last_side + 1 {
+      is_match_ready(rung, all, workspace, stage, level, side)
     }
   }
 }
 
 spec fn is_match_ready(
-  place: Place,
+  rung: Rung,
   all: [Int],
   workspace: [u8],
   stage: Stage,
@@ -50,11 +50,11 @@ spec fn is_match_ready(
 ) -> Bool {
   opaque
 
-  layout = place.layout
+  layout = rung.layout
   if not layout.has_match(level, side) { return true }
-  own = side_at(place.bucket, level)
+  own = side_at(rung.bucket, level)
   part = layout.stored(workspace, level, side)
-  if level >= place.level and side / 2 == own / 2 {
+  if level >= rung.level and side / 2 == own / 2 {
     side != own
       or (stage == :building and own % 2 == 0)
       or has_candidate(layout, all, level, rival_of(own), part)
@@ -71,7 +71,7 @@ internal spec fn is_won_by<S: Keys>(keys: S, layout: Layout, workspace: [u8], wi
 
   search.has_key(keys, winner)
     and is_ready(
-      layout.place_of(winner),
+      layout.rung_of(winner),
       standings(keys, item_of(keys, winner)),
       workspace,
       :replaying,
@@ -91,26 +91,21 @@ internal spec fn is_outcome<S: Keys>(
     and if winner is some(next) { is_won_by(keys, layout, workspace, next.position) }
 }
 
-// Whether a position is the candidate of a place's side, or is on a side that has none.
-spec fn is_candidate(place: Place, all: [Int], position: Int) -> Bool {
-  place.has_position(position)
+// Whether a position is the candidate of a rung's side, or is on a side that has none.
+spec fn is_candidate(rung: Rung, all: [Int], position: Int) -> Bool {
+  rung.has_position(position)
     and 0 <= position < all.size
-    and all[position] == lowest(all, place.start(), place.end())
+    and all[position] == lowest(all, rung.start(), rung.end())
 }
 
-spec fn is_leading<S: Keys>(
-  keys: S,
-  last: Item<S.Key>,
-  place: Place,
-  best: Entrant<S.Key>,
-) -> Bool {
-  place.layout.items == keys.size()
+spec fn is_leading<S: Keys>(keys: S, last: Item<S.Key>, rung: Rung, best: Entrant<S.Key>) -> Bool {
+  rung.layout.items == keys.size()
     and is_honest(keys, last, best)
-    and is_candidate(place, standings(keys, last), best.position)
+    and is_candidate(rung, standings(keys, last), best.position)
 }
 
-spec fn has_rival(place: Place, all: [Int], workspace: [u8]) -> Bool {
-  has_candidate(place.layout, all, place.level, place.rival(), place.stored(workspace))
+spec fn has_rival(rung: Rung, all: [Int], workspace: [u8]) -> Bool {
+  has_candidate(rung.layout, all, rung.level, rung.rival(), rung.stored(workspace))
 }
 
 spec fn can_play<S: Keys>(
@@ -121,43 +116,41 @@ spec fn can_play<S: Keys>(
   best: Entrant<S.Key>,
 ) -> Bool {
   route.is_at_match()
-    and route.place.layout.fits_words(workspace)
-    and is_leading(keys, last, route.place, best)
-    and has_rival(route.place, standings(keys, last), workspace)
+    and route.rung.layout.fits_words(workspace)
+    and is_leading(keys, last, route.rung, best)
+    and has_rival(route.rung, standings(keys, last), workspace)
 }
 
-// Whether a place's match has been settled, and no other bit has changed.
-spec fn is_played(place: Place, all: [Int], before: [u8], after: [u8]) -> Bool {
-  is_settled(place, all, place.stored(after)) and place.has_only_change(before, after)
+// Whether a rung's match has been settled, and no other bit has changed.
+spec fn is_played(rung: Rung, all: [Int], before: [u8], after: [u8]) -> Bool {
+  is_settled(rung, all, rung.stored(after)) and rung.has_only_change(before, after)
 }
 
 // While building, a candidate only goes up if its bucket is the last of its side.
-spec fn is_last_of_side(place: Place) -> Bool {
-  if place.bucket == place.layout.buckets - 1 { return true }
-  place.side() < place.layout.level(place.level).last_side
-    and side_at(place.bucket + 1, place.level) == place.side() + 1
-    and every level in 0..place.level {
-      side_at(place.bucket, level) % 2 == 1
-        and side_at(place.bucket + 1, level) == side_at(place.bucket, level) + 1
+spec fn is_last_of_side(rung: Rung) -> Bool {
+  if rung.bucket == rung.layout.buckets - 1 { return true }
+  rung.side() < rung.layout.level(rung.level).last_side
+    and side_at(rung.bucket + 1, rung.level) == rung.side() + 1
+    and every level in 0..rung.level {
+      side_at(rung.bucket, level) % 2 == 1
+        and side_at(rung.bucket + 1, level) == side_at(rung.bucket, level) + 1
     }
 }
 
-// The first place from here up that has a match, or else the top.
-spec fn next_match(place: Place) -> Place {
+// The first rung from here up that has a match, or else the top.
+spec fn next_match(rung: Rung) -> Rung {
   opaque
 
-  decreases 64 - place.level
-  claim result.layout == place.layout
-    and result.bucket == place.bucket
-    and result.level >= place.level
-  claim if place.is_valid() { result.is_valid() }
+  decreases 64 - rung.level
+  claim result.layout == rung.layout and result.bucket == rung.bucket and result.level >= rung.level
+  claim if rung.is_valid() { result.is_valid() }
 
-  if not (0 <= place.level < place.layout.levels) or place.has_match() { return place }
-  next_match(place.above())
+  if not (0 <= rung.level < rung.layout.levels) or rung.has_match() { return rung }
+  next_match(rung.above())
 }
 
-// The place of a batch's match, given that of its first.
-spec fn nth_match(first: Place, index: Int) -> Place {
+// The rung of a batch's match, given that of its first.
+spec fn nth_match(first: Rung, index: Int) -> Rung {
   opaque
 
   decreases index
@@ -173,9 +166,9 @@ spec fn nth_match(first: Place, index: Int) -> Place {
 }
 
 // Where a batch was read from.
-spec data Batch { first: Place, workspace: List<u8> }
+spec data Batch { first: Rung, workspace: List<u8> }
 
-spec fn Batch.place(self, index: Int) -> Place { nth_match(@first, index) }
+spec fn Batch.rung(self, index: Int) -> Rung { nth_match(@first, index) }
 
 spec fn Batch.is_ready(self, all: [Int]) -> Bool {
   @first.is_valid() and is_ready(@first, all, @workspace, :replaying)
@@ -183,7 +176,7 @@ spec fn Batch.is_ready(self, all: [Int]) -> Bool {
 
 spec fn Batch.has_fields(self, batch: [Match]) -> Bool {
   every i in 0..batch.size {
-    @place(i).has_match() and @place(i).has_field(batch[i].field, @workspace.size)
+    @rung(i).has_match() and @rung(i).has_field(batch[i].field, @workspace.size)
   }
 }
 
@@ -194,31 +187,31 @@ spec fn Batch.is_decided(self, order: Standings, batch: [Match]) -> Bool {
   opaque
 
   @is_ready(order.all)
-    and every i in 0..batch.size { batch[i].is_decided(@place(i), order.all, @workspace) }
+    and every i in 0..batch.size { batch[i].is_decided(@rung(i), order.all, @workspace) }
 }
 
 // Whether the first few matches have been written, and nothing above them.
 spec fn Batch.is_written(self, batch: [Match], count: Int, workspace: [u8]) -> Bool {
-  place = @place(count)
-  bits.agree_outside(@workspace, workspace, 0, place.layout.level(place.level).first_bit)
+  rung = @rung(count)
+  bits.agree_outside(@workspace, workspace, 0, rung.layout.level(rung.level).first_bit)
     and every order: Standings {
-      if @is_decided(order, batch) { is_ready(place, order.all, workspace, :replaying) }
+      if @is_decided(order, batch) { is_ready(rung, order.all, workspace, :replaying) }
     }
 }
 
-spec fn Match.is_read(self, place: Place, workspace: [u8]) -> Bool {
+spec fn Match.is_read(self, rung: Rung, workspace: [u8]) -> Bool {
   opaque
 
-  place.has_match()
-    and place.has_field(@field, workspace.size)
-    and place.layout.level(place.level).part_size == 1
-    and @position == place.layout.part_start(place.level, place.rival(), place.stored(workspace))
+  rung.has_match()
+    and rung.has_field(@field, workspace.size)
+    and rung.layout.level(rung.level).part_size == 1
+    and @position == rung.layout.part_start(rung.level, rung.rival(), rung.stored(workspace))
 }
 
-spec fn Match.is_decided(self, place: Place, all: [Int], workspace: [u8]) -> Bool {
+spec fn Match.is_decided(self, rung: Rung, all: [Int], workspace: [u8]) -> Bool {
   opaque
 
-  place.has_match()
-    and place.has_field(@field, workspace.size)
-    and is_settled(place, all, place.stored(workspace) ^ bits.low(@position, place.width()))
+  rung.has_match()
+    and rung.has_field(@field, workspace.size)
+    and is_settled(rung, all, rung.stored(workspace) ^ bits.low(@position, rung.width()))
 }

@@ -97,8 +97,8 @@ internal spec fn Layout.part_end(self, level: Int, side: Int, part: Int) -> Int 
   min(@part_start(level, side, part) + @level(level).part_size, @edge(level, side + 1))
 }
 
-// A level on the way up from a bucket.
-internal data Place { layout: Layout, bucket: Size, level: Int }
+// One level of the way up from a bucket to the top. It has a side, and may have a match.
+internal data Rung { layout: Layout, bucket: Size, level: Int }
 
 internal spec fn side_at(bucket: Int, level: Int) -> Int {
   opaque
@@ -109,30 +109,30 @@ internal spec fn side_at(bucket: Int, level: Int) -> Int {
   if level <= 0 { bucket } else { side_at(bucket, level - 1) / 2 }
 }
 
-internal spec fn Place.is_valid(self) -> Bool {
+internal spec fn Rung.is_valid(self) -> Bool {
   @bucket < @layout.buckets and 0 <= @level <= @layout.levels
 }
 
-internal spec fn Place.above(self) -> Place { Place { ..self, level: min(@level, 63) + 1 } }
-internal spec fn Place.side(self) -> Int { side_at(@bucket, @level) }
-internal spec fn Place.rival(self) -> Int { rival_of(@side()) }
-internal spec fn Place.has_match(self) -> Bool { @layout.has_match(@level, @side()) }
-internal spec fn Place.first_bit(self) -> Int { @layout.match_bit(@level, @side()) }
-internal spec fn Place.width(self) -> Int { @layout.level(@level).width }
-internal spec fn Place.start(self) -> Int { @layout.edge(@level, @side()) }
-internal spec fn Place.end(self) -> Int { @layout.edge(@level, @side() + 1) }
-internal spec fn Place.has_position(self, position: Int) -> Bool { @start() <= position < @end() }
+internal spec fn Rung.above(self) -> Rung { Rung { ..self, level: min(@level, 63) + 1 } }
+internal spec fn Rung.side(self) -> Int { side_at(@bucket, @level) }
+internal spec fn Rung.rival(self) -> Int { rival_of(@side()) }
+internal spec fn Rung.has_match(self) -> Bool { @layout.has_match(@level, @side()) }
+internal spec fn Rung.first_bit(self) -> Int { @layout.match_bit(@level, @side()) }
+internal spec fn Rung.width(self) -> Int { @layout.level(@level).width }
+internal spec fn Rung.start(self) -> Int { @layout.edge(@level, @side()) }
+internal spec fn Rung.end(self) -> Int { @layout.edge(@level, @side() + 1) }
+internal spec fn Rung.has_position(self, position: Int) -> Bool { @start() <= position < @end() }
 
-internal spec fn Place.has_field(self, field: bits.Field, workspace_bytes: Int) -> Bool {
+internal spec fn Rung.has_field(self, field: bits.Field, workspace_bytes: Int) -> Bool {
   field.is_in(workspace_bytes) and field.first_bit() == @first_bit() and field.width == @width()
 }
 
-internal spec fn Place.stored(self, workspace: [u8]) -> Int {
+internal spec fn Rung.stored(self, workspace: [u8]) -> Int {
   @layout.stored(workspace, @level, @side())
 }
 
-// Whether a write has stayed in this place's match.
-internal spec fn Place.has_only_change(self, before: [u8], after: [u8]) -> Bool {
+// Whether a write has stayed in this rung's match.
+internal spec fn Rung.has_only_change(self, before: [u8], after: [u8]) -> Bool {
   bits.agree_outside(before, after, @first_bit(), @first_bit() + @width())
 }
 
@@ -142,8 +142,8 @@ internal spec fn Layout.has_all_changes(self, before: [u8], after: [u8]) -> Bool
 }
 
 // The foot of the route from a position's bucket.
-internal spec fn Layout.place_of(self, position: Int) -> Place {
-  Place {
+internal spec fn Layout.rung_of(self, position: Int) -> Rung {
+  Rung {
     layout: self,
     bucket: if 0 <= position < @items { position / @bucket_size } else { 0 },
     level: 0,

@@ -137,7 +137,7 @@ internal inline fn Layout.bucket_range(self, bucket: Int) -> (Int, Int) {
   (start, min(start + @bucket_size, @items))
 }
 
-// A place on the way up from a bucket to the top. It has what the methods above would give for its
+// A rung on the way up from a bucket to the top. It has what the methods above would give for its
 // level, but steps from each level's numbers to the next, which is cheaper.
 internal data Route {
   side: Size,  // The bucket's side, counted among all those of this level.
@@ -146,14 +146,14 @@ internal data Route {
   part_size: Size,
   width: bits.Width,
   level_bit: Int,
-  place: ProofOnly<Place>,
+  rung: ProofOnly<Rung>,
 }
 
-// Whether its numbers are the right ones for its place.
+// Whether its numbers are the right ones for its rung.
 internal spec fn Route.is_sound(self) -> Bool {
-  level = @place.layout.level(@place.level)
-  @place.is_valid()
-    and @side == @place.side()
+  level = @rung.layout.level(@rung.level)
+  @rung.is_valid()
+    and @side == @rung.side()
     and @last_side == level.last_side
     and @side_size == level.side_size
     and @part_size == level.part_size
@@ -161,11 +161,11 @@ internal spec fn Route.is_sound(self) -> Bool {
     and @level_bit == level.first_bit
 }
 
-internal spec fn Route.is_at_match(self) -> Bool { @is_sound() and @place.has_match() }
+internal spec fn Route.is_at_match(self) -> Bool { @is_sound() and @rung.has_match() }
 
 internal inline fn Layout.route(self, bucket: Size) -> Route {
   proved require bucket < @buckets
-  claim result.is_sound() and result.place == Place { layout: self, bucket, level: 0 }
+  claim result.is_sound() and result.rung == Rung { layout: self, bucket, level: 0 }
 
   Route {
     side: bucket,
@@ -174,15 +174,15 @@ internal inline fn Layout.route(self, bucket: Size) -> Route {
     part_size: @part_size(0),
     width: @width(0),
     level_bit: 0,
-    place: proof_only(Place { layout: self, bucket, level: 0 }),
+    rung: proof_only(Rung { layout: self, bucket, level: 0 }),
   }
 }
 
 internal inline fn Route.go_up(edit self) {
   proved require @is_sound() and @last_side > 0
-  claim @is_sound() and @place == (old @place).above() and @last_side < old @last_side
+  claim @is_sound() and @rung == (old @rung).above() and @last_side < old @last_side
 
-  proof place_goes_up(@place)
+  proof rung_goes_up(@rung)
   @double_sides()
   @width += Int(@part_size > 1)
   @part_size -= @part_size >> 1
@@ -191,11 +191,11 @@ internal inline fn Route.go_up(edit self) {
 internal inline fn Route.go_up_exact(edit self) {
   proved require @is_sound() and @last_side > 0 and @part_size == 1
   claim @is_sound()
-    and @place == (old @place).above()
+    and @rung == (old @rung).above()
     and @last_side < old @last_side
     and @part_size == 1
 
-  proof place_goes_up(@place)
+  proof rung_goes_up(@rung)
   @double_sides()
 }
 
@@ -206,48 +206,48 @@ inline fn Route.double_sides(edit self) {
   @side_size += @side_size
   @side >>= 1
   @last_side >>= 1
-  @place = proof_only(@place.above())
+  @rung = proof_only(@rung.above())
 }
 
 internal inline fn Route.is_at_top(self) -> Bool {
   claim result == (@last_side == 0)
-  claim if @is_sound() { result == (@place.level == @place.layout.levels) }
+  claim if @is_sound() { result == (@rung.level == @rung.layout.levels) }
 
-  proof if @is_sound() { level_is_sound(@place.layout, @place.level) }
+  proof if @is_sound() { level_is_sound(@rung.layout, @rung.level) }
   @last_side == 0
 }
 
 internal inline fn Route.has_match(self) -> Bool {
-  claim if @is_sound() { result == @place.has_match() }
+  claim if @is_sound() { result == @rung.has_match() }
 
-  proof if @is_sound() { place_is_inside(@place) }
+  proof if @is_sound() { rung_is_inside(@rung) }
   @side ^ 1 <= @last_side
 }
 
 internal inline fn Route.first_bit(self) -> Int {
   proved require @is_at_match()
-  claim result == @place.first_bit()
+  claim result == @rung.first_bit()
   claim @width <= bits.max_width
     and 0 <= result
-    and result + @width <= 8 * @place.layout.used_bytes()
+    and result + @width <= 8 * @rung.layout.used_bytes()
   claim @width > 0 or result == 0
 
-  proof match_has_room(@place.layout, @place.level, @side)
+  proof match_has_room(@rung.layout, @rung.level, @side)
   @level_bit + (@side >> 1) * @width
 }
 
 inline fn Route.rival_start(self) -> Int {
   proved require @is_at_match()
-  claim result == @place.rival() * @side_size and 0 <= result < @place.layout.items
+  claim result == @rung.rival() * @side_size and 0 <= result < @rung.layout.items
 
   proof rival_is_neighbor(@side)
-  proof side_has_edges(@place.layout, @place.level, @place.rival())
+  proof side_has_edges(@rung.layout, @rung.level, @rung.rival())
   (@side ^ 1) * @side_size
 }
 
 internal inline fn Route.field(self, workspace: [u8]) -> bits.Field {
-  proved require @is_at_match() and @place.layout.fits_words(workspace)
-  claim @place.has_field(result, workspace.size)
+  proved require @is_at_match() and @rung.layout.fits_words(workspace)
+  claim @rung.has_field(result, workspace.size)
 
   bits.field(workspace, @first_bit(), @width)
 }
@@ -255,10 +255,10 @@ internal inline fn Route.field(self, workspace: [u8]) -> bits.Field {
 // Stores the part of this side that has a position.
 internal inline fn Route.store(self, edit workspace: [u8], position: Int) {
   proved require @is_at_match()
-    and @place.has_position(position)
-    and @place.layout.fits_words(workspace)
-  claim @place.stored(workspace) == @place.layout.part_of(@place.level, @side, position)
-  claim @place.has_only_change(old workspace, workspace)
+    and @rung.has_position(position)
+    and @rung.layout.fits_words(workspace)
+  claim @rung.stored(workspace) == @rung.layout.part_of(@rung.level, @side, position)
+  claim @rung.has_only_change(old workspace, workspace)
 
   bits.store(edit workspace, @first_bit(), @width, @part_of(position))
 }
@@ -266,20 +266,20 @@ internal inline fn Route.store(self, edit workspace: [u8], position: Int) {
 // Names the part of this side that has a position. Where a part is one item, that's by the low bits
 // of the position, which mean the same on either side of the match.
 internal inline fn Route.part_of(self, position: Int) -> Int {
-  proved require @is_at_match() and @place.has_position(position)
-  claim result == @place.layout.part_of(@place.level, @side, position) and 0 <= result < 1 << @width
+  proved require @is_at_match() and @rung.has_position(position)
+  claim result == @rung.layout.part_of(@rung.level, @side, position) and 0 <= result < 1 << @width
 
-  proof part_has_position(@place.layout, @place.level, @side, position)
+  proof part_has_position(@rung.layout, @rung.level, @side, position)
   if @part_size == 1 { return Int(u64(position) & bits.mask(@width)) }
   (position - @side * @side_size) / @part_size
 }
 
 // Where a part of the other side starts and ends, in a table of so many items.
 internal inline fn Route.rival_range(self, part: Int, items: Size) -> (Int, Int) {
-  proved require @is_at_match() and @part_size > 1 and items == @place.layout.items
-  proved require 0 <= part and @place.layout.part_start(@place.level, @place.rival(), part) < items
-  claim result.0 == @place.layout.part_start(@place.level, @place.rival(), part)
-  claim result.1 == @place.layout.part_end(@place.level, @place.rival(), part)
+  proved require @is_at_match() and @part_size > 1 and items == @rung.layout.items
+  proved require 0 <= part and @rung.layout.part_start(@rung.level, @rung.rival(), part) < items
+  claim result.0 == @rung.layout.part_start(@rung.level, @rung.rival(), part)
+  claim result.1 == @rung.layout.part_end(@rung.level, @rung.rival(), part)
 
   start = @rival_start() + part * @part_size
   (start, min(start + @part_size, min(@rival_start() + @side_size, items)))
@@ -288,10 +288,10 @@ internal inline fn Route.rival_range(self, part: Int, items: Size) -> (Int, Int)
 // The position on the other side that has these low bits.
 internal inline fn Route.rival_at(self, part: Int) -> Int {
   proved require @is_at_match() and @part_size == 1 and 0 <= part
-  claim result == @place.layout.part_start(@place.level, @place.rival(), part)
+  claim result == @rung.layout.part_start(@rung.level, @rung.rival(), part)
 
-  proof match_has_room(@place.layout, @place.level, @side)
-  proof unfold @place.layout.part_start(@place.level, @place.rival(), part)
+  proof match_has_room(@rung.layout, @rung.level, @side)
+  proof unfold @rung.layout.part_start(@rung.level, @rung.rival(), part)
   proof unfold bits.low(part - @rival_start(), @width)
   @rival_start() + Int(u64.wrap(part -% @rival_start()) & bits.mask(@width))
 }

@@ -9,22 +9,24 @@ import ./sortedread {
 }
 import ./view { Source, reads }
 
-pub data Row { serial: u32, name: Text }
+pub data Part { serial: u32, name: Text }
 
-fn serial_of(row: Row) -> u32 { row.serial }
-fn name_of(row: Row) -> Str { row.name }
-fn name_and_serial(row: Row) -> (Str, u32) { (row.name, row.serial) }
+fn serial_of(part: Part) -> u32 { part.serial }
+fn name_of(part: Part) -> Str { part.name }
+fn name_and_serial(part: Part) -> (Str, u32) { (part.name, part.serial) }
 
 // A filter whose values are chosen as the program runs.
 pub data Search { min_serial: u32, letters: Str }
 
-pub Search is Filter<Row> {
-  fn passes(self, row: Row) -> Bool { row.serial >= @min_serial and row.name.contains(@letters) }
+pub Search is Filter<Part> {
+  fn passes(self, part: Part) -> Bool {
+    part.serial >= @min_serial and part.name.contains(@letters)
+  }
 }
 
 // Whether these are all the rows that are ahead of a bookmark, each once and in order.
-spec fn is_listing<K: Ordered + Copy, F: Filter<Row>>(
-  source: Source<Row, K>,
+spec fn is_listing<K: Ordered + Copy, F: Filter<Part>>(
+  source: Source<Part, K>,
   filter: F,
   place: Bookmark,
   indexes: [Size],
@@ -35,7 +37,7 @@ spec fn is_listing<K: Ordered + Copy, F: Filter<Row>>(
 }
 
 spec fn is_in_order<K: Ordered + Copy>(
-  source: Source<Row, K>,
+  source: Source<Part, K>,
   place: Bookmark,
   indexes: [Size],
 ) -> Bool {
@@ -45,7 +47,7 @@ spec fn is_in_order<K: Ordered + Copy>(
   }
 }
 
-fn read_to_end<K: Ordered + Key + Copy, n>(edit reader: Reader<Row, K, n>) -> List<Size> {
+fn read_to_end<K: Ordered + Key + Copy, n>(edit reader: Reader<Part, K, n>) -> List<Size> {
   spec source = (old reader).source()
   spec place = (old reader).bookmark()
   claim is_listing(source, Everything {}, place, result)
@@ -76,7 +78,7 @@ fn read_to_end<K: Ordered + Key + Copy, n>(edit reader: Reader<Row, K, n>) -> Li
 }
 
 // Reading to the end gives every item once, in order of key, with ties in stored order.
-pub fn list_by_serial(table: [Row], junk: [u8; 16], direction: Direction) -> List<Size> {
+pub fn list_by_serial(table: [Part], junk: [u8; 16], direction: Direction) -> List<Size> {
   claim every index in 0..table.size { result.has(index) }
   claim every j in 0..result.size {
     result[j] < table.size and every i in 0..j {
@@ -90,7 +92,7 @@ pub fn list_by_serial(table: [Row], junk: [u8; 16], direction: Direction) -> Lis
 }
 
 // Any k items of a log of n take at most 2n + 5k reads, whatever the reader has done before.
-pub fn read_log(edit reader: Reader<Row, u32, 16>, wanted: Size) {
+pub fn read_log(edit reader: Reader<Part, u32, 16>, wanted: Size) {
   spec source = (old reader).source()
   claim if succeeds and order.is_log(source) { reads() <= 2 * source.table.size + 5 * wanted }
 
@@ -103,8 +105,8 @@ pub fn read_log(edit reader: Reader<Row, u32, 16>, wanted: Size) {
   }
 }
 
-fn read_rows_to_end<K: Ordered + Key + Copy, n, F: Filter<Row>>(
-  edit reader: FilteredReader<Row, K, n, F>,
+fn read_rows_to_end<K: Ordered + Key + Copy, n, F: Filter<Part>>(
+  edit reader: FilteredReader<Part, K, n, F>,
 ) -> List<Size> {
   spec source = (old reader).source()
   spec place = (old reader).bookmark()
@@ -142,7 +144,7 @@ fn read_rows_to_end<K: Ordered + Key + Copy, n, F: Filter<Row>>(
 
 // With a filter, that gives every item that passes once, in the same order, and no other.
 pub fn list_matches(
-  table: [Row],
+  table: [Part],
   junk: [u8; 16],
   direction: Direction,
   search: Search,
@@ -162,8 +164,8 @@ pub fn list_matches(
 // A jump leads to the item that another reader gets after reading that many rows from the start,
 // with another workspace. They're then at the same bookmark, so that holds for every later row too.
 pub fn jumps_alike(
-  edit jumper: FilteredReader<Row, u32, 2, Search>,
-  edit stepper: FilteredReader<Row, u32, 16, Search>,
+  edit jumper: FilteredReader<Part, u32, 2, Search>,
+  edit stepper: FilteredReader<Part, u32, 16, Search>,
   row: Size,
 ) -> Bool {
   proved require identical(jumper.source(), stepper.source())
@@ -196,7 +198,7 @@ pub fn jumps_alike(
 
 // Reading a row adds one to the row number, and there are no more just when that's the count.
 pub proof fn a_step_passes_one_row(
-  source: Source<Row, u32>,
+  source: Source<Part, u32>,
   filter: Search,
   from: Bookmark,
   yielded: Size?,
@@ -222,7 +224,7 @@ pub proof fn a_step_passes_one_row(
 
 // Two places that face alike and have one row number have the same rows ahead of them.
 proof fn a_number_settles_the_rows(
-  source: Source<Row, u32>,
+  source: Source<Part, u32>,
   filter: Search,
   a: Bookmark,
   b: Bookmark,
@@ -247,7 +249,7 @@ proof fn a_number_settles_the_rows(
 }
 
 proof fn more_are_behind(
-  source: Source<Row, u32>,
+  source: Source<Part, u32>,
   filter: Search,
   earlier: Bookmark,
   later: Bookmark,
@@ -273,7 +275,7 @@ proof fn more_are_behind(
 }
 
 // A turned place's row number is the count less the place's own.
-pub proof fn turning_renumbers(source: Source<Row, u32>, filter: Search, place: Bookmark) {
+pub proof fn turning_renumbers(source: Source<Part, u32>, filter: Search, place: Bookmark) {
   require place.is_within(source.table.size)
   claim rows_behind(source, filter, place.turned()) + rows_behind(source, filter, place)
     == rows_in(source.table, filter)
@@ -281,7 +283,7 @@ pub proof fn turning_renumbers(source: Source<Row, u32>, filter: Search, place: 
 
 // A reader that resumes from a saved bookmark gets what the first one does next, with another
 // workspace. It's then at the same bookmark, so that holds for every later item too.
-pub fn resumes_alike(edit reader: Reader<Row, u32, 16>, edit other: Reader<Row, u32, 2>) -> Bool {
+pub fn resumes_alike(edit reader: Reader<Part, u32, 16>, edit other: Reader<Part, u32, 2>) -> Bool {
   proved require identical(reader.source(), other.source())
   claim succeeds and result
 
@@ -290,7 +292,7 @@ pub fn resumes_alike(edit reader: Reader<Row, u32, 16>, edit other: Reader<Row, 
 }
 
 // What's ahead of a turned bookmark is just what was behind it, from last to first.
-pub proof fn turning_retraces(source: Source<Row, u32>, place: Bookmark, a: Size, b: Size) {
+pub proof fn turning_retraces(source: Source<Part, u32>, place: Bookmark, a: Size, b: Size) {
   require place.is_within(source.table.size), a < source.table.size
   claim is_ahead(source, place.turned(), a) == not is_ahead(source, place, a)
   claim is_before(source, place.turned(), a, b) == is_before(source, place, b, a)
@@ -312,17 +314,17 @@ pub proof fn more_workspace_never_hurts(items: Size, less: Size, more: Size) {
 pub type Call =
   | next
   | next_index
-  | seek(Row)
+  | seek(Part)
   | resume(u64)
   | turn
   | count
   | jump(Size)
-  | without_reader(u64, Size, Row)
+  | without_reader(u64, Size, Part)
   | read_from(u64, Size)
   | fail_visit(u64)
 
 // No series of calls panics or hangs, whatever the table, the bookmarks and the borrowed workspace.
-pub fn make_calls(table: [Row], calls: [Call], junk: u8, edit spare: [u8]) {
+pub fn make_calls(table: [Part], calls: [Call], junk: u8, edit spare: [u8]) {
   claim never panics
   claim terminates
 
@@ -332,8 +334,8 @@ pub fn make_calls(table: [Row], calls: [Call], junk: u8, edit spare: [u8]) {
 }
 
 fn make_calls_by<K: Ordered + Key + Copy, n>(
-  table: [Row],
-  take key_of: fn(Row) -> K,
+  table: [Part],
+  take key_of: fn(Part) -> K,
   workspace: [u8; n],
   calls: [Call],
   edit spare: [u8],
@@ -345,16 +347,16 @@ fn make_calls_by<K: Ordered + Key + Copy, n>(
     match call {
       :next => _ = reader.next()
       :next_index => _ = reader.next_index()
-      :seek(row) => reader.seek(key_of(row))
+      :seek(part) => reader.seek(key_of(part))
       :resume(saved) => reader.resume(Bookmark.from_u64(saved) else continue) catch _ {}
       :turn => reader.resume(reader.bookmark().turned()) catch _ {}
       :count => _ = (reader.row_count(), reader.row_number())
       :jump(row) => reader.jump(row)
-      :without_reader(saved, number, row) => {
+      :without_reader(saved, row, part) => {
         place = Bookmark.from_u64(saved) else continue
         _ = row_number(table, key_of, place, Everything {}) catch _ { 0 }
-        _ = jump_from(table, key_of, place, number, Everything {}) catch _ { place }
-        _ = seek_from(table, key_of, place, key_of(row)) catch _ { place }
+        _ = jump_from(table, key_of, place, row, Everything {}) catch _ { place }
+        _ = seek_from(table, key_of, place, key_of(part)) catch _ { place }
       }
       :read_from(saved, wanted) => {
         place = Bookmark.from_u64(saved) else continue
@@ -379,7 +381,7 @@ fn make_calls_by<K: Ordered + Key + Copy, n>(
 
 // Nor does any with a filter.
 pub fn make_filtered_calls(
-  table: [Row],
+  table: [Part],
   calls: [Call],
   junk: u8,
   edit spare: [u8],
@@ -393,15 +395,15 @@ pub fn make_filtered_calls(
     match call {
       :next => _ = reader.next()
       :next_index => _ = reader.next_index()
-      :seek(row) => reader.seek(row.name)
+      :seek(part) => reader.seek(part.name)
       :resume(saved) => reader.resume(Bookmark.from_u64(saved) else continue) catch _ {}
       :turn => reader.resume(reader.bookmark().turned()) catch _ {}
       :count => _ = (reader.row_count(), reader.row_number(), row_count(table, search))
       :jump(row) => reader.jump(row)
-      :without_reader(saved, number, _) => {
+      :without_reader(saved, row, _) => {
         place = Bookmark.from_u64(saved) else continue
         _ = row_number(table, name_of, place, search) catch _ { 0 }
-        _ = jump_from(table, name_of, place, number, search) catch _ { place }
+        _ = jump_from(table, name_of, place, row, search) catch _ { place }
       }
       :read_from(saved, wanted) => {
         place = Bookmark.from_u64(saved) else continue
@@ -431,9 +433,9 @@ pub fn make_filtered_calls(
 
 // What order.stet says of an item that has no key takes nothing from the claims for these keys.
 pub proof fn every_item_has_a_key(
-  by_serial: Source<Row, u32>,
-  by_name: Source<Row, Str>,
-  by_both: Source<Row, (Str, u32)>,
+  by_serial: Source<Part, u32>,
+  by_name: Source<Part, Str>,
+  by_both: Source<Part, (Str, u32)>,
   index: Size,
 ) {
   claim order.has_key(by_serial, index) == (index < by_serial.table.size)
@@ -441,16 +443,16 @@ pub proof fn every_item_has_a_key(
   claim order.has_key(by_both, index) == (index < by_both.table.size)
 }
 
-fn price_of(row: Row) -> Int { 1000 / Int(row.serial) }
+fn price_of(part: Part) -> Int { 1000 / Int(part.serial) }
 
 pub data Batches { size: u32 }
 
-pub Batches is Filter<Row> {
-  fn passes(self, row: Row) -> Bool { row.serial % @size == 0 }
+pub Batches is Filter<Part> {
+  fn passes(self, part: Part) -> Bool { part.serial % @size == 0 }
 }
 
 // A key function or a filter may panic, as these do at 0. Each call's claims hold if it returns.
-pub fn use_what_may_panic(table: [Row], junk: [u8; 16], filter: Batches, key: Int, row: Size) {
+pub fn use_what_may_panic(table: [Part], junk: [u8; 16], filter: Batches, key: Int, row: Size) {
   var reader = FilteredReader(table, price_of, junk, filter)
   reader.seek(key)
   _ = reader.next()

@@ -7,8 +7,8 @@
 
 import ./bits
 import ./layout {
-  Layout, Place, Route, edges_rise, levels_are_in_order, match_has_room, match_is_copied,
-  one_side_has_position, other_match_is_kept, part_has_position, place_goes_up, place_is_inside,
+  Layout, Rung, Route, edges_rise, levels_are_in_order, match_has_room, match_is_copied,
+  one_side_has_position, other_match_is_kept, part_has_position, rung_goes_up, rung_is_inside,
   rival_of, route_has_position, routes_merge, side_at, side_has_edges, sides_join,
   swapping_positions,
 }
@@ -86,7 +86,7 @@ fn play_all<S: Keys>(keys: S, layout: Layout, edit workspace: [u8], after: Size)
   var bucket: Size = 0
   while bucket < layout.buckets {
     invariant bucket < layout.buckets and layout.has_all_changes(old workspace, workspace)
-    invariant is_ready(Place { layout, bucket, level: 0 }, all, workspace, :building)
+    invariant is_ready(Rung { layout, bucket, level: 0 }, all, workspace, :building)
     decreases layout.buckets - bucket
 
     (start, end) = layout.bucket_range(bucket)
@@ -101,26 +101,26 @@ fn play_all<S: Keys>(keys: S, layout: Layout, edit workspace: [u8], after: Size)
     var route = layout.route(bucket)
     proof {
       best_is_lowest(keys, last, best, nobody(start, last), start, end)
-      place_is_inside(route.place)
+      rung_is_inside(route.rung)
       side_has_edges(layout, 0, bucket)
     }
 
     while route.side & 1 == 1 or not route.has_match() {
-      invariant route.is_sound() and route.place.layout == layout and route.place.bucket == bucket
-      invariant is_last_of_side(route.place) and is_leading(keys, last, route.place, best)
-      invariant is_ready(route.place, all, workspace, :building)
+      invariant route.is_sound() and route.rung.layout == layout and route.rung.bucket == bucket
+      invariant is_last_of_side(route.rung) and is_leading(keys, last, route.rung, best)
+      invariant is_ready(route.rung, all, workspace, :building)
       invariant layout.has_all_changes(old workspace, workspace)
       decreases route.last_side
 
       if route.is_at_top() {
-        proof winning(keys, last, route.place, workspace, :building, best)
+        proof winning(keys, last, route.rung, workspace, :building, best)
         return declare(keys, best, last)
       }
 
       spec before = workspace
-      proof side_grows(route.place, all)
+      proof side_grows(route.rung, all)
       if route.has_match() {
-        proof rival_is_stored(route.place, all, workspace, :building, route.place)
+        proof rival_is_stored(route.rung, all, workspace, :building, route.rung)
         best = if route.part_size == 1 {
           replay_exact(keys, edit workspace, route, last, best)
         } else {
@@ -128,14 +128,14 @@ fn play_all<S: Keys>(keys: S, layout: Layout, edit workspace: [u8], after: Size)
         }
       }
 
-      proof going_up(route.place, all, before, workspace, :building)
-      proof staying_last(route.place)
+      proof going_up(route.rung, all, before, workspace, :building)
+      proof staying_last(route.rung)
       route.go_up()
     }
 
     spec before = workspace
     route.store(edit workspace, best.position)
-    proof next_bucket(route.place, all, before, workspace, best.position)
+    proof next_bucket(route.rung, all, before, workspace, best.position)
     bucket += 1
   }
 
@@ -156,8 +156,8 @@ fn replace_winner<S: Keys>(
 
   last = item_at(keys, winner.position)
   spec all = standings(keys, last)
-  spec foot = layout.place_of(winner.position)
-  proof place_is_inside(foot)
+  spec foot = layout.rung_of(winner.position)
+  proof rung_is_inside(foot)
   bucket = winner.position / layout.bucket_size
   (start, end) = layout.bucket_range(bucket)
   is_short = layout.bucket_size <= (if winner.is_tie { short_bucket_in_ties } else { short_bucket })
@@ -202,23 +202,23 @@ fn replace_winner<S: Keys>(
 
   var route = layout.route(bucket)
   while route.part_size > 1 and not route.is_at_top() {
-    invariant route.is_sound() and route.place.layout == layout
-    invariant route.place.start() <= last.position and is_leading(keys, last, route.place, best)
+    invariant route.is_sound() and route.rung.layout == layout
+    invariant route.rung.start() <= last.position and is_leading(keys, last, route.rung, best)
 
     // The matches below are settled, and each one from here up still names this side's rival.
-    invariant is_ready(route.place, all, workspace, :replaying)
+    invariant is_ready(route.rung, all, workspace, :replaying)
     decreases route.last_side
 
     spec before = workspace
-    proof side_grows(route.place, all)
+    proof side_grows(route.rung, all)
     if route.has_match() {
-      proof rival_is_stored(route.place, all, workspace, :replaying, route.place)
+      proof rival_is_stored(route.rung, all, workspace, :replaying, route.rung)
       best = replay(keys, edit workspace, route, last, best)
     }
 
-    proof going_up(route.place, all, before, workspace, :replaying)
+    proof going_up(route.rung, all, before, workspace, :replaying)
     if winner.is_tie and ties_with(keys, best, last) {
-      proof winning(keys, last, route.place.above(), workspace, :replaying, best)
+      proof winning(keys, last, route.rung.above(), workspace, :replaying, best)
       return declare(keys, best, last)
     }
 
@@ -229,19 +229,19 @@ fn replace_winner<S: Keys>(
   // after writing another would stall the processor, so several are read before any is written.
   var batch = [Match { field: bits.Field {}, position: 0 }; max_batch]
   batch_size = if winner.is_tie { batch_in_ties } else { max_batch }
-  proof skipping_up(route.place)
-  proof skipping_stays_ready(route.place, all, workspace)
+  proof skipping_up(route.rung)
+  proof skipping_stays_ready(route.rung, all, workspace)
   while not route.is_at_top() {
-    spec first = next_match(route.place)
+    spec first = next_match(route.rung)
 
-    invariant route.is_sound() and route.place.layout == layout
+    invariant route.is_sound() and route.rung.layout == layout
     invariant first.start() <= last.position and is_leading(keys, last, first, best)
 
     // The same holds here, from the next level that has a match.
     invariant is_ready(first, all, workspace, :replaying)
     decreases route.last_side
 
-    origin: ProofOnly<Batch> = proof_only(Batch { first: next_match(route.place), workspace })
+    origin: ProofOnly<Batch> = proof_only(Batch { first: next_match(route.rung), workspace })
     count = read_matches(workspace, edit route, edit batch[..batch_size])
     best = play_matches(keys, edit batch[..count], last, best, origin)
     write_matches(edit workspace, batch[..count], origin)
@@ -249,7 +249,7 @@ fn replace_winner<S: Keys>(
     if winner.is_tie and ties_with(keys, best, last) { break }
   }
 
-  proof winning(keys, last, next_match(route.place), workspace, :replaying, best)
+  proof winning(keys, last, next_match(route.rung), workspace, :replaying, best)
   declare(keys, best, last)
 }
 
@@ -267,25 +267,25 @@ inline fn replay<S: Keys>(
 ) -> Entrant<S.Key> {
   from keys, last, candidate
   proved require can_play(keys, last, route, workspace, candidate) and route.part_size > 1
-  claim is_leading(keys, last, route.place.above(), result)
-  claim is_played(route.place, standings(keys, last), old workspace, workspace)
+  claim is_leading(keys, last, route.rung.above(), result)
+  claim is_played(route.rung, standings(keys, last), old workspace, workspace)
 
   spec all = standings(keys, last)
   spec entered = candidate
   challenger = candidate.position
   field = route.field(workspace)
   part = field.load(workspace)
-  proof unfold route.place.layout.stored(workspace, route.place.level, route.place.side())
-  proof rival_is_in_table(route.place, all, part)
+  proof unfold route.rung.layout.stored(workspace, route.rung.level, route.rung.side())
+  proof rival_is_in_table(route.rung, all, part)
   (start, end) = route.rival_range(part, keys.size())
   winner = scan(keys, start, end, last, candidate)
   proof best_is_lowest(keys, last, winner, entered, start, end)
-  proof playing_settles(route.place, all, part, challenger, winner.position)
+  proof playing_settles(route.rung, all, part, challenger, winner.position)
   if winner.position != challenger {
     own_part = route.part_of(challenger)
     proof bits.flipping_the_difference(part, own_part, route.width)
     field.flip(edit workspace, part ^ own_part)
-    proof unfold route.place.layout.stored(workspace, route.place.level, route.place.side())
+    proof unfold route.rung.layout.stored(workspace, route.rung.level, route.rung.side())
   }
 
   winner
@@ -301,17 +301,17 @@ fn replay_exact<S: Keys>(
 ) -> Entrant<S.Key> {
   from keys, last, candidate
   proved require can_play(keys, last, route, workspace, candidate) and route.part_size == 1
-  claim is_leading(keys, last, route.place.above(), result)
-  claim is_played(route.place, standings(keys, last), old workspace, workspace)
+  claim is_leading(keys, last, route.rung.above(), result)
+  claim is_played(route.rung, standings(keys, last), old workspace, workspace)
 
   spec entered = candidate
-  proof unfold route.place.layout.stored(workspace, route.place.level, route.place.side())
+  proof unfold route.rung.layout.stored(workspace, route.rung.level, route.rung.side())
   challenger = candidate.position
   field = route.field(workspace)
   winner = play(keys, last, candidate, item_at(keys, route.rival_at(field.load(workspace))))
-  proof playing_one_settles(keys, last, route.place, workspace, entered, winner)
+  proof playing_one_settles(keys, last, route.rung, workspace, entered, winner)
   field.flip(edit workspace, challenger ^ winner.position)
-  proof unfold route.place.layout.stored(workspace, route.place.level, route.place.side())
+  proof unfold route.rung.layout.stored(workspace, route.rung.level, route.rung.side())
   winner
 }
 
@@ -327,16 +327,16 @@ const batch_in_ties = 4
 simd fn read_matches(workspace: [u8], edit route: Route, edit batch: [Match]) -> Size {
   require workspace.size >= 8, route.last_side > 0, batch.size > 0
   proved require route.is_sound() and route.part_size == 1
-  proved require route.place.layout.fits_words(workspace)
-  spec first = next_match((old route).place)
+  proved require route.rung.layout.fits_words(workspace)
+  spec first = next_match((old route).rung)
   claim route.last_side < old route.last_side
   claim route.is_sound() and route.part_size == 1
-  claim result <= batch.size and next_match(route.place) == nth_match(first, result)
+  claim result <= batch.size and next_match(route.rung) == nth_match(first, result)
   claim every i in 0..result { batch[i].is_read(nth_match(first, i), workspace) }
 
   var count: Size = 0, here = copy route
   while count < batch.size and not here.is_at_top() {
-    invariant next_match(here.place) == nth_match(first, count)
+    invariant next_match(here.rung) == nth_match(first, count)
     invariant every i in 0..count { batch[i].is_read(nth_match(first, i), workspace) }
     decreases here.last_side
 
@@ -344,7 +344,7 @@ simd fn read_matches(workspace: [u8], edit route: Route, edit batch: [Match]) ->
       field = here.field(workspace)
       batch[count] = Match { field, position: here.rival_at(field.load(workspace)) }
       proof {
-        unfold here.place.layout.stored(workspace, here.place.level, here.place.side())
+        unfold here.rung.layout.stored(workspace, here.rung.level, here.rung.side())
       }
 
       count += 1
@@ -367,33 +367,33 @@ fn play_matches<S: Keys>(
   from keys, last, candidate
   spec all = standings(keys, last)
   proved require origin.is_ready(all) and is_leading(keys, last, origin.first, candidate)
-  proved require every i in 0..batch.size { batch[i].is_read(origin.place(i), origin.workspace) }
-  claim is_leading(keys, last, origin.place(batch.size), result)
-  claim origin.place(batch.size).start() <= origin.first.start()
+  proved require every i in 0..batch.size { batch[i].is_read(origin.rung(i), origin.workspace) }
+  claim is_leading(keys, last, origin.rung(batch.size), result)
+  claim origin.rung(batch.size).start() <= origin.first.start()
   claim origin.has_fields(batch) and origin.is_decided(Standings { all }, batch)
 
   var best = candidate
   for at, edit entry in batch {
-    spec place = origin.place(at)
+    spec rung = origin.rung(at)
 
-    invariant is_leading(keys, last, place, best) and place.start() <= origin.first.start()
+    invariant is_leading(keys, last, rung, best) and rung.start() <= origin.first.start()
 
     spec entered = best
     proof {
-      prove entry.is_read(place, origin.workspace)
-      rival_is_stored(origin.first, all, origin.workspace, :replaying, place)
-      side_grows(place, all)
-      skipping_up(place.above())
+      prove entry.is_read(rung, origin.workspace)
+      rival_is_stored(origin.first, all, origin.workspace, :replaying, rung)
+      side_grows(rung, all)
+      skipping_up(rung.above())
       unfold nth_match(origin.first, at + 1)
     }
 
     challenger = best.position
     best = play(keys, last, best, item_at(keys, entry.position))
-    proof playing_one_settles(keys, last, place, origin.workspace, entered, best)
+    proof playing_one_settles(keys, last, rung, origin.workspace, entered, best)
 
     // In an upset, the old loser and the challenger change places. Otherwise this is 0.
     entry.position = challenger ^ best.position
-    prove entry.is_decided(place, all, origin.workspace)
+    prove entry.is_decided(rung, all, origin.workspace)
   }
 
   proof batch_is_decided(origin, all, batch)

@@ -69,14 +69,14 @@ pub View<T, K: Ordered + Copy, F: Filter<T>> is Keys {
     if not @is_turned {
       // Most of the time goes here, and the compiler doesn't unroll a loop that compares text.
       while next < end - 3 {
-        rows = @fetch_many(next, next + 4)
-        a = @source.key_of(rows[0])
+        items = @fetch_many(next, next + 4)
+        a = @source.key_of(items[0])
         if is_between(low, a, high) { return Item { position: next, key: a } }
-        b = @source.key_of(rows[1])
+        b = @source.key_of(items[1])
         if is_between(low, b, high) { return Item { position: next + 1, key: b } }
-        c = @source.key_of(rows[2])
+        c = @source.key_of(items[2])
         if is_between(low, c, high) { return Item { position: next + 2, key: c } }
-        d = @source.key_of(rows[3])
+        d = @source.key_of(items[3])
         if is_between(low, d, high) { return Item { position: next + 3, key: d } }
         next += 4
       }
@@ -93,12 +93,12 @@ pub View<T, K: Ordered + Copy, F: Filter<T>> is Keys {
   fn sift(self, start: Int, end: Int, limit: K, is_highest: Bool, edit offsets: Offsets) -> Size {
     var done: Size = 0, count: Size = 0
     if not @is_turned {
-      rows = @fetch_many(start, end)
-      done = rows.size - rows.size % 4
+      items = @fetch_many(start, end)
+      done = items.size - items.size % 4
       count = if is_highest {
-        sift_fours(rows, edit offsets, row => @source.key_of(row) <= limit)
+        sift_fours(items, edit offsets, item => @source.key_of(item) <= limit)
       } else {
-        sift_fours(rows, edit offsets, row => limit <= @source.key_of(row))
+        sift_fours(items, edit offsets, item => limit <= @source.key_of(item))
       }
     }
 
@@ -122,31 +122,33 @@ pub View<T, K: Ordered + Copy, F: Filter<T>> is Keys {
 inline fn View.fetch(self, position: Int) -> read T { @source.table[@mirror(position)] }
 inline fn View.fetch_many(self, start: Int, end: Int) -> [T] { @source.table[start..end] }
 
-// At least as many keys as a call has read so far. No range has as many as 2^60 items.
+// At least as many keys as a call has read so far. It's only for the claims about a log, which is
+// walked one item at a time. So the sizes of ranges aren't added up. A range counts as 2^60 reads,
+// which is more than any has, and more than 2n, so those claims fail if a log ever fetches one.
 internal spec fn reads() -> Int {
   View.fetch.calls.size + (1 << 60) * View.fetch_many.calls.size
 }
 
-// Sifts all the rows but the last few, four at a time.
-inline fn sift_fours<T>(rows: [T], edit offsets: Offsets, is_kept: fn(T) -> Bool) -> Size {
-  require rows.size <= offsets.size
-  spec done = rows.size - rows.size % 4
+// Sifts all the items but the last few, four at a time.
+inline fn sift_fours<T>(items: [T], edit offsets: Offsets, is_kept: fn(T) -> Bool) -> Size {
+  require items.size <= offsets.size
+  spec done = items.size - items.size % 4
   claim result <= done and rises_below(offsets[..result], done)
   claim every at in 0..done {
-    if is_kept(rows[at]) { lists(offsets[..result], at) }
+    if is_kept(items[at]) { lists(offsets[..result], at) }
   }
 
   var count: Size = 0
-  for at in 0..rows.size - 3 by 4 {
+  for at in 0..items.size - 3 by 4 {
     // For a key such as a trimmed text, the prover doesn't find this by itself.
     invariant every earlier in 0..at {
-      if is_kept(rows[earlier]) { lists(offsets[..count], earlier) }
+      if is_kept(items[earlier]) { lists(offsets[..count], earlier) }
     }
 
-    note(edit offsets, edit count, at, is_kept(rows[at]))
-    note(edit offsets, edit count, at + 1, is_kept(rows[at + 1]))
-    note(edit offsets, edit count, at + 2, is_kept(rows[at + 2]))
-    note(edit offsets, edit count, at + 3, is_kept(rows[at + 3]))
+    note(edit offsets, edit count, at, is_kept(items[at]))
+    note(edit offsets, edit count, at + 1, is_kept(items[at + 1]))
+    note(edit offsets, edit count, at + 2, is_kept(items[at + 2]))
+    note(edit offsets, edit count, at + 3, is_kept(items[at + 3]))
   }
 
   count

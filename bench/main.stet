@@ -3,24 +3,24 @@
 import random
 import sortedread { Bookmark, Layout, read_from }
 
-data Row { serial: u32, group: u8, name: Text }
+data Record { serial: u32, group: u8, name: Text }
 
-fn serial_of(row: Row) -> u32 { row.serial }
-fn group_of(row: Row) -> u8 { row.group }
-fn name_of(row: Row) -> Str { row.name }
+fn serial_of(record: Record) -> u32 { record.serial }
+fn group_of(record: Record) -> u8 { record.group }
+fn name_of(record: Record) -> Str { record.name }
 
-fn random_rows(size: Size) -> List<Row> {
+fn random_table(size: Size) -> List<Record> {
   var rng = random.new(1)
   List.filled_by(size, _ => {
     serial = u32(rng.below(1 << 32))
-    Row { serial, group: u8(rng.below(16)), name: serial.hex(8) }
+    Record { serial, group: u8(rng.below(16)), name: serial.hex(8) }
   })
 }
 
 // Returns the nanoseconds for each item, in the fastest of three runs.
 fn time<K: Ordered + Key + Copy>(
-  rows: [Row],
-  take key_of: fn(Row) -> K,
+  table: [Record],
+  take key_of: fn(Record) -> K,
   bytes: Size,
   start: Bookmark,
 ) -> Int {
@@ -28,16 +28,16 @@ fn time<K: Ordered + Key + Copy>(
   for _ in 0..3 {
     var index_sum = 0
     began = Clock.monotonic()
-    _ = read_from(rows, key_of, edit workspace, start, (index, _) => {
+    _ = read_from(table, key_of, edit workspace, start, (index, _) => {
       index_sum += index
       true
     })
 
     fastest = min(fastest, (Clock.monotonic() - began).micros())
-    if index_sum != rows.size * (rows.size - 1) / 2 { panic("the listing is wrong") }
+    if index_sum != table.size * (table.size - 1) / 2 { panic("the listing is wrong") }
   }
 
-  fastest * 1000 / rows.size
+  fastest * 1000 / table.size
 }
 
 fn print_row(cells: [Text]) {
@@ -51,16 +51,16 @@ fn main() {
     (10_000, [0, 4, 16, 64, 256, 1250].list()),
     (1_000_000, [4096, 32_768, 125_000].list()),
   ] {
-    rows = random_rows(size)
+    table = random_table(size)
     for bytes in workspaces {
       numbers = [
         size,
         bytes,
         Layout.choose(size, bytes).max_reads_per_item(),
-        time(rows, serial_of, bytes, Bookmark.start()),
-        time(rows, serial_of, bytes, Bookmark.end().turned()),
-        time(rows, group_of, bytes, Bookmark.start()),
-        time(rows, name_of, bytes, Bookmark.start()),
+        time(table, serial_of, bytes, Bookmark.start()),
+        time(table, serial_of, bytes, Bookmark.end().turned()),
+        time(table, group_of, bytes, Bookmark.start()),
+        time(table, name_of, bytes, Bookmark.start()),
       ]
 
       print_row(numbers.map(number => number.with_commas()))

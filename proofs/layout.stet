@@ -104,33 +104,33 @@ internal proof fn level_is_sound(layout: Layout, level: Int) {
   bits_are_bounded(layout, level)
 }
 
-internal proof fn place_is_inside(place: Place) {
-  require place.is_valid()
-  decreases place.level
-  claim if place.bucket == place.layout.buckets - 1 {
-    place.side() == place.layout.level(place.level).last_side
+internal proof fn rung_is_inside(rung: Rung) {
+  require rung.is_valid()
+  decreases rung.level
+  claim if rung.bucket == rung.layout.buckets - 1 {
+    rung.side() == rung.layout.level(rung.level).last_side
   }
 
-  claim if place.level == 0 {
-    place.side() == place.bucket and side_at(place.bucket + 1, 0) == place.bucket + 1
+  claim if rung.level == 0 {
+    rung.side() == rung.bucket and side_at(rung.bucket + 1, 0) == rung.bucket + 1
   }
 
-  claim 0 <= place.side() <= place.layout.level(place.level).last_side
-  claim (place.layout.level(place.level).last_side == 0) == (place.level == place.layout.levels)
+  claim 0 <= rung.side() <= rung.layout.level(rung.level).last_side
+  claim (rung.layout.level(rung.level).last_side == 0) == (rung.level == rung.layout.levels)
 
-  level_is_sound(place.layout, place.level)
-  if place.level > 0 { place_is_inside(Place { ..place, level: place.level - 1 }) }
+  level_is_sound(rung.layout, rung.level)
+  if rung.level > 0 { rung_is_inside(Rung { ..rung, level: rung.level - 1 }) }
 }
 
-internal proof fn place_goes_up(place: Place) {
-  require place.is_valid(), place.layout.level(place.level).last_side > 0
+internal proof fn rung_goes_up(rung: Rung) {
+  require rung.is_valid(), rung.layout.level(rung.level).last_side > 0
 
-  spec here = place.layout.level(place.level)
-  claim place.above().is_valid() and place.above().side() == place.side() / 2
-  claim place.layout.level(place.level + 1) == here.above() and here.above().first_bit < 1 << 62
+  spec here = rung.layout.level(rung.level)
+  claim rung.above().is_valid() and rung.above().side() == rung.side() / 2
+  claim rung.layout.level(rung.level + 1) == here.above() and here.above().first_bit < 1 << 62
   claim here.width <= bits.max_width and here.side_size < 1 << 56
 
-  level_is_sound(place.layout, place.level)
+  level_is_sound(rung.layout, rung.level)
 }
 
 proof fn rival_is_neighbor(side: Size) { claim side ^ 1 == rival_of(side) }
@@ -224,15 +224,15 @@ proof fn matches_are_apart(layout: Layout, level: Int, side: Int, higher: Int, o
   claim layout.match_bit(level, side) + layout.level(level).width <= layout.match_bit(higher, other)
 }
 
-internal proof fn other_match_is_kept(place: Place, a: [u8], b: [u8], level: Int, side: Int) {
-  require place.has_match(), place.layout.has_match(level, side)
-  require bits.agree_outside(a, b, place.first_bit(), place.first_bit() + place.width())
-  require level != place.level or side / 2 != place.side() / 2
-  claim place.layout.stored(a, level, side) == place.layout.stored(b, level, side)
+internal proof fn other_match_is_kept(rung: Rung, a: [u8], b: [u8], level: Int, side: Int) {
+  require rung.has_match(), rung.layout.has_match(level, side)
+  require bits.agree_outside(a, b, rung.first_bit(), rung.first_bit() + rung.width())
+  require level != rung.level or side / 2 != rung.side() / 2
+  claim rung.layout.stored(a, level, side) == rung.layout.stored(b, level, side)
 
-  layout = place.layout
-  if level < place.level or (level == place.level and side < place.side()) {
-    matches_are_apart(layout, level, side, place.level, place.side())
+  layout = rung.layout
+  if level < rung.level or (level == rung.level and side < rung.side()) {
+    matches_are_apart(layout, level, side, rung.level, rung.side())
   }
 }
 
@@ -257,20 +257,20 @@ internal proof fn route_has_position(layout: Layout, position: Int, level: Int) 
   require 0 <= position < layout.items, 0 <= level <= layout.levels
   decreases level
 
-  spec place = Place { ..layout.place_of(position), level }
-  claim place.is_valid() and place.has_position(position)
+  spec rung = Rung { ..layout.rung_of(position), level }
+  claim rung.is_valid() and rung.has_position(position)
 
   if level > 0 {
     route_has_position(layout, position, level - 1)
-    sides_join(layout, level - 1, place.side())
-    sides_join(layout, level - 1, place.side() + 1)
+    sides_join(layout, level - 1, rung.side())
+    sides_join(layout, level - 1, rung.side() + 1)
   }
 }
 
 internal proof fn one_side_has_position(layout: Layout, position: Int, level: Int, side: Int) {
   require 0 <= position < layout.items, 0 <= level <= layout.levels
 
-  spec own = side_at(layout.place_of(position).bucket, level)
+  spec own = side_at(layout.rung_of(position).bucket, level)
   claim (layout.edge(level, side) <= position < layout.edge(level, side + 1)) == (side == own)
 
   route_has_position(layout, position, level)
@@ -286,27 +286,26 @@ proof fn low_bits_swap(part: Size, start: Size, challenger: Size, width: bits.Wi
 
 // Where a part is one item, flipping the bits in which the challenger and the winner differ leaves
 // the loser's.
-internal proof fn swapping_positions(place: Place, workspace: [u8], challenger: Int, winner: Int) {
-  require place.has_match(),
-    place.layout.level(place.level).part_size == 1,
-    0 <= challenger < place.layout.items
+internal proof fn swapping_positions(rung: Rung, workspace: [u8], challenger: Int, winner: Int) {
+  require rung.has_match(),
+    rung.layout.level(rung.level).part_size == 1,
+    0 <= challenger < rung.layout.items
 
-  spec part = place.stored(workspace)
+  spec part = rung.stored(workspace)
 
-  require winner == challenger
-    or winner == place.layout.part_start(place.level, place.rival(), part)
+  require winner == challenger or winner == rung.layout.part_start(rung.level, rung.rival(), part)
 
-  claim part ^ bits.low(challenger ^ winner, place.width())
+  claim part ^ bits.low(challenger ^ winner, rung.width())
     == if winner == challenger {
       part
     } else {
-      place.layout.part_of(place.level, place.side(), challenger)
+      rung.layout.part_of(rung.level, rung.side(), challenger)
     }
 
-  (layout, level) = (place.layout, place.level)
-  match_has_room(layout, level, place.side())
-  side_has_edges(layout, level, place.rival())
-  pow2_is_shift(place.width())
-  unfold layout.stored(workspace, level, place.side())
-  low_bits_swap(part, place.rival() * layout.level(level).side_size, challenger, place.width())
+  (layout, level) = (rung.layout, rung.level)
+  match_has_room(layout, level, rung.side())
+  side_has_edges(layout, level, rung.rival())
+  pow2_is_shift(rung.width())
+  unfold layout.stored(workspace, level, rung.side())
+  low_bits_swap(part, rung.rival() * layout.level(level).side_size, challenger, rung.width())
 }

@@ -8,12 +8,12 @@ import sortedread {
 // No listing here takes more than a few seconds. One that had lost its speed could take hours.
 const time_limit = 90s
 
-fn itself(row: u32) -> u32 { row }
+fn itself(item: u32) -> u32 { item }
 
 data Odd {}
 
 Odd is Filter<u32> {
-  fn passes(self, row: u32) -> Bool { row % 2 == 1 }
+  fn passes(self, item: u32) -> Bool { item % 2 == 1 }
 }
 
 // Whether a jump two thirds of the way down a filtered listing finds the right page.

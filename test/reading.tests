@@ -40,8 +40,8 @@ test "a reader that has finished stays finished" {
   expect reader.next() is none and reader.next() is none
 }
 
-// Each row's key is one of only eight, so that there are plenty of ties.
-fn low_bits(row: u8) -> Int { row % 8 }
+// Each item's key is one of only eight, so that there are plenty of ties.
+fn low_bits(item: u8) -> Int { item % 8 }
 
 // The plain version: the table's indexes, as a stable sort leaves them.
 fn plain(table: [u8], direction: Direction) -> List<Int> {
@@ -140,8 +140,8 @@ test "any series of calls agrees with a sorted list" (table: ShortTable, steps: 
         model.direction = if model.direction == :forward { :backward } else { :forward }
         model.passed = table.size - model.passed
       }
-      :seek(row) => {
-        key = low_bits(row)
+      :seek(item) => {
+        key = low_bits(item)
         reader.seek(key)
         model.passed = table.count(other => match model.direction {
           :forward => low_bits(other) < key
@@ -179,8 +179,8 @@ test "pages that borrow their workspaces join up" (
   for (items, bytes) in pages + [(255, 1)] {
     scratch.fill(items)
     goal = min(seen.size + Int(items) + 1, table.size)
-    place = read_from(table, low_bits, edit scratch[..bytes % 10], place, (index, row) => {
-      expect row == table[index]
+    place = read_from(table, low_bits, edit scratch[..bytes % 10], place, (index, item) => {
+      expect item == table[index]
       seen.push(index)
       seen.size < goal
     })
@@ -206,15 +206,15 @@ test "read_from passes on a failure, and refuses a bookmark from a longer table"
 }
 
 test "a visit may fail with OutsideTable too, and the bytes past the layout's are still kept" {
-  var short = Reader(parts[..1], name_of, [u8(0); 1]), scratch = [u8(0xa5); 9], rows = 0
+  var short = Reader(parts[..1], name_of, [u8(0); 1]), scratch = [u8(0xa5); 9], visited = 0
   stale = try Bookmark.from_u64(0x44)
   expect read_from(parts, name_of, edit scratch, Bookmark.start(), (_, _) => {
-    rows += 1
-    if rows == 3 { short.resume(stale) }
+    visited += 1
+    if visited == 3 { short.resume(stale) }
     true
   }) fails OutsideTable {}
 
-  expect rows == 3
+  expect visited == 3
   expect scratch[Layout.choose(parts.size, 9).bytes()..].all(byte => byte == 0xa5)
 }
 
@@ -314,10 +314,10 @@ test "pages of a long table agree with a stable sort" (extra: u8, seed: u16) {
 test "a long table's pages stay inside the layout's bytes" {
   table = long_table(:shuffled, 300, 1)
   bytes = each(0, 10, 11, 12, 40, 200)
-  var scratch = List.filled(bytes, u8(0xa5)), rows = 0
+  var scratch = List.filled(bytes, u8(0xa5)), visited = 0
   _ = read_from(table, name_of, edit scratch, Bookmark.start(), (_, _) => {
-    rows += 1
-    rows < 20
+    visited += 1
+    visited < 20
   })
 
   expect scratch[Layout.choose(table.size, bytes).bytes()..].all(byte => byte == 0xa5)
