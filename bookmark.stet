@@ -39,6 +39,9 @@ pub fn Bookmark.turned(self) -> Bookmark {
   Bookmark { direction, is_turned: not @is_turned, gap }
 }
 
+// Another place, facing the same way.
+internal inline fn Bookmark.with_gap(self, gap: Gap) -> Bookmark { Bookmark { ..self, gap } }
+
 // The place just after an item, facing the same way.
 internal spec fn Bookmark.moved_past(self, index: Size) -> Bookmark {
   Bookmark { ..self, gap: :after(index) }

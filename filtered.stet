@@ -144,9 +144,7 @@ pub fn read_filtered<T, K: Ordered + Key + Copy, E>(
   } except [visit]
 
   claim before offer(_) {
-    if listing.is_walked(source, old filter) {
-      reads() <= 2 * table.size + 5 * (offer.calls.size + 1)
-    }
+    if is_walked(source, old filter) { reads() <= 2 * table.size + 5 * (offer.calls.size + 1) }
   } except [visit]
 
   var pass = Listing(table, key_of, workspace.size, place.direction, filter)
@@ -156,7 +154,7 @@ pub fn read_filtered<T, K: Ordered + Key + Copy, E>(
     invariant pass.bookmark == reached(place)
       and faces_alike(place, pass.bookmark)
       and not offer returned false
-    invariant if listing.is_walked(source, old filter) {
+    invariant if is_walked(source, old filter) {
       reads() + pass.reserve() <= 2 * table.size + 5 * offer.calls.size
     }
 

@@ -13,6 +13,7 @@ must terminate
 import ./bits
 import ./bookmark
 import ./filter
+import ./finder { is_walked }
 import ./layout
 import ./listing { Listing }
 import ./order {

@@ -31,7 +31,7 @@ proof fn workspace_is_ready<T, K: Ordered + Key + Copy, F: Filter<T>>(
 ) {
   require listing.is_using(workspace), listing.is_seen_as(keys, layout)
   require listing.bookmark.gap is :after(index) | :before(index) and position == keys.mirror(index)
-  claim 0 <= position < keys.size() and holds(keys, layout, listing.contents, workspace, position)
+  claim 0 <= position < keys.size() and listing.finder.is_after(keys, layout, workspace, position)
 }
 
 proof fn workspace_is_left_ready<T, K: Ordered + Key + Copy, F: Filter<T>>(
@@ -42,11 +42,11 @@ proof fn workspace_is_left_ready<T, K: Ordered + Key + Copy, F: Filter<T>>(
   found: Size?,
 ) {
   require listing.is_seen_as(keys, layout), layout.used_bytes() <= workspace.size
-  require listing.bookmark.gap is not :before(_) or listing.contents is not :tournament(_)
+  require listing.bookmark.gap is not :before(_) or not listing.finder.has_tournament()
   require if found is some(position) {
     listing.bookmark.gap is :after(index) | :before(index)
       and index == keys.mirror(position)
-      and holds(keys, layout, listing.contents, workspace, position)
+      and listing.finder.is_after(keys, layout, workspace, position)
   } else {
     listing.bookmark.gap == :end
   }
@@ -64,11 +64,6 @@ proof fn orders_agree<T, K: Ordered + Copy, F: Filter<T>>(
 ) {
   spec keys = view_from(source, filter, place)
   claim is_before(source, place, a, b) == search.comes_after(keys, keys.mirror(a), keys.mirror(b))
-}
-
-// Whether the items from just after one position up to another are rows that tie with it.
-spec fn has_ties<S: Keys>(keys: S, last: Int, until: Int) -> Bool {
-  every at in last + 1..=until { shortlist.repeats_key(keys, at) and search.has_row(keys, at) }
 }
 
 proof fn seeking<T, K: Ordered + Copy, F: Filter<T>>(
