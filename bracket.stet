@@ -126,6 +126,30 @@ spec fn is_played(rung: Rung, all: [Int], before: [u8], after: [u8]) -> Bool {
   is_settled(rung, all, rung.stored(after)) and rung.has_only_change(before, after)
 }
 
+// Whether a candidate has come up a route as far as its next match. The matches below are settled,
+// and each one from there up still names this side's rival.
+spec fn is_climbing<S: Keys>(
+  keys: S,
+  last: Item<S.Key>,
+  route: Route,
+  workspace: [u8],
+  best: Entrant<S.Key>,
+) -> Bool {
+  next = next_match(route.rung)
+  route.is_sound()
+    and route.rung.layout.fits_words(workspace)
+    and next.start() <= last.position
+    and is_leading(keys, last, next, best)
+    and is_ready(next, standings(keys, last), workspace, :replaying)
+}
+
+// Whether a route has gone up, and every write on the way has stayed in its layout's bytes.
+spec fn has_climbed(from: Route, to: Route, before: [u8], after: [u8]) -> Bool {
+  to.last_side < from.last_side
+    and to.rung.layout == from.rung.layout
+    and from.rung.layout.has_all_changes(before, after)
+}
+
 // While building, a candidate only goes up if its bucket is the last of its side.
 spec fn is_last_of_side(rung: Rung) -> Bool {
   if rung.bucket == rung.layout.buckets - 1 { return true }

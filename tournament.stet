@@ -13,8 +13,8 @@ import ./layout {
   swapping_positions,
 }
 import ./search {
-  Entrant, Item, Keys, is_best_of, is_next, item_at, item_of, nobody, play, scan, scan_for_tie,
-  scan_short, ties_with,
+  Entrant, Item, Keys, is_best_of, is_next, is_real, item_at, item_of, nobody, play, scan,
+  scan_for_tie, scan_short, ties_with,
 }
 import ./standings {
   best_is_lowest, is_honest, is_yielded, lowest, lowest_is_kept, lowest_is_next, lowest_joins,
@@ -143,6 +143,7 @@ fn play_all<S: Keys>(keys: S, layout: Layout, edit workspace: [u8], after: Size)
   never
 }
 
+// Finds the next candidate of the winner's bucket, and takes it up through the winner's matches.
 fn replace_winner<S: Keys>(
   keys: S,
   layout: Layout,
@@ -155,102 +156,167 @@ fn replace_winner<S: Keys>(
   claim layout.has_all_changes(old workspace, workspace)
 
   last = item_at(keys, winner.position)
-  spec all = standings(keys, last)
+  bucket = winner.position / layout.bucket_size
   spec foot = layout.rung_of(winner.position)
   proof rung_is_inside(foot)
-  bucket = winner.position / layout.bucket_size
+  best = rescan_bucket(keys, layout, bucket, last, winner.is_tie)
+  if has_won_early(keys, best, last, winner.is_tie) {
+    proof winning(keys, last, foot, workspace, :replaying, best)
+    return declare(keys, best, last)
+  }
+
+  declare(keys, climb(keys, layout, edit workspace, bucket, last, best, winner.is_tie), last)
+}
+
+// A tie that leads the last item's side wins all the other matches that the last item did, and
+// against the same losers. Asking costs a comparison, so it's only done in a run of ties.
+inline fn has_won_early<S: Keys>(
+  keys: S,
+  best: Entrant<S.Key>,
+  last: Item<S.Key>,
+  is_in_ties: Bool,
+) -> Bool {
+  is_in_ties and ties_with(keys, best, last)
+}
+
+// Returns the candidate of the bucket that has the last item.
+inline fn rescan_bucket<S: Keys>(
+  keys: S,
+  layout: Layout,
+  bucket: Size,
+  last: Item<S.Key>,
+  is_in_ties: Bool,
+) -> Entrant<S.Key> {
+  from keys, last
+  spec foot = layout.rung_of(last.position)
+  proved require keys.size() == layout.items and is_real(keys, last) and bucket == foot.bucket
+  claim foot.has_position(last.position) and is_leading(keys, last, foot, result)
+
+  proof rung_is_inside(foot)
   (start, end) = layout.bucket_range(bucket)
-  is_short = layout.bucket_size <= (if winner.is_tie { short_bucket_in_ties } else { short_bucket })
-  var best = if is_short {
-    scan_short(keys, start, end, last)
-  } else if winner.is_tie {
+  if layout.bucket_size <= (if is_in_ties { short_bucket_in_ties } else { short_bucket }) {
+    whole = scan_short(keys, start, end, last)
+    proof best_is_lowest(keys, last, whole, nobody(start, last), start, end)
+    return whole
+  }
+
+  // The last item's ties are stored after it, so that part comes first.
+  later = if is_in_ties {
     scan_for_tie(keys, end, last)
   } else {
     scan(keys, last.position + 1, end, last, nobody(last.position, last))
   }
 
-  spec scanned = if is_short { start } else { last.position + 1 }
-  proof best_is_lowest(
-    keys,
-    last,
-    best,
-    nobody(if is_short { start } else { last.position }, last),
-    scanned,
-    end,
-  )
-
-  proof standings_are_in_order(keys, last, last.position, best.position)
-
-  // So far, `best` is the first pending item of what has been scanned, if there is one.
-  prove is_honest(keys, last, best)
-    and start <= best.position < end
-    and all[best.position] == lowest(all, scanned, end)
-
-  // A tie that has got this far wins all the other matches that the last item did, and against the
-  // same losers. Asking costs a comparison, so it's only done in a run of ties.
-  if winner.is_tie and ties_with(keys, best, last) {
-    proof tie_is_lowest(keys, last, best, scanned, end)
-    proof winning(keys, last, foot, workspace, :replaying, best)
-    return declare(keys, best, last)
+  proof best_is_lowest(keys, last, later, nobody(last.position, last), last.position + 1, end)
+  proof standings_are_in_order(keys, last, last.position, later.position)
+  if has_won_early(keys, later, last, is_in_ties) {
+    proof tie_is_lowest(keys, last, later, last.position + 1, end)
+    return later
   }
 
-  if not is_short {
-    spec later = best
-    best = scan(keys, start, last.position, last, best)
-    proof best_is_lowest(keys, last, best, later, start, last.position)
-  }
+  spec to_beat = later
+  best = scan(keys, start, last.position, last, later)
+  proof best_is_lowest(keys, last, best, to_beat, start, last.position)
+  best
+}
 
-  var route = layout.route(bucket)
-  while route.part_size > 1 and not route.is_at_top() {
-    invariant route.is_sound() and route.rung.layout == layout
-    invariant route.rung.start() <= last.position and is_leading(keys, last, route.rung, best)
+// Replays the matches above the last item's bucket, and returns their new winner.
+inline fn climb<S: Keys>(
+  keys: S,
+  layout: Layout,
+  edit workspace: [u8],
+  bucket: Size,
+  last: Item<S.Key>,
+  take candidate: Entrant<S.Key>,
+  is_in_ties: Bool,
+) -> Entrant<S.Key> {
+  from keys, last, candidate
+  spec foot = Rung { layout, bucket, level: 0 }
+  proved require bucket < layout.buckets and layout.fits_words(workspace)
+  proved require foot.start() <= last.position and is_leading(keys, last, foot, candidate)
+  proved require is_ready(foot, standings(keys, last), workspace, :replaying)
+  claim is_next(keys, last, result.found()) and is_honest(keys, last, result)
+  claim if result.is_pending { is_won_by(keys, layout, workspace, result.position) }
+  claim layout.has_all_changes(old workspace, workspace)
 
-    // The matches below are settled, and each one from here up still names this side's rival.
-    invariant is_ready(route.rung, all, workspace, :replaying)
-    decreases route.last_side
-
-    spec before = workspace
-    proof side_grows(route.rung, all)
-    if route.has_match() {
-      proof rival_is_stored(route.rung, all, workspace, :replaying, route.rung)
-      best = replay(keys, edit workspace, route, last, best)
-    }
-
-    proof going_up(route.rung, all, before, workspace, :replaying)
-    if winner.is_tie and ties_with(keys, best, last) {
-      proof winning(keys, last, route.rung.above(), workspace, :replaying, best)
-      return declare(keys, best, last)
-    }
-
-    route.go_up()
-  }
-
-  // From here up, a part is one item. The matches near the top share bytes, and reading one just
-  // after writing another would stall the processor, so several are read before any is written.
-  var batch = [Match { field: bits.Field {}, position: 0 }; max_batch]
-  batch_size = if winner.is_tie { batch_in_ties } else { max_batch }
-  proof skipping_up(route.rung)
-  proof skipping_stays_ready(route.rung, all, workspace)
+  var best = candidate, route = layout.route(bucket)
+  proof skipping_up(foot)
+  proof skipping_stays_ready(foot, standings(keys, last), workspace)
   while not route.is_at_top() {
-    spec first = next_match(route.rung)
-
-    invariant route.is_sound() and route.rung.layout == layout
-    invariant first.start() <= last.position and is_leading(keys, last, first, best)
-
-    // The same holds here, from the next level that has a match.
-    invariant is_ready(first, all, workspace, :replaying)
+    invariant route.rung.layout == layout and is_climbing(keys, last, route, workspace, best)
+    invariant layout.has_all_changes(old workspace, workspace)
     decreases route.last_side
 
-    origin: ProofOnly<Batch> = proof_only(Batch { first: next_match(route.rung), workspace })
-    count = read_matches(workspace, edit route, edit batch[..batch_size])
-    best = play_matches(keys, edit batch[..count], last, best, origin)
-    write_matches(edit workspace, batch[..count], origin)
-    proof batch_is_written(origin, all, batch[..count], workspace)
-    if winner.is_tie and ties_with(keys, best, last) { break }
+    best = if route.part_size > 1 {
+      climb_level(keys, edit workspace, edit route, last, best)
+    } else {
+      climb_batch(keys, edit workspace, edit route, last, best, is_in_ties)
+    }
+
+    if has_won_early(keys, best, last, is_in_ties) { break }
   }
 
   proof winning(keys, last, next_match(route.rung), workspace, :replaying, best)
-  declare(keys, best, last)
+  best
+}
+
+// Goes up one level, and returns the candidate of the side that it gets to.
+inline fn climb_level<S: Keys>(
+  keys: S,
+  edit workspace: [u8],
+  edit route: Route,
+  last: Item<S.Key>,
+  take candidate: Entrant<S.Key>,
+) -> Entrant<S.Key> {
+  from keys, last, candidate
+  proved require is_climbing(keys, last, route, workspace, candidate)
+  proved require route.last_side > 0 and route.part_size > 1
+  claim is_climbing(keys, last, route, workspace, result)
+  claim has_climbed(old route, route, old workspace, workspace)
+
+  spec (all, rung, before) = (standings(keys, last), route.rung, workspace)
+  var best = candidate
+  proof rung_is_inside(rung)
+  proof unfold next_match(rung)
+  proof skipping_up(rung)
+  proof side_grows(rung, all)
+  if route.has_match() {
+    proof rival_is_stored(rung, all, workspace, :replaying, rung)
+    best = replay(keys, edit workspace, route, last, best)
+    proof going_up(rung, all, before, workspace, :replaying)
+    proof skipping_stays_ready(rung.above(), all, workspace)
+  }
+
+  proof skipping_up(rung.above())
+  route.go_up()
+  best
+}
+
+// Goes up several levels, where a part is one item. The matches near the top share bytes, and
+// reading one just after writing another would stall the processor, so a batch of them is read
+// before any is written.
+inline fn climb_batch<S: Keys>(
+  keys: S,
+  edit workspace: [u8],
+  edit route: Route,
+  last: Item<S.Key>,
+  take candidate: Entrant<S.Key>,
+  is_in_ties: Bool,
+) -> Entrant<S.Key> {
+  from keys, last, candidate
+  proved require is_climbing(keys, last, route, workspace, candidate)
+  proved require route.last_side > 0 and route.part_size == 1
+  claim is_climbing(keys, last, route, workspace, result)
+  claim has_climbed(old route, route, old workspace, workspace)
+
+  var batch = [Match { field: bits.Field {}, position: 0 }; max_batch]
+  batch_size = if is_in_ties { batch_in_ties } else { max_batch }
+  origin: ProofOnly<Batch> = proof_only(Batch { first: next_match(route.rung), workspace })
+  count = read_matches(workspace, edit route, edit batch[..batch_size])
+  best = play_matches(keys, edit batch[..count], last, candidate, origin)
+  write_matches(edit workspace, batch[..count], origin)
+  proof batch_is_written(origin, standings(keys, last), batch[..count], workspace)
+  best
 }
 
 inline fn declare<S: Keys>(keys: S, best: Entrant<S.Key>, last: Item<S.Key>) -> Winner? {
