@@ -7,8 +7,8 @@
 import cursor/low_bits { number_at }
 import ./bits
 import ./search {
-  Item, Keys, block_size, comes_after, follows, has_key, is_due, is_next, is_pending, is_real,
-  is_within, item_at, item_of, lists, rises_below,
+  Item, Keys, Offsets, block_size, comes_after, follows, has_key, is_due, is_next, is_pending,
+  is_real, is_within, item_at, item_of, lists, rises_below,
 }
 import ./view { reads }
 
@@ -75,90 +75,135 @@ internal fn fill<S: Keys>(keys: S, edit workspace: [u8], last: Item<S.Key>) -> S
 
   claim bits.agree_outside(old workspace, workspace, 0, used_bits(keys.size()))
 
-  var list = Shortlist {}, count = 0, worst = copy last
-
   // A table in no particular order takes about a third of these.
-  var additions_left = 2 * capacity * slot_width(keys.size())
-
-  // An item has to come after `last` and before `worst`. One of those rules out about half of the
-  // items or more, so a block is sifted by that, and only what's left is compared with the other.
-  var offsets = [u8(0); block_size], sifts_by_worst = false
-
+  additions_left = 2 * capacity * slot_width(keys.size())
+  var pass = Pass { worst: last, additions_left }, offsets = [u8(0); block_size]
   proof nothing_is_seen(keys, last, workspace)
 
   // The last item's ties are stored after it, and if they fill the list, nothing can beat them.
   for lap, (first, end) in [(last.position + 1, keys.size()), (0, max(last.position, 0))] {
-    // The list has the best of the items that the laps so far have covered.
-    invariant has_seen(
-      keys,
-      last,
-      list.positions,
-      if lap == 0 { last.position + 1 } else { keys.size() + (lap - 1) * max(last.position, 0) },
-    )
+    invariant pass.is_at(keys, workspace, last, :going, lap_start(last, keys.size(), lap))
 
-    spec base = if lap == 0 { 0 } else { keys.size() }
     for start in first..end by block_size {
+      invariant pass.is_at(keys, workspace, last, :going, turn_on_lap(keys.size(), lap, start))
       invariant bits.agree_outside(old workspace, workspace, 0, used_bits(keys.size()))
-        and additions_left >= 0
-      invariant has_seen(keys, last, list.positions, base + start)
 
       size = min(end - start, block_size)
-      is_highest = sifts_by_worst != keys.is_backward()
-      limit = if sifts_by_worst { worst.key } else { last.key }
-      left = keys.sift(start, start + size, limit, is_highest, edit offsets)
-      spec sieve = limit
-      spec block = Block {
-        base,
-        start,
-        end: start + size,
-        offsets: offsets[..left],
-        is_by_worst: sifts_by_worst,
+      match pass.search_block(keys, edit workspace, last, start, size, edit offsets) {
+        :going => {}
+        :full_of_ties => return pass.list
+        :gave_up => return none
       }
-
-      var next = 0
-      while next < left {
-        invariant 0 <= next <= left
-          and (not sifts_by_worst or is_within(worst.key, sieve, is_highest))
-        invariant list.is_filling(keys, workspace, count, worst)
-          and (count == capacity or not sifts_by_worst)
-        invariant has_seen(keys, last, list.positions, base + block.after(next))
-        decreases left - next
-
-        is_full = count == capacity
-        other = if sifts_by_worst { last.key } else { worst.key }
-        (at, item) = if is_full {
-          find_within(keys, start, offsets[next..left], other, not is_highest) else break
-        } else {
-          (0, item_at(keys, start + offsets[next]))
-        }
-
-        proof passing_over(keys, last, list.positions, block, sieve, next, next + at)
-        proof meeting(keys, last, list.positions, base, item.position)
-        next += at + 1
-        if not is_due(keys, item, last) or (is_full and follows(keys, item, worst)) { continue }
-        if additions_left == 0 { return none }
-        additions_left -= 1
-
-        spec before = list.positions
-        list.insert(keys, edit workspace, count, item)
-        proof adding(keys, last, before, list.positions, base, item.position)
-        count = min(count + 1, capacity)
-        worst = list.item(keys, workspace, count - 1)
-        if count == capacity and worst.key == last.key {
-          proof finishing(keys, last, list, workspace, base + item.position + 1)
-          return list
-        }
-      }
-
-      proof passing_over(keys, last, list.positions, block, sieve, next, left)
-      if count == capacity and 2 * left > size { sifts_by_worst = not sifts_by_worst }
     }
   }
 
   // If no item is pending, any will do to end the list.
-  if count == 0 { bits.store(edit workspace, 0, slot_width(keys.size()), 0) }
-  proof finishing(keys, last, list, workspace, keys.size() + max(last.position, 0))
-  list
+  if pass.count == 0 { bits.store(edit workspace, 0, slot_width(keys.size()), 0) }
+  proof finishing(keys, last, pass.list, workspace, lap_start(last, keys.size(), 2))
+  pass.list
+}
+
+// A list while it's being filled. `worst` is the last of its `count` items, once it has one. Its
+// methods are inline, since a call would make a page slower, and take more stack.
+data Pass<K> {
+  list: Shortlist = Shortlist {},
+  count: Int = 0,
+  worst: Item<K>,
+  additions_left: Int,
+  sifts_by_worst: Bool = false,
+}
+
+type Progress = going | full_of_ties | gave_up
+
+// An item has to come after `last` and before `worst`. One of those rules out about half of the
+// items or more, so a block is sifted by that, and only what's left is compared with the other.
+// `offsets` is scratch space, which is passed in so that it isn't cleared for each block.
+inline fn Pass.search_block<K: Ordered + Copy, S: Keys of K>(
+  edit self,
+  keys: S,
+  edit workspace: [u8],
+  last: Item<K>,
+  start: Int,
+  size: Int,
+  edit offsets: Offsets,
+) -> Progress {
+  from keys, last
+  proved require is_on_one_side(last, keys.size(), start, start + size)
+  proved require @is_at(keys, workspace, last, :going, turn_of(last, keys.size(), start))
+  claim @is_at(keys, workspace, last, result, turn_after(last, keys.size(), start, start + size))
+  claim bits.agree_outside(old workspace, workspace, 0, used_bits(keys.size()))
+
+  is_highest = @sifts_by_worst != keys.is_backward()
+  limit = if @sifts_by_worst { @worst.key } else { last.key }
+  left = keys.sift(start, start + size, limit, is_highest, edit offsets)
+  spec sieve = limit
+  spec block = Block {
+    start,
+    end: start + size,
+    offsets: offsets[..left],
+    is_by_worst: @sifts_by_worst,
+  }
+
+  var next = 0
+  while next < left {
+    invariant 0 <= next <= left
+    invariant if @sifts_by_worst { is_within(@worst.key, sieve, is_highest) }
+    invariant @is_at(keys, workspace, last, :going, block.turn(last, keys.size(), next))
+    decreases left - next
+
+    is_full = @count == capacity
+    other = if @sifts_by_worst { last.key } else { @worst.key }
+    (at, item) = if is_full {
+      find_within(keys, start, offsets[next..left], other, not is_highest) else break
+    } else {
+      (0, item_at(keys, start + offsets[next]))
+    }
+
+    proof passing_over(keys, last, @list.positions, block, sieve, next, next + at)
+    proof meeting(keys, last, @list.positions, item.position)
+    next += at + 1
+    if not is_due(keys, item, last) or (is_full and follows(keys, item, @worst)) { continue }
+    progress = @add(keys, edit workspace, last, item)
+    if progress != :going { return progress }
+  }
+
+  proof passing_over(keys, last, @list.positions, block, sieve, next, left)
+  if @count == capacity and 2 * left > size { @sifts_by_worst = not @sifts_by_worst }
+  :going
+}
+
+// Puts an item in the list, unless that has been done too often.
+inline fn Pass.add<K: Ordered + Copy, S: Keys of K>(
+  edit self,
+  keys: S,
+  edit workspace: [u8],
+  last: Item<K>,
+  item: Item<K>,
+) -> Progress {
+  from keys, last
+  spec turn = turn_of(last, keys.size(), item.position)
+  proved require @is_at(keys, workspace, last, :going, turn) and is_real(keys, item)
+  proved require not is_ruled_out(keys, last, @list.positions, item.position)
+    and not @list.positions.has(item.position)
+  claim @is_at(keys, workspace, last, result, turn + 1) and @sifts_by_worst == old @sifts_by_worst
+  claim if result == :going and old @count == capacity {
+    comes_after(keys, @worst.position, old @worst.position)
+  }
+
+  claim bits.agree_outside(old workspace, workspace, 0, used_bits(keys.size()))
+
+  if @additions_left == 0 { return :gave_up }
+  @additions_left -= 1
+
+  spec before = @list.positions
+  @list.insert(keys, edit workspace, @count, item)
+  proof adding(keys, last, before, @list.positions, item.position)
+  @count = min(@count + 1, capacity)
+  @worst = @list.item(keys, workspace, @count - 1)
+  if @count < capacity or @worst.key != last.key { return :going }
+
+  proof finishing(keys, last, @list, workspace, turn + 1)
+  :full_of_ties
 }
 
 // Returns the first of the offsets whose item's key isn't beyond a limit, by its index, with that

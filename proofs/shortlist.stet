@@ -73,6 +73,27 @@ spec fn turn_of<K>(last: Item<K>, items: Int, position: Int) -> Int {
   if position > last.position { position } else { items + position }
 }
 
+// When it has got through a range of positions.
+spec fn turn_after<K>(last: Item<K>, items: Int, start: Int, end: Int) -> Int {
+  turn_of(last, items, start) + end - start
+}
+
+// Lap 0 goes to the table's end, and lap 1 from its start. This is when one gets to a position.
+spec fn turn_on_lap(items: Int, lap: Int, position: Int) -> Int {
+  if lap == 0 { position } else { items + position }
+}
+
+// When a lap begins. The pass is over when lap 2 would.
+spec fn lap_start<K>(last: Item<K>, items: Int, lap: Int) -> Int {
+  if lap == 0 {
+    last.position + 1
+  } else if lap == 1 {
+    items
+  } else {
+    items + max(last.position, 0)
+  }
+}
+
 spec fn is_ruled_out<S: Keys>(keys: S, last: Item<S.Key>, positions: [Int], other: Int) -> Bool {
   not is_pending(keys, last, other)
     or (positions.size == capacity and comes_after(keys, positions[capacity - 1], other))
@@ -92,8 +113,29 @@ spec fn has_seen<S: Keys>(keys: S, last: Item<S.Key>, positions: [Int], turn: In
     }
 }
 
-// A block's positions, and what sifting left of them. Each one's turn is `base` more than itself.
-spec data Block { base: Int, start: Int, end: Int, offsets: List<u8>, is_by_worst: Bool }
+// What's known of a pass that was to go as far as a turn.
+spec fn Pass.is_at<K: Ordered + Copy, S: Keys of K>(
+  self,
+  keys: S,
+  workspace: [u8],
+  last: Item<K>,
+  progress: Progress,
+  turn: Int,
+) -> Bool {
+  match progress {
+    :going => (last.position == -1 or is_real(keys, last))
+      and @list.is_filling(keys, workspace, @count, @worst)
+      and (@count == capacity or not @sifts_by_worst)
+      and @additions_left >= 0
+      and has_seen(keys, last, @list.positions, turn)
+    :full_of_ties =>
+      @count == @list.positions.size == capacity and @list.is_after(keys, workspace, last)
+    :gave_up => true
+  }
+}
+
+// A block's positions, and what sifting left of them.
+spec data Block { start: Int, end: Int, offsets: List<u8>, is_by_worst: Bool }
 
 // The position just after the first few of those that were left, and that of the next one.
 spec fn Block.after(self, count: Int) -> Int {
@@ -104,15 +146,19 @@ spec fn Block.at(self, index: Int) -> Int {
   if 0 <= index < @offsets.size { @start + @offsets[index] } else { @end }
 }
 
-spec fn is_on_lap<K>(last: Item<K>, items: Int, base: Int, start: Int, end: Int) -> Bool {
-  0 <= start <= end <= items
-    and ((base == 0 and start > last.position) or (base == items and end <= last.position))
+// When the pass has got through the first few of those that were left.
+spec fn Block.turn<K>(self, last: Item<K>, items: Int, count: Int) -> Int {
+  turn_after(last, items, @start, @after(count))
+}
+
+spec fn is_on_one_side<K>(last: Item<K>, items: Int, start: Int, end: Int) -> Bool {
+  0 <= start <= end <= items and (start > last.position or end <= last.position)
 }
 
 spec fn Block.is_sifted<S: Keys>(self, keys: S, last: Item<S.Key>, limit: S.Key) -> Bool {
   opaque
 
-  is_on_lap(last, keys.size(), @base, @start, @end)
+  is_on_one_side(last, keys.size(), @start, @end)
     and rises_below(@offsets, @end - @start)
     and (@is_by_worst or limit == last.key)
     and every offset in 0..@end - @start {
@@ -142,7 +188,7 @@ proof fn passing_over<S: Keys>(
   require block.is_sifted(keys, last, limit),
     0 <= from <= to <= block.offsets.size,
     is_in_order(keys, positions)
-  require has_seen(keys, last, positions, block.base + block.after(from))
+  require has_seen(keys, last, positions, block.turn(last, keys.size(), from))
   require positions.size == capacity or (from == to and not block.is_by_worst)
 
   spec is_highest = block.is_by_worst != keys.is_backward()
@@ -153,7 +199,7 @@ proof fn passing_over<S: Keys>(
     block.at(i) < keys.size() and not is_within(keys.key(block.at(i)), other, not is_highest)
   }
 
-  claim has_seen(keys, last, positions, block.base + block.at(to))
+  claim has_seen(keys, last, positions, turn_after(last, keys.size(), block.start, block.at(to)))
 
   // Each item was either sifted out, or failed the other comparison.
   prove every position in block.after(from)..block.at(to) {
@@ -163,30 +209,23 @@ proof fn passing_over<S: Keys>(
   }
 }
 
-proof fn meeting<S: Keys>(keys: S, last: Item<S.Key>, positions: [Int], base: Int, position: Int) {
-  require has_seen(keys, last, positions, base + position),
-    is_on_lap(last, keys.size(), base, position, position + 1)
+proof fn meeting<S: Keys>(keys: S, last: Item<S.Key>, positions: [Int], position: Int) {
+  require has_seen(keys, last, positions, turn_of(last, keys.size(), position)),
+    is_on_one_side(last, keys.size(), position, position + 1)
   claim not positions.has(position)
   claim if is_ruled_out(keys, last, positions, position) {
-    has_seen(keys, last, positions, base + position + 1)
+    has_seen(keys, last, positions, turn_of(last, keys.size(), position) + 1)
   }
 }
 
-proof fn adding<S: Keys>(
-  keys: S,
-  last: Item<S.Key>,
-  before: [Int],
-  after: [Int],
-  base: Int,
-  position: Int,
-) {
-  require has_seen(keys, last, before, base + position),
-    is_on_lap(last, keys.size(), base, position, position + 1)
+proof fn adding<S: Keys>(keys: S, last: Item<S.Key>, before: [Int], after: [Int], position: Int) {
+  require has_seen(keys, last, before, turn_of(last, keys.size(), position)),
+    is_on_one_side(last, keys.size(), position, position + 1)
   require is_in_order(keys, before),
     before.size <= capacity,
     is_added(keys, before, after, position)
   require not is_ruled_out(keys, last, before, position), not before.has(position)
-  claim has_seen(keys, last, after, base + position + 1)
+  claim has_seen(keys, last, after, turn_of(last, keys.size(), position) + 1)
   claim if before.size == capacity { comes_after(keys, after[capacity - 1], before[capacity - 1]) }
 }
 
