@@ -1,11 +1,9 @@
-// `Reader` and `read_from`, for just the items that pass a filter. Those items are the rows.
-//
-// The filter can't be a parameter with a default, since every importer would then have to trust
-// this package.
+// The calls that list just the items that pass a filter. Those items are the rows. `Reader` and
+// `read_from` are these, with a filter that passes everything.
 
 part of sortedread
 
-// Its calls are a `Reader`'s.
+// Its calls are described on `Reader`.
 pub type FilteredReader<T, K: Ordered + Key + Copy, n, F: Filter<T>> {
   listing: Listing<T, K, F>,
   workspace: [u8; n],
@@ -30,7 +28,12 @@ pub fn FilteredReader.new(
 pub fn FilteredReader.next_index(edit self) -> Size? {
   claim is_step(@source(), @row_filter(), (old self).bookmark(), result, @bookmark())
   claim @has_same_rows(old self)
+
+  // `must terminate` doesn't look inside `items_left()`, so an importer's loop needs both.
+  claim result is none or @items_left() < (old self).items_left()
   claim result is none or @listing.max_left < old @listing.max_left
+
+  claim if is_walked(@source(), @row_filter()) { reads() + @reserve() <= (old self).reserve() + 5 }
 
   @listing.next(edit @workspace)
 }
@@ -50,7 +53,14 @@ pub FilteredReader<T, K, n, F> is Iterator {
     }
 
     claim @has_same_rows(old self)
+
+    // `must terminate` doesn't look inside `items_left()`, so an importer's loop needs both.
+    claim result is none or @items_left() < (old self).items_left()
     claim result is none or @listing.max_left < old @listing.max_left
+
+    claim if is_walked(@source(), @row_filter()) {
+      reads() + @reserve() <= (old self).reserve() + 5
+    }
 
     index = try @next_index()
     @listing.source.table[index]
@@ -110,6 +120,9 @@ internal spec fn FilteredReader.has_same_rows(self, other: FilteredReader<T, K, 
   identical(@source(), other.source()) and identical(@row_filter(), other.row_filter())
 }
 
+// The rest of a log takes at most five reads for each item, and this many more. It's at most 2n.
+internal spec fn FilteredReader.reserve(self) -> Int { @listing.reserve() }
+
 pub spec fn FilteredReader.items_left(self) -> Int { @listing.max_left }
 
 // Calls `visit` with each row after a bookmark, as `read_from` does with each item.
@@ -167,13 +180,3 @@ pub fn read_filtered<T, K: Ordered + Key + Copy, E>(
   proof bits.later_bytes_are_kept(old workspace, workspace, opened.layout().used_bytes())
   pass.bookmark
 }
-
-// Generic code that a program doesn't call is proved for an unknown filter. That might make reads
-// of its own, so nothing could be claimed about those. This gives the prover a known one instead.
-internal fn use_a_filter(edit reader: FilteredReader<Int, Int, 1, Everything>, edit spare: [u8]) {
-  reader.seek(0)
-  _ = reader.next()
-  _ = read_filtered([0], itself, edit spare, reader.bookmark(), Everything {}, (_, _) => true)
-}
-
-fn itself(item: Int) -> Int { item }

@@ -31,7 +31,7 @@ internal inline fn Finder.new() -> Finder { Finder { stage: :fresh, can_walk: no
 internal inline fn Finder.reset(edit self) { @stage = :fresh }
 
 // Returns the first row's position.
-internal fn Finder.first<T, K: Ordered + Copy, F: Filter<T>>(
+internal inline fn Finder.first<T, K: Ordered + Copy, F: Filter<T>>(
   edit self,
   keys: View<T, K, F>,
 ) -> Size? {

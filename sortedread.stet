@@ -21,7 +21,7 @@ import ./order {
 }
 import ./view { Source, reads }
 
-part filtered
+part filtered, proofs/sortedread
 
 pub type Bookmark = bookmark.Bookmark
 pub type Direction = bookmark.Direction
@@ -33,13 +33,10 @@ pub type OutsideTable = listing.OutsideTable
 // Reads a table of T in order of a key K, with a workspace of n bytes.
 //
 // `Key` rules out floats, since a NaN has no place in an order, and items would be lost.
-pub type Reader<T, K: Ordered + Key + Copy, n> {
-  listing: Listing<T, K, Everything>,
-  workspace: [u8; n],
-}
-  // Between calls, the workspace has what the next call expects.
-  claim @listing.is_using(@workspace)
-  claim @listing.layout() == Layout.choose(@listing.source.table.size, n)
+//
+// It passes its calls on to a `FilteredReader`. An alias of that couldn't have a `new` of its
+// own, and if the filter had a default, every importer would have to trust this package.
+pub type Reader<T, K: Ordered + Key + Copy, n> { all: FilteredReader<T, K, n, Everything> }
 
 // `key_of` is a named function, and is called each time that an item is reread. It doesn't matter
 // what the workspace holds.
@@ -52,18 +49,22 @@ pub fn Reader.new(
   claim identical(result.source(), Source { table, key_of })
   claim result.bookmark() == Bookmark.start(direction)
 
-  Reader { listing: Listing(table, key_of, n, direction, Everything {}), workspace }
+  Reader { all: FilteredReader(table, key_of, workspace, Everything {}, direction) }
 }
 
 // Returns the next item's index in the table, or none once they've all been yielded.
 pub fn Reader.next_index(edit self) -> Size? {
   // It's the first item that was still to come, so none is skipped or repeated.
-  claim is_step(@source(), Everything {}, (old self).bookmark(), result, @bookmark())
-  claim identical(@source(), (old self).source())
-  claim result is none or @listing.max_left < old @listing.max_left
+  claim is_step(@source(), @row_filter(), (old self).bookmark(), result, @bookmark())
+  claim @has_same_rows(old self)
+
+  // `must terminate` doesn't look inside `items_left()`, so an importer's loop needs both.
+  claim result is none or @items_left() < (old self).items_left()
+  claim result is none or @all.listing.max_left < old @all.listing.max_left
+
   claim if is_log(@source()) { reads() + @reserve() <= (old self).reserve() + 5 }
 
-  @listing.next(edit @workspace)
+  @all.next_index()
 }
 
 pub Reader<T, K, n> is Iterator {
@@ -71,7 +72,7 @@ pub Reader<T, K, n> is Iterator {
   fn next(edit self) -> read T? {
     claim is_step(
       @source(),
-      Everything {},
+      @row_filter(),
       (old self).bookmark(),
       last_index(@bookmark()),
       @bookmark(),
@@ -81,12 +82,15 @@ pub Reader<T, K, n> is Iterator {
       none => result is none
     }
 
-    claim identical(@source(), (old self).source())
-    claim result is none or @listing.max_left < old @listing.max_left
+    claim @has_same_rows(old self)
+
+    // `must terminate` doesn't look inside `items_left()`, so an importer's loop needs both.
+    claim result is none or @items_left() < (old self).items_left()
+    claim result is none or @all.listing.max_left < old @all.listing.max_left
+
     claim if is_log(@source()) { reads() + @reserve() <= (old self).reserve() + 5 }
 
-    index = try @next_index()
-    @listing.source.table[index]
+    @all.next()
   }
 }
 
@@ -94,63 +98,67 @@ pub Reader<T, K, n> is Iterator {
 // then every item whose key is at least this, and going backward, at most this.
 pub fn Reader.seek(edit self, key: K) {
   claim is_at_key(@source(), @bookmark(), key) and faces_alike(@bookmark(), (old self).bookmark())
-  claim identical(@source(), (old self).source())
+  claim @has_same_rows(old self)
 
-  @listing.seek(edit @workspace, key)
+  @all.seek(key)
 }
 
 // Moves to just before a row, or to the end if there are too few. Rows are numbered from 0, the way
 // that the reader faces. It takes about 2 ln(n) passes over the table, whatever the workspace.
 pub fn Reader.jump(edit self, row: Size) {
-  claim is_at_row(@source(), Everything {}, @bookmark(), row)
+  claim is_at_row(@source(), @row_filter(), @bookmark(), row)
     and faces_alike(@bookmark(), (old self).bookmark())
-  claim identical(@source(), (old self).source())
+  claim @has_same_rows(old self)
 
-  @listing.jump(row)
+  @all.jump(row)
 }
 
 // The place just before the next item, and the direction.
-pub fn Reader.bookmark(self) -> Bookmark { @listing.bookmark }
+pub fn Reader.bookmark(self) -> Bookmark { @all.bookmark() }
 
 // Moves to a bookmark, and takes its direction. It has to be from the same table and key, but its
 // reader's workspace may have had any size. A failure leaves the reader as it was.
 pub fn Reader.resume(edit self, place: Bookmark) fails OutsideTable {
   claim fails == not place.is_within(@source().table.size)
   claim if fails { identical(self, old self) } else { @bookmark() == place }
-  claim identical(@source(), (old self).source())
+  claim @has_same_rows(old self)
 
-  @listing.resume(place)
+  @all.resume(place)
 }
 
-// How many rows there are. With no filter, every item is one.
+// How many rows there are. With no filter, every item is one, so this takes no pass.
 pub fn Reader.row_count(self) -> Size {
-  claim result == rows_in(@source().table, Everything {})
+  claim result == rows_in(@source().table, @row_filter())
 
-  @listing.source.table.size
+  @all.listing.source.table.size
 }
 
 // How many rows are behind the reader, the way that it faces. It takes a pass over the table.
 pub fn Reader.row_number(self) -> Size {
-  claim result == rows_behind(@source(), Everything {}, @bookmark())
+  claim result == rows_behind(@source(), @row_filter(), @bookmark())
 
-  listing.count_behind(@listing.source, @listing.filter, @listing.bookmark)
+  @all.row_number()
 }
 
 // How the table has been divided, and what that costs.
 pub fn Reader.layout(self) -> Layout {
   claim result == Layout.choose(@source().table.size, n)
 
-  @listing.layout()
+  @all.layout()
 }
 
-// The table and its key function, for claims.
-internal spec fn Reader.source(self) -> Source<T, K> { @listing.source }
+// These are a `FilteredReader`'s words for claims.
+internal spec fn Reader.source(self) -> Source<T, K> { @all.source() }
+internal spec fn Reader.row_filter(self) -> Everything { Everything {} }
 
-// The rest of a log takes at most five reads for each item, and this many more. It's at most 2n.
-internal spec fn Reader.reserve(self) -> Int { @listing.reserve() }
+internal spec fn Reader.has_same_rows(self, other: Reader<T, K, n>) -> Bool {
+  @all.has_same_rows(other.all)
+}
+
+internal spec fn Reader.reserve(self) -> Int { @all.reserve() }
 
 // At most this many items are left. It falls with each, so it can be a loop's `decreases`.
-pub spec fn Reader.items_left(self) -> Int { @listing.max_left }
+pub spec fn Reader.items_left(self) -> Int { @all.items_left() }
 
 // Calls `visit` with each index and item after a bookmark, until it returns false or there are no
 // more. Returns the bookmark after the last item that it was called with. If `visit` fails, so does
