@@ -4,10 +4,12 @@
 import ./layout
 import ./order { faces_alike, is_ahead, is_before, is_row, is_step, rows_behind, rows_in }
 import ./sortedread {
-  Bookmark, Direction, Everything, Filter, FilteredReader, Layout, Reader, jump_from, read_filtered,
-  read_from, row_count, row_number, seek_from,
+  Bookmark, Direction, Everything, Filter, FilteredReader, Layout, OutsideTable, Reader, jump_from,
+  read_filtered, read_from, row_count, row_number, seek_from,
 }
 import ./view { Source, reads }
+
+part proofs/proved
 
 pub data Part { serial: u32, name: Text }
 
@@ -47,67 +49,8 @@ spec fn is_in_order<K: Ordered + Copy>(
   }
 }
 
-fn read_to_end<K: Ordered + Key + Copy, n>(edit reader: Reader<Part, K, n>) -> List<Size> {
-  spec source = (old reader).source()
-  spec place = (old reader).bookmark()
-  claim is_listing(source, Everything {}, place, result)
-  claim terminates
-
-  var indexes = List<Size>()
-  while reader.next_index() is some(index) {
-    spec left = reader.items_left()
-
-    invariant if indexes.last() is some(last) {
-      order.last_index(reader.bookmark()) == last
-    } else {
-      reader.bookmark() == place
-    }
-
-    invariant is_in_order(source, place, indexes)
-    invariant every other in 0..source.table.size {
-      is_ahead(source, place, other)
-        == (indexes.has(other) or is_ahead(source, reader.bookmark(), other))
-    }
-
-    decreases left
-
-    indexes.push(index)
-  }
-
-  indexes
-}
-
-// Reading to the end gives every item once, in order of key, with ties in stored order.
-pub fn list_by_serial(table: [Part], junk: [u8; 16], direction: Direction) -> List<Size> {
-  claim every index in 0..table.size { result.has(index) }
-  claim every j in 0..result.size {
-    result[j] < table.size and every i in 0..j {
-      (a, b) = (table[result[i]].serial, table[result[j]].serial)
-      if a == b { result[i] < result[j] } else if direction == :forward { a < b } else { a > b }
-    }
-  }
-
-  var reader = Reader(table, serial_of, junk, direction)
-  read_to_end(edit reader)
-}
-
-// Any k items of a log of n take at most 2n + 5k reads, whatever the reader has done before.
-pub fn read_log(edit reader: Reader<Part, u32, 16>, wanted: Size) {
-  spec source = (old reader).source()
-  claim if succeeds and order.is_log(source) { reads() <= 2 * source.table.size + 5 * wanted }
-
-  for done in 0..wanted {
-    invariant if order.is_log(source) {
-      reads() + reader.reserve() <= 2 * source.table.size + 5 * done
-    }
-
-    _ = reader.next()
-  }
-}
-
-fn read_rows_to_end<K: Ordered + Key + Copy, n, F: Filter<Part>>(
-  edit reader: FilteredReader<Part, K, n, F>,
-) -> List<Size> {
+// Reading to the end gives the rows that were ahead, each once and in order.
+fn read_to_end<R: AnyReader<Part>>(edit reader: R) -> List<Size> {
   spec source = (old reader).source()
   spec place = (old reader).bookmark()
   spec filter = (old reader).row_filter()
@@ -142,6 +85,20 @@ fn read_rows_to_end<K: Ordered + Key + Copy, n, F: Filter<Part>>(
   indexes
 }
 
+// Reading to the end gives every item once, in order of key, with ties in stored order.
+pub fn list_by_serial(table: [Part], junk: [u8; 16], direction: Direction) -> List<Size> {
+  claim every index in 0..table.size { result.has(index) }
+  claim every j in 0..result.size {
+    result[j] < table.size and every i in 0..j {
+      (a, b) = (table[result[i]].serial, table[result[j]].serial)
+      if a == b { result[i] < result[j] } else if direction == :forward { a < b } else { a > b }
+    }
+  }
+
+  var reader = Reader(table, serial_of, junk, direction)
+  read_to_end(edit reader)
+}
+
 // With a filter, that gives every item that passes once, in the same order, and no other.
 pub fn list_matches(
   table: [Part],
@@ -158,7 +115,25 @@ pub fn list_matches(
   }
 
   var reader = FilteredReader(table, serial_of, junk, search, direction)
-  read_rows_to_end(edit reader)
+  read_to_end(edit reader)
+}
+
+// A reader that resumes from a saved bookmark gets what the first one does next, with another
+// workspace. It's then at the same bookmark, so that holds for every later item too.
+pub fn resumes_alike(edit reader: Reader<Part, u32, 16>, edit other: Reader<Part, u32, 2>) -> Bool {
+  proved require identical(reader.source(), other.source())
+  claim succeeds and result
+
+  other.resume(Bookmark.from_u64(reader.bookmark().to_u64()) else return false)
+  reader.next_index() == other.next_index() and reader.bookmark() == other.bookmark()
+}
+
+// What's ahead of a turned bookmark is just what was behind it, from last to first.
+pub proof fn turning_retraces(source: Source<Part, u32>, place: Bookmark, a: Size, b: Size) {
+  require place.is_within(source.table.size), a < source.table.size
+  claim is_ahead(source, place.turned(), a) == not is_ahead(source, place, a)
+  claim is_before(source, place.turned(), a, b) == is_before(source, place, b, a)
+  claim place.turned().turned() == place
 }
 
 // A jump leads to the item that another reader gets after reading that many rows from the start,
@@ -222,58 +197,6 @@ pub proof fn a_step_passes_one_row(
   }
 }
 
-// Two places that face alike and have one row number have the same rows ahead of them.
-proof fn a_number_settles_the_rows(
-  source: Source<Part, u32>,
-  filter: Search,
-  a: Bookmark,
-  b: Bookmark,
-) {
-  require faces_alike(a, b), a.is_within(source.table.size), b.is_within(source.table.size)
-  require rows_behind(source, filter, a) == rows_behind(source, filter, b)
-  claim every index in 0..source.table.size {
-    if is_row(source.table, filter, index) {
-      is_ahead(source, a, index) == is_ahead(source, b, index)
-    }
-  } by {
-    if is_row(source.table, filter, index) {
-      if is_ahead(source, a, index) and not is_ahead(source, b, index) {
-        more_are_behind(source, filter, a, b, index, source.table.size)
-      }
-
-      if is_ahead(source, b, index) and not is_ahead(source, a, index) {
-        more_are_behind(source, filter, b, a, index, source.table.size)
-      }
-    }
-  }
-}
-
-proof fn more_are_behind(
-  source: Source<Part, u32>,
-  filter: Search,
-  earlier: Bookmark,
-  later: Bookmark,
-  between: Int,
-  end: Int,
-) {
-  require faces_alike(earlier, later),
-    earlier.is_within(source.table.size),
-    later.is_within(source.table.size)
-  require is_row(source.table, filter, between),
-    is_ahead(source, earlier, between),
-    not is_ahead(source, later, between)
-  decreases end
-  claim range_list(0, end)
-        .count(at => is_row(source.table, filter, at) and not is_ahead(source, earlier, at))
-      + Int(between < end)
-    <= range_list(0, end)
-      .count(at => is_row(source.table, filter, at) and not is_ahead(source, later, at))
-
-  if end > 0 {
-    more_are_behind(source, filter, earlier, later, between, end - 1)
-  }
-}
-
 // A turned place's row number is the count less the place's own.
 pub proof fn turning_renumbers(source: Source<Part, u32>, filter: Search, place: Bookmark) {
   require place.is_within(source.table.size)
@@ -281,22 +204,18 @@ pub proof fn turning_renumbers(source: Source<Part, u32>, filter: Search, place:
     == rows_in(source.table, filter)
 }
 
-// A reader that resumes from a saved bookmark gets what the first one does next, with another
-// workspace. It's then at the same bookmark, so that holds for every later item too.
-pub fn resumes_alike(edit reader: Reader<Part, u32, 16>, edit other: Reader<Part, u32, 2>) -> Bool {
-  proved require identical(reader.source(), other.source())
-  claim succeeds and result
+// Any k items of a log of n take at most 2n + 5k reads, whatever the reader has done before.
+pub fn read_log(edit reader: Reader<Part, u32, 16>, wanted: Size) {
+  spec source = (old reader).source()
+  claim if succeeds and order.is_log(source) { reads() <= 2 * source.table.size + 5 * wanted }
 
-  other.resume(Bookmark.from_u64(reader.bookmark().to_u64()) else return false)
-  reader.next_index() == other.next_index() and reader.bookmark() == other.bookmark()
-}
+  for done in 0..wanted {
+    invariant if order.is_log(source) {
+      reads() + reader.reserve() <= 2 * source.table.size + 5 * done
+    }
 
-// What's ahead of a turned bookmark is just what was behind it, from last to first.
-pub proof fn turning_retraces(source: Source<Part, u32>, place: Bookmark, a: Size, b: Size) {
-  require place.is_within(source.table.size), a < source.table.size
-  claim is_ahead(source, place.turned(), a) == not is_ahead(source, place, a)
-  claim is_before(source, place.turned(), a, b) == is_before(source, place, b, a)
-  claim place.turned().turned() == place
+    _ = reader.next()
+  }
 }
 
 // More workspace never raises the limit on how much is reread for an item, or the one on how much
@@ -320,27 +239,36 @@ pub type Call =
   | count
   | jump(Size)
   | without_reader(u64, Size, Part)
-  | read_from(u64, Size)
+  | read_borrowing(u64, Size)
   | fail_visit(u64)
 
-// No series of calls panics or hangs, whatever the table, the bookmarks and the borrowed workspace.
-pub fn make_calls(table: [Part], calls: [Call], junk: u8, edit spare: [u8]) {
+// No series of calls panics or hangs, whatever the table, the bookmarks and the borrowed workspace,
+// with a filter or without.
+pub fn make_calls(table: [Part], calls: [Call], junk: u8, edit spare: [u8], search: Search) {
   claim never panics
   claim terminates
 
-  make_calls_by(table, serial_of, [junk; 0], calls, edit spare)
-  make_calls_by(table, name_of, [junk; 16], calls, edit spare)
-  make_calls_by(table, name_and_serial, [junk; 3], calls, edit spare)
+  var by_serial = Reader(table, serial_of, [junk; 0])
+  make_calls_on(edit by_serial, table, serial_of, Everything {}, calls, edit spare)
+
+  var by_name = Reader(table, name_of, [junk; 16])
+  make_calls_on(edit by_name, table, name_of, Everything {}, calls, edit spare)
+
+  var by_both = Reader(table, name_and_serial, [junk; 3])
+  make_calls_on(edit by_both, table, name_and_serial, Everything {}, calls, edit spare)
+
+  var matches = FilteredReader(table, name_of, [junk; 16], search)
+  make_calls_on(edit matches, table, name_of, search, calls, edit spare)
 }
 
-fn make_calls_by<K: Ordered + Key + Copy, n>(
+fn make_calls_on<R: AnyReader<Part>>(
+  edit reader: R,
   table: [Part],
-  take key_of: fn(Part) -> K,
-  workspace: [u8; n],
+  take key_of: fn(Part) -> R.SortKey,
+  filter: R.RowFilter,
   calls: [Call],
   edit spare: [u8],
 ) {
-  var reader = Reader(table, key_of, workspace)
   _ = reader.layout().max_reads_per_item()
   _ = reader.layout().max_reads_until_built()
   for call in calls {
@@ -350,97 +278,44 @@ fn make_calls_by<K: Ordered + Key + Copy, n>(
       :seek(part) => reader.seek(key_of(part))
       :resume(saved) => reader.resume(Bookmark.from_u64(saved) else continue) catch _ {}
       :turn => reader.resume(reader.bookmark().turned()) catch _ {}
-      :count => _ = (reader.row_count(), reader.row_number())
+      :count => _ = (reader.row_count(), reader.row_number(), row_count(table, filter))
       :jump(row) => reader.jump(row)
       :without_reader(saved, row, part) => {
         place = Bookmark.from_u64(saved) else continue
-        _ = row_number(table, key_of, place, Everything {}) catch _ { 0 }
-        _ = jump_from(table, key_of, place, row, Everything {}) catch _ { place }
+        _ = row_number(table, key_of, place, filter) catch _ { 0 }
+        _ = jump_from(table, key_of, place, row, filter) catch _ { place }
         _ = seek_from(table, key_of, place, key_of(part)) catch _ { place }
       }
-      :read_from(saved, wanted) => {
+      :read_borrowing(saved, wanted) => {
         place = Bookmark.from_u64(saved) else continue
-        _ = read_from(table, key_of, edit spare, place, (index, _) => index != wanted) catch _ {
-          continue
-        }
+        read_borrowing(table, key_of, edit spare, place, filter, (at, _) => at != wanted) catch _ {}
       }
 
-      // `visit` may fail, even with the failure that `read_from` has of its own.
+      // `visit` may fail, even with the failure that the call has of its own.
       :fail_visit(saved) => {
         place = Bookmark.from_u64(saved) else continue
-        _ = read_from(table, key_of, edit spare, reader.bookmark(), (_, _) => {
+        read_borrowing(table, key_of, edit spare, reader.bookmark(), filter, (_, _) => {
           reader.resume(place)
           true
-        }) catch _ {
-          continue
-        }
+        }) catch _ {}
       }
     }
   }
 }
 
-// Nor does any with a filter.
-pub fn make_filtered_calls(
+fn read_borrowing<K: Ordered + Key + Copy, E>(
   table: [Part],
-  calls: [Call],
-  junk: u8,
+  take key_of: fn(Part) -> K,
   edit spare: [u8],
-  search: Search,
-) {
-  claim never panics
-  claim terminates
-
-  var reader = FilteredReader(table, name_of, [junk; 16], search)
-  for call in calls {
-    match call {
-      :next => _ = reader.next()
-      :next_index => _ = reader.next_index()
-      :seek(part) => reader.seek(part.name)
-      :resume(saved) => reader.resume(Bookmark.from_u64(saved) else continue) catch _ {}
-      :turn => reader.resume(reader.bookmark().turned()) catch _ {}
-      :count => _ = (reader.row_count(), reader.row_number(), row_count(table, search))
-      :jump(row) => reader.jump(row)
-      :without_reader(saved, row, _) => {
-        place = Bookmark.from_u64(saved) else continue
-        _ = row_number(table, name_of, place, search) catch _ { 0 }
-        _ = jump_from(table, name_of, place, row, search) catch _ { place }
-      }
-      :read_from(saved, wanted) => {
-        place = Bookmark.from_u64(saved) else continue
-        _ = read_filtered(
-          table,
-          name_of,
-          edit spare,
-          place,
-          search,
-          (index, _) => index != wanted,
-        ) catch _ {
-          continue
-        }
-      }
-      :fail_visit(saved) => {
-        place = Bookmark.from_u64(saved) else continue
-        _ = read_filtered(table, name_of, edit spare, reader.bookmark(), search, (_, _) => {
-          reader.resume(place)
-          true
-        }) catch _ {
-          continue
-        }
-      }
-    }
+  place: Bookmark,
+  take filter: any Filter<Part>,
+  visit: fn(Size, Part) -> Bool fails E,
+) fails OutsideTable | E {
+  _ = if filter.passes_everything() {
+    read_from(table, key_of, edit spare, place, visit)
+  } else {
+    read_filtered(table, key_of, edit spare, place, filter, visit)
   }
-}
-
-// What order.stet says of an item that has no key takes nothing from the claims for these keys.
-pub proof fn every_item_has_a_key(
-  by_serial: Source<Part, u32>,
-  by_name: Source<Part, Str>,
-  by_both: Source<Part, (Str, u32)>,
-  index: Size,
-) {
-  claim order.has_key(by_serial, index) == (index < by_serial.table.size)
-  claim order.has_key(by_name, index) == (index < by_name.table.size)
-  claim order.has_key(by_both, index) == (index < by_both.table.size)
 }
 
 fn price_of(part: Part) -> Int { 1000 / Int(part.serial) }
@@ -458,4 +333,16 @@ pub fn use_what_may_panic(table: [Part], junk: [u8; 16], filter: Batches, key: I
   _ = reader.next()
   reader.jump(row)
   _ = (reader.row_count(), reader.row_number())
+}
+
+// What order.stet says of an item that has no key takes nothing from the claims for these keys.
+pub proof fn every_item_has_a_key(
+  by_serial: Source<Part, u32>,
+  by_name: Source<Part, Str>,
+  by_both: Source<Part, (Str, u32)>,
+  index: Size,
+) {
+  claim order.has_key(by_serial, index) == (index < by_serial.table.size)
+  claim order.has_key(by_name, index) == (index < by_name.table.size)
+  claim order.has_key(by_both, index) == (index < by_both.table.size)
 }
