@@ -200,7 +200,7 @@ A call doesn't recurse, so its stack doesn't depend on the table's size. It does
 | Key | A `Reader` seeks and reads | A `FilteredReader` also jumps and counts | `read_filtered` |
 |-|-:|-:|-:|
 | 4 or 8 bytes | 1,216 | 1,600 | 1,280 |
-| A `Str` of any length | 1,472 | 2,128 | 1,536 |
+| A `Str` of any length | 1,552 | 2,128 | 1,536 |
 | 32 bytes | 1,760 | 2,272 | 1,920 |
 | 256 bytes | 4,304 | 6,736 | 5,360 |
 | 1,024 bytes | 9,056 | 16,096 | 12,416 |

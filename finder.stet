@@ -219,6 +219,8 @@ internal spec fn Finder.suits<T, K: Ordered + Copy, F: Filter<T>>(
   source: Source<T, K>,
   filter: F,
 ) -> Bool {
+  // `is_log` says nothing of a table's only item, but deciding has read its key.
+  if @can_walk == true and source.table.size == 1 and not order.has_key(source, 0) { return false }
   (@can_walk is none or @can_walk == is_walked(source, filter)) and match @stage {
     :tournament(_) => @can_walk == false
     :walk(steps) => @can_walk == true and steps.reserve() <= source.table.size

@@ -7,9 +7,9 @@
 
 import ./bits
 import ./layout {
-  Layout, Rung, Route, edges_rise, levels_are_in_order, match_has_room, match_is_copied,
-  one_side_has_position, other_match_is_kept, part_has_position, rung_goes_up, rung_is_inside,
-  rival_of, route_has_position, routes_merge, side_at, side_has_edges, sides_join,
+  Layout, Route, Rung, edges_rise, levels_are_in_order, match_has_room, match_is_copied,
+  one_side_has_position, other_match_is_kept, part_has_position, rival_of, route_has_position,
+  routes_merge, rung_goes_up, rung_is_inside, side_at, side_has_edges, sides_join,
   swapping_positions,
 }
 import ./search {
