@@ -78,6 +78,8 @@ internal fn fill<S: Keys>(keys: S, edit workspace: [u8], last: Item<S.Key>) -> S
   // A table in no particular order takes about a third of these.
   additions_left = 2 * capacity * slot_width(keys.size())
   var pass = Pass { worst: last, additions_left }, offsets = [u8(0); block_size]
+
+  // An empty list has the best of no items.
   proof nothing_is_seen(keys, last, workspace)
 
   // The last item's ties are stored after it, and if they fill the list, nothing can beat them.
@@ -85,7 +87,10 @@ internal fn fill<S: Keys>(keys: S, edit workspace: [u8], last: Item<S.Key>) -> S
     invariant pass.is_at(keys, workspace, last, :going, lap_start(last, keys.size(), lap))
 
     for start in first..end by block_size {
+      // The list has the best of the items that the pass has covered so far.
       invariant pass.is_at(keys, workspace, last, :going, turn_on_lap(keys.size(), lap, start))
+
+      // Only the slots have been written.
       invariant bits.agree_outside(old workspace, workspace, 0, used_bits(keys.size()))
 
       size = min(end - start, block_size)

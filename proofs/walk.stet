@@ -44,6 +44,7 @@ proof fn entering_a_run<S: Keys>(keys: S, walk: Walk, last: Int, start: Size) {
   spec far = walk.run_start - 1 - u64(walk.run_start - 1).bit_width()
   claim if walk.step == :far_back { start <= far }
 
+  // An item that ties with the run's last can't be stored before the run's start.
   if walk.step == :far_back and far < start { keys_fall(keys, far, start - 1, walk.run_start - 1) }
   leaving_a_run(keys, walk, last)
   if start + 1 < walk.run_start { keys_fall(keys, start, start + 1, walk.run_start - 1) }
