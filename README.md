@@ -201,11 +201,11 @@ A call doesn't recurse, so its stack doesn't depend on the table's size. It does
 |-|-:|-:|-:|
 | 4 or 8 bytes | 1,216 | 1,600 | 1,280 |
 | A `Str` of any length | 1,552 | 2,128 | 1,536 |
-| 32 bytes | 1,760 | 2,272 | 1,920 |
+| 32 bytes | 1,920 | 2,272 | 1,920 |
 | 256 bytes | 4,304 | 6,736 | 5,360 |
 | 1,024 bytes | 9,056 | 16,096 | 12,416 |
 
-So seeking and reading takes up to about 1,400 bytes and 12 more for each byte of the key, and all of these fit in 2,000 bytes and 20 more for each. A larger workspace adds about its own size if the reader is on the stack. To keep a long key cheap, return a slice of the item and not an array. The figures vary with the code around the calls, so size your stack by what your own release reports.
+So seeking and reading takes up to about 1,550 bytes and 12 more for each byte of the key, and all of these fit in 2,000 bytes and 20 more for each. A larger workspace adds about its own size if the reader is on the stack. To keep a long key cheap, return a slice of the item and not an array. The figures vary with the code around the calls, so size your stack by what your own release reports.
 
 **A key function with a bound argument, such as `masked(_, mask)`, allocates** when it's made. To sort by a column that the user picks with no heap, give each column a named function, and choose between those. This adds to the first example.
 

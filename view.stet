@@ -35,13 +35,27 @@ internal fn View.is_log<T, K: Ordered + Copy, F: Filter<T>>(self) -> Bool {
   stored = View(@source, @filter, Bookmark.start())
   if stored.size() == 0 { return true }
   var previous = stored.key(0)
-  for index in 1..stored.size() {
+
+  // A log's page spends much of its time here, so this takes two items at a time.
+  for index in 1..stored.size() by 2 {
+    // The items so far are a log, and `previous` is the key of its last.
+    invariant every earlier in 1..index { rises_at(@source, earlier) }
+    invariant identical(previous, stored.key(index - 1))
+
     key = stored.key(index)
     if key < previous { return false }
-    previous = key
+    if index + 1 == stored.size() { return true }
+    previous = stored.key(index + 1)
+    if previous < key { return false }
   }
 
   true
+}
+
+spec fn rises_at<T, K: Ordered + Copy>(source: Source<T, K>, index: Int) -> Bool {
+  order.has_key(source, index - 1)
+    and order.has_key(source, index)
+    and not (source.key_of(source.table[index]) < source.key_of(source.table[index - 1]))
 }
 
 // Whether a log's keys, taken by position, are in the opposite order to the listing's.
